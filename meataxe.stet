@@ -4,5 +4,8 @@
 pub module
 
 import ./src/field
+import ./src/matrix
 
 pub type Field = field.Field
+pub type Matrix = matrix.Matrix
+pub type RaggedRow = matrix.RaggedRow

@@ -1,0 +1,40 @@
+import random
+import ./plain
+
+// A size on either side of the edges of a byte, a word and a block.
+type Side = Int where 1 <= it <= 140
+
+test "entries wrap around the prime, and can be changed one at a time" {
+  var matrix = Matrix.from_rows(:gf11, [[-1, 11, 25], [0, 1, 2]])
+  matrix.set(1, 0, 14)
+  expect matrix.to_rows() == [[10, 0, 3], [3, 1, 2]]
+  expect "{matrix}" == "10  0  3\n 3  1  2"
+
+  var bits = Matrix.from_rows(:gf2, [[1, 1, -1]])
+  bits.set(0, 1, 2)
+  expect "{bits}" == "1 0 1"
+}
+
+test "rows of different lengths are refused" {
+  expect Matrix.from_rows(:gf3, [[1, 2], [0, 1], [1]]) fails RaggedRow { row: 2 }
+  expect "{RaggedRow { row: 2 }}" == "row 2 isn't as long as row 0"
+  expect Matrix.from_rows(:gf3, []) == Matrix.zero(:gf3, 0, 0)
+}
+
+test "the identity has ones on its diagonal" (field: Field, size: Side) {
+  expect Matrix.identity(field, size).to_rows() == plain.identity(size)
+}
+
+test "sums and multiples match the plain version" (
+  field: Field,
+  columns: Side,
+  factor: i32,
+  seed: u64,
+) {
+  var rng = random.new(seed)
+  a = plain.random_rows(edit rng, field.order, 3, columns)
+  b = plain.random_rows(edit rng, field.order, 3, columns)
+  sum = Matrix.from_rows(field, a).plus(Matrix.from_rows(field, b).scaled(factor))
+  expect sum == Matrix.from_rows(field, plain.sum(field.order, a, factor, b))
+  expect sum.plus(sum.scaled(-1)).is_zero()
+}
