@@ -38,3 +38,28 @@ test "sums and multiples match the plain version" (
   expect sum == Matrix.from_rows(field, plain.sum(field.order, a, factor, b))
   expect sum.plus(sum.scaled(-1)).is_zero()
 }
+
+test "a transpose matches the plain version" (field: Field, rows: Side, columns: Side, seed: u64) {
+  var rng = random.new(seed)
+  a = plain.random_rows(edit rng, field.order, rows, columns)
+  expect Matrix.from_rows(field, a).transposed() == Matrix.from_rows(field, plain.transposed(a))
+}
+
+test "rows can be picked, cut and stacked" {
+  var matrix = Matrix.from_rows(:gf5, [[1, 2], [3, 4], [0, 1]])
+  expect matrix.rows_at([2, 0, 2]).to_rows() == [[0, 1], [1, 2], [0, 1]]
+  matrix.append(matrix.row_range(1, 2))
+  expect matrix == Matrix.from_rows(:gf5, [[1, 2], [3, 4], [0, 1], [3, 4]])
+}
+
+test "columns can be picked in runs of any length" (field: Field, columns: Side, seed: u64) {
+  var rng = random.new(seed), indexes = List<Int>()
+  a = plain.random_rows(edit rng, field.order, 2, columns)
+  for _ in 0..5 {
+    start = rng.below(columns)
+    for index in start..=start + rng.below(columns - start) { indexes.push(index) }
+  }
+
+  expected = a.map(row => indexes.map(index => row[index]))
+  expect Matrix.from_rows(field, a).columns_at(indexes) == Matrix.from_rows(field, expected)
+}

@@ -20,3 +20,7 @@ pub fn sum(prime: Int, a: Rows, factor: Int, b: Rows) -> Rows {
 pub fn identity(size: Size) -> Rows {
   List.filled_by(size, row => List.filled_by(size, column => Int(row == column)))
 }
+
+pub fn transposed(a: Rows) -> Rows {
+  List.filled_by(a[0].size, column => a.map(row => row[column]))
+}
