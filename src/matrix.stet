@@ -2,9 +2,9 @@
 //
 // An entry takes one bit in GF(2), and one byte otherwise. Each row is padded with zeros to a whole
 // number of 64-byte blocks, so vector code needs no special case for the end of a row.
-part rearrange
+part product, rearrange
 
-import ./field { Field }
+import ./field { Field, step_down }
 
 const block_size = 64
 

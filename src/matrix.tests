@@ -63,3 +63,60 @@ test "columns can be picked in runs of any length" (field: Field, columns: Side,
   expected = a.map(row => indexes.map(index => row[index]))
   expect Matrix.from_rows(field, a).columns_at(indexes) == Matrix.from_rows(field, expected)
 }
+
+fn expect_plain_product(field: Field, a: plain.Rows, b: plain.Rows) {
+  product = Matrix.from_rows(field, a).times(Matrix.from_rows(field, b))
+  expect product == Matrix.from_rows(field, plain.product(field.order, a, b))
+}
+
+test "a product matches the plain version" (
+  field: Field,
+  rows: Side,
+  inner: Side,
+  columns: Side,
+  seed: u64,
+) {
+  var rng = random.new(seed)
+  a = plain.random_rows(edit rng, field.order, rows, inner)
+  expect_plain_product(field, a, plain.random_rows(edit rng, field.order, inner, columns))
+}
+
+test "a product matches the plain version at every depth of table" {
+  field = each(Field.all)
+  var rng = random.new(1), depths = Set<Int>()
+  for rows in [16, 50, 100, 250, 800, 1400] {
+    depths.add(table_depth(field, rows))
+    a = plain.random_rows(edit rng, field.order, rows, 83)
+    expect_plain_product(field, a, plain.random_rows(edit rng, field.order, 83, 5))
+  }
+
+  deepest = table_depth(field, 1_000_000)
+  expect depths.has(deepest) and Int(field.order).pow(deepest + 1) > 256
+}
+
+test "a wide product is exact when some of its tiles are zero" {
+  field = each(Field.all)
+  var rng = random.new(2)
+  var b = List.filled(150, List.filled(600, 0))
+  for (row, column) in [(0, 0), (63, 599), (64, 511), (100, 512), (149, 63)] { b[row][column] = 1 }
+  expect_plain_product(field, plain.random_rows(edit rng, field.order, 50, 150), b)
+}
+
+test "sums of the largest entries don't overflow a byte" {
+  field = each(Field.all)
+  largest = List.filled(70, Int(field.order) - 1)
+  for factor in 1..field.order {
+    expect_plain_product(
+      field,
+      List.filled(50, List.filled(70, Int(factor))),
+      List.filled(70, largest),
+    )
+  }
+}
+
+test "empty matrices can be multiplied" {
+  field = each(Field.all)
+  (rows, inner, columns) = (each(0, 60), each(0, 60), each(0, 60))
+  product = Matrix.zero(field, rows, inner).times(Matrix.zero(field, inner, columns))
+  expect product == Matrix.zero(field, rows, columns)
+}

@@ -24,3 +24,11 @@ pub fn identity(size: Size) -> Rows {
 pub fn transposed(a: Rows) -> Rows {
   List.filled_by(a[0].size, column => a.map(row => row[column]))
 }
+
+pub fn product(prime: Int, a: Rows, b: Rows) -> Rows {
+  a.map(row => List.filled_by(b[0].size, column => {
+    var total = 0
+    for inner, entry in row { total += entry * b[inner][column] }
+    total % prime
+  }))
+}
