@@ -2,9 +2,10 @@
 //
 // An entry takes one bit in GF(2), and one byte otherwise. Each row is padded with zeros to a whole
 // number of 64-byte blocks, so vector code needs no special case for the end of a row.
-part product, rearrange
+part eliminate, product, rearrange
 
 import ./field { Field, step_down }
+import ./subspace { Subspace }
 
 const block_size = 64
 

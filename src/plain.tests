@@ -32,3 +32,23 @@ pub fn product(prime: Int, a: Rows, b: Rows) -> Rows {
     total % prime
   }))
 }
+
+// Returns the reduced row echelon form, without its rows of zeros.
+pub fn echelon_form(prime: Int, matrix: Rows) -> Rows {
+  var rows = copy matrix, rank = 0
+  for column in 0..(matrix.first()?.size else 0) {
+    below = rows[rank..].find_where(row => row[column] != 0) else continue
+    rows.swap(rank, rank + below)
+    var unit = 1
+    while unit * rows[rank][column] % prime != 1 { unit += 1 }
+    pivot_row = rows[rank].map(entry => entry * unit % prime)
+    for edit row in rows { row = row_sum(prime, row, -row[column], pivot_row) }
+    rows[rank] = pivot_row
+    rank += 1
+  }
+
+  rows.truncate(rank)
+  rows
+}
+
+pub fn rank(prime: Int, matrix: Rows) -> Int { echelon_form(prime, matrix).size }

@@ -1,0 +1,65 @@
+import random
+import ./plain { Rows }
+
+type Side = Int where 1 <= it <= 100
+
+// Returns a matrix whose rank is at most `inner`. Its rows start late and at different columns, so
+// that pivots are scattered and turn up out of order.
+fn awkward_rows(prime: Int, rows: Size, inner: Size, columns: Size, seed: u64) -> Rows {
+  var rng = random.new(seed)
+  var right = plain.random_rows(edit rng, prime, inner, columns)
+  for edit row in right { row[..rng.below(columns)].fill(0) }
+  var left = plain.random_rows(edit rng, prime, rows, inner)
+  for edit row in left { row[1 + rng.below(inner)..].fill(0) }
+  plain.product(prime, left, right)
+}
+
+test "an echelon form matches the plain version" (
+  field: Field,
+  rows: Side,
+  inner: Side,
+  columns: Side,
+  seed: u64,
+) {
+  a = awkward_rows(field.order, rows, inner, columns, seed)
+  expect Matrix.from_rows(field, a).echelon_form().to_rows() == plain.echelon_form(field.order, a)
+}
+
+test "an echelon form of several blocks and batches matches the plain version" {
+  field = each(Field.all)
+  a = awkward_rows(field.order, 140, 110, 600, 3)
+  expected = Matrix.from_rows(field, plain.echelon_form(field.order, a))
+  expect Matrix.from_rows(field, a).echelon_form() == expected
+}
+
+test "a null space has every vector that's sent to zero" (
+  field: Field,
+  rows: Side,
+  inner: Side,
+  columns: Side,
+  seed: u64,
+) {
+  a = awkward_rows(field.order, rows, inner, columns, seed)
+  vectors = Matrix.from_rows(field, a).null_space().to_rows()
+  expect plain.product(field.order, vectors, a).all(row => row.all(entry => entry == 0))
+  expect plain.rank(field.order, vectors) == vectors.size
+  expect vectors.size == rows - plain.rank(field.order, a)
+  expect Matrix.from_rows(field, a).rank() == rows - vectors.size
+}
+
+test "a matrix has an inverse exactly when its rank is full" (field: Field, size: Side, seed: u64) {
+  var rng = random.new(seed)
+  a = plain.random_rows(edit rng, field.order, size, size)
+  found = Matrix.from_rows(field, a).inverse()
+  expect (found is not none) == (plain.rank(field.order, a) == size)
+  if found is some(b) {
+    expect plain.product(field.order, a, b.to_rows()) == plain.identity(size)
+  }
+}
+
+test "empty and oblong matrices are reduced too" {
+  expect Matrix.zero(:gf3, 0, 0).inverse() == Matrix.zero(:gf3, 0, 0)
+  expect Matrix.from_rows(:gf3, [[1, 0, 0], [0, 1, 0]]).inverse() is none
+  expect Matrix.zero(:gf2, 3, 0).null_space() == Matrix.identity(:gf2, 3)
+  expect Matrix.zero(:gf2, 40, 0).rank() == 0 and Matrix.zero(:gf2, 0, 40).rank() == 0
+}
