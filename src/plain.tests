@@ -52,3 +52,42 @@ pub fn echelon_form(prime: Int, matrix: Rows) -> Rows {
 }
 
 pub fn rank(prime: Int, matrix: Rows) -> Int { echelon_form(prime, matrix).size }
+
+// Polynomials are lists of coefficients, with the constant first.
+
+// Returns the digits of a number, lowest first. Counting through them lists every vector.
+pub fn digits(number: Int, base: Int, count: Size) -> List<Int> {
+  List.filled_by(count, place => number / base.pow(place) % base)
+}
+
+pub fn divides(prime: Int, monic: [Int], polynomial: [Int]) -> Bool {
+  var rest = polynomial.list()
+  for shift in reverse 0..rest.size - monic.size + 1 {
+    factor = rest[shift + monic.size - 1]
+    for at, entry in monic {
+      rest[shift + at] = (rest[shift + at] - factor * entry).floor_mod(prime)
+    }
+  }
+
+  rest.all(entry => entry == 0)
+}
+
+// Returns the least degree of a factor, by trial division.
+pub fn lowest_factor_degree(prime: Int, polynomial: [Int]) -> Int {
+  for degree in 1..=(polynomial.size - 1) / 2 {
+    for number in 0..prime.pow(degree) {
+      if divides(prime, digits(number, prime, degree) + [1], polynomial) { return degree }
+    }
+  }
+
+  polynomial.size - 1
+}
+
+pub fn evaluate(prime: Int, polynomial: [Int], matrix: Rows) -> Rows {
+  var value = List.filled(matrix.size, List.filled(matrix.size, 0))
+  for coefficient in reverse polynomial {
+    value = sum(prime, product(prime, value, matrix), coefficient, identity(matrix.size))
+  }
+
+  value
+}

@@ -1,0 +1,67 @@
+import random
+import ./plain
+
+type Degree = Int where 0 <= it <= 40
+
+fn polynomial_of(field: Field, numbers: [Int]) -> Polynomial {
+  Polynomial.new(field, numbers.map(number => u8(number)))
+}
+
+fn Polynomial.numbers(self) -> List<Int> { @coefficients.map(coefficient => Int(coefficient)) }
+
+test "factoring agrees with trial division on every small polynomial" {
+  (field, most) = each((Field.gf2, 11), (:gf3, 6), (:gf5, 4), (:gf7, 4), (:gf11, 3), (:gf13, 3))
+  prime = Int(field.order)
+  for degree in 1..=most {
+    for number in 0..prime.pow(degree) {
+      numbers = plain.digits(number, prime, degree) + [1 + number % (prime - 1)]
+      lowest = plain.lowest_factor_degree(prime, numbers)
+      polynomial = polynomial_of(field, numbers)
+      expect polynomial.is_irreducible() == (lowest == degree)
+      factor = polynomial.lowest_factor()
+      expect factor.degree() == lowest and factor.coefficients.last() == 1
+      expect plain.divides(prime, factor.numbers(), numbers)
+    }
+  }
+}
+
+test "constants aren't irreducible" {
+  expect not polynomial_of(:gf5, []).is_irreducible()
+  expect not polynomial_of(:gf5, [3, 0, 0]).is_irreducible()
+}
+
+// Modulo p, 1 + x + ... + x^(q - 1) has factors whose degree is the order of p modulo the prime q.
+test "a cyclotomic polynomial's factors have the degree that theory gives" {
+  field = each(Field.all)
+  q = each(31, 73, 101, 127)
+  var order = 1, power = Int(field.order)
+  while power != 1 { (order, power) = (order + 1, power * field.order % q) }
+
+  polynomial = polynomial_of(field, List.filled(q, 1))
+  factor = polynomial.lowest_factor()
+  expect factor.degree() == order and factor.is_irreducible()
+  expect plain.divides(field.order, factor.numbers(), polynomial.numbers())
+  expect polynomial.is_irreducible() == (order == q - 1)
+}
+
+test "a recurrence is found from its sequence" (field: Field, degree: Degree, seed: u64) {
+  var rng = random.new(seed)
+  prime = Int(field.order)
+  rule = List.filled_by(degree, _ => rng.below(prime))
+
+  // With this start, no shorter rule fits.
+  var sequence = List.filled_by(degree, at => Int(at == degree - 1))
+  for at in 0..degree + 1 + rng.below(5) {
+    sequence.push(List.filled_by(degree, i => -rule[i] * sequence[at + i]).sum().floor_mod(prime))
+  }
+
+  expect shortest_recurrence(field, sequence.map(term => u8(term))).numbers() == rule + [1]
+}
+
+test "the value at a matrix matches the plain version" (field: Field, size: Degree, seed: u64) {
+  var rng = random.new(seed)
+  numbers = List.filled_by(size, _ => rng.below(field.order))
+  rows = plain.random_rows(edit rng, field.order, 5, 5)
+  value = polynomial_of(field, numbers).at(Matrix.from_rows(field, rows))
+  expect value.to_rows() == plain.evaluate(field.order, numbers, rows)
+}
