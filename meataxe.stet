@@ -5,7 +5,10 @@ pub module
 
 import ./src/field
 import ./src/matrix
+import ./src/representation
 
 pub type Field = field.Field
 pub type Matrix = matrix.Matrix
 pub type RaggedRow = matrix.RaggedRow
+pub type Representation = representation.Representation
+pub type Mismatch = representation.Mismatch

@@ -91,3 +91,14 @@ pub fn evaluate(prime: Int, polynomial: [Int], matrix: Rows) -> Rows {
 
   value
 }
+
+// Returns the echelon form of the smallest preserved subspace that holds the seeds.
+pub fn spin(prime: Int, generators: [Rows], seeds: Rows) -> Rows {
+  var basis = echelon_form(prime, seeds)
+  loop {
+    images = generators.flat_map(generator => product(prime, basis, generator))
+    larger = echelon_form(prime, basis + images)
+    if larger.size == basis.size { return basis }
+    basis = larger
+  }
+}

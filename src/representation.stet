@@ -1,0 +1,81 @@
+// A list of square matrices that act on row vectors, and the subspaces that they all preserve.
+import ./field { Field }
+import ./matrix { Matrix }
+import ./subspace { Subspace }
+
+pub type Representation {
+  pub readonly field: Field,
+  pub readonly dimension: Size,
+  pub readonly generators: List<Matrix>,
+}
+
+Representation is Equal
+
+// Why some matrices aren't a representation. A number is the index of the first that's at fault.
+pub type Mismatch = no_matrices | not_square(Int) | different_size(Int) | different_field(Int)
+
+Mismatch is Shown {
+  fn text(self) -> Text {
+    match self {
+      :no_matrices => "a representation needs at least one matrix"
+      :not_square(index) => "matrix {index} isn't square"
+      :different_size(index) => "matrix {index} isn't the same size as matrix 0"
+      :different_field(index) => "matrix {index} isn't over the same field as matrix 0"
+    }
+  }
+}
+
+pub fn Representation.new(take generators: List<Matrix>) -> Representation fails Mismatch {
+  first = generators.first() else fail :no_matrices
+  (field, dimension) = (first.field, first.rows)
+  for index, generator in generators {
+    if generator.rows != generator.columns { fail :not_square(index) }
+    if generator.rows != dimension { fail :different_size(index) }
+    if generator.field != field { fail :different_field(index) }
+  }
+
+  Representation { field, dimension, generators }
+}
+
+// Returns the smallest subspace that holds the rows of `seeds` and is preserved by every generator.
+internal fn Representation.spin(self, take seeds: Matrix) -> Subspace {
+  var span = Subspace.zero(@field, @dimension)
+  @spin_onto(edit span, seeds)
+  span
+}
+
+// Like `spin`, but grows a subspace that's already preserved.
+internal fn Representation.spin_onto(self, edit span: Subspace, take seeds: Matrix) {
+  // All the vectors that one round gained are multiplied together in the next, so that the work is
+  // done in tiles.
+  var frontier = span.add(seeds)
+  while frontier.rows > 0 {
+    var gained = Matrix.zero(@field, 0, @dimension)
+    for generator in @generators {
+      if span.is_everything() { return }
+      gained.append(span.add(frontier.times(generator)))
+    }
+
+    frontier = gained
+  }
+}
+
+// The transposes preserve the annihilator of each subspace that the generators preserve.
+internal fn Representation.transposed(self) -> Representation {
+  generators = @generators.map(generator => generator.transposed())
+  Representation { field: @field, dimension: @dimension, generators }
+}
+
+// Returns the action on a preserved subspace, in that subspace's basis.
+internal fn Representation.restricted_to(self, span: Subspace) -> Representation {
+  generators = @generators.map(generator => span.basis.times(generator.columns_at(span.pivots)))
+  Representation { field: @field, dimension: span.dimension(), generators }
+}
+
+// Returns the action on the quotient by a preserved subspace, in the basis of its free columns.
+internal fn Representation.quotient_by(self, span: Subspace) -> Representation {
+  free = span.free_columns()
+  projection = span.projection()
+  generators = @generators.map(generator => generator.rows_at(free).times(projection))
+  Representation { field: @field, dimension: @dimension - span.dimension(), generators }
+}

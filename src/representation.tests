@@ -1,0 +1,46 @@
+import random
+import ./plain
+import ./samples
+
+type Side = Int where 1 <= it <= 20
+type Count = Int where 1 <= it <= 3
+
+test "matrices that don't fit together are refused" {
+  one = Matrix.identity(:gf3, 2)
+  expect Representation.new([]) fails :no_matrices
+  expect Representation.new([one, Matrix.zero(:gf3, 2, 3)]) fails :not_square(1)
+  expect Representation.new([one, one, Matrix.zero(:gf3, 3, 3)]) fails :different_size(2)
+  expect Representation.new([one, Matrix.zero(:gf5, 2, 2)]) fails :different_field(1)
+  expect "{Mismatch.not_square(1)}" == "matrix 1 isn't square"
+}
+
+test "spinning, and the two actions that it gives, match the plain version" (
+  field: Field,
+  lower: Side,
+  upper: Side,
+  count: Count,
+  seed: u64,
+) {
+  var rng = random.new(seed)
+  prime = Int(field.order)
+  whole = samples.layered(edit rng, field, [lower, upper], count)
+  generators = samples.rows_of(whole)
+
+  // A null vector has a fair chance of lying in the hidden subspace.
+  seeds = whole.generators[0].null_space()
+  span = whole.spin(seeds)
+  basis = span.basis.to_rows()
+  expect basis == plain.spin(prime, generators, seeds.to_rows())
+  if basis.is_empty() or span.is_everything() { return }
+
+  projection = span.projection().to_rows()
+  expect plain.rank(prime, projection) == whole.dimension - basis.size
+  expect plain.rank(prime, plain.product(prime, basis, projection)) == 0
+  inside = samples.rows_of(whole.restricted_to(span))
+  outside = samples.rows_of(whole.quotient_by(span))
+  for index, generator in generators {
+    expect plain.product(prime, basis, generator) == plain.product(prime, inside[index], basis)
+    expect plain.product(prime, generator, projection)
+      == plain.product(prime, projection, outside[index])
+  }
+}
