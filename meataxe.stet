@@ -3,6 +3,7 @@
 
 pub module
 
+import ./src/certificate
 import ./src/field
 import ./src/matrix
 import ./src/representation
@@ -12,3 +13,6 @@ pub type Matrix = matrix.Matrix
 pub type RaggedRow = matrix.RaggedRow
 pub type Representation = representation.Representation
 pub type Mismatch = representation.Mismatch
+pub type Certificate = certificate.Certificate
+pub type Step = certificate.Step
+pub type Gap = certificate.Gap

@@ -102,3 +102,15 @@ pub fn spin(prime: Int, generators: [Rows], seeds: Rows) -> Rows {
     basis = larger
   }
 }
+
+// Tries every vector but zero, so it's only for small spaces.
+pub fn is_irreducible(prime: Int, generators: [Rows]) -> Bool {
+  size = generators[0].size
+  for number in 1..prime.pow(size) {
+    vector = digits(number, prime, size)
+    is_first_of_its_line = vector.first_where(entry => entry != 0) == 1
+    if is_first_of_its_line and spin(prime, generators, [vector]).size < size { return false }
+  }
+
+  size > 0
+}
