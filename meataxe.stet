@@ -4,6 +4,7 @@
 pub module
 
 import ./src/certificate
+import ./src/decomposition
 import ./src/field
 import ./src/matrix
 import ./src/representation
@@ -16,3 +17,7 @@ pub type Mismatch = representation.Mismatch
 pub type Certificate = certificate.Certificate
 pub type Step = certificate.Step
 pub type Gap = certificate.Gap
+pub type Decomposition = decomposition.Decomposition
+pub type Piece = decomposition.Piece
+pub type Verdict = decomposition.Verdict
+pub type Flaw = decomposition.Flaw

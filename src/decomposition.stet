@@ -1,0 +1,116 @@
+// The result of splitting, and the check of it. Nothing here depends on how it was found.
+import ./certificate { Certificate, Gap }
+import ./matrix { Matrix }
+import ./representation { Representation }
+
+// A piece that's undecided may or may not split further.
+pub type Verdict = irreducible(Certificate) | undecided
+
+// The smaller matrices, in the same order as the original ones.
+pub data Piece { action: Representation, verdict: Verdict }
+
+// For each original matrix g, `basis * g * inverse` has the pieces' matrices down its diagonal, and
+// zeros above them.
+pub data Decomposition { basis: Matrix, inverse: Matrix, pieces: List<Piece> }
+
+// Why a decomposition is wrong. Pieces and matrices are named by their indexes.
+pub type Flaw =
+  | misshapen_piece(Int)
+  | wrong_total
+  | bad_basis
+  | not_preserved(Int, Int)
+  | wrong_block(Int, Int)
+  | bad_certificate(Int, Gap)
+
+Flaw is Shown {
+  fn text(self) -> Text {
+    match self {
+      :misshapen_piece(piece) =>
+        "piece {piece} is empty, or has the wrong field or count of matrices"
+      :wrong_total => "the pieces' dimensions don't add up to the original"
+      :bad_basis => "the basis and its inverse have the wrong shape, or aren't inverses"
+      :not_preserved(piece, matrix) => "matrix {matrix} doesn't preserve piece {piece}'s subspace"
+      :wrong_block(piece, matrix) => "matrix {matrix} doesn't act as piece {piece} says"
+      :bad_certificate(piece, gap) => "for piece {piece}, {gap}"
+    }
+  }
+}
+
+pub fn Decomposition.dimensions(self) -> List<Size> { @pieces.map(piece => piece.action.dimension) }
+
+// Returns whether every piece is irreducible, so that the pieces are the composition factors.
+pub fn Decomposition.is_complete(self) -> Bool {
+  @pieces.all(piece => piece.verdict is :irreducible(_))
+}
+
+// Returns a basis, as rows, of the preserved subspace that the first `count` pieces make up.
+pub fn Decomposition.subspace(self, count: Int) -> Matrix {
+  require 0 <= count <= @pieces.size
+
+  @basis.row_range(0, @pieces[..count].sum(piece => piece.action.dimension))
+}
+
+// Returns only if this is a true decomposition of `whole`, and each certificate in it is sound.
+pub fn Decomposition.check(self, whole: Representation) fails Flaw {
+  check_shapes(@pieces, whole)
+
+  (field, size) = (whole.field, whole.dimension)
+  if not @basis.has_shape(field, size, size) { fail :bad_basis }
+  if not @inverse.has_shape(field, size, size) { fail :bad_basis }
+  if @basis.times(@inverse) != Matrix.identity(field, size) { fail :bad_basis }
+
+  for index, generator in whole.generators {
+    check_blocks(@basis.times(generator).times(@inverse), @pieces, index)
+  }
+
+  for index, piece in @pieces {
+    if piece.verdict is :irreducible(certificate) {
+      certificate.check(piece.action) catch gap { fail :bad_certificate(index, gap) }
+    }
+  }
+}
+
+fn check_shapes(pieces: [Piece], whole: Representation) fails Flaw {
+  var remaining = whole.dimension
+  for index, piece in pieces {
+    action = piece.action
+    is_alike = action.field == whole.field and action.generators.size == whole.generators.size
+    if action.dimension == 0 or not is_alike { fail :misshapen_piece(index) }
+    if action.dimension > remaining { fail :wrong_total }
+    remaining -= action.dimension
+  }
+
+  if remaining != 0 { fail :wrong_total }
+}
+
+// `form` is the generator with this index, in the new basis.
+fn check_blocks(form: Matrix, pieces: [Piece], generator: Int) fails Flaw {
+  var start = 0
+  for index, piece in pieces {
+    block = piece.action.generators[generator]
+    if not has_zeros_beside(form, start, block.rows) { fail :not_preserved(index, generator) }
+    if not has_block(form, start, block) { fail :wrong_block(index, generator) }
+    start += block.rows
+  }
+}
+
+// Returns whether there are only zeros to the right of a block on the diagonal.
+fn has_zeros_beside(form: Matrix, start: Int, size: Int) -> Bool {
+  for row in start..start + size {
+    for column in start + size..form.columns {
+      if form.get(row, column) != 0 { return false }
+    }
+  }
+
+  true
+}
+
+fn has_block(form: Matrix, start: Int, block: Matrix) -> Bool {
+  for row in 0..block.rows {
+    for column in 0..block.columns {
+      if form.get(start + row, start + column) != block.get(row, column) { return false }
+    }
+  }
+
+  true
+}
