@@ -8,6 +8,7 @@ import ./src/decomposition
 import ./src/field
 import ./src/matrix
 import ./src/representation
+import ./src/splitting
 
 pub type Field = field.Field
 pub type Matrix = matrix.Matrix
@@ -21,3 +22,12 @@ pub type Decomposition = decomposition.Decomposition
 pub type Piece = decomposition.Piece
 pub type Verdict = decomposition.Verdict
 pub type Flaw = decomposition.Flaw
+pub type Options = splitting.Options
+
+// Splits a representation as far as the search can. Each piece comes with a proof that it's
+// irreducible, or else is undecided. The result has already passed `Decomposition.check`.
+pub fn split(whole: Representation, options: Options = Options {}) -> Decomposition {
+  found = splitting.propose(whole, options)
+  found.check(whole) catch flaw { panic("the search has a bug: {flaw}") }
+  found
+}

@@ -33,3 +33,30 @@ pub fn layered(edit rng: Rng, field: Field, sizes: [Int], count: Size) -> Repres
 
   disguised(edit rng, of_rows(field, generators))
 }
+
+// The symmetric group on this many points, which permutes the coordinates.
+pub fn symmetric_group(field: Field, points: Size) -> Representation {
+  exchange = List.filled_by(points, point => if point < 2 { 1 - point } else { point })
+  permutations(field, [exchange, List.filled_by(points, point => (point + 1) % points)])
+}
+
+pub fn cyclic_group(field: Field, points: Size) -> Representation {
+  permutations(field, [List.filled_by(points, point => (point + 1) % points)])
+}
+
+// Each generator lists the image of each point.
+pub fn permutations(field: Field, generators: [List<Int>]) -> Representation {
+  of_rows(field, generators.map(images => {
+    images.map(image => List.filled_by(images.size, point => Int(point == image)))
+  }))
+}
+
+// Returns the tensor product, on which each pair of generators acts together.
+pub fn tensor(a: Representation, b: Representation) -> Representation {
+  (left, right) = (rows_of(a), rows_of(b))
+  of_rows(a.field, List.filled_by(left.size, index => {
+    left[index].flat_map(outer => right[index].map(inner => {
+      outer.flat_map(factor => inner.map(entry => factor * entry))
+    }))
+  }))
+}

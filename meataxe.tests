@@ -1,0 +1,145 @@
+import random
+import ./src/plain
+import ./src/samples
+
+type Small = Int where 1 <= it <= 3
+type Sizes = List<Small> where 1 <= it.size <= 6
+
+// Checks what a decomposition promises about subspaces and blocks, with plain arithmetic alone.
+fn expect_true_of(whole: Representation, found: Decomposition) {
+  prime = Int(whole.field.order)
+  basis = found.basis.to_rows()
+  inverse = found.inverse.to_rows()
+  expect found.dimensions().sum() == whole.dimension
+  expect plain.product(prime, basis, inverse) == plain.identity(whole.dimension)
+  for index, generator in samples.rows_of(whole) {
+    form = plain.product(prime, plain.product(prime, basis, generator), inverse)
+    var start = 0
+    for count, piece in found.pieces {
+      end = start + piece.action.dimension
+      block = form[start..end].map(row => row[start..end].list())
+      expect block == piece.action.generators[index].to_rows()
+
+      subspace = found.subspace(count + 1).to_rows()
+      expect plain.rank(prime, subspace + plain.product(prime, subspace, generator)) == end
+      start = end
+    }
+  }
+}
+
+// Returns the dimensions of the composition factors, in increasing order.
+fn factors_of(whole: Representation) -> List<Size> {
+  found = split(whole)
+  expect found.is_complete()
+  found.dimensions().sorted()
+}
+
+test "hidden layers are split into pieces that brute force finds irreducible" (
+  field: Field,
+  sizes: Sizes,
+  count: Small,
+  seed: Int,
+) {
+  var rng = random.new(seed)
+  whole = samples.layered(edit rng, field, sizes, count)
+  found = split(whole, Options { seed })
+  expect_true_of(whole, found)
+  expect found.is_complete()
+  for piece in found.pieces {
+    expect plain.is_irreducible(field.order, samples.rows_of(piece.action))
+  }
+}
+
+test "every pair of 2 by 2 matrices over GF(2) gets brute force's verdict" {
+  for number in 0..256 {
+    e = plain.digits(number, 2, 8)
+    generators: List<plain.Rows> = [[[e[0], e[1]], [e[2], e[3]]], [[e[4], e[5]], [e[6], e[7]]]]
+    expected: List<Size> = if plain.is_irreducible(2, generators) { [2] } else { [1, 1] }
+    expect factors_of(samples.of_rows(:gf2, generators)) == expected
+  }
+}
+
+test "a search that runs out of attempts says undecided, and is still true" (
+  field: Field,
+  sizes: Sizes,
+  seed: Int,
+) {
+  var rng = random.new(seed)
+  whole = samples.layered(edit rng, field, sizes + [2], 2)
+  expect split(whole, Options { attempts: 0 }).pieces
+    == [Piece { action: whole, verdict: :undecided }]
+
+  found = split(whole, Options { seed, attempts: 1 })
+  expect_true_of(whole, found)
+  for piece in found.pieces {
+    if piece.verdict is :irreducible(_) {
+      expect plain.is_irreducible(field.order, samples.rows_of(piece.action))
+    }
+  }
+}
+
+test "a symmetric group's points split once more when the prime divides their number" {
+  field = each(Field.all)
+  points = each(5, 6, 7, 22, 39, 70)
+  expected: List<Size> = if points % field.order == 0 {
+    [1, 1, points - 2]
+  } else {
+    [1, points - 1]
+  }
+
+  expect factors_of(samples.symmetric_group(field, points)) == expected
+}
+
+// The expected dimensions are those of the Golay codes, and of their quotients.
+test "Mathieu groups and cyclic shifts reveal the Golay codes" {
+  shift = List.filled_by(23, point => (point + 1) % 23) + [23]
+  mix: List<Int> = [
+    0, 1, 16, 12, 3, 5, 8, 17, 2, 6, 11, 22, 13, 18, 19, 14, 9, 10, 4, 21, 15, 20, 7, 23,
+  ]
+  turn: List<Int> = [
+    23, 22, 11, 15, 17, 9, 19, 13, 20, 5, 16, 2, 21, 7, 18, 3, 10, 4, 14, 6, 8, 12, 1, 0,
+  ]
+  expect factors_of(samples.permutations(:gf2, [shift, mix, turn])) == [1, 1, 11, 11]
+  expect factors_of(samples.permutations(:gf3, [shift, mix, turn])) == [1, 1, 22]
+  expect factors_of(samples.permutations(:gf5, [shift, mix, turn])) == [1, 23]
+  expect factors_of(samples.cyclic_group(:gf2, 23)) == [1, 11, 11]
+  expect factors_of(samples.cyclic_group(:gf3, 11)) == [1, 5, 5]
+}
+
+test "a piece that would split over a larger field is still proved irreducible" {
+  expect factors_of(samples.cyclic_group(:gf2, 101)) == [1, 100]
+
+  // The turn of order 3 has its eigenvalues in GF(4). Here it's mixed with a symmetric group's 4.
+  turn = samples.of_rows(:gf2, [[[1, 0], [0, 1]], [[0, 1], [1, 1]]])
+  expect factors_of(samples.tensor(samples.symmetric_group(:gf2, 5), turn)) == [2, 8]
+}
+
+test "repeated pieces are taken apart" {
+  field = each(Field.gf7, :gf11, :gf13)
+  var rng = random.new(4)
+  points = samples.symmetric_group(field, 5)
+
+  // By the character table of the symmetric group on five points.
+  square = samples.disguised(edit rng, samples.tensor(points, points))
+  expect factors_of(square) == [1, 1, 4, 4, 4, 5, 6]
+  expect_true_of(square, split(square))
+}
+
+test "scalars, zeros and a group of the field's own order split into lines" {
+  field = each(Field.all)
+  order = Int(field.order)
+  identity = Matrix.identity(field, 40)
+  expect factors_of(Representation.new([identity.scaled(each(0, 1, -1))])) == List.filled(40, 1)
+  expect factors_of(samples.cyclic_group(field, order)) == List.filled(order, 1)
+}
+
+test "the zero space has no pieces, and a line needs no search" {
+  expect split(Representation.new([Matrix.zero(:gf3, 0, 0)])).pieces.is_empty()
+  expect split(Representation.new([Matrix.zero(:gf3, 1, 1)]), Options { attempts: 0 }).is_complete()
+}
+
+test "a seed always gives the same result" {
+  whole = samples.symmetric_group(:gf3, 12)
+  expect split(whole, Options { seed: 5 }) == split(whole, Options { seed: 5 })
+  expect split(whole, Options { seed: 5 }) != split(whole, Options { seed: 6 })
+}

@@ -1,0 +1,85 @@
+// The random search for one preserved subspace, or for a proof that there is none.
+import random { Rng }
+import ./certificate { Certificate, Step, for_a_line }
+import ./matrix { Matrix }
+import ./polynomial { Polynomial, shortest_recurrence }
+import ./representation { Representation }
+import ./subspace { Subspace }
+
+// A subspace that's found is neither zero nor the whole space.
+internal type Finding = subspace(Subspace) | proof(Certificate)
+
+// Returns none if that many random combinations settle nothing.
+internal fn search(action: Representation, attempts: Size, edit rng: Rng) -> Finding? {
+  if action.dimension == 1 { return :proof(for_a_line(action)) }
+
+  dual = action.transposed()
+  var element = Matrix.zero(action.field, action.dimension, action.dimension), steps = List<Step>()
+  for _ in 0..attempts {
+    step = random_step(action, edit rng)
+    element = step.apply(action, element)
+    steps.push(step)
+
+    factor = singular_factor(element, edit rng) else continue
+    singular = factor.at(element)
+    vectors = singular.null_space()
+    vector = vectors.row_range(0, 1)
+    span = action.spin(vector)
+    if not span.is_everything() { return :subspace(span) }
+
+    covector = Subspace.of(singular).annihilator().row_range(0, 1)
+    dual_span = dual.spin(covector)
+    if not dual_span.is_everything() { return :subspace(Subspace.of(dual_span.annihilator())) }
+
+    if vectors.rows == factor.degree() {
+      return :proof(Certificate { steps, polynomial: factor.coefficients, vector, covector })
+    }
+  }
+
+  none
+}
+
+fn random_step(action: Representation, edit rng: Rng) -> Step {
+  left = random_weights(action, edit rng)
+  right = random_weights(action, edit rng)
+  Step { left, right, added: random_weights(action, edit rng) }
+}
+
+fn random_weights(action: Representation, edit rng: Rng) -> List<u8> {
+  List.filled_by(action.generators.size + 1, _ => u8(rng.below(action.field.order)))
+}
+
+fn random_vector(element: Matrix, edit rng: Rng) -> Matrix {
+  Matrix.filled_by(element.field, 1, element.rows, (_, _) => rng.below(element.field.order))
+}
+
+// Returns an irreducible polynomial of low degree that's singular at the element, unless the random
+// vectors are unlucky. It's Wiedemann's method: for any row u and column w, the shortest recurrence
+// of the numbers u * element^i * w divides the element's minimal polynomial.
+fn singular_factor(element: Matrix, edit rng: Rng) -> Polynomial? {
+  // A product of matrices is far cheaper than its rows done one at a time, so u moves in jumps, and
+  // w takes the steps in between.
+  var jump = element.times(element)
+  for _ in 1..squarings { jump = jump.times(jump) }
+  jump_length = 1 << squarings
+  rows = orbit(random_vector(element, edit rng), jump, 2 * element.rows / jump_length + 1)
+  columns = orbit(random_vector(element, edit rng), element.transposed(), jump_length)
+
+  terms = rows.times(columns.transposed()).to_rows().flatten()
+  recurrence = shortest_recurrence(element.field, terms.map(term => u8(term)))
+  if recurrence.degree() < 1 { none } else { recurrence.lowest_factor() }
+}
+
+// One more would cost more than it saves in products of a row and a matrix.
+const squarings = 4
+
+// Returns the first `count` of v, v * matrix, v * matrix^2 and so on, as rows.
+fn orbit(take vector: Matrix, matrix: Matrix, count: Int) -> Matrix {
+  var rows = copy vector
+  for _ in 1..count {
+    vector = vector.times(matrix)
+    rows.append(vector)
+  }
+
+  rows
+}
