@@ -76,8 +76,9 @@ fn combination(action: Representation, steps: [Step]) -> Matrix {
 }
 
 // A step doubles the length of the words in the combination, for the price of one product.
-internal fn Step.apply(self, action: Representation, element: Matrix) -> Matrix {
-  product = plus_weighted(element, action, @left).times(plus_weighted(element, action, @right))
+internal fn Step.apply(self, action: Representation, take element: Matrix) -> Matrix {
+  left = plus_weighted(copy element, action, @left)
+  product = left.times(plus_weighted(element, action, @right))
   plus_weighted(product, action, @added)
 }
 

@@ -16,6 +16,7 @@ pub fn Subspace.zero(field: Field, width: Size) -> Subspace {
 }
 
 // Returns the subspace that the rows span.
+// allow(may-not-terminate): each call, whether direct or through `add`, has about half the rows.
 pub fn Subspace.of(take rows: Matrix) -> Subspace {
   if rows.rows <= rows_in_a_batch {
     pivots = rows.eliminate()
