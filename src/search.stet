@@ -25,7 +25,7 @@ internal fn search(action: Representation, attempts: Size, edit rng: Rng) -> Fin
     vectors = singular.null_space()
     vector = vectors.row_range(0, 1)
     span = action.spin(vector)
-    if not span.is_everything() { return :subspace(span) }
+    if not span.is_everything() { return :subspace(enlarged(action, span, singular, vectors)) }
 
     covector = Subspace.of(singular).annihilator().row_range(0, 1)
     dual_span = dual.spin(covector)
@@ -37,6 +37,33 @@ internal fn search(action: Representation, attempts: Size, edit rng: Rng) -> Fin
   }
 
   none
+}
+
+// Splitting costs the same however little comes off, so with many small pieces it pays to take off
+// several at once. This grows a small subspace by the rest of the null vectors, and then by those
+// of the singular matrix's powers. It stops short of the whole space.
+fn enlarged(
+  action: Representation,
+  take span: Subspace,
+  take singular: Matrix,
+  take vectors: Matrix,
+) -> Subspace {
+  var used = 1
+  while 4 * span.dimension() < action.dimension {
+    if used == vectors.rows {
+      singular = singular.times(singular)
+      vectors = singular.null_space()
+      if vectors.rows == used { break }
+    }
+
+    used = min(2 * used, vectors.rows)
+    var larger = copy span
+    action.spin_onto(edit larger, vectors.row_range(0, used))
+    if larger.is_everything() { break }
+    span = larger
+  }
+
+  span
 }
 
 fn random_step(action: Representation, edit rng: Rng) -> Step {
