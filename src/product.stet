@@ -36,9 +36,22 @@ internal fn Matrix.add_product(edit self, left: Matrix, right: Matrix) {
 fn Matrix.add_product_by_rows(edit self, left: Matrix, right: Matrix) {
   field = @field
   for row in 0..@rows {
-    for inner in 0..left.columns {
-      factor = left.get(row, inner)
-      if factor != 0 { field.add_scaled(edit @row(row), right.row(inner), factor) }
+    if field is not :gf2 {
+      for inner, factor in left.row(row)[..left.columns] {
+        field.add_scaled(edit @row(row), right.row(inner), factor)
+      }
+
+      continue
+    }
+
+    // A branch on each bit would be mispredicted half the time, so this goes from one 1 to the
+    // next.
+    for first in 0..left.columns by 64 {
+      var ones = left.row(row).load_le64(first / 8)
+      while ones != 0 {
+        field.add_scaled(edit @row(row), right.row(first + ones.trailing_zeros()), 1)
+        ones &= ones - 1
+      }
     }
   }
 }
