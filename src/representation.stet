@@ -48,7 +48,8 @@ internal fn Representation.spin(self, take seeds: Matrix) -> Subspace {
 internal fn Representation.spin_onto(self, edit span: Subspace, take seeds: Matrix) {
   // All the vectors that one round gained are multiplied together in the next, so that the work is
   // done in tiles.
-  var frontier = span.add(seeds)
+  var frontier = span.add(seeds), rounds = 0
+  var leap: Matrix? = none
   while frontier.rows > 0 {
     var gained = Matrix.zero(@field, 0, @dimension)
     for generator in @generators {
@@ -56,8 +57,27 @@ internal fn Representation.spin_onto(self, edit span: Subspace, take seeds: Matr
       gained.append(span.add(frontier.times(generator)))
     }
 
+    if leap is some(power) { gained.append(span.add(frontier.times(power))) }
     frontier = gained
+    rounds += 1
+
+    // A long cycle gains one vector in each round, which is too few for tiles. So once that many
+    // rounds have gone by, all that they gained is moved ahead by as many in each round.
+    if rounds == 1 << leap_squarings and span.dimension() < @dimension / 4 {
+      leap = @leap()
+      frontier = span.basis
+    }
   }
+}
+
+const leap_squarings = 7
+
+// Returns a high power of the generators' sum, which preserves every subspace that they all do.
+fn Representation.leap(self) -> Matrix {
+  var power = Matrix.zero(@field, @dimension, @dimension)
+  for generator in @generators { power.add_scaled(generator, 1) }
+  for _ in 0..leap_squarings { power = power.times(power) }
+  power
 }
 
 // The transposes preserve the annihilator of each subspace that the generators preserve.

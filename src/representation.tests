@@ -44,3 +44,15 @@ test "spinning, and the two actions that it gives, match the plain version" (
       == plain.product(prime, projection, outside[index])
   }
 }
+
+// The shifts of e(0) - e(gap) span the vectors that add up to zero in each class modulo the gap.
+test "a spin that's long enough to leap gains no more and no less than it should" {
+  field = each(Field.gf2, :gf13)
+  gap = each(1, 200)
+  seed = Matrix.filled_by(field, 1, 600, (_, point) => Int(point == 0) - Int(point == gap))
+  expected = Matrix.filled_by(field, 600 - gap, 600, (row, point) => {
+    Int(point == row) - Int(point == 600 - gap + row % gap)
+  })
+
+  expect samples.cyclic_group(field, 600).spin(seed).basis == expected
+}
