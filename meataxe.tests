@@ -143,3 +143,24 @@ test "a seed always gives the same result" {
   expect split(whole, Options { seed: 5 }) == split(whole, Options { seed: 5 })
   expect split(whole, Options { seed: 5 }) != split(whole, Options { seed: 6 })
 }
+
+// Over GF(2^20), these are the matrices [[a, 0], [b, a^2]]. Nearly every combination has the same
+// irreducible polynomial on both halves, and only one null vector in a million is in the subspace.
+test "two copies of a piece over a large field are split, even when they're twisted together" {
+  // Multiplication by x, modulo the irreducible x^20 + x^3 + 1.
+  x = Matrix.filled_by(:gf2, 20, 20, (row, column) => {
+    Int(if row < 19 { column == row + 1 } else { column == 0 or column == 3 })
+  })
+
+  x_squared = x.times(x)
+  diagonal = Matrix.filled_by(:gf2, 40, 40, (row, column) => {
+    if row / 20 != column / 20 { return 0 }
+    if row < 20 { x.get(row, column) } else { x_squared.get(row - 20, column - 20) }
+  })
+
+  shear = Matrix.filled_by(:gf2, 40, 40, (row, column) => Int(row == column or row == column + 20))
+  twisted = Representation.new([diagonal, diagonal.times(diagonal).times(diagonal).times(shear)])
+  var rng = random.new(1)
+  found = split(samples.disguised(edit rng, twisted), Options { seed: each(0..8) })
+  expect found.dimensions() == [20, 20] and found.is_complete()
+}

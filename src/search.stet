@@ -15,7 +15,7 @@ internal fn search(action: Representation, attempts: Size, edit rng: Rng) -> Fin
 
   dual = action.transposed()
   var element = Matrix.zero(action.field, action.dimension, action.dimension), steps = List<Step>()
-  for _ in 0..attempts {
+  for attempt in 0..attempts {
     step = random_step(action, edit rng)
     element = step.apply(action, element)
     steps.push(step)
@@ -34,9 +34,38 @@ internal fn search(action: Representation, attempts: Size, edit rng: Rng) -> Fin
     if vectors.rows == factor.degree() {
       return :proof(Certificate { steps, polynomial: factor.coefficients, vector, covector })
     }
+
+    if attempt >= attempts_before_commutators {
+      other = random_step(action, edit rng).apply(action, copy element)
+      twisted = action.spin(commutator_seed(vector, element, other, singular))
+      if twisted.dimension() > 0 and not twisted.is_everything() { return :subspace(twisted) }
+    }
   }
 
   none
+}
+
+// Commutators about double an attempt's cost, and few searches last long enough to need them.
+const attempts_before_commutators = 6
+
+// Where copies of one piece over a large field are twisted together, hardly any null vector lies in
+// a preserved subspace. Ivanyos and Lux showed that its image under a commutator usually does, once
+// that's projected back onto the space that powers of the singular matrix send to zero.
+fn commutator_seed(
+  vector: Matrix,
+  element: Matrix,
+  other: Matrix,
+  take singular: Matrix,
+) -> Matrix {
+  var image = vector.times(other).times(element)
+  image.add_scaled(vector.times(element).times(other), -1)
+
+  for _ in 0..element.rows.bit_width() { singular = singular.times(singular) }
+  var basis = singular.null_space(), projected = copy basis
+  basis.append(singular.echelon_form())
+  projected.append(Matrix.zero(basis.field, basis.rows - projected.rows, basis.columns))
+  inverse = basis.inverse() else panic("a high power's null space and rows make up a basis")
+  image.times(inverse).times(projected)
 }
 
 // Splitting costs the same however little comes off, so with many small pieces it pays to take off
