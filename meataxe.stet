@@ -27,6 +27,9 @@ pub type Options = splitting.Options
 // Splits a representation as far as the search can. Each piece comes with a proof that it's
 // irreducible, or else is undecided. The result has already passed `Decomposition.check`.
 pub fn split(whole: Representation, options: Options = Options {}) -> Decomposition {
+  claim result.check(whole) succeeds
+  claim result.pieces.sum(piece => piece.action.dimension) == whole.dimension
+
   found = splitting.propose(whole, options)
   found.check(whole) catch flaw { panic("the search has a bug: {flaw}") }
   found

@@ -52,6 +52,23 @@ pub fn Decomposition.subspace(self, count: Int) -> Matrix {
 
 // Returns only if this is a true decomposition of `whole`, and each certificate in it is sound.
 pub fn Decomposition.check(self, whole: Representation) fails Flaw {
+  claim if succeeds { share_out(@pieces, whole) }
+  claim if succeeds {
+    @basis.times(@inverse) == Matrix.identity(whole.field, whole.dimension)
+  }
+
+  claim if succeeds {
+    every index, generator in whole.generators {
+      check_blocks(@basis.times(generator).times(@inverse), @pieces, index) succeeds
+    }
+  }
+
+  claim if succeeds {
+    every piece in @pieces {
+      if piece.verdict is :irreducible(certificate) { certificate.check(piece.action) succeeds }
+    }
+  }
+
   check_shapes(@pieces, whole)
 
   (field, size) = (whole.field, whole.dimension)
@@ -71,8 +88,12 @@ pub fn Decomposition.check(self, whole: Representation) fails Flaw {
 }
 
 fn check_shapes(pieces: [Piece], whole: Representation) fails Flaw {
+  claim succeeds == share_out(pieces, whole)
+
   var remaining = whole.dimension
   for index, piece in pieces {
+    invariant remaining == whole.dimension - total(pieces[..index])
+
     action = piece.action
     is_alike = action.field == whole.field and action.generators.size == whole.generators.size
     if action.dimension == 0 or not is_alike { fail :misshapen_piece(index) }
@@ -85,17 +106,39 @@ fn check_shapes(pieces: [Piece], whole: Representation) fails Flaw {
 
 // `form` is the generator with this index, in the new basis.
 fn check_blocks(form: Matrix, pieces: [Piece], generator: Int) fails Flaw {
+  proved require form.rows == total(pieces), form.columns == form.rows
+  proved require every piece in pieces { 0 <= generator < piece.action.generators.size }
+
+  // No piece's rows lead into a later piece, so the first few pieces always make up a subspace that
+  // the generator preserves.
+  claim if succeeds {
+    every index, piece in pieces {
+      has_zeros_beside(form, total(pieces[..index]), piece.action.dimension)
+        and has_block(form, total(pieces[..index]), piece.action.generators[generator])
+    }
+  }
+
   var start = 0
   for index, piece in pieces {
-    block = piece.action.generators[generator]
-    if not has_zeros_beside(form, start, block.rows) { fail :not_preserved(index, generator) }
-    if not has_block(form, start, block) { fail :wrong_block(index, generator) }
-    start += block.rows
+    invariant start == total(pieces[..index])
+
+    size = piece.action.dimension
+    if not has_zeros_beside(form, start, size) { fail :not_preserved(index, generator) }
+    if not has_block(form, start, piece.action.generators[generator]) {
+      fail :wrong_block(index, generator)
+    }
+
+    start += size
   }
 }
 
 // Returns whether there are only zeros to the right of a block on the diagonal.
 fn has_zeros_beside(form: Matrix, start: Int, size: Int) -> Bool {
+  require 0 <= start, start + size <= form.rows, size >= 0
+  claim result == every row in start..start + size {
+    every column in start + size..form.columns { form.get(row, column) == 0 }
+  }
+
   for row in start..start + size {
     for column in start + size..form.columns {
       if form.get(row, column) != 0 { return false }
@@ -106,6 +149,13 @@ fn has_zeros_beside(form: Matrix, start: Int, size: Int) -> Bool {
 }
 
 fn has_block(form: Matrix, start: Int, block: Matrix) -> Bool {
+  require 0 <= start, start + block.rows <= form.rows, start + block.columns <= form.columns
+  claim result == every row in 0..block.rows {
+    every column in 0..block.columns {
+      form.get(start + row, start + column) == block.get(row, column)
+    }
+  }
+
   for row in 0..block.rows {
     for column in 0..block.columns {
       if form.get(start + row, start + column) != block.get(row, column) { return false }
@@ -113,4 +163,16 @@ fn has_block(form: Matrix, start: Int, block: Matrix) -> Bool {
   }
 
   true
+}
+
+// The claims are written in terms of these definitions, which are never compiled.
+
+spec fn total(pieces: [Piece]) -> Int { pieces.sum(piece => piece.action.dimension) }
+
+spec fn share_out(pieces: [Piece], whole: Representation) -> Bool {
+  total(pieces) == whole.dimension and every piece in pieces {
+    piece.action.dimension > 0
+      and piece.action.field == whole.field
+      and piece.action.generators.size == whole.generators.size
+  }
 }

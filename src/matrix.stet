@@ -100,12 +100,12 @@ pub fn Matrix.set(edit self, row: Int, column: Int, number: Int) {
 pub fn Matrix.is_zero(self) -> Bool { @bytes.all(byte => byte == 0) }
 
 pub fn Matrix.has_shape(self, field: Field, rows: Int, columns: Int) -> Bool {
-  claim result == (@field == field and @rows == rows and @columns == columns)
-
   @field == field and @rows == rows and @columns == columns
 }
 
 pub fn Matrix.plus(self, other: Matrix) -> Matrix {
+  require other.has_shape(@field, @rows, @columns)
+
   var sum = copy self
   sum.add_scaled(other, 1)
   sum

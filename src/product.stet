@@ -17,6 +17,7 @@ const smallest_side_for_tables = 16
 
 pub fn Matrix.times(self, right: Matrix) -> Matrix {
   require right.field == @field, right.rows == @columns
+  claim result.has_shape(@field, @rows, right.columns)
 
   var product = Matrix.zero(@field, @rows, right.columns)
   product.add_product(self, right)

@@ -34,6 +34,7 @@ type Move { from: Size, to: Size, bits: Size }
 
 internal fn Matrix.columns_at(self, indexes: [Int]) -> Matrix {
   require indexes.all(index => 0 <= index < @columns)
+  claim result.has_shape(@field, @rows, indexes.size)
 
   var picked = Matrix.zero(@field, @rows, indexes.size)
   moves = moves_for(indexes, entry_bits(@field))
@@ -68,6 +69,8 @@ fn moves_for(indexes: [Int], bits: Int) -> List<Move> {
 }
 
 pub fn Matrix.transposed(self) -> Matrix {
+  claim result.has_shape(@field, @columns, @rows)
+
   var flipped = Matrix.zero(@field, @columns, @rows)
   if @field is :gf2 {
     transpose_tiles<64>(edit flipped, self)

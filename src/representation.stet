@@ -8,6 +8,7 @@ pub type Representation {
   pub readonly dimension: Size,
   pub readonly generators: List<Matrix>,
 }
+  claim every generator in @generators { generator.has_shape(@field, @dimension, @dimension) }
 
 Representation is Equal
 
@@ -26,6 +27,16 @@ Mismatch is Shown {
 }
 
 pub fn Representation.new(take generators: List<Matrix>) -> Representation fails Mismatch {
+  claim if succeeds { result.generators == old generators }
+  claim succeeds
+    == (old generators.size > 0 and every generator in old generators {
+      generator.has_shape(
+        (old generators)[0].field,
+        (old generators)[0].rows,
+        (old generators)[0].rows,
+      )
+    })
+
   first = generators.first() else fail :no_matrices
   (field, dimension) = (first.field, first.rows)
   for index, generator in generators {
@@ -88,6 +99,8 @@ internal fn Representation.transposed(self) -> Representation {
 
 // Returns the action on a preserved subspace, in that subspace's basis.
 internal fn Representation.restricted_to(self, span: Subspace) -> Representation {
+  require span.basis.has_shape(@field, span.pivots.size, @dimension)
+
   generators = @generators.map(generator => span.basis.times(generator.columns_at(span.pivots)))
   Representation { field: @field, dimension: span.dimension(), generators }
 }
@@ -97,5 +110,5 @@ internal fn Representation.quotient_by(self, span: Subspace) -> Representation {
   free = span.free_columns()
   projection = span.projection()
   generators = @generators.map(generator => generator.rows_at(free).times(projection))
-  Representation { field: @field, dimension: @dimension - span.dimension(), generators }
+  Representation { field: @field, dimension: free.size, generators }
 }
