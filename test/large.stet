@@ -1,0 +1,80 @@
+// Splits a large representation over each field, and checks the answer with plain arithmetic. Whole
+// plain products would be slow, so both sides of each equation are applied to random vectors.
+//
+// The argument is the dimension. The default suits a run without optimization.
+import meataxe { Field, Matrix, Representation }
+import random { Rng }
+
+const default_size = 300
+
+// A wrong equation survives each vector with a chance of at most one in two.
+const trials = 12
+
+data Wrong { field: Field, what: Text }
+
+Wrong is Shown {
+  fn text(self) -> Text { "over {@field}: {@what}" }
+}
+
+fn apply(vector: [Int], matrix: Matrix) -> List<Int> {
+  var image = List.filled(matrix.columns, 0)
+  for row, factor in vector {
+    for column, edit entry in image { entry += factor * matrix.get(row, column) }
+  }
+
+  image.map(entry => entry % matrix.field.order)
+}
+
+// Returns two random matrices that preserve a hidden subspace of dimension `lower`.
+fn two_layers(field: Field, size: Size, lower: Size, edit rng: Rng) -> Representation {
+  loop {
+    basis = Matrix.filled_by(field, size, size, (_, _) => rng.below(field.order))
+    inverse = basis.inverse() else continue
+    return Representation.new(List.filled_by(2, _ => {
+      layered = Matrix.filled_by(field, size, size, (row, column) => {
+        if row < lower and column >= lower { 0 } else { rng.below(field.order) }
+      })
+
+      basis.times(layered).times(inverse)
+    }))
+  }
+}
+
+fn try_field(field: Field, size: Size, edit rng: Rng) {
+  lower = size * 2 / 5
+  whole = two_layers(field, size, lower, edit rng)
+  found = meataxe.split(whole)
+  if found.dimensions() != [lower, size - lower] or not found.is_complete() {
+    fail Wrong { field, what: "found {found.dimensions()}, complete: {found.is_complete()}" }
+  }
+
+  subspace = found.subspace(1)
+  for trial in 0..trials {
+    generator = whole.generators[trial % 2]
+    (inside, outside) = (found.pieces[0].action, found.pieces[1].action)
+    vector = List.filled_by(size, _ => rng.below(field.order))
+    if apply(apply(vector, found.basis), found.inverse) != vector {
+      fail Wrong { field, what: "the inverse is wrong" }
+    }
+
+    moved = apply(apply(vector[..lower], subspace), generator)
+    if moved != apply(apply(vector[..lower], inside.generators[trial % 2]), subspace) {
+      fail Wrong { field, what: "the subspace isn't acted on as its piece says" }
+    }
+
+    image = apply(apply(apply(vector, found.basis), generator), found.inverse)
+    if image[lower..] != apply(vector[lower..], outside.generators[trial % 2]) {
+      fail Wrong { field, what: "the quotient isn't acted on as its piece says" }
+    }
+  }
+}
+
+fn main() {
+  size = match Env.args() {
+    [] => default_size
+    [argument, ..] => argument.to_int() else panic("the dimension has to be a number")
+  }
+
+  var rng = random.new(1)
+  for field in Field.all { try_field(field, size, edit rng) }
+}
