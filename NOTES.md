@@ -12,3 +12,11 @@
 4. The change of basis is invertible, and really turns my matrices into the pieces that I'm given.
 5. A piece is called irreducible only with a proof that I can check. Otherwise it's undecided.
 6. Evidence that is wrong or malformed is refused, and never accepted or crashed on.
+
+## Other rules
+- Pieces come in the order of a chain of subspaces, smallest first. Another seed may give another order.
+- The pieces needn't be a direct sum, so the blocks below the diagonal may not be zero.
+- A piece of dimension 1 always gets a certificate, even with no attempts. Dimension 0 has no pieces.
+- "Irreducible" means over the given field. Such a piece may still split over a larger one.
+- Equal pieces are listed separately, and aren't matched with each other.
+- `check` accepts an undecided piece whether or not it could be split.
