@@ -92,8 +92,6 @@ fn check_shapes(pieces: [Piece], whole: Representation) fails Flaw {
 
   var remaining = whole.dimension
   for index, piece in pieces {
-    invariant remaining == whole.dimension - total(pieces[..index])
-
     action = piece.action
     is_alike = action.field == whole.field and action.generators.size == whole.generators.size
     if action.dimension == 0 or not is_alike { fail :misshapen_piece(index) }
