@@ -49,14 +49,16 @@ const inverses: [[u8; 13]; 6] = [
 
 // For each field and factor, the factor's multiples. Sixteen bytes are what a vector shuffle reads.
 const multiples: List<List<[u8; 16]>> = Field.all.map(field => {
-  List.filled_by(field.order, factor => multiples_of(field, factor))
+  List.filled_by(field.order, factor => list_multiples(field, factor))
 })
 
-fn multiples_of(field: Field, factor: Int) -> [u8; 16] {
+fn list_multiples(field: Field, factor: Int) -> [u8; 16] {
   var row = [u8(0); 16]
   for entry in 0..16 { row[entry] = field.reduce(factor * entry) }
   row
 }
+
+internal inline fn Field.multiples_of(self, factor: u8) -> [u8; 16] { multiples[Int(self)][factor] }
 
 // Subtracts the step unless that would go below zero. It takes two vector instructions, since a
 // difference that wraps is larger than the byte that it came from.
@@ -77,7 +79,7 @@ internal simd fn Field.add_scaled(self, edit target: [u8], source: [u8], factor:
   }
 
   order = @order
-  times = multiples[Int(self)][factor]
+  times = @multiples_of(factor)
   for at in 0..target.size {
     target[at] = step_down(target[at] +% times[Int(source[at] & 15)], order)
   }
