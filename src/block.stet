@@ -80,7 +80,7 @@ pub inline fn add_nibbles(a: Block, b: Block, order: u8) -> Block {
   block_of(sum)
 }
 
-// Replaces each nibble with its entry in a table, such as one from `Field.multiples_of`.
+// Replaces each nibble with its entry in a table, such as one from `Field.multiples`.
 pub inline fn map_nibbles(block: Block, images: [u8; 16]) -> Block {
   var bytes = bytes_of(block)
   for lane in 0..64 {
@@ -140,7 +140,7 @@ pub simd fn add_scaled_cells(field: Field, edit target: [Block], source: [Block]
       (target[at], target[at + 1]) = (ones, twos)
     }
     :gf5 | :gf7 | :gf11 | :gf13 => {
-      (order, multiples) = (field.order, field.multiples_of(factor))
+      (order, multiples) = (field.order, field.multiples()[factor])
       for at in 0..target.size {
         target[at] = add_nibbles(target[at], map_nibbles(source[at], multiples), order)
       }

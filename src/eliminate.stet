@@ -20,41 +20,83 @@ pub fn Matrix.inverse(self) -> Matrix? {
   columns.append(Matrix.identity(@field, size))
   span = Subspace.of(columns.transposed())
   if span.pivots.any(pivot => pivot >= size) { return none }
-  span.basis.columns_at(List.filled_by(size, column => size + column))
+  span.basis.columns_at(Selection.range(size, 2 * size))
 }
 
 // Gives each row a leading 1, and clears that column in the other rows. Rows that become zero are
 // dropped. Returns the column of each remaining row's leading 1, which is in no particular order.
 internal fn Matrix.eliminate(edit self) -> List<Int> {
-  field = @field
   var pivots = List<Int>(), kept = List<Int>()
+  var terms = List.filled(@rows, Term { row: 0, factor: 0 })
   for row in 0..@rows {
     pivot = @leading_column(row) else continue
-    unit = field.invert(@get(row, pivot))
-
-    // The row is zero before the block that has its pivot, so the operations can start there.
-    start = pivot * entry_bits(field) / (8 * block_size) * block_size
-    tail = copy @row(row)[start..]
-    field.add_scaled(edit @row(row)[start..], tail, unit - 1)
-    for other in 0..@rows {
-      if other == row { continue }
-      factor = field.negate(field.reduce(@get(other, pivot) * unit))
-      field.add_scaled(edit @row(other)[start..], tail, factor)
-    }
-
+    @clear_column(row, pivot, edit terms)
     pivots.push(pivot)
     kept.push(row)
   }
 
-  if kept.size < @rows { self = @rows_at(kept) }
+  if kept.size < @rows { self = @rows_at(Selection.of(kept)) }
   pivots
 }
 
+// Makes the row's leading entry 1, and the rest of its column 0. `terms` is scratch space.
+simd fn Matrix.clear_column(edit self, row: Int, pivot: Int, edit terms: [Term]) {
+  (field, rows) = (@field, @rows)
+  bit = pivot * entry_bits(field)
+  unit = field.invert(@get(row, pivot))
+  factors = field.multiples()[field.order - unit]
+  var count = 0
+  for other in 0..rows {
+    entry = entry_in(field, @blocks, bit / 512 * rows + other, bit % 512)
+    factor = if other == row { unit - 1 } else { factors[entry] }
+    terms[count] = Term { row: other, factor }
+    count += Int(factor != 0)
+  }
+
+  // The row is zero before the strip that has its pivot.
+  for strip in bit / 512..@strips() {
+    add_to_rows(field, edit @band(strip, 0, rows), row, terms[..count])
+  }
+}
+
+// Adds a multiple of one row's cell to that of each term's row.
+inline fn add_to_rows(field: Field, edit cells: [Block], row: Int, terms: [Term]) {
+  match field {
+    :gf2 => {
+      source = copy cells[row]
+      for term in terms {
+        var sum = cells[term.row]
+        block.add_bits(edit sum, source)
+        cells[term.row] = sum
+      }
+    }
+    :gf3 => {
+      source = [cells[2 * row], cells[2 * row + 1]]
+      for term in terms {
+        var ones = cells[2 * term.row], twos = cells[2 * term.row + 1]
+        block.add_trits(edit ones, edit twos, source[term.factor - 1], source[2 - term.factor])
+        (cells[2 * term.row], cells[2 * term.row + 1]) = (ones, twos)
+      }
+    }
+    :gf5 | :gf7 | :gf11 | :gf13 => {
+      (source, order) = (cells[row], field.order)
+      for term in terms {
+        multiple = block.map_nibbles(source, field.multiples()[term.factor])
+        cells[term.row] = block.add_nibbles(cells[term.row], multiple, order)
+      }
+    }
+  }
+}
+
 fn Matrix.leading_column(self, row: Int) -> Int? {
-  entries = @row(row)
-  for at in 0..entries.size by 8 {
-    word = entries.load_le64(at)
-    if word != 0 { return (8 * at + word.trailing_zeros()) / entry_bits(@field) }
+  for strip in 0..@strips() {
+    cell = @band(strip, row, row + 1)
+    for lane in 0..8 {
+      word = cell[0][lane] | cell[cell.size - 1][lane]
+      if word != 0 {
+        return (512 * strip + 64 * lane + word.trailing_zeros()) / entry_bits(@field)
+      }
+    }
   }
 
   none

@@ -47,18 +47,17 @@ const inverses: [[u8; 13]; 6] = [
   [0, 1, 7, 9, 10, 8, 11, 2, 5, 3, 4, 6, 12],
 ]
 
-// For each field and factor, the factor's multiples. Sixteen bytes are what a vector shuffle reads.
-const multiples: List<List<[u8; 16]>> = Field.all.map(field => {
-  List.filled_by(field.order, factor => list_multiples(field, factor))
+const multiplication_tables: List<[[u8; 16]; 16]> = Field.all.map(field => {
+  var products = [[u8(0); 16]; 16]
+  for factor in 0..16 {
+    for entry in 0..16 { products[factor][entry] = field.reduce(factor * entry) }
+  }
+
+  products
 })
 
-fn list_multiples(field: Field, factor: Int) -> [u8; 16] {
-  var row = [u8(0); 16]
-  for entry in 0..16 { row[entry] = field.reduce(factor * entry) }
-  row
-}
-
-internal inline fn Field.multiples_of(self, factor: u8) -> [u8; 16] { multiples[Int(self)][factor] }
+// Returns the multiples of each factor. Sixteen bytes are what a vector shuffle reads.
+internal inline fn Field.multiples(self) -> [[u8; 16]] { multiplication_tables[Int(self)][..] }
 
 // Subtracts the step unless that would go below zero. It takes two vector instructions, since a
 // difference that wraps is larger than the byte that it came from.
@@ -79,7 +78,7 @@ internal simd fn Field.add_scaled(self, edit target: [u8], source: [u8], factor:
   }
 
   order = @order
-  times = @multiples_of(factor)
+  times = @multiples()[factor]
   for at in 0..target.size {
     target[at] = step_down(target[at] +% times[Int(source[at] & 15)], order)
   }

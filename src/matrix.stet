@@ -1,20 +1,21 @@
 // Dense matrices over a small prime field.
 //
-// An entry takes one bit in GF(2), and one byte otherwise. Each row is padded with zeros to a whole
-// number of 64-byte blocks, so vector code needs no special case for the end of a row.
-part eliminate, product, rearrange
+// A matrix is cut into *strips* that are one cell wide (see block.stet), and is stored a strip at a
+// time, from top to bottom. So a product reads and writes adjacent memory, and each core can have
+// strips of its own. The last strip is padded with zeros.
+part eliminate, product, rearrange, transpose
 
-import ./field { Field, step_down }
+import parallel
+import ./block { Block, Bytes, Remainders, entry_bits, planes, zero_block }
+import ./field { Field }
+import ./selection { Run, Selection }
 import ./subspace { Subspace }
-
-const block_size = 64
 
 pub type Matrix {
   pub readonly field: Field,
   pub readonly rows: Size,
   pub readonly columns: Size,
-  stride: Size,
-  bytes: List<u8>,
+  blocks: List<Block>,
 }
 
 Matrix is Equal
@@ -26,15 +27,59 @@ RaggedRow is Shown {
   fn text(self) -> Text { "row {@row} isn't as long as row 0" }
 }
 
-fn entry_bits(field: Field) -> Int {
-  if field is :gf2 { 1 } else { 8 }
+// Returns how many entries a word holds.
+inline fn word_width(field: Field) -> Int {
+  if entry_bits(field) == 1 { 64 } else { 16 }
+}
+
+inline fn strips_for(field: Field, columns: Size) -> Size {
+  (columns * entry_bits(field)).ceil_div(512)
+}
+
+inline fn Matrix.strips(self) -> Size { strips_for(@field, @columns) }
+
+// Returns the cells of a strip's rows in `start..end`.
+inline fn Matrix.band(self, strip: Int, start: Int, end: Int) -> edit [Block] {
+  @blocks[(strip * @rows + start) * planes(@field)..(strip * @rows + end) * planes(@field)]
+}
+
+// Costs in this package are rough counts of processor cycles. Less than this isn't worth sharing
+// among cores.
+const least_shared_cost = 20_000
+
+// Calls `work` with a strip, a first row and their cells, until it has been given every cell. A
+// strip is only cut where that's needed to share the work evenly among four cores.
+fn Matrix.edit_bands(edit self, cost_of_cell: Int, work: pure fn(Int, Int, edit [Block])) {
+  (rows, strips, depth) = (@rows, @strips(), planes(@field))
+  if rows * strips * cost_of_cell < least_shared_cost {
+    for strip in 0..strips { work(strip, 0, edit @band(strip, 0, rows)) }
+    return
+  }
+
+  whole = strips - strips % 4
+  var bounds = List.filled_by(whole + 1, strip => strip * rows * depth)
+  if whole < strips {
+    for quarter in 1..=4 {
+      bounds.push((whole * rows + (strips - whole) * rows * quarter / 4) * depth)
+    }
+  }
+
+  parallel.parts(edit @blocks, bounds, (part, edit cells) => {
+    var done = 0
+    while done < cells.size {
+      cell = (bounds[part] + done) / depth
+      end = min(cells.size, done + (rows - cell % rows) * depth)
+      work(cell / rows, cell % rows, edit cells[done..end])
+      done = end
+    }
+  })
 }
 
 pub fn Matrix.zero(field: Field, rows: Size, columns: Size) -> Matrix {
   claim result.field == field and result.rows == rows and result.columns == columns
 
-  stride = (columns * entry_bits(field)).ceil_div(8 * block_size) * block_size
-  Matrix { field, rows, columns, stride, bytes: List.filled(rows * stride, u8(0)) }
+  blocks = List.filled(strips_for(field, columns) * rows * planes(field), zero_block)
+  Matrix { field, rows, columns, blocks }
 }
 
 pub fn Matrix.identity(field: Field, size: Size) -> Matrix {
@@ -80,24 +125,34 @@ Matrix is Shown {
 pub fn Matrix.get(self, row: Int, column: Int) -> u8 {
   require 0 <= row < @rows, 0 <= column < @columns
 
-  if @field is not :gf2 { return @bytes[row * @stride + column] }
-  (@bytes[row * @stride + column / 8] >> (column % 8)) & 1
+  bit = column * entry_bits(@field)
+  entry_in(@field, @blocks, bit / 512 * @rows + row, bit % 512)
+}
+
+inline fn entry_in(field: Field, cells: [Block], cell: Int, bit: Size) -> u8 {
+  (lane, shift) = (bit / 64, bit % 64)
+  match field {
+    :gf2 => u8((cells[cell][lane] >> shift) & 1)
+    :gf3 =>
+      u8((cells[2 * cell][lane] >> shift) & 1) + 2 * u8((cells[2 * cell + 1][lane] >> shift) & 1)
+    :gf5 | :gf7 | :gf11 | :gf13 => u8((cells[cell][lane] >> shift) & 15)
+  }
 }
 
 // Stores a number, wrapped around the field's prime.
 pub fn Matrix.set(edit self, row: Int, column: Int, number: Int) {
   require 0 <= row < @rows, 0 <= column < @columns
 
-  entry = @field.reduce(number)
-  if @field is :gf2 {
-    edit byte = @bytes[row * @stride + column / 8]
-    byte = (byte & ~(u8(1) << (column % 8))) | (entry << (column % 8))
-  } else {
-    @bytes[row * @stride + column] = entry
+  entry = u64(@field.reduce(number))
+  bit = column * entry_bits(@field)
+  mask = (u64(1) << entry_bits(@field)) - 1
+  for plane in 0..planes(@field) {
+    edit word = @blocks[(bit / 512 * @rows + row) * planes(@field) + plane][bit % 512 / 64]
+    word = (word & ~(mask <<% (bit % 64))) | (((entry >> plane) & mask) <<% (bit % 64))
   }
 }
 
-pub fn Matrix.is_zero(self) -> Bool { @bytes.all(byte => byte == 0) }
+pub fn Matrix.is_zero(self) -> Bool { block.are_zero(@blocks) }
 
 pub fn Matrix.has_shape(self, field: Field, rows: Int, columns: Int) -> Bool {
   @field == field and @rows == rows and @columns == columns
@@ -121,7 +176,12 @@ pub fn Matrix.scaled(self, factor: Int) -> Matrix {
 pub fn Matrix.add_scaled(edit self, other: Matrix, factor: Int) {
   require other.has_shape(@field, @rows, @columns)
 
-  @field.add_scaled(edit @bytes, other.bytes, @field.reduce(factor))
+  (field, entry) = (@field, @field.reduce(factor))
+  if entry == 0 { return }
+  @edit_bands(4, (strip, top, edit cells) => {
+    source = other.band(strip, top, top + cells.size / planes(field))
+    block.add_scaled_cells(field, edit cells, source, entry)
+  })
 }
 
 internal fn Matrix.add_to_diagonal(edit self, entry: u8) {

@@ -47,7 +47,7 @@ test "a transpose matches the plain version" (field: Field, rows: Side, columns:
 
 test "rows can be picked, cut and stacked" {
   var matrix = Matrix.from_rows(:gf5, [[1, 2], [3, 4], [0, 1]])
-  expect matrix.rows_at([2, 0, 2]).to_rows() == [[0, 1], [1, 2], [0, 1]]
+  expect matrix.rows_at(Selection.of([2, 0, 2])).to_rows() == [[0, 1], [1, 2], [0, 1]]
   matrix.append(matrix.row_range(1, 2))
   expect matrix == Matrix.from_rows(:gf5, [[1, 2], [3, 4], [0, 1], [3, 4]])
 }
@@ -61,7 +61,37 @@ test "columns can be picked in runs of any length" (field: Field, columns: Side,
   }
 
   expected = a.map(row => indexes.map(index => row[index]))
-  expect Matrix.from_rows(field, a).columns_at(indexes) == Matrix.from_rows(field, expected)
+  expect Matrix.from_rows(field, a).columns_at(Selection.of(indexes))
+    == Matrix.from_rows(field, expected)
+}
+
+test "columns are picked and put back across strips, whether they're scattered or in runs" {
+  field = each(Field.gf2, :gf3, :gf13)
+  (rows, longest_run) = each((1, 1), (3, 700), (70, 1), (70, 300))
+  var rng = random.new(5), indexes = List<Int>(), next = 0
+  while next < 1100 {
+    end = min(next + 1 + rng.below(longest_run), 1100)
+    for index in next..end { indexes.push(index) }
+    next = end + rng.below(4)
+  }
+
+  a = plain.random_rows(edit rng, field.order, rows, 1100)
+  picked = Matrix.from_rows(field, a).columns_at(Selection.of(indexes))
+  expect picked == Matrix.from_rows(field, a.map(row => indexes.map(index => row[index])))
+
+  others = Selection.of(indexes).complement(1100)
+  var whole = Matrix.zero(field, rows, 1100)
+  whole.put_columns(Selection.of(indexes), picked)
+  whole.put_columns(others, Matrix.from_rows(field, a).columns_at(others))
+  expect whole == Matrix.from_rows(field, a)
+}
+
+test "a matrix that's large enough to be shared among cores is transposed and added exactly" {
+  field = each(Field.gf2, :gf3, :gf7)
+  a = Matrix.filled_by(field, 1701, 1100, (row, column) => row * row / (column + 1))
+  expect a.transposed() == Matrix.filled_by(field, 1100, 1701, (row, column) => a.get(column, row))
+  expect a.scaled(-1)
+    == Matrix.filled_by(field, 1701, 1100, (row, column) => -Int(a.get(row, column)))
 }
 
 fn expect_plain_product(field: Field, a: plain.Rows, b: plain.Rows) {
@@ -81,17 +111,13 @@ test "a product matches the plain version" (
   expect_plain_product(field, a, plain.random_rows(edit rng, field.order, inner, columns))
 }
 
-test "a product matches the plain version at every depth of table" {
+test "a product matches the plain version at every height" {
   field = each(Field.all)
-  var rng = random.new(1), depths = Set<Int>()
+  var rng = random.new(1)
   for rows in [16, 50, 100, 250, 800, 1400] {
-    depths.add(table_depth(field, rows))
     a = plain.random_rows(edit rng, field.order, rows, 83)
     expect_plain_product(field, a, plain.random_rows(edit rng, field.order, 83, 5))
   }
-
-  deepest = table_depth(field, 1_000_000)
-  expect depths.has(deepest) and Int(field.order).pow(deepest + 1) > 256
 }
 
 test "a wide product is exact when some of its tiles are zero" {

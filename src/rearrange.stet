@@ -1,117 +1,139 @@
-// Moves a matrix's entries about, a word or a row at a time.
+// Copies chosen rows and columns from one matrix to another.
 part of matrix
 
 // Returns a copy of the rows in `start..end`.
 pub fn Matrix.row_range(self, start: Int, end: Int) -> Matrix {
   require 0 <= start <= end <= @rows
 
-  bytes = copy @bytes[start * @stride..end * @stride]
-  Matrix { field: @field, rows: end - start, columns: @columns, stride: @stride, bytes }
+  @rows_at(Selection.range(start, end))
 }
 
 // Puts the other matrix's rows below this one's.
 internal fn Matrix.append(edit self, other: Matrix) {
   require other.field == @field, other.columns == @columns
 
-  @bytes.extend(other.bytes)
+  var blocks = List<Block>()
+  blocks.reserve_exact(@blocks.size + other.blocks.size)
+  for strip in 0..@strips() {
+    blocks.extend(@band(strip, 0, @rows))
+    blocks.extend(other.band(strip, 0, other.rows))
+  }
+
+  @blocks = blocks
   @rows += other.rows
 }
 
-internal fn Matrix.rows_at(self, indexes: [Int]) -> Matrix {
-  var bytes = List<u8>()
-  bytes.reserve(indexes.size * @stride)
-  for index in indexes { bytes.extend(@row(index)) }
-  Matrix { field: @field, rows: indexes.size, columns: @columns, stride: @stride, bytes }
-}
+internal fn Matrix.rows_at(self, chosen: Selection) -> Matrix {
+  claim result.has_shape(@field, chosen.size, @columns)
 
-inline fn Matrix.row(self, index: Int) -> edit [u8] {
-  @bytes[index * @stride..(index + 1) * @stride]
-}
-
-// Some adjacent bits that go from one word of a row to one word of another. The positions count
-// bits from the start of the row.
-type Move { from: Size, to: Size, bits: Size }
-
-internal fn Matrix.columns_at(self, indexes: [Int]) -> Matrix {
-  require indexes.all(index => 0 <= index < @columns)
-  claim result.has_shape(@field, @rows, indexes.size)
-
-  var picked = Matrix.zero(@field, @rows, indexes.size)
-  moves = moves_for(indexes, entry_bits(@field))
-  for row in 0..@rows {
-    source = @row(row)
-    edit target = picked.row(row)
-    for move in moves {
-      run = source.load_le64(move.from / 64 * 8) >> (move.from % 64)
-      bits = run & (u64.max_value() >> (64 - move.bits))
-      at = move.to / 64 * 8
-      target.store_le64(at, target.load_le64(at) | (bits <<% (move.to % 64)))
+  var blocks = List<Block>()
+  blocks.reserve_exact(@strips() * chosen.size * planes(@field))
+  for strip in 0..@strips() {
+    for run in chosen.runs {
+      blocks.extend(@band(strip, run.start, run.start + run.count))
     }
   }
 
+  Matrix { field: @field, rows: chosen.size, columns: @columns, blocks }
+}
+
+// Replaces the chosen rows with the source's.
+internal fn Matrix.put_rows(edit self, chosen: Selection, source: Matrix) {
+  require source.has_shape(@field, chosen.size, @columns)
+
+  for strip in 0..@strips() {
+    for run in chosen.runs {
+      cells = source.band(strip, run.place, run.place + run.count)
+      @band(strip, run.start, run.start + run.count).copy_from(cells)
+    }
+  }
+}
+
+internal fn Matrix.columns_at(self, chosen: Selection) -> Matrix {
+  claim result.has_shape(@field, @rows, chosen.size)
+
+  var picked = Matrix.zero(@field, @rows, chosen.size)
+  picked.copy_columns(self, chosen.runs)
   picked
 }
 
-// Pivot columns mostly come in long runs, which move a word at a time.
-fn moves_for(indexes: [Int], bits: Int) -> List<Move> {
-  var moves = List<Move>()
-  for place, index in indexes {
-    (from, to) = (index * bits, place * bits)
-    is_in_same_words = from % 64 != 0 and to % 64 != 0
-    if is_in_same_words and edit moves.last() is some(last) and last.from + last.bits == from {
-      last.bits += bits
-    } else {
-      moves.push(Move { from, to, bits })
-    }
-  }
+// Puts the source's columns in the chosen ones, which have to increase and hold only zeros.
+internal fn Matrix.put_columns(edit self, chosen: Selection, source: Matrix) {
+  require source.has_shape(@field, @rows, chosen.size)
 
-  moves
+  @copy_columns(source, chosen.runs.map(run => Run { ..run, start: run.place, place: run.start }))
 }
 
-pub fn Matrix.transposed(self) -> Matrix {
-  claim result.has_shape(@field, @columns, @rows)
+// Copies each run of the source's columns to its place, where there have to be zeros.
+fn Matrix.copy_columns(edit self, source: Matrix, runs: [Run]) {
+  if @rows == 0 or runs.is_empty() { return }
 
-  var flipped = Matrix.zero(@field, @columns, @rows)
-  if @field is :gf2 {
-    transpose_tiles<64>(edit flipped, self)
-  } else {
-    transpose_tiles<8>(edit flipped, self)
-  }
-
-  flipped
-}
-
-// A word holds `side` entries, so a square tile is one word from each of `side` rows.
-fn transpose_tiles<side>(edit target: Matrix, source: Matrix) {
-  for top in 0..source.rows by side {
-    for left in 0..source.columns by side {
-      var tile = [u64(0); side]
-      for at in 0..min(side, source.rows - top) {
-        tile[at] = source.bytes.load_le64((top + at) * source.stride + left / side * 8)
-      }
-
-      transpose_tile<side>(edit tile)
-      for at in 0..min(side, source.columns - left) {
-        target.bytes.store_le64((left + at) * target.stride + top / side * 8, tile[at])
-      }
-    }
-  }
-}
-
-// Swaps the tile's two off-diagonal quarters, then those of each quarter, and so on.
-inline fn transpose_tile<side>(edit tile: [u64; side]) {
-  var half = side / 2, shift = 32, mask: u64 = 0xffff_ffff
-  while half > 0 {
-    for start in 0..side by 2 * half {
-      for upper in start..start + half {
-        difference = ((tile[upper] >> shift) ^ tile[upper + half]) & mask
-        tile[upper] ^= difference <<% shift
-        tile[upper + half] ^= difference
+  // Scattered columns are cheaper to move as rows.
+  cost_as_rows = 20 * @rows * (@strips() + source.strips()) + 8 * (@columns + source.columns) + 2000
+  if 3 * @rows * runs.size > cost_as_rows {
+    columns = source.transposed()
+    var moved = Matrix.zero(@field, @columns, @rows)
+    for strip in 0..moved.strips() {
+      for run in runs {
+        cells = columns.band(strip, run.start, run.start + run.count)
+        moved.band(strip, run.place, run.place + run.count).copy_from(cells)
       }
     }
 
-    half /= 2
-    shift /= 2
-    mask ^= mask <<% shift
+    @put_transpose(moved)
+    return
+  }
+
+  (bits, depth) = (entry_bits(@field), planes(@field))
+  @edit_bands(4 + 3 * runs.size / @strips(), (strip, top, edit cells) => {
+    (left, right) = (512 * strip, 512 * strip + 512)
+    for run in runs[runs.partition_point(run => (run.place + run.count) * bits <= left)..] {
+      if run.place * bits >= right { break }
+
+      // These count bits from the start of a row. A run may come from two of the source's strips.
+      end = min((run.place + run.count) * bits, right)
+      var to = max(run.place * bits, left)
+      while to < end {
+        from = to + (run.start - run.place) * bits
+        count = min(end - to, 512 - from % 512)
+        band = source.band(from / 512, top, top + cells.size / depth)
+        copy_bits(edit cells, band, from % 512, to - left, count)
+        to += count
+      }
+    }
+  })
+}
+
+// Copies `count` bits of each source block into the target block, by rotating and masking it.
+simd fn copy_bits(edit target: [Block], source: [Block], from: Size, to: Size, count: Size) {
+  require source.size == target.size, from + count <= 512, to + count <= 512
+
+  var mask = bits_below[to + count]
+  block.add_bits(edit mask, bits_below[to])
+  distance = (from + 512 - to) % 512
+  (shift, skipped) = (distance % 64, u8(distance / 64 * 8))
+  var near = [u8(0); 64], far = [u8(0); 64]
+  for lane in 0..64 {
+    (near[lane], far[lane]) = (u8(lane) + skipped, u8(lane) + skipped + 8)
+  }
+
+  for at in 0..target.size {
+    bytes = block.bytes_of(source[at])
+    var low_bytes = [u8(0); 64], high_bytes = [u8(0); 64], merged = target[at]
+    for lane in 0..64 { low_bytes[lane] = bytes[Int(near[lane] & 63)] }
+    for lane in 0..64 { high_bytes[lane] = bytes[Int(far[lane] & 63)] }
+    (low, high) = (block.block_of(low_bytes), block.block_of(high_bytes))
+    for lane in 0..8 {
+      merged[lane] |= ((low[lane] >> shift) | ((high[lane] <<% 1) <<% (63 - shift))) & mask[lane]
+    }
+
+    target[at] = merged
   }
 }
+
+// For each count, a block with that many low bits set.
+const bits_below: List<Block> = List.filled_by(513, count => {
+  var mask = zero_block
+  for bit in 0..count { mask[bit / 64] |= u64(1) << (bit % 64) }
+  mask
+})

@@ -1,6 +1,7 @@
 // A list of square matrices that act on row vectors, and the subspaces that they all preserve.
 import ./field { Field }
 import ./matrix { Matrix }
+import ./selection { Selection }
 import ./subspace { Subspace }
 
 pub type Representation {
@@ -101,13 +102,14 @@ internal fn Representation.transposed(self) -> Representation {
 internal fn Representation.restricted_to(self, span: Subspace) -> Representation {
   require span.basis.has_shape(@field, span.pivots.size, @dimension)
 
-  generators = @generators.map(generator => span.basis.times(generator.columns_at(span.pivots)))
+  generators =
+    @generators.map(generator => span.basis.times(generator.columns_at(Selection.of(span.pivots))))
   Representation { field: @field, dimension: span.dimension(), generators }
 }
 
 // Returns the action on the quotient by a preserved subspace, in the basis of its free columns.
 internal fn Representation.quotient_by(self, span: Subspace) -> Representation {
-  free = span.free_columns()
+  free = Selection.of(span.free_columns())
   projection = span.projection()
   generators = @generators.map(generator => generator.rows_at(free).times(projection))
   Representation { field: @field, dimension: free.size, generators }

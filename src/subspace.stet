@@ -3,6 +3,7 @@
 // Elimination works on halves, so nearly all of it is done by matrix products.
 import ./field { Field }
 import ./matrix { Matrix }
+import ./selection { Selection }
 
 // The basis is in reduced row echelon form, and `pivots` has the column of each row's leading 1. So
 // a member's coordinates are just its entries in those columns.
@@ -51,12 +52,12 @@ pub fn Subspace.add(edit self, take rows: Matrix) -> Matrix {
 // Subtracts from each row the member that has the same entries in the pivot columns.
 fn Subspace.clear_pivots(self, edit rows: Matrix) {
   if @pivots.is_empty() { return }
-  rows.add_product(rows.columns_at(@pivots).scaled(-1), @basis)
+  rows.add_product(rows.columns_at(Selection.of(@pivots)).scaled(-1), @basis)
 }
 
 fn Subspace.sort(edit self) {
   if @pivots.is_sorted() { return }
-  @basis = @basis.rows_at(@pivots.sorted_indexes((a, b) => a < b))
+  @basis = @basis.rows_at(Selection.of(@pivots.sorted_indexes((a, b) => a < b)))
   @pivots.sort()
 }
 
@@ -70,9 +71,9 @@ pub fn Subspace.free_columns(self) -> List<Int> {
 // Returns the matrix that takes a vector to its coordinates in the quotient by this subspace.
 pub fn Subspace.projection(self) -> Matrix {
   free = @free_columns()
-  var images = @basis.columns_at(free).scaled(-1)
+  var images = @basis.columns_at(Selection.of(free)).scaled(-1)
   images.append(Matrix.identity(@basis.field, free.size))
-  images.rows_at((@pivots + free).sorted_indexes((a, b) => a < b))
+  images.rows_at(Selection.of((@pivots + free).sorted_indexes((a, b) => a < b)))
 }
 
 // Returns a basis of the vectors whose dot product with every member is zero.
