@@ -120,6 +120,47 @@ test "a product matches the plain version at every height" {
   }
 }
 
+test "a product matches the plain version at every depth of table, and term by term" {
+  field = each(Field.all)
+  (rows, inner, columns) = each((9, 530, 130), (3, 70, 520))
+  var rng = random.new(1)
+  a = plain.random_rows(edit rng, field.order, rows, inner)
+  b = plain.random_rows(edit rng, field.order, inner, columns)
+  expect_plain_product_each_way(field, a, b)
+}
+
+fn expect_plain_product_each_way(field: Field, a: plain.Rows, b: plain.Rows) {
+  (left, right) = (Matrix.from_rows(field, a), Matrix.from_rows(field, b))
+  start = Matrix.filled_by(field, left.rows, right.columns, (_, _) => -1)
+  product = plain.product(field.order, a, b)
+  expected = Matrix.from_rows(field, plain.sum(field.order, start.to_rows(), 1, product))
+  for tiling in tilings[Int(field)] {
+    var by_tables = copy start
+    by_tables.add_product_by_tables(left, right, tiling)
+    expect by_tables == expected
+  }
+
+  var by_terms = copy start
+  by_terms.add_product_by_terms(left, right)
+  expect by_terms == expected
+}
+
+test "a product that takes several slabs and cores is the same term by term" {
+  field = each(Field.gf2, :gf3, :gf5)
+  var rng = random.new(1)
+  tiling = tilings[Int(field)][0]
+  inner = 20 * tiling.height() + 3
+  sample = Matrix.filled_by(field, 50, inner, (_, _) => rng.below(40) / 37 * rng.below(13))
+  left = sample.rows_at(Selection.of(List.filled_by(7001, _ => rng.below(50))))
+  right = Matrix.filled_by(field, inner, 9, (_, _) => rng.below(13))
+  expect 21 * 2 * left.rows > most_pick_words
+
+  var by_tables = Matrix.zero(field, left.rows, 9), by_terms = Matrix.zero(field, left.rows, 9)
+  by_tables.add_product_by_tables(left, right, tiling)
+  by_terms.add_product_by_terms(left, right)
+  expect by_tables == by_terms
+}
+
 test "a wide product is exact when some of its tiles are zero" {
   field = each(Field.all)
   var rng = random.new(2)
@@ -132,7 +173,7 @@ test "sums of the largest entries don't overflow a byte" {
   field = each(Field.all)
   largest = List.filled(70, Int(field.order) - 1)
   for factor in 1..field.order {
-    expect_plain_product(
+    expect_plain_product_each_way(
       field,
       List.filled(50, List.filled(70, Int(factor))),
       List.filled(70, largest),

@@ -1,4 +1,5 @@
-// Matrix products.
+// Matrix products. A thin or sparse left matrix is multiplied term by term, and any other by
+// tables.
 part of matrix
 
 pub fn Matrix.times(self, right: Matrix) -> Matrix {
@@ -14,7 +15,38 @@ internal fn Matrix.add_product(edit self, left: Matrix, right: Matrix) {
   require left.has_shape(@field, @rows, right.rows), right.has_shape(@field, left.columns, @columns)
 
   if @blocks.is_empty() or left.columns == 0 { return }
-  @add_product_by_terms(left, right)
+  tiling = tiling_for(@field, left.rows, left.columns)
+
+  // Listing a term takes time too, and much more memory than its entry did.
+  affordable =
+    @strips() * tiling.cost(left.rows, left.columns) / (@strips() * cost_of_term(@field) + 4)
+  if left.has_fewer_terms_than(min(affordable, 32 * (left.rows + left.columns))) {
+    @add_product_by_terms(left, right)
+  } else {
+    @add_product_by_tables(left, right, tiling)
+  }
+}
+
+simd fn Matrix.has_fewer_terms_than(self, limit: Int) -> Bool {
+  if @rows * @columns < limit { return true }
+
+  var total = 0
+  for batch in @blocks.chunks(32) {
+    var counts = [0; 8]
+    for words in batch {
+      var marks = copy words
+      if entry_bits(@field) == 4 {
+        for lane in 0..8 { marks[lane] = nonzero_nibbles(marks[lane]) }
+      }
+
+      for lane in 0..8 { counts[lane] += marks[lane].count_ones() }
+    }
+
+    total += counts.sum()
+    if total >= limit { return false }
+  }
+
+  true
 }
 
 // A multiple of a row.
