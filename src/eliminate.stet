@@ -42,19 +42,18 @@ internal fn Matrix.eliminate(edit self) -> List<Int> {
 // Makes the row's leading entry 1, and the rest of its column 0. `terms` is scratch space.
 simd fn Matrix.clear_column(edit self, row: Int, pivot: Int, edit terms: [Term]) {
   (field, rows) = (@field, @rows)
-  bit = pivot * entry_bits(field)
   unit = field.invert(@get(row, pivot))
   factors = field.multiples()[field.order - unit]
   var count = 0
   for other in 0..rows {
-    entry = entry_in(field, @blocks, bit / 512 * rows + other, bit % 512)
+    entry = @get(other, pivot)
     factor = if other == row { unit - 1 } else { factors[entry] }
     terms[count] = Term { row: other, factor }
     count += Int(factor != 0)
   }
 
   // The row is zero before the strip that has its pivot.
-  for strip in bit / 512..@strips() {
+  for strip in pivot * entry_bits(field) / 512..@strips() {
     add_to_rows(field, edit @band(strip, 0, rows), row, terms[..count])
   }
 }

@@ -21,7 +21,7 @@ pub fn Field.of_order(order: Int) -> Field? {
 pub fn Field.reduce(self, number: Int) -> u8 {
   claim result < @order and (number - result) % @order == 0
 
-  u8(number.floor_mod(Int(@order)))
+  if 0 <= number < @order { u8(number) } else { u8(number.floor_mod(Int(@order))) }
 }
 
 internal fn Field.negate(self, entry: u8) -> u8 {

@@ -3,8 +3,9 @@
 // A matrix is cut into *strips* that are one cell wide (see block.stet), and is stored a strip at a
 // time, from top to bottom. So a product reads and writes adjacent memory, and each core can have
 // strips of its own. The last strip is padded with zeros.
-part eliminate, product, rearrange, tables, transpose
+part eliminate, packing, product, rearrange, tables, transpose
 
+import hint
 import parallel
 import ./block { Block, Bytes, Remainders, entry_bits, planes, zero_block }
 import ./field { Field }
@@ -88,32 +89,6 @@ pub fn Matrix.identity(field: Field, size: Size) -> Matrix {
   identity
 }
 
-// Makes a matrix of `entry(row, column)`, wrapped around the field's prime.
-pub fn Matrix.filled_by(
-  field: Field,
-  rows: Size,
-  columns: Size,
-  entry: fn(Int, Int) -> Int,
-) -> Matrix {
-  var matrix = Matrix.zero(field, rows, columns)
-  for row in 0..rows {
-    for column in 0..columns { matrix.set(row, column, entry(row, column)) }
-  }
-
-  matrix
-}
-
-// Makes a matrix of these rows, whose entries are wrapped around the field's prime.
-pub fn Matrix.from_rows(field: Field, rows: [List<Int>]) -> Matrix fails RaggedRow {
-  columns = rows.first()?.size else 0
-  if rows.find_where(row => row.size != columns) is some(row) { fail RaggedRow { row } }
-  Matrix.filled_by(field, rows.size, columns, (row, column) => rows[row][column])
-}
-
-pub fn Matrix.to_rows(self) -> List<List<Int>> {
-  List.filled_by(@rows, row => List.filled_by(@columns, column => Int(@get(row, column))))
-}
-
 // Prints a line for each row.
 Matrix is Shown {
   fn text(self) -> Text {
@@ -122,34 +97,44 @@ Matrix is Shown {
   }
 }
 
-pub fn Matrix.get(self, row: Int, column: Int) -> u8 {
+pub inline fn Matrix.get(self, row: Int, column: Int) -> u8 {
   require 0 <= row < @rows, 0 <= column < @columns
 
-  bit = column * entry_bits(@field)
-  entry_in(@field, @blocks, bit / 512 * @rows + row, bit % 512)
-}
-
-inline fn entry_in(field: Field, cells: [Block], cell: Int, bit: Size) -> u8 {
-  (lane, shift) = (bit / 64, bit % 64)
-  match field {
-    :gf2 => u8((cells[cell][lane] >> shift) & 1)
-    :gf3 =>
-      u8((cells[2 * cell][lane] >> shift) & 1) + 2 * u8((cells[2 * cell + 1][lane] >> shift) & 1)
-    :gf5 | :gf7 | :gf11 | :gf13 => u8((cells[cell][lane] >> shift) & 15)
+  if entry_bits(@field) == 4 {
+    return u8((@blocks[column / 128 * @rows + row][column / 16 % 8] >> (4 * (column % 16))) & 15)
   }
+
+  (cell, lane, shift) = (column / 512 * @rows + row, column / 64 % 8, column % 64)
+  if @field is :gf2 { return u8((@blocks[cell][lane] >> shift) & 1) }
+  u8((@blocks[2 * cell][lane] >> shift) & 1) + 2 * u8((@blocks[2 * cell + 1][lane] >> shift) & 1)
 }
 
 // Stores a number, wrapped around the field's prime.
-pub fn Matrix.set(edit self, row: Int, column: Int, number: Int) {
+pub inline fn Matrix.set(edit self, row: Int, column: Int, number: Int) {
   require 0 <= row < @rows, 0 <= column < @columns
 
   entry = u64(@field.reduce(number))
-  bit = column * entry_bits(@field)
-  mask = (u64(1) << entry_bits(@field)) - 1
-  for plane in 0..planes(@field) {
-    edit word = @blocks[(bit / 512 * @rows + row) * planes(@field) + plane][bit % 512 / 64]
-    word = (word & ~(mask <<% (bit % 64))) | (((entry >> plane) & mask) <<% (bit % 64))
+  if entry_bits(@field) == 4 {
+    put_bits(
+      edit @blocks[column / 128 * @rows + row][column / 16 % 8],
+      15,
+      entry,
+      4 * (column % 16),
+    )
+    return
   }
+
+  (cell, lane, shift) = (column / 512 * @rows + row, column / 64 % 8, column % 64)
+  if @field is :gf2 {
+    put_bits(edit @blocks[cell][lane], 1, entry, shift)
+  } else {
+    put_bits(edit @blocks[2 * cell][lane], 1, entry & 1, shift)
+    put_bits(edit @blocks[2 * cell + 1][lane], 1, entry >> 1, shift)
+  }
+}
+
+inline fn put_bits(edit word: u64, mask: u64, bits: u64, shift: Size) {
+  word = (word & ~(mask << shift)) | (bits << shift)
 }
 
 pub fn Matrix.is_zero(self) -> Bool { block.are_zero(@blocks) }

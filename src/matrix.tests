@@ -15,6 +15,28 @@ test "entries wrap around the prime, and can be changed one at a time" {
   expect "{bits}" == "1 0 1"
 }
 
+test "long rows are stored exactly, whatever the size of their numbers" {
+  field = each(Field.all)
+  columns = each(63, 64, 129, 600)
+  odd_one =
+    each(151, 152, 239, 240, 256, -1, -16, -17, -104, -105, Int.min_value(), Int.max_value())
+  var rng = random.new(1), rows = plain.random_rows(edit rng, 150, 3, columns)
+  rows[1][columns - 1] = odd_one
+  rows[2][0] = odd_one
+  matrix = Matrix.from_rows(field, rows)
+  expect matrix.to_rows() == rows.map(row => row.map(number => number.floor_mod(field.order)))
+
+  var calls = 0, one_by_one = Matrix.zero(field, 3, columns)
+  filled = Matrix.filled_by(field, 3, columns, (row, column) => {
+    expect row * columns + column == calls
+    calls += 1
+    one_by_one.set(row, column, rows[row][column])
+    rows[row][column]
+  })
+
+  expect filled == matrix and one_by_one == matrix
+}
+
 test "rows of different lengths are refused" {
   expect Matrix.from_rows(:gf3, [[1, 2], [0, 1], [1]]) fails RaggedRow { row: 2 }
   expect "{RaggedRow { row: 2 }}" == "row 2 isn't as long as row 0"

@@ -1,0 +1,158 @@
+// Makes matrices from their entries, a cell at a time.
+part of matrix
+
+// Makes a matrix of `entry(row, column)`, wrapped around the field's prime. It asks for each entry
+// once, row by row.
+pub simd fn Matrix.filled_by(
+  field: Field,
+  rows: Size,
+  columns: Size,
+  entry: fn(Int, Int) -> Int,
+) -> Matrix {
+  var matrix = Matrix.zero(field, rows, columns)
+  width = 8 * word_width(field)
+  var buffer = List.filled(min(columns, width), 0)
+  for row in 0..rows {
+    for strip in 0..matrix.strips() {
+      first: Size = strip * width
+      edit numbers = buffer[..min(columns - first, width)]
+
+      // After the first call, what only depends on the row is known to be safe, so the loop can
+      // often be vectorized.
+      numbers[0] = entry(row, first)
+      for at in 1..numbers.size { numbers[at] = entry(row, first + at) }
+      pack_cell(field, edit matrix.band(strip, row, row + 1), numbers)
+    }
+  }
+
+  matrix
+}
+
+// Makes a matrix of these rows, whose entries are wrapped around the field's prime.
+pub fn Matrix.from_rows(field: Field, rows: [List<Int>]) -> Matrix fails RaggedRow {
+  columns = rows.first()?.size else 0
+  if rows.find_where(row => row.size != columns) is some(row) { fail RaggedRow { row } }
+
+  var matrix = Matrix.zero(field, rows.size, columns)
+  (width, depth) = (8 * word_width(field), planes(field))
+  matrix.edit_bands(min(columns, width), (strip, top, edit cells) => {
+    for row in 0..cells.size / depth {
+      pack_cell(field, edit cells.chunk(row, depth), rows[top + row].chunk_up_to(strip, width))
+    }
+  })
+
+  matrix
+}
+
+simd fn pack_cell(field: Field, edit cell: [Block], numbers: [Int]) {
+  whole = numbers.size / 64
+  for part in 0..whole {
+    pack_part(field, edit cell, part, reduced(field, numbers.chunk(part, 64)))
+  }
+
+  if numbers.size % 64 > 0 {
+    var padded = [0; 64]
+    padded[..numbers.size % 64].copy_from(numbers[64 * whole..])
+    pack_part(field, edit cell, whole, reduced(field, padded))
+  }
+}
+
+// Entries are nearly always small numbers, and those need no division.
+inline fn reduced(field: Field, numbers: [Int]) -> Bytes {
+  require numbers.size == 64
+
+  // Adding a multiple of the order lets small negative numbers in. A sum that wraps isn't a byte.
+  offset = 8 * Int(field.order)
+  var bytes = [u8(0); 64], bits = 0
+  for lane in 0..64 { bits |= numbers[lane] +% offset }
+  if not (0 <= bits < 256) { return divided(field, numbers) }
+
+  remainders = Remainders(field)
+  for lane in 0..64 { bytes[lane] = u8.wrap(numbers[lane] +% offset) }
+  for lane in 0..64 { bytes[lane] = remainders.reduce(bytes[lane]) }
+  bytes
+}
+
+// Dividing by a constant only takes a multiplication.
+fn divided(field: Field, numbers: [Int]) -> Bytes {
+  hint.no_inline()
+  match field {
+    :gf2 => modulo<2>(numbers)
+    :gf3 => modulo<3>(numbers)
+    :gf5 => modulo<5>(numbers)
+    :gf7 => modulo<7>(numbers)
+    :gf11 => modulo<11>(numbers)
+    :gf13 => modulo<13>(numbers)
+  }
+}
+
+fn modulo<order>(numbers: [Int]) -> Bytes {
+  var bytes = [u8(0); 64]
+  for lane, number in numbers { bytes[lane] = u8(number.floor_mod(order)) }
+  bytes
+}
+
+// Stores 64 entries in a cell, starting at its entry `64 * part`.
+inline fn pack_part(field: Field, edit cell: [Block], part: Size, entries: Bytes) {
+  if entry_bits(field) == 1 {
+    for plane in 0..planes(field) {
+      var word: u64 = 0
+      marked = u8(plane + 1)
+      for lane in 0..64 {
+        word |= if entries[lane] == marked { u64(1) << lane } else { 0 }
+      }
+
+      cell[plane][part] = word
+    }
+  } else {
+    var pairs = [u8(0); 32]
+    for lane in 0..32 {
+      pairs[lane] = entries[2 * lane] | (entries[2 * lane + 1] <<% 4)
+    }
+
+    edit words = cell[0][4 * part..4 * part + 4]
+    for lane in 0..4 { words[lane] = pairs.load_le64(8 * lane) }
+  }
+}
+
+pub fn Matrix.to_rows(self) -> List<List<Int>> {
+  List.filled_by(@rows, row => @entries_of(row).map(entry => Int(entry)))
+}
+
+internal simd fn Matrix.entries_of(self, row: Int) -> List<u8> {
+  require 0 <= row < @rows
+
+  var entries = List<u8>()
+  entries.reserve_exact(@strips() * 8 * word_width(@field))
+  for strip in 0..@strips() {
+    cell = @band(strip, row, row + 1)
+    for part in 0..8 / entry_bits(@field) {
+      if entries.size >= @columns { break }
+      entries.extend(unpack_part(@field, cell, part))
+    }
+  }
+
+  entries.truncate(@columns)
+  entries
+}
+
+inline fn unpack_part(field: Field, cell: [Block], part: Size) -> Bytes {
+  var entries = [u8(0); 64]
+  if entry_bits(field) == 1 {
+    for plane in 0..planes(field) {
+      (word, marked) = (cell[plane][part], u8(plane + 1))
+      for lane in 0..64 {
+        entries[lane] |= if (word >> lane) & 1 == 1 { marked } else { 0 }
+      }
+    }
+  } else {
+    var pairs = [u8(0); 32]
+    words = cell[0][4 * part..4 * part + 4]
+    for lane in 0..4 { pairs.store_le64(8 * lane, words[lane]) }
+    for lane in 0..32 {
+      (entries[2 * lane], entries[2 * lane + 1]) = (pairs[lane] & 15, pairs[lane] >> 4)
+    }
+  }
+
+  entries
+}
