@@ -147,3 +147,14 @@ pub simd fn add_scaled_cells(field: Field, edit target: [Block], source: [Block]
     }
   }
 }
+
+pub simd fn negate_cells(field: Field, edit cells: [Block]) {
+  match field {
+    :gf2 => {}
+    :gf3 => for at in 0..cells.size by 2 { (cells[at], cells[at + 1]) = (cells[at + 1], cells[at]) }
+    :gf5 | :gf7 | :gf11 | :gf13 => {
+      negatives = field.multiples()[field.order - 1]
+      for edit cell in cells { cell = map_nibbles(cell, negatives) }
+    }
+  }
+}

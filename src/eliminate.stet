@@ -3,29 +3,29 @@
 part of matrix
 
 // Returns the reduced row echelon form, without its rows of zeros.
-pub fn Matrix.echelon_form(self) -> Matrix { Subspace.of(self).basis }
+pub fn Matrix.echelon_form(self) -> Matrix { Subspace.of(self).basis() }
 
-pub fn Matrix.rank(self) -> Size { Subspace.of(self).dimension() }
+pub fn Matrix.rank(self) -> Size { subspace.rank_of(self) }
 
 // Returns a basis, as rows, of the vectors `v` for which `v * self` is zero.
-pub fn Matrix.null_space(self) -> Matrix { Subspace.of(@transposed()).annihilator() }
+pub fn Matrix.null_space(self) -> Matrix { Subspace.of(@transposed()).annihilator().basis() }
 
 // Returns none if the matrix is singular or isn't square.
 pub fn Matrix.inverse(self) -> Matrix? {
   size = @rows
   if @columns != size { return none }
 
-  // Reducing the matrix with the identity beside it leaves the identity with the inverse beside it.
-  var columns = @transposed()
-  columns.append(Matrix.identity(@field, size))
-  span = Subspace.of(columns.transposed())
-  if span.pivots.any(pivot => pivot >= size) { return none }
-  span.basis.columns_at(Selection.range(size, 2 * size))
+  // Reducing the matrix with -I beside it leaves I with minus the inverse beside it.
+  var wide = Matrix.zero(@field, size, 2 * size)
+  wide.put_columns(Selection.range(0, size), self)
+  for row in 0..size { wide.set(row, size + row, -1) }
+  span = Subspace.of(wide)
+  if span.pivots == Selection.range(0, size) { span.images } else { none }
 }
 
-// Gives each row a leading 1, and clears that column in the other rows. Rows that become zero are
-// dropped. Returns the column of each remaining row's leading 1, which is in no particular order.
-internal fn Matrix.eliminate(edit self) -> List<Int> {
+// Leaves minus the reduced row echelon form, without its rows of zeros, and returns the pivot
+// columns.
+internal fn Matrix.eliminate(edit self) -> Selection {
   var pivots = List<Int>(), kept = List<Int>()
   var terms = List.filled(@rows, Term { row: 0, factor: 0 })
   for row in 0..@rows {
@@ -35,11 +35,15 @@ internal fn Matrix.eliminate(edit self) -> List<Int> {
     kept.push(row)
   }
 
-  if kept.size < @rows { self = @rows_at(Selection.of(kept)) }
-  pivots
+  if kept.size < @rows or not pivots.is_sorted() {
+    self = @rows_at(Selection.of(pivots.sorted_indexes((a, b) => a < b).map(at => kept[at])))
+    pivots.sort()
+  }
+
+  Selection.of(pivots)
 }
 
-// Makes the row's leading entry 1, and the rest of its column 0. `terms` is scratch space.
+// Makes the row's leading entry -1, and the rest of its column 0. `terms` is scratch space.
 simd fn Matrix.clear_column(edit self, row: Int, pivot: Int, edit terms: [Term]) {
   (field, rows) = (@field, @rows)
   unit = field.invert(@get(row, pivot))
@@ -47,7 +51,7 @@ simd fn Matrix.clear_column(edit self, row: Int, pivot: Int, edit terms: [Term])
   var count = 0
   for other in 0..rows {
     entry = @get(other, pivot)
-    factor = if other == row { unit - 1 } else { factors[entry] }
+    factor = if other == row { field.order - unit - 1 } else { factors[entry] }
     terms[count] = Term { row: other, factor }
     count += Int(factor != 0)
   }

@@ -169,6 +169,8 @@ pub fn Matrix.add_scaled(edit self, other: Matrix, factor: Int) {
   })
 }
 
+internal fn Matrix.negate(edit self) { block.negate_cells(@field, edit @blocks) }
+
 internal fn Matrix.add_to_diagonal(edit self, entry: u8) {
   require @rows == @columns
 

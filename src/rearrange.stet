@@ -52,8 +52,16 @@ internal fn Matrix.put_rows(edit self, chosen: Selection, source: Matrix) {
 internal fn Matrix.columns_at(self, chosen: Selection) -> Matrix {
   claim result.has_shape(@field, @rows, chosen.size)
 
-  var picked = Matrix.zero(@field, @rows, chosen.size)
-  picked.copy_columns(self, chosen.runs)
+  @part(0, @rows, chosen)
+}
+
+// Returns the chosen columns of the rows in `start..end`.
+internal fn Matrix.part(self, start: Size, end: Size, chosen: Selection) -> Matrix {
+  require start <= end <= @rows
+  claim result.has_shape(@field, end - start, chosen.size)
+
+  var picked = Matrix.zero(@field, end - start, chosen.size)
+  picked.copy_columns(self, start, chosen.runs)
   picked
 }
 
@@ -61,17 +69,27 @@ internal fn Matrix.columns_at(self, chosen: Selection) -> Matrix {
 internal fn Matrix.put_columns(edit self, chosen: Selection, source: Matrix) {
   require source.has_shape(@field, @rows, chosen.size)
 
-  @copy_columns(source, chosen.runs.map(run => Run { ..run, start: run.place, place: run.start }))
+  @copy_columns(source, 0, chosen.runs.map(run => Run {
+    ..run,
+    start: run.place,
+    place: run.start,
+  }))
 }
 
-// Copies each run of the source's columns to its place, where there have to be zeros.
-fn Matrix.copy_columns(edit self, source: Matrix, runs: [Run]) {
+// Copies each run of the source's columns to its place, where there have to be zeros. The source's
+// rows start at `first`.
+fn Matrix.copy_columns(edit self, source: Matrix, first: Size, runs: [Run]) {
   if @rows == 0 or runs.is_empty() { return }
 
   // Scattered columns are cheaper to move as rows.
   cost_as_rows = 20 * @rows * (@strips() + source.strips()) + 8 * (@columns + source.columns) + 2000
   if 3 * @rows * runs.size > cost_as_rows {
-    columns = source.transposed()
+    columns = if source.rows == @rows {
+      source.transposed()
+    } else {
+      source.row_range(first, first + @rows).transposed()
+    }
+
     var moved = Matrix.zero(@field, @columns, @rows)
     for strip in 0..moved.strips() {
       for run in runs {
@@ -96,7 +114,7 @@ fn Matrix.copy_columns(edit self, source: Matrix, runs: [Run]) {
       while to < end {
         from = to + (run.start - run.place) * bits
         count = min(end - to, 512 - from % 512)
-        band = source.band(from / 512, top, top + cells.size / depth)
+        band = source.band(from / 512, first + top, first + top + cells.size / depth)
         copy_bits(edit cells, band, from % 512, to - left, count)
         to += count
       }

@@ -1,8 +1,8 @@
 // A list of square matrices that act on row vectors, and the subspaces that they all preserve.
 import ./field { Field }
 import ./matrix { Matrix }
-import ./selection { Selection }
 import ./subspace { Subspace }
+import ./tower { Tower }
 
 pub type Representation {
   pub readonly field: Field,
@@ -50,14 +50,14 @@ pub fn Representation.new(take generators: List<Matrix>) -> Representation fails
 }
 
 // Returns the smallest subspace that holds the rows of `seeds` and is preserved by every generator.
-internal fn Representation.spin(self, take seeds: Matrix) -> Subspace {
-  var span = Subspace.zero(@field, @dimension)
+internal fn Representation.spin(self, take seeds: Matrix) -> Tower {
+  var span = Tower(@field, @dimension)
   @spin_onto(edit span, seeds)
   span
 }
 
 // Like `spin`, but grows a subspace that's already preserved.
-internal fn Representation.spin_onto(self, edit span: Subspace, take seeds: Matrix) {
+internal fn Representation.spin_onto(self, edit span: Tower, take seeds: Matrix) {
   // All the vectors that one round gained are multiplied together in the next, so that the work is
   // done in tiles.
   var frontier = span.add(seeds), rounds = 0
@@ -77,7 +77,7 @@ internal fn Representation.spin_onto(self, edit span: Subspace, take seeds: Matr
     // rounds have gone by, all that they gained is moved ahead by as many in each round.
     if rounds == 1 << leap_squarings and span.dimension() < @dimension / 4 {
       leap = @leap()
-      frontier = span.basis
+      frontier = (copy span).subspace().basis()
     }
   }
 }
@@ -100,17 +100,13 @@ internal fn Representation.transposed(self) -> Representation {
 
 // Returns the action on a preserved subspace, in that subspace's basis.
 internal fn Representation.restricted_to(self, span: Subspace) -> Representation {
-  require span.basis.has_shape(@field, span.pivots.size, @dimension)
-
-  generators =
-    @generators.map(generator => span.basis.times(generator.columns_at(Selection.of(span.pivots))))
+  basis = span.basis()
+  generators = @generators.map(generator => basis.times(generator.columns_at(span.pivots)))
   Representation { field: @field, dimension: span.dimension(), generators }
 }
 
 // Returns the action on the quotient by a preserved subspace, in the basis of its free columns.
 internal fn Representation.quotient_by(self, span: Subspace) -> Representation {
-  free = Selection.of(span.free_columns())
-  projection = span.projection()
-  generators = @generators.map(generator => generator.rows_at(free).times(projection))
-  Representation { field: @field, dimension: free.size, generators }
+  generators = @generators.map(generator => span.project(generator.rows_at(span.free)))
+  Representation { field: @field, dimension: span.free.size, generators }
 }

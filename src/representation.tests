@@ -28,12 +28,12 @@ test "spinning, and the two actions that it gives, match the plain version" (
 
   // A null vector has a fair chance of lying in the hidden subspace.
   seeds = whole.generators[0].null_space()
-  span = whole.spin(seeds)
-  basis = span.basis.to_rows()
+  span = whole.spin(seeds).subspace()
+  basis = span.basis().to_rows()
   expect basis == plain.spin(prime, generators, seeds.to_rows())
   if basis.is_empty() or span.is_everything() { return }
 
-  projection = span.projection().to_rows()
+  projection = span.project(Matrix.identity(field, whole.dimension)).to_rows()
   expect plain.rank(prime, projection) == whole.dimension - basis.size
   expect plain.rank(prime, plain.product(prime, basis, projection)) == 0
   inside = samples.rows_of(whole.restricted_to(span))
@@ -54,5 +54,5 @@ test "a spin that's long enough to leap gains no more and no less than it should
     Int(point == row) - Int(point == 600 - gap + row % gap)
   })
 
-  expect samples.cyclic_group(field, 600).spin(seed).basis == expected
+  expect samples.cyclic_group(field, 600).spin(seed).subspace().basis() == expected
 }

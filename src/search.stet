@@ -5,6 +5,7 @@ import ./matrix { Matrix }
 import ./polynomial { Polynomial, shortest_recurrence }
 import ./representation { Representation }
 import ./subspace { Subspace }
+import ./tower { Tower }
 
 // A subspace that's found is neither zero nor the whole space.
 internal type Finding = subspace(Subspace) | proof(Certificate)
@@ -27,9 +28,9 @@ internal fn search(action: Representation, attempts: Size, edit rng: Rng) -> Fin
     span = action.spin(vector)
     if not span.is_everything() { return :subspace(enlarged(action, span, singular, vectors)) }
 
-    covector = Subspace.of(singular).annihilator().row_range(0, 1)
+    covector = Subspace.of(singular).annihilator().basis().row_range(0, 1)
     dual_span = dual.spin(covector)
-    if not dual_span.is_everything() { return :subspace(Subspace.of(dual_span.annihilator())) }
+    if not dual_span.is_everything() { return :subspace(dual_span.subspace().annihilator()) }
 
     if vectors.rows == factor.degree() {
       return :proof(Certificate { steps, polynomial: factor.coefficients, vector, covector })
@@ -38,7 +39,9 @@ internal fn search(action: Representation, attempts: Size, edit rng: Rng) -> Fin
     if attempt >= attempts_before_commutators {
       other = random_step(action, edit rng).apply(action, copy element)
       twisted = action.spin(commutator_seed(vector, element, other, singular))
-      if twisted.dimension() > 0 and not twisted.is_everything() { return :subspace(twisted) }
+      if twisted.dimension() > 0 and not twisted.is_everything() {
+        return :subspace(twisted.subspace())
+      }
     }
   }
 
@@ -73,7 +76,7 @@ fn commutator_seed(
 // of the singular matrix's powers. It stops short of the whole space.
 fn enlarged(
   action: Representation,
-  take span: Subspace,
+  take span: Tower,
   take singular: Matrix,
   take vectors: Matrix,
 ) -> Subspace {
@@ -92,7 +95,7 @@ fn enlarged(
     span = larger
   }
 
-  span
+  span.subspace()
 }
 
 fn random_step(action: Representation, edit rng: Rng) -> Step {

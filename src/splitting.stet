@@ -4,7 +4,6 @@ import ./decomposition { Decomposition, Piece, Verdict }
 import ./matrix { Matrix }
 import ./representation { Representation }
 import ./search { search }
-import ./selection { Selection }
 
 // The same options and matrices always give the same result.
 pub data Options {
@@ -31,13 +30,10 @@ pub fn propose(whole: Representation, options: Options) -> Decomposition {
       some(:subspace(span)) => {
         // The subspace goes on top, since its pieces have to come before the quotient's.
         quotient = layer.action.quotient_by(span)
-        pending.push(Layer {
-          action: quotient,
-          basis: layer.basis.rows_at(Selection.of(span.free_columns())),
-        })
+        pending.push(Layer { action: quotient, basis: layer.basis.rows_at(span.free) })
 
         inside = layer.action.restricted_to(span)
-        pending.push(Layer { action: inside, basis: span.basis.times(layer.basis) })
+        pending.push(Layer { action: inside, basis: span.basis().times(layer.basis) })
         continue
       }
       some(:proof(certificate)) => :irreducible(certificate)

@@ -1,80 +1,114 @@
 // Subspaces of row vectors.
 //
-// Elimination works on halves, so nearly all of it is done by matrix products.
+// Elimination works on halves, so nearly all of it is done by matrix products. Each half works in
+// the quotient by those before it, so rows get shorter as it goes.
 import ./field { Field }
 import ./matrix { Matrix }
 import ./selection { Selection }
 
-// The basis is in reduced row echelon form, and `pivots` has the column of each row's leading 1. So
-// a member's coordinates are just its entries in those columns.
-pub type Subspace { pub readonly basis: Matrix, pub readonly pivots: List<Int> }
+// The basis has a row for each pivot column, with a 1 there and zeros in the other pivot columns.
+// So a member's coordinates are just its entries in those columns. The unit vectors of the free
+// columns stand for a basis of the quotient.
+pub type Subspace {
+  pub readonly pivots: Selection,
+  pub readonly free: Selection,
+  // Where each pivot's unit vector goes in the quotient. That's minus the basis's free columns.
+  pub readonly images: Matrix,
+}
 
 // Up to this many rows are reduced by row operations.
 const rows_in_a_batch = 32
 
 pub fn Subspace.zero(field: Field, width: Size) -> Subspace {
-  Subspace { basis: Matrix.zero(field, 0, width), pivots: [] }
+  Subspace {
+    pivots: Selection.range(0, 0),
+    free: Selection.range(0, width),
+    images: Matrix.zero(field, 0, width),
+  }
 }
 
-// Returns the subspace that the rows span.
-// allow(may-not-terminate): each call, whether direct or through `add`, has about half the rows.
-pub fn Subspace.of(take rows: Matrix) -> Subspace {
-  if rows.rows <= rows_in_a_batch {
-    pivots = rows.eliminate()
-    var span = Subspace { basis: rows, pivots }
-    span.sort()
-    return span
+// Returns the subspace that the rows span, with a basis in reduced row echelon form.
+pub fn Subspace.of(rows: Matrix) -> Subspace { Subspace.of_first(rows, rows.rows) }
+
+fn Subspace.of_first(rows: Matrix, count: Size) -> Subspace {
+  if count <= rows_in_a_batch {
+    var batch = rows.row_range(0, count)
+    pivots = batch.eliminate()
+    free = pivots.complement(rows.columns)
+    return Subspace { pivots, free, images: batch.columns_at(free) }
   }
 
-  half = rows.rows / 2
-  var span = Subspace.of(rows.row_range(0, half))
-  _ = span.add(rows.row_range(half, rows.rows))
-  span
+  half = upper_half(count)
+  upper = Subspace.of_first(rows, half)
+  lower = upper.project_rows(rows, half, count)
+  if lower.is_zero() { upper } else { upper.extended(Subspace.of_first(lower, count - half)) }
 }
 
-pub fn Subspace.dimension(self) -> Size { @basis.rows }
+fn upper_half(count: Size) -> Size { (count / 2).round_up(rows_in_a_batch) }
 
-pub fn Subspace.is_everything(self) -> Bool { @basis.rows == @basis.columns }
+// Returns `Subspace.of(rows).dimension()`, without putting the halves together.
+pub fn rank_of(rows: Matrix) -> Size {
+  if rows.is_zero() { return 0 }
+  if rows.rows <= rows_in_a_batch { return Subspace.of(rows).dimension() }
 
-// Grows the subspace to hold the rows, and returns a basis for what it gained.
-pub fn Subspace.add(edit self, take rows: Matrix) -> Matrix {
-  if @is_everything() { return rows.row_range(0, 0) }
-
-  @clear_pivots(edit rows)
-  gained = Subspace.of(rows)
-  gained.clear_pivots(edit @basis)
-  @basis.append(gained.basis)
-  @pivots.extend(gained.pivots)
-  @sort()
-  gained.basis
+  half = upper_half(rows.rows)
+  upper = Subspace.of_first(rows, half)
+  upper.dimension() + rank_of(upper.project_rows(rows, half, rows.rows))
 }
 
-// Subtracts from each row the member that has the same entries in the pivot columns.
-fn Subspace.clear_pivots(self, edit rows: Matrix) {
-  if @pivots.is_empty() { return }
-  rows.add_product(rows.columns_at(Selection.of(@pivots)).scaled(-1), @basis)
+pub fn Subspace.dimension(self) -> Size { @pivots.size }
+
+// Returns the dimension of the whole space.
+pub fn Subspace.width(self) -> Size { @pivots.size + @free.size }
+
+pub fn Subspace.is_everything(self) -> Bool { @free.size == 0 }
+
+pub fn Subspace.basis(self) -> Matrix { @basis_within(Selection.range(0, @width()), @width()) }
+
+// Returns the basis with its entries in these columns of longer rows.
+pub fn Subspace.basis_within(self, columns: Selection, width: Size) -> Matrix {
+  var basis = Matrix.zero(@images.field, @dimension(), width)
+  basis.put_columns(columns.at(@free), @images)
+  basis.negate()
+  for run in columns.at(@pivots).runs {
+    for at in 0..run.count { basis.set(run.place + at, run.start + at, 1) }
+  }
+
+  basis
 }
 
-fn Subspace.sort(edit self) {
-  if @pivots.is_sorted() { return }
-  @basis = @basis.rows_at(Selection.of(@pivots.sorted_indexes((a, b) => a < b)))
-  @pivots.sort()
+// Returns each row's coordinates in the quotient by this subspace.
+pub fn Subspace.project(self, rows: Matrix) -> Matrix {
+  claim result.has_shape(rows.field, rows.rows, @free.size)
+
+  @project_rows(rows, 0, rows.rows)
 }
 
-// The unit vectors of these columns complete the basis, so they stand for a basis of the quotient.
-pub fn Subspace.free_columns(self) -> List<Int> {
-  var is_free = List.filled(@basis.columns, true)
-  for pivot in @pivots { is_free[pivot] = false }
-  List.filled_by(@basis.columns, column => column).filter(column => is_free[column])
+fn Subspace.project_rows(self, rows: Matrix, start: Size, end: Size) -> Matrix {
+  claim result.has_shape(rows.field, end - start, @free.size)
+
+  var projected = rows.part(start, end, @free)
+  if not @is_everything() {
+    projected.add_product(rows.part(start, end, @pivots), @images)
+  }
+
+  projected
 }
 
-// Returns the matrix that takes a vector to its coordinates in the quotient by this subspace.
-pub fn Subspace.projection(self) -> Matrix {
-  free = @free_columns()
-  var images = @basis.columns_at(Selection.of(free)).scaled(-1)
-  images.append(Matrix.identity(@basis.field, free.size))
-  images.rows_at(Selection.of((@pivots + free).sorted_indexes((a, b) => a < b)))
+// Returns the vectors that go into `above`, which is a subspace of the quotient.
+pub fn Subspace.extended(self, above: Subspace) -> Subspace {
+  free = @free.at(above.free)
+  pivots = free.complement(@width())
+  places = pivots.places_of(@pivots)
+  var images = Matrix.zero(@images.field, pivots.size, free.size)
+  images.put_rows(places, above.project(@images))
+  images.put_rows(places.complement(pivots.size), above.images)
+  Subspace { pivots, free, images }
 }
 
-// Returns a basis of the vectors whose dot product with every member is zero.
-pub fn Subspace.annihilator(self) -> Matrix { @projection().transposed() }
+// Returns the vectors whose dot product with every member is zero.
+pub fn Subspace.annihilator(self) -> Subspace {
+  var images = @images.transposed()
+  images.negate()
+  Subspace { pivots: @free, free: @pivots, images }
+}
