@@ -5,13 +5,12 @@
 // - In GF(3) it's two blocks, or *planes*, of 512 bits. The first marks the 1s, and the second the
 //   2s.
 // - Otherwise it's one block, of 128 nibbles.
-import ./field { Field }
+import ./field { Field, step_down }
 
 pub type Block = [u64; 8]
 pub type Bytes = [u8; 64]
 
 pub const zero_block: Block = [u64(0); 8]
-pub const low_nibbles: u64 = 0x0f0f_0f0f_0f0f_0f0f
 
 pub inline fn planes(field: Field) -> Int {
   if field is :gf3 { 2 } else { 1 }
@@ -55,10 +54,9 @@ pub inline fn add_bits(edit sum: Block, added: Block) {
 
 pub inline fn add_trits(edit ones: Block, edit twos: Block, added_ones: Block, added_twos: Block) {
   for lane in 0..8 {
-    differ = (ones[lane] | added_twos[lane]) ^ (twos[lane] | added_ones[lane])
-    new_ones = (twos[lane] | added_twos[lane]) ^ differ
-    twos[lane] = (ones[lane] | added_ones[lane]) ^ differ
-    ones[lane] = new_ones
+    (one, two, up, down) = (ones[lane], twos[lane], added_ones[lane], added_twos[lane])
+    ones[lane] = (down & two) | (~down & ((one ^ up) & ~two))
+    twos[lane] = (up & one) | (~up & ((two ^ down) & ~one))
   }
 }
 
@@ -90,34 +88,42 @@ pub inline fn map_nibbles(block: Block, images: [u8; 16]) -> Block {
   block_of(bytes)
 }
 
-// Two small tables that take any byte to its remainder, in four vector instructions.
+// What vector code needs to take bytes to their remainders.
 pub type Remainders {
-  // The largest multiple of the order that's at most 16 times the index.
-  multiple_below: [u8; 16],
-  of_small: [u8; 32],
-}
+  // The largest multiple of the order that's below 64.
+  step: u8,
+  of_small: Bytes,
+  // The same remainders, as high nibbles.
+  raised: Bytes,
+} where step < 64
 
 const remainders: List<Remainders> = Field.all.map(field => {
-  var tables = Remainders { multiple_below: [0; 16], of_small: [0; 32] }
-  for high in 0..16 {
-    tables.multiple_below[high] = u8(16 * high - field.reduce(16 * high))
+  var of_small = [u8(0); 64], raised = [u8(0); 64]
+  for small in 0..64 {
+    (of_small[small], raised[small]) = (field.reduce(small), 16 * field.reduce(small))
   }
 
-  for small in 0..32 { tables.of_small[small] = field.reduce(small) }
-  tables
+  Remainders { step: 63 - 63 % field.order, of_small, raised }
 })
 
 pub inline fn Remainders.new(field: Field) -> Remainders { remainders[Int(field)] }
 
-pub inline fn Remainders.reduce(self, byte: u8) -> u8 {
-  @of_small[Int((byte -% @multiple_below[Int(byte >> 4)]) & 31)]
+pub inline fn Remainders.reduce(self, byte: u8) -> u8 { @of_small[@below_64(byte, 255)] }
+
+// Takes multiples of the order off a byte that's at most `most`. A step is at least 52.
+inline fn Remainders.below_64(self, byte: u8, most: Int) -> Int {
+  var rest = byte
+  if most >= 208 { rest = step_down(rest, 4 * @step) }
+  if most >= 104 { rest = step_down(rest, 2 * @step) }
+  Int(step_down(rest, @step) & 63)
 }
 
-// Reduces sums of the even and the odd nibbles of some blocks, and packs them into one.
-pub inline fn Remainders.pack(self, even: Bytes, odd: Bytes) -> Block {
+// Reduces sums of the even and the odd nibbles of some blocks, and packs them into one. No sum is
+// over `most`.
+pub inline fn Remainders.pack(self, even: Bytes, odd: Bytes, most: Int) -> Block {
   var packed = [u8(0); 64]
   for lane in 0..64 {
-    packed[lane] = @reduce(even[lane]) | (@reduce(odd[lane]) <<% 4)
+    packed[lane] = @of_small[@below_64(even[lane], most)] | @raised[@below_64(odd[lane], most)]
   }
 
   block_of(packed)

@@ -3,10 +3,9 @@
 // A matrix is cut into *strips* that are one cell wide (see block.stet), and is stored a strip at a
 // time, from top to bottom. So a product reads and writes adjacent memory, and each core can have
 // strips of its own. The last strip is padded with zeros.
-part eliminate, packing, product, rearrange, tables, transpose
+part bands, eliminate, lines, packing, picks, product, rearrange, tables, transpose
 
 import hint
-import parallel
 import ./block { Block, Bytes, Remainders, entry_bits, planes, zero_block }
 import ./field { Field }
 import ./selection { Run, Selection }
@@ -42,38 +41,6 @@ inline fn Matrix.strips(self) -> Size { strips_for(@field, @columns) }
 // Returns the cells of a strip's rows in `start..end`.
 inline fn Matrix.band(self, strip: Int, start: Int, end: Int) -> edit [Block] {
   @blocks[(strip * @rows + start) * planes(@field)..(strip * @rows + end) * planes(@field)]
-}
-
-// Costs in this package are rough counts of processor cycles. Less than this isn't worth sharing
-// among cores.
-const least_shared_cost = 20_000
-
-// Calls `work` with a strip, a first row and their cells, until it has been given every cell. A
-// strip is only cut where that's needed to share the work evenly among four cores.
-fn Matrix.edit_bands(edit self, cost_of_cell: Int, work: pure fn(Int, Int, edit [Block])) {
-  (rows, strips, depth) = (@rows, @strips(), planes(@field))
-  if rows * strips * cost_of_cell < least_shared_cost {
-    for strip in 0..strips { work(strip, 0, edit @band(strip, 0, rows)) }
-    return
-  }
-
-  whole = strips - strips % 4
-  var bounds = List.filled_by(whole + 1, strip => strip * rows * depth)
-  if whole < strips {
-    for quarter in 1..=4 {
-      bounds.push((whole * rows + (strips - whole) * rows * quarter / 4) * depth)
-    }
-  }
-
-  parallel.parts(edit @blocks, bounds, (part, edit cells) => {
-    var done = 0
-    while done < cells.size {
-      cell = (bounds[part] + done) / depth
-      end = min(cells.size, done + (rows - cell % rows) * depth)
-      work(cell / rows, cell % rows, edit cells[done..end])
-      done = end
-    }
-  })
 }
 
 pub fn Matrix.zero(field: Field, rows: Size, columns: Size) -> Matrix {
@@ -163,7 +130,7 @@ pub fn Matrix.add_scaled(edit self, other: Matrix, factor: Int) {
 
   (field, entry) = (@field, @field.reduce(factor))
   if entry == 0 { return }
-  @edit_bands(4, (strip, top, edit cells) => {
+  @edit_bands(@whole(), Cost { of_cell: 4 }, (strip, top, edit cells, edit _scratch) => {
     source = other.band(strip, top, top + cells.size / planes(field))
     block.add_scaled_cells(field, edit cells, source, entry)
   })

@@ -158,12 +158,12 @@ fn expect_plain_product_each_way(field: Field, a: plain.Rows, b: plain.Rows) {
   expected = Matrix.from_rows(field, plain.sum(field.order, start.to_rows(), 1, product))
   for tiling in tilings[Int(field)] {
     var by_tables = copy start
-    by_tables.add_product_by_tables(left, right, tiling)
+    by_tables.add_product_by_tables(by_tables.whole(), left, right, tiling)
     expect by_tables == expected
   }
 
   var by_terms = copy start
-  by_terms.add_product_by_terms(left, right)
+  by_terms.add_product_by_terms(by_terms.whole(), left, right)
   expect by_terms == expected
 }
 
@@ -178,9 +178,30 @@ test "a product that takes several slabs and cores is the same term by term" {
   expect 21 * 2 * left.rows > most_pick_words
 
   var by_tables = Matrix.zero(field, left.rows, 9), by_terms = Matrix.zero(field, left.rows, 9)
-  by_tables.add_product_by_tables(left, right, tiling)
-  by_terms.add_product_by_terms(left, right)
+  by_tables.add_product_by_tables(by_tables.whole(), left, right, tiling)
+  by_terms.add_product_by_terms(by_terms.whole(), left, right)
   expect by_tables == by_terms
+}
+
+test "each cell of a window is edited once, however the work is shared" {
+  field = each(Field.gf2, :gf3)
+  (first, strips) = (each(0, 2), each(1, 3, 4, 6))
+  var matrix = Matrix.zero(field, 11, 512 * (first + strips))
+  cost = Cost { of_cell: each(1, least_shared_cost), of_band: each(0, 100 * least_shared_cost) }
+  matrix.edit_bands(
+    Window { strip: first, top: 3, bottom: 10 },
+    cost,
+    (strip, top, edit cells, edit _scratch) => {
+      for at, edit words in cells {
+        words[0] += u64(100 * (first + strip) + 3 + top + at / planes(field))
+      }
+    },
+  )
+
+  for at, words in matrix.blocks {
+    (strip, row) = (at / planes(field) / 11, at / planes(field) % 11)
+    expect words[0] == if strip >= first and 3 <= row < 10 { u64(100 * strip + row) } else { 0 }
+  }
 }
 
 test "a wide product is exact when some of its tiles are zero" {

@@ -35,11 +35,15 @@ pub fn Matrix.from_rows(field: Field, rows: [List<Int>]) -> Matrix fails RaggedR
 
   var matrix = Matrix.zero(field, rows.size, columns)
   (width, depth) = (8 * word_width(field), planes(field))
-  matrix.edit_bands(min(columns, width), (strip, top, edit cells) => {
-    for row in 0..cells.size / depth {
-      pack_cell(field, edit cells.chunk(row, depth), rows[top + row].chunk_up_to(strip, width))
-    }
-  })
+  matrix.edit_bands(
+    matrix.whole(),
+    Cost { of_cell: min(columns, width) },
+    (strip, top, edit cells, edit _scratch) => {
+      for row in 0..cells.size / depth {
+        pack_cell(field, edit cells.chunk(row, depth), rows[top + row].chunk_up_to(strip, width))
+      }
+    },
+  )
 
   matrix
 }

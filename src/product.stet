@@ -14,16 +14,21 @@ pub fn Matrix.times(self, right: Matrix) -> Matrix {
 internal fn Matrix.add_product(edit self, left: Matrix, right: Matrix) {
   require left.has_shape(@field, @rows, right.rows), right.has_shape(@field, left.columns, @columns)
 
-  if @blocks.is_empty() or left.columns == 0 { return }
+  @add_product_in(@whole(), left, right)
+}
+
+fn Matrix.add_product_in(edit self, window: Window, left: Matrix, right: Matrix) {
+  if left.blocks.is_empty() or right.blocks.is_empty() { return }
   tiling = tiling_for(@field, left.rows, left.columns)
 
   // Listing a term takes time too, and much more memory than its entry did.
+  strips = right.strips()
   affordable =
-    @strips() * tiling.cost(left.rows, left.columns) / (@strips() * cost_of_term(@field) + 4)
+    strips * tiling.cost_of_strip(left.rows, left.columns) / (strips * cost_of_term(@field) + 4)
   if left.has_fewer_terms_than(min(affordable, 32 * (left.rows + left.columns))) {
-    @add_product_by_terms(left, right)
+    @add_product_by_terms(window, left, right)
   } else {
-    @add_product_by_tables(left, right, tiling)
+    @add_product_by_tables(window, left, right, tiling)
   }
 }
 
@@ -56,9 +61,10 @@ type Term { row: Size, factor: u8 }
 type Terms { terms: List<Term>, starts: List<Size> }
 
 // Adds a row of the right matrix for each entry of the left one that isn't zero.
-fn Matrix.add_product_by_terms(edit self, left: Matrix, right: Matrix) {
+fn Matrix.add_product_by_terms(edit self, window: Window, left: Matrix, right: Matrix) {
   Terms { terms, starts } = left.terms()
-  @edit_bands(2 + cost_of_term(@field) * terms.size / @rows, (strip, top, edit cells) => {
+  cost = Cost { of_cell: 2 + cost_of_term(@field) * terms.size / left.rows }
+  @edit_bands(window, cost, (strip, top, edit cells, edit _scratch) => {
     add_terms(right.field, edit cells, terms, starts[top..], right.band(strip, 0, right.rows))
   })
 }
@@ -136,8 +142,8 @@ simd fn add_terms(field: Field, edit sums: [Block], terms: [Term], starts: [Size
   }
 }
 
-// With the sum so far, this many entries add up to at most 252.
-const terms_in_a_byte = 20
+// With the sum so far, this many entries add up to at most 204.
+const terms_in_a_byte = 16
 
 inline fn add_nibble_terms(
   field: Field,
@@ -157,7 +163,7 @@ inline fn add_nibble_terms(
       }
 
       add_images(edit even, edit odd, sum, multiples[1])
-      sum = remainders.pack(even, odd)
+      sum = remainders.pack(even, odd, 12 * (terms_in_a_byte + 1))
     }
 
     sums[row] = sum

@@ -103,23 +103,27 @@ fn Matrix.copy_columns(edit self, source: Matrix, first: Size, runs: [Run]) {
   }
 
   (bits, depth) = (entry_bits(@field), planes(@field))
-  @edit_bands(4 + 3 * runs.size / @strips(), (strip, top, edit cells) => {
-    (left, right) = (512 * strip, 512 * strip + 512)
-    for run in runs[runs.partition_point(run => (run.place + run.count) * bits <= left)..] {
-      if run.place * bits >= right { break }
+  @edit_bands(
+    @whole(),
+    Cost { of_cell: 4 + 3 * runs.size / @strips() },
+    (strip, top, edit cells, edit _scratch) => {
+      (left, right) = (512 * strip, 512 * strip + 512)
+      for run in runs[runs.partition_point(run => (run.place + run.count) * bits <= left)..] {
+        if run.place * bits >= right { break }
 
-      // These count bits from the start of a row. A run may come from two of the source's strips.
-      end = min((run.place + run.count) * bits, right)
-      var to = max(run.place * bits, left)
-      while to < end {
-        from = to + (run.start - run.place) * bits
-        count = min(end - to, 512 - from % 512)
-        band = source.band(from / 512, first + top, first + top + cells.size / depth)
-        copy_bits(edit cells, band, from % 512, to - left, count)
-        to += count
+        // These count bits from the start of a row. A run may come from two of the source's strips.
+        end = min((run.place + run.count) * bits, right)
+        var to = max(run.place * bits, left)
+        while to < end {
+          from = to + (run.start - run.place) * bits
+          count = min(end - to, 512 - from % 512)
+          band = source.band(from / 512, first + top, first + top + cells.size / depth)
+          copy_bits(edit cells, band, from % 512, to - left, count)
+          to += count
+        }
       }
-    }
-  })
+    },
+  )
 }
 
 // Copies `count` bits of each source block into the target block, by rotating and masking it.

@@ -11,11 +11,15 @@ pub fn Matrix.transposed(self) -> Matrix {
 
 // Copies in the source's transpose. Wherever that isn't zero, this matrix has to be.
 fn Matrix.put_transpose(edit self, source: Matrix) {
-  @edit_bands(16, (strip, top, edit cells) => match source.field {
-    :gf2 => transpose_band<64, 1>(edit cells, strip, top, source)
-    :gf3 => transpose_band<64, 2>(edit cells, strip, top, source)
-    :gf5 | :gf7 | :gf11 | :gf13 => transpose_band<16, 1>(edit cells, strip, top, source)
-  })
+  @edit_bands(
+    @whole(),
+    Cost { of_cell: 16 },
+    (strip, top, edit cells, edit _scratch) => match source.field {
+      :gf2 => transpose_band<64, 1>(edit cells, strip, top, source)
+      :gf3 => transpose_band<64, 2>(edit cells, strip, top, source)
+      :gf5 | :gf7 | :gf11 | :gf13 => transpose_band<16, 1>(edit cells, strip, top, source)
+    },
+  )
 }
 
 // A word holds `side` entries, so a square tile is one word from each of `side` rows. A cell has

@@ -1,0 +1,187 @@
+// Fills a tile's tables, and adds one line of each to every sum (see tables.stet). Tables are
+// filled from registers, since reading back a line that was just written is slow.
+//
+// Where a tile is short, its last tables keep their old lines. Only the line of zeros is picked
+// from those, since the left matrix is padded with zeros.
+part of matrix
+
+inline fn block_or_zero(blocks: [Block], at: Int) -> Block {
+  if at < blocks.size { blocks[at] } else { zero_block }
+}
+
+simd fn add_bit_tile<depth, tables>(
+  edit sums: [Block],
+  picks: Picks,
+  rows: [Block],
+  edit lines: [Block],
+) {
+  require picks.low.size == sums.size, lines.size >= ((tables - 1) << depth) + 256
+
+  for index in 0..rows.size.ceil_div(depth) {
+    digits = rows[index * depth..]
+    var lows = [zero_block; 16], high = zero_block
+    for low in 1..16 {
+      lows[low] = lows[low & (low - 1)]
+      block.add_bits(edit lows[low], block_or_zero(digits, low.trailing_zeros()))
+    }
+
+    // In a Gray code, each step changes one digit.
+    for step in 0..1 << (depth - 4) {
+      if step > 0 {
+        block.add_bits(edit high, block_or_zero(digits, 4 + step.trailing_zeros()))
+      }
+
+      edit sixteen = lines[(index << depth) + 16 * (step ^ (step >> 1))..][..16]
+      for low in 0..16 {
+        var line = lows[low]
+        block.add_bits(edit line, high)
+        sixteen[low] = line
+      }
+    }
+  }
+
+  for row in 0..sums.size {
+    var sum = sums[row]
+    for index in 0..tables {
+      block.add_bits(edit sum, lines[(index << depth) + picks.at(row, index)])
+    }
+
+    sums[row] = sum
+  }
+}
+
+// A table only has each combination's plane of 1s, since that's its negative's plane of 2s. The
+// line of zeros is in the middle, and a pick counts from there.
+simd fn add_trit_tile<size, tables>(
+  edit sums: [Block],
+  picks: Picks,
+  rows: [Block],
+  edit lines: [Block],
+) {
+  require 2 * picks.low.size == sums.size, lines.size >= (tables - 1) * size + 257
+
+  depth = if size == 81 { 4 } else { 5 }
+  for index in 0..rows.size.ceil_div(2 * depth) {
+    digits = rows[2 * depth * index..]
+    edit around = lines[index * size..][..257]
+    (lows, middles) = (nine_combinations(digits, 0), nine_combinations(digits, 4))
+    for ninth in 0..=size / 18 {
+      middle = (ninth + 4) % 9
+      var ones = copy middles[middle], twos = copy middles[8 - middle]
+      if ninth > 4 {
+        block.add_trits(edit ones, edit twos, block_or_zero(digits, 8), block_or_zero(digits, 9))
+      }
+
+      for low in 0..9 {
+        var line = ones, negative = twos
+        block.add_trits(edit line, edit negative, lows[low], lows[8 - low])
+        pick = 9 * ninth + low - 4
+        (around[128 + pick], around[128 - pick]) = (line, negative)
+      }
+    }
+  }
+
+  for row in 0..picks.low.size {
+    var ones = sums[2 * row], twos = sums[2 * row + 1]
+    for index in 0..tables {
+      (middle, pick) = (index * size + 128, Int(i8.wrap(picks.at(row, index))))
+      block.add_trits(edit ones, edit twos, lines[middle + pick], lines[middle - pick])
+    }
+
+    (sums[2 * row], sums[2 * row + 1]) = (ones, twos)
+  }
+}
+
+// Returns the plane of 1s of `a * first + b * second` at `4 + a + 3 * b`, for the two cells that
+// start at this block.
+inline fn nine_combinations(cells: [Block], at: Size) -> [Block; 9] {
+  var nine = [zero_block; 9]
+  (nine[5], nine[3]) = (block_or_zero(cells, at), block_or_zero(cells, at + 1))
+  (nine[7], nine[1]) = (block_or_zero(cells, at + 2), block_or_zero(cells, at + 3))
+  for side in 0..2 {
+    var ones = nine[7], twos = nine[1]
+    block.add_trits(edit ones, edit twos, nine[3 + 2 * side], nine[5 - 2 * side])
+    (nine[6 + 2 * side], nine[2 - 2 * side]) = (ones, twos)
+  }
+
+  nine
+}
+
+simd fn add_nibble_tile<order, size>(
+  edit sums: [Block],
+  picks: Picks,
+  rows: [Block],
+  edit lines: [Block],
+  field: Field,
+) {
+  require picks.low.size == sums.size, lines.size >= 15 * size + 256
+
+  fill_nibble_tables<order, size>(edit lines, rows, field)
+
+  // This many entries can be added without leaving their nibble.
+  group = 15 / (order - 1)
+  remainders = Remainders(field)
+  for row in 0..sums.size {
+    var even = [u8(0); 64], odd = [u8(0); 64], sum = copy sums[row]
+    for index in 0..16 {
+      if (index + 1) % group == 0 {
+        add_both_ways(edit even, edit odd, sum)
+        sum = zero_block
+      }
+
+      line = lines[index * size + picks.at(row, index)]
+      for lane in 0..8 { sum[lane] = sum[lane] +% line[lane] }
+    }
+
+    add_both_ways(edit even, edit odd, sum)
+
+    // Each byte is now one entry's sum, at most 17 * 12, plus 16 times the next entry's,
+    // modulo 256. Taking that off only needs the next sum's low nibble, which nothing has
+    // disturbed.
+    next = block.bytes_of(down_a_nibble(block.block_of(even)))
+    for lane in 0..64 {
+      even[lane] = even[lane] -% (odd[lane] <<% 4)
+      odd[lane] = odd[lane] -% (next[lane] & 0xf0)
+    }
+
+    sums[row] = remainders.pack(even, odd, 17 * (order - 1))
+  }
+}
+
+// The first eight tables are for a word's even nibbles, and each digit comes from another word.
+inline fn fill_nibble_tables<order, size>(edit lines: [Block], rows: [Block], field: Field) {
+  multiples = field.multiples()
+  for row in 0..min(rows.size, 16) {
+    edit filled = lines.chunk(row / 2 + 8 * (row % 2), size)
+    var lows = [zero_block; order]
+    lows[1] = rows[row]
+    for low in 2..order { lows[low] = block.map_nibbles(lows[1], multiples[low]) }
+    for low in 1..order { filled[low] = lows[low] }
+    for high in 1..size / order {
+      var added = block.map_nibbles(block_or_zero(rows, row + 16), multiples[high % order])
+      if high >= order {
+        third = block.map_nibbles(block_or_zero(rows, row + 32), multiples[high / order])
+        added = block.add_nibbles(added, third, u8(order))
+      }
+
+      for low in 0..order {
+        filled[high * order + low] = block.add_nibbles(lows[low], added, u8(order))
+      }
+    }
+  }
+}
+
+// Adds whole bytes, both as they are and moved down by a nibble, which saves masking them.
+inline fn add_both_ways(edit even: Bytes, edit odd: Bytes, nibbles: Block) {
+  (plain, moved) = (block.bytes_of(nibbles), block.bytes_of(down_a_nibble(nibbles)))
+  for lane in 0..64 {
+    even[lane] = even[lane] +% plain[lane]
+    odd[lane] = odd[lane] +% moved[lane]
+  }
+}
+
+inline fn down_a_nibble(nibbles: Block) -> Block {
+  var moved = nibbles
+  for lane in 0..8 { moved[lane] >>= 4 }
+  moved
+}
