@@ -1,106 +1,146 @@
-// Reduces matrices. A Subspace does that in halves, and comes back here for each small batch of
-// rows.
+// Reduces a matrix in place, a strip at a time. Each strip's pivots are found from that strip alone
+// (see panel.stet), and one tall product then clears them from the other rows. Tall products make
+// the best use of tables and of cores.
 part of matrix
 
 // Returns the reduced row echelon form, without its rows of zeros.
 pub fn Matrix.echelon_form(self) -> Matrix { Subspace.of(self).basis() }
 
-pub fn Matrix.rank(self) -> Size { subspace.rank_of(self) }
+pub fn Matrix.rank(self) -> Size {
+  var work = copy self
+  work.clear_below().sum(pivots => pivots.size)
+}
 
 // Returns a basis, as rows, of the vectors `v` for which `v * self` is zero.
 pub fn Matrix.null_space(self) -> Matrix { Subspace.of(@transposed()).annihilator().basis() }
 
 // Returns none if the matrix is singular or isn't square.
 pub fn Matrix.inverse(self) -> Matrix? {
-  size = @rows
-  if @columns != size { return none }
+  if @columns != @rows { return none }
 
-  // Reducing the matrix with -I beside it leaves I with minus the inverse beside it.
-  var wide = Matrix.zero(@field, size, 2 * size)
-  wide.put_columns(Selection.range(0, size), self)
-  for row in 0..size { wide.set(row, size + row, -1) }
-  span = Subspace.of(wide)
-  if span.pivots == Selection.range(0, size) { span.images } else { none }
-}
-
-// Leaves minus the reduced row echelon form, without its rows of zeros, and returns the pivot
-// columns.
-internal fn Matrix.eliminate(edit self) -> Selection {
-  var pivots = List<Int>(), kept = List<Int>()
-  var terms = List.filled(@rows, Term { row: 0, factor: 0 })
-  for row in 0..@rows {
-    pivot = @leading_column(row) else continue
-    @clear_column(row, pivot, edit terms)
-    pivots.push(pivot)
-    kept.push(row)
-  }
-
-  if kept.size < @rows or not pivots.is_sorted() {
-    self = @rows_at(Selection.of(pivots.sorted_indexes((a, b) => a < b).map(at => kept[at])))
-    pivots.sort()
-  }
-
-  Selection.of(pivots)
-}
-
-// Makes the row's leading entry -1, and the rest of its column 0. `terms` is scratch space.
-simd fn Matrix.clear_column(edit self, row: Int, pivot: Int, edit terms: [Term]) {
-  (field, rows) = (@field, @rows)
-  unit = field.invert(@get(row, pivot))
-  factors = field.multiples()[field.order - unit]
-  var count = 0
-  for other in 0..rows {
-    entry = @get(other, pivot)
-    factor = if other == row { field.order - unit - 1 } else { factors[entry] }
-    terms[count] = Term { row: other, factor }
-    count += Int(factor != 0)
-  }
-
-  // The row is zero before the strip that has its pivot.
-  for strip in pivot * entry_bits(field) / 512..@strips() {
-    add_to_rows(field, edit @band(strip, 0, rows), row, terms[..count])
-  }
-}
-
-// Adds a multiple of one row's cell to that of each term's row.
-inline fn add_to_rows(field: Field, edit cells: [Block], row: Int, terms: [Term]) {
-  match field {
-    :gf2 => {
-      source = copy cells[row]
-      for term in terms {
-        var sum = cells[term.row]
-        block.add_bits(edit sum, source)
-        cells[term.row] = sum
-      }
-    }
-    :gf3 => {
-      source = [cells[2 * row], cells[2 * row + 1]]
-      for term in terms {
-        var ones = cells[2 * term.row], twos = cells[2 * term.row + 1]
-        block.add_trits(edit ones, edit twos, source[term.factor - 1], source[2 - term.factor])
-        (cells[2 * term.row], cells[2 * term.row + 1]) = (ones, twos)
-      }
-    }
-    :gf5 | :gf7 | :gf11 | :gf13 => {
-      (source, order) = (cells[row], field.order)
-      for term in terms {
-        multiple = block.map_nibbles(source, field.multiples()[term.factor])
-        cells[term.row] = block.add_nibbles(cells[term.row], multiple, order)
-      }
-    }
-  }
-}
-
-fn Matrix.leading_column(self, row: Int) -> Int? {
+  // This is Gauss-Jordan elimination, with the inverse taking the place of each strip that's
+  // cleared.
+  var work = copy self, order = List.filled_by(@rows, row => row), top = 0
   for strip in 0..@strips() {
-    cell = @band(strip, row, row + 1)
-    for lane in 0..8 {
-      word = cell[0][lane] | cell[cell.size - 1][lane]
-      if word != 0 {
-        return (512 * strip + 64 * lane + word.trailing_zeros()) / entry_bits(@field)
-      }
+    panel = work.panel(strip, top)
+    columns = @columns_of(strip)
+    if panel.pivots.size < columns.size { return none }
+    window = Window { strip: 0, top, bottom: top + columns.size }
+
+    raised = panel.rows.map(row => order[top + row])
+    for (from, to) in panel.displaced_rows() { order[top + to] = order[top + from] }
+    order[top..window.bottom].copy_from(raised)
+
+    var chosen = work.rows_of(panel, 0, top)
+    work.make_room(panel, 0, top)
+    chosen.band(strip, 0, columns.size).fill(zero_block)
+    var solved = panel.reduced.times(chosen)
+    solved.band(strip, 0, columns.size).copy_from(panel.reduced.blocks)
+
+    work.band(strip, top, window.bottom).fill(zero_block)
+    factors = work.columns_at(columns)
+    work.band(strip, 0, @rows).fill(zero_block)
+    work.add_product(factors, solved)
+    solved.negate()
+    work.put_window(window, solved)
+    top = window.bottom
+  }
+
+  // Reordering a matrix's rows reorders its inverse's columns.
+  if order.is_sorted() { return work }
+  var places = List.filled(@rows, 0)
+  for place, row in order { places[row] = place }
+  work.columns_at(Selection.of(places))
+}
+
+// Returns the pivots of the reduced row echelon form, and minus its other columns.
+internal fn Matrix.reduce(take self) -> (Selection, Matrix) {
+  found = @clear_below()
+  pivots = Selection.joined(found)
+  var images = @part(0, pivots.size, pivots.complement(@columns)), bottom = pivots.size
+  for own in reverse found {
+    top = bottom - own.size
+    if top == 0 or images.columns == 0 { break }
+    solved = images.row_range(top, bottom)
+    images.add_product_in(Window { strip: 0, top: 0, bottom: top }, @part(0, top, own), solved)
+    bottom = top
+  }
+
+  (pivots, images)
+}
+
+// Leaves a row for each pivot at the top, which is minus a row of an echelon form, except in its
+// own strip's pivot columns. Returns the pivot columns of each strip that has any.
+fn Matrix.clear_below(edit self) -> List<Selection> {
+  var found = List<Selection>(), top = 0
+  for strip in 0..@strips() {
+    if block.are_zero(@band(strip, top, @rows)) { continue }
+    panel = @panel(strip, top)
+    (pivots, bottom) = (@columns_of(strip).at(panel.pivots), top + panel.pivots.size)
+    if strip + 1 < @strips() {
+      solved = panel.reduced.columns_at(panel.pivots).times(@rows_of(panel, strip + 1, top))
+      @make_room(panel, strip, top)
+      @put_window(Window { strip: strip + 1, top, bottom }, solved)
+      below = Window { strip: strip + 1, top: bottom, bottom: @rows }
+      @add_product_in(below, @part(bottom, @rows, pivots), solved)
+    }
+
+    @band(strip, top, bottom).copy_from(panel.reduced.blocks)
+    @band(strip, bottom, @rows).fill(zero_block)
+    found.push(pivots)
+    top = bottom
+  }
+
+  found
+}
+
+fn Matrix.columns_of(self, strip: Size) -> Selection {
+  width = 8 * word_width(@field)
+  Selection.range(strip * width, min((strip + 1) * width, @columns))
+}
+
+// Returns the panel's rows, from this strip on.
+fn Matrix.rows_of(self, panel: Panel, first_strip: Size, top: Size) -> Matrix {
+  var blocks = List<Block>()
+  depth = planes(@field)
+  blocks.reserve_exact((@strips() - first_strip) * panel.rows.size * depth)
+  for strip in first_strip..@strips() {
+    cells = @band(strip, top, @rows)
+    for row in panel.rows {
+      for plane in 0..depth { blocks.push(cells[row * depth + plane]) }
     }
   }
 
-  none
+  columns = @columns - first_strip * 8 * word_width(@field)
+  Matrix { field: @field, rows: panel.rows.size, columns, blocks }
+}
+
+// Makes room for the panel's rows at `top`, from this strip on, by moving the other rows there to
+// where those were.
+fn Matrix.make_room(edit self, panel: Panel, first_strip: Size, top: Size) {
+  (depth, moves) = (planes(@field), panel.displaced_rows())
+  for strip in first_strip..@strips() {
+    edit cells = @band(strip, top, @rows)
+    for (from, to) in moves { cells.copy_items(from * depth, to * depth, depth) }
+  }
+}
+
+fn Panel.displaced_rows(self) -> List<(Int, Int)> {
+  var is_own = List.filled(@rows.size, false), next = 0
+  for row in @rows {
+    if row < @rows.size { is_own[row] = true }
+  }
+
+  @rows.filter(row => row >= @rows.size).map(row => {
+    while is_own[next] { next += 1 }
+    next += 1
+    (next - 1, row)
+  })
+}
+
+fn Matrix.put_window(edit self, window: Window, source: Matrix) {
+  for strip in 0..source.strips() {
+    cells = source.band(strip, 0, source.rows)
+    @band(window.strip + strip, window.top, window.bottom).copy_from(cells)
+  }
 }

@@ -20,6 +20,15 @@ pub fn Selection.range(start: Size, end: Size) -> Selection {
   selection
 }
 
+pub fn Selection.joined(parts: [Selection]) -> Selection {
+  var selection = Selection {}
+  for part in parts {
+    for run in part.runs { selection.push(run.start, run.count) }
+  }
+
+  selection
+}
+
 fn Selection.push(edit self, start: Size, count: Size) {
   if count == 0 { return }
   if edit @runs.last() is some(last) and last.start + last.count == start {

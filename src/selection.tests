@@ -21,3 +21,8 @@ test "indexes are found from their places, and places from their indexes" (
   expect Selection.of(indexes).at(Selection.of(places)) == picked
   expect Selection.of(indexes).places_of(picked) == Selection.of(places)
 }
+
+test "selections can be joined" {
+  expect Selection.joined([Selection.of([1, 3, 4]), Selection.range(5, 7)])
+    == Selection.of([1, 3, 4, 5, 6])
+}

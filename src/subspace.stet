@@ -1,7 +1,4 @@
 // Subspaces of row vectors.
-//
-// Elimination works on halves, so nearly all of it is done by matrix products. Each half works in
-// the quotient by those before it, so rows get shorter as it goes.
 import ./field { Field }
 import ./matrix { Matrix }
 import ./selection { Selection }
@@ -16,9 +13,6 @@ pub type Subspace {
   pub readonly images: Matrix,
 }
 
-// Up to this many rows are reduced by row operations.
-const rows_in_a_batch = 32
-
 pub fn Subspace.zero(field: Field, width: Size) -> Subspace {
   Subspace {
     pivots: Selection.range(0, 0),
@@ -28,32 +22,10 @@ pub fn Subspace.zero(field: Field, width: Size) -> Subspace {
 }
 
 // Returns the subspace that the rows span, with a basis in reduced row echelon form.
-pub fn Subspace.of(rows: Matrix) -> Subspace { Subspace.of_first(rows, rows.rows) }
-
-fn Subspace.of_first(rows: Matrix, count: Size) -> Subspace {
-  if count <= rows_in_a_batch {
-    var batch = rows.row_range(0, count)
-    pivots = batch.eliminate()
-    free = pivots.complement(rows.columns)
-    return Subspace { pivots, free, images: batch.columns_at(free) }
-  }
-
-  half = upper_half(count)
-  upper = Subspace.of_first(rows, half)
-  lower = upper.project_rows(rows, half, count)
-  if lower.is_zero() { upper } else { upper.extended(Subspace.of_first(lower, count - half)) }
-}
-
-fn upper_half(count: Size) -> Size { (count / 2).round_up(rows_in_a_batch) }
-
-// Returns `Subspace.of(rows).dimension()`, without putting the halves together.
-pub fn rank_of(rows: Matrix) -> Size {
-  if rows.is_zero() { return 0 }
-  if rows.rows <= rows_in_a_batch { return Subspace.of(rows).dimension() }
-
-  half = upper_half(rows.rows)
-  upper = Subspace.of_first(rows, half)
-  upper.dimension() + rank_of(upper.project_rows(rows, half, rows.rows))
+pub fn Subspace.of(take rows: Matrix) -> Subspace {
+  width = rows.columns
+  (pivots, images) = rows.reduce()
+  Subspace { free: pivots.complement(width), pivots, images }
 }
 
 pub fn Subspace.dimension(self) -> Size { @pivots.size }
@@ -81,17 +53,8 @@ pub fn Subspace.basis_within(self, columns: Selection, width: Size) -> Matrix {
 pub fn Subspace.project(self, rows: Matrix) -> Matrix {
   claim result.has_shape(rows.field, rows.rows, @free.size)
 
-  @project_rows(rows, 0, rows.rows)
-}
-
-fn Subspace.project_rows(self, rows: Matrix, start: Size, end: Size) -> Matrix {
-  claim result.has_shape(rows.field, end - start, @free.size)
-
-  var projected = rows.part(start, end, @free)
-  if not @is_everything() {
-    projected.add_product(rows.part(start, end, @pivots), @images)
-  }
-
+  var projected = rows.columns_at(@free)
+  if not @is_everything() { projected.add_product(rows.columns_at(@pivots), @images) }
   projected
 }
 

@@ -32,6 +32,51 @@ test "an echelon form of several blocks and batches matches the plain version" {
   expect Matrix.from_rows(field, a).echelon_form() == expected
 }
 
+// The plain version would be too slow at this size, so the matrix is made from its echelon form.
+test "an echelon form of several strips is recovered, even where pivots turn up late" {
+  field = each(Field.all)
+  (rows, rank, adjacent) = each((70, 70, 0), (1200, 40, 0), (560, 540, 520))
+  var rng = random.new(rows), pivots = List.filled_by(1030, column => column)
+  rng.shuffle(edit pivots[adjacent..])
+  pivots = pivots[..rank].sorted()
+  is_pivot = List.filled_by(1030, column => pivots.has(column))
+  expected = Matrix.filled_by(field, rank, 1030, (row, column) => {
+    if column < pivots[row] or is_pivot[column] {
+      Int(column == pivots[row])
+    } else {
+      rng.below(13)
+    }
+  })
+
+  // Each row of the echelon form is first used further down than the one after it.
+  mixing = Matrix.filled_by(field, rows, rank, (row, column) => {
+    newest = rank - 1 - row * rank / rows
+    if column > newest { rng.below(13) } else { Int(column == newest) }
+  })
+
+  matrix = mixing.times(expected)
+  expect matrix.echelon_form() == expected and matrix.rank() == rank
+}
+
+test "a matrix of several strips is inverted, wherever its pivots are" {
+  field = each(Field.all)
+  size = if field.order < 5 { 530 } else { 270 }
+  var rng = random.new(1), order = List.filled_by(size, row => row)
+  if each(false, true) { rng.shuffle(edit order) }
+  lower = Matrix.filled_by(field, size, size, (row, column) => if column < row {
+    rng.below(13)
+  } else {
+    Int(column == row)
+  })
+
+  upper = lower.transposed()
+  var matrix = each(upper, lower.times(upper)).rows_at(Selection.of(order))
+  expect matrix.inverse() is some(inverse) and matrix.times(inverse) == Matrix.identity(field, size)
+
+  matrix.put_rows(Selection.of([3]), matrix.row_range(size - 1, size))
+  expect matrix.inverse() is none
+}
+
 test "a null space has every vector that's sent to zero" (
   field: Field,
   rows: Side,

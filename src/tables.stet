@@ -42,6 +42,12 @@ fn tiling_for(field: Field, rows: Size, columns: Size) -> Tiling {
     else panic("every field has one")
 }
 
+// Returns the cheapest tiling whose tiles each go with one word.
+fn one_word_tiling(field: Field, rows: Size) -> Tiling {
+  cheapest = tiling_for(field, rows, word_width(field))
+  if cheapest.words == 1 { cheapest } else { tilings[Int(field)][0] }
+}
+
 // Returns the costs in a product whose left matrix has this many columns.
 fn Tiling.cost(self, columns: Size) -> Cost {
   (to_fill, to_add) = tenths_for_a_line(@field)

@@ -1,0 +1,227 @@
+// Finds the pivots of one strip, and how to reduce the rows that have them.
+//
+// This is Gauss-Jordan elimination in place: once a column has been cleared, it's used to record
+// how much of its pivot's original row is in each row. It works on one word of every row at a time,
+// with a row in each lane, and then brings the other words up to date with one tile of a product.
+part of matrix
+
+type Panel {
+  // The pivot columns, and the row that each comes from.
+  pivots: Selection,
+  rows: List<Int>,
+  // In the free columns, minus those rows' reduced row echelon form. In the pivot columns, the
+  // matrix that takes the rows to that.
+  reduced: Matrix,
+}
+
+// With this many rows to spare, random rows nearly always have all of a strip's pivots.
+const spare_rows = 8
+
+// Returns the panel of a strip's rows from `top` down, which its rows are counted from.
+fn Matrix.panel(self, strip: Size, top: Size) -> Panel {
+  (cells, columns) = (@band(strip, top, @rows), @columns_of(strip))
+  most = columns.size + spare_rows
+  var fresh = first_nonzero_rows(@field, cells, most)
+  var panel = Panel.among(@field, cells, columns.size, copy fresh)
+  while panel.pivots.size < columns.size and fresh.size == most {
+    free = panel.pivots.complement(columns.size)
+    var rest = @part(top, @rows, columns.at(free))
+    rest.add_product(@part(top, @rows, columns.at(panel.pivots)), panel.reduced.columns_at(free))
+    fresh = first_nonzero_rows(@field, rest.blocks, most)
+    if not fresh.is_empty() {
+      panel = Panel.among(@field, cells, columns.size, panel.rows + fresh)
+    }
+  }
+
+  panel
+}
+
+simd fn first_nonzero_rows(field: Field, cells: [Block], most: Size) -> List<Int> {
+  var found = List<Int>()
+  found.reserve(min(most, cells.size))
+  depth = planes(field)
+  for row in 0..cells.size / depth {
+    if block.is_zero_block(cells[row * depth])
+        and block.is_zero_block(cells[(row + 1) * depth - 1]) {
+      continue
+    }
+
+    found.push(row)
+    if found.size == most { break }
+  }
+
+  found
+}
+
+fn Panel.among(field: Field, cells: [Block], columns: Size, take rows: List<Int>) -> Panel {
+  (depth, width, count) = (planes(field), word_width(field), rows.size)
+  var work = Matrix.zero(field, count, columns), pivots = List<Int>()
+  for place, row in rows {
+    for plane in 0..depth {
+      work.blocks[place * depth + plane] = cells[row * depth + plane]
+    }
+  }
+
+  tiling = one_word_tiling(field, count)
+  var lanes = List.filled(count.ceil_div(8) * depth, zero_block), lines = List<Block>()
+  var picks = List.filled(2 * count.round_up(8), u64(0)), tile = List<Block>()
+  for word in 0..columns.ceil_div(width) {
+    first = pivots.size
+    if first == count { break }
+    for row in 0..count {
+      for plane in 0..depth {
+        lanes[row / 8 * depth + plane][row % 8] = work.blocks[row * depth + plane][word]
+      }
+    }
+
+    found = reduce_word(field, edit lanes, first, count)
+    if found.is_empty() { continue }
+
+    // The pivots' rows move to the tile, where the word's entries can pick them.
+    tile.clear()
+    for at, pivot in found {
+      pivots.push(word * width + pivot.column)
+      rows.swap(first + at, pivot.row)
+      tile.grow_to(pivot.column * depth, zero_block)
+      for plane in 0..depth {
+        work.blocks.swap((first + at) * depth + plane, pivot.row * depth + plane)
+        tile.push(replace(edit work.blocks[(first + at) * depth + plane], zero_block))
+      }
+    }
+
+    put_word(edit work, word, lanes)
+    if columns > width {
+      tile.grow_to(width * depth, zero_block)
+      for edit words in tile { words[word] = 0 }
+      make_picks(edit picks, work, word, tiling)
+      add_tile(edit work.blocks, picks, picks[picks.size / 2..], tile, tiling, edit lines)
+    }
+  }
+
+  rows.truncate(pivots.size)
+  work.blocks.truncate(pivots.size * depth)
+  work.rows = pivots.size
+  Panel { pivots: Selection.of(pivots), rows, reduced: work }
+}
+
+fn put_word(edit strip: Matrix, word: Size, lanes: [Block]) {
+  depth = planes(strip.field)
+  for row in 0..strip.rows {
+    for plane in 0..depth {
+      strip.blocks[row * depth + plane][word] = lanes[row / 8 * depth + plane][row % 8]
+    }
+  }
+}
+
+// An entry of a word, and the row that was swapped up to supply it.
+type Pivot { column: Size, row: Size }
+
+// Takes every pivot that the rows in `first..count` have in this word. `lanes` has a cell for each
+// eight rows.
+simd fn reduce_word(field: Field, edit lanes: [Block], first: Size, count: Size) -> List<Pivot> {
+  (depth, bits) = (planes(field), entry_bits(field))
+  var found = List<Pivot>(), possible = u64.max_value()
+  found.reserve(min(count - first, word_width(field)))
+  while possible != 0 and first + found.size < count {
+    (top, shift) = (first + found.size, possible.trailing_zeros() & (64 - bits))
+    mask = ((u64(1) << bits) - 1) << shift
+    var row = top, seen: u64 = 0
+    while row < count {
+      seen |= lanes[row / 8 * depth][row % 8] | lanes[(row / 8 + 1) * depth - 1][row % 8]
+      if seen & mask != 0 { break }
+      row += 1
+    }
+
+    possible &= ~mask
+    if row == count {
+      possible &= seen
+      continue
+    }
+
+    var source = [u64(0); 2]
+    for plane in 0..depth {
+      displaced = lanes[top / 8 * depth + plane][top % 8]
+      source[plane] = replace(edit lanes[row / 8 * depth + plane][row % 8], displaced)
+    }
+
+    reduced = match field {
+      :gf2 => clear_bit(edit lanes, source, mask)
+      :gf3 => clear_trit(edit lanes, source, mask)
+      :gf5 | :gf7 | :gf11 | :gf13 => [clear_nibble(field, edit lanes, source[0], shift), 0]
+    }
+
+    for plane in 0..depth { lanes[top / 8 * depth + plane][top % 8] = reduced[plane] }
+    found.push(Pivot { column: shift / bits, row })
+  }
+
+  found
+}
+
+// These three scale the source so that its pivot is -1, and add to each lane the multiple that
+// clears the pivot's column. They leave that column with the multiple of the source that was added,
+// and return the scaled source, with its own multiple there.
+
+inline fn clear_bit(edit lanes: [Block], source: [u64; 2], mask: u64) -> [u64; 2] {
+  added = source[0] & ~mask
+  for at in 0..lanes.size {
+    var words = lanes[at]
+    for lane in 0..8 {
+      words[lane] = if words[lane] & mask != 0 { words[lane] ^ added } else { words[lane] }
+    }
+
+    lanes[at] = words
+  }
+
+  source
+}
+
+inline fn clear_trit(edit lanes: [Block], source: [u64; 2], mask: u64) -> [u64; 2] {
+  (up, down) = if source[0] & mask != 0 {
+    (source[1], source[0] ^ mask)
+  } else {
+    (source[0], source[1] ^ mask)
+  }
+
+  added_up = up | (source[0] & mask)
+  for at in 0..lanes.size / 2 {
+    var ones = lanes[2 * at]
+    var twos = lanes[2 * at + 1]
+    var added_ones = zero_block
+    var added_twos = zero_block
+    for lane in 0..8 {
+      (is_one, is_two) = (ones[lane] & mask != 0, twos[lane] & mask != 0)
+      added_ones[lane] = if is_one { added_up } else if is_two { down } else { 0 }
+      added_twos[lane] = if is_one { down } else if is_two { added_up } else { 0 }
+    }
+
+    block.add_trits(edit ones, edit twos, added_ones, added_twos)
+    (lanes[2 * at], lanes[2 * at + 1]) = (ones, twos)
+  }
+
+  [up | (source[1] & mask), down | (source[0] & mask)]
+}
+
+inline fn clear_nibble(field: Field, edit lanes: [Block], source: u64, shift: Size) -> u64 {
+  require shift <= 60
+
+  (order, products) = (field.order, field.multiples())
+  scale = order - field.invert(u8((source >> shift) & 15))
+  var scaled = block.map_nibbles([source; 8], products[scale])[0]
+  put_bits(edit scaled, 15, scale, shift)
+  added = [scaled - (u64(1) << shift); 8]
+  var multiples = [u64(0); 16]
+  for factor in 1..order {
+    multiples[factor] = block.map_nibbles(added, products[factor])[0]
+  }
+
+  for at in 0..lanes.size {
+    var chosen = zero_block
+    for lane in 0..8 {
+      chosen[lane] = multiples[Int((lanes[at][lane] >> shift) & 15)]
+    }
+
+    lanes[at] = block.add_nibbles(lanes[at], chosen, order)
+  }
+
+  scaled
+}
