@@ -2,6 +2,7 @@
 import ./certificate { Certificate, Gap }
 import ./matrix { Matrix }
 import ./representation { Representation }
+import ./selection { Selection }
 
 // A piece that's undecided may or may not split further.
 pub type Verdict = irreducible(Certificate) | undecided
@@ -133,34 +134,14 @@ fn check_blocks(form: Matrix, pieces: [Piece], generator: Int) fails Flaw {
 // Returns whether there are only zeros to the right of a block on the diagonal.
 fn has_zeros_beside(form: Matrix, start: Int, size: Int) -> Bool {
   require 0 <= start, start + size <= form.rows, size >= 0
-  claim result == every row in start..start + size {
-    every column in start + size..form.columns { form.get(row, column) == 0 }
-  }
 
-  for row in start..start + size {
-    for column in start + size..form.columns {
-      if form.get(row, column) != 0 { return false }
-    }
-  }
-
-  true
+  form.part(start, start + size, Selection.range(start + size, form.columns)).is_zero()
 }
 
 fn has_block(form: Matrix, start: Int, block: Matrix) -> Bool {
   require 0 <= start, start + block.rows <= form.rows, start + block.columns <= form.columns
-  claim result == every row in 0..block.rows {
-    every column in 0..block.columns {
-      form.get(start + row, start + column) == block.get(row, column)
-    }
-  }
 
-  for row in 0..block.rows {
-    for column in 0..block.columns {
-      if form.get(start + row, start + column) != block.get(row, column) { return false }
-    }
-  }
-
-  true
+  form.part(start, start + block.rows, Selection.range(start, start + block.columns)) == block
 }
 
 // The claims are written in terms of these definitions, which are never compiled.

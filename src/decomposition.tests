@@ -1,4 +1,6 @@
+import random
 import ./certificate
+import ./field { Field }
 import ./samples
 
 // Swapping two coordinates preserves the line of [1, 1], and negates the quotient by it.
@@ -71,6 +73,30 @@ test "a subspace that only some of the matrices preserve is refused" {
 test "pieces that the basis doesn't reveal are refused" {
   expect with_pieces([line(1, -1), line(1, 1)]).check(swapping()) fails :wrong_block(0, 1)
   expect with_pieces([line(1, 1), line(2, -1)]).check(swapping()) fails :wrong_block(1, 0)
+}
+
+test "one wrong entry in or beside a block is noticed, and no other is" (field: Field, seed: u64) {
+  var rng = random.new(seed)
+  (start, size) = (rng.below(600), 1 + rng.below(70))
+  (end, total) = (start + size, start + size + rng.below(600))
+  var form = Matrix.zero(field, total, total)
+  block = Matrix.filled_by(field, size, size, (row, column) => {
+    entry = rng.below(field.order)
+    form.set(start + row, start + column, entry)
+    entry
+  })
+
+  edges =
+    [start - 1, start, end - 1, end, total - 1, rng.below(total)].filter(at => 0 <= at < total)
+  for row in edges {
+    for column in edges {
+      entry = Int(form.get(row, column))
+      form.set(row, column, entry + 1 + rng.below(field.order - 1))
+      expect has_zeros_beside(form, start, size) != (start <= row < end and column >= end)
+      expect has_block(form, start, block) != (start <= row < end and start <= column < end)
+      form.set(row, column, entry)
+    }
+  }
 }
 
 test "a flaw says where it is" {
