@@ -119,6 +119,24 @@ inline fn pack_part(field: Field, edit cell: [Block], part: Size, entries: Bytes
   }
 }
 
+// Stores entries at the start of a row of zeros. They have to be below the field's order.
+internal simd fn Matrix.put_entries(edit self, row: Int, entries: [u8]) {
+  require 0 <= row < @rows, entries.size <= @columns
+
+  (field, parts) = (@field, 8 / entry_bits(@field))
+  for part in 0..entries.size.ceil_div(64) {
+    var padded = [u8(0); 64]
+    some_entries = entries.chunk_up_to(part, 64)
+    if some_entries.size == 64 {
+      padded.copy_from(some_entries)
+    } else {
+      padded[..some_entries.size].copy_from(some_entries)
+    }
+
+    pack_part(field, edit @band(part / parts, row, row + 1), part % parts, padded)
+  }
+}
+
 pub fn Matrix.to_rows(self) -> List<List<Int>> {
   List.filled_by(@rows, row => @entries_of(row).map(entry => Int(entry)))
 }

@@ -1,4 +1,6 @@
-// Polynomials over a small prime field, with just enough factoring to find one irreducible factor.
+// Polynomials over a small prime field, and their irreducible factors.
+import parallel
+import random
 import ./field { Field }
 import ./matrix { Matrix }
 
@@ -57,21 +59,33 @@ fn Polynomial.times(self, other: Polynomial) -> Polynomial {
 fn Polynomial.divided_by(take self, divisor: Polynomial) -> (Polynomial, Polynomial) {
   require not divisor.is_zero()
 
-  field = @field
-  degree = divisor.degree()
-  unit = field.invert(divisor.coefficients[degree])
-  var quotient = List.filled(max(@coefficients.size - degree, 0), u8(0))
-  for power in reverse 0..quotient.size {
-    quotient[power] = field.reduce(@coefficients[power + degree] * unit)
-    edit window = @coefficients[power..power + degree + 1]
-    field.add_scaled(edit window, divisor.coefficients, field.negate(quotient[power]))
-  }
-
+  divide(@field, edit @coefficients, divisor.coefficients)
+  quotient = @coefficients.split_off(min(divisor.degree(), @coefficients.size))
   @trim()
-  (Polynomial { field, coefficients: quotient }, self)
+  (Polynomial { field: @field, coefficients: quotient }, self)
 }
 
-fn Polynomial.modulo(take self, divisor: Polynomial) -> Polynomial { @divided_by(divisor).1 }
+fn Polynomial.modulo(take self, divisor: Polynomial) -> Polynomial {
+  divide(@field, edit @coefficients, divisor.coefficients)
+  @coefficients.truncate(divisor.degree())
+  @trim()
+  self
+}
+
+// Leaves the remainder at the start of the dividend, and the quotient after it.
+simd fn divide(field: Field, edit dividend: [u8], divisor: [u8]) {
+  degree = divisor.size - 1
+  quotients = field.multiples()[field.invert(divisor[degree])]
+  for power in reverse 0..dividend.size - degree {
+    quotient = quotients[dividend[power + degree]]
+    dividend[power + degree] = quotient
+    field.add_scaled(
+      edit dividend[power..power + degree],
+      divisor[..degree],
+      field.negate(quotient),
+    )
+  }
+}
 
 // Scales the polynomial so that its last coefficient is 1.
 fn Polynomial.monic(self) -> Polynomial {
@@ -90,73 +104,87 @@ fn gcd(take a: Polynomial, take b: Polynomial) -> Polynomial {
   a.monic()
 }
 
-// Raises the polynomial to the power of the field's prime, modulo another.
-fn Polynomial.frobenius(self, modulus: Polynomial) -> Polynomial {
-  order = @field.order
-  var power = copy self
-  for bit in reverse 0..order.bit_width() - 1 {
-    power = power.times(power).modulo(modulus)
-    if (order >> bit) & 1 == 1 { power = @times(power).modulo(modulus) }
-  }
-
-  power
-}
-
-// Returns the least degree of an irreducible factor, and the product of the distinct factors of
-// that degree. It uses that x^(p^d) - x is the product of those whose degrees divide d.
-fn Polynomial.lowest_factors(self) -> (Int, Polynomial) {
-  require @degree() >= 1
-
-  x = Polynomial.monomial(@field, 1)
-  var power = copy x
-  for degree in 1..=@degree() / 2 {
-    power = power.frobenius(self)
-    common = gcd(self, power.plus_scaled(x, -1))
-    if common.degree() > 0 { return (degree, common) }
-  }
-
-  (@degree(), @monic())
+fn Polynomial.derivative(self) -> Polynomial {
+  Polynomial(
+    @field,
+    List.filled_by(@degree(), power => @field.reduce((power + 1) * @coefficients[power + 1])),
+  )
 }
 
 pub fn Polynomial.is_irreducible(self) -> Bool {
-  @degree() >= 1 and @lowest_factors().0 == @degree()
+  if @degree() <= 1 { return @degree() == 1 }
+  gcd(self, @derivative()).degree() == 0 and @berlekamp_matrix().rank() == @degree() - 1
 }
 
-// Returns a monic irreducible factor of the least degree.
-pub fn Polynomial.lowest_factor(self) -> Polynomial {
-  require @degree() >= 1
+// Returns the monic irreducible factors, each as often as it divides, with the lowest degrees
+// first.
+pub fn Polynomial.factors(self) -> List<Polynomial> {
+  require @degree() >= 0
 
-  (degree, factors) = @lowest_factors()
-  var product = factors, power = 1
-  while product.degree() > degree {
-    // A trace is a constant modulo each factor, and for any two factors, some power of x has a
-    // trace that tells them apart.
-    product = product.smallest_part(product.trace_of_power(power, degree))
-    power += 1
+  var rest = @monic(), found = List<Polynomial>(), repeats = 1
+  order = Int(@field.order)
+  while rest.degree() > 0 {
+    slope = rest.derivative()
+    if slope.is_zero() {
+      // Then f(x) is g(x^p), which is g(x)^p.
+      rest.coefficients =
+        List.filled_by(rest.degree() / order + 1, power => rest.coefficients[power * order])
+      repeats *= order
+    } else {
+      repeated = gcd(rest, slope)
+      found.append(rest.divided_by(repeated).0.distinct_factors().repeat(repeats))
+      rest = repeated
+    }
   }
 
-  product
+  found.sorted_by(factor => (factor.degree(), factor.coefficients[..]))
 }
 
-// Returns a + a^p + a^(p^2) + ... to `terms` terms, modulo this polynomial, where a is x^power.
-fn Polynomial.trace_of_power(self, power: Size, terms: Int) -> Polynomial {
-  var term = Polynomial.monomial(@field, power).modulo(self)
-  var total = copy term
-  for _ in 1..terms {
-    term = term.frobenius(self)
-    total = total.plus_scaled(term, 1)
+// This is Berlekamp's method, for a monic polynomial with no repeated factor.
+fn Polynomial.distinct_factors(self) -> List<Polynomial> {
+  if @degree() <= 1 { return List.filled(@degree(), self) }
+  labels = @berlekamp_matrix().null_space()
+  if labels.rows == 1 { return [self] }
+
+  // A label is a constant modulo each factor. Unless it's a constant itself, those aren't all
+  // equal.
+  var rng = random.new(0), label = Polynomial(@field, [])
+  while label.degree() < 1 {
+    weights = Matrix.filled_by(@field, 1, labels.rows, (_, _) => rng.below(@field.order))
+    label = Polynomial(@field, weights.times(labels).entries_of(0))
   }
 
-  total
+  order = Int(@field.order)
+  if @degree() < least_shared_degree {
+    return List.filled_by(order, constant => @factors_labeled(label, constant)).flatten()
+  }
+
+  parallel.filled_by(order, constant => @factors_labeled(label, constant)).flatten()
 }
 
-// Groups the factors by the constant that the label is modulo each, and multiplies the smallest
-// group.
-fn Polynomial.smallest_part(self, label: Polynomial) -> Polynomial {
-  one = Polynomial.monomial(@field, 0)
-  parts = List.filled_by(@field.order, constant => gcd(self, label.plus_scaled(one, -constant)))
-  parts.filter(part => part.degree() > 0).min_by(part => part.degree())
-    else panic("the label is a constant modulo each factor")
+const least_shared_degree = 200
+
+fn Polynomial.factors_labeled(self, label: Polynomial, constant: Int) -> List<Polynomial> {
+  gcd(self, label.plus_scaled(Polynomial.monomial(@field, 0), -constant)).distinct_factors()
+}
+
+// Returns the matrix that takes a to a^p - a, modulo this polynomial. What it sends to zero are the
+// polynomials that are a constant modulo each factor.
+fn Polynomial.berlekamp_matrix(self) -> Matrix {
+  (degree, order) = (@degree(), Int(@field.order))
+  var matrix = Matrix.zero(@field, degree, degree)
+
+  // Sliding a window down by p places multiplies what's in it by x^p.
+  var powers = List.filled((order + 1) * degree, u8(0))
+  powers[order * (degree - 1)] = 1
+  for row in 0..degree {
+    edit window = powers[order * (degree - 1 - row)..][..degree + order]
+    divide(@field, edit window, @coefficients)
+    matrix.put_entries(row, window[..degree])
+  }
+
+  matrix.add_to_diagonal(@field.order - 1)
+  matrix
 }
 
 // Returns the monic polynomial of least degree whose coefficients, slid along the sequence, always

@@ -18,7 +18,15 @@ test "factoring agrees with trial division on every small polynomial" {
       lowest = plain.lowest_factor_degree(prime, numbers)
       polynomial = polynomial_of(field, numbers)
       expect polynomial.is_irreducible() == (lowest == degree)
-      factor = polynomial.lowest_factor()
+      factors = polynomial.factors()
+      var product = Polynomial.monomial(field, 0)
+      for part in factors {
+        expect part.is_irreducible()
+        product = product.times(part)
+      }
+
+      expect product == polynomial.monic()
+      factor = factors[0]
       expect factor.degree() == lowest and factor.coefficients.last() == 1
       expect plain.divides(prime, factor.numbers(), numbers)
     }
@@ -38,10 +46,19 @@ test "a cyclotomic polynomial's factors have the degree that theory gives" {
   while power != 1 { (order, power) = (order + 1, power * field.order % q) }
 
   polynomial = polynomial_of(field, List.filled(q, 1))
-  factor = polynomial.lowest_factor()
+  factor = polynomial.factors()[0]
   expect factor.degree() == order and factor.is_irreducible()
   expect plain.divides(field.order, factor.numbers(), polynomial.numbers())
   expect polynomial.is_irreducible() == (order == q - 1)
+}
+
+test "x^(211 p^2) - 1 has the factors of x^211 - 1, each p^2 times" {
+  field = each(Field.gf2, :gf3, :gf5)
+  (one, repeats) = (Polynomial.monomial(field, 0), Int(field.order).pow(2))
+  once = Polynomial.monomial(field, 211).plus_scaled(one, -1).factors()
+  expect once.sum(factor => factor.degree()) == 211 and once.all(factor => factor.is_irreducible())
+  expect Polynomial.monomial(field, 211 * repeats).plus_scaled(one, -1).factors()
+    == once.flat_map(factor => List.filled(repeats, factor))
 }
 
 test "a recurrence is found from its sequence" (field: Field, degree: Degree, seed: u64) {

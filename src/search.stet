@@ -126,7 +126,7 @@ fn singular_factor(element: Matrix, edit rng: Rng) -> Polynomial? {
 
   terms = rows.times(columns.transposed()).to_rows().flatten()
   recurrence = shortest_recurrence(element.field, terms.map(term => u8(term)))
-  if recurrence.degree() < 1 { none } else { recurrence.lowest_factor() }
+  if recurrence.degree() < 1 { none } else { recurrence.factors()[0] }
 }
 
 // One more would cost more than it saves in products of a row and a matrix.
