@@ -1,9 +1,12 @@
 // Splits again and again, and keeps track of the basis.
+import parallel
 import random
 import ./decomposition { Decomposition, Piece, Verdict }
 import ./matrix { Matrix }
 import ./representation { Representation }
 import ./search { search }
+import ./selection { Selection }
+import ./subspace { Subspace }
 
 // The same options and matrices always give the same result.
 pub data Options {
@@ -12,38 +15,131 @@ pub data Options {
   attempts: Size = 100,
 }
 
-// A piece that hasn't been searched yet. Each row of `basis` is a vector of the original space that
-// stands for one of the piece's unit vectors.
-type Layer { action: Representation, basis: Matrix }
+// A piece that hasn't been searched yet. It has its own seed, so that it doesn't matter which core
+// gets to it, or when.
+type Layer { action: Representation, options: Options }
+
+// A preserved subspace, the action on it, and the action on the quotient.
+type Cut { span: Subspace, inside: Layer, outside: Layer }
+
+type Outcome = whole(Verdict) | cut(Cut)
 
 // Returns what the search found, which is for the caller to check.
 pub fn propose(whole: Representation, options: Options) -> Decomposition {
-  var rng = random.new(options.seed)
-  var pieces = List<Piece>(), basis = Matrix.zero(whole.field, 0, whole.dimension)
-  var pending = List<Layer>()
-  if whole.dimension > 0 {
-    pending.push(Layer { action: whole, basis: Matrix.identity(whole.field, whole.dimension) })
+  if whole.dimension == 0 {
+    empty = Matrix.zero(whole.field, 0, 0)
+    return Decomposition { basis: empty, inverse: empty, pieces: [] }
   }
 
-  while pending.pop() is some(layer) {
-    verdict: Verdict = match search(layer.action, options.attempts, edit rng) {
-      some(:subspace(span)) => {
-        // The subspace goes on top, since its pieces have to come before the quotient's.
-        quotient = layer.action.quotient_by(span)
-        pending.push(Layer { action: quotient, basis: layer.basis.rows_at(span.free) })
+  match examine(whole, options) {
+    :whole(verdict) => one_piece(whole, verdict)
+    :cut(cut) => cut.finish()
+  }
+}
 
-        inside = layer.action.restricted_to(span)
-        pending.push(Layer { action: inside, basis: span.basis().times(layer.basis) })
-        continue
-      }
-      some(:proof(certificate)) => :irreducible(certificate)
-      none => :undecided
+fn Layer.finish(take self) -> Decomposition {
+  match examine(@action, @options) {
+    :whole(verdict) => one_piece(@action, verdict)
+    :cut(cut) => {
+      // A long chain of cuts mustn't keep every layer's matrices.
+      _ = take self
+      cut.finish()
     }
+  }
+}
 
-    basis.append(layer.basis)
-    pieces.push(Piece { action: layer.action, verdict })
+fn examine(action: Representation, options: Options) -> Outcome {
+  var rng = random.new(options.seed)
+  match search(action, options.attempts, edit rng) {
+    none => :whole(:undecided)
+    some(:proof(certificate)) => :whole(:irreducible(certificate))
+    some(:subspace(span)) => {
+      inside = Layer {
+        action: action.restricted_to(span),
+        options: Options { ..options, seed: Int.wrap(rng.next()) },
+      }
+
+      outside = Layer {
+        action: action.quotient_by(span),
+        options: Options { ..options, seed: Int.wrap(rng.next()) },
+      }
+
+      :cut(Cut { span, inside, outside })
+    }
+  }
+}
+
+fn one_piece(take action: Representation, take verdict: Verdict) -> Decomposition {
+  one = Matrix.identity(action.field, action.dimension)
+  Decomposition { basis: one, inverse: one, pieces: [Piece { action, verdict }] }
+}
+
+// A smaller side is finished before another core could help.
+const least_shared_dimension = 24
+
+// allow(may-not-terminate): each side is smaller than what was cut.
+fn Cut.finish(take self) -> Decomposition {
+  Cut { span, inside, outside } = take self
+  if min(span.dimension(), span.free.size) < least_shared_dimension {
+    return joined(span, inside.finish(), outside.finish())
   }
 
-  inverse = basis.inverse() else panic("a subspace and its free columns make up a basis")
+  var lower: Layer? = inside, upper: Layer? = outside
+  (below, above) =
+    parallel.both_complete(() => finish_once(edit lower), () => finish_once(edit upper))
+  joined(span, below, above)
+}
+
+fn finish_once(edit layer: Layer?) -> Decomposition {
+  (layer.take() else panic("each side is only finished once")).finish()
+}
+
+// With the pivot columns first, the cut's basis is [I, -X; 0, I] and its inverse is [I, X; 0, I],
+// where X is `span.images`. This multiplies those by the two sides' own.
+fn joined(
+  span: Subspace,
+  take inside: Decomposition,
+  take outside: Decomposition,
+) -> Decomposition {
+  (first, rest) =
+    (Selection.range(0, span.dimension()), Selection.range(span.dimension(), span.width()))
+  var corner = inside.basis.times(span.images)
+  corner.negate()
+  basis = triangular(
+    (first, rest),
+    (span.pivots, span.free),
+    take inside.basis,
+    corner,
+    take outside.basis,
+  )
+  corner = span.images.times(outside.inverse)
+  inverse = triangular(
+    (span.pivots, span.free),
+    (first, rest),
+    take inside.inverse,
+    corner,
+    take outside.inverse,
+  )
+  var pieces = take inside.pieces
+  pieces.append(take outside.pieces)
   Decomposition { basis, inverse, pieces }
+}
+
+// Returns [upper, corner; 0, lower], with the blocks in these rows and columns.
+fn triangular(
+  rows: (Selection, Selection),
+  columns: (Selection, Selection),
+  take upper: Matrix,
+  take corner: Matrix,
+  take lower: Matrix,
+) -> Matrix {
+  (field, size) = (upper.field, upper.rows + lower.rows)
+  var whole = Matrix.zero(field, size, size), part = Matrix.zero(field, upper.rows, size)
+  part.put_columns(columns.0, upper)
+  part.put_columns(columns.1, corner)
+  whole.put_rows(rows.0, part)
+  part = Matrix.zero(field, lower.rows, size)
+  part.put_columns(columns.1, lower)
+  whole.put_rows(rows.1, part)
+  whole
 }
