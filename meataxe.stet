@@ -9,6 +9,7 @@ import ./src/field
 import ./src/matrix
 import ./src/representation
 import ./src/splitting
+import ./src/word
 
 pub type Field = field.Field
 pub type Matrix = matrix.Matrix
@@ -16,7 +17,7 @@ pub type RaggedRow = matrix.RaggedRow
 pub type Representation = representation.Representation
 pub type Mismatch = representation.Mismatch
 pub type Certificate = certificate.Certificate
-pub type Step = certificate.Step
+pub type Step = word.Step
 pub type Gap = certificate.Gap
 pub type Decomposition = decomposition.Decomposition
 pub type Piece = decomposition.Piece
@@ -30,7 +31,8 @@ pub fn split(whole: Representation, options: Options = Options {}) -> Decomposit
   claim result.check(whole) succeeds
   claim result.pieces.sum(piece => piece.action.dimension) == whole.dimension
 
+  // The certificates were checked as they were made, which leaves the rest.
   found = splitting.propose(whole, options)
-  found.check(whole) catch flaw { panic("the search has a bug: {flaw}") }
+  decomposition.check_form(found, whole) catch flaw { panic("the search has a bug: {flaw}") }
   found
 }

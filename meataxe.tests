@@ -5,11 +5,12 @@ import ./src/samples
 type Small = Int where 1 <= it <= 3
 type Sizes = List<Small> where 1 <= it.size <= 6
 
-// Checks what a decomposition promises about subspaces and blocks, with plain arithmetic alone.
+// Checks what a decomposition promises about subspaces and blocks, with plain arithmetic too.
 fn expect_true_of(whole: Representation, found: Decomposition) {
   prime = Int(whole.field.order)
   basis = found.basis.to_rows()
   inverse = found.inverse.to_rows()
+  expect found.check(whole) succeeds
   expect found.dimensions().sum() == whole.dimension
   expect plain.product(prime, basis, inverse) == plain.identity(whole.dimension)
   for index, generator in samples.rows_of(whole) {
@@ -30,6 +31,7 @@ fn expect_true_of(whole: Representation, found: Decomposition) {
 // Returns the dimensions of the composition factors, in increasing order.
 fn factors_of(whole: Representation) -> List<Size> {
   found = split(whole)
+  expect found.check(whole) succeeds
   expect found.is_complete()
   found.dimensions().sorted()
 }

@@ -9,10 +9,9 @@
 import ./matrix { Matrix }
 import ./polynomial { Polynomial }
 import ./representation { Representation }
-
-// Turns a combination A into (A + left) * (A + right) + added. Each list has a weight for each
-// generator, and then one for the identity.
-pub data Step { left: List<u8>, right: List<u8>, added: List<u8> }
+import ./subspace { Subspace }
+import ./tower { Tower }
+import ./word { Step, Word, combination }
 
 pub data Certificate {
   // These build A, starting from the zero matrix.
@@ -46,12 +45,82 @@ pub fn Certificate.check(self, action: Representation) fails Gap {
   if factor.degree() > action.dimension { fail :wrong_nullity }
   if not factor.is_irreducible() { fail :reducible_polynomial }
 
-  singular = factor.at(combination(action, @steps))
-  if singular.rank() != action.dimension - factor.degree() { fail :wrong_nullity }
-  if not @vector.times(singular).is_zero() { fail :not_sent_to_zero }
-  if not @covector.times(singular.transposed()).is_zero() { fail :not_sent_to_zero }
-  if not action.spin(@vector).is_everything() { fail :spins_to_less }
-  if not action.transposed().spin(@covector).is_everything() { fail :spins_to_less }
+  element = combination(action, @steps)
+  singular = factor.at(element)
+  if Subspace.of(singular).free.size != factor.degree() { fail :wrong_nullity }
+  if not @is_sent_to_zero(singular) { fail :not_sent_to_zero }
+  if not spin(action, element, factor, @vector).is_everything() { fail :spins_to_less }
+  if not spin_dual(action, element, factor, @covector).is_everything() { fail :spins_to_less }
+}
+
+fn Certificate.is_sent_to_zero(self, singular: Matrix) -> Bool {
+  @vector.times(singular).is_zero() and @covector.times(singular.transposed()).is_zero()
+}
+
+// A vector's images under the element are in its spin anyway, and starting with them saves rounds.
+fn spin(action: Representation, element: Matrix, factor: Polynomial, vector: Matrix) -> Tower {
+  action.spin(element.orbit(vector, factor.degree()))
+}
+
+fn spin_dual(
+  action: Representation,
+  element: Matrix,
+  factor: Polynomial,
+  covector: Matrix,
+) -> Tower {
+  seeds = if factor.degree() == 1 {
+    covector
+  } else {
+    element.transposed().orbit(covector, factor.degree())
+  }
+
+  action.transposed().spin(seeds)
+}
+
+// How Norton's test ended.
+internal type Trial =
+  | proof(Certificate)
+  // The vector spins to this, which isn't everything.
+  | subspace(Tower)
+  // The same under the transposes, for the first of these null covectors.
+  | dual_subspace(Tower, Matrix)
+  | nothing
+
+// Runs Norton's test on a vector that the factor's value at the element sends to zero. A proof has
+// been through each of `check`'s tests here, so that a split doesn't have to run them twice.
+internal fn norton_test(
+  action: Representation,
+  word: Word,
+  polynomial: List<u8>,
+  vector: Matrix,
+) -> Trial {
+  factor = Polynomial.new(action.field, polynomial)
+  span = spin(action, word.element, factor, vector)
+  if not span.is_everything() { return :subspace(span) }
+
+  singular = factor.at(word.element)
+  rows = Subspace.of(singular)
+  covectors = rows.annihilator().basis()
+  certificate = Certificate {
+    steps: word.steps,
+    polynomial,
+    vector,
+    covector: covectors.row_range(0, 1),
+  }
+
+  is_sent_to_zero = certificate.is_sent_to_zero(singular)
+  _ = take singular
+
+  dual_span = spin_dual(action, word.element, factor, certificate.covector)
+  if not dual_span.is_everything() { return :dual_subspace(dual_span, covectors) }
+  if rows.free.size != factor.degree() { return :nothing }
+
+  is_sound = is_sent_to_zero
+    and certificate.fits(action)
+    and factor.degree() <= action.dimension
+    and factor.is_irreducible()
+  if not is_sound { panic("the search has a bug: it found a bad certificate") }
+  :proof(certificate)
 }
 
 fn Certificate.fits(self, action: Representation) -> Bool {
@@ -59,33 +128,6 @@ fn Certificate.fits(self, action: Representation) -> Bool {
     and @polynomial.all(coefficient => coefficient < action.field.order)
     and @vector.has_shape(action.field, 1, action.dimension)
     and @covector.has_shape(action.field, 1, action.dimension)
-}
-
-fn Step.fits(self, action: Representation) -> Bool {
-  are_weights(action, @left) and are_weights(action, @right) and are_weights(action, @added)
-}
-
-fn are_weights(action: Representation, weights: [u8]) -> Bool {
-  weights.size == action.generators.size + 1 and weights.all(weight => weight < action.field.order)
-}
-
-fn combination(action: Representation, steps: [Step]) -> Matrix {
-  var element = Matrix.zero(action.field, action.dimension, action.dimension)
-  for step in steps { element = step.apply(action, element) }
-  element
-}
-
-// A step doubles the length of the words in the combination, for the price of one product.
-internal fn Step.apply(self, action: Representation, take element: Matrix) -> Matrix {
-  left = plus_weighted(copy element, action, @left)
-  product = left.times(plus_weighted(element, action, @right))
-  plus_weighted(product, action, @added)
-}
-
-fn plus_weighted(take sum: Matrix, action: Representation, weights: [u8]) -> Matrix {
-  for index, generator in action.generators { sum.add_scaled(generator, weights[index]) }
-  sum.add_to_diagonal(weights[action.generators.size])
-  sum
 }
 
 // A line has no smaller subspace. This says so in the same form as any other proof, with A = 0.

@@ -70,21 +70,26 @@ pub fn Decomposition.check(self, whole: Representation) fails Flaw {
     }
   }
 
-  check_shapes(@pieces, whole)
-
-  (field, size) = (whole.field, whole.dimension)
-  if not @basis.has_shape(field, size, size) { fail :bad_basis }
-  if not @inverse.has_shape(field, size, size) { fail :bad_basis }
-  if @basis.times(@inverse) != Matrix.identity(field, size) { fail :bad_basis }
-
-  for index, generator in whole.generators {
-    check_blocks(@basis.times(generator).times(@inverse), @pieces, index)
-  }
-
+  check_form(self, whole)
   for index, piece in @pieces {
     if piece.verdict is :irreducible(certificate) {
       certificate.check(piece.action) catch gap { fail :bad_certificate(index, gap) }
     }
+  }
+}
+
+// Checks everything but the certificates.
+pub fn check_form(found: Decomposition, whole: Representation) fails Flaw {
+  Decomposition { basis, inverse, pieces } = found
+  check_shapes(pieces, whole)
+
+  (field, size) = (whole.field, whole.dimension)
+  if not basis.has_shape(field, size, size) { fail :bad_basis }
+  if not inverse.has_shape(field, size, size) { fail :bad_basis }
+  if basis.times(inverse) != Matrix.identity(field, size) { fail :bad_basis }
+
+  for index, generator in whole.generators {
+    check_blocks(basis.times(generator).times(inverse), pieces, index)
   }
 }
 

@@ -209,6 +209,12 @@ pub fn shortest_recurrence(field: Field, sequence: [u8]) -> Polynomial {
 pub fn Polynomial.at(self, matrix: Matrix) -> Matrix {
   require matrix.field == @field, matrix.rows == matrix.columns
 
+  if @coefficients is [constant, slope] {
+    var linear = matrix.scaled(slope)
+    linear.add_to_diagonal(constant)
+    return linear
+  }
+
   // powers[i] is the matrix to the power i + 1.
   group = max(@degree(), 1).isqrt()
   var powers: List<Matrix> = [matrix]

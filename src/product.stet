@@ -11,6 +11,20 @@ pub fn Matrix.times(self, right: Matrix) -> Matrix {
   product
 }
 
+// Returns the first `count` rows of `start`, `start * self`, `start * self^2` and so on.
+internal fn Matrix.orbit(self, take start: Matrix, count: Int) -> Matrix {
+  require start.rows > 0
+
+  var rows = Matrix.zero(@field, count, @columns)
+  for top in 0..count by start.rows {
+    if top + start.rows > count { start = start.row_range(0, count - top) }
+    if top > 0 { start = start.times(self) }
+    rows.put_window(Window { strip: 0, top, bottom: top + start.rows }, start)
+  }
+
+  rows
+}
+
 internal fn Matrix.add_product(edit self, left: Matrix, right: Matrix) {
   require left.has_shape(@field, @rows, right.rows), right.has_shape(@field, left.columns, @columns)
 

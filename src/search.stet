@@ -1,11 +1,12 @@
 // The random search for one preserved subspace, or for a proof that there is none.
 import random { Rng }
-import ./certificate { Certificate, Step, for_a_line }
+import ./certificate { Certificate, for_a_line, norton_test }
 import ./matrix { Matrix }
 import ./polynomial { Polynomial, shortest_recurrence }
 import ./representation { Representation }
 import ./subspace { Subspace }
 import ./tower { Tower }
+import ./word { Word, random_step }
 
 // A subspace that's found is neither zero nor the whole space.
 internal type Finding = subspace(Subspace) | proof(Certificate)
@@ -14,26 +15,19 @@ internal type Finding = subspace(Subspace) | proof(Certificate)
 internal fn search(action: Representation, attempts: Size, edit rng: Rng) -> Finding? {
   if action.dimension == 1 { return :proof(for_a_line(action)) }
 
-  dual = action.transposed()
-  var element = Matrix.zero(action.field, action.dimension, action.dimension), steps = List<Step>()
+  var word = Word(action)
   for attempt in 0..attempts {
-    step = random_step(action, edit rng)
-    element = step.apply(action, element)
-    steps.push(step)
-
+    word = word.then(action, random_step(action, edit rng))
+    element = word.element
     factor = singular_factor(element, edit rng) else continue
     singular = factor.at(element)
     vectors = singular.null_space()
     vector = vectors.row_range(0, 1)
-    span = action.spin(vector)
-    if not span.is_everything() { return :subspace(enlarged(action, span, singular, vectors)) }
-
-    covector = Subspace.of(singular).annihilator().basis().row_range(0, 1)
-    dual_span = dual.spin(covector)
-    if not dual_span.is_everything() { return :subspace(dual_span.subspace().annihilator()) }
-
-    if vectors.rows == factor.degree() {
-      return :proof(Certificate { steps, polynomial: factor.coefficients, vector, covector })
+    match norton_test(action, word, factor.coefficients, vector) {
+      :proof(certificate) => return :proof(certificate)
+      :subspace(span) => return :subspace(enlarged(action, span, singular, vectors))
+      :dual_subspace(span, _) => return :subspace(span.subspace().annihilator())
+      :nothing => {}
     }
 
     if attempt >= attempts_before_commutators {
@@ -98,16 +92,6 @@ fn enlarged(
   span.subspace()
 }
 
-fn random_step(action: Representation, edit rng: Rng) -> Step {
-  left = random_weights(action, edit rng)
-  right = random_weights(action, edit rng)
-  Step { left, right, added: random_weights(action, edit rng) }
-}
-
-fn random_weights(action: Representation, edit rng: Rng) -> List<u8> {
-  List.filled_by(action.generators.size + 1, _ => u8(rng.below(action.field.order)))
-}
-
 fn random_vector(element: Matrix, edit rng: Rng) -> Matrix {
   Matrix.filled_by(element.field, 1, element.rows, (_, _) => rng.below(element.field.order))
 }
@@ -121,8 +105,8 @@ fn singular_factor(element: Matrix, edit rng: Rng) -> Polynomial? {
   var jump = element.times(element)
   for _ in 1..squarings { jump = jump.times(jump) }
   jump_length = 1 << squarings
-  rows = orbit(random_vector(element, edit rng), jump, 2 * element.rows / jump_length + 1)
-  columns = orbit(random_vector(element, edit rng), element.transposed(), jump_length)
+  rows = jump.orbit(random_vector(element, edit rng), 2 * element.rows / jump_length + 1)
+  columns = element.transposed().orbit(random_vector(element, edit rng), jump_length)
 
   terms = rows.times(columns.transposed()).to_rows().flatten()
   recurrence = shortest_recurrence(element.field, terms.map(term => u8(term)))
@@ -131,14 +115,3 @@ fn singular_factor(element: Matrix, edit rng: Rng) -> Polynomial? {
 
 // One more would cost more than it saves in products of a row and a matrix.
 const squarings = 4
-
-// Returns the first `count` of v, v * matrix, v * matrix^2 and so on, as rows.
-fn orbit(take vector: Matrix, matrix: Matrix, count: Int) -> Matrix {
-  var rows = copy vector
-  for _ in 1..count {
-    vector = vector.times(matrix)
-    rows.append(vector)
-  }
-
-  rows
-}

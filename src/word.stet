@@ -1,0 +1,66 @@
+// Combinations of a representation's matrices, and how they were made.
+import random { Rng }
+import ./matrix { Matrix }
+import ./representation { Representation }
+
+// Turns a combination A into (A + left) * (A + right) + added. Each list has a weight for each
+// generator, and then one for the identity.
+pub data Step { left: List<u8>, right: List<u8>, added: List<u8> }
+
+internal fn Step.fits(self, action: Representation) -> Bool {
+  are_weights(action, @left) and are_weights(action, @right) and are_weights(action, @added)
+}
+
+fn are_weights(action: Representation, weights: [u8]) -> Bool {
+  weights.size == action.generators.size + 1 and weights.all(weight => weight < action.field.order)
+}
+
+internal fn combination(action: Representation, steps: [Step]) -> Matrix {
+  var element = Matrix.zero(action.field, action.dimension, action.dimension)
+  for step in steps { element = step.apply(action, element) }
+  element
+}
+
+// A step doubles the length of the words in the combination, for the price of one product.
+internal fn Step.apply(self, action: Representation, take element: Matrix) -> Matrix {
+  if element.is_zero() and @left.all(weight => weight == 0) {
+    return plus_weighted(element, action, @added)
+  }
+
+  left = plus_weighted(copy element, action, @left)
+  product = left.times(plus_weighted(element, action, @right))
+  plus_weighted(product, action, @added)
+}
+
+fn plus_weighted(take sum: Matrix, action: Representation, weights: [u8]) -> Matrix {
+  for index, generator in action.generators { sum.add_scaled(generator, weights[index]) }
+  sum.add_to_diagonal(weights[action.generators.size])
+  sum
+}
+
+internal fn random_step(action: Representation, edit rng: Rng) -> Step {
+  left = random_weights(action, 0, edit rng)
+  right = random_weights(action, 0, edit rng)
+  Step { left, right, added: random_weights(action, 0, edit rng) }
+}
+
+// Returns a first step that takes no product, and uses every generator.
+internal fn random_sum(action: Representation, edit rng: Rng) -> Step {
+  zeros = List.filled(action.generators.size + 1, u8(0))
+  Step { left: zeros, right: zeros, added: random_weights(action, 1, edit rng) }
+}
+
+fn random_weights(action: Representation, least: Int, edit rng: Rng) -> List<u8> {
+  List.filled_by(action.generators.size + 1, _ => u8(least + rng.below(action.field.order - least)))
+}
+
+// Some steps, and the combination that they build.
+internal type Word { pub readonly steps: List<Step>, pub readonly element: Matrix }
+
+internal fn Word.new(action: Representation) -> Word {
+  Word { steps: [], element: combination(action, []) }
+}
+
+internal fn Word.then(take self, action: Representation, step: Step) -> Word {
+  Word { steps: @steps + [step], element: step.apply(action, take @element) }
+}
