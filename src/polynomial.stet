@@ -40,7 +40,7 @@ fn Polynomial.plus_scaled(take self, other: Polynomial, factor: Int) -> Polynomi
 }
 
 // It's fastest with the shorter or sparser polynomial first.
-fn Polynomial.times(self, other: Polynomial) -> Polynomial {
+pub fn Polynomial.times(self, other: Polynomial) -> Polynomial {
   size = other.coefficients.size
   var product = Polynomial {
     field: @field,
@@ -185,23 +185,6 @@ fn Polynomial.berlekamp_matrix(self) -> Matrix {
 
   matrix.add_to_diagonal(@field.order - 1)
   matrix
-}
-
-// Returns the monic polynomial of least degree whose coefficients, slid along the sequence, always
-// give zero. The sequence has to be more than twice as long as that degree.
-pub fn shortest_recurrence(field: Field, sequence: [u8]) -> Polynomial {
-  // This is Euclid's algorithm, stopped halfway, which does the same job as Berlekamp-Massey.
-  var previous = Polynomial.monomial(field, sequence.size)
-  var remainder = Polynomial.new(field, sequence.reversed())
-  var previous_multiplier = Polynomial.new(field, []), multiplier = Polynomial.monomial(field, 0)
-  while 2 * remainder.degree() >= sequence.size {
-    (quotient, next) = previous.divided_by(remainder)
-    (previous, remainder) = (remainder, next)
-    previous_multiplier = previous_multiplier.plus_scaled(quotient.times(multiplier), -1)
-    swap(edit previous_multiplier, edit multiplier)
-  }
-
-  multiplier.monic()
 }
 
 // Evaluates the polynomial at a square matrix, in about 2 * sqrt(degree) products. It's Horner's

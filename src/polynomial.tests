@@ -61,20 +61,6 @@ test "x^(211 p^2) - 1 has the factors of x^211 - 1, each p^2 times" {
     == once.flat_map(factor => List.filled(repeats, factor))
 }
 
-test "a recurrence is found from its sequence" (field: Field, degree: Degree, seed: u64) {
-  var rng = random.new(seed)
-  prime = Int(field.order)
-  rule = List.filled_by(degree, _ => rng.below(prime))
-
-  // With this start, no shorter rule fits.
-  var sequence = List.filled_by(degree, at => Int(at == degree - 1))
-  for at in 0..degree + 1 + rng.below(5) {
-    sequence.push(List.filled_by(degree, i => -rule[i] * sequence[at + i]).sum().floor_mod(prime))
-  }
-
-  expect shortest_recurrence(field, sequence.map(term => u8(term))).numbers() == rule + [1]
-}
-
 test "the value at a matrix matches the plain version" (field: Field, size: Degree, seed: u64) {
   var rng = random.new(seed)
   numbers = List.filled_by(size, _ => rng.below(field.order))

@@ -1,5 +1,6 @@
 import random
 import ./field { Field }
+import ./leads { no_leads }
 import ./samples
 
 test "a long run of lines is cut into large parts, and not a line at a time" {
@@ -11,5 +12,6 @@ test "a long run of lines is cut into large parts, and not a line at a time" {
   })
 
   action = samples.disguised(edit rng, Representation.new([generator]))
-  expect search(action, 100, edit rng) is some(:subspace(span)) and 16 <= span.dimension() <= 32
+  expect search(action, no_leads(action), 100, edit rng) is some(:subspace(found))
+    and 16 <= found.span.dimension() <= 32
 }

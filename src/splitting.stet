@@ -2,6 +2,7 @@
 import parallel
 import random
 import ./decomposition { Decomposition, Piece, Verdict }
+import ./leads { Division, Leads, no_leads }
 import ./matrix { Matrix }
 import ./representation { Representation }
 import ./search { search }
@@ -17,7 +18,7 @@ pub data Options {
 
 // A piece that hasn't been searched yet. It has its own seed, so that it doesn't matter which core
 // gets to it, or when.
-type Layer { action: Representation, options: Options }
+type Layer { action: Representation, leads: Leads, options: Options }
 
 // A preserved subspace, the action on it, and the action on the quotient.
 type Cut { span: Subspace, inside: Layer, outside: Layer }
@@ -31,42 +32,49 @@ pub fn propose(whole: Representation, options: Options) -> Decomposition {
     return Decomposition { basis: empty, inverse: empty, pieces: [] }
   }
 
-  match examine(whole, options) {
+  match examine(whole, no_leads(whole), options) {
     :whole(verdict) => one_piece(whole, verdict)
     :cut(cut) => cut.finish()
   }
 }
 
 fn Layer.finish(take self) -> Decomposition {
-  match examine(@action, @options) {
+  match examine(@action, take @leads, @options) {
     :whole(verdict) => one_piece(@action, verdict)
     :cut(cut) => {
       // A long chain of cuts mustn't keep every layer's matrices.
-      _ = take self
+      _ = take @action
       cut.finish()
     }
   }
 }
 
-fn examine(action: Representation, options: Options) -> Outcome {
+fn examine(action: Representation, take inherited: Leads, options: Options) -> Outcome {
   var rng = random.new(options.seed)
-  match search(action, options.attempts, edit rng) {
+  match search(action, inherited, options.attempts, edit rng) {
     none => :whole(:undecided)
     some(:proof(certificate)) => :whole(:irreducible(certificate))
-    some(:subspace(span)) => {
-      inside = Layer {
-        action: action.restricted_to(span),
-        options: Options { ..options, seed: Int.wrap(rng.next()) },
-      }
-
-      outside = Layer {
-        action: action.quotient_by(span),
-        options: Options { ..options, seed: Int.wrap(rng.next()) },
-      }
-
-      :cut(Cut { span, inside, outside })
+    some(:subspace(division)) => {
+      Division { span, inside, outside } = take division
+      :cut(Cut {
+        inside: Layer {
+          action: action.restricted_to(span),
+          leads: inside,
+          options: options.reseeded(edit rng),
+        },
+        outside: Layer {
+          action: action.quotient_by(span),
+          leads: outside,
+          options: options.reseeded(edit rng),
+        },
+        span,
+      })
     }
   }
+}
+
+fn Options.reseeded(self, edit rng: random.Rng) -> Options {
+  Options { ..self, seed: Int.wrap(rng.next()) }
 }
 
 fn one_piece(take action: Representation, take verdict: Verdict) -> Decomposition {

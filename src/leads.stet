@@ -1,0 +1,131 @@
+// Vectors that are likely to lie in preserved subspaces, and the growing of a subspace from them.
+//
+// A cut costs about the same however little comes off, so with many pieces it pays to cut near the
+// middle. Leads are costly to find, so both sides of a cut inherit them.
+import ./matrix { Matrix }
+import ./representation { Representation }
+import ./subspace { Subspace }
+import ./tower { Tower }
+
+// The rows come in groups, which are spun in order.
+pub data Leads {
+  rows: Matrix,
+  // The row that each group ends before.
+  ends: List<Size>,
+  // How many rows to spin first, if that's more than one group.
+  first_batch: Size = 0,
+}
+
+pub fn Leads.one_by_one(take rows: Matrix) -> Leads {
+  Leads { ends: List.filled_by(rows.rows, row => row + 1), rows }
+}
+
+pub fn no_leads(action: Representation) -> Leads {
+  Leads.one_by_one(Matrix.zero(action.field, 0, action.dimension))
+}
+
+fn Leads.start_of(self, group: Size) -> Size {
+  if group == 0 { 0 } else { @ends[group - 1] }
+}
+
+// Returns these groups, with their rows in other coordinates.
+fn Leads.carried_over(
+  self,
+  first: Size,
+  end: Size,
+  first_batch: Size,
+  convert: fn(Matrix) -> Matrix,
+) -> Leads {
+  top = @start_of(first)
+  rows = convert(@rows.row_range(top, @start_of(end)))
+  Leads {
+    ends: @ends[first..end].map(row => row - top),
+    first_batch: min(first_batch, rows.rows / 2),
+    rows,
+  }
+}
+
+// A preserved subspace that isn't everything, which the first `used` groups of leads spin to.
+pub type Growth {
+  span: Tower,
+  leads: Leads,
+  used: Size = 0,
+  // Whether it stopped because more leads spun to everything.
+  is_blocked: Bool = false,
+}
+
+pub fn Growth.new(take leads: Leads) -> Growth {
+  Growth { span: Tower(leads.rows.field, leads.rows.columns), leads }
+}
+
+// `span` is what the first group spins to.
+pub fn Growth.started(take leads: Leads, take span: Tower) -> Growth {
+  Growth { span, leads, used: 1 }
+}
+
+pub fn Growth.dimension(self) -> Size { @span.dimension() }
+
+// Returns whether there's a subspace, and no point in looking for more leads.
+pub fn Growth.is_finished(self) -> Bool {
+  @dimension() > 0 and (@is_blocked or 8 * @dimension() >= @leads.rows.columns)
+}
+
+pub fn Growth.add(edit self, more: Leads) {
+  @leads.ends.append(more.ends.map(end => @leads.rows.rows + end))
+  @leads.rows.append(more.rows)
+}
+
+// Spins ever larger batches of leads, until a third of the space is reached.
+pub fn Growth.grow(edit self, action: Representation) {
+  var largest_batch = @leads.rows.rows
+  while 3 * @dimension() < action.dimension and @used < @leads.ends.size {
+    top = @leads.start_of(@used)
+    batch = if @dimension() == 0 {
+      max(top, @leads.first_batch)
+    } else {
+      min(top, @rows_to_gain(action.dimension / 2 - @dimension()))
+    }
+
+    next =
+      max(@leads.ends.partition_point(end => end <= top + min(batch, largest_batch)), @used + 1)
+    bottom = @leads.start_of(next)
+    var larger = copy @span
+    action.spin_onto(edit larger, @leads.rows.row_range(top, bottom))
+    if not larger.is_everything() {
+      (@span, @used) = (larger, next)
+    } else if next > @used + 1 and not @is_finished() {
+      largest_batch = (bottom - top) / 4
+    } else {
+      @is_blocked = true
+      return
+    }
+  }
+}
+
+// Estimates from the leads so far how many rows would spin to this dimension.
+fn Growth.rows_to_gain(self, dimension: Size) -> Size {
+  dimension * @leads.start_of(@used) / @dimension()
+}
+
+// A preserved subspace, with leads for the action on it and for the action on the quotient.
+pub data Division { span: Subspace, inside: Leads, outside: Leads }
+
+pub fn Division.without_leads(take span: Subspace) -> Division {
+  inside = Leads.one_by_one(Matrix.zero(span.images.field, 0, span.dimension()))
+  outside = Leads.one_by_one(Matrix.zero(span.images.field, 0, span.free.size))
+  Division { span, inside, outside }
+}
+
+pub fn Growth.division(take self) -> Division {
+  require @dimension() > 0
+
+  inner_batch = @rows_to_gain(@dimension() / 2)
+  outer_batch = min(@rows_to_gain((@leads.rows.columns - @dimension()) / 2), @leads.start_of(@used))
+  span = (take @span).subspace()
+
+  // The last group that was used, and those that blocked, would only spin to everything again.
+  inside = @leads.carried_over(0, @used - 1, inner_batch, rows => rows.columns_at(span.pivots))
+  end = if @is_blocked { @used } else { @leads.ends.size }
+  outside = @leads.carried_over(@used, end, outer_batch, rows => span.project(rows))
+  Division { span, inside, outside }
+}
