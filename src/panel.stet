@@ -134,7 +134,8 @@ simd fn reduce_word(field: Field, edit lanes: [Block], first: Size, count: Size)
 
     possible &= ~mask
     if row == count {
-      possible &= seen
+      // A later column that's zero in all these rows will stay so.
+      possible = seen & (u64.max_value() <<% shift)
       continue
     }
 

@@ -25,6 +25,27 @@ test "an echelon form matches the plain version" (
   expect Matrix.from_rows(field, a).echelon_form().to_rows() == plain.echelon_form(field.order, a)
 }
 
+test "a pivot is found between columns of zeros, even if its entry has changed all its bits" {
+  expect Matrix.from_rows(:gf5, [[0, 1, 1, 1], [0, 1, 1, 0]]).rank() == 2
+}
+
+test "echelon forms of small, sparse matrices match the plain version" {
+  field = each(Field.all)
+  var rng = random.new(1)
+  for _ in 0..1000 {
+    (columns, rarity) = (1 + rng.below(24), 1 + rng.below(6))
+    a = List.filled_by(
+      1 + rng.below(6),
+      _ => List.filled_by(columns, _ => if rng.below(rarity) == 0 {
+        rng.below(field.order)
+      } else {
+        0
+      }),
+    )
+    expect Matrix.from_rows(field, a).echelon_form().to_rows() == plain.echelon_form(field.order, a)
+  }
+}
+
 test "an echelon form of several blocks and batches matches the plain version" {
   field = each(Field.all)
   a = awkward_rows(field.order, 140, 110, 600, 3)
