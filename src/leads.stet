@@ -7,6 +7,10 @@ import ./representation { Representation }
 import ./subspace { Subspace }
 import ./tower { Tower }
 
+// Where leads come from, cheapest first: the eigenvectors of a sum of the generators, those of a
+// longer word, or an orbit. What a piece called for, its parts are likely to.
+pub type Source = sum | word | orbit
+
 // The rows come in groups, which are spun in order.
 pub data Leads {
   rows: Matrix,
@@ -14,6 +18,9 @@ pub data Leads {
   ends: List<Size>,
   // How many rows to spin first, if that's more than one group.
   first_batch: Size = 0,
+  source: Source = :word,
+  // How many cuts in a row, on the way to this piece, took off less than an eighth.
+  thin_cuts: Size = 0,
 }
 
 pub fn Leads.one_by_one(take rows: Matrix) -> Leads {
@@ -21,7 +28,7 @@ pub fn Leads.one_by_one(take rows: Matrix) -> Leads {
 }
 
 pub fn no_leads(action: Representation) -> Leads {
-  Leads.one_by_one(Matrix.zero(action.field, 0, action.dimension))
+  Leads { rows: Matrix.zero(action.field, 0, action.dimension), ends: [], source: :sum }
 }
 
 fn Leads.start_of(self, group: Size) -> Size {
@@ -83,7 +90,7 @@ pub fn Growth.grow(edit self, action: Representation) {
     batch = if @dimension() == 0 {
       max(top, @leads.first_batch)
     } else {
-      min(top, @rows_to_gain(action.dimension / 2 - @dimension()))
+      min(3 * top, @rows_to_gain(action.dimension / 2 - @dimension()))
     }
 
     next =
@@ -124,8 +131,17 @@ pub fn Growth.division(take self) -> Division {
   span = (take @span).subspace()
 
   // The last group that was used, and those that blocked, would only spin to everything again.
-  inside = @leads.carried_over(0, @used - 1, inner_batch, rows => rows.columns_at(span.pivots))
+  var inside = @leads.carried_over(0, @used - 1, inner_batch, rows => rows.columns_at(span.pivots))
   end = if @is_blocked { @used } else { @leads.ends.size }
-  outside = @leads.carried_over(@used, end, outer_batch, rows => span.project(rows))
+  var outside = @leads.carried_over(@used, end, outer_batch, rows => span.project(rows))
+
+  // If one row did it all, an eigenvector would have done as well.
+  inside.source = if @leads.source is :orbit and @leads.start_of(@used) == 1 {
+    :word
+  } else {
+    @leads.source
+  }
+
+  outside.source = inside.source
   Division { span, inside, outside }
 }

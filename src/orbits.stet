@@ -88,5 +88,8 @@ fn Orbit.null_vectors(self) -> NullVectors {
   }
 
   ends.reverse()
-  NullVectors { factor: factors[0], leads: Leads { rows: weights.times(@rows), ends } }
+  NullVectors {
+    factor: factors[0],
+    leads: Leads { rows: weights.times(@rows), ends, source: :orbit },
+  }
 }

@@ -14,11 +14,7 @@ pub type Subspace {
 }
 
 pub fn Subspace.zero(field: Field, width: Size) -> Subspace {
-  Subspace {
-    pivots: Selection.range(0, 0),
-    free: Selection.range(0, width),
-    images: Matrix.zero(field, 0, width),
-  }
+  Subspace.with_first_pivots(Matrix.zero(field, 0, width))
 }
 
 // Returns the subspace that the rows span, with a basis in reduced row echelon form.
@@ -26,6 +22,12 @@ pub fn Subspace.of(take rows: Matrix) -> Subspace {
   width = rows.columns
   (pivots, images) = rows.reduce()
   Subspace { free: pivots.complement(width), pivots, images }
+}
+
+// Returns the subspace whose basis is the identity, with minus the images beside it.
+pub fn Subspace.with_first_pivots(take images: Matrix) -> Subspace {
+  free = Selection.range(images.rows, images.rows + images.columns)
+  Subspace { pivots: Selection.range(0, images.rows), free, images }
 }
 
 pub fn Subspace.dimension(self) -> Size { @pivots.size }
