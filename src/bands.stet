@@ -10,7 +10,7 @@ inline fn Matrix.whole(self) -> Window { Window { strip: 0, top: 0, bottom: @row
 type Cost { of_cell: Int, of_band: Int = 0 }
 
 // Less than this is over before another core could help.
-const least_shared_cost = 50_000
+const least_shared_cost = 30_000
 
 // Calls `work` on bands that make up the window. It's given the band's strip and first row, counted
 // from the window's corner, its cells, and scratch space that's empty or as `work` last left it.

@@ -3,9 +3,10 @@
 // A matrix is cut into *strips* that are one cell wide (see block.stet), and is stored a strip at a
 // time, from top to bottom. So a product reads and writes adjacent memory, and each core can have
 // strips of its own. The last strip is padded with zeros.
-part bands, eliminate, lines, packing, panel, picks, product, rearrange, tables, transpose
+part bands, eliminate, lines, packing, panel, picks, product, rearrange, tables, terms, transpose
 
 import hint
+import parallel
 import ./block { Block, Bytes, Remainders, entry_bits, planes, zero_block }
 import ./field { Field }
 import ./selection { Run, Selection }

@@ -163,7 +163,7 @@ fn expect_plain_product_each_way(field: Field, a: plain.Rows, b: plain.Rows) {
   }
 
   var by_terms = copy start
-  by_terms.add_product_by_terms(by_terms.whole(), left, right)
+  by_terms.add_product_by_terms(by_terms.whole(), left.terms(), right)
   expect by_terms == expected
 }
 
@@ -179,7 +179,7 @@ test "a product that takes several slabs and cores is the same term by term" {
 
   var by_tables = Matrix.zero(field, left.rows, 9), by_terms = Matrix.zero(field, left.rows, 9)
   by_tables.add_product_by_tables(by_tables.whole(), left, right, tiling)
-  by_terms.add_product_by_terms(by_terms.whole(), left, right)
+  by_terms.add_product_by_terms(by_terms.whole(), left.terms(), right)
   expect by_tables == by_terms
 }
 
@@ -202,6 +202,17 @@ test "each cell of a window is edited once, however the work is shared" {
     (strip, row) = (at / planes(field) / 11, at / planes(field) % 11)
     expect words[0] == if strip >= first and 3 <= row < 10 { u64(100 * strip + row) } else { 0 }
   }
+}
+
+test "a product with a sparse right matrix is the same as by tables" {
+  field = each(Field.gf2, :gf3, :gf11)
+  size = if field is :gf2 { 1500 } else { 300 }
+  var rng = random.new(1), right = Matrix.identity(field, size)
+  for _ in 0..each(0, 1, 2 * size) { right.set(rng.below(size), rng.below(size), -1) }
+  left = Matrix.filled_by(field, size / 5, size, (_, _) => rng.below(13))
+  var by_tables = Matrix.zero(field, left.rows, size)
+  by_tables.add_product(left, right)
+  expect right.is_sparse_beside(left) and left.times(right) == by_tables
 }
 
 test "a wide product is exact when some of its tiles are zero" {

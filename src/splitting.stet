@@ -83,7 +83,7 @@ fn one_piece(take action: Representation, take verdict: Verdict) -> Decompositio
 }
 
 // A smaller side is finished before another core could help.
-const least_shared_dimension = 24
+const least_shared_dimension = 12
 
 // allow(may-not-terminate): each side is smaller than what was cut.
 fn Cut.finish(take self) -> Decomposition {
