@@ -28,7 +28,7 @@ pub fn Leads.one_by_one(take rows: Matrix) -> Leads {
 }
 
 pub fn no_leads(action: Representation) -> Leads {
-  Leads { rows: Matrix.zero(action.field, 0, action.dimension), ends: [], source: :sum }
+  Leads { rows: action.no_rows(), ends: [], source: :sum }
 }
 
 fn Leads.start_of(self, group: Size) -> Size {

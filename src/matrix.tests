@@ -171,7 +171,7 @@ test "a product that takes several slabs and cores is the same term by term" {
   field = each(Field.gf2, :gf3, :gf5)
   var rng = random.new(1)
   tiling = tilings[Int(field)][0]
-  inner = 20 * tiling.height() + 3
+  inner = 20 * tiling.height + 3
   sample = Matrix.filled_by(field, 50, inner, (_, _) => rng.below(40) / 37 * rng.below(13))
   left = sample.rows_at(Selection.of(List.filled_by(7001, _ => rng.below(50))))
   right = Matrix.filled_by(field, inner, 9, (_, _) => rng.below(13))

@@ -69,6 +69,7 @@ internal fn Matrix.add_product(edit self, left: Matrix, right: Matrix) {
 
 fn Matrix.add_product_in(edit self, window: Window, left: Matrix, right: Matrix) {
   if left.blocks.is_empty() or right.blocks.is_empty() { return }
+  if left.rows <= 4 { return @add_product_by_terms(window, left.terms(), right) }
   tiling = tiling_for(@field, left.rows, left.columns)
 
   // Listing a term takes time too, and much more memory than its entry did.

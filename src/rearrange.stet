@@ -9,8 +9,13 @@ pub fn Matrix.row_range(self, start: Int, end: Int) -> Matrix {
 }
 
 // Puts the other matrix's rows below this one's.
-internal fn Matrix.append(edit self, other: Matrix) {
+internal fn Matrix.append(edit self, take other: Matrix) {
   require other.field == @field, other.columns == @columns
+
+  if @rows == 0 {
+    self = other
+    return
+  }
 
   var blocks = List<Block>()
   blocks.reserve_exact(@blocks.size + other.blocks.size)

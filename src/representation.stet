@@ -60,29 +60,45 @@ internal fn Representation.spin(self, take seeds: Matrix) -> Tower {
 internal fn Representation.spin_onto(self, edit span: Tower, take seeds: Matrix) {
   // All the vectors that one round gained are multiplied together in the next, so that the work is
   // done in tiles.
-  var frontier = span.add(seeds), rounds = 0
-  var leap: Matrix? = none
-  while frontier.rows > 0 {
-    var gained = Matrix.zero(@field, 0, @dimension)
-    for generator in @generators {
-      if span.is_everything() { return }
-      gained.append(span.add(frontier.times(generator)))
-    }
-
-    if leap is some(power) { gained.append(span.add(frontier.times(power))) }
-    frontier = gained
+  var frontier = span.add(seeds), rounds = 0, recent = @no_rows(), leaps = List<Matrix>()
+  while frontier.rows > 0 and not span.is_everything() {
+    frontier = @add_images(edit span, frontier, leaps)
     rounds += 1
 
-    // A long cycle gains one vector in each round, which is too few for tiles. So once that many
-    // rounds have gone by, all that they gained is moved ahead by as many in each round.
-    if rounds == 1 << leap_squarings and span.dimension() < @dimension / 4 {
-      leap = @leap()
-      frontier = (copy span).subspace().basis()
+    // A long cycle gains one vector in each round, which is too few for tiles. So if it has far to
+    // go, what its last few rounds gained is moved ahead by as many in each round from then on.
+    if 0 <= rounds_before_leaps - rounds < 1 << leap_squarings { recent.append(frontier) }
+    if rounds == rounds_before_leaps
+        and 0 < 3 * rounds * frontier.rows < @dimension - span.dimension() {
+      leaps.push(@leap())
+      swap(edit frontier, edit recent)
     }
   }
 }
 
-const leap_squarings = 7
+const rounds_before_leaps = 64
+const leap_squarings = 5
+
+// Until there are this many images, it's cheaper to reduce them together.
+const rows_worth_reducing = 128
+
+// Adds the rows' images under the generators and the leaps, and returns what the span gained.
+fn Representation.add_images(self, edit span: Tower, rows: Matrix, leaps: [Matrix]) -> Matrix {
+  var images = @no_rows(), gained = @no_rows()
+  for index in 0..@generators.size + leaps.size {
+    if images.rows >= rows_worth_reducing {
+      gained.append(span.add(replace(edit images, @no_rows())))
+    }
+
+    if span.is_everything() { return gained }
+    images.append(rows.times(@generators.get(index) else leaps[index - @generators.size]))
+  }
+
+  gained.append(span.add(images))
+  gained
+}
+
+internal fn Representation.no_rows(self) -> Matrix { Matrix.zero(@field, 0, @dimension) }
 
 // Returns a high power of the generators' sum, which preserves every subspace that they all do.
 fn Representation.leap(self) -> Matrix {

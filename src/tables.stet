@@ -13,16 +13,23 @@ type Tiling {
   lines: Size,
   // How many words of a left row go with one tile.
   words: Size,
+  // How many rows and tables a tile has.
+  height: Size,
+  tables: Size,
 }
 
 fn Tiling.new(field: Field, depth: Size) -> Tiling {
   words = if entry_bits(field) == 4 { depth } else if depth == 8 { 2 } else { 1 }
-  Tiling { field, depth, lines: Int(field.order).pow(depth), words }
+  height = words * word_width(field)
+  Tiling {
+    field,
+    depth,
+    lines: Int(field.order).pow(depth),
+    words,
+    height,
+    tables: height.ceil_div(depth),
+  }
 }
-
-inline fn Tiling.height(self) -> Size { @words * word_width(@field) }
-
-inline fn Tiling.tables(self) -> Size { @height().ceil_div(@depth) }
 
 // A deeper table takes longer to fill, but fewer are needed. `add_tile` has a case for each of
 // these.
@@ -53,8 +60,8 @@ fn Tiling.cost(self, columns: Size) -> Cost {
   (to_fill, to_add) = tenths_for_a_line(@field)
   slower_cache = if @lines > 64 { 3 } else { 0 }
   Cost {
-    of_cell: columns.ceil_div(@height()) * @tables() * (to_add + slower_cache) / 10,
-    of_band: (columns.ceil_div(@depth) + @tables() / 2) * @lines * to_fill / 10 + 500,
+    of_cell: columns.ceil_div(@height) * @tables * (to_add + slower_cache) / 10,
+    of_band: (columns.ceil_div(@depth) + @tables / 2) * @lines * to_fill / 10 + 500,
   }
 }
 
@@ -78,7 +85,7 @@ fn Matrix.add_product_by_tables(
   right: Matrix,
   tiling: Tiling,
 ) {
-  height = tiling.height()
+  height = tiling.height
   tiles = left.columns.ceil_div(height)
   stride = 2 * left.rows.round_up(8)
 
@@ -131,7 +138,7 @@ fn add_tile(
   if start == end { return }
 
   // With room for any byte as a pick, picks need no bounds checks.
-  lines.grow_to((tiling.tables() - 1) * tiling.lines + 257, zero_block)
+  lines.grow_to((tiling.tables - 1) * tiling.lines + 257, zero_block)
   picks = Picks { low: low[start..end], high: high[start..end] }
   edit picking = sums[start * depth..end * depth]
 

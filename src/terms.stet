@@ -48,7 +48,7 @@ simd fn Matrix.terms(self) -> Terms {
   if @rows > 64 and @strips() > 2 { return @sparse_terms(:by_rows) }
 
   var terms = List<Term>(), starts = List<Size>.filled(@rows + 1, 0)
-  terms.reserve(@rows + @columns)
+  terms.reserve(@rows + min(@rows, 8) * @columns)
   for row in 0..@rows {
     for strip in 0..@strips() {
       for plane, words in @band(strip, row, row + 1) {
