@@ -55,9 +55,10 @@ fn long_orbit(element: Matrix, vector: Matrix) -> Orbit {
 
 // By timing, one more would cost more than it saves.
 table squarings(field: Field) -> Int {
-  :gf2 => 5
-  :gf3 => 5
-  else => 2
+  :gf2           => 5
+  :gf3           => 5
+  :gf5 or :gf7   => 4
+  :gf11 or :gf13 => 1
 }
 
 // Returns none if the rows are independent.
