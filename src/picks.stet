@@ -9,6 +9,12 @@ inline fn Picks.at(self, row: Int, index: Int) -> u8 {
   u8.wrap((if index < 8 { @low[row] } else { @high[row] }) >> (8 * (index % 8)))
 }
 
+fn picks_of(left: Matrix, tile: Size, tiling: Tiling) -> List<u64> {
+  var picks = List.filled(2 * left.rows.round_up(8), u64(0))
+  make_picks(edit picks, left, tile, tiling)
+  picks
+}
+
 // Writes a tile's low words, and then its high words.
 simd fn make_picks(edit picks: [u64], left: Matrix, tile: Size, tiling: Tiling) {
   (half, order) = (picks.size / 2, tiling.field.order)

@@ -91,26 +91,19 @@ fn Matrix.add_product_by_tables(
 
   // Picks take as much room as the matrix that they come from, so they're made a slab at a time.
   slab = tiles.ceil_div((tiles * stride).ceil_div(most_pick_words))
-  var picks = List.filled(slab * stride, u64(0))
   for first in 0..tiles by slab {
     count = min(slab, tiles - first)
-    picks.truncate(count * stride)
-    if 2 * picks.size < least_shared_cost {
-      for tile in 0..count {
-        make_picks(edit picks.chunk(tile, stride), left, first + tile, tiling)
-      }
+    picks = if 2 * count * stride < least_shared_cost {
+      List.filled_by(count, tile => picks_of(left, first + tile, tiling))
     } else {
-      picks.parallel_chunks(
-        stride,
-        (at, edit words) => make_picks(edit words, left, first + at / stride, tiling),
-      )
+      parallel.filled_by(count, tile => picks_of(left, first + tile, tiling))
     }
 
     cost = tiling.cost(min(count * height, left.columns))
     @edit_bands(window, cost, (strip, top, edit sums, edit lines) => {
       for tile in first..first + count {
         rows = right.band(strip, tile * height, min((tile + 1) * height, right.rows))
-        words = picks.chunk(tile - first, stride)
+        words = picks[tile - first]
         add_tile(edit sums, words[top..], words[stride / 2 + top..], rows, tiling, edit lines)
       }
     })
