@@ -24,17 +24,31 @@ fn linear_factor(element: Matrix, root: Int) -> Polynomial {
   Polynomial(element.field, [element.field.reduce(-root), 1])
 }
 
+type Eigenspace { value: Int, basis: Matrix }
+
+// Norton's test is likeliest to settle the matter with the smallest null space, so that goes first.
+fn gathered(element: Matrix, take spaces: List<Eigenspace>) -> NullVectors? {
+  spaces.sort_by(space => space.basis.rows)
+  value = try spaces.first()?.value
+  var rows = Matrix.zero(element.field, 0, element.rows)
+  for space in take spaces { rows.append(space.basis) }
+  NullVectors { factor: linear_factor(element, value), leads: Leads.one_by_one(rows) }
+}
+
 fn one_at_a_time(element: Matrix) -> NullVectors? {
-  columns = element.transposed()
+  var spaces = List<Eigenspace>()
   for value in 0..element.field.order {
-    factor = linear_factor(element, value)
-    span = Subspace.of(factor.at(columns))
-    if not span.is_everything() {
-      return NullVectors { factor, leads: Leads.one_by_one(span.annihilator().basis()) }
-    }
+    var columns = element.transposed()
+    columns.add_to_diagonal(element.field.negate(value))
+    basis = Subspace.of(columns).annihilator().basis()
+    nullity = basis.rows
+    if nullity > 0 { spaces.push(Eigenspace { value, basis }) }
+
+    // Two or three vectors are too many for a proof, and too few to suggest repeated pieces.
+    if nullity == 1 or nullity > 3 { break }
   }
 
-  none
+  gathered(element, spaces)
 }
 
 const powers = 4
@@ -71,19 +85,14 @@ fn all_at_once(element: Matrix, edit rng: Rng) -> NullVectors? {
   vectors.add_product(weights.columns_at(Selection.range(count, weights.columns)), later)
 
   // With a few seeds to spare, a few of the combinations are zero.
-  var spaces = List<(Int, Matrix)>(), top = 0
+  var spaces = List<Eigenspace>(), top = 0
   for value, quotients in found {
-    space = vectors.row_range(top, top + quotients.rows).echelon_form()
-    if space.rows > 0 { spaces.push((value, space)) }
+    basis = vectors.row_range(top, top + quotients.rows).echelon_form()
+    if basis.rows > 0 { spaces.push(Eigenspace { value, basis }) }
     top += quotients.rows
   }
 
-  // Norton's test is likeliest to settle the matter with the smallest null space.
-  spaces.sort_by(space => space.1.rows)
-  value = try spaces.first()?.0
-  var rows = Matrix.zero(field, 0, size)
-  for (_, space) in spaces { rows.append(space) }
-  NullVectors { factor: linear_factor(element, value), leads: Leads.one_by_one(rows) }
+  gathered(element, spaces)
 }
 
 // A few entries in each column make seeds as good as random ones, and much cheaper to multiply.

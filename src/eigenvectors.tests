@@ -24,7 +24,12 @@ test "every eigenvector is found at once, with the rarest eigenvalue's first" {
     Matrix.filled_by(field, 6, 6, (row, column) => Int(row == column) * [1, 3, 3, 0, 0, 0][row])
   expect found.factor == linear_factor(element, 1) and vectors.rank() == 6
   expect vectors.times(element) == values.times(vectors)
-  expect one_at_a_time(element)?.leads.rows == element.null_space()
+
+  // This one stops at the first eigenvalue that has a single vector.
+  fewer = one_at_a_time(element) else panic("there are eigenvectors")
+  expect fewer.factor == found.factor
+  expect fewer.leads.rows.row_range(0, 1).echelon_form() == vectors.row_range(0, 1)
+  expect fewer.leads.rows.row_range(1, fewer.leads.rows.rows) == element.null_space()
 }
 
 test "a matrix with no eigenvalue in the field gives nothing" {

@@ -117,11 +117,13 @@ fn Growth.rows_to_gain(self, dimension: Size) -> Size {
 // A preserved subspace, with leads for the action on it and for the action on the quotient.
 pub data Division { span: Subspace, inside: Leads, outside: Leads }
 
-pub fn Division.without_leads(take span: Subspace) -> Division {
-  inside = Leads.one_by_one(Matrix.zero(span.images.field, 0, span.dimension()))
-  outside = Leads.one_by_one(Matrix.zero(span.images.field, 0, span.free.size))
+pub fn Division.without_leads(take span: Subspace, source: Source) -> Division {
+  inside = Leads { rows: Matrix.zero(span.images.field, 0, span.dimension()), ends: [], source }
+  outside = Leads { rows: Matrix.zero(span.images.field, 0, span.free.size), ends: [], source }
   Division { span, inside, outside }
 }
+
+pub fn Growth.subspace(take self) -> Subspace { (take @span).subspace() }
 
 pub fn Growth.division(take self) -> Division {
   require @dimension() > 0

@@ -35,8 +35,8 @@ fn random_vector(element: Matrix, edit rng: Rng) -> Matrix {
 
 // Where pieces are repeated, an orbit closes early, and a row at a time is the fastest way.
 fn short_orbit(element: Matrix, vector: Matrix) -> Orbit? {
-  most = min(max(element.rows / 8, 320), element.rows + 1)
-  var rows = element.orbit(vector, min(most, 40))
+  most = min(max(element.rows / 16, 256), element.rows + 1)
+  var rows = element.orbit(vector, min(most, 32))
   loop {
     if closed(rows) is some(orbit) { return orbit }
     if rows.rows == most { return none }

@@ -72,7 +72,7 @@ fn by_leads(action: Representation, take leads: Leads) -> Finding? {
 }
 
 fn by_combinations(action: Representation, plan: Plan, edit rng: Rng) -> Finding? {
-  var word = Word(action), wants_sum = plan.starts_with_sums
+  var word = Word(action), wants_sum = plan.starts_with_sums, looks_random = plan.starts_with_sums
   for attempt in 0..plan.attempts {
     is_quick = attempt < plan.quick_attempts
     is_sum = wants_sum and is_quick
@@ -82,7 +82,16 @@ fn by_combinations(action: Representation, plan: Plan, edit rng: Rng) -> Finding
 
     if not is_sum {
       // In the smallest fields, short words have too few terms to look random.
-      steps = if action.field.order < 5 { 4 } else if is_quick { 2 } else { 3 }
+      steps = if looks_random {
+        2
+      } else if action.field.order < 5 {
+        4
+      } else if is_quick {
+        2
+      } else {
+        3
+      }
+
       for _ in 0..max(steps - word.steps.size, 1) {
         word = word.then(action, random_step(action, edit rng))
       }
@@ -100,9 +109,11 @@ fn by_combinations(action: Representation, plan: Plan, edit rng: Rng) -> Finding
     wants_sum = is_sum and found is none and action.field.order >= 5
     var null_vectors = take found else continue
     if is_sum and null_vectors.leads.source is :word {
+      looks_random = null_vectors.leads.rows.rows <= 3
+
       // With g + h, a huge null space only says that g / h has a small order.
       if 16 * null_vectors.leads.rows.rows > action.dimension { continue }
-      if null_vectors.leads.rows.rows <= 3 { null_vectors.leads.source = :sum }
+      if looks_random { null_vectors.leads.source = :sum }
     }
 
     uses_commutator = attempt >= attempts_before_commutators
@@ -126,12 +137,12 @@ fn follow(
   match norton_test(action, word, factor.coefficients, vector) {
     :proof(certificate) => :proof(certificate)
     :subspace(span) => :subspace(enlarged(action, span, leads))
-    :dual_subspace(span, covectors) => :subspace(annihilated(action, span, covectors))
+    :dual_subspace(span, covectors) => :subspace(annihilated(action, span, covectors, leads.source))
     :nothing if uses_commutator => {
       other = random_step(action, edit rng).apply(action, word.element)
       span = action.spin(commutator_seed(vector, word.element, other, factor.at(word.element)))
       if span.dimension() == 0 or span.is_everything() { return none }
-      :subspace(Division.without_leads(span.subspace()))
+      :subspace(Division.without_leads(span.subspace(), :orbit))
     }
     :nothing => none
   }
@@ -151,10 +162,16 @@ fn enlarged(action: Representation, take span: Tower, take leads: Leads) -> Divi
 }
 
 // Grows a subspace that the transposes preserve, and divides the space by its annihilator.
-fn annihilated(action: Representation, take span: Tower, take covectors: Matrix) -> Division {
+fn annihilated(
+  action: Representation,
+  take span: Tower,
+  take covectors: Matrix,
+  source: Source,
+) -> Division {
+  has_more = covectors.rows > 1
   var growth = Growth.started(Leads.one_by_one(covectors), span)
-  growth.grow(action.transposed())
-  Division.without_leads(growth.division().span.annihilator())
+  if has_more { growth.grow(action.transposed()) }
+  Division.without_leads(growth.subspace().annihilator(), source)
 }
 
 // Commutators about double an attempt's cost, and few searches last long enough to need them.
