@@ -123,6 +123,13 @@ pub fn Division.without_leads(take span: Subspace, source: Source) -> Division {
   Division { span, inside, outside }
 }
 
+// Notes how many thin cuts came just before this one.
+pub fn Division.after(take self, thin_cuts: Size) -> Division {
+  if 8 * @span.dimension() < @span.width() { @outside.thin_cuts = thin_cuts + 1 }
+  if 8 * @span.free.size < @span.width() { @inside.thin_cuts = thin_cuts + 1 }
+  self
+}
+
 pub fn Growth.subspace(take self) -> Subspace { (take @span).subspace() }
 
 pub fn Growth.division(take self) -> Division {

@@ -80,7 +80,8 @@ fn Orbit.null_vectors(self) -> NullVectors {
   for factor in reverse factors {
     ends.push(top)
     top -= factor.degree()
-    shifted = List.filled(factor.degree(), u8(0)) + cofactor.coefficients
+    var shifted = List.filled(factor.degree(), u8(0))
+    shifted.extend(cofactor.coefficients)
     for power in 0..factor.degree() {
       weights.put_entries(top + power, shifted[factor.degree() - power..])
     }

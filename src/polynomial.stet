@@ -141,6 +141,7 @@ pub fn Polynomial.factors(self) -> List<Polynomial> {
 }
 
 // This is Berlekamp's method, for a monic polynomial with no repeated factor.
+// allow(may-not-terminate): each part that a label picks out has fewer factors.
 fn Polynomial.distinct_factors(self) -> List<Polynomial> {
   if @degree() <= 1 { return List.filled(@degree(), self) }
   labels = @berlekamp_matrix().null_space()

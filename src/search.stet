@@ -1,7 +1,7 @@
 // The random search for one preserved subspace, or for a proof that there is none.
 import random { Rng }
+import ./attempts { Attempts }
 import ./certificate { Certificate, for_a_line, norton_test }
-import ./eigenvectors
 import ./field { Field }
 import ./leads { Division, Growth, Leads, Source }
 import ./matrix { Matrix }
@@ -17,112 +17,30 @@ internal type Finding = subspace(Division) | proof(Certificate)
 internal fn search(
   action: Representation,
   take inherited: Leads,
-  attempts: Size,
+  most_attempts: Size,
   edit rng: Rng,
 ) -> Finding? {
   if action.dimension == 1 { return :proof(for_a_line(action)) }
 
-  // Eigenvectors only nibble at some representations, such as a cyclic group's.
   thin_cuts = inherited.thin_cuts
-  wants_orbit = inherited.source is :orbit or action.dimension <= most_for_cheap_orbits
-  plan = Plan {
-    attempts,
-    quick_attempts: if wants_orbit {
-      0
-    } else {
-      min(quick_attempts_after(thin_cuts), attempts - 1)
-    },
-    starts_with_sums: inherited.source is :sum and action.dimension >= least_for_sums,
-  }
-
-  var finding = try (by_leads(action, inherited) else by_combinations(action, plan, edit rng))
-  if edit finding is :subspace(division) {
-    if 8 * division.span.dimension() < action.dimension {
-      division.outside.thin_cuts = thin_cuts + 1
-    }
-
-    if 8 * division.span.free.size < action.dimension { division.inside.thin_cuts = thin_cuts + 1 }
-  }
-
-  finding
-}
-
-const most_for_cheap_orbits = 64
-
-type Plan {
-  attempts: Size,
-  // The first few attempts may look for nothing but eigenvectors. The last never does.
-  quick_attempts: Int,
-  starts_with_sums: Bool,
-}
-
-table quick_attempts_after(thin_cuts: Size) -> Int {
-  0    => 6
-  1    => 2
-  else => 0
-}
-
-// Below this dimension a product costs too little to do without, and it makes a better combination.
-const least_for_sums = 150
-
-fn by_leads(action: Representation, take leads: Leads) -> Finding? {
-  var growth = Growth(leads)
-  growth.grow(action)
-  if growth.dimension() > 0 { :subspace(growth.division()) } else { none }
-}
-
-fn by_combinations(action: Representation, plan: Plan, edit rng: Rng) -> Finding? {
-  var word = Word(action), wants_sum = plan.starts_with_sums, looks_random = plan.starts_with_sums
-  for attempt in 0..plan.attempts {
-    is_quick = attempt < plan.quick_attempts
-    is_sum = wants_sum and is_quick
-    if is_sum or attempt == 0 {
-      word = Word(action).then(action, random_sum(action, edit rng))
-    }
-
-    if not is_sum {
-      // In the smallest fields, short words have too few terms to look random.
-      steps = if looks_random {
-        2
-      } else if action.field.order < 5 {
-        4
-      } else if is_quick {
-        2
-      } else {
-        3
-      }
-
-      for _ in 0..max(steps - word.steps.size, 1) {
-        word = word.then(action, random_step(action, edit rng))
-      }
-    }
-
-    found = if not is_quick {
-      orbits.from_orbit(word.element, edit rng)
-    } else if attempt == 0 and action.field.order >= 5 {
-      orbits.from_short_orbit(word.element, edit rng) else eigenvectors.find(word.element, edit rng)
-    } else {
-      eigenvectors.find(word.element, edit rng)
-    }
-
-    // The larger fields have enough sums that one with no eigenvalue can be swapped for another.
-    wants_sum = is_sum and found is none and action.field.order >= 5
-    var null_vectors = take found else continue
-    if is_sum and null_vectors.leads.source is :word {
-      looks_random = null_vectors.leads.rows.rows <= 3
-
-      // With g + h, a huge null space only says that g / h has a small order.
-      if 16 * null_vectors.leads.rows.rows > action.dimension { continue }
-      if looks_random { null_vectors.leads.source = :sum }
-    }
-
-    uses_commutator = attempt >= attempts_before_commutators
-    if follow(action, word, null_vectors, uses_commutator, edit rng) is some(finding) {
-      return finding
+  var attempts = Attempts(action, inherited, most_attempts)
+  if by_leads(action, inherited) is some(division) { return :subspace(division.after(thin_cuts)) }
+  for attempt in 0..most_attempts {
+    found = attempts.next(action, edit rng) else continue
+    match follow(action, attempts.word, found, attempt >= attempts_before_commutators, edit rng) {
+      some(:proof(certificate)) => return :proof(certificate)
+      some(:subspace(division)) => return :subspace(division.after(thin_cuts))
+      none => {}
     }
   }
 
   none
+}
+
+fn by_leads(action: Representation, take leads: Leads) -> Division? {
+  var growth = Growth(leads)
+  growth.grow(action)
+  if growth.dimension() > 0 { growth.division() } else { none }
 }
 
 fn follow(

@@ -61,6 +61,7 @@ internal fn Word.new(action: Representation) -> Word {
   Word { steps: [], element: combination(action, []) }
 }
 
-internal fn Word.then(take self, action: Representation, step: Step) -> Word {
-  Word { steps: @steps + [step], element: step.apply(action, take @element) }
+internal fn Word.add(edit self, action: Representation, step: Step) {
+  @element = step.apply(action, replace(edit @element, action.no_rows()))
+  @steps.push(step)
 }
