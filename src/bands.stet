@@ -21,6 +21,7 @@ fn Matrix.edit_bands(
   work: pure fn(Int, Int, edit [Block], edit List<Block>),
 ) {
   (height, strips) = (window.bottom - window.top, @strips() - window.strip)
+  if height == 0 { return }
   if strips * (cost.of_band + height * cost.of_cell) < least_shared_cost {
     var scratch = List<Block>()
     for strip in 0..strips {

@@ -241,3 +241,8 @@ test "empty matrices can be multiplied" {
   product = Matrix.zero(field, rows, inner).times(Matrix.zero(field, inner, columns))
   expect product == Matrix.zero(field, rows, columns)
 }
+
+test "a very tall matrix with no columns can be transposed" {
+  field = each(Field.all)
+  expect Matrix.zero(field, 20_000, 0).transposed() == Matrix.zero(field, 0, 20_000)
+}
