@@ -26,9 +26,9 @@ pub type Flaw = decomposition.Flaw
 pub type Options = splitting.Options
 
 // Splits a representation as far as the search can. Each piece comes with a proof that it's
-// irreducible, or else is undecided. The result has already passed `Decomposition.check`.
+// irreducible, or else is undecided. The result has passed each of `Decomposition.check`'s tests.
 pub fn split(whole: Representation, options: Options = Options {}) -> Decomposition {
-  claim result.check(whole) succeeds
+  claim result.check(whole) never fails
   claim result.pieces.sum(piece => piece.action.dimension) == whole.dimension
 
   // The certificates were checked as they were made, which leaves the rest.

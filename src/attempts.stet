@@ -33,6 +33,8 @@ table quick_attempts_after(thin_cuts: Size) -> Int {
 
 // The last of the `total` attempts is never a quick one.
 internal fn Attempts.new(action: Representation, inherited: Leads, total: Size) -> Attempts {
+  claim result.word.is_of(action)
+
   wants_orbit = inherited.source is :orbit or action.dimension <= most_for_cheap_orbits
   quick = if wants_orbit { 0 } else { min(quick_attempts_after(inherited.thin_cuts), total - 1) }
   wants_sum = inherited.source is :sum and action.dimension >= least_for_sums and quick > 0
@@ -41,6 +43,8 @@ internal fn Attempts.new(action: Representation, inherited: Leads, total: Size) 
 
 // Moves on to another combination. Returns none if it has no null vectors that are worth spinning.
 internal fn Attempts.next(edit self, action: Representation, edit rng: Rng) -> NullVectors? {
+  claim if (old self).word.is_of(action) { @word.is_of(action) }
+
   (is_first, is_quick) = (@made == 0, @made < @quick)
   (is_sum, is_small_field) = (@wants_sum and is_quick, action.field.order < 5)
   @made += 1

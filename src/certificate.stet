@@ -94,6 +94,9 @@ internal fn norton_test(
   polynomial: List<u8>,
   vector: Matrix,
 ) -> Trial {
+  proved require word.is_of(action)
+  claim if result is :proof(certificate) { certificate.is_never_refused(action) }
+
   factor = Polynomial.new(action.field, polynomial)
   span = spin(action, word.element, factor, vector)
   if not span.is_everything() { return :subspace(span) }
@@ -132,6 +135,15 @@ fn Certificate.fits(self, action: Representation) -> Bool {
 
 // A line has no smaller subspace. This says so in the same form as any other proof, with A = 0.
 internal fn for_a_line(action: Representation) -> Certificate {
+  claim result.is_never_refused(action)
+
   one = Matrix.identity(action.field, 1)
-  Certificate { steps: [], polynomial: [0, 1], vector: one, covector: one }
+  certificate = Certificate { steps: [], polynomial: [0, 1], vector: one, covector: one }
+  certificate.check(action) catch gap { panic("that isn't a line: {gap}") }
+  certificate
+}
+
+// Says that `check` doesn't fail. Only running it would show that it doesn't panic either.
+internal spec fn Certificate.is_never_refused(self, action: Representation) -> Bool {
+  if @check(action) fails { false }
 }

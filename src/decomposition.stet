@@ -70,6 +70,9 @@ pub fn Decomposition.check(self, whole: Representation) fails Flaw {
     }
   }
 
+  // This is what lets `split` check the certificates and the rest at different times.
+  claim if check_form(self, whole) succeeds and are_certified(@pieces) { succeeds }
+
   check_form(self, whole)
   for index, piece in @pieces {
     if piece.verdict is :irreducible(certificate) {
@@ -80,6 +83,8 @@ pub fn Decomposition.check(self, whole: Representation) fails Flaw {
 
 // Checks everything but the certificates.
 pub fn check_form(found: Decomposition, whole: Representation) fails Flaw {
+  claim if succeeds { share_out(found.pieces, whole) }
+
   Decomposition { basis, inverse, pieces } = found
   check_shapes(pieces, whole)
 
@@ -158,5 +163,11 @@ spec fn share_out(pieces: [Piece], whole: Representation) -> Bool {
     piece.action.dimension > 0
       and piece.action.field == whole.field
       and piece.action.generators.size == whole.generators.size
+  }
+}
+
+pub spec fn are_certified(pieces: [Piece]) -> Bool {
+  every piece in pieces {
+    if piece.verdict is :irreducible(certificate) { certificate.is_never_refused(piece.action) }
   }
 }

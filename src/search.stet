@@ -20,12 +20,16 @@ internal fn search(
   most_attempts: Size,
   edit rng: Rng,
 ) -> Finding? {
+  claim if result is some(:proof(certificate)) { certificate.is_never_refused(action) }
+
   if action.dimension == 1 { return :proof(for_a_line(action)) }
 
   thin_cuts = inherited.thin_cuts
   var attempts = Attempts(action, inherited, most_attempts)
   if by_leads(action, inherited) is some(division) { return :subspace(division.after(thin_cuts)) }
   for attempt in 0..most_attempts {
+    invariant attempts.word.is_of(action)
+
     found = attempts.next(action, edit rng) else continue
     match follow(action, attempts.word, found, attempt >= attempts_before_commutators, edit rng) {
       some(:proof(certificate)) => return :proof(certificate)
@@ -50,6 +54,9 @@ fn follow(
   uses_commutator: Bool,
   edit rng: Rng,
 ) -> Finding? {
+  proved require word.is_of(action)
+  claim if result is some(:proof(certificate)) { certificate.is_never_refused(action) }
+
   NullVectors { factor, leads } = take found
   vector = leads.rows.row_range(0, 1)
   match norton_test(action, word, factor.coefficients, vector) {

@@ -1,7 +1,7 @@
 // Splits again and again, and keeps track of the basis.
 import parallel
 import random
-import ./decomposition { Decomposition, Piece, Verdict }
+import ./decomposition { Decomposition, Piece, Verdict, are_certified }
 import ./leads { Division, Leads, no_leads }
 import ./matrix { Matrix }
 import ./representation { Representation }
@@ -27,6 +27,8 @@ type Outcome = whole(Verdict) | cut(Cut)
 
 // Returns what the search found, which is for the caller to check.
 pub fn propose(whole: Representation, options: Options) -> Decomposition {
+  claim are_certified(result.pieces)
+
   if whole.dimension == 0 {
     empty = Matrix.zero(whole.field, 0, 0)
     return Decomposition { basis: empty, inverse: empty, pieces: [] }
@@ -39,6 +41,8 @@ pub fn propose(whole: Representation, options: Options) -> Decomposition {
 }
 
 fn Layer.finish(take self) -> Decomposition {
+  claim are_certified(result.pieces)
+
   match examine(@action, take @leads, @options) {
     :whole(verdict) => one_piece(@action, verdict)
     :cut(cut) => {
@@ -50,6 +54,8 @@ fn Layer.finish(take self) -> Decomposition {
 }
 
 fn examine(action: Representation, take inherited: Leads, options: Options) -> Outcome {
+  claim if result is :whole(:irreducible(certificate)) { certificate.is_never_refused(action) }
+
   var rng = random.new(options.seed)
   match search(action, inherited, options.attempts, edit rng) {
     none => :whole(:undecided)
@@ -78,6 +84,9 @@ fn Options.reseeded(self, edit rng: random.Rng) -> Options {
 }
 
 fn one_piece(take action: Representation, take verdict: Verdict) -> Decomposition {
+  proved require if verdict is :irreducible(certificate) { certificate.is_never_refused(action) }
+  claim are_certified(result.pieces)
+
   one = Matrix.identity(action.field, action.dimension)
   Decomposition { basis: one, inverse: one, pieces: [Piece { action, verdict }] }
 }
@@ -87,6 +96,8 @@ const least_shared_dimension = 12
 
 // allow(may-not-terminate): each side is smaller than what was cut.
 fn Cut.finish(take self) -> Decomposition {
+  claim are_certified(result.pieces)
+
   Cut { span, inside, outside } = take self
   if min(span.dimension(), span.free.size) < least_shared_dimension {
     return joined(span, inside.finish(), outside.finish())
@@ -99,6 +110,8 @@ fn Cut.finish(take self) -> Decomposition {
 }
 
 fn finish_once(edit layer: Layer?) -> Decomposition {
+  claim are_certified(result.pieces)
+
   (layer.take() else panic("each side is only finished once")).finish()
 }
 
@@ -109,6 +122,9 @@ fn joined(
   take inside: Decomposition,
   take outside: Decomposition,
 ) -> Decomposition {
+  proved require are_certified(inside.pieces), are_certified(outside.pieces)
+  claim are_certified(result.pieces)
+
   (first, rest) =
     (Selection.range(0, span.dimension()), Selection.range(span.dimension(), span.width()))
   var corner = inside.basis.times(span.images)

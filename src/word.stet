@@ -16,8 +16,15 @@ fn are_weights(action: Representation, weights: [u8]) -> Bool {
 }
 
 internal fn combination(action: Representation, steps: [Step]) -> Matrix {
+  claim result == built(action, steps)
+
   var element = Matrix.zero(action.field, action.dimension, action.dimension)
-  for step in steps { element = step.apply(action, element) }
+  for index, step in steps {
+    invariant element == built(action, steps[..index])
+
+    element = step.apply(action, element)
+  }
+
   element
 }
 
@@ -58,10 +65,25 @@ fn random_weights(action: Representation, least: Int, edit rng: Rng) -> List<u8>
 internal type Word { pub readonly steps: List<Step>, pub readonly element: Matrix }
 
 internal fn Word.new(action: Representation) -> Word {
+  claim result.is_of(action)
+
   Word { steps: [], element: combination(action, []) }
 }
 
 internal fn Word.add(edit self, action: Representation, step: Step) {
+  claim if (old self).is_of(action) { @is_of(action) }
+
   @element = step.apply(action, replace(edit @element, action.no_rows()))
   @steps.push(step)
+}
+
+// The claims are written in terms of these definitions, which are never compiled.
+
+internal spec fn Word.is_of(self, action: Representation) -> Bool {
+  @element == built(action, @steps)
+}
+
+spec fn built(action: Representation, steps: [Step]) -> Matrix {
+  last = steps.last() else return Matrix.zero(action.field, action.dimension, action.dimension)
+  last.apply(action, built(action, steps[..steps.size - 1]))
 }
