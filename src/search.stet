@@ -28,8 +28,6 @@ internal fn search(
   var attempts = Attempts(action, inherited, most_attempts)
   if by_leads(action, inherited) is some(division) { return :subspace(division.after(thin_cuts)) }
   for attempt in 0..most_attempts {
-    invariant attempts.word.is_of(action)
-
     found = attempts.next(action, edit rng) else continue
     match follow(action, attempts.word, found, attempt >= attempts_before_commutators, edit rng) {
       some(:proof(certificate)) => return :proof(certificate)

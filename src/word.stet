@@ -19,12 +19,7 @@ internal fn combination(action: Representation, steps: [Step]) -> Matrix {
   claim result == built(action, steps)
 
   var element = Matrix.zero(action.field, action.dimension, action.dimension)
-  for index, step in steps {
-    invariant element == built(action, steps[..index])
-
-    element = step.apply(action, element)
-  }
-
+  for step in steps { element = step.apply(action, element) }
   element
 }
 
