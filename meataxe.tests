@@ -166,3 +166,55 @@ test "two copies of a piece over a large field are split, even when they're twis
   found = split(samples.disguised(edit rng, twisted), Options { seed: each(0..8) })
   expect found.dimensions() == [20, 20] and found.is_complete()
 }
+
+// Returns the dimensions of the pieces of a polygon's corners, under its turns and maybe its flips.
+// The turn's eigenvalues are roots of unity, and a piece has those that the field's order, as an
+// exponent, and any flip take to each other.
+fn polygon_factors(prime: Int, corners: Size, has_flips: Bool) -> List<Size> {
+  var roots = corners
+  while roots % prime == 0 { roots /= prime }
+
+  var seen: Set<Int> = Set()
+  var sizes: List<Size> = []
+  for first in 0..roots {
+    before = seen.size
+    var root = first
+    while not seen.has(root) {
+      seen.add(root)
+      if has_flips { seen.add((roots - root) % roots) }
+      root = root * prime % roots
+    }
+
+    if seen.size > before {
+      sizes.append(List.filled(corners / roots, seen.size - before))
+    }
+  }
+
+  sizes.sorted()
+}
+
+// The next three tests are large enough for the search to take its shortcuts.
+
+test "a polygon's corners split into the many pieces that number theory says" {
+  (field, has_flips, corners) = (each(Field.all), each(false, true), 165)
+  turn = List.filled_by(corners, corner => (corner + 1) % corners)
+  flip = List.filled_by(corners, corner => (corners - corner) % corners)
+  var rng = random.new(2)
+  polygon = samples.permutations(field, if has_flips { [turn, flip] } else { [turn] })
+  expect factors_of(samples.disguised(edit rng, polygon))
+    == polygon_factors(field.order, corners, has_flips)
+}
+
+test "large hidden layers are found, whether they're thick or thin" {
+  field = each(Field.all)
+  sizes: List<Size> = each([160], [70, 90], [8, 150, 1, 9])
+  var rng = random.new(3)
+  expect factors_of(samples.layered(edit rng, field, sizes, 4)) == sizes.sorted()
+}
+
+test "a large tensor square splits as the character table says" {
+  var rng = random.new(5)
+  points = samples.symmetric_group(:gf13, 12)
+  square = samples.disguised(edit rng, samples.tensor(points, points))
+  expect factors_of(square) == [1, 1, 11, 11, 11, 54, 55]
+}

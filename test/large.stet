@@ -48,6 +48,7 @@ fn try_field(field: Field, size: Size, edit rng: Rng) {
     fail Wrong { field, what: "found {found.dimensions()}, complete: {found.is_complete()}" }
   }
 
+  found.check(whole)
   subspace = found.subspace(1)
   for trial in 0..trials {
     generator = whole.generators[trial % 2]
