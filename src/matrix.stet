@@ -5,7 +5,6 @@
 // strips of its own. The last strip is padded with zeros.
 part bands, eliminate, lines, packing, panel, picks, product, rearrange, tables, terms, transpose
 
-import hint
 import parallel
 import ./block { Block, Bytes, Remainders, entry_bits, planes, zero_block }
 import ./field { Field }

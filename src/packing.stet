@@ -48,52 +48,63 @@ pub fn Matrix.from_rows(field: Field, rows: [List<Int>]) -> Matrix fails RaggedR
   matrix
 }
 
-simd fn pack_cell(field: Field, edit cell: [Block], numbers: [Int]) {
+// Entries are nearly always small numbers, and those need no division.
+fn pack_cell(field: Field, edit cell: [Block], numbers: [Int]) {
+  if pack_if_small(field, edit cell, numbers) { return }
+  _ = pack_if_small(field, edit cell, divided(field, numbers))
+}
+
+// Returns false if a number is too large, and then the cell has to be packed again.
+simd fn pack_if_small(field: Field, edit cell: [Block], numbers: [Int]) -> Bool {
   whole = numbers.size / 64
   for part in 0..whole {
-    pack_part(field, edit cell, part, reduced(field, numbers.chunk(part, 64)))
+    chunk = numbers.chunk(part, 64)
+    if not are_small(field, chunk) { return false }
+    pack_part(field, edit cell, part, reduced(field, chunk))
   }
 
   if numbers.size % 64 > 0 {
     var padded = [0; 64]
     padded[..numbers.size % 64].copy_from(numbers[64 * whole..])
+    if not are_small(field, padded) { return false }
     pack_part(field, edit cell, whole, reduced(field, padded))
   }
+
+  true
 }
 
-// Entries are nearly always small numbers, and those need no division.
+// Adding a multiple of the order lets small negative numbers in. A sum that wraps isn't a byte.
+inline fn raised(field: Field, number: Int) -> Int { number +% 8 * Int(field.order) }
+
+inline fn are_small(field: Field, numbers: [Int]) -> Bool {
+  require numbers.size == 64
+
+  var bits = 0
+  for lane in 0..64 { bits |= raised(field, numbers[lane]) }
+  0 <= bits < 256
+}
+
+// The numbers have to be small.
 inline fn reduced(field: Field, numbers: [Int]) -> Bytes {
   require numbers.size == 64
 
-  // Adding a multiple of the order lets small negative numbers in. A sum that wraps isn't a byte.
-  offset = 8 * Int(field.order)
-  var bytes = [u8(0); 64], bits = 0
-  for lane in 0..64 { bits |= numbers[lane] +% offset }
-  if not (0 <= bits < 256) { return divided(field, numbers) }
-
   remainders = Remainders(field)
-  for lane in 0..64 { bytes[lane] = u8.wrap(numbers[lane] +% offset) }
+  var bytes = [u8(0); 64]
+  for lane in 0..64 { bytes[lane] = u8.wrap(raised(field, numbers[lane])) }
   for lane in 0..64 { bytes[lane] = remainders.reduce(bytes[lane]) }
   bytes
 }
 
 // Dividing by a constant only takes a multiplication.
-fn divided(field: Field, numbers: [Int]) -> Bytes {
-  hint.no_inline()
+fn divided(field: Field, numbers: [Int]) -> List<Int> {
   match field {
-    :gf2 => modulo<2>(numbers)
-    :gf3 => modulo<3>(numbers)
-    :gf5 => modulo<5>(numbers)
-    :gf7 => modulo<7>(numbers)
-    :gf11 => modulo<11>(numbers)
-    :gf13 => modulo<13>(numbers)
+    :gf2 => numbers.map(number => number.floor_mod(2))
+    :gf3 => numbers.map(number => number.floor_mod(3))
+    :gf5 => numbers.map(number => number.floor_mod(5))
+    :gf7 => numbers.map(number => number.floor_mod(7))
+    :gf11 => numbers.map(number => number.floor_mod(11))
+    :gf13 => numbers.map(number => number.floor_mod(13))
   }
-}
-
-fn modulo<order>(numbers: [Int]) -> Bytes {
-  var bytes = [u8(0); 64]
-  for lane, number in numbers { bytes[lane] = u8(number.floor_mod(order)) }
-  bytes
 }
 
 // Stores 64 entries in a cell, starting at its entry `64 * part`.
