@@ -15,6 +15,8 @@
 
 ## Other rules
 - Pieces come in the order of a chain of subspaces, smallest first. Another seed may give another order.
+- A seed gives the same result on any number of cores. Another version of the package may give another
+  order, basis and certificates for it, and each version's `check` accepts the other's.
 - The pieces needn't be a direct sum, so the blocks below the diagonal may not be zero.
 - A piece of dimension 1 always gets a certificate, even with no attempts. Dimension 0 has no pieces.
 - "Irreducible" means over the given field. Such a piece may still split over a larger one.

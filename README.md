@@ -56,45 +56,59 @@ to write a checker of your own.
 
 ## What's proved and what's tested
 
-**Checked on every call.** `split` runs `check` on its own answer, and would panic rather than return
-one that fails. It's proved that nothing gets past that check unless:
+**Checked on every call.** `split` checks each certificate as it's made, and the rest of its answer at
+the end, and would panic rather than return an answer that fails. It's proved that this leaves out none
+of `check`'s tests, so `check` never refuses what `split` returns. It's also proved that nothing gets
+past `check` unless:
 - the pieces' dimensions add up to the original;
 - `basis.times(inverse)` is the identity;
 - in that basis, every input matrix has the pieces' matrices on its diagonal and zeros above them, so
   each reported subspace is preserved;
 - every piece that's called irreducible has a certificate that `Certificate.check` accepts.
 
-Those proofs speak of the package's own `times`, `identity` and `get`, whose answers are only tested.
+Those proofs speak of the package's own `times` and `identity`, and of its ways to cut out a block and
+to see that one is zero. The answers of those four are only tested.
 
 **Proved.** Wrapping, negating and inverting a single entry are exact. `Representation.new` accepts
 exactly the lists that the table describes, and every representation's matrices, including a piece's,
 have its dimension and field.
 
 **Only tested.**
+- A matrix holds the entries that it was given. `from_rows` and `filled_by` wrap many at a time, by
+  other code than the one that's proved.
 - Sums, products, transposes and reductions equal a schoolbook version's (src/plain.tests), in every
   field. test/large.stet checks whole splits with plain arithmetic, in a dimension that you can choose.
 - A certificate is accepted only for an irreducible piece. That rests on Norton's theorem, and is
   compared with brute force in small dimensions. Factoring is compared with trial division.
 - `check` refuses malformed evidence without a panic, and `subspace` returns the right rows.
-- The search succeeds. It's tried on symmetric, cyclic and Mathieu groups, tensor products and random
-  layered matrices.
+- The search succeeds. It's tried on symmetric, cyclic, dihedral and Mathieu groups, tensor products
+  and random layered matrices.
 
 ## Speed
 
-An entry takes a bit in GF(2), and a byte otherwise. Products add up precomputed 64-byte tiles with
-vector instructions, and elimination is mostly products. These times are for dense matrices on one
-core of a Xeon with AVX-512. Without AVX-512, products took up to a third longer. A split's time
-includes its check.
+An entry takes one bit in GF(2), two in GF(3), and four otherwise. Products add up precomputed rows
+with vector instructions, and skip the zeros of a sparse matrix. Elimination is mostly products. The
+search cuts near the middle where it can, and splits both sides at once.
 
-| Dimension 2,000 | GF(2) | GF(3) | GF(13) |
-|-|-:|-:|-:|
-| Product | 1.8 ms | 25 ms | 44 ms |
-| Rank | 4.7 ms | 30 ms | 37 ms |
-| Splitting into two halves | 0.09 s | 0.7 s | 1.1 s |
-| Splitting one chain of 2,000 lines | 0.3 s | 2.0 s | 2.1 s |
-| Splitting the symmetric group's points | 0.4 s | 2.7 s | 4.6 s |
-| Splitting the cyclic group's points, into about 60 pieces | 0.4 s | 16 s | 27 s |
+Large jobs use every core, and `STET_CORES=1` keeps a program to one. To make a large matrix, use
+`filled_by` or `from_rows`, which are several times faster than a `set` for each entry.
 
-The last is slow because unlike pieces come off one at a time. In dimension 8,000, two halves take
-2 s over GF(2), and 58 s and 1 GB over GF(13). To time your own machine, run
-`stet build bench/main.stet -o tmp/bench && tmp/bench 2000`.
+These times are for four cores of an EPYC with AVX-512, and vary by a quarter from run to run. A
+split's time includes its check. On one core they took up to five times as long, and without AVX-512
+up to three times.
+
+| Milliseconds | Dimension | GF(2) | GF(3) | GF(13) |
+|-|-:|-:|-:|-:|
+| Dense product | 4,000 | 2.4 | 7.5 | 37 |
+| Dense rank | 4,000 | 2.6 | 5.9 | 21 |
+| Dense inverse | 4,000 | 5.6 | 14 | 54 |
+| Splitting M24's triples | 2,024 | 15 | 52 | 88 |
+| Splitting S7's regular representation, into hundreds of pieces | 5,040 | 100 | 200 | 380 |
+| Proving two dense matrices irreducible | 4,000 | 32 | 78 | 370 |
+| Splitting two dense matrices into halves | 4,000 | 32 | 140 | 440 |
+| Splitting a cyclic group's points, in a random basis | 2,000 | 21 | 57 | 170 |
+| Splitting a dihedral group's points, in a random basis | 2,000 | 53 | 78 | 190 |
+
+The S7 split takes about 50 MB over GF(2), and 100 MB over GF(13). To time your own machine, run
+`stet build bench/workshop.stet -o tmp/workshop && tmp/workshop gf2 gf3 gf13`. bench/main.stet times
+other shapes, in the dimension that you give it.

@@ -1,4 +1,4 @@
-// The prime fields below sixteen, and the row operation that the rest of the package is built on.
+// The prime fields below sixteen, and arithmetic on entries that have a byte each.
 
 pub table Field | order: u8 {
   gf2           | 2
@@ -67,7 +67,7 @@ internal inline fn step_down(byte: u8, step: u8) -> u8 {
   min(byte, byte -% step)
 }
 
-// Adds a multiple of the source to the target. Each byte holds an entry, or in GF(2) up to eight.
+// Adds a multiple of the source to the target. Each byte holds an entry.
 internal simd fn Field.add_scaled(self, edit target: [u8], source: [u8], factor: u8) {
   require source.size == target.size, factor < @order
 

@@ -2,7 +2,6 @@
 import random { Rng }
 import ./attempts { Attempts }
 import ./certificate { Certificate, for_a_line, norton_test }
-import ./field { Field }
 import ./leads { Division, Growth, Leads, Source }
 import ./matrix { Matrix }
 import ./orbits { NullVectors }
