@@ -28,11 +28,14 @@ pub type Options = splitting.Options
 // Splits a representation as far as the search can. Each piece comes with a proof that it's
 // irreducible, or else is undecided. The result has passed each of `Decomposition.check`'s tests.
 pub fn split(whole: Representation, options: Options = Options {}) -> Decomposition {
-  claim result.check(whole) never fails
+  // `check` accepts the result. The second line says so without supposing that it doesn't panic.
+  claim result.check(whole) succeeds
+  claim result.check(whole) returns _
   claim result.pieces.sum(piece => piece.action.dimension) == whole.dimension
 
   // The certificates were checked as they were made, which leaves the rest.
   found = splitting.propose(whole, options)
   decomposition.check_form(found, whole) catch flaw { panic("the search has a bug: {flaw}") }
+  proof decomposition.is_checked_in_parts(found, whole)
   found
 }

@@ -11,7 +11,7 @@ import ./polynomial { Polynomial }
 import ./representation { Representation }
 import ./subspace { Subspace }
 import ./tower { Tower }
-import ./word { Step, Word, combination }
+import ./word { Step, Word, can_be_rebuilt, combination }
 
 pub data Certificate {
   // These build A, starting from the zero matrix.
@@ -95,8 +95,9 @@ internal fn norton_test(
   vector: Matrix,
 ) -> Trial {
   proved require word.is_of(action)
-  claim if result is :proof(certificate) { certificate.is_never_refused(action) }
+  claim if result is :proof(certificate) { certificate.is_accepted_for(action) }
 
+  proof can_be_rebuilt(word, action)
   factor = Polynomial.new(action.field, polynomial)
   span = spin(action, word.element, factor, vector)
   if not span.is_everything() { return :subspace(span) }
@@ -135,7 +136,7 @@ fn Certificate.fits(self, action: Representation) -> Bool {
 
 // A line has no smaller subspace. This says so in the same form as any other proof, with A = 0.
 internal fn for_a_line(action: Representation) -> Certificate {
-  claim result.is_never_refused(action)
+  claim result.is_accepted_for(action)
 
   one = Matrix.identity(action.field, 1)
   certificate = Certificate { steps: [], polynomial: [0, 1], vector: one, covector: one }
@@ -143,7 +144,7 @@ internal fn for_a_line(action: Representation) -> Certificate {
   certificate
 }
 
-// Says that `check` doesn't fail. Only running it would show that it doesn't panic either.
-internal spec fn Certificate.is_never_refused(self, action: Representation) -> Bool {
-  if @check(action) fails { false }
+// Says that `check` runs to its end: it doesn't fail, panic or loop forever.
+internal spec fn Certificate.is_accepted_for(self, action: Representation) -> Bool {
+  @check(action) returns _
 }

@@ -70,7 +70,7 @@ pub fn Decomposition.check(self, whole: Representation) fails Flaw {
     }
   }
 
-  // This is what lets `split` check the certificates and the rest at different times.
+  // It refuses nothing else.
   claim if check_form(self, whole) succeeds and are_certified(@pieces) { succeeds }
 
   check_form(self, whole)
@@ -168,6 +168,16 @@ spec fn share_out(pieces: [Piece], whole: Representation) -> Bool {
 
 pub spec fn are_certified(pieces: [Piece]) -> Bool {
   every piece in pieces {
-    if piece.verdict is :irreducible(certificate) { certificate.is_never_refused(piece.action) }
+    if piece.verdict is :irreducible(certificate) { certificate.is_accepted_for(piece.action) }
+  }
+}
+
+// This is what lets `split` check the certificates and the rest at different times.
+pub proof fn is_checked_in_parts(found: Decomposition, whole: Representation) {
+  require check_form(found, whole) returns _, are_certified(found.pieces)
+  claim found.check(whole) returns _
+
+  prove every done in 0..found.pieces.size + 1 {
+    Decomposition.check.given(found, whole).reaches(done)
   }
 }

@@ -19,7 +19,7 @@ internal fn search(
   most_attempts: Size,
   edit rng: Rng,
 ) -> Finding? {
-  claim if result is some(:proof(certificate)) { certificate.is_never_refused(action) }
+  claim if result is some(:proof(certificate)) { certificate.is_accepted_for(action) }
 
   if action.dimension == 1 { return :proof(for_a_line(action)) }
 
@@ -52,7 +52,7 @@ fn follow(
   edit rng: Rng,
 ) -> Finding? {
   proved require word.is_of(action)
-  claim if result is some(:proof(certificate)) { certificate.is_never_refused(action) }
+  claim if result is some(:proof(certificate)) { certificate.is_accepted_for(action) }
 
   NullVectors { factor, leads } = take found
   vector = leads.rows.row_range(0, 1)

@@ -54,7 +54,7 @@ fn Layer.finish(take self) -> Decomposition {
 }
 
 fn examine(action: Representation, take inherited: Leads, options: Options) -> Outcome {
-  claim if result is :whole(:irreducible(certificate)) { certificate.is_never_refused(action) }
+  claim if result is :whole(:irreducible(certificate)) { certificate.is_accepted_for(action) }
 
   var rng = random.new(options.seed)
   match search(action, inherited, options.attempts, edit rng) {
@@ -84,7 +84,7 @@ fn Options.reseeded(self, edit rng: random.Rng) -> Options {
 }
 
 fn one_piece(take action: Representation, take verdict: Verdict) -> Decomposition {
-  proved require if verdict is :irreducible(certificate) { certificate.is_never_refused(action) }
+  proved require if verdict is :irreducible(certificate) { certificate.is_accepted_for(action) }
   claim are_certified(result.pieces)
 
   one = Matrix.identity(action.field, action.dimension)

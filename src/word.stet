@@ -67,6 +67,7 @@ internal fn Word.new(action: Representation) -> Word {
 
 internal fn Word.add(edit self, action: Representation, step: Step) {
   claim if (old self).is_of(action) { @is_of(action) }
+  claim @steps == old @steps + [step]
 
   @element = step.apply(action, replace(edit @element, action.no_rows()))
   @steps.push(step)
@@ -75,10 +76,36 @@ internal fn Word.add(edit self, action: Representation, step: Step) {
 // The claims are written in terms of these definitions, which are never compiled.
 
 internal spec fn Word.is_of(self, action: Representation) -> Bool {
-  @element == built(action, @steps)
+  can_be_built(action, @steps) and @element == built(action, @steps)
 }
 
 spec fn built(action: Representation, steps: [Step]) -> Matrix {
   last = steps.last() else return Matrix.zero(action.field, action.dimension, action.dimension)
   last.apply(action, built(action, steps[..steps.size - 1]))
+}
+
+// Says that no step panics or loops forever.
+spec fn can_be_built(action: Representation, steps: [Step]) -> Bool {
+  Matrix.zero(action.field, action.dimension, action.dimension) returns _
+    and every at, step in steps { step.apply(action, built(action, steps[..at])) returns _ }
+}
+
+// A checker can take the steps that the search took.
+internal proof fn can_be_rebuilt(word: Word, action: Representation) {
+  require word.is_of(action)
+  claim combination(action, word.steps) returns _
+
+  takes_steps(action, word.steps, word.steps.size)
+}
+
+proof fn takes_steps(action: Representation, steps: [Step], count: Int) {
+  require can_be_built(action, steps), 0 <= count <= steps.size
+  claim combination.given(action, steps).after(count).element == built(action, steps[..count])
+
+  if count > 0 {
+    takes_steps(action, steps, count - 1)
+    prove steps[..count][..count - 1] == steps[..count - 1]
+    prove steps[count - 1].apply(action, built(action, steps[..count - 1])) returns _
+    prove combination.given(action, steps).reaches(count)
+  }
 }
