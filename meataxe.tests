@@ -1,4 +1,5 @@
 import random
+import ./src/evidence
 import ./src/plain
 import ./src/samples
 
@@ -11,6 +12,7 @@ fn expect_true_of(whole: Representation, found: Decomposition) {
   basis = found.basis.to_rows()
   inverse = found.inverse.to_rows()
   expect found.check(whole) succeeds
+  expect evidence.of(whole, found).is_true()
   expect found.dimensions().sum() == whole.dimension
   expect plain.product(prime, basis, inverse) == plain.identity(whole.dimension)
   for index, generator in samples.rows_of(whole) {

@@ -1,7 +1,9 @@
 import random
+import ./evidence
 import ./field { Field }
 import ./plain
 import ./samples
+import ./word { random_step }
 
 // A is the only generator.
 const just_the_generator = Step { left: [0, 0], right: [0, 0], added: [1, 0] }
@@ -113,4 +115,64 @@ test "no certificate is accepted for a small representation that can be split" {
   }
 
   expect accepted > 0 and reducible > 0
+}
+
+// Returns a certificate for each factor of a random combination's polynomial. Their vectors are
+// sent to zero, so only the later conditions can refuse them.
+fn candidates(action: Representation, edit rng: random.Rng) -> List<Certificate> {
+  steps = List.filled_by(1 + rng.below(3), _ => random_step(action, edit rng))
+  element = combination(action, steps)
+  start = row(action.field, List.filled_by(action.dimension, _ => rng.below(action.field.order)))
+  orbit = Subspace.of(element.orbit(start, action.dimension + 1).transposed())
+  relation = List.filled_by(orbit.dimension(), power => orbit.images.get(power, 0)) + [1]
+  Polynomial.new(action.field, relation).factors().map(factor => {
+    singular = factor.at(element)
+    vector = singular.null_space().row_range(0, 1)
+    covector = singular.transposed().null_space().row_range(0, 1)
+    Certificate { steps, polynomial: factor.coefficients, vector, covector }
+  })
+}
+
+fn with_one_change(take certificate: Certificate, edit rng: random.Rng) -> Certificate {
+  (entry, column) =
+    (rng.below(certificate.vector.field.order), rng.below(certificate.vector.columns))
+  match rng.below(4) {
+    0 => certificate.vector.set(0, column, entry)
+    1 => certificate.covector.set(0, column, entry)
+    2 => certificate.polynomial.push(u8(entry))
+    else => certificate.steps[0].left[0] = u8(entry)
+  }
+
+  certificate
+}
+
+test "a certificate is accepted just when a second checker accepts it" {
+  field = each(Field.all)
+  sizes: List<Int> = each([2], [9], [20], [1, 19], [19, 1], [8, 8])
+  var rng = random.new(sizes[0]), accepted = 0
+  for _ in 0..4 {
+    action = samples.layered(edit rng, field, sizes, 2)
+    for candidate in candidates(action, edit rng) {
+      for certificate in [with_one_change(candidate, edit rng), candidate] {
+        is_proof =
+          evidence.plain_certificate(certificate).proves(field.order, samples.rows_of(action))
+        expect is_accepted(certificate, action) == is_proof
+        accepted += Int(is_proof)
+      }
+    }
+  }
+
+  expect (accepted > 0) == (sizes.size == 1)
+}
+
+// With a layer of one line, a spin that gained a single vector too many would be a false proof.
+test "no certificate is accepted for a large representation with a hidden subspace" {
+  field = each(Field.gf2, :gf3, :gf5, :gf13)
+  size = if field.order < 5 { 530 } else { 140 }
+  lower = each(1, size / 2, size - 1)
+  var rng = random.new(lower)
+  action = samples.layered(edit rng, field, [lower, size - lower], 2)
+  certificates = candidates(action, edit rng)
+  expect certificates.all(certificate => not is_accepted(certificate, action))
+  expect certificates[certificates.size - 1].check(action) fails :spins_to_less
 }

@@ -33,14 +33,19 @@ pub fn product(prime: Int, a: Rows, b: Rows) -> Rows {
   }))
 }
 
+fn reciprocal(prime: Int, entry: Int) -> Int {
+  var unit = 1
+  while unit * entry % prime != 1 { unit += 1 }
+  unit
+}
+
 // Returns the reduced row echelon form, without its rows of zeros.
 pub fn echelon_form(prime: Int, matrix: Rows) -> Rows {
   var rows = copy matrix, rank = 0
   for column in 0..(matrix.first()?.size else 0) {
     below = rows[rank..].find_where(row => row[column] != 0) else continue
     rows.swap(rank, rank + below)
-    var unit = 1
-    while unit * rows[rank][column] % prime != 1 { unit += 1 }
+    unit = reciprocal(prime, rows[rank][column])
     pivot_row = rows[rank].map(entry => entry * unit % prime)
     for edit row in rows { row = row_sum(prime, row, -row[column], pivot_row) }
     rows[rank] = pivot_row
@@ -61,15 +66,42 @@ pub fn digits(number: Int, base: Int, count: Size) -> List<Int> {
 }
 
 pub fn divides(prime: Int, monic: [Int], polynomial: [Int]) -> Bool {
-  var rest = polynomial.list()
-  for shift in reverse 0..rest.size - monic.size + 1 {
-    factor = rest[shift + monic.size - 1]
-    for at, entry in monic {
+  remainder(prime, polynomial, monic).is_empty()
+}
+
+fn remainder(prime: Int, polynomial: [Int], divisor: [Int]) -> List<Int> {
+  var rest = polynomial.map(entry => entry.floor_mod(prime))
+  unit = reciprocal(prime, divisor[divisor.size - 1])
+  for shift in reverse 0..rest.size - divisor.size + 1 {
+    factor = rest[shift + divisor.size - 1] * unit
+    for at, entry in divisor {
       rest[shift + at] = (rest[shift + at] - factor * entry).floor_mod(prime)
     }
   }
 
-  rest.all(entry => entry == 0)
+  trimmed(rest)
+}
+
+pub fn trimmed(take polynomial: List<Int>) -> List<Int> {
+  while polynomial.last() == 0 { _ = polynomial.pop() }
+  polynomial
+}
+
+// This is Ben-Or's test, and not the package's. Each factor of degree k divides x^(p^k) - x.
+pub fn is_irreducible_polynomial(prime: Int, polynomial: [Int]) -> Bool {
+  var power: List<Int> = [0, 1]
+  for _ in 0..(polynomial.size - 1) / 2 {
+    // Modulo p, g(x)^p is g(x^p).
+    power =
+      remainder(prime, power.flat_map(entry => [entry] + List.filled(prime - 1, 0)), polynomial)
+    var difference = power + [0, 0]
+    difference[1] -= 1
+    var common = polynomial.list(), rest = remainder(prime, difference, polynomial)
+    while not rest.is_empty() { (common, rest) = (rest, remainder(prime, common, rest)) }
+    if common.size > 1 { return false }
+  }
+
+  polynomial.size > 1
 }
 
 // Returns the least degree of a factor, by trial division.

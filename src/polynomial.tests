@@ -9,6 +9,12 @@ fn polynomial_of(field: Field, numbers: [Int]) -> Polynomial {
 
 fn Polynomial.numbers(self) -> List<Int> { @coefficients.map(coefficient => Int(coefficient)) }
 
+fn order_modulo(prime: Int, modulus: Int) -> Int {
+  var order = 1, power = prime
+  while power != 1 { (order, power) = (order + 1, power * prime % modulus) }
+  order
+}
+
 test "factoring agrees with trial division on every small polynomial" {
   (field, most) = each((Field.gf2, 11), (:gf3, 6), (:gf5, 4), (:gf7, 4), (:gf11, 3), (:gf13, 3))
   prime = Int(field.order)
@@ -18,6 +24,7 @@ test "factoring agrees with trial division on every small polynomial" {
       lowest = plain.lowest_factor_degree(prime, numbers)
       polynomial = polynomial_of(field, numbers)
       expect polynomial.is_irreducible() == (lowest == degree)
+      expect plain.is_irreducible_polynomial(prime, numbers) == (lowest == degree)
       factors = polynomial.factors()
       var product = Polynomial.monomial(field, 0)
       for part in factors {
@@ -33,6 +40,27 @@ test "factoring agrees with trial division on every small polynomial" {
   }
 }
 
+test "a long polynomial is irreducible just when another method says so" (field: Field, seed: u64) {
+  var rng = random.new(seed)
+  whole = polynomial_of(field, List.filled_by(rng.below(140), _ => rng.below(field.order)) + [1])
+  factors = whole.factors()
+
+  // A square, or a product of two large factors, is the easiest to mistake.
+  for first in factors.last_items(2) {
+    expect first.is_irreducible() and plain.is_irreducible_polynomial(field.order, first.numbers())
+    for second in factors { expect not first.times(second).is_irreducible() }
+  }
+
+  expect whole.is_irreducible() == plain.is_irreducible_polynomial(field.order, whole.numbers())
+}
+
+// These have more coefficients than a cell has entries.
+test "a very long polynomial is irreducible just when theory says so" {
+  (field, q) = (each(Field.all), each(521, 523, 541, 547))
+  expect polynomial_of(field, List.filled(q, 1)).is_irreducible()
+    == (order_modulo(field.order, q) == q - 1)
+}
+
 test "constants aren't irreducible" {
   expect not polynomial_of(:gf5, []).is_irreducible()
   expect not polynomial_of(:gf5, [3, 0, 0]).is_irreducible()
@@ -42,9 +70,7 @@ test "constants aren't irreducible" {
 test "a cyclotomic polynomial's factors have the degree that theory gives" {
   field = each(Field.all)
   q = each(31, 73, 101, 127)
-  var order = 1, power = Int(field.order)
-  while power != 1 { (order, power) = (order + 1, power * field.order % q) }
-
+  order = order_modulo(field.order, q)
   polynomial = polynomial_of(field, List.filled(q, 1))
   factor = polynomial.factors()[0]
   expect factor.degree() == order and factor.is_irreducible()

@@ -56,3 +56,20 @@ test "a spin that's long enough to leap gains no more and no less than it should
 
   expect samples.cyclic_group(field, 600).spin(seed).subspace().basis() == expected
 }
+
+// One matrix gains a vector in each round, and several gain hundreds.
+test "a large spin stops at a hidden subspace, however many vectors a round gains" {
+  (field, count) = (each(Field.gf2, :gf3, :gf13), each(1, 2, 5))
+  (size, lower) = (400, each(300, 399))
+  var rng = random.new(count)
+  generators = List.filled_by(count, _ => Matrix.filled_by(field, size, size, (row, column) => {
+    if column <= row { rng.below(field.order) } else { Int(column == row + 1 and column != lower) }
+  }))
+
+  // Each unit vector leads on to the next, up to the edge of the subspace.
+  (basis, inverse) = samples.random_basis(edit rng, field, size)
+  whole = Representation.new(generators.map(generator => inverse.times(generator).times(basis)))
+  expect whole.spin(basis.row_range(0, 1)).subspace().basis()
+    == basis.row_range(0, lower).echelon_form()
+  expect whole.spin(basis.row_range(0, lower + 1)).is_everything()
+}

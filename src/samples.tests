@@ -15,12 +15,16 @@ pub fn rows_of(representation: Representation) -> List<Rows> {
 
 // Returns the same representation in a random basis, where its subspaces can't be read off.
 pub fn disguised(edit rng: Rng, original: Representation) -> Representation {
-  (field, size) = (original.field, original.dimension)
+  (basis, inverse) = random_basis(edit rng, original.field, original.dimension)
+  generators = original.generators.map(generator => basis.times(generator).times(inverse))
+  Representation.new(generators) catch e { panic("{e}") }
+}
+
+// Returns a random invertible matrix, and its inverse.
+pub fn random_basis(edit rng: Rng, field: Field, size: Size) -> (Matrix, Matrix) {
   loop {
     basis = Matrix.filled_by(field, size, size, (_, _) => rng.below(field.order))
-    inverse = basis.inverse() else continue
-    generators = original.generators.map(generator => basis.times(generator).times(inverse))
-    return Representation.new(generators) catch e { panic("{e}") }
+    if basis.inverse() is some(inverse) { return (basis, inverse) }
   }
 }
 
