@@ -1,6 +1,8 @@
+import json
 import random
 import ./src/evidence
 import ./src/plain
+import ./src/plain_check { Evidence }
 import ./src/samples
 
 type Small = Int where 1 <= it <= 3
@@ -146,6 +148,20 @@ test "a seed always gives the same result" {
   whole = samples.symmetric_group(:gf3, 12)
   expect split(whole, Options { seed: 5 }) == split(whole, Options { seed: 5 })
   expect split(whole, Options { seed: 5 }) != split(whole, Options { seed: 6 })
+}
+
+const saved_by_earlier_versions = embed "versions/saved/"
+
+test "the evidence that earlier versions gave is still accepted" {
+  for (_, bytes) in saved_by_earlier_versions {
+    lines = (bytes.utf8() else panic("it's JSON")).lines()
+    expect lines.size == 12
+    for line in lines {
+      (whole, found) = evidence.read(json.decode<Evidence>(line))
+      expect_true_of(whole, found)
+      expect found.is_complete() and found.dimensions().sorted() == factors_of(whole)
+    }
+  }
 }
 
 // Over GF(2^20), these are the matrices [[a, 0], [b, a^2]]. Nearly every combination has the same

@@ -1,9 +1,12 @@
 // Converts evidence between the package's types and those of the second checker.
 import ./certificate { Certificate }
-import ./decomposition { Decomposition }
+import ./decomposition { Decomposition, Piece }
+import ./field { Field }
+import ./matrix { Matrix }
 import ./plain_check { Evidence }
 import ./representation { Representation }
 import ./samples
+import ./word { Step }
 
 pub fn of(whole: Representation, found: Decomposition) -> Evidence {
   Evidence {
@@ -36,3 +39,34 @@ pub fn plain_certificate(certificate: Certificate) -> plain_check.Certificate {
 }
 
 fn numbers(entries: [u8]) -> List<Int> { entries.map(entry => Int(entry)) }
+
+// This undoes `of`.
+pub fn read(saved: Evidence) -> (Representation, Decomposition) {
+  field = Field.of_order(saved.prime) else panic("it's a prime below sixteen")
+  pieces = saved.pieces.map(piece => Piece {
+    action: samples.of_rows(field, piece.generators),
+    verdict: if piece.certificate is some(proof) {
+      :irreducible(read_certificate(field, proof))
+    } else {
+      :undecided
+    },
+  })
+
+  (basis, inverse) = (Matrix.from_rows(field, saved.basis), Matrix.from_rows(field, saved.inverse))
+  (samples.of_rows(field, saved.generators), Decomposition { basis, inverse, pieces })
+}
+
+fn read_certificate(field: Field, saved: plain_check.Certificate) -> Certificate {
+  Certificate {
+    steps: saved.steps.map(step => Step {
+      left: bytes(step.left),
+      right: bytes(step.right),
+      added: bytes(step.added),
+    }),
+    polynomial: bytes(saved.polynomial),
+    vector: Matrix.from_rows(field, [saved.vector]),
+    covector: Matrix.from_rows(field, [saved.covector]),
+  }
+}
+
+fn bytes(entries: [Int]) -> List<u8> { entries.map(entry => u8(entry)) }

@@ -1,5 +1,6 @@
 // A second checker of evidence, which fixes what evidence means in every version of the package. It
 // works on lists of integers, and calls none of the package's code.
+import json { Json }
 import ./plain { Rows }
 
 pub data Step { left: List<Int>, right: List<Int>, added: List<Int> }
@@ -14,7 +15,7 @@ pub data Certificate {
 // An undecided piece has no certificate.
 pub data Piece { generators: List<Rows>, certificate: Certificate? }
 
-pub data Evidence {
+pub data Evidence is Json {
   prime: Int,
   generators: List<Rows>,
   basis: Rows,
