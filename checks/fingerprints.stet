@@ -1,0 +1,66 @@
+// Splits representations that are large enough to be shared among cores, and prints a fingerprint
+// of all that's in each result. test/cores.sh compares those across counts of cores.
+import codec
+import meataxe { Decomposition, Field, Matrix, Options, Representation }
+import random { Rng }
+import sha256 { Sha256 }
+import /bench/groups
+
+// These share out sparse products, both sides of many cuts, a polynomial's factors, and
+// eigenvalues.
+type Family = m24_triples | s7_lists | cyclic | three_layers
+
+fn generators_of(family: Family, field: Field, edit rng: Rng) -> List<Matrix> {
+  group: List<groups.Permutation> = match family {
+    :m24_triples => groups.on_sets(groups.m24(), 3)
+    :s7_lists => groups.on_lists(groups.s7(), 4)
+    :cyclic => [groups.rotation(799, 1)]
+    :three_layers => return List.filled_by(
+      2,
+      _ => Matrix.filled_by(field, 1200, 1200, (row, column) => {
+        if column / 400 < row / 400 { 0 } else { rng.below(field.order) }
+      }),
+    )
+  }
+
+  group.map(
+    images => Matrix.filled_by(
+      field,
+      images.size,
+      images.size,
+      (from, to) => Int(images[from] == to),
+    )
+  )
+}
+
+fn add_matrix(edit hash: Sha256, matrix: Matrix) {
+  for row in matrix.to_rows() { hash.add(row.map(entry => u8(entry)) + [';']) }
+}
+
+fn fingerprint(found: Decomposition) -> Text {
+  var hash = Sha256.new()
+  add_matrix(edit hash, found.basis)
+  add_matrix(edit hash, found.inverse)
+  for piece in found.pieces {
+    for generator in piece.action.generators { add_matrix(edit hash, generator) }
+    :irreducible(proof) = piece.verdict else panic("a piece was left undecided")
+    for step in proof.steps { hash.add(step.left + step.right + step.added) }
+    hash.add(proof.polynomial)
+    add_matrix(edit hash, proof.vector)
+    add_matrix(edit hash, proof.covector)
+  }
+
+  codec.hex(hash.digest())
+}
+
+fn main() {
+  var rng = random.new(1)
+  for seed, field in Field.all {
+    for family in Family.all {
+      whole = Representation.new(generators_of(family, field, edit rng))
+      found = meataxe.split(whole, Options { seed })
+      found.check(whole)
+      Console.print("{field} {family}: {fingerprint(found)}")
+    }
+  }
+}

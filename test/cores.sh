@@ -1,0 +1,17 @@
+#!/bin/sh
+# Runs optimized code on several counts of cores. Arithmetic has to be exact on each, and a seed has
+# to give the same split on all of them.
+set -eu
+
+out=$(mktemp -d)
+trap 'rm -rf "$out"' EXIT
+stet build checks/arithmetic.stet -o "$out/arithmetic"
+stet build checks/fingerprints.stet -o "$out/fingerprints"
+
+for cores in 1 2 3 4 7; do
+  STET_CORES=$cores "$out/arithmetic" $cores 8
+  STET_CORES=$cores "$out/fingerprints" > "$out/on-$cores"
+  diff "$out/on-1" "$out/on-$cores"
+done
+
+test "$(wc -l < "$out/on-1")" -eq 24
