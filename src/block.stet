@@ -5,6 +5,12 @@
 // - In GF(3) it's two blocks, or *planes*, of 512 bits. The first marks the 1s, and the second the
 //   2s.
 // - Otherwise it's one block, of 128 nibbles.
+part proofs/blocks
+
+import ./cell {
+  Cell, are_below, bit_of, cell_at, count_of, entry_of, is_reduced, is_sum, nibble_of, single,
+  trit_of, width_of, wrapped, zero_cell,
+}
 import ./field { Field, step_down }
 
 pub type Block = [u64; 8]
@@ -23,24 +29,32 @@ pub inline fn entry_bits(field: Field) -> Int {
 
 // In vector code, this and `block_of` cost nothing.
 pub inline fn bytes_of(block: Block) -> Bytes {
+  claim are_bytes_of(result, block)
+
   var bytes = [u8(0); 64]
   for lane in 0..8 { bytes.store_le64(8 * lane, block[lane]) }
   bytes
 }
 
 pub inline fn block_of(bytes: Bytes) -> Block {
+  claim are_bytes_of(bytes, result)
+
   var block = zero_block
   for lane in 0..8 { block[lane] = bytes.load_le64(8 * lane) }
   block
 }
 
 pub inline fn is_zero_block(block: Block) -> Bool {
+  claim result == (block == zero_block)
+
   var bits: u64 = 0
   for lane in 0..8 { bits |= block[lane] }
   bits == 0
 }
 
 pub simd fn are_zero(blocks: [Block]) -> Bool {
+  claim result == every block in blocks { block == zero_block }
+
   for block in blocks {
     if not is_zero_block(block) { return false }
   }
@@ -49,10 +63,21 @@ pub simd fn are_zero(blocks: [Block]) -> Bool {
 }
 
 pub inline fn add_bits(edit sum: Block, added: Block) {
+  claim every at in 0..512 {
+    bit_of(sum, at) == (bit_of(old sum, at) != bit_of(added, at))
+  }
+
   for lane in 0..8 { sum[lane] ^= added[lane] }
 }
 
 pub inline fn add_trits(edit ones: Block, edit twos: Block, added_ones: Block, added_twos: Block) {
+  claim every at in 0..512 {
+    if trit_of(old ones, old twos, at) < 3 and trit_of(added_ones, added_twos, at) < 3 {
+      trit_of(ones, twos, at)
+        == (trit_of(old ones, old twos, at) + trit_of(added_ones, added_twos, at)) % 3
+    }
+  }
+
   for lane in 0..8 {
     (one, two, up, down) = (ones[lane], twos[lane], added_ones[lane], added_twos[lane])
     ones[lane] = (down & two) | (~down & ((one ^ up) & ~two))
@@ -60,26 +85,47 @@ pub inline fn add_trits(edit ones: Block, edit twos: Block, added_ones: Block, a
   }
 }
 
-// A nibble's sum may carry into the next, or out of the byte, but taking the order off undoes that.
 pub inline fn add_nibbles(a: Block, b: Block, order: u8) -> Block {
-  (left, right) = (bytes_of(a), bytes_of(b))
-  high_order = order <<% 4
-  var sum = [u8(0); 64]
-  for lane in 0..64 {
-    var both = left[lane] +% right[lane]
-    both = if (left[lane] & 15) >= order -% (right[lane] & 15) { both -% order } else { both }
-    sum[lane] = if left[lane] >= high_order -% (right[lane] & 0xf0) {
-      both -% high_order
-    } else {
-      both
+  claim if order < 16 and are_below(a, order) and are_below(b, order) {
+    every at in 0..128 {
+      nibble_of(result, at) == stepped(nibble_of(a, at) + nibble_of(b, at), order)
     }
+  }
+
+  (left, right) = (bytes_of(a), bytes_of(b))
+  var sum = [u8(0); 64]
+  for lane in 0..64 { sum[lane] = add_two_nibbles(left[lane], right[lane], order) }
+  prove if are_below(a, order) and are_below(b, order) {
+    every lane in 0..64 {
+      are_both_below(left[lane], order) and are_both_below(right[lane], order)
+    }
+  } by {
+    bytes_are_below(left, a, order)
+    bytes_are_below(right, b, order)
   }
 
   block_of(sum)
 }
 
+// A nibble's sum may carry into the next, or out of the byte, but taking the order off undoes that.
+inline fn add_two_nibbles(left: u8, right: u8, order: u8) -> u8 {
+  claim if order < 16 and are_both_below(left, order) and are_both_below(right, order) {
+    result % 16 == stepped(left % 16 + right % 16, order)
+      and result / 16 == stepped(left / 16 + right / 16, order)
+  }
+
+  high_order = order <<% 4
+  var both = left +% right
+  both = if (left & 15) >= order -% (right & 15) { both -% order } else { both }
+  if left >= high_order -% (right & 0xf0) { both -% high_order } else { both }
+}
+
 // Replaces each nibble with its entry in a table, such as one from `Field.multiples`.
 pub inline fn map_nibbles(block: Block, images: [u8; 16]) -> Block {
+  claim if images.all(image => image < 16) {
+    every at in 0..128 { nibble_of(result, at) == images[nibble_of(block, at)] }
+  }
+
   var bytes = bytes_of(block)
   for lane in 0..64 {
     bytes[lane] = images[Int(bytes[lane] & 15)] | (images[Int(bytes[lane] >> 4)] <<% 4)
@@ -132,32 +178,63 @@ pub inline fn Remainders.pack(self, even: Bytes, odd: Bytes, most: Int) -> Block
 // Adds a multiple of each source cell to the target cell in the same place.
 pub simd fn add_scaled_cells(field: Field, edit target: [Block], source: [Block], factor: u8) {
   require source.size == target.size, 0 < factor < field.order
+  claim are_sums(field, target, old target, factor, source, count_of(field, target))
 
   match field {
     :gf2 => for at in 0..target.size {
+      invariant target.size == source.size
+        and every later in at..target.size { target[later] == (old target)[later] }
+      invariant are_sums(field, target, old target, factor, source, at)
+
       var sum = target[at]
       add_bits(edit sum, source[at])
+      prove is_sum(field, single(sum), single(target[at]), factor, single(source[at]))
       target[at] = sum
     }
-    :gf3 => for at in 0..target.size by 2 {
+    :gf3 => for at in 0..target.size / 2 {
+      invariant target.size == source.size
+        and every later in 2 * at..target.size { target[later] == (old target)[later] }
+      invariant are_sums(field, target, old target, factor, source, at)
+
       // Doubling swaps the planes.
-      var ones = target[at], twos = target[at + 1]
-      add_trits(edit ones, edit twos, source[at + factor - 1], source[at + 2 - factor])
-      (target[at], target[at + 1]) = (ones, twos)
+      var ones = target[2 * at], twos = target[2 * at + 1]
+      add_trits(edit ones, edit twos, source[2 * at + factor - 1], source[2 * at + 2 - factor])
+      proof trits_are_summed(
+        Cell { first: ones, last: twos },
+        cell_at(field, target, at),
+        factor,
+        cell_at(field, source, at),
+      )
+      (target[2 * at], target[2 * at + 1]) = (ones, twos)
     }
     :gf5 | :gf7 | :gf11 | :gf13 => {
       (order, multiples) = (field.order, field.multiples()[factor])
       for at in 0..target.size {
-        target[at] = add_nibbles(target[at], map_nibbles(source[at], multiples), order)
+        invariant target.size == source.size
+          and every later in at..target.size { target[later] == (old target)[later] }
+        invariant are_sums(field, target, old target, factor, source, at)
+
+        scaled = map_nibbles(source[at], multiples)
+        sum = add_nibbles(target[at], scaled, order)
+        proof nibbles_are_summed(field, sum, target[at], factor, source[at], scaled)
+        target[at] = sum
       }
     }
   }
 }
 
 pub simd fn negate_cells(field: Field, edit cells: [Block]) {
+  claim every at in 0..count_of(field, cells) {
+    is_sum(field, cell_at(field, cells, at), zero_cell(), -1, cell_at(field, old cells, at))
+  } by {
+    is_negated(field, cell_at(field, cells, at), cell_at(field, old cells, at))
+  }
+
   match field {
     :gf2 => {}
-    :gf3 => for at in 0..cells.size by 2 { (cells[at], cells[at + 1]) = (cells[at + 1], cells[at]) }
+    :gf3 => for at in 0..cells.size / 2 {
+      (cells[2 * at], cells[2 * at + 1]) = (cells[2 * at + 1], cells[2 * at])
+    }
     :gf5 | :gf7 | :gf11 | :gf13 => {
       negatives = field.multiples()[field.order - 1]
       for edit cell in cells { cell = map_nibbles(cell, negatives) }

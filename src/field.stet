@@ -57,7 +57,14 @@ const multiplication_tables: List<[[u8; 16]; 16]> = Field.all.map(field => {
 })
 
 // Returns the multiples of each factor. Sixteen bytes are what a vector shuffle reads.
-internal inline fn Field.multiples(self) -> [[u8; 16]] { multiplication_tables[Int(self)][..] }
+internal inline fn Field.multiples(self) -> [[u8; 16]] {
+  claim result.size == 16
+  claim every factor in 0..16 {
+    every entry in 0..16 { result[factor][entry] == factor * entry % @order }
+  }
+
+  multiplication_tables[Int(self)][..]
+}
 
 // Subtracts the step unless that would go below zero. It takes two vector instructions, since a
 // difference that wraps is larger than the byte that it came from.
