@@ -25,7 +25,9 @@ fn Matrix.edit_bands(
   if strips * (cost.of_band + height * cost.of_cell) < least_shared_cost {
     var scratch = List<Block>()
     for strip in 0..strips {
-      work(strip, 0, edit @band(window.strip + strip, window.top, window.bottom), edit scratch)
+      (start, end) =
+        (@offset(window.strip + strip, window.top), @offset(window.strip + strip, window.bottom))
+      work(strip, 0, edit @blocks[start..end], edit scratch)
     }
 
     return

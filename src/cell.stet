@@ -105,3 +105,26 @@ pub spec fn is_packed(field: Field, cell: Cell, used: Int) -> Bool {
     entry_of(field, cell, at) < field.order and (at < used or entry_of(field, cell, at) == 0)
   }
 }
+
+// Returns an entry of one of some cells.
+pub spec fn entry_in(field: Field, cells: [Block], row: Int, at: Int) -> Int {
+  opaque
+
+  claim 0 <= result < 16
+
+  entry_of(field, cell_at(field, cells, row), at)
+}
+
+pub spec fn are_reduced(field: Field, cells: [Block]) -> Bool {
+  every row in 0..count_of(field, cells), at in 0..width_of(field) {
+    entry_in(field, cells, row, at) < field.order
+  }
+}
+
+// Says what `is_packed` does of each cell.
+pub spec fn fit(field: Field, cells: [Block], used: Int) -> Bool {
+  every row in 0..count_of(field, cells), at in 0..width_of(field) {
+    entry_in(field, cells, row, at) < field.order
+      and (at < used or entry_in(field, cells, row, at) == 0)
+  }
+}

@@ -33,13 +33,13 @@ pub fn Matrix.inverse(self) -> Matrix? {
 
     var chosen = work.rows_of(panel, 0, top)
     work.make_room(panel, 0, top)
-    chosen.band(strip, 0, columns.size).fill(zero_block)
+    chosen.clear_band(strip, 0, columns.size)
     var solved = panel.reduced.times(chosen)
-    solved.band(strip, 0, columns.size).copy_from(panel.reduced.blocks)
+    solved.put_window(Window { strip, top: 0, bottom: columns.size }, panel.reduced)
 
-    work.band(strip, top, window.bottom).fill(zero_block)
+    work.clear_band(strip, top, window.bottom)
     factors = work.columns_at(columns)
-    work.band(strip, 0, @rows).fill(zero_block)
+    work.clear_band(strip, 0, @rows)
     work.add_product(factors, solved)
     solved.negate()
     work.put_window(window, solved)
@@ -85,8 +85,8 @@ fn Matrix.clear_below(edit self) -> List<Selection> {
       @add_product_in(below, @part(bottom, @rows, pivots), solved)
     }
 
-    @band(strip, top, bottom).copy_from(panel.reduced.blocks)
-    @band(strip, bottom, @rows).fill(zero_block)
+    @put_window(Window { strip, top, bottom }, panel.reduced)
+    @clear_band(strip, bottom, @rows)
     found.push(pivots)
     top = bottom
   }
@@ -101,18 +101,14 @@ fn Matrix.columns_of(self, strip: Size) -> Selection {
 
 // Returns the panel's rows, from this strip on.
 fn Matrix.rows_of(self, panel: Panel, first_strip: Size, top: Size) -> Matrix {
-  var blocks = List<Block>()
-  depth = planes(@field)
-  blocks.reserve_exact((@strips() - first_strip) * panel.rows.size * depth)
+  var chosen = Matrix.zero(@field, panel.rows.size, @columns_from(first_strip))
   for strip in first_strip..@strips() {
-    cells = @band(strip, top, @rows)
-    for row in panel.rows {
-      for plane in 0..depth { blocks.push(cells[row * depth + plane]) }
+    for place, row in panel.rows {
+      chosen.put_band(strip - first_strip, place, place + 1, @band(strip, top + row, top + row + 1))
     }
   }
 
-  columns = @columns - first_strip * 8 * word_width(@field)
-  Matrix { field: @field, rows: panel.rows.size, columns, blocks }
+  chosen
 }
 
 // Makes room for the panel's rows at `top`, from this strip on, by moving the other rows there to
@@ -120,8 +116,12 @@ fn Matrix.rows_of(self, panel: Panel, first_strip: Size, top: Size) -> Matrix {
 fn Matrix.make_room(edit self, panel: Panel, first_strip: Size, top: Size) {
   (depth, moves) = (planes(@field), panel.displaced_rows())
   for strip in first_strip..@strips() {
-    edit cells = @band(strip, top, @rows)
-    for (from, to) in moves { cells.copy_items(from * depth, to * depth, depth) }
+    for (from, to) in moves {
+      cell = @band(strip, top + from, top + from + 1)
+      moved = [cell[0], cell[depth - 1]]
+      prove moved[..depth] == cell
+      @put_band(strip, top + to, top + to + 1, moved[..depth])
+    }
   }
 }
 
@@ -138,9 +138,11 @@ fn Panel.displaced_rows(self) -> List<(Int, Int)> {
   })
 }
 
+// Replaces as many of the window's strips as the source has.
 fn Matrix.put_window(edit self, window: Window, source: Matrix) {
+  require source.field == @field, source.columns <= @columns_from(window.strip)
+
   for strip in 0..source.strips() {
-    cells = source.band(strip, 0, source.rows)
-    @band(window.strip + strip, window.top, window.bottom).copy_from(cells)
+    @put_band(window.strip + strip, window.top, window.bottom, source.band(strip, 0, source.rows))
   }
 }

@@ -1,4 +1,5 @@
 // The prime fields below sixteen, and arithmetic on entries that have a byte each.
+import ./cell { wrapped }
 
 pub table Field | order: u8 {
   gf2           | 2
@@ -20,6 +21,7 @@ pub fn Field.of_order(order: Int) -> Field? {
 // Wraps any integer around the prime, so that -1 becomes the largest entry.
 pub fn Field.reduce(self, number: Int) -> u8 {
   claim result < @order and (number - result) % @order == 0
+  claim result == wrapped(self, number)
 
   if 0 <= number < @order { u8(number) } else { u8(number.floor_mod(Int(@order))) }
 }

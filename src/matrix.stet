@@ -3,12 +3,28 @@
 // A matrix is cut into *strips* that are one cell wide (see block.stet), and is stored a strip at a
 // time, from top to bottom. So a product reads and writes adjacent memory, and each core can have
 // strips of its own. The last strip is padded with zeros.
-part bands, eliminate, lines, packing, panel, picks, product, rearrange, tables, terms, transpose
+part bands
+part eliminate
+part layout
+part lines
+part packing
+part panel
+part picks
+part product
+part rearrange
+part tables
+part terms
+part transpose
+part proofs/places
 
 import parallel
 import ./block { Block, Bytes, Remainders, entry_bits, planes, zero_block }
+import ./cell {
+  Cell, are_reduced, bit_of, blocks_for, cell_at, count_of, entry_in, entry_of, fit, is_packed,
+  nibble_of, width_of, wrapped, zero_cell,
+}
 import ./field { Field }
-import ./selection { Run, Selection }
+import ./selection { Run, Selection, are_in_order, end_of, index_among, index_at }
 import ./subspace { Subspace }
 
 pub type Matrix {
@@ -17,6 +33,11 @@ pub type Matrix {
   pub readonly columns: Size,
   blocks: List<Block>,
 }
+  // Each strip has a cell for each row.
+  where blocks.size == strips_for(field, columns) * rows * planes(field)
+  claim @blocks.size == Shape { field: @field, rows: @rows, columns: @columns }.size()
+  // Every entry is below the prime, and the padding is zero.
+  claim Shape { field: @field, rows: @rows, columns: @columns }.is_packed(@blocks)
 
 Matrix is Equal
 
@@ -33,24 +54,76 @@ inline fn word_width(field: Field) -> Int {
 }
 
 inline fn strips_for(field: Field, columns: Size) -> Size {
-  (columns * entry_bits(field)).ceil_div(512)
+  claim result == Shape { field, rows: 0, columns }.strips()
+
+  if entry_bits(field) == 1 { columns.ceil_div(512) } else { columns.ceil_div(128) }
 }
 
 inline fn Matrix.strips(self) -> Size { strips_for(@field, @columns) }
 
+// Returns how many columns there are from this strip on.
+inline fn Matrix.columns_from(self, strip: Size) -> Int {
+  claim result == @shape().columns_from(strip)
+
+  @columns - strip * 8 * word_width(@field)
+}
+
 // Returns the cells of a strip's rows in `start..end`.
-inline fn Matrix.band(self, strip: Int, start: Int, end: Int) -> edit [Block] {
-  @blocks[(strip * @rows + start) * planes(@field)..(strip * @rows + end) * planes(@field)]
+inline fn Matrix.band(self, strip: Int, start: Int, end: Int) -> [Block] {
+  require 0 <= strip < @strips(), 0 <= start <= end <= @rows
+  claim result.size == blocks_for(@field, end - start)
+  claim @is_band(result, strip, start) and fit(@field, result, @shape().columns_from(strip))
+
+  proof band_is_read(@shape(), @blocks, strip, start, end)
+  @blocks[@offset(strip, start)..@offset(strip, end)]
+}
+
+inline fn Matrix.offset(self, strip: Int, row: Int) -> Int {
+  claim result == @shape().offset(strip, row)
+
+  (strip * @rows + row) * planes(@field)
+}
+
+// Replaces the cells of a strip's rows in `start..end`.
+inline fn Matrix.put_band(edit self, strip: Int, start: Int, end: Int, cells: [Block]) {
+  require 0 <= strip < @strips(), 0 <= start <= end <= @rows
+  proved require fit(@field, cells, @shape().columns_from(strip))
+  claim @shape().has_new_band(old @blocks, @blocks, strip, start, end, cells)
+
+  (from, to) = (@offset(strip, start), @offset(strip, end))
+  @blocks[from..to].copy_from(cells)
+  proof band_is_written((old self).shape(), old @blocks, @blocks, strip, start, end, cells)
+}
+
+fn Matrix.clear_band(edit self, strip: Int, start: Int, end: Int) {
+  require 0 <= strip < @strips(), 0 <= start <= end <= @rows
+
+  (from, to) = (@offset(strip, start), @offset(strip, end))
+  @blocks[from..to].fill(zero_block)
+  proof band_is_written(
+    (old self).shape(),
+    old @blocks,
+    @blocks,
+    strip,
+    start,
+    end,
+    @blocks[from..to],
+  )
 }
 
 pub fn Matrix.zero(field: Field, rows: Size, columns: Size) -> Matrix {
   claim result.field == field and result.rows == rows and result.columns == columns
+  claim every row in 0..rows, column in 0..columns { result.entry(row, column) == 0 }
 
   blocks = List.filled(strips_for(field, columns) * rows * planes(field), zero_block)
+  proof zeros_are_packed(Shape { field, rows, columns }, blocks)
   Matrix { field, rows, columns, blocks }
 }
 
 pub fn Matrix.identity(field: Field, size: Size) -> Matrix {
+  claim result.has_shape(field, size, size)
+  claim every row in 0..size, column in 0..size { result.entry(row, column) == Int(row == column) }
+
   var identity = Matrix.zero(field, size, size)
   identity.add_to_diagonal(1)
   identity
@@ -66,45 +139,80 @@ Matrix is Shown {
 
 pub inline fn Matrix.get(self, row: Int, column: Int) -> u8 {
   require 0 <= row < @rows, 0 <= column < @columns
+  claim result == @entry(row, column) by { cell_of_entry(@shape(), @blocks, row, column) }
+  claim result < @field.order
+  claim never panics
 
   if entry_bits(@field) == 4 {
     return u8((@blocks[column / 128 * @rows + row][column / 16 % 8] >> (4 * (column % 16))) & 15)
   }
 
-  (cell, lane, shift) = (column / 512 * @rows + row, column / 64 % 8, column % 64)
-  if @field is :gf2 { return u8((@blocks[cell][lane] >> shift) & 1) }
-  u8((@blocks[2 * cell][lane] >> shift) & 1) + 2 * u8((@blocks[2 * cell + 1][lane] >> shift) & 1)
+  (index, lane, shift) = (column / 512 * @rows + row, column / 64 % 8, column % 64)
+  if @field is :gf2 { return u8((@blocks[index][lane] >> shift) & 1) }
+  u8((@blocks[2 * index][lane] >> shift) & 1) + 2 * u8((@blocks[2 * index + 1][lane] >> shift) & 1)
 }
 
 // Stores a number, wrapped around the field's prime.
 pub inline fn Matrix.set(edit self, row: Int, column: Int, number: Int) {
   require 0 <= row < @rows, 0 <= column < @columns
+  claim every y in 0..@rows, x in 0..@columns {
+    @entry(y, x)
+      == if y == row and x == column { wrapped(@field, number) } else { (old self).entry(y, x) }
+  }
 
   entry = u64(@field.reduce(number))
   if entry_bits(@field) == 4 {
-    put_bits(
-      edit @blocks[column / 128 * @rows + row][column / 16 % 8],
-      15,
-      entry,
-      4 * (column % 16),
-    )
-    return
+    put_nibble(edit @blocks[column / 128 * @rows + row], column % 128, entry)
+  } else if @field is :gf2 {
+    put_bit(edit @blocks[column / 512 * @rows + row], column % 512, entry)
+  } else {
+    index = column / 512 * @rows + row
+    put_bit(edit @blocks[2 * index], column % 512, entry & 1)
+    put_bit(edit @blocks[2 * index + 1], column % 512, entry >> 1)
   }
 
-  (cell, lane, shift) = (column / 512 * @rows + row, column / 64 % 8, column % 64)
-  if @field is :gf2 {
-    put_bits(edit @blocks[cell][lane], 1, entry, shift)
-  } else {
-    put_bits(edit @blocks[2 * cell][lane], 1, entry & 1, shift)
-    put_bits(edit @blocks[2 * cell + 1][lane], 1, entry >> 1, shift)
+  proof entry_is_written(
+    (old self).shape(),
+    old @blocks,
+    @blocks,
+    row,
+    column,
+    wrapped(@field, number),
+  )
+}
+
+inline fn put_bit(edit words: Block, at: Size, bit: u64) {
+  require at < 512, bit <= 1
+  claim every other in 0..512 {
+    bit_of(words, other) == if other == at { bit == 1 } else { bit_of(old words, other) }
+  } by {
+    bit_is_put((old words)[at / 64], at % 64, bit, other % 64)
   }
+
+  put_bits(edit words[at / 64], 1, bit, at % 64)
+}
+
+inline fn put_nibble(edit words: Block, at: Size, nibble: u64) {
+  require at < 128, nibble <= 15
+  claim every other in 0..128 {
+    nibble_of(words, other) == if other == at { Int(nibble) } else { nibble_of(old words, other) }
+  } by {
+    nibble_is_put((old words)[at / 16], at % 16, nibble, other % 16)
+  }
+
+  put_bits(edit words[at / 16], 15, nibble, 4 * (at % 16))
 }
 
 inline fn put_bits(edit word: u64, mask: u64, bits: u64, shift: Size) {
   word = (word & ~(mask << shift)) | (bits << shift)
 }
 
-pub fn Matrix.is_zero(self) -> Bool { block.are_zero(@blocks) }
+pub fn Matrix.is_zero(self) -> Bool {
+  claim result == every row in 0..@rows, column in 0..@columns { @entry(row, column) == 0 }
+
+  proof zero_means_no_entries(self)
+  block.are_zero(@blocks)
+}
 
 pub fn Matrix.has_shape(self, field: Field, rows: Int, columns: Int) -> Bool {
   @field == field and @rows == rows and @columns == columns
@@ -136,10 +244,32 @@ pub fn Matrix.add_scaled(edit self, other: Matrix, factor: Int) {
   })
 }
 
-internal fn Matrix.negate(edit self) { block.negate_cells(@field, edit @blocks) }
+internal fn Matrix.negate(edit self) {
+  claim every row in 0..@rows, column in 0..@columns {
+    @entry(row, column) == wrapped(@field, -(old self).entry(row, column))
+  }
+
+  block.negate_cells(@field, edit @blocks)
+  proof cells_are_negated((old self).shape(), old @blocks, @blocks)
+}
 
 internal fn Matrix.add_to_diagonal(edit self, entry: u8) {
   require @rows == @columns
+  claim @has_on_diagonal(old self, entry, @rows)
 
-  for at in 0..@rows { @set(at, at, Int(@get(at, at)) + entry) }
+  for at in 0..@rows {
+    invariant @has_on_diagonal(old self, entry, at)
+
+    @set(at, at, Int(@get(at, at)) + entry)
+  }
+}
+
+// Says that the only change is that a number was added to the start of the diagonal.
+internal spec fn Matrix.has_on_diagonal(self, before: Matrix, added: Int, count: Int) -> Bool {
+  every row in 0..@rows, column in 0..@columns {
+    @entry(row, column) == wrapped(
+      @field,
+      before.entry(row, column) + if row == column and row < count { added } else { 0 },
+    )
+  }
 }

@@ -21,7 +21,8 @@ pub simd fn Matrix.filled_by(
       // often be vectorized.
       numbers[0] = entry(row, first)
       for at in 1..numbers.size { numbers[at] = entry(row, first + at) }
-      pack_cell(field, edit matrix.band(strip, row, row + 1), numbers)
+      (start, end) = (matrix.offset(strip, row), matrix.offset(strip, row + 1))
+      pack_cell(field, edit matrix.blocks[start..end], numbers)
     }
   }
 
@@ -144,7 +145,8 @@ internal simd fn Matrix.put_entries(edit self, row: Int, entries: [u8]) {
       padded[..some_entries.size].copy_from(some_entries)
     }
 
-    pack_part(field, edit @band(part / parts, row, row + 1), part % parts, padded)
+    (start, end) = (@offset(part / parts, row), @offset(part / parts, row + 1))
+    pack_part(field, edit @blocks[start..end], part % parts, padded)
   }
 }
 

@@ -55,11 +55,9 @@ simd fn first_nonzero_rows(field: Field, cells: [Block], most: Size) -> List<Int
 
 fn Panel.among(field: Field, cells: [Block], columns: Size, take rows: List<Int>) -> Panel {
   (depth, width, count) = (planes(field), word_width(field), rows.size)
-  var work = Matrix.zero(field, count, columns), pivots = List<Int>()
+  var work = List.filled(count * depth, zero_block), pivots = List<Int>()
   for place, row in rows {
-    for plane in 0..depth {
-      work.blocks[place * depth + plane] = cells[row * depth + plane]
-    }
+    for plane in 0..depth { work[place * depth + plane] = cells[row * depth + plane] }
   }
 
   tiling = one_word_tiling(field, count)
@@ -70,7 +68,7 @@ fn Panel.among(field: Field, cells: [Block], columns: Size, take rows: List<Int>
     if first == count { break }
     for row in 0..count {
       for plane in 0..depth {
-        lanes[row / 8 * depth + plane][row % 8] = work.blocks[row * depth + plane][word]
+        lanes[row / 8 * depth + plane][row % 8] = work[row * depth + plane][word]
       }
     }
 
@@ -84,31 +82,70 @@ fn Panel.among(field: Field, cells: [Block], columns: Size, take rows: List<Int>
       rows.swap(first + at, pivot.row)
       tile.grow_to(pivot.column * depth, zero_block)
       for plane in 0..depth {
-        work.blocks.swap((first + at) * depth + plane, pivot.row * depth + plane)
-        tile.push(replace(edit work.blocks[(first + at) * depth + plane], zero_block))
+        work.swap((first + at) * depth + plane, pivot.row * depth + plane)
+        tile.push(replace(edit work[(first + at) * depth + plane], zero_block))
       }
     }
 
-    put_word(edit work, word, lanes)
+    put_word(edit work, depth, word, lanes)
     if columns > width {
       tile.grow_to(width * depth, zero_block)
       for edit words in tile { words[word] = 0 }
-      make_picks(edit picks, work, word, tiling)
-      add_tile(edit work.blocks, picks, picks[picks.size / 2..], tile, tiling, edit lines)
+      make_picks(edit picks, [WordColumn { blocks: work, word }; 3], tiling)
+      add_tile(edit work, picks, picks[picks.size / 2..], tile, tiling, edit lines)
     }
   }
 
   rows.truncate(pivots.size)
-  work.blocks.truncate(pivots.size * depth)
-  work.rows = pivots.size
-  Panel { pivots: Selection.of(pivots), rows, reduced: work }
+  work.truncate(pivots.size * depth)
+  Panel { pivots: Selection.of(pivots), rows, reduced: Matrix.of_strip(field, columns, work) }
 }
 
-fn put_word(edit strip: Matrix, word: Size, lanes: [Block]) {
-  depth = planes(strip.field)
-  for row in 0..strip.rows {
+// Nothing is proved of a panel's cells, so they're checked on their way into a matrix.
+fn Matrix.of_strip(field: Field, columns: Size, take cells: List<Block>) -> Matrix {
+  require 0 < columns <= 8 * word_width(field)
+
+  if not are_packed(field, cells, columns) { panic("elimination has a bug: it made a bad cell") }
+  rows = cells.size / planes(field)
+  proof strip_is_packed(Shape { field, rows, columns }, cells)
+  Matrix { field, rows, columns, blocks: cells }
+}
+
+simd fn are_packed(field: Field, cells: [Block], columns: Size) -> Bool {
+  require columns <= 8 * word_width(field)
+  claim if result {
+    every row in 0..count_of(field, cells) { is_packed(field, cell_at(field, cells, row), columns) }
+  }
+
+  (used, remainders) = (low_bits(columns * entry_bits(field)), field.multiples()[1])
+  depth = planes(field)
+  for row in 0..cells.size / depth {
+    invariant every done in 0..row { is_packed(field, cell_at(field, cells, done), columns) }
+
+    (first, last) = (cells[row * depth], cells[(row + 1) * depth - 1])
+    var stray = zero_block
+    for lane in 0..8 {
+      stray[lane] = ((first[lane] | last[lane]) & ~used[lane])
+        | if depth == 2 { first[lane] & last[lane] } else { 0 }
+    }
+
+    if not block.is_zero_block(stray) { return false }
+    if entry_bits(field) == 4 and block.map_nibbles(first, remainders) != first { return false }
+    prove every at in 0..512 {
+      (bit_of(used, at) or not (bit_of(first, at) or bit_of(last, at)))
+        and not (depth == 2 and bit_of(first, at) and bit_of(last, at))
+    }
+
+    proof bits_are_packed(field, Cell { first, last }, columns)
+  }
+
+  true
+}
+
+fn put_word(edit cells: [Block], depth: Size, word: Size, lanes: [Block]) {
+  for row in 0..cells.size / depth {
     for plane in 0..depth {
-      strip.blocks[row * depth + plane][word] = lanes[row / 8 * depth + plane][row % 8]
+      cells[row * depth + plane][word] = lanes[row / 8 * depth + plane][row % 8]
     }
   }
 }

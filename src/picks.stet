@@ -11,18 +11,15 @@ inline fn Picks.at(self, row: Int, index: Int) -> u8 {
 
 fn picks_of(left: Matrix, tile: Size, tiling: Tiling) -> List<u64> {
   var picks = List.filled(2 * left.rows.round_up(8), u64(0))
-  make_picks(edit picks, left, tile, tiling)
+  first = tile * tiling.words
+  words = [left.word_column(first), left.word_column(first + 1), left.word_column(first + 2)]
+  make_picks(edit picks, words, tiling)
   picks
 }
 
 // Writes a tile's low words, and then its high words.
-simd fn make_picks(edit picks: [u64], left: Matrix, tile: Size, tiling: Tiling) {
+simd fn make_picks(edit picks: [u64], words: [WordColumn; 3], tiling: Tiling) {
   (half, order) = (picks.size / 2, tiling.field.order)
-  words = [
-    left.word_column(tile * tiling.words),
-    left.word_column(tile * tiling.words + 1),
-    left.word_column(tile * tiling.words + 2),
-  ]
   for top in 0..half by 8 {
     (low, high) = match tiling.field {
       :gf2 if tiling.depth == 8 => (words[0].eight<1>(top), words[1].eight<1>(top))

@@ -4,6 +4,10 @@ part of matrix
 // Returns a copy of the rows in `start..end`.
 pub fn Matrix.row_range(self, start: Int, end: Int) -> Matrix {
   require 0 <= start <= end <= @rows
+  claim result.has_shape(@field, end - start, @columns)
+  claim every row in 0..end - start, column in 0..@columns {
+    result.entry(row, column) == @entry(start + row, column)
+  }
 
   @rows_at(Selection.range(start, end))
 }
@@ -11,34 +15,91 @@ pub fn Matrix.row_range(self, start: Int, end: Int) -> Matrix {
 // Puts the other matrix's rows below this one's.
 internal fn Matrix.append(edit self, take other: Matrix) {
   require other.field == @field, other.columns == @columns
+  claim @is_stack(old self, other)
 
-  if @rows == 0 {
-    self = other
-    return
-  }
+  self = if @rows == 0 { other } else { @above(other) }
+}
 
+internal spec fn Matrix.is_stack(self, upper: Matrix, lower: Matrix) -> Bool {
+  @has_shape(upper.field, upper.rows + lower.rows, upper.columns)
+    and every row in 0..@rows, column in 0..@columns {
+      @entry(row, column) == stacked(upper, lower, row, column)
+    }
+}
+
+spec fn stacked(upper: Matrix, lower: Matrix, row: Int, column: Int) -> Int {
+  if row < upper.rows { upper.entry(row, column) } else { lower.entry(row - upper.rows, column) }
+}
+
+fn Matrix.above(self, other: Matrix) -> Matrix {
+  require other.field == @field, other.columns == @columns
+  claim result.is_stack(self, other)
+
+  spec shape = Shape { ..@shape(), rows: @rows + other.rows }
   var blocks = List<Block>()
   blocks.reserve_exact(@blocks.size + other.blocks.size)
   for strip in 0..@strips() {
-    blocks.extend(@band(strip, 0, @rows))
-    blocks.extend(other.band(strip, 0, other.rows))
+    invariant blocks.size == shape.offset(strip, 0)
+    invariant shape.follows(blocks, strip, 0, (y, x) => stacked(self, other, y, x))
+
+    (upper, lower) = (@band(strip, 0, @rows), other.band(strip, 0, other.rows))
+    proof band_is_added(shape, blocks, upper, strip, 0, @rows, (y, x) => stacked(self, other, y, x))
+    blocks.extend(upper)
+    proof band_is_added(
+      shape,
+      blocks,
+      lower,
+      strip,
+      @rows,
+      shape.rows,
+      (y, x) => stacked(self, other, y, x),
+    )
+    blocks.extend(lower)
   }
 
-  @blocks = blocks
-  @rows += other.rows
+  proof cells_make_matrix(shape, blocks, (y, x) => stacked(self, other, y, x))
+  Matrix { field: @field, rows: @rows + other.rows, columns: @columns, blocks }
 }
 
 internal fn Matrix.rows_at(self, chosen: Selection) -> Matrix {
   claim result.has_shape(@field, chosen.size, @columns)
+  claim every row in 0..chosen.size, column in 0..@columns {
+    result.entry(row, column) == @entry(index_at(chosen.runs, row), column)
+  }
 
+  runs = chosen.runs
+  spec shape = Shape { ..@shape(), rows: chosen.size }
   var blocks = List<Block>()
   blocks.reserve_exact(@strips() * chosen.size * planes(@field))
   for strip in 0..@strips() {
-    for run in chosen.runs {
-      blocks.extend(@band(strip, run.start, run.start + run.count))
+    invariant blocks.size == shape.offset(strip, 0)
+    invariant shape.follows(blocks, strip, 0, (y, x) => @entry(index_at(runs, y), x))
+
+    for index, run in runs {
+      invariant blocks.size == shape.offset(strip, end_of(runs, index))
+      invariant shape.follows(
+        blocks,
+        strip,
+        end_of(runs, index),
+        (y, x) => @entry(index_at(runs, y), x),
+      )
+
+      cells = @band(strip, run.start, run.start + run.count)
+      proof selection.indexes_of_run(runs, index, runs.size)
+      proof band_is_added(
+        shape,
+        blocks,
+        cells,
+        strip,
+        run.place,
+        run.place + run.count,
+        (y, x) => @entry(index_at(runs, y), x),
+      )
+      blocks.extend(cells)
     }
   }
 
+  proof cells_make_matrix(shape, blocks, (y, x) => @entry(index_at(runs, y), x))
   Matrix { field: @field, rows: chosen.size, columns: @columns, blocks }
 }
 
@@ -49,7 +110,7 @@ internal fn Matrix.put_rows(edit self, chosen: Selection, source: Matrix) {
   for strip in 0..@strips() {
     for run in chosen.runs {
       cells = source.band(strip, run.place, run.place + run.count)
-      @band(strip, run.start, run.start + run.count).copy_from(cells)
+      @put_band(strip, run.start, run.start + run.count, cells)
     }
   }
 }
@@ -99,7 +160,7 @@ fn Matrix.copy_columns(edit self, source: Matrix, first: Size, runs: [Run]) {
     for strip in 0..moved.strips() {
       for run in runs {
         cells = columns.band(strip, run.start, run.start + run.count)
-        moved.band(strip, run.place, run.place + run.count).copy_from(cells)
+        moved.put_band(strip, run.place, run.place + run.count, cells)
       }
     }
 
@@ -135,8 +196,8 @@ fn Matrix.copy_columns(edit self, source: Matrix, first: Size, runs: [Run]) {
 simd fn copy_bits(edit target: [Block], source: [Block], from: Size, to: Size, count: Size) {
   require source.size == target.size, from + count <= 512, to + count <= 512
 
-  var mask = bits_below[to + count]
-  block.add_bits(edit mask, bits_below[to])
+  var mask = low_bits(to + count)
+  block.add_bits(edit mask, low_bits(to))
   distance = (from + 512 - to) % 512
   (shift, skipped) = (distance % 64, u8(distance / 64 * 8))
   var near = [u8(0); 64], far = [u8(0); 64]
@@ -158,9 +219,17 @@ simd fn copy_bits(edit target: [Block], source: [Block], from: Size, to: Size, c
   }
 }
 
-// For each count, a block with that many low bits set.
-const bits_below: List<Block> = List.filled_by(513, count => {
+// Returns a block with this many low bits set.
+inline fn low_bits(count: Size) -> Block {
+  claim every at in 0..512 { bit_of(result, at) == (at < count) }
+
   var mask = zero_block
-  for bit in 0..count { mask[bit / 64] |= u64(1) << (bit % 64) }
+  for lane in 0..8 { mask[lane] = low_bits_of_word(count - 64 * lane) }
   mask
-})
+}
+
+inline fn low_bits_of_word(count: Int) -> u64 {
+  claim every at in 0..64 { has_bit(result, at) == (at < count) } by bits
+
+  if count >= 64 { u64.max_value() } else { ~(u64.max_value() <<% max(count, 0)) }
+}

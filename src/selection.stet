@@ -5,6 +5,12 @@
 pub data Run { start: Size, place: Size, count: Size }
 
 pub type Selection { pub readonly runs: List<Run> = [], pub readonly size: Size = 0 }
+  // The runs fill the list, in order.
+  claim @size == end_of(@runs, @runs.size)
+  claim every index, run in @runs {
+    run.place == end_of(@runs, index) and run.place + run.count <= @size
+  }
+  claim are_in_order(@runs)
 
 Selection is Equal
 
@@ -15,6 +21,9 @@ pub fn Selection.of(indexes: [Int]) -> Selection {
 }
 
 pub fn Selection.range(start: Size, end: Size) -> Selection {
+  claim result.size == end - start
+  claim every place in 0..result.size { index_at(result.runs, place) == start + place }
+
   var selection = Selection {}
   selection.push(start, end - start)
   selection
@@ -30,6 +39,9 @@ pub fn Selection.joined(parts: [Selection]) -> Selection {
 }
 
 fn Selection.push(edit self, start: Size, count: Size) {
+  claim @size == old @size + count
+  claim every place in old @size..@size { index_at(@runs, place) == start + place - old @size }
+
   if count == 0 { return }
   if edit @runs.last() is some(last) and last.start + last.count == start {
     last.count += count
@@ -81,4 +93,44 @@ pub fn Selection.places_of(self, indexes: Selection) -> Selection {
   }
 
   places
+}
+
+// The claims are written in terms of these definitions, which are never compiled.
+
+// Returns the index at a place in the list, or -1 if no run has that place.
+pub spec fn index_at(runs: [Run], place: Int) -> Int { index_among(runs, runs.size, place) }
+
+// The same, of the first `count` runs.
+pub spec fn index_among(runs: [Run], count: Int, place: Int) -> Int {
+  decreases count
+  claim result >= -1
+  claim result == -1 or any run in runs { run.place <= place < run.place + run.count }
+
+  if count <= 0 or count > runs.size { return -1 }
+  run = runs[count - 1]
+  if run.place <= place < run.place + run.count {
+    run.start + place - run.place
+  } else {
+    index_among(runs, count - 1, place)
+  }
+}
+
+// Returns the place after the first `count` runs.
+pub spec fn end_of(runs: [Run], count: Int) -> Int {
+  if 0 < count <= runs.size { runs[count - 1].place + runs[count - 1].count } else { 0 }
+}
+
+pub spec fn are_in_order(runs: [Run]) -> Bool {
+  every later in 0..runs.size, earlier in 0..later {
+    runs[earlier].place + runs[earlier].count <= runs[later].place
+  }
+}
+
+pub proof fn indexes_of_run(runs: [Run], index: Int, count: Int) {
+  require are_in_order(runs), 0 <= index < count <= runs.size
+  claim every place in runs[index].place..runs[index].place + runs[index].count {
+    index_among(runs, count, place) == runs[index].start + place - runs[index].place
+  }
+
+  if index < count - 1 { indexes_of_run(runs, index, count - 1) }
 }
