@@ -128,3 +128,62 @@ pub spec fn fit(field: Field, cells: [Block], used: Int) -> Bool {
       and (at < used or entry_in(field, cells, row, at) == 0)
   }
 }
+
+pub proof fn factor_may_wrap(field: Field, start: Int, factor: Int, entry: Int) {
+  claim wrapped(field, start + wrapped(field, factor) * entry)
+    == wrapped(field, start + factor * entry)
+
+  turns = factor.floor_div(Int(field.order))
+  multiply_both_sides(factor, wrapped(field, factor) + turns * field.order, entry)
+  whole_turns(field, start + wrapped(field, factor) * entry, turns * entry)
+}
+
+pub proof fn whole_turns(field: Field, number: Int, turns: Int) {
+  claim wrapped(field, number + turns * field.order) == wrapped(field, number) by { cases field }
+}
+
+pub proof fn entries_of_sums(
+  field: Field,
+  sums: [Block],
+  cells: [Block],
+  factor: Int,
+  added: [Block],
+) {
+  require cells.size == sums.size,
+    added.size == sums.size,
+    are_reduced(field, cells),
+    are_reduced(field, added)
+  require every row in 0..count_of(field, sums) {
+    is_sum(
+      field,
+      cell_at(field, sums, row),
+      cell_at(field, cells, row),
+      factor,
+      cell_at(field, added, row),
+    )
+  }
+
+  claim every row in 0..count_of(field, sums), at in 0..width_of(field) {
+    entry_in(field, sums, row, at)
+      == wrapped(field, entry_in(field, cells, row, at) + factor * entry_in(field, added, row, at))
+  } by {
+    cell_is_reduced(field, cells, row)
+    cell_is_reduced(field, added, row)
+    prove is_sum(
+      field,
+      cell_at(field, sums, row),
+      cell_at(field, cells, row),
+      factor,
+      cell_at(field, added, row),
+    )
+  }
+}
+
+pub proof fn cell_is_reduced(field: Field, cells: [Block], row: Int) {
+  require are_reduced(field, cells)
+  claim is_reduced(field, cell_at(field, cells, row))
+
+  prove every at in 0..width_of(field) {
+    entry_of(field, cell_at(field, cells, row), at) == entry_in(field, cells, row, at)
+  }
+}

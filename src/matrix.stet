@@ -3,19 +3,10 @@
 // A matrix is cut into *strips* that are one cell wide (see block.stet), and is stored a strip at a
 // time, from top to bottom. So a product reads and writes adjacent memory, and each core can have
 // strips of its own. The last strip is padded with zeros.
-part bands
-part eliminate
-part layout
-part lines
-part packing
-part panel
-part picks
-part product
-part rearrange
-part tables
-part terms
-part transpose
-part proofs/places
+part bands, layout, packing, rearrange, sums, transpose
+part lines, picks, product, tables, terms
+part eliminate, panel
+part proofs/places, proofs/sharing
 
 import parallel
 import ./block { Block, Bytes, Remainders, entry_bits, planes, zero_block }
@@ -216,60 +207,4 @@ pub fn Matrix.is_zero(self) -> Bool {
 
 pub fn Matrix.has_shape(self, field: Field, rows: Int, columns: Int) -> Bool {
   @field == field and @rows == rows and @columns == columns
-}
-
-pub fn Matrix.plus(self, other: Matrix) -> Matrix {
-  require other.has_shape(@field, @rows, @columns)
-
-  var sum = copy self
-  sum.add_scaled(other, 1)
-  sum
-}
-
-pub fn Matrix.scaled(self, factor: Int) -> Matrix {
-  var multiple = Matrix.zero(@field, @rows, @columns)
-  multiple.add_scaled(self, factor)
-  multiple
-}
-
-// Adds `factor` times the other matrix, in place.
-pub fn Matrix.add_scaled(edit self, other: Matrix, factor: Int) {
-  require other.has_shape(@field, @rows, @columns)
-
-  (field, entry) = (@field, @field.reduce(factor))
-  if entry == 0 { return }
-  @edit_bands(@whole(), Cost { of_cell: 4 }, (strip, top, edit cells, edit _scratch) => {
-    source = other.band(strip, top, top + cells.size / planes(field))
-    block.add_scaled_cells(field, edit cells, source, entry)
-  })
-}
-
-internal fn Matrix.negate(edit self) {
-  claim every row in 0..@rows, column in 0..@columns {
-    @entry(row, column) == wrapped(@field, -(old self).entry(row, column))
-  }
-
-  block.negate_cells(@field, edit @blocks)
-  proof cells_are_negated((old self).shape(), old @blocks, @blocks)
-}
-
-internal fn Matrix.add_to_diagonal(edit self, entry: u8) {
-  require @rows == @columns
-  claim @has_on_diagonal(old self, entry, @rows)
-
-  for at in 0..@rows {
-    invariant @has_on_diagonal(old self, entry, at)
-
-    @set(at, at, Int(@get(at, at)) + entry)
-  }
-}
-
-// Says that the only change is that a number was added to the start of the diagonal.
-internal spec fn Matrix.has_on_diagonal(self, before: Matrix, added: Int, count: Int) -> Bool {
-  every row in 0..@rows, column in 0..@columns {
-    @entry(row, column) == wrapped(
-      @field,
-      before.entry(row, column) + if row == column and row < count { added } else { 0 },
-    )
-  }
 }
