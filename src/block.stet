@@ -120,6 +120,12 @@ inline fn add_two_nibbles(left: u8, right: u8, order: u8) -> u8 {
   if left >= high_order -% (right & 0xf0) { both -% high_order } else { both }
 }
 
+pub inline fn two_nibbles(low: u8, high: u8) -> u8 {
+  claim if low < 16 and high < 16 { result == low + 16 * high }
+
+  low | (high <<% 4)
+}
+
 // Replaces each nibble with its entry in a table, such as one from `Field.multiples`.
 pub inline fn map_nibbles(block: Block, images: [u8; 16]) -> Block {
   claim if images.all(image => image < 16) {
@@ -152,12 +158,39 @@ const remainders: List<Remainders> = Field.all.map(field => {
   Remainders { step: 63 - 63 % field.order, of_small, raised }
 })
 
-pub inline fn Remainders.new(field: Field) -> Remainders { remainders[Int(field)] }
+pub inline fn Remainders.new(field: Field) -> Remainders {
+  claim result.is_for(field)
 
-pub inline fn Remainders.reduce(self, byte: u8) -> u8 { @of_small[@below_64(byte, 255)] }
+  remainders[Int(field)]
+}
+
+pub spec fn Remainders.is_for(self, field: Field) -> Bool {
+  opaque
+
+  @step == 63 - 63 % field.order and every small in 0..64 {
+    @of_small[small] == small % field.order and @raised[small] == 16 * (small % field.order)
+  }
+}
+
+pub inline fn Remainders.reduce(self, byte: u8) -> u8 {
+  claim every field: Field {
+    if @is_for(field) { result == wrapped(field, byte) }
+  }
+
+  @of_small[@below_64(byte, 255)]
+}
 
 // Takes multiples of the order off a byte that's at most `most`. A step is at least 52.
 inline fn Remainders.below_64(self, byte: u8, most: Int) -> Int {
+  claim 0 <= result < 64
+  claim every field: Field {
+    if @is_for(field) and byte <= most {
+      @of_small[result] == wrapped(field, byte) and @raised[result] == 16 * wrapped(field, byte)
+    }
+  } by {
+    cases field
+  }
+
   var rest = byte
   if most >= 208 { rest = step_down(rest, 4 * @step) }
   if most >= 104 { rest = step_down(rest, 2 * @step) }

@@ -6,7 +6,7 @@
 part bands, layout, packing, rearrange, sums, transpose
 part lines, picks, product, tables, terms
 part eliminate, panel
-part proofs/places, proofs/sharing
+part proofs/bits, proofs/places, proofs/sharing
 
 import parallel
 import ./block { Block, Bytes, Remainders, entry_bits, planes, zero_block }
