@@ -17,6 +17,11 @@ pub spec fn nibble_of(block: Block, at: Int) -> Int {
   if 0 <= at < 128 { Int((block[at / 16] >> (4 * (at % 16))) & 15) } else { 0 }
 }
 
+// Past either end, a block is zero.
+pub spec fn block_at(blocks: [Block], at: Int) -> Block {
+  if 0 <= at < blocks.size { blocks[at] } else { zero_block }
+}
+
 // A cell's first and last block, which are the same one except in GF(3).
 pub spec data Cell { first: Block, last: Block }
 

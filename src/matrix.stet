@@ -3,16 +3,16 @@
 // A matrix is cut into *strips* that are one cell wide (see block.stet), and is stored a strip at a
 // time, from top to bottom. So a product reads and writes adjacent memory, and each core can have
 // strips of its own. The last strip is padded with zeros.
-part bands, layout, packing, rearrange, sums, transpose
+part bands, columns, layout, packing, rearrange, sums, swaps, transpose
 part lines, picks, product, tables, terms
 part eliminate, panel
-part proofs/bits, proofs/places, proofs/sharing
+part proofs/bits, proofs/places, proofs/sharing, proofs/squares
 
 import parallel
 import ./block { Block, Bytes, Remainders, entry_bits, planes, zero_block }
 import ./cell {
-  Cell, are_reduced, bit_of, blocks_for, cell_at, count_of, entry_in, entry_of, fit, is_packed,
-  nibble_of, width_of, wrapped, zero_cell,
+  Cell, are_reduced, bit_of, block_at, blocks_for, cell_at, count_of, entry_in, entry_of, fit,
+  is_packed, nibble_of, width_of, wrapped, zero_cell,
 }
 import ./field { Field }
 import ./selection { Run, Selection, are_in_order, end_of, index_among, index_at }

@@ -54,6 +54,24 @@ fn Selection.push(edit self, start: Size, count: Size) {
 
 // The rest of this file is for selections whose indexes increase.
 
+// Returns the runs that take each place back to its index, which has to be below `total`.
+pub fn Selection.runs_back(self, total: Size) -> List<Run> {
+  claim are_in_order(result) and every run in result { run.place + run.count <= total }
+
+  var back = List<Run>(), end = 0
+  back.reserve_exact(@runs.size)
+  for run in @runs {
+    invariant are_in_order(back) and every earlier in back { earlier.place + earlier.count <= end }
+
+    if run.start < end { panic("the indexes have to increase") }
+    back.push(Run { ..run, start: run.place, place: run.start })
+    end = run.start + run.count
+  }
+
+  if end > total { panic("an index is too large") }
+  back
+}
+
 // Returns the other indexes below `total`.
 pub fn Selection.complement(self, total: Size) -> Selection {
   var others = Selection {}, next = 0
@@ -133,4 +151,15 @@ pub proof fn indexes_of_run(runs: [Run], index: Int, count: Int) {
   }
 
   if index < count - 1 { indexes_of_run(runs, index, count - 1) }
+}
+
+pub proof fn gap_has_no_index(runs: [Run], count: Int, end: Int) {
+  require are_in_order(runs),
+    0 <= count <= runs.size,
+    count == runs.size or end <= runs[count].place
+  claim every place in end_of(runs, count)..end { index_at(runs, place) == -1 }
+
+  prove every run in runs {
+    run.place + run.count <= end_of(runs, count) or run.place >= end
+  }
 }

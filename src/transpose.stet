@@ -4,26 +4,33 @@ part of matrix
 
 pub fn Matrix.transposed(self) -> Matrix {
   claim result.has_shape(@field, @columns, @rows)
+  claim every row in 0..@columns, column in 0..@rows {
+    result.entry(row, column) == @entry(column, row)
+  }
 
   var flipped = Matrix.zero(@field, @columns, @rows)
-  flipped.put_transpose(self)
+  cost = Cost { of_cell: 10 * planes(@field), of_band: 2000 }
+  flipped.apply(Transpose { source: self }, flipped.whole(), cost)
   flipped
 }
 
-// Copies in the source's transpose. Wherever that isn't zero, this matrix has to be.
-fn Matrix.put_transpose(edit self, source: Matrix) {
-  @edit_bands(
-    @whole(),
-    Cost { of_cell: 10 * planes(@field), of_band: 2000 },
-    (strip, top, edit cells, edit square) => {
-      match source.field {
-        :gf2 => transpose_band<64, 1>(edit cells, strip, top, source, edit square)
-        :gf3 => transpose_band<64, 2>(edit cells, strip, top, source, edit square)
-        :gf5 | :gf7 | :gf11 | :gf13 =>
-          transpose_band<16, 1>(edit cells, strip, top, source, edit square)
-      }
-    },
-  )
+type Transpose { source: read Matrix }
+
+Transpose is Work {
+  spec fn shape(self) -> Shape {
+    Shape { field: @source.field, rows: @source.columns, columns: @source.rows }
+  }
+
+  spec fn entry(self, row: Int, column: Int, _before: Int) -> Int { @source.entry(column, row) }
+
+  fn edit_band(self, strip: Size, top: Size, edit cells: [Block], edit square: List<Block>) {
+    match @source.field {
+      :gf2 => transpose_band<64, 1>(edit cells, strip, top, @source, edit square)
+      :gf3 => transpose_band<64, 2>(edit cells, strip, top, @source, edit square)
+      :gf5 | :gf7 | :gf11 | :gf13 =>
+        transpose_band<16, 1>(edit cells, strip, top, @source, edit square)
+    }
+  }
 }
 
 // A word holds `side` entries, and a cell has `depth` planes. `square` is scratch space.
@@ -34,95 +41,215 @@ fn transpose_band<side, depth>(
   source: Matrix,
   edit square: List<Block>,
 ) {
+  spec field = source.field
+
+  proved require side == word_width(field), depth == planes(field), cells.size % depth == 0
+  claim every row in 0..cells.size / depth, at in 0..8 * side {
+    entry_in(field, cells, row, at) == source.entry(8 * side * strip + at, top + row)
+  }
+
   (width, bottom) = (8 * side, top + cells.size / depth)
   height = min(source.rows - strip * width, width)
   square.grow_to(height.round_up(side), zero_block)
   edit words = square[..height.round_up(side)]
   for source_strip in top / width..bottom.ceil_div(width) {
+    invariant every row in 0..min(source_strip * width, bottom) - top, at in 0..width {
+      entry_in(field, cells, row, at) == source.entry(width * strip + at, top + row)
+    }
+
     first = source_strip * width
-    (start, end) = (max(top, first), min(bottom, first + width))
+    (start, end) = (max(top, first) - top, min(bottom, first + width) - top)
     band = source.band(source_strip, strip * width, strip * width + height)
-    if block.are_zero(band) { continue }
-    for plane in 0..depth {
-      transpose_within_words<side, depth>(edit words, band[plane..])
-      transpose_words<side, depth>(
-        edit cells[(start - top) * depth + plane..(end - top) * depth],
-        start - first,
-        words,
-      )
+    spec before = cells
+    transpose_square<side, depth>(
+      edit cells[start * depth..end * depth],
+      top + start - first,
+      band,
+      edit words,
+    )
+    proof {
+      entries_of_square(field, cells[start * depth..end * depth], top + start - first, band)
+      entries_of_part(field, cells, start, end)
+      other_rows_stay(field, before, cells, start, end)
+    }
+  }
+}
+
+// Replaces the target's cells with the band's columns, from `first` on.
+inline fn transpose_square<side, depth>(
+  edit target: [Block],
+  first: Size,
+  band: [Block],
+  edit words: [Block],
+) {
+  proved require target.size % depth == 0, first + target.size / depth <= 8 * side
+  proved require words.size % side == 0, band.size <= words.size * depth
+  claim every at in 0..target.size {
+    is_column(target[at], band, depth, at % depth, 64 / side, first + at / depth)
+  }
+
+  if block.are_zero(band) {
+    proof zero_columns(band)
+    return target.fill(zero_block)
+  }
+
+  for plane in 0..depth {
+    invariant every at in 0..target.size {
+      at % depth >= plane
+        or is_column(target[at], band, depth, at % depth, 64 / side, first + at / depth)
+    }
+
+    transpose_within_words<side, depth>(edit words, band, plane)
+    transpose_words<side, depth>(edit target, plane, first, words)
+    prove every at in 0..target.size {
+      if at % depth == plane {
+        is_column(target[at], band, depth, plane, 64 / side, first + at / depth)
+      }
+    } by {
+      column_of_words(target[at], words, band, depth, plane, side, first + at / depth)
     }
   }
 }
 
 // Transposes each square of `side` rows and one word, three steps at a time.
-simd fn transpose_within_words<side, depth>(edit words: [Block], band: [Block]) {
-  step = side / 8
-  for corner in 0..words.size by side {
+simd fn transpose_within_words<side, depth>(edit words: [Block], band: [Block], plane: Size) {
+  proved require words.size % side == 0, plane < depth
+  claim every row in 0..words.size { is_turned(words[row], band, depth, plane, side, row) }
+
+  for square in 0..words.size / side {
+    invariant every row in 0..square * side { is_turned(words[row], band, depth, plane, side, row) }
+
+    corner = square * side
     edit rows = words[corner..corner + side]
-    for offset in 0..step {
-      var eight = [zero_block; 8]
-      for at in 0..8 {
-        eight[at] = block_or_zero(band, (corner + offset + at * step) * depth)
-      }
-
-      swap_bits<4, 32>(edit eight, 0x0000_0000_ffff_ffff)
-      swap_bits<2, 16>(edit eight, 0x0000_ffff_0000_ffff)
-      swap_bits<1, 8>(edit eight, 0x00ff_00ff_00ff_00ff)
-      for at in 0..8 { rows[offset + at * step] = eight[at] }
-    }
-
-    for offset in 0..side by 8 {
-      var eight = [zero_block; 8]
-      for at in 0..8 { eight[at] = rows[offset + at] }
-      if side == 64 {
-        swap_bits<4, 4>(edit eight, 0x0f0f_0f0f_0f0f_0f0f)
-        swap_bits<2, 2>(edit eight, 0x3333_3333_3333_3333)
-        swap_bits<1, 1>(edit eight, 0x5555_5555_5555_5555)
-      } else {
-        swap_bits<1, 4>(edit eight, 0x0f0f_0f0f_0f0f_0f0f)
-      }
-
-      for at in 0..8 { rows[offset + at] = eight[at] }
+    transpose_bytes<side, depth>(edit rows, band, corner, plane)
+    spec middle = rows
+    transpose_within_bytes<side>(edit rows)
+    prove every row in corner..corner + side {
+      is_turned(rows[row - corner], band, depth, plane, side, row)
+    } by {
+      both_halves_turn(rows[row - corner], middle, band, depth, plane, side, corner, row - corner)
     }
   }
 }
 
-// Transposes whole words, and adds the rows from `first` on to every `depth`th block of the target.
-simd fn transpose_words<side, depth>(edit target: [Block], first: Size, words: [Block]) {
+inline fn transpose_bytes<side, depth>(
+  edit rows: [Block],
+  band: [Block],
+  corner: Size,
+  plane: Size,
+) {
+  require rows.size == side
+  proved require plane < depth
+  claim every row in 0..side {
+    has_bytes(rows[row], band, depth, plane, corner + row % (side / 8), side / 8, row / (side / 8))
+  }
+
+  step = side / 8
+  for offset in 0..step {
+    invariant every row in 0..side {
+      row % step >= offset
+        or has_bytes(rows[row], band, depth, plane, corner + row % step, step, row / step)
+    }
+
+    var eight = [zero_block; 8]
+    for at in 0..8 {
+      eight[at] = block_or_zero(band, (corner + offset + at * step) * depth + plane)
+    }
+
+    prove every at in 0..8 {
+      eight[at] == block_at(band, at_depth(depth, corner + offset + at * step, plane))
+    }
+
+    swap_bytes(edit eight)
+    prove every at in 0..8 {
+      has_bytes(eight[at], band, depth, plane, corner + offset, step, at)
+    }
+
+    spec before = rows
+    for at in 0..8 {
+      invariant every row in 0..side {
+        rows[row]
+          == if row % step == offset and row / step < at { eight[row / step] } else { before[row] }
+      }
+
+      rows[offset + at * step] = eight[at]
+    }
+  }
+}
+
+inline fn transpose_within_bytes<side>(edit rows: [Block]) {
+  require rows.size == side
+  claim every row in 0..side { has_entries(rows[row], old rows, side, row) }
+
+  for group in 0..side / 8 {
+    invariant every row in 0..8 * group { has_entries(rows[row], old rows, side, row) }
+    invariant every row in 8 * group..side { rows[row] == (old rows)[row] }
+
+    offset = 8 * group
+    var eight = [zero_block; 8]
+    for at in 0..8 { eight[at] = rows[offset + at] }
+    prove every at in 0..8 { eight[at] == block_at(old rows, offset + at) }
+    if side == 64 { swap_single_bits(edit eight) } else { swap_nibbles(edit eight) }
+    prove every row in offset..offset + 8 { has_entries(eight[row - offset], old rows, side, row) }
+    for at in 0..8 { rows[offset + at] = eight[at] }
+  }
+}
+
+// Transposes whole words, and puts the rows from `first` on in one plane of the target.
+simd fn transpose_words<side, depth>(
+  edit target: [Block],
+  plane: Size,
+  first: Size,
+  words: [Block],
+) {
+  require plane < depth, first * depth + target.size <= 8 * side * depth
+  claim every place in 0..target.size {
+    if place % depth == plane {
+      has_words(
+        target[place],
+        words,
+        (first + place / depth) % side,
+        side,
+        (first + place / depth) / side,
+      )
+    } else {
+      target[place] == (old target)[place]
+    }
+  }
+
   for offset in 0..min(side, first + target.size) {
+    invariant every place in 0..target.size {
+      if place % depth == plane and (first + place / depth) % side < offset {
+        has_words(
+          target[place],
+          words,
+          (first + place / depth) % side,
+          side,
+          (first + place / depth) / side,
+        )
+      } else {
+        target[place] == (old target)[place]
+      }
+    }
+
     var eight = [zero_block; 8]
     for at in 0..8 { eight[at] = block_or_zero(words, offset + at * side) }
-    swap_lanes<4>(edit eight)
-    swap_lanes<2>(edit eight)
-    swap_lanes<1>(edit eight)
+    swap_words(edit eight)
+    prove every at in 0..8 { has_words(eight[at], words, offset, side, at) }
+    spec before = target
     for at in 0..8 {
-      place = (offset + at * side - first) * depth
-      if 0 <= place < target.size {
-        block.add_bits(edit eight[at], target[place])
-        target[place] = eight[at]
+      invariant every other in 0..target.size {
+        row = first + other / depth
+        target[other]
+          == if other % depth == plane and row % side == offset and row / side < at {
+            eight[row / side]
+          } else {
+            before[other]
+          }
       }
-    }
-  }
-}
 
-inline fn swap_bits<half, shift>(edit eight: [Block; 8], mask: u64) {
-  for pair in 0..4 {
-    row = pair + pair / half * half
-    for lane in 0..8 {
-      (above, below) = (eight[row][lane], eight[row + half][lane])
-      eight[row][lane] = (above & mask) | ((below <<% shift) & ~mask)
-      eight[row + half][lane] = ((above >> shift) & mask) | (below & ~mask)
-    }
-  }
-}
-
-inline fn swap_lanes<half>(edit eight: [Block; 8]) {
-  for pair in 0..4 {
-    row = pair + pair / half * half
-    (above, below) = (eight[row], eight[row + half])
-    for lane in 0..8 {
-      eight[row][lane] = if lane & half == 0 { above[lane] } else { below[lane ^ half] }
-      eight[row + half][lane] = if lane & half == 0 { above[lane ^ half] } else { below[lane] }
+      place = (offset + at * side - first) * depth + plane
+      if 0 <= place < target.size { target[place] = eight[at] }
     }
   }
 }

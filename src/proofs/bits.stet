@@ -137,3 +137,12 @@ proof fn nibble_of_byte(word: u64, at: Int, byte: u8) {
   require 0 <= at < 16, byte == (word >> (8 * (at / 2))) & 255
   claim (word >> (4 * at)) & 15 == if at % 2 == 0 { byte % 16 } else { byte / 16 } by bits
 }
+
+proof fn place_is_rotated(at: Int, distance: Int) {
+  spec carry = Int(at % 64 + distance % 64 >= 64)
+
+  require 0 <= at < 512, distance >= 0
+
+  claim (at + distance) % 512 / 64 == (at / 64 + distance / 64 + carry) % 8
+  claim (at + distance) % 512 % 64 == at % 64 + distance % 64 - 64 * carry
+}

@@ -1,10 +1,14 @@
 // Lemmas for the claims about blocks.
 part of block
 
+pub spec fn byte_of(word: u64, at: Int) -> Int {
+  if 0 <= at < 8 { Int((word >> (8 * at)) & 255) } else { 0 }
+}
+
 pub spec fn are_bytes_of(bytes: Bytes, block: Block) -> Bool {
   opaque
 
-  every at in 0..64 { bytes[at] == (block[at / 8] >> (8 * (at % 8))) & 255 }
+  every at in 0..64 { bytes[at] == byte_of(block[at / 8], at % 8) }
 }
 
 proof fn nibbles_in_bytes(bytes: Bytes, block: Block, at: Int) {
@@ -125,4 +129,30 @@ proof fn is_negated(field: Field, negative: Cell, cell: Cell) {
   } by {
     cases field
   }
+}
+
+pub proof fn same_bytes_make_same_word(
+  bytes: Bytes,
+  block: Block,
+  lane: Int,
+  others: Bytes,
+  other: Block,
+  other_lane: Int,
+) {
+  require are_bytes_of(bytes, block),
+    are_bytes_of(others, other),
+    0 <= lane < 8,
+    0 <= other_lane < 8
+  require every at in 0..8 { bytes[8 * lane + at] == others[8 * other_lane + at] }
+  claim block[lane] == other[other_lane]
+
+  prove every at in 0..8 { byte_of(block[lane], at) == byte_of(other[other_lane], at) } by {
+    prove bytes[8 * lane + at] == others[8 * other_lane + at]
+  }
+
+  same_bytes(block[lane], other[other_lane])
+}
+
+proof fn same_bytes(a: u64, b: u64) {
+  claim if every at in 0..8 { byte_of(a, at) == byte_of(b, at) } { a == b } by bits
 }
