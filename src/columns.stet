@@ -7,6 +7,20 @@ internal fn Matrix.columns_at(self, chosen: Selection) -> Matrix {
   @part(0, @rows, chosen)
 }
 
+// Returns the rows in `top..bottom` of the columns in `left..right`.
+internal fn Matrix.rectangle(self, top: Size, bottom: Size, left: Size, right: Size) -> Matrix {
+  claim result.has_shape(@field, bottom - top, right - left)
+  claim every row in 0..result.rows, column in 0..result.columns {
+    result.entry(row, column) == @entry(top + row, left + column)
+  }
+
+  claim every row in top..bottom, column in left..right {
+    @entry(row, column) == result.entry(row - top, column - left)
+  }
+
+  @part(top, bottom, Selection.range(left, right))
+}
+
 // Returns the chosen columns of the rows in `start..end`.
 internal fn Matrix.part(self, start: Size, end: Size, chosen: Selection) -> Matrix {
   require start <= end <= @rows

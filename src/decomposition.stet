@@ -37,16 +37,27 @@ Flaw is Shown {
   }
 }
 
-pub fn Decomposition.dimensions(self) -> List<Size> { @pieces.map(piece => piece.action.dimension) }
+pub fn Decomposition.dimensions(self) -> List<Size> {
+  claim result.size == @pieces.size
+    and every index, piece in @pieces { result[index] == piece.action.dimension }
+
+  @pieces.map(piece => piece.action.dimension)
+}
 
 // Returns whether every piece is irreducible, so that the pieces are the composition factors.
 pub fn Decomposition.is_complete(self) -> Bool {
+  claim result != any piece in @pieces { piece.verdict is :undecided }
+
   @pieces.all(piece => piece.verdict is :irreducible(_))
 }
 
 // Returns a basis, as rows, of the preserved subspace that the first `count` pieces make up.
 pub fn Decomposition.subspace(self, count: Int) -> Matrix {
   require 0 <= count <= @pieces.size
+  claim result.has_shape(@basis.field, total(@pieces[..count]), @basis.columns)
+  claim every row in 0..result.rows, column in 0..result.columns {
+    result.entry(row, column) == @basis.entry(row, column)
+  }
 
   @basis.row_range(0, @pieces[..count].sum(piece => piece.action.dimension))
 }
@@ -144,14 +155,25 @@ fn check_blocks(form: Matrix, pieces: [Piece], generator: Int) fails Flaw {
 // Returns whether there are only zeros to the right of a block on the diagonal.
 fn has_zeros_beside(form: Matrix, start: Int, size: Int) -> Bool {
   require 0 <= start, start + size <= form.rows, size >= 0
+  claim result == every row in start..start + size {
+    every column in start + size..form.columns { form.get(row, column) == 0 }
+  }
 
-  form.part(start, start + size, Selection.range(start + size, form.columns)).is_zero()
+  form.rectangle(start, start + size, start + size, form.columns).is_zero()
 }
 
 fn has_block(form: Matrix, start: Int, block: Matrix) -> Bool {
   require 0 <= start, start + block.rows <= form.rows, start + block.columns <= form.columns
+  require block.field == form.field
+  claim result == every row in 0..block.rows {
+    every column in 0..block.columns {
+      form.get(start + row, start + column) == block.get(row, column)
+    }
+  }
 
-  form.part(start, start + block.rows, Selection.range(start, start + block.columns)) == block
+  found = form.rectangle(start, start + block.rows, start, start + block.columns)
+  proof matrix.equal_means_same_entries(found, block)
+  found == block
 }
 
 // The claims are written in terms of these definitions, which are never compiled.
