@@ -4,9 +4,9 @@
 // time, from top to bottom. So a product reads and writes adjacent memory, and each core can have
 // strips of its own. The last strip is padded with zeros.
 part bands, columns, layout, packing, rearrange, sums, swaps, transpose
-part lines, picks, product, tables, terms
+part lines, picks, product, sparse, tables, terms
 part eliminate, panel
-part proofs/bits, proofs/places, proofs/sharing, proofs/squares
+part proofs/bits, proofs/grouping, proofs/places, proofs/sharing, proofs/squares
 
 import parallel
 import ./block { Block, Bytes, Remainders, entry_bits, planes, zero_block }
