@@ -200,12 +200,53 @@ inline fn Remainders.below_64(self, byte: u8, most: Int) -> Int {
 // Reduces sums of the even and the odd nibbles of some blocks, and packs them into one. No sum is
 // over `most`.
 pub inline fn Remainders.pack(self, even: Bytes, odd: Bytes, most: Int) -> Block {
+  claim every field: Field {
+    if @is_for(field) and every at in 0..128 { sum_at(even, odd, at) <= most } {
+      every at in 0..128 {
+        nibble_of(result, at) == wrapped(field, sum_at(even, odd, at))
+      }
+    }
+  }
+
   var packed = [u8(0); 64]
   for lane in 0..64 {
-    packed[lane] = @of_small[@below_64(even[lane], most)] | @raised[@below_64(odd[lane], most)]
+    invariant every done in 0..lane { @packs(packed[done], even[done], odd[done], most) }
+
+    packed[lane] = @pack_two(even[lane], odd[lane], most)
+  }
+
+  prove every lane in 0..64 {
+    even[lane] == sum_at(even, odd, 2 * lane) and odd[lane] == sum_at(even, odd, 2 * lane + 1)
   }
 
   block_of(packed)
+}
+
+inline fn Remainders.pack_two(self, even: u8, odd: u8, most: Int) -> u8 {
+  claim @packs(result, even, odd, most)
+
+  (low, high) = (@of_small[@below_64(even, most)], @raised[@below_64(odd, most)])
+  prove if low < 16 and high % 16 == 0 { low | high == low + high } by bits
+  low | high
+}
+
+spec fn Remainders.packs(self, byte: u8, even: u8, odd: u8, most: Int) -> Bool {
+  opaque
+
+  every field: Field {
+    if @is_for(field) and even <= most and odd <= most {
+      byte % 16 == wrapped(field, even) and byte / 16 == wrapped(field, odd)
+    }
+  }
+}
+
+// Returns one nibble's sum, where the even and the odd ones' have a byte each.
+pub spec fn sum_at(even: Bytes, odd: Bytes, at: Int) -> Int {
+  opaque
+
+  claim 0 <= result < 256
+
+  if at < 0 or at >= 128 { 0 } else if at % 2 == 0 { even[at / 2] } else { odd[at / 2] }
 }
 
 // Adds a multiple of each source cell to the target cell in the same place.

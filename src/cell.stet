@@ -41,6 +41,8 @@ pub spec fn count_of(field: Field, blocks: [Block]) -> Int {
 
 pub spec fn single(block: Block) -> Cell { Cell { first: block, last: block } }
 
+pub spec fn pair(ones: Block, twos: Block) -> Cell { Cell { first: ones, last: twos } }
+
 pub spec fn zero_cell() -> Cell { single(zero_block) }
 
 // Past either end, a cell is zero.
@@ -191,4 +193,14 @@ pub proof fn cell_is_reduced(field: Field, cells: [Block], row: Int) {
   prove every at in 0..width_of(field) {
     entry_of(field, cell_at(field, cells, row), at) == entry_in(field, cells, row, at)
   }
+}
+
+pub proof fn sums_agree(field: Field, a: Int, like_a: Int, b: Int, like_b: Int) {
+  require wrapped(field, a) == wrapped(field, like_a), wrapped(field, b) == wrapped(field, like_b)
+  claim wrapped(field, a + b) == wrapped(field, like_a + like_b)
+
+  factor_may_wrap(field, a, b, 1)
+  factor_may_wrap(field, a, like_b, 1)
+  factor_may_wrap(field, like_b, a, 1)
+  factor_may_wrap(field, like_b, like_a, 1)
 }

@@ -62,7 +62,7 @@ const multiplication_tables: List<[[u8; 16]; 16]> = Field.all.map(field => {
 internal inline fn Field.multiples(self) -> [[u8; 16]] {
   claim result.size == 16
   claim every factor in 0..16 {
-    every entry in 0..16 { result[factor][entry] == factor * entry % @order }
+    every entry in 0..16 { result[factor][entry] == wrapped(self, factor * entry) }
   }
 
   multiplication_tables[Int(self)][..]

@@ -6,13 +6,13 @@
 part bands, columns, layout, packing, rearrange, sums, swaps, transpose
 part lines, picks, product, sparse, tables, terms
 part eliminate, panel
-part proofs/bits, proofs/grouping, proofs/places, proofs/sharing, proofs/squares
+part proofs/bits, proofs/grouping, proofs/places, proofs/sharing, proofs/squares, proofs/values
 
 import parallel
-import ./block { Block, Bytes, Remainders, entry_bits, planes, zero_block }
+import ./block { Block, Bytes, Remainders, entry_bits, planes, sum_at, zero_block }
 import ./cell {
   Cell, are_reduced, bit_of, block_at, blocks_for, cell_at, count_of, entry_in, entry_of, fit,
-  is_packed, nibble_of, width_of, wrapped, zero_cell,
+  is_packed, is_reduced, is_sum, pair, single, sums_agree, nibble_of, width_of, wrapped, zero_cell,
 }
 import ./field { Field }
 import ./selection { Run, Selection, are_in_order, end_of, index_among, index_at }

@@ -163,7 +163,7 @@ fn expect_plain_product_each_way(field: Field, a: plain.Rows, b: plain.Rows) {
   }
 
   var by_terms = copy start
-  by_terms.add_product_by_terms(by_terms.whole(), left.terms(), right)
+  by_terms.add_product_by_terms(by_terms.whole(), left, right)
   expect by_terms == expected
 }
 
@@ -179,7 +179,7 @@ test "a product that takes several slabs and cores is the same term by term" {
 
   var by_tables = Matrix.zero(field, left.rows, 9), by_terms = Matrix.zero(field, left.rows, 9)
   by_tables.add_product_by_tables(by_tables.whole(), left, right, tiling)
-  by_terms.add_product_by_terms(by_terms.whole(), left.terms(), right)
+  by_terms.add_product_by_terms(by_terms.whole(), left, right)
   expect by_tables == by_terms
 }
 

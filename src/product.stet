@@ -15,10 +15,45 @@ pub fn Matrix.times(self, right: Matrix) -> Matrix {
   product
 }
 
-fn Matrix.transposed_product(self, sparse: Matrix) -> Matrix {
-  var product = Matrix.zero(@field, sparse.columns, @rows)
-  product.add_product_by_terms(product.whole(), sparse.sparse_terms(:by_columns), @transposed())
-  product
+// Returns the numbers that the schoolbook adds up for one entry of a product.
+pub spec fn Matrix.products(self, right: Matrix, row: Int, column: Int) -> [Int] {
+  opaque
+
+  claim result.size == @columns
+
+  range_list(0, @columns).map(inner => @entry(row, inner) * right.entry(inner, column))
+}
+
+spec fn Shape.is_of_product(self, left: Matrix, right: Matrix) -> Bool {
+  left.field == @field
+    and right.field == @field
+    and left.rows == @rows
+    and left.columns == right.rows
+    and right.columns == @columns
+}
+
+// Says that the only change is that each entry in the window has gained its first `count` products.
+spec fn Matrix.has_added(
+  self,
+  before: Matrix,
+  window: Window,
+  left: Matrix,
+  right: Matrix,
+  count: Int,
+) -> Bool {
+  first = first_column(@field, window.strip)
+  every row in 0..@rows, column in 0..@columns {
+    @entry(row, column)
+      == if window.top <= row < window.bottom and column >= first {
+        wrapped(
+          @field,
+          before.entry(row, column)
+            + total(left.products(right, row - window.top, column - first), count),
+        )
+      } else {
+        before.entry(row, column)
+      }
+  }
 }
 
 // Returns whether this is the right matrix of a product that's cheaper to do transposed, term by
@@ -69,7 +104,7 @@ internal fn Matrix.add_product(edit self, left: Matrix, right: Matrix) {
 
 fn Matrix.add_product_in(edit self, window: Window, left: Matrix, right: Matrix) {
   if left.blocks.is_empty() or right.blocks.is_empty() { return }
-  if left.rows <= 4 { return @add_product_by_terms(window, left.terms(), right) }
+  if left.rows <= 4 { return @add_product_by_terms(window, left, right) }
   tiling = tiling_for(@field, left.rows, left.columns)
 
   // Listing a term takes time too, and much more memory than its entry did.
@@ -77,7 +112,7 @@ fn Matrix.add_product_in(edit self, window: Window, left: Matrix, right: Matrix)
   affordable =
     strips * tiling.cost_of_strip(left.rows, left.columns) / (strips * cost_of_term(@field) + 4)
   if left.has_fewer_terms_than(min(affordable, 32 * (left.rows + left.columns))) {
-    @add_product_by_terms(window, left.terms(), right)
+    @add_product_by_terms(window, left, right)
   } else {
     @add_product_by_tables(window, left, right, tiling)
   }

@@ -49,12 +49,12 @@ inline fn swap_bits<half, shift>(edit eight: [Block; 8], mask: u64) {
       == has_bit((old eight)[row + change * half][lane], at - change * shift)
   }
 
-  for pair in 0..4 {
+  for step in 0..4 {
     invariant every row in 0..8, lane in 0..8 {
       top = row - row / half % 2 * half
       (above, below) = ((old eight)[top][lane], (old eight)[top + half][lane])
       eight[row][lane]
-        == if top >= pair + pair / half * half {
+        == if top >= step + step / half * half {
           (old eight)[row][lane]
         } else if row == top {
           low_halves<shift>(above, below, mask)
@@ -63,7 +63,7 @@ inline fn swap_bits<half, shift>(edit eight: [Block; 8], mask: u64) {
         }
     }
 
-    row = pair + pair / half * half
+    row = step + step / half * half
     var upper = zero_block, lower = zero_block
     for lane in 0..8 {
       upper[lane] = low_halves<shift>(eight[row][lane], eight[row + half][lane], mask)
@@ -103,8 +103,8 @@ inline fn swap_lanes<half>(edit eight: [Block; 8]) {
     eight[row][lane] == (old eight)[row + change][lane - change]
   }
 
-  for pair in 0..4 {
-    row = pair + pair / half * half
+  for step in 0..4 {
+    row = step + step / half * half
     (above, below) = (eight[row], eight[row + half])
     for lane in 0..8 {
       eight[row][lane] = if lane & half == 0 { above[lane] } else { below[lane ^ half] }

@@ -34,7 +34,7 @@ type Terms { terms: List<Term>, starts: List<Size> }
 // Says that these are the terms of the matrix, or of its transpose.
 spec fn Terms.are_of(self, matrix: Matrix, grouping: Grouping) -> Bool {
   groups = if grouping is :by_rows { matrix.rows } else { matrix.columns }
-  @starts.size == groups + 1 and every group in 0..groups {
+  @starts.size == groups + 1 and @are_over(matrix.field) and every group in 0..groups {
     matrix.has_terms(grouping, group, terms_at(@terms, @starts, group))
   }
 }

@@ -59,7 +59,7 @@ spec fn are_sums(
   }
 }
 
-proof fn trits_are_summed(sum: Cell, cell: Cell, factor: Int, added: Cell) {
+pub proof fn trits_are_summed(sum: Cell, cell: Cell, factor: Int, added: Cell) {
   spec up = if factor == 1 { added.first } else { added.last }
   spec down = if factor == 1 { added.last } else { added.first }
 
@@ -84,7 +84,7 @@ proof fn nibbles_are_summed(
 ) {
   require field.order > 3, 0 <= factor < 16
   require every at in 0..128 {
-    nibble_of(scaled, at) == factor * nibble_of(added, at) % field.order
+    nibble_of(scaled, at) == wrapped(field, factor * nibble_of(added, at))
   }
 
   require if are_below(block, field.order) and are_below(scaled, field.order) {
@@ -116,7 +116,7 @@ proof fn is_negated(field: Field, negative: Cell, cell: Cell) {
     :gf2 => negative == cell
     :gf3 => negative.first == cell.last and negative.last == cell.first
     else => every at in 0..128 {
-      nibble_of(negative.first, at) == (field.order - 1) * nibble_of(cell.first, at) % field.order
+      nibble_of(negative.first, at) == wrapped(field, (field.order - 1) * nibble_of(cell.first, at))
     }
   }
 
