@@ -63,6 +63,7 @@ pub simd fn are_zero(blocks: [Block]) -> Bool {
 }
 
 pub inline fn add_bits(edit sum: Block, added: Block) {
+  claim is_sum(:gf2, single(sum), single(old sum), 1, single(added))
   claim every at in 0..512 {
     bit_of(sum, at) == (bit_of(old sum, at) != bit_of(added, at))
   }

@@ -6,48 +6,9 @@
 part of matrix
 
 inline fn block_or_zero(blocks: [Block], at: Int) -> Block {
+  claim result == block_at(blocks, at)
+
   if at < blocks.size { blocks[at] } else { zero_block }
-}
-
-simd fn add_bit_tile<depth, tables>(
-  edit sums: [Block],
-  picks: Picks,
-  rows: [Block],
-  edit lines: [Block],
-) {
-  require picks.low.size == sums.size, lines.size >= ((tables - 1) << depth) + 256
-
-  for index in 0..rows.size.ceil_div(depth) {
-    digits = rows[index * depth..]
-    var lows = [zero_block; 16], high = zero_block
-    for low in 1..16 {
-      lows[low] = lows[low & (low - 1)]
-      block.add_bits(edit lows[low], block_or_zero(digits, low.trailing_zeros()))
-    }
-
-    // In a Gray code, each step changes one digit.
-    for step in 0..1 << (depth - 4) {
-      if step > 0 {
-        block.add_bits(edit high, block_or_zero(digits, 4 + step.trailing_zeros()))
-      }
-
-      edit sixteen = lines[(index << depth) + 16 * (step ^ (step >> 1))..][..16]
-      for low in 0..16 {
-        var line = lows[low]
-        block.add_bits(edit line, high)
-        sixteen[low] = line
-      }
-    }
-  }
-
-  for row in 0..sums.size {
-    var sum = sums[row]
-    for index in 0..tables {
-      block.add_bits(edit sum, lines[(index << depth) + picks.at(row, index)])
-    }
-
-    sums[row] = sum
-  }
 }
 
 // A table only has each combination's plane of 1s, since that's its negative's plane of 2s. The

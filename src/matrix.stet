@@ -4,12 +4,13 @@
 // time, from top to bottom. So a product reads and writes adjacent memory, and each core can have
 // strips of its own. The last strip is padded with zeros.
 part bands, columns, layout, packing, rearrange, sums, swaps, transpose
-part lines, picks, product, sparse, tables, terms
+part bit_tiles, lines, picks, product, sparse, tables, terms
 part eliminate, panel
 part proofs/bits, proofs/grouping, proofs/places, proofs/sharing, proofs/squares, proofs/values
+part proofs/digits, proofs/tiles
 
 import parallel
-import ./block { Block, Bytes, Remainders, entry_bits, planes, sum_at, zero_block }
+import ./block { Block, Bytes, Remainders, byte_of, entry_bits, planes, sum_at, zero_block }
 import ./cell {
   Cell, are_reduced, bit_of, block_at, blocks_for, cell_at, count_of, entry_in, entry_of, fit,
   is_packed, is_reduced, is_sum, pair, single, sums_agree, nibble_of, width_of, wrapped, zero_cell,

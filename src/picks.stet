@@ -6,6 +6,12 @@ part of matrix
 type Picks { low: [u64], high: [u64] } where low.size == high.size
 
 inline fn Picks.at(self, row: Int, index: Int) -> u8 {
+  require 0 <= row < @low.size, 0 <= index < 16
+  claim result
+      == if index < 8 { byte_of(@low[row], index) } else { byte_of(@high[row], index - 8) } by {
+    cases index
+  }
+
   u8.wrap((if index < 8 { @low[row] } else { @high[row] }) >> (8 * (index % 8)))
 }
 
