@@ -8,7 +8,7 @@
 part proofs/blocks
 
 import ./cell {
-  Cell, are_below, bit_of, cell_at, count_of, entry_of, is_reduced, is_sum, nibble_of, single,
+  Cell, are_below, bit_of, cell_at, count_of, entry_of, is_reduced, is_sum, nibble_of, pair, single,
   trit_of, width_of, wrapped, zero_cell,
 }
 import ./field { Field, step_down }
@@ -79,11 +79,45 @@ pub inline fn add_trits(edit ones: Block, edit twos: Block, added_ones: Block, a
     }
   }
 
-  for lane in 0..8 {
-    (one, two, up, down) = (ones[lane], twos[lane], added_ones[lane], added_twos[lane])
-    ones[lane] = (down & two) | (~down & ((one ^ up) & ~two))
-    twos[lane] = (up & one) | (~up & ((two ^ down) & ~one))
+  claim is_sum(
+    :gf3,
+    pair(ones, twos),
+    pair(old ones, old twos),
+    1,
+    pair(added_ones, added_twos),
+  ) by {
+    trits_are_summed(pair(ones, twos), pair(old ones, old twos), 1, pair(added_ones, added_twos))
   }
+
+  for lane in 0..8 {
+    invariant every other in 0..8 {
+      (one, two, up, down) =
+        ((old ones)[other], (old twos)[other], added_ones[other], added_twos[other])
+      (ones[other], twos[other])
+        == if other < lane {
+          (ones_of_sum(one, two, up, down), ones_of_sum(two, one, down, up))
+        } else {
+          (one, two)
+        }
+    }
+
+    (one, two, up, down) = (ones[lane], twos[lane], added_ones[lane], added_twos[lane])
+    (ones[lane], twos[lane]) = (ones_of_sum(one, two, up, down), ones_of_sum(two, one, down, up))
+  }
+}
+
+// With the planes of both swapped, this gives the sum's 2s.
+inline fn ones_of_sum(one: u64, two: u64, up: u64, down: u64) -> u64 {
+  claim every at in 0..64 {
+    has_bit(result, at)
+      == if has_bit(down, at) {
+        has_bit(two, at)
+      } else {
+        has_bit(one, at) != has_bit(up, at) and not has_bit(two, at)
+      }
+  } by bits
+
+  (down & two) | (~down & ((one ^ up) & ~two))
 }
 
 pub inline fn add_nibbles(a: Block, b: Block, order: u8) -> Block {

@@ -11,63 +11,6 @@ inline fn block_or_zero(blocks: [Block], at: Int) -> Block {
   if at < blocks.size { blocks[at] } else { zero_block }
 }
 
-// A table only has each combination's plane of 1s, since that's its negative's plane of 2s. The
-// line of zeros is in the middle, and a pick counts from there.
-simd fn add_trit_tile<size, tables>(
-  edit sums: [Block],
-  picks: Picks,
-  rows: [Block],
-  edit lines: [Block],
-) {
-  require 2 * picks.low.size == sums.size, lines.size >= (tables - 1) * size + 257
-
-  depth = if size == 81 { 4 } else { 5 }
-  for index in 0..rows.size.ceil_div(2 * depth) {
-    digits = rows[2 * depth * index..]
-    edit around = lines[index * size..][..257]
-    (lows, middles) = (nine_combinations(digits, 0), nine_combinations(digits, 4))
-    for ninth in 0..=size / 18 {
-      middle = (ninth + 4) % 9
-      var ones = copy middles[middle], twos = copy middles[8 - middle]
-      if ninth > 4 {
-        block.add_trits(edit ones, edit twos, block_or_zero(digits, 8), block_or_zero(digits, 9))
-      }
-
-      for low in 0..9 {
-        var line = ones, negative = twos
-        block.add_trits(edit line, edit negative, lows[low], lows[8 - low])
-        pick = 9 * ninth + low - 4
-        (around[128 + pick], around[128 - pick]) = (line, negative)
-      }
-    }
-  }
-
-  for row in 0..picks.low.size {
-    var ones = sums[2 * row], twos = sums[2 * row + 1]
-    for index in 0..tables {
-      (middle, pick) = (index * size + 128, Int(i8.wrap(picks.at(row, index))))
-      block.add_trits(edit ones, edit twos, lines[middle + pick], lines[middle - pick])
-    }
-
-    (sums[2 * row], sums[2 * row + 1]) = (ones, twos)
-  }
-}
-
-// Returns the plane of 1s of `a * first + b * second` at `4 + a + 3 * b`, for the two cells that
-// start at this block.
-inline fn nine_combinations(cells: [Block], at: Size) -> [Block; 9] {
-  var nine = [zero_block; 9]
-  (nine[5], nine[3]) = (block_or_zero(cells, at), block_or_zero(cells, at + 1))
-  (nine[7], nine[1]) = (block_or_zero(cells, at + 2), block_or_zero(cells, at + 3))
-  for side in 0..2 {
-    var ones = nine[7], twos = nine[1]
-    block.add_trits(edit ones, edit twos, nine[3 + 2 * side], nine[5 - 2 * side])
-    (nine[6 + 2 * side], nine[2 - 2 * side]) = (ones, twos)
-  }
-
-  nine
-}
-
 simd fn add_nibble_tile<order, size>(
   edit sums: [Block],
   picks: Picks,

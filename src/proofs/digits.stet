@@ -83,3 +83,175 @@ proof fn bit_is_flipped(tile: Tile, index: Int, sum: Block, line: Block, pick: I
     line_for(1 << place, row),
   )
 }
+
+// Says that a block marks the 1s of a pick's line.
+spec fn Tile.is_plane(self, index: Int, pick: Int, ones: Block) -> Bool {
+  opaque
+
+  every at in 0..512 {
+    bit_of(ones, at) == (wrapped(:gf3, @combined(index, pick, @tables.depth, at)) == 1)
+  }
+}
+
+// Says that a table has the planes of the picks that are closer to zero than `end`.
+spec fn Tile.has_planes(self, lines: [Block], index: Int, end: Int) -> Bool {
+  if are_reduced(:gf3, @rows) {
+    every at in 0..lines.size {
+      if -end < at - lines.size / 2 < end { @is_plane(index, at - lines.size / 2, lines[at]) }
+    }
+  }
+}
+
+proof fn line_is_two_planes(tile: Tile, index: Int, pick: Int, ones: Block, twos: Block) {
+  spec depth = tile.tables.depth
+
+  require tile.tables.field is :gf3, -121 <= pick <= 121
+
+  claim tile.is_line(index, pick, pair(ones, twos))
+    == (tile.is_plane(index, pick, ones) and tile.is_plane(index, -pick, twos))
+
+  zero_line(tile, index)
+  negative_adds_up(depth, pick)
+  prove every at in 0..512 {
+    (wrapped(:gf3, tile.combined(index, -pick, depth, at)) == 1)
+      == (wrapped(:gf3, tile.combined(index, pick, depth, at)) == 2)
+  } by {
+    combinations_add(tile, index, -pick, 0, -1, pick, depth, at)
+  }
+
+  prove every at in 0..512 {
+    entry_of(:gf3, pair(ones, twos), at) == cell.trit_of(ones, twos, at)
+  }
+}
+
+proof fn negative_adds_up(depth: Int, pick: Int) {
+  require -121 <= pick <= 121
+  claim Tables { field: :gf3, depth }.adds_up(-pick, 0, -1, pick)
+
+  prove every place in 0..5 {
+    digit(:gf3, -pick, place) == -digit(:gf3, pick, place) and digit(:gf3, 0, place) == 0
+  } by {
+    cases place
+  }
+}
+
+proof fn ninths_add_up(depth: Int, ninth: Int, low: Int) {
+  require 0 <= ninth <= 13, -4 <= low <= 4
+  claim Tables { field: :gf3, depth }.adds_up(9 * ninth + low, 9 * ninth, 1, low)
+
+  prove every place in 0..5 {
+    digit(:gf3, 9 * ninth + low, place) == digit(:gf3, 9 * ninth, place) + digit(:gf3, low, place)
+  } by {
+    cases place
+  }
+}
+
+// Adding one of a table's rows to a line gives its pick a new leading digit.
+proof fn trit_is_added(tile: Tile, index: Int, sum: Cell, line: Line, place: Int) {
+  spec row = cell_at(:gf3, tile.rows, index * tile.tables.depth + place)
+  spec unit = [1, 3, 9, 27, 81][place]
+
+  require tile.tables.field is :gf3,
+    0 <= place < tile.tables.depth <= 5,
+    -unit < 2 * line.pick < unit
+  require is_sum(:gf3, sum, line.cell, 1, row)
+
+  claim if are_reduced(:gf3, tile.rows) and tile.is_line(index, line.pick, line.cell) {
+    tile.is_line(index, line.pick + unit, sum)
+  }
+
+  trits_of_unit(place, 0)
+  trits_of_unit(place, line.pick)
+  row_is_line(tile, index, unit, place)
+  lines_add(tile, index, line_for(line.pick + unit, sum), line, 1, line_for(unit, row))
+}
+
+proof fn trits_of_unit(place: Int, pick: Int) {
+  spec unit = [1, 3, 9, 27, 81][place]
+
+  require 0 <= place < 5, -unit < 2 * pick < unit
+
+  claim every other in 0..5 {
+    digit(:gf3, 0, other) == 0
+      and digit(:gf3, pick + unit, other) == digit(:gf3, pick, other) + Int(other == place)
+  } by {
+    cases place, other
+  }
+}
+
+proof fn line_is_negated(tile: Tile, index: Int, pick: Int, ones: Block, twos: Block) {
+  require tile.tables.field is :gf3,
+    -121 <= pick <= 121,
+    tile.is_line(index, pick, pair(ones, twos))
+  claim tile.is_line(index, -pick, pair(twos, ones))
+
+  line_is_two_planes(tile, index, pick, ones, twos)
+  line_is_two_planes(tile, index, -pick, twos, ones)
+}
+
+proof fn nine_are_lines(tile: Tile, index: Int, place: Int, nine: [Block; 9]) {
+  spec row = index * tile.tables.depth + place
+  spec unit = if place == 0 { 1 } else { 9 }
+
+  require tile.tables.field is :gf3,
+    tile.tables.are_known(),
+    are_reduced(:gf3, tile.rows),
+    place == 0 or place == 2
+  require pair(nine[5], nine[3]) == cell_at(:gf3, tile.rows, row), nine[4] == zero_block
+  require pair(nine[7], nine[1]) == cell_at(:gf3, tile.rows, row + 1)
+  require is_sum(:gf3, pair(nine[6], nine[2]), pair(nine[3], nine[5]), 1, pair(nine[7], nine[1]))
+  require is_sum(:gf3, pair(nine[8], nine[0]), pair(nine[5], nine[3]), 1, pair(nine[7], nine[1]))
+
+  claim every at in 0..9 {
+    tile.is_line(
+      index,
+      if place == 0 { at - 4 } else { 9 * (at - 4) },
+      pair(nine[at], nine[8 - at]),
+    )
+  } by {
+    cases at
+  }
+
+  zero_line(tile, index)
+  trits_of_unit(place, 0)
+  row_is_line(tile, index, unit, place)
+  line_is_negated(tile, index, unit, nine[5], nine[3])
+  trits_of_unit(place + 1, 0)
+  row_is_line(tile, index, 3 * unit, place + 1)
+  line_is_negated(tile, index, 3 * unit, nine[7], nine[1])
+  trit_is_added(
+    tile,
+    index,
+    pair(nine[6], nine[2]),
+    line_for(-unit, pair(nine[3], nine[5])),
+    place + 1,
+  )
+  line_is_negated(tile, index, 2 * unit, nine[6], nine[2])
+  trit_is_added(
+    tile,
+    index,
+    pair(nine[8], nine[0]),
+    line_for(unit, pair(nine[5], nine[3])),
+    place + 1,
+  )
+  line_is_negated(tile, index, 4 * unit, nine[8], nine[0])
+}
+
+proof fn planes_make_table(tile: Tile, lines: [Block], index: Int) {
+  spec zero = lines.size / 2
+
+  require tile.tables.field is :gf3,
+    lines.size == tile.tables.lines(),
+    lines.size == 81 or lines.size == 243
+  require tile.has_planes(lines, index, zero + 1)
+
+  claim tile.has_table(lines, zero, index)
+
+  if are_reduced(:gf3, tile.rows) {
+    prove every pick in -zero..zero + 1 {
+      tile.is_line(index, pick, line_at(:gf3, lines, zero, pick))
+    } by {
+      line_is_two_planes(tile, index, pick, lines[zero + pick], lines[zero - pick])
+    }
+  }
+}
