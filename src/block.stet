@@ -175,6 +175,14 @@ pub inline fn map_nibbles(block: Block, images: [u8; 16]) -> Block {
   block_of(bytes)
 }
 
+pub inline fn scaled_nibbles(field: Field, nibbles: Block, factor: Size) -> Block {
+  claim if field.order > 3 {
+    is_sum(field, single(result), zero_cell(), factor, single(nibbles))
+  }
+
+  map_nibbles(nibbles, field.multiples()[factor])
+}
+
 // What vector code needs to take bytes to their remainders.
 pub type Remainders {
   // The largest multiple of the order that's below 64.

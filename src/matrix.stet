@@ -4,10 +4,10 @@
 // time, from top to bottom. So a product reads and writes adjacent memory, and each core can have
 // strips of its own. The last strip is padded with zeros.
 part bands, columns, layout, packing, rearrange, sums, swaps, transpose
-part bit_tiles, lines, picks, product, sparse, tables, terms, trit_tiles
+part bit_tiles, nibble_tiles, picks, product, sparse, tables, terms, trit_tiles
 part eliminate, panel
 part proofs/bits, proofs/grouping, proofs/places, proofs/sharing, proofs/squares, proofs/values
-part proofs/digits, proofs/tiles
+part proofs/digits, proofs/nibbles, proofs/tiles
 
 import parallel
 import ./block { Block, Bytes, Remainders, byte_of, entry_bits, planes, sum_at, zero_block }
@@ -208,4 +208,10 @@ pub fn Matrix.is_zero(self) -> Bool {
 
 pub fn Matrix.has_shape(self, field: Field, rows: Int, columns: Int) -> Bool {
   @field == field and @rows == rows and @columns == columns
+}
+
+inline fn block_or_zero(blocks: [Block], at: Int) -> Block {
+  claim result == block_at(blocks, at)
+
+  if at < blocks.size { blocks[at] } else { zero_block }
 }

@@ -28,7 +28,7 @@ proof fn bytes_are_below(bytes: Bytes, block: Block, order: Int) {
   }
 }
 
-spec fn stepped(sum: Int, order: Int) -> Int {
+pub spec fn stepped(sum: Int, order: Int) -> Int {
   if sum < order { sum } else { sum - order }
 }
 
@@ -74,7 +74,7 @@ pub proof fn trits_are_summed(sum: Cell, cell: Cell, factor: Int, added: Cell) {
   claim is_sum(:gf3, sum, cell, factor, added)
 }
 
-proof fn nibbles_are_summed(
+pub proof fn nibbles_are_summed(
   field: Field,
   sum: Block,
   block: Block,
