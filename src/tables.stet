@@ -31,6 +31,16 @@ fn Tiling.new(field: Field, depth: Size) -> Tiling {
   }
 }
 
+spec fn Tiling.form(self) -> Tables { Tables { field: @field, depth: @depth } }
+
+spec fn Tiling.is_for(self, field: Field) -> Bool {
+  @field == field
+    and @form().are_known()
+    and @lines == @form().lines()
+    and @height == @form().height()
+    and @height == @words * word_width(field)
+}
+
 // A deeper table takes longer to fill, but fewer are needed. `add_tile` has a case for each of
 // these.
 table depths(field: Field) -> [Size; 3] {
@@ -43,14 +53,22 @@ table depths(field: Field) -> [Size; 3] {
 const tilings: List<List<Tiling>> =
   Field.all.map(field => depths(field).map(depth => Tiling(field, depth)))
 
+proof fn tilings_are_known(field: Field) {
+  claim every tiling in tilings[Int(field)] { tiling.is_for(field) } by { cases field }
+}
+
 // Returns the cheapest tiling for a left matrix of this size.
 fn tiling_for(field: Field, rows: Size, columns: Size) -> Tiling {
+  claim result.is_for(field) by { tilings_are_known(field) }
+
   tilings[Int(field)].min_by(tiling => tiling.cost_of_strip(rows, columns))
     else panic("every field has one")
 }
 
 // Returns the cheapest tiling whose tiles each go with one word.
 fn one_word_tiling(field: Field, rows: Size) -> Tiling {
+  claim result.is_for(field) by { tilings_are_known(field) }
+
   cheapest = tiling_for(field, rows, word_width(field))
   if cheapest.words == 1 { cheapest } else { tilings[Int(field)][0] }
 }
