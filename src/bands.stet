@@ -22,17 +22,10 @@ trait Work {
     claim if 0 <= before < @shape().field.order { result < @shape().field.order }
     claim if before == 0 and column >= @shape().columns { result == 0 }
 
-  // Says what scratch space has to hold, since it may be as another band left it.
-  spec can_use(self, scratch: [Block]) -> Bool {
-    claim result or scratch.size > 0
-
-    true
-  }
-
+  // The scratch space is empty, or as another band left it.
   pure edit_band(self, strip: Size, top: Size, edit cells: [Block], edit scratch: List<Block>)
-    proved require @shape().has_room(cells, strip, top), @can_use(scratch)
+    proved require @shape().has_room(cells, strip, top)
     claim if @shape().may_have(old cells, strip) { is_done(self, strip, top, old cells, cells) }
-    claim @can_use(scratch)
 }
 
 // Says that a band with this many cells starts here.
@@ -96,7 +89,7 @@ fn Matrix.apply_alone<W: Work>(edit self, work: W, window: Window) {
 
   var scratch = List<Block>()
   for strip in 0..@strips() - window.strip {
-    invariant work.can_use(scratch) and shape.is_packed(@blocks) and @blocks.size == shape.size()
+    invariant shape.is_packed(@blocks) and @blocks.size == shape.size()
     invariant shape.is_edited(old @blocks, @blocks, work, window, 0, strip)
 
     start = @offset(window.strip + strip, window.top)
@@ -173,46 +166,5 @@ fn edit_in_shares<W: Work>(work: W, field: Field, strip: Size, edit band: [Block
     prove cells == band[blocks_for(field, top)..blocks_for(field, bottom)]
     proof entries_of_part(field, band, top, bottom)
     proof other_rows_stay(field, before, band, top, bottom)
-  })
-}
-
-// Calls `work` on bands that make up the window. It's given the band's strip and first row, counted
-// from the window's corner, its cells, and scratch space that's empty or as `work` last left it.
-fn Matrix.edit_bands(
-  edit self,
-  window: Window,
-  cost: Cost,
-  work: pure fn(Int, Int, edit [Block], edit List<Block>),
-) {
-  (height, strips) = (window.bottom - window.top, @strips() - window.strip)
-  if height == 0 { return }
-  if strips * (cost.of_band + height * cost.of_cell) < least_shared_cost {
-    var scratch = List<Block>()
-    for strip in 0..strips {
-      (start, end) =
-        (@offset(window.strip + strip, window.top), @offset(window.strip + strip, window.bottom))
-      work(strip, 0, edit @blocks[start..end], edit scratch)
-    }
-
-    return
-  }
-
-  // Strips are only cut to share the last few evenly among four cores, if more bands are worth it.
-  is_worth_cutting = strips % 4 * height * cost.of_cell >= 4 * cost.of_band + least_shared_cost
-  whole = if is_worth_cutting { strips - strips % 4 } else { strips }
-  depth = planes(@field)
-  (length, top, bottom) = (@rows * depth, window.top * depth, window.bottom * depth)
-  edit blocks = @blocks[window.strip * length..]
-  blocks[..whole * length].parallel_chunks(length, (at, edit strip) => {
-    var scratch = List<Block>()
-    work(at / length, 0, edit strip[top..bottom], edit scratch)
-  })
-
-  share = (strips % 4 * height).ceil_div(4) * depth
-  blocks[whole * length..].parallel_chunks(length, (at, edit strip) => {
-    strip[top..bottom].parallel_chunks(share, (first, edit cells) => {
-      var scratch = List<Block>()
-      work(whole + at / length, first / depth, edit cells, edit scratch)
-    })
   })
 }

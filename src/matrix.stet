@@ -7,7 +7,7 @@ part bands, columns, layout, packing, rearrange, sums, swaps, transpose
 part bit_tiles, nibble_tiles, picks, product, sparse, tables, terms, trit_tiles
 part eliminate, panel
 part proofs/bits, proofs/grouping, proofs/places, proofs/sharing, proofs/squares, proofs/values
-part proofs/digits, proofs/nibbles, proofs/spelling, proofs/tiles
+part proofs/digits, proofs/nibbles, proofs/slabs, proofs/spelling, proofs/tiles
 
 import parallel
 import ./block { Block, Bytes, Remainders, byte_of, entry_bits, planes, sum_at, zero_block }

@@ -186,22 +186,17 @@ test "a product that takes several slabs and cores is the same term by term" {
 test "each cell of a window is edited once, however the work is shared" {
   field = each(Field.gf2, :gf3)
   (first, strips) = (each(0, 2), each(1, 3, 4, 6))
-  var matrix = Matrix.zero(field, 11, 512 * (first + strips))
+  var rng = random.new(1), matrix = Matrix.zero(field, 11, 512 * (first + strips))
+  other = Matrix.filled_by(field, 7, 512 * strips, (_, _) => rng.below(field.order))
   cost = Cost { of_cell: each(1, least_shared_cost), of_band: each(0, 100 * least_shared_cost) }
-  matrix.edit_bands(
-    Window { strip: first, top: 3, bottom: 10 },
-    cost,
-    (strip, top, edit cells, edit _scratch) => {
-      for at, edit words in cells {
-        words[0] += u64(100 * (first + strip) + 3 + top + at / planes(field))
-      }
-    },
-  )
-
-  for at, words in matrix.blocks {
-    (strip, row) = (at / planes(field) / 11, at / planes(field) % 11)
-    expect words[0] == if strip >= first and 3 <= row < 10 { u64(100 * strip + row) } else { 0 }
-  }
+  matrix.apply(AddScaled { other, factor: 1 }, Window { strip: first, top: 3, bottom: 10 }, cost)
+  expect matrix == Matrix.filled_by(field, 11, matrix.columns, (row, column) => {
+    if column >= 512 * first and 3 <= row < 10 {
+      other.get(row - 3, column - 512 * first)
+    } else {
+      0
+    }
+  })
 }
 
 test "a product with a sparse right matrix is the same as by tables" {

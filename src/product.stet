@@ -5,9 +5,14 @@ part of matrix
 pub fn Matrix.times(self, right: Matrix) -> Matrix {
   require right.field == @field, right.rows == @columns
   claim result.has_shape(@field, @rows, right.columns)
+  claim every row in 0..@rows, column in 0..right.columns {
+    result.entry(row, column) == wrapped(@field, @products(right, row, column).sum())
+  }
 
   if right.is_sparse_beside(self) {
-    return if right.is_identity() { self } else { @transposed_product(right).transposed() }
+    if not right.is_identity() { return @transposed_product(right).transposed() }
+    proof identity_changes_nothing(self, right)
+    return self
   }
 
   var product = Matrix.zero(@field, @rows, right.columns)
@@ -74,12 +79,17 @@ table least_for_transposing(field: Field) -> (Int, Int) {
 }
 
 fn Matrix.is_identity(self) -> Bool {
+  claim if result {
+    @rows == @columns
+      and every row in 0..@rows, column in 0..@rows { @entry(row, column) == Int(row == column) }
+  }
+
   if @rows != @columns { return false }
   for at in 0..@rows {
     if @get(at, at) != 1 { return false }
   }
 
-  @has_fewer_terms_than(@rows + 1)
+  self == Matrix.identity(@field, @rows)
 }
 
 // Returns the first `count` rows of `start`, `start * self`, `start * self^2` and so on.
@@ -98,12 +108,20 @@ internal fn Matrix.orbit(self, take start: Matrix, count: Int) -> Matrix {
 
 internal fn Matrix.add_product(edit self, left: Matrix, right: Matrix) {
   require left.has_shape(@field, @rows, right.rows), right.has_shape(@field, left.columns, @columns)
+  claim every row in 0..@rows, column in 0..@columns {
+    @entry(row, column)
+      == wrapped(@field, (old self).entry(row, column) + left.products(right, row, column).sum())
+  }
 
   @add_product_in(@whole(), left, right)
 }
 
 fn Matrix.add_product_in(edit self, window: Window, left: Matrix, right: Matrix) {
-  if left.blocks.is_empty() or right.blocks.is_empty() { return }
+  require left.has_shape(@field, window.bottom - window.top, right.rows)
+  require right.field == @field, right.columns == @columns_from(window.strip)
+  claim @has_added(old self, window, left, right, left.columns)
+
+  if left.rows == 0 or left.columns == 0 or right.columns == 0 { return }
   if left.rows <= 4 { return @add_product_by_terms(window, left, right) }
   tiling = tiling_for(@field, left.rows, left.columns)
 

@@ -3,7 +3,8 @@
 // Each strip of the right matrix is cut into tiles. A tile becomes up to sixteen tables, each with
 // a line for every combination of `depth` of its rows. One vector addition then does the work of
 // `depth` multiplications in each of a cell's entries. The left matrix only chooses what to add,
-// with one byte, a "pick", for each table.
+// with one byte, a "pick", for each table. Tables are filled from registers, since reading back a
+// line that was just written is slow.
 part of matrix
 
 type Tiling {
@@ -103,13 +104,19 @@ fn Matrix.add_product_by_tables(
   right: Matrix,
   tiling: Tiling,
 ) {
+  proved require @shape().inside(window).is_of_product(left, right), tiling.is_for(@field)
+  claim @has_added(old self, window, left, right, left.columns)
+
   height = tiling.height
   tiles = left.columns.ceil_div(height)
   stride = 2 * left.rows.round_up(8)
 
   // Picks take as much room as the matrix that they come from, so they're made a slab at a time.
-  slab = tiles.ceil_div((tiles * stride).ceil_div(most_pick_words))
-  for first in 0..tiles by slab {
+  slab: Size = tiles.ceil_div((tiles * stride).ceil_div(most_pick_words))
+  var first: Size = 0
+  while first < tiles {
+    invariant @has_added(old self, window, left, right, first * height)
+
     count = min(slab, tiles - first)
     picks = if 2 * count * stride < least_shared_cost {
       List.filled_by(count, tile => picks_of(left, first + tile, tiling))
@@ -117,14 +124,59 @@ fn Matrix.add_product_by_tables(
       parallel.filled_by(count, tile => picks_of(left, first + tile, tiling))
     }
 
-    cost = tiling.cost(min(count * height, left.columns))
-    @edit_bands(window, cost, (strip, top, edit sums, edit lines) => {
-      for tile in first..first + count {
-        rows = right.band(strip, tile * height, min((tile + 1) * height, right.rows))
-        words = picks[tile - first]
-        add_tile(edit sums, words[top..], words[stride / 2 + top..], rows, tiling, edit lines)
-      }
-    })
+    work = AddTiles { left, right, tiling, first, picks }
+    spec before = self
+    @apply(work, window, tiling.cost(min(count * height, left.columns)))
+    proof slab_is_added(self, before, old self, window, work)
+    first += count
+  }
+
+  prove first * height >= left.columns
+}
+
+// Adds the part of a product that comes from some adjacent tiles, which each have a list of picks.
+type AddTiles {
+  left: read Matrix,
+  right: read Matrix,
+  tiling: Tiling,
+  first: Size,
+  picks: [List<u64>],
+}
+  claim @left.field == @right.field and @left.columns == @right.rows and @tiling.is_for(@left.field)
+  claim every tile, words in @picks {
+    @tiling.form().are_picks_of(words, @left, (@first + tile) * @tiling.height)
+  }
+
+// Returns what the first `count` of its tiles add to an entry.
+spec fn AddTiles.added(self, count: Int, row: Int, column: Int) -> Int {
+  opaque
+
+  claim if count == 0 or column >= @right.columns { result == 0 }
+
+  products = @left.products(@right, row, column)
+  (start, end) = (@first * @tiling.height, (@first + count) * @tiling.height)
+  padding_has_no_products(@left, @right, row, column, start)
+  padding_has_no_products(@left, @right, row, column, end)
+  total(products, end) - total(products, start)
+}
+
+AddTiles is Work {
+  spec fn shape(self) -> Shape { Shape { ..@right.shape(), rows: @left.rows } }
+
+  spec fn entry(self, row: Int, column: Int, before: Int) -> Int {
+    wrapped(@right.field, before + @added(@picks.size, row, column))
+  }
+
+  fn edit_band(self, strip: Size, top: Size, edit sums: [Block], edit lines: List<Block>) {
+    for done, words in @picks {
+      invariant @has_added(sums, old sums, strip, top, done)
+
+      start = (@first + done) * @tiling.height
+      rows = @right.band(strip, start, min(start + @tiling.height, @left.columns))
+      spec before = sums
+      add_tile(edit sums, words[top..], words[words.size / 2 + top..], rows, @tiling, edit lines)
+      proof tile_is_added(self, sums, before, old sums, rows, strip, top, done)
+    }
   }
 }
 
@@ -140,35 +192,73 @@ fn add_tile(
   tiling: Tiling,
   edit lines: List<Block>,
 ) {
+  spec tile = Tile { tables: tiling.form(), rows }
+
+  require sums.size / planes(tiling.field) <= min(low.size, high.size)
+  proved require tiling.is_for(tiling.field)
+  claim tile.is_added(sums, old sums, low, high, count_of(tiling.field, sums))
+
   // Echelon forms and changes of basis have large corners of zeros.
-  if block.are_zero(rows) { return }
   depth = planes(tiling.field)
-  var start = 0, end = sums.size / depth
-  while start < end and low[start] | high[start] == 0 { start += 1 }
-  while start < end and low[end - 1] | high[end - 1] == 0 { end -= 1 }
-  if start == end { return }
+  (start, end) = if block.are_zero(rows) {
+    (0, 0)
+  } else {
+    rows_that_pick(low, high, sums.size / depth)
+  }
+
+  if start < end {
+    picks = Picks { low: low[start..end], high: high[start..end] }
+    add_picks(edit sums[start * depth..end * depth], picks, rows, tiling, edit lines)
+  }
+
+  proof other_rows_pick_nothing(tile, sums, old sums, low, high, start, end)
+}
+
+// Returns a range that has every row with a pick that isn't zero.
+inline fn rows_that_pick(low: [u64], high: [u64], count: Size) -> (Int, Int) {
+  require count <= low.size, count <= high.size
+  claim 0 <= result.0 <= result.1 <= count
+  claim every row in 0..count {
+    result.0 <= row < result.1 or (low[row] == 0 and high[row] == 0)
+  }
+
+  var start = 0, end = count
+  while start < end and low[start] == 0 and high[start] == 0 { start += 1 }
+  while start < end and low[end - 1] == 0 and high[end - 1] == 0 { end -= 1 }
+  (start, end)
+}
+
+inline fn add_picks(
+  edit sums: [Block],
+  picks: Picks,
+  rows: [Block],
+  tiling: Tiling,
+  edit lines: List<Block>,
+) {
+  spec tile = Tile { tables: tiling.form(), rows }
+
+  proved require tiling.is_for(tiling.field)
+  claim tile.is_added(sums, old sums, picks.low, picks.high, picks.low.size)
 
   // With room for any byte as a pick, picks need no bounds checks.
   lines.grow_to((tiling.tables - 1) * tiling.lines + 257, zero_block)
-  picks = Picks { low: low[start..end], high: high[start..end] }
-  edit picking = sums[start * depth..end * depth]
 
   // Nearly all of a large product's time is spent here, so each size of table has its own code.
   match tiling.lines {
-    16 => add_bit_tile<4, 16>(edit picking, picks, rows, edit lines)
-    64 => add_bit_tile<6, 11>(edit picking, picks, rows, edit lines)
-    256 => add_bit_tile<8, 16>(edit picking, picks, rows, edit lines)
-    81 => add_trit_tile<81, 16>(edit picking, picks, rows, edit lines)
-    243 => add_trit_tile<243, 13>(edit picking, picks, rows, edit lines)
-    5 => add_nibble_tile<5, 5>(edit picking, picks, rows, edit lines, :gf5)
-    25 => add_nibble_tile<5, 25>(edit picking, picks, rows, edit lines, :gf5)
-    125 => add_nibble_tile<5, 125>(edit picking, picks, rows, edit lines, :gf5)
-    7 => add_nibble_tile<7, 7>(edit picking, picks, rows, edit lines, :gf7)
-    49 => add_nibble_tile<7, 49>(edit picking, picks, rows, edit lines, :gf7)
-    11 => add_nibble_tile<11, 11>(edit picking, picks, rows, edit lines, :gf11)
-    121 => add_nibble_tile<11, 121>(edit picking, picks, rows, edit lines, :gf11)
-    13 => add_nibble_tile<13, 13>(edit picking, picks, rows, edit lines, :gf13)
-    169 => add_nibble_tile<13, 169>(edit picking, picks, rows, edit lines, :gf13)
+    16 => add_bit_tile<4, 16>(edit sums, picks, rows, edit lines)
+    64 => add_bit_tile<6, 11>(edit sums, picks, rows, edit lines)
+    256 => add_bit_tile<8, 16>(edit sums, picks, rows, edit lines)
+    81 => add_trit_tile<81, 16>(edit sums, picks, rows, edit lines)
+    243 => add_trit_tile<243, 13>(edit sums, picks, rows, edit lines)
+    5 => add_nibble_tile<5, 5>(edit sums, picks, rows, edit lines, :gf5)
+    25 => add_nibble_tile<5, 25>(edit sums, picks, rows, edit lines, :gf5)
+    125 => add_nibble_tile<5, 125>(edit sums, picks, rows, edit lines, :gf5)
+    7 => add_nibble_tile<7, 7>(edit sums, picks, rows, edit lines, :gf7)
+    49 => add_nibble_tile<7, 49>(edit sums, picks, rows, edit lines, :gf7)
+    11 => add_nibble_tile<11, 11>(edit sums, picks, rows, edit lines, :gf11)
+    121 => add_nibble_tile<11, 121>(edit sums, picks, rows, edit lines, :gf11)
+    13 => add_nibble_tile<13, 13>(edit sums, picks, rows, edit lines, :gf13)
+    169 => add_nibble_tile<13, 169>(edit sums, picks, rows, edit lines, :gf13)
     else => panic("no tiling has tables of that size")
   }
 }

@@ -23,7 +23,20 @@ spec fn Tables.height(self) -> Int {
   if @depth <= 3 { 16 * @depth } else if @depth == 8 { 128 } else { 64 }
 }
 
-spec fn Tables.lines(self) -> Int { Int(@field.order).power(@depth) }
+spec fn Tables.lines(self) -> Int {
+  order = Int(@field.order)
+  match @field {
+    :gf2 => if @depth == 4 { 16 } else if @depth == 6 { 64 } else { 256 }
+    :gf3 => if @depth == 4 { 81 } else { 243 }
+    :gf5 | :gf7 | :gf11 | :gf13 => if @depth == 1 {
+      order
+    } else if @depth == 2 {
+      order * order
+    } else {
+      125
+    }
+  }
+}
 
 // Returns the row that one digit of a table's picks multiplies.
 spec fn Tables.row_of(self, index: Int, place: Int) -> Int {
