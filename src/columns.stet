@@ -308,14 +308,16 @@ inline fn Rotation.of_block(self, words: Block) -> Block {
   }
 
   shift = @distance % 64
-  low = shuffled(words, @near, proof_only(@distance / 64))
-  high = shuffled(words, @far, proof_only(@distance / 64 + 1))
+  low = shuffled(words, @near)
+  high = shuffled(words, @far)
   var rotated = zero_block
   for lane in 0..8 { rotated[lane] = straddling(low[lane], high[lane], shift) }
   rotated
 }
 
-inline fn shuffled(words: Block, choices: Bytes, skipped: ProofOnly<Size>) -> Block {
+inline fn shuffled(words: Block, choices: Bytes) -> Block {
+  spec skipped = Int(choices[0]) / 8
+
   proved require every lane in 0..64 { choices[lane] == lane + 8 * skipped }
   claim every lane in 0..8 { result[lane] == words[(lane + skipped) % 8] }
 

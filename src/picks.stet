@@ -16,7 +16,7 @@ inline fn Picks.at(self, row: Int, index: Int) -> u8 {
 }
 
 fn picks_of(left: Matrix, tile: Size, tiling: Tiling) -> List<u64> {
-  proved require tiling.is_for(left.field)
+  require tiling.field == left.field
   claim tiling.form().are_picks_of(result, left, tile * tiling.height)
 
   var picks = List.filled(2 * left.rows.round_up(8), u64(0))
@@ -36,7 +36,7 @@ fn picks_of(left: Matrix, tile: Size, tiling: Tiling) -> List<u64> {
 
 // Writes a tile's low words, and then its high words.
 simd fn make_picks(edit picks: [u64], words: [WordColumn; 3], tiling: Tiling) {
-  proved require tiling.is_for(tiling.field), picks.size % 16 == 0
+  proved require picks.size % 16 == 0
   claim every row in 0..picks.size / 2 {
     tiling.form()
       .spells(picks[row], picks[picks.size / 2 + row], words_of_row(tiling.field, words, row))

@@ -18,8 +18,16 @@ type Tiling {
   height: Size,
   tables: Size,
 }
+  claim Tables { field: @field, depth: @depth }.are_known()
+  claim @lines == Tables { field: @field, depth: @depth }.lines()
+  claim @height == Tables { field: @field, depth: @depth }.height()
+  claim @height == @words * word_width(@field)
 
 fn Tiling.new(field: Field, depth: Size) -> Tiling {
+  require depths(field).has(depth)
+
+  prove Tables { field, depth }.are_known()
+  prove Int(field.order).power(depth) == Tables { field, depth }.lines() by { cases field, depth }
   words = if entry_bits(field) == 4 { depth } else if depth == 8 { 2 } else { 1 }
   height = words * word_width(field)
   Tiling {
@@ -34,14 +42,6 @@ fn Tiling.new(field: Field, depth: Size) -> Tiling {
 
 spec fn Tiling.form(self) -> Tables { Tables { field: @field, depth: @depth } }
 
-spec fn Tiling.is_for(self, field: Field) -> Bool {
-  @field == field
-    and @form().are_known()
-    and @lines == @form().lines()
-    and @height == @form().height()
-    and @height == @words * word_width(field)
-}
-
 // A deeper table takes longer to fill, but fewer are needed. `add_tile` has a case for each of
 // these.
 table depths(field: Field) -> [Size; 3] {
@@ -54,13 +54,9 @@ table depths(field: Field) -> [Size; 3] {
 const tilings: List<List<Tiling>> =
   Field.all.map(field => depths(field).map(depth => Tiling(field, depth)))
 
-proof fn tilings_are_known(field: Field) {
-  claim every tiling in tilings[Int(field)] { tiling.is_for(field) } by { cases field }
-}
-
 // Returns the cheapest tiling for a left matrix of this size.
 fn tiling_for(field: Field, rows: Size, columns: Size) -> Tiling {
-  claim result.is_for(field) by { tilings_are_known(field) }
+  claim result.field == field
 
   tilings[Int(field)].min_by(tiling => tiling.cost_of_strip(rows, columns))
     else panic("every field has one")
@@ -68,7 +64,7 @@ fn tiling_for(field: Field, rows: Size, columns: Size) -> Tiling {
 
 // Returns the cheapest tiling whose tiles each go with one word.
 fn one_word_tiling(field: Field, rows: Size) -> Tiling {
-  claim result.is_for(field) by { tilings_are_known(field) }
+  claim result.field == field
 
   cheapest = tiling_for(field, rows, word_width(field))
   if cheapest.words == 1 { cheapest } else { tilings[Int(field)][0] }
@@ -104,7 +100,7 @@ fn Matrix.add_product_by_tables(
   right: Matrix,
   tiling: Tiling,
 ) {
-  proved require @shape().inside(window).is_of_product(left, right), tiling.is_for(@field)
+  proved require @shape().inside(window).is_of_product(left, right), tiling.field == @field
   claim @has_added(old self, window, left, right, left.columns)
 
   height = tiling.height
@@ -142,7 +138,9 @@ type AddTiles {
   first: Size,
   picks: [List<u64>],
 }
-  claim @left.field == @right.field and @left.columns == @right.rows and @tiling.is_for(@left.field)
+  claim @left.field == @right.field
+    and @left.columns == @right.rows
+    and @tiling.field == @left.field
   claim every tile, words in @picks {
     @tiling.form().are_picks_of(words, @left, (@first + tile) * @tiling.height)
   }
@@ -195,7 +193,6 @@ fn add_tile(
   spec tile = Tile { tables: tiling.form(), rows }
 
   require sums.size / planes(tiling.field) <= min(low.size, high.size)
-  proved require tiling.is_for(tiling.field)
   claim tile.is_added(sums, old sums, low, high, count_of(tiling.field, sums))
 
   // Echelon forms and changes of basis have large corners of zeros.
@@ -237,7 +234,6 @@ inline fn add_picks(
 ) {
   spec tile = Tile { tables: tiling.form(), rows }
 
-  proved require tiling.is_for(tiling.field)
   claim tile.is_added(sums, old sums, picks.low, picks.high, picks.low.size)
 
   // With room for any byte as a pick, picks need no bounds checks.

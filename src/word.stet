@@ -16,8 +16,6 @@ fn are_weights(action: Representation, weights: [u8]) -> Bool {
 }
 
 internal fn combination(action: Representation, steps: [Step]) -> Matrix {
-  claim result == built(action, steps)
-
   var element = Matrix.zero(action.field, action.dimension, action.dimension)
   for step in steps { element = step.apply(action, element) }
   element
@@ -73,39 +71,44 @@ internal fn Word.add(edit self, action: Representation, step: Step) {
   @steps.push(step)
 }
 
-// The claims are written in terms of these definitions, which are never compiled.
+// The claims are written in terms of these definitions, which never run.
 
 internal spec fn Word.is_of(self, action: Representation) -> Bool {
-  can_be_built(action, @steps) and @element == built(action, @steps)
+  built(action, @steps) == @element
 }
 
-spec fn built(action: Representation, steps: [Step]) -> Matrix {
-  last = steps.last() else return Matrix.zero(action.field, action.dimension, action.dimension)
-  last.apply(action, built(action, steps[..steps.size - 1]))
+// Returns none if a step would panic or loop forever.
+spec fn built(action: Representation, steps: [Step]) -> Matrix? {
+  last = steps.last() else return first_element(action)
+  next_element(action, last, try built(action, steps[..steps.size - 1]))
 }
 
-// Says that no step panics or loops forever.
-spec fn can_be_built(action: Representation, steps: [Step]) -> Bool {
-  Matrix.zero(action.field, action.dimension, action.dimension) returns _
-    and every at, step in steps { step.apply(action, built(action, steps[..at])) returns _ }
+// To a proof, these two are none where their calls don't return.
+
+fn first_element(action: Representation) -> Matrix? {
+  Matrix.zero(action.field, action.dimension, action.dimension)
 }
 
-// A checker can take the steps that the search took.
+fn next_element(action: Representation, step: Step, element: Matrix) -> Matrix? {
+  step.apply(action, element)
+}
+
+// A checker can take the steps that the search took, and gets the same combination.
 internal proof fn can_be_rebuilt(word: Word, action: Representation) {
   require word.is_of(action)
   claim combination(action, word.steps) returns _
+    and combination(action, word.steps) == word.element
 
   takes_steps(action, word.steps, word.steps.size)
 }
 
 proof fn takes_steps(action: Representation, steps: [Step], count: Int) {
-  require can_be_built(action, steps), 0 <= count <= steps.size
-  claim combination.given(action, steps).after(count).element == built(action, steps[..count])
+  require 0 <= count <= steps.size, built(action, steps[..count]) is not none
+  claim built(action, steps[..count]) == combination.given(action, steps).after(count).element
 
   if count > 0 {
-    takes_steps(action, steps, count - 1)
     prove steps[..count][..count - 1] == steps[..count - 1]
-    prove steps[count - 1].apply(action, built(action, steps[..count - 1])) returns _
+    takes_steps(action, steps, count - 1)
     prove combination.given(action, steps).reaches(count)
   }
 }
