@@ -31,6 +31,7 @@ pub fn split(whole: Representation, options: Options = Options {}) -> Decomposit
   // `check` accepts the result. The second line says so without supposing that it doesn't panic.
   claim result.check(whole) succeeds
   claim result.check(whole) returns _
+  claim result.is_true_of(whole)
   claim result.pieces.sum(piece => piece.action.dimension) == whole.dimension
 
   // The certificates were checked as they were made, which leaves the rest.

@@ -150,6 +150,83 @@ test "a seed always gives the same result" {
   expect split(whole, Options { seed: 5 }) != split(whole, Options { seed: 6 })
 }
 
+// Changes one entry, or else the size or the field.
+fn damaged(take matrix: Matrix, edit rng: random.Rng) -> Matrix {
+  (field, rows, columns) = (matrix.field, matrix.rows, matrix.columns)
+  match rng.below(6) {
+    0 => return Matrix.zero(field, rng.below(rows + 2), rng.below(columns + 2))
+    1 => return Matrix.zero(Field.all[rng.below(6)], rows, columns)
+    else => matrix.set(rng.below(rows), rng.below(columns), rng.below(field.order))
+  }
+
+  matrix
+}
+
+fn damage_list(edit entries: List<u8>, edit rng: random.Rng) {
+  match rng.below(4) {
+    0 => entries.truncate(rng.below(entries.size))
+    1 => entries.push(u8(rng.below(3)))
+    2 => entries[rng.below(entries.size)] = u8(rng.below(256))
+    else => entries[rng.below(entries.size)] = u8(rng.below(4))
+  }
+}
+
+fn damage_certificate(edit proof: Certificate, edit rng: random.Rng) {
+  match rng.below(if proof.steps.is_empty() { 3 } else { 6 }) {
+    0 => proof.vector = damaged(proof.vector, edit rng)
+    1 => proof.covector = damaged(proof.covector, edit rng)
+    2 => damage_list(edit proof.polynomial, edit rng)
+    3 => damage_list(edit proof.steps[0].left, edit rng)
+    4 => damage_list(edit proof.steps[0].right, edit rng)
+    else => damage_list(edit proof.steps[proof.steps.size - 1].added, edit rng)
+  }
+}
+
+fn damage(edit found: Decomposition, edit rng: random.Rng) {
+  (index, other) = (rng.below(found.pieces.size), rng.below(found.pieces.size))
+  match rng.below(9) {
+    0 => found.basis = damaged(found.basis, edit rng)
+    1 => found.inverse = damaged(found.inverse, edit rng)
+    2 => found.pieces.swap(index, other)
+    3 => found.pieces.truncate(index)
+    4 => found.pieces[index].verdict = found.pieces[other].verdict
+    5 => {
+      generators = found.pieces[index].action.generators.map(matrix => damaged(matrix, edit rng))
+      found.pieces[index].action = Representation.new(generators) catch _ { return }
+    }
+    else => if edit found.pieces[index].verdict is :irreducible(proof) {
+      damage_certificate(edit proof, edit rng)
+    }
+  }
+}
+
+test "damaged evidence is never crashed on, and is only accepted if it's still true" (
+  field: Field,
+  sizes: Sizes,
+  seed: Int,
+) {
+  var rng = random.new(seed)
+  whole = samples.layered(edit rng, field, sizes, 2)
+  original = split(whole, Options { seed })
+  for _ in 0..30 {
+    var found = copy original
+    damage(edit found, edit rng)
+    found.check(whole) catch flaw {
+      // The second checker takes the shapes for granted.
+      is_well_formed = match flaw {
+        :not_preserved(_, _) | :wrong_block(_, _) => true
+        :bad_certificate(_, gap) => gap is not :malformed
+        :misshapen_piece(_) | :wrong_total | :bad_basis => false
+      }
+
+      expect not (is_well_formed and evidence.of(whole, found).is_true())
+      continue
+    }
+
+    expect evidence.of(whole, found).is_true()
+  }
+}
+
 const saved_by_earlier_versions = embed "versions/saved/"
 
 test "the evidence that earlier versions gave is still accepted" {

@@ -39,6 +39,27 @@ Gap is Shown {
 
 // Returns only if the certificate proves that no subspace but zero and the whole is preserved.
 pub fn Certificate.check(self, action: Representation) fails Gap {
+  spec factor = Polynomial.new(action.field, @polynomial)
+  spec element = combination(action, @steps)
+  spec singular = factor.at(element)
+
+  // Malformed evidence is refused before any arithmetic, which might panic on it.
+  claim (fails :malformed) == not @is_well_formed(action)
+  claim before Polynomial.new(_, _) { @is_well_formed(action) }
+  claim before combination(_, _) { @is_well_formed(action) }
+
+  // These are Norton's conditions, and it asks for no others.
+  // - What a combination, a polynomial, a reduction and a spin work out is only tested.
+  claim succeeds
+    == (@is_well_formed(action)
+      and factor.degree() <= action.dimension
+      and factor.is_irreducible()
+      and Subspace.of(singular).free.size == factor.degree()
+      and has_zero_product(@vector, singular)
+      and has_zero_product(@covector, singular.transposed())
+      and spin(action, element, factor, @vector).is_everything()
+      and spin_dual(action, element, factor, @covector).is_everything())
+
   if not @fits(action) { fail :malformed }
 
   factor = Polynomial.new(action.field, @polynomial)
@@ -54,7 +75,13 @@ pub fn Certificate.check(self, action: Representation) fails Gap {
 }
 
 fn Certificate.is_sent_to_zero(self, singular: Matrix) -> Bool {
-  @vector.times(singular).is_zero() and @covector.times(singular.transposed()).is_zero()
+  sends_to_zero(singular, @vector) and sends_to_zero(singular.transposed(), @covector)
+}
+
+fn sends_to_zero(matrix: Matrix, rows: Matrix) -> Bool {
+  claim result == has_zero_product(rows, matrix)
+
+  rows.times(matrix).is_zero()
 }
 
 // A vector's images under the element are in its spin anyway, and starting with them saves rounds.
@@ -128,6 +155,9 @@ internal fn norton_test(
 }
 
 fn Certificate.fits(self, action: Representation) -> Bool {
+  claim result == @is_well_formed(action)
+  claim never panics
+
   @steps.all(step => step.fits(action))
     and @polynomial.all(coefficient => coefficient < action.field.order)
     and @vector.has_shape(action.field, 1, action.dimension)
@@ -142,6 +172,28 @@ internal fn for_a_line(action: Representation) -> Certificate {
   certificate = Certificate { steps: [], polynomial: [0, 1], vector: one, covector: one }
   certificate.check(action) catch gap { panic("that isn't a line: {gap}") }
   certificate
+}
+
+// The claims are written in terms of these definitions, which are never compiled.
+
+pub spec fn Certificate.is_well_formed(self, action: Representation) -> Bool {
+  @vector.has_shape(action.field, 1, action.dimension)
+    and @covector.has_shape(action.field, 1, action.dimension)
+    and (every coefficient in @polynomial { coefficient < action.field.order })
+    and every step in @steps {
+      weigh(step.left, action) and weigh(step.right, action) and weigh(step.added, action)
+    }
+}
+
+spec fn weigh(weights: [u8], action: Representation) -> Bool {
+  weights.size == action.generators.size + 1
+    and every weight in weights { weight < action.field.order }
+}
+
+spec fn has_zero_product(left: Matrix, right: Matrix) -> Bool {
+  every row in 0..left.rows, column in 0..right.columns {
+    left.product_entry(right, row, column) == 0
+  }
 }
 
 // Says that `check` runs to its end: it doesn't fail, panic or loop forever.

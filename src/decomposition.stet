@@ -1,4 +1,7 @@
 // The result of splitting, and the check of it. Nothing here depends on how it was found.
+part proofs/forms
+
+import ./cell { wrapped }
 import ./certificate { Certificate, Gap }
 import ./matrix { Matrix }
 import ./representation { Representation }
@@ -64,17 +67,7 @@ pub fn Decomposition.subspace(self, count: Int) -> Matrix {
 
 // Returns only if this is a true decomposition of `whole`, and each certificate in it is sound.
 pub fn Decomposition.check(self, whole: Representation) fails Flaw {
-  claim if succeeds { share_out(@pieces, whole) }
-  claim if succeeds {
-    @basis.times(@inverse) == Matrix.identity(whole.field, whole.dimension)
-  }
-
-  claim if succeeds {
-    every index, generator in whole.generators {
-      check_blocks(@basis.times(generator).times(@inverse), @pieces, index) succeeds
-    }
-  }
-
+  claim if succeeds { @is_well_formed(whole) and @is_true_of(whole) }
   claim if succeeds {
     every piece in @pieces {
       if piece.verdict is :irreducible(certificate) { certificate.check(piece.action) succeeds }
@@ -82,7 +75,7 @@ pub fn Decomposition.check(self, whole: Representation) fails Flaw {
   }
 
   // It refuses nothing else.
-  claim if check_form(self, whole) succeeds and are_certified(@pieces) { succeeds }
+  claim if @is_well_formed(whole) and @is_true_of(whole) and are_certified(@pieces) { succeeds }
 
   check_form(self, whole)
   for index, piece in @pieces {
@@ -94,26 +87,49 @@ pub fn Decomposition.check(self, whole: Representation) fails Flaw {
 
 // Checks everything but the certificates.
 pub fn check_form(found: Decomposition, whole: Representation) fails Flaw {
-  claim if succeeds { share_out(found.pieces, whole) }
+  claim succeeds == (found.is_well_formed(whole) and found.is_true_of(whole))
 
-  Decomposition { basis, inverse, pieces } = found
-  check_shapes(pieces, whole)
+  // Malformed evidence never gets as far as arithmetic, which might panic on it.
+  claim before multiply_to_one(_, _) { found.is_well_formed(whole) }
+  claim before check_generator(_, _, _) { found.is_well_formed(whole) }
 
-  (field, size) = (whole.field, whole.dimension)
-  if not basis.has_shape(field, size, size) { fail :bad_basis }
-  if not inverse.has_shape(field, size, size) { fail :bad_basis }
-  if basis.times(inverse) != Matrix.identity(field, size) { fail :bad_basis }
+  check_shapes(found, whole)
+  if not multiply_to_one(found.basis, found.inverse) { fail :bad_basis }
 
   for index, generator in whole.generators {
-    check_blocks(basis.times(generator).times(inverse), pieces, index)
+    invariant every done in 0..index { found.reveals(whole.generators[done], done) }
+
+    check_generator(found, generator, index)
   }
 }
 
-fn check_shapes(pieces: [Piece], whole: Representation) fails Flaw {
-  claim succeeds == share_out(pieces, whole)
+fn multiply_to_one(basis: Matrix, inverse: Matrix) -> Bool {
+  proved require inverse.columns == basis.rows
+  claim result == are_inverses(basis, inverse)
+
+  (product, one) = (basis.times(inverse), Matrix.identity(basis.field, basis.rows))
+  proof matrix.equal_means_same_entries(product, one)
+  product == one
+}
+
+fn check_generator(found: Decomposition, generator: Matrix, index: Int) fails Flaw {
+  proved require found.basis.rows == total(found.pieces), found.inverse.columns == found.basis.rows
+  proved require every piece in found.pieces { 0 <= index < piece.action.generators.size }
+  claim succeeds == found.reveals(generator, index)
+
+  images = found.basis.times(generator)
+  form = images.times(found.inverse)
+  proof form_is_schoolbook(found, generator, images, form)
+  proof form_reveals(found, generator, form, index)
+  check_blocks(form, found.pieces, index)
+}
+
+fn check_shapes(found: Decomposition, whole: Representation) fails Flaw {
+  claim succeeds == found.is_well_formed(whole)
+  claim never panics
 
   var remaining = whole.dimension
-  for index, piece in pieces {
+  for index, piece in found.pieces {
     action = piece.action
     is_alike = action.field == whole.field and action.generators.size == whole.generators.size
     if action.dimension == 0 or not is_alike { fail :misshapen_piece(index) }
@@ -122,32 +138,35 @@ fn check_shapes(pieces: [Piece], whole: Representation) fails Flaw {
   }
 
   if remaining != 0 { fail :wrong_total }
+
+  (field, size) = (whole.field, whole.dimension)
+  if not found.basis.has_shape(field, size, size) { fail :bad_basis }
+  if not found.inverse.has_shape(field, size, size) { fail :bad_basis }
 }
 
 // `form` is the generator with this index, in the new basis.
 fn check_blocks(form: Matrix, pieces: [Piece], generator: Int) fails Flaw {
   proved require form.rows == total(pieces), form.columns == form.rows
   proved require every piece in pieces { 0 <= generator < piece.action.generators.size }
-
-  // No piece's rows lead into a later piece, so the first few pieces always make up a subspace that
-  // the generator preserves.
-  claim if succeeds {
-    every index, piece in pieces {
-      has_zeros_beside(form, total(pieces[..index]), piece.action.dimension)
-        and has_block(form, total(pieces[..index]), piece.action.generators[generator])
-    }
-  }
+  claim succeeds == every index in 0..pieces.size { has_piece(form, pieces, index, generator) }
 
   var start = 0
   for index, piece in pieces {
     invariant start == total(pieces[..index])
+    invariant every done in 0..index { has_piece(form, pieces, done, generator) }
 
-    size = piece.action.dimension
-    if not has_zeros_beside(form, start, size) { fail :not_preserved(index, generator) }
-    if not has_block(form, start, piece.action.generators[generator]) {
+    (size, block) = (piece.action.dimension, piece.action.generators[generator])
+    if not has_zeros_beside(form, start, size) {
+      prove not has_piece(form, pieces, index, generator)
+      fail :not_preserved(index, generator)
+    }
+
+    if not has_block(form, start, block) {
+      prove not has_piece(form, pieces, index, generator)
       fail :wrong_block(index, generator)
     }
 
+    prove has_piece(form, pieces, index, generator)
     start += size
   }
 }
@@ -186,6 +205,70 @@ spec fn share_out(pieces: [Piece], whole: Representation) -> Bool {
       and piece.action.field == whole.field
       and piece.action.generators.size == whole.generators.size
   }
+}
+
+// Says that the basis is invertible, and turns each original matrix into the pieces'.
+pub spec fn Decomposition.is_true_of(self, whole: Representation) -> Bool {
+  opaque
+
+  are_inverses(@basis, @inverse)
+    and every index, generator in whole.generators { @reveals(generator, index) }
+}
+
+spec fn are_inverses(basis: Matrix, inverse: Matrix) -> Bool {
+  opaque
+
+  every row in 0..basis.rows, column in 0..basis.rows {
+    basis.product_entry(inverse, row, column) == Int(row == column)
+  }
+}
+
+// Returns an entry of `basis * original * inverse`.
+spec fn Decomposition.in_new_basis(self, original: Matrix, row: Int, column: Int) -> Int {
+  opaque
+
+  wrapped(
+    @basis.field,
+    range_list(0, original.columns)
+      .sum(inner => @basis.product_entry(original, row, inner) * @inverse.entry(inner, column)),
+  )
+}
+
+// Says that in the new basis, the original matrix with this index shows every piece.
+spec fn Decomposition.reveals(self, original: Matrix, generator: Int) -> Bool {
+  opaque
+
+  every index in 0..@pieces.size { @shows(original, index, generator) }
+}
+
+spec fn Decomposition.shows(self, original: Matrix, index: Int, generator: Int) -> Bool {
+  opaque
+
+  shows_piece(@pieces, index, generator, (row, column) => @in_new_basis(original, row, column))
+}
+
+// Says that a piece's rows have its matrix on the diagonal, and only zeros to the right of that. So
+// they never lead into a later piece, and the first few pieces make up a preserved subspace.
+spec fn shows_piece(
+  pieces: [Piece],
+  index: Int,
+  generator: Int,
+  entry: fn(Int, Int) -> Int,
+) -> Bool {
+  block = pieces.get(index)?.action.generators.get(generator) else return false
+  start = total(pieces[..index])
+  end = start + block.rows
+  (every row in start..end, column in end..total(pieces) { entry(row, column) == 0 })
+    and every row in 0..block.rows, column in 0..block.rows {
+      entry(start + row, start + column) == block.entry(row, column)
+    }
+}
+
+// Says that every size and field fits, apart from those in certificates.
+pub spec fn Decomposition.is_well_formed(self, whole: Representation) -> Bool {
+  share_out(@pieces, whole)
+    and @basis.has_shape(whole.field, whole.dimension, whole.dimension)
+    and @inverse.has_shape(whole.field, whole.dimension, whole.dimension)
 }
 
 pub spec fn are_certified(pieces: [Piece]) -> Bool {

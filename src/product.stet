@@ -5,9 +5,7 @@ part of matrix
 pub fn Matrix.times(self, right: Matrix) -> Matrix {
   require right.field == @field, right.rows == @columns
   claim result.has_shape(@field, @rows, right.columns)
-  claim every row in 0..@rows, column in 0..right.columns {
-    result.entry(row, column) == wrapped(@field, @products(right, row, column).sum())
-  }
+  claim result.is_product(self, right)
 
   if right.is_sparse_beside(self) {
     if not right.is_identity() { return @transposed_product(right).transposed() }
@@ -18,6 +16,17 @@ pub fn Matrix.times(self, right: Matrix) -> Matrix {
   var product = Matrix.zero(@field, @rows, right.columns)
   product.add_product(self, right)
   product
+}
+
+pub spec fn Matrix.is_product(self, left: Matrix, right: Matrix) -> Bool {
+  @has_shape(left.field, left.rows, right.columns)
+    and every row in 0..@rows, column in 0..@columns {
+      @entry(row, column) == left.product_entry(right, row, column)
+    }
+}
+
+pub spec fn Matrix.product_entry(self, right: Matrix, row: Int, column: Int) -> Int {
+  wrapped(@field, @products(right, row, column).sum())
 }
 
 // Returns the numbers that the schoolbook adds up for one entry of a product.
