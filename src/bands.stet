@@ -131,10 +131,7 @@ fn Matrix.apply_in_shares<W: Work>(
     prove strip < end and at == (strip - first) * length
     prove from + at == shape.offset(window.strip + strip, 0)
     proof band_is_ready(shape, original, window, strip)
-    prove cells[top..bottom] == shape.band_of(original, window, strip)
     edit_in_shares(work, field, strip, edit cells[top..bottom], share)
-    prove shape.band_of(before, window, strip) == shape.band_of(original, window, strip)
-    prove shape.band_of(blocks, window, strip) == cells[top..bottom]
     proof band_is_edited(shape, original, before, blocks, work, window, first, strip)
   })
 }

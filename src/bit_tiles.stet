@@ -14,15 +14,12 @@ simd fn add_bit_tile<depth, tables>(
 
   size = 1 << depth
   for index in 0..tables {
-    invariant every done in 0..index { tile.has_table(lines, done * size, done) }
-
     spec before = lines
     fill_bit_table<depth>(edit lines[index * size..(index + 1) * size], rows, index)
     proof table_is_filled(tile, before, lines, 0, size, index)
   }
 
   for row in 0..sums.size {
-    invariant every later in row..sums.size { sums[later] == (old sums)[later] }
     invariant tile.is_added(sums, old sums, picks.low, picks.high, row)
 
     var sum = sums[row]
@@ -71,6 +68,7 @@ inline fn fill_bit_table<depth>(edit lines: [Block], rows: [Block], index: Size)
 
   // In a Gray code, each step changes one digit.
   for step in 0..1 << (depth - 4) {
+    // `high` is the sum of the rows that the last step's code picked.
     invariant tile.is_line(index, 16 * gray(max(step - 1, 0)), single(high))
     invariant every pick in 0..lines.size {
       if gray_step(pick / 16) < step { tile.is_line(index, pick, single(lines[pick])) }
@@ -91,7 +89,6 @@ inline fn fill_bit_table<depth>(edit lines: [Block], rows: [Block], index: Size)
     }
 
     first = 16 * (step ^ (step >> 1))
-    prove first == 16 * gray(step)
     put_sixteen(edit lines[first..first + 16], lows, high)
     prove every pick in first..first + 16 { tile.is_line(index, pick, single(lines[pick])) } by {
       halves_add_up(depth, pick - first, gray(step))
@@ -116,12 +113,11 @@ inline fn sixteen_combinations<depth>(rows: [Block], index: Size) -> [Block; 16]
   claim every pick in 0..16 { tile.is_line(index, pick, single(result[pick])) }
 
   var lows = [zero_block; 16]
-  proof zero_line(tile, index)
   for low in 1..16 {
     invariant every pick in 0..low { tile.is_line(index, pick, single(lows[pick])) }
 
     (rest, place) = (low & (low - 1), low.trailing_zeros())
-    prove 0 <= rest < low and place < 4 and low == rest ^ (1 << place) by { cases low }
+    prove 0 <= rest < low and place < 4 and low == rest ^ (1 << place)
     var line = lows[rest]
     block.add_bits(edit line, block_or_zero(rows, index * depth + place))
     proof bit_is_flipped(tile, index, line, lows[rest], rest, place)

@@ -252,11 +252,7 @@ pub inline fn Remainders.pack(self, even: Bytes, odd: Bytes, most: Int) -> Block
   }
 
   var packed = [u8(0); 64]
-  for lane in 0..64 {
-    invariant every done in 0..lane { @packs(packed[done], even[done], odd[done], most) }
-
-    packed[lane] = @pack_two(even[lane], odd[lane], most)
-  }
+  for lane in 0..64 { packed[lane] = @pack_two(even[lane], odd[lane], most) }
 
   prove every lane in 0..64 {
     even[lane] == sum_at(even, odd, 2 * lane) and odd[lane] == sum_at(even, odd, 2 * lane + 1)
@@ -299,13 +295,8 @@ pub simd fn add_scaled_cells(field: Field, edit target: [Block], source: [Block]
 
   match field {
     :gf2 => for at in 0..target.size {
-      invariant target.size == source.size
-        and every later in at..target.size { target[later] == (old target)[later] }
-      invariant are_sums(field, target, old target, factor, source, at)
-
       var sum = target[at]
       add_bits(edit sum, source[at])
-      prove is_sum(field, single(sum), single(target[at]), factor, single(source[at]))
       target[at] = sum
     }
     :gf3 => for at in 0..target.size / 2 {
@@ -327,8 +318,6 @@ pub simd fn add_scaled_cells(field: Field, edit target: [Block], source: [Block]
     :gf5 | :gf7 | :gf11 | :gf13 => {
       (order, multiples) = (field.order, field.multiples()[factor])
       for at in 0..target.size {
-        invariant target.size == source.size
-          and every later in at..target.size { target[later] == (old target)[later] }
         invariant are_sums(field, target, old target, factor, source, at)
 
         scaled = map_nibbles(source[at], multiples)

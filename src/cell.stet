@@ -141,12 +141,11 @@ pub proof fn factor_may_wrap(field: Field, start: Int, factor: Int, entry: Int) 
     == wrapped(field, start + factor * entry)
 
   turns = factor.floor_div(Int(field.order))
-  multiply_both_sides(factor, wrapped(field, factor) + turns * field.order, entry)
   whole_turns(field, start + wrapped(field, factor) * entry, turns * entry)
 }
 
 pub proof fn whole_turns(field: Field, number: Int, turns: Int) {
-  claim wrapped(field, number + turns * field.order) == wrapped(field, number) by { cases field }
+  claim wrapped(field, number + turns * field.order) == wrapped(field, number)
 }
 
 pub proof fn entries_of_sums(
@@ -173,26 +172,12 @@ pub proof fn entries_of_sums(
   claim every row in 0..count_of(field, sums), at in 0..width_of(field) {
     entry_in(field, sums, row, at)
       == wrapped(field, entry_in(field, cells, row, at) + factor * entry_in(field, added, row, at))
-  } by {
-    cell_is_reduced(field, cells, row)
-    cell_is_reduced(field, added, row)
-    prove is_sum(
-      field,
-      cell_at(field, sums, row),
-      cell_at(field, cells, row),
-      factor,
-      cell_at(field, added, row),
-    )
   }
 }
 
 pub proof fn cell_is_reduced(field: Field, cells: [Block], row: Int) {
   require are_reduced(field, cells)
   claim is_reduced(field, cell_at(field, cells, row))
-
-  prove every at in 0..width_of(field) {
-    entry_of(field, cell_at(field, cells, row), at) == entry_in(field, cells, row, at)
-  }
 }
 
 pub proof fn sums_agree(field: Field, a: Int, like_a: Int, b: Int, like_b: Int) {

@@ -151,14 +151,11 @@ CopyColumns is Work {
       }
 
       run = runs[index]
-      proof selection.gap_has_no_index(runs, index, run.place)
       if run.place >= left + width { return }
       (start, end) = (max(run.place - left, 0), min(run.place + run.count - left, width))
       proof selection.indexes_of_run(runs, index, runs.size)
       copy_run(edit cells, start, end, @source, @first + top, run.start + left - run.place)
     }
-
-    proof selection.gap_has_no_index(runs, runs.size, left + width)
   }
 }
 
@@ -179,14 +176,6 @@ fn copy_run(edit cells: [Block], start: Size, end: Int, source: Matrix, top: Siz
   var to = start
   while to < end {
     invariant start <= to <= max(start, end)
-    invariant every row in 0..count_of(field, cells), at in 0..width_of(field) {
-      entry_in(field, cells, row, at)
-        == if start <= at < to {
-          source.entry(top + row, at + offset)
-        } else {
-          entry_in(field, old cells, row, at)
-        }
-    }
 
     (strip, from) = place_of_column(field, to + offset)
     count = min(end - to, 8 * word_width(field) - from)
@@ -225,7 +214,6 @@ inline fn copy_entries(
         entry_in(field, old target, row, at)
       }
   } by {
-    cases field is :gf2, field is :gf3
     if field.order > 3 {
       bits_of_nibble(target[row], at)
       if to <= at < to + count {
@@ -256,7 +244,6 @@ simd fn copy_bits(edit target: [Block], source: [Block], from: Size, to: Size, c
   block.add_bits(edit mask, low_bits(to))
   rotation = Rotation(if from >= to { from - to } else { from + 512 - to })
   for index in 0..target.size {
-    invariant every row in index..target.size { target[row] == (old target)[row] }
     invariant every row in 0..index, at in 0..512 {
       bit_of(target[row], at)
         == if to <= at < to + count {
@@ -326,10 +313,6 @@ inline fn shuffled(words: Block, choices: Bytes) -> Block {
   for lane in 0..64 { chosen[lane] = bytes[Int(choices[lane] & 63)] }
   moved = block.block_of(chosen)
   prove every lane in 0..8 { moved[lane] == words[(lane + skipped) % 8] } by {
-    prove every at in 0..8 {
-      (8 * lane + at + 8 * skipped) % 64 == 8 * ((lane + skipped) % 8) + at
-    }
-
     block.same_bytes_make_same_word(chosen, moved, lane, bytes, words, (lane + skipped) % 8)
   }
 

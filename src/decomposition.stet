@@ -96,11 +96,7 @@ pub fn check_form(found: Decomposition, whole: Representation) fails Flaw {
   check_shapes(found, whole)
   if not multiply_to_one(found.basis, found.inverse) { fail :bad_basis }
 
-  for index, generator in whole.generators {
-    invariant every done in 0..index { found.reveals(whole.generators[done], done) }
-
-    check_generator(found, generator, index)
-  }
+  for index, generator in whole.generators { check_generator(found, generator, index) }
 }
 
 fn multiply_to_one(basis: Matrix, inverse: Matrix) -> Bool {
@@ -153,7 +149,6 @@ fn check_blocks(form: Matrix, pieces: [Piece], generator: Int) fails Flaw {
   var start = 0
   for index, piece in pieces {
     invariant start == total(pieces[..index])
-    invariant every done in 0..index { has_piece(form, pieces, done, generator) }
 
     (size, block) = (piece.action.dimension, piece.action.generators[generator])
     if not has_zeros_beside(form, start, size) {

@@ -13,7 +13,7 @@ import parallel
 import ./block { Block, Bytes, Remainders, byte_of, entry_bits, planes, sum_at, zero_block }
 import ./cell {
   Cell, are_reduced, bit_of, block_at, blocks_for, cell_at, count_of, entry_in, entry_of, fit,
-  is_packed, is_reduced, is_sum, pair, single, sums_agree, nibble_of, width_of, wrapped, zero_cell,
+  is_packed, is_reduced, is_sum, nibble_of, pair, single, sums_agree, width_of, wrapped, zero_cell,
 }
 import ./field { Field }
 import ./selection { Run, Selection, are_in_order, end_of, index_among, index_at }
@@ -108,7 +108,6 @@ pub fn Matrix.zero(field: Field, rows: Size, columns: Size) -> Matrix {
   claim every row in 0..rows, column in 0..columns { result.entry(row, column) == 0 }
 
   blocks = List.filled(strips_for(field, columns) * rows * planes(field), zero_block)
-  proof zeros_are_packed(Shape { field, rows, columns }, blocks)
   Matrix { field, rows, columns, blocks }
 }
 

@@ -16,16 +16,11 @@ simd fn add_nibble_tile<order, size>(
   claim tile.is_added(sums, old sums, picks.low, picks.high, sums.size)
 
   for index in 0..16 {
-    invariant every done in 0..index { tile.has_table(lines, done * size, done) }
-
-    spec before = lines
     fill_nibble_table<order, size>(edit lines[index * size..(index + 1) * size], rows, index, field)
-    proof table_is_filled(tile, before, lines, 0, size, index)
   }
 
   remainders = Remainders(field)
   for row in 0..sums.size {
-    invariant every later in row..sums.size { sums[later] == (old sums)[later] }
     invariant tile.is_added(sums, old sums, picks.low, picks.high, row)
 
     (even, odd) = add_up_lines<order, size>(sums[row], lines, picks, row)
@@ -90,8 +85,6 @@ inline fn add_up_lines<order, size>(
 
     line = lines[index * size + picks.at(row, index)]
     proof one_picked_line(lines, size, picks.low[row], picks.high[row], index)
-    prove line == picked[index]
-    proof line_is_below(start, picked, order, index)
     add_without_carries(edit sum, line)
   }
 
@@ -136,6 +129,7 @@ inline fn add_both_ways(edit even: Bytes, edit odd: Bytes, nibbles: Block) {
 inline fn unmixed(even: Bytes, odd: Bytes) -> (Bytes, Bytes) {
   claim every at in 0..128 { sum_at(result.0, result.1, at) == mixed_sum(even, odd, at) }
 
+  // Each byte's high half is now the next byte's low half, except at the end of a word.
   next = down_a_nibble(block.block_of(even))
   prove every lane in 0..64 {
     next[lane] / 16 == if lane % 8 == 7 { 0 } else { even[lane + 1] % 16 }
@@ -196,8 +190,6 @@ inline fn fill_nibble_table<order, size>(
 
   for low in 0..order { lines[low] = lows[low] }
   for high in 1..size / order {
-    invariant tile.has_lines(lines, index, high * order)
-
     var added = block.scaled_nibbles(field, block_or_zero(rows, row + 16), high % order)
     proof multiple_is_line(tile, index, added, high % order, 1)
     if high >= order {
@@ -216,7 +208,6 @@ inline fn fill_nibble_table<order, size>(
       )
     }
 
-    prove if are_reduced(field, rows) { tile.is_line(index, high * order, single(added)) }
     for low in 0..order {
       invariant tile.has_lines(lines, index, high * order + low)
 

@@ -112,7 +112,6 @@ PackRows is Work {
     (field, depth, width) = (@field, planes(@field), 8 * word_width(@field))
     (first, end) = (strip * width, min((strip + 1) * width, @columns))
     for row in 0..cells.size / depth {
-      invariant cells.size == old cells.size
       invariant if @shape().may_have(old cells, strip) {
         every y in 0..count_of(field, cells), at in 0..width_of(field) {
           entry_in(field, cells, y, at)
@@ -166,9 +165,6 @@ simd fn pack_if_small(field: Field, edit cell: [Block], numbers: [Int]) -> Bool 
 
   whole = numbers.size / 64
   for part in 0..whole {
-    invariant starts_with(field, cell, numbers, 64 * part)
-    invariant keeps_zeros(field, old cell, cell, numbers.size)
-
     chunk = numbers.chunk(part, 64)
     if not are_small(field, chunk) { return false }
     pack_part(field, edit cell, part, reduced(field, chunk))
@@ -177,7 +173,6 @@ simd fn pack_if_small(field: Field, edit cell: [Block], numbers: [Int]) -> Bool 
   if numbers.size % 64 > 0 {
     var padded = [0; 64]
     padded[..numbers.size % 64].copy_from(numbers[64 * whole..])
-    prove every at in 0..64 { padded[at] == (numbers.get(64 * whole + at) else 0) }
     if not are_small(field, padded) { return false }
     pack_part(field, edit cell, whole, reduced(field, padded))
   }
@@ -195,12 +190,7 @@ inline fn are_small(field: Field, numbers: [Int]) -> Bool {
   claim result == every number in numbers { is_small(field, number) }
 
   var bits = 0
-  for lane in 0..64 {
-    invariant (0 <= bits < 256) == every done in 0..lane { is_small(field, numbers[done]) }
-
-    proof both_are_bytes(bits, raised(field, numbers[lane]))
-    bits |= raised(field, numbers[lane])
-  }
+  for lane in 0..64 { bits |= raised(field, numbers[lane]) }
 
   0 <= bits < 256
 }
@@ -265,11 +255,9 @@ inline fn put_marks(edit plane: Block, part: Size, entries: Bytes, marked: u8) {
   }
 
   var word: u64 = 0
-  proof zero_has_no_bits()
   for lane in 0..64 {
     invariant every at in 0..64 { has_bit(word, at) == (at < lane and entries[at] == marked) }
 
-    proof set_bit_if(word, lane, entries[lane] == marked)
     word |= if entries[lane] == marked { u64(1) << lane } else { 0 }
   }
 
@@ -352,9 +340,6 @@ internal simd fn Matrix.entries_of(self, row: Int) -> List<u8> {
   var entries = List<u8>()
   entries.reserve_exact(@columns.round_up(64))
   for part in 0..@columns.ceil_div(64) {
-    invariant entries.size == 64 * part
-      and every column, entry in entries { entry == @entry(row, column) }
-
     (strip, place) = place_of_part(@field, part)
     entries.extend(unpack_part(@field, @band(strip, row, row + 1), place))
   }
@@ -376,23 +361,15 @@ inline fn unpack_part(field: Field, cell: [Block], part: Size) -> Bytes {
   if entry_bits(field) == 1 {
     (ones, twos) = (cell[0][part], if field is :gf3 { cell[1][part] } else { 0 })
     for lane in 0..64 {
-      invariant every at in 0..lane {
-        entries[at] == Int(has_bit(ones, at)) + 2 * Int(has_bit(twos, at))
-      }
-
       one: u8 = if (ones >> lane) & 1 == 1 { 1 } else { 0 }
       entries[lane] = if (twos >> lane) & 1 == 1 { one + 2 } else { one }
     }
-
-    proof zero_has_no_bits()
   } else {
     var pairs = [u8(0); 32]
     words = cell[0][4 * part..4 * part + 4]
     for lane in 0..4 { pairs.store_le64(8 * lane, words[lane]) }
     proof nibbles_of_half(cell[0], part, pairs)
     for lane in 0..32 {
-      invariant every at in 0..2 * lane { entries[at] == nibble_among(pairs, at) }
-
       (entries[2 * lane], entries[2 * lane + 1]) = (pairs[lane] & 15, pairs[lane] >> 4)
     }
   }

@@ -107,7 +107,6 @@ fn Matrix.of_strip(field: Field, columns: Size, take cells: List<Block>) -> Matr
 
   if not are_packed(field, cells, columns) { panic("elimination has a bug: it made a bad cell") }
   rows = cells.size / planes(field)
-  proof strip_is_packed(Shape { field, rows, columns }, cells)
   Matrix { field, rows, columns, blocks: cells }
 }
 
@@ -120,8 +119,6 @@ simd fn are_packed(field: Field, cells: [Block], columns: Size) -> Bool {
   (used, remainders) = (low_bits(columns * entry_bits(field)), field.multiples()[1])
   depth = planes(field)
   for row in 0..cells.size / depth {
-    invariant every done in 0..row { is_packed(field, cell_at(field, cells, done), columns) }
-
     (first, last) = (cells[row * depth], cells[(row + 1) * depth - 1])
     var stray = zero_block
     for lane in 0..8 {

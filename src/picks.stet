@@ -7,10 +7,7 @@ type Picks { low: [u64], high: [u64] } where low.size == high.size
 
 inline fn Picks.at(self, row: Int, index: Int) -> u8 {
   require 0 <= row < @low.size, 0 <= index < 16
-  claim result
-      == if index < 8 { byte_of(@low[row], index) } else { byte_of(@high[row], index - 8) } by {
-    cases index
-  }
+  claim result == if index < 8 { byte_of(@low[row], index) } else { byte_of(@high[row], index - 8) }
 
   u8.wrap((if index < 8 { @low[row] } else { @high[row] }) >> (8 * (index % 8)))
 }
@@ -44,19 +41,11 @@ simd fn make_picks(edit picks: [u64], words: [WordColumn; 3], tiling: Tiling) {
 
   half = picks.size / 2
   for group in 0..half / 8 {
-    invariant every row in 0..8 * group {
-      tiling.form().spells(picks[row], picks[half + row], words_of_row(tiling.field, words, row))
-    }
-
     top = 8 * group
     (low, high) = match tiling.field {
       :gf2 => bit_picks(words, top, tiling.depth)
       :gf3 => trit_picks(words, top, tiling.depth)
       :gf5 | :gf7 | :gf11 | :gf13 => nibble_picks(tiling.field, words, top, tiling.depth)
-    }
-
-    prove every row in top..top + 8 {
-      tiling.form().spells(low[row - top], high[row - top], words_of_row(tiling.field, words, row))
     }
 
     picks[top..top + 8].copy_from(low)

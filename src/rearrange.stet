@@ -39,9 +39,6 @@ fn Matrix.above(self, other: Matrix) -> Matrix {
   var blocks = List<Block>()
   blocks.reserve_exact(@blocks.size + other.blocks.size)
   for strip in 0..@strips() {
-    invariant blocks.size == shape.offset(strip, 0)
-    invariant shape.follows(blocks, strip, 0, (y, x) => stacked(self, other, y, x))
-
     (upper, lower) = (@band(strip, 0, @rows), other.band(strip, 0, other.rows))
     proof band_is_added(shape, blocks, upper, strip, 0, @rows, (y, x) => stacked(self, other, y, x))
     blocks.extend(upper)
@@ -73,7 +70,6 @@ internal fn Matrix.rows_at(self, chosen: Selection) -> Matrix {
   blocks.reserve_exact(@strips() * chosen.size * planes(@field))
   for strip in 0..@strips() {
     invariant blocks.size == shape.offset(strip, 0)
-    invariant shape.follows(blocks, strip, 0, (y, x) => @entry(index_at(runs, y), x))
 
     for index, run in runs {
       invariant blocks.size == shape.offset(strip, end_of(runs, index))

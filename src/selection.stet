@@ -152,14 +152,3 @@ pub proof fn indexes_of_run(runs: [Run], index: Int, count: Int) {
 
   if index < count - 1 { indexes_of_run(runs, index, count - 1) }
 }
-
-pub proof fn gap_has_no_index(runs: [Run], count: Int, end: Int) {
-  require are_in_order(runs),
-    0 <= count <= runs.size,
-    count == runs.size or end <= runs[count].place
-  claim every place in end_of(runs, count)..end { index_at(runs, place) == -1 }
-
-  prove every run in runs {
-    run.place + run.count <= end_of(runs, count) or run.place >= end
-  }
-}

@@ -131,7 +131,6 @@ simd fn add_terms_to_band(
     }
 
     terms = left.terms[left.starts[top + row]..left.starts[top + row + 1]]
-    prove terms == terms_at(left.terms, left.starts, top + row)
     match field {
       :gf2 => sums[row] = plus_bit_terms(sums[row], terms, right)
       :gf3 => (sums[2 * row], sums[2 * row + 1]) =
@@ -160,8 +159,6 @@ inline fn plus_bit_terms(start: Block, terms: [Term], right: [Block]) -> Block {
 
   var sum = start
   for done, term in terms {
-    invariant has_gained(:gf2, single(sum), single(start), terms[..done], right)
-
     spec before = sum
     block.add_bits(edit sum, right[term / 16])
     proof term_is_gained(:gf2, single(sum), single(before), single(start), terms, done, right)
@@ -189,13 +186,6 @@ inline fn plus_trit_terms(
     (at, is_doubled) = (term / 16 * 2, term / 2 % 2)
     spec before = pair(ones, twos)
     block.add_trits(edit ones, edit twos, right[at + is_doubled], right[at + 1 - is_doubled])
-    prove is_doubled == term % 16 - 1
-    proof block.trits_are_summed(
-      pair(ones, twos),
-      before,
-      term % 16,
-      cell_at(:gf3, right, term / 16),
-    )
     proof term_is_gained(:gf3, pair(ones, twos), before, start, terms, done, right)
   }
 
@@ -217,9 +207,6 @@ inline fn plus_nibble_terms(
 
   var sum = start, done = 0
   while done < terms.size {
-    invariant 0 <= done <= terms.size
-      and has_gained(field, single(sum), single(start), terms[..done], right)
-
     end = min(done + terms_in_a_byte, terms.size)
     spec before = sum
     sum = plus_nibble_batch(field, remainders, sum, terms[done..end], right)

@@ -27,7 +27,7 @@ fn Tiling.new(field: Field, depth: Size) -> Tiling {
   require depths(field).has(depth)
 
   prove Tables { field, depth }.are_known()
-  prove Int(field.order).power(depth) == Tables { field, depth }.lines() by { cases field, depth }
+  prove Int(field.order).power(depth) == Tables { field, depth }.lines()
   words = if entry_bits(field) == 4 { depth } else if depth == 8 { 2 } else { 1 }
   height = words * word_width(field)
   Tiling {
@@ -167,6 +167,7 @@ AddTiles is Work {
 
   fn edit_band(self, strip: Size, top: Size, edit sums: [Block], edit lines: List<Block>) {
     for done, words in @picks {
+      // The sums hold their share of the product, as far as the tiles before this one go.
       invariant @has_added(sums, old sums, strip, top, done)
 
       start = (@first + done) * @tiling.height

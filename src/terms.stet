@@ -85,14 +85,8 @@ simd fn Matrix.terms(self) -> Terms {
     invariant every done in 0..row { @has_terms(:by_rows, done, terms_at(terms, starts, done)) }
 
     @list_terms(row, 0, @strips(), edit own)
-    prove @has_terms(:by_rows, row, own)
-    spec before = Terms { terms, starts }
     terms.extend(own)
     starts[row + 1] = terms.size
-    prove terms_at(terms, starts, row) == own
-    prove every done in 0..row {
-      terms_at(terms, starts, done) == terms_at(before.terms, before.starts, done)
-    }
   }
 
   Terms { terms, starts }
@@ -108,6 +102,7 @@ inline fn Matrix.list_terms(self, row: Size, first: Size, end: Size, edit terms:
 
   terms.clear()
   for strip in first..end {
+    // The terms so far spell out the row's entries in the earlier strips, and nothing else.
     invariant have_factors(@field, terms)
     invariant every index: Size {
       weight(terms, index)
@@ -129,11 +124,8 @@ inline fn push_terms(edit terms: List<Term>, field: Field, cell: [Block], strip:
         } else {
           0
         }
-  } by {
-    factors_make_entry(field, cell, index - first_column(field, strip))
   }
 
-  proof factors_are_reduced(field, cell)
   push_plane(edit terms, field, cell[0], strip, 0)
   if field is :gf3 { push_plane(edit terms, field, cell[1], strip, 1) }
 }
@@ -151,7 +143,6 @@ inline fn push_plane(edit terms: List<Term>, field: Field, words: Block, strip: 
 
   var lanes = nonzero_lanes(words)
   while lanes != 0 {
-    invariant lanes < 256 and have_factors(field, terms)
     invariant every index: Size {
       weight(terms, index)
         == weight(old terms, index)
@@ -193,7 +184,6 @@ inline fn push_word(edit terms: List<Term>, field: Field, word: u64, first: Size
   if entry_bits(field) == 1 {
     var rest = word
     while rest != 0 {
-      invariant have_factors(field, terms)
       invariant every index: Size {
         weight(terms, index) + factor_of(field, rest, plane, index - first)
           == weight(old terms, index) + factor_of(field, word, plane, index - first)
@@ -204,7 +194,6 @@ inline fn push_word(edit terms: List<Term>, field: Field, word: u64, first: Size
   } else {
     var rest = nonzero_nibbles(word)
     while rest != 0 {
-      invariant have_factors(field, terms)
       invariant every bit in 0..64 {
         if has_bit(rest, bit) { bit % 4 == 0 and factor_of(field, word, plane, bit / 4) > 0 }
       }
@@ -220,7 +209,6 @@ inline fn push_word(edit terms: List<Term>, field: Field, word: u64, first: Size
       }
 
       bit = take_lowest_bit(edit rest)
-      prove factor_of(field, word, plane, bit / 4) == (word >> bit) & 15
       push_term(edit terms, first + bit / 4, Int((word >> bit) & 15))
     }
   }
@@ -273,8 +261,6 @@ fn Matrix.sparse_terms(self, grouping: Grouping) -> Terms {
   var all = List<Grouped>()
   all.reserve_exact(found.sum(entries => entries.size))
   for strip, entries in found {
-    invariant @has_grouped(grouping, all, 0, strip, 0)
-
     proof strips_are_joined(self, grouping, all, entries, strip)
     all.extend(entries)
   }
@@ -347,12 +333,6 @@ fn sorted_by_group(entries: [Grouped], groups: Size) -> Terms {
   }
 
   starts.pop()
-  prove every group in 0..groups + 1 { starts[group] == count_below(entries, group) } by {
-    if group > 0 {
-      prove starts[group]
-        == count_below(entries, group - 1) + of_group(entries, entries.size, group - 1).size
-    }
-  }
 
   Terms { terms, starts }
 }
@@ -364,12 +344,7 @@ fn group_starts(entries: [Grouped], groups: Size) -> List<Size> {
     and every at, start in result { start == count_below(entries, at - 1) }
 
   var starts = List<Size>.filled(groups + 2, 0)
-  for done, (group, _) in entries {
-    invariant every entry in entries[..done] { entry.0 < groups }
-    invariant every at, start in starts { start == of_group(entries, done, at - 2).size }
-
-    starts[group + 2] += 1
-  }
+  for (group, _) in entries { starts[group + 2] += 1 }
 
   for next in 1..starts.size {
     invariant every at, start in starts {

@@ -88,10 +88,7 @@ inline fn transpose_square<side, depth>(
     is_column(target[at], band, depth, at % depth, 64 / side, first + at / depth)
   }
 
-  if block.are_zero(band) {
-    proof zero_columns(band)
-    return target.fill(zero_block)
-  }
+  if block.are_zero(band) { return target.fill(zero_block) }
 
   for plane in 0..depth {
     invariant every at in 0..target.size {
@@ -117,8 +114,6 @@ simd fn transpose_within_words<side, depth>(edit words: [Block], band: [Block], 
   claim every row in 0..words.size { is_turned(words[row], band, depth, plane, side, row) }
 
   for square in 0..words.size / side {
-    invariant every row in 0..square * side { is_turned(words[row], band, depth, plane, side, row) }
-
     corner = square * side
     edit rows = words[corner..corner + side]
     transpose_bytes<side, depth>(edit rows, band, corner, plane)
@@ -146,6 +141,7 @@ inline fn transpose_bytes<side, depth>(
 
   step = side / 8
   for offset in 0..step {
+    // Each pass finishes the eight rows that are `step` apart, from `offset` on.
     invariant every row in 0..side {
       row % step >= offset
         or has_bytes(rows[row], band, depth, plane, corner + row % step, step, row / step)
@@ -161,19 +157,8 @@ inline fn transpose_bytes<side, depth>(
     }
 
     swap_bytes(edit eight)
-    prove every at in 0..8 {
-      has_bytes(eight[at], band, depth, plane, corner + offset, step, at)
-    }
 
-    spec before = rows
-    for at in 0..8 {
-      invariant every row in 0..side {
-        rows[row]
-          == if row % step == offset and row / step < at { eight[row / step] } else { before[row] }
-      }
-
-      rows[offset + at * step] = eight[at]
-    }
+    for at in 0..8 { rows[offset + at * step] = eight[at] }
   }
 }
 
@@ -188,9 +173,7 @@ inline fn transpose_within_bytes<side>(edit rows: [Block]) {
     offset = 8 * group
     var eight = [zero_block; 8]
     for at in 0..8 { eight[at] = rows[offset + at] }
-    prove every at in 0..8 { eight[at] == block_at(old rows, offset + at) }
     if side == 64 { swap_single_bits(edit eight) } else { swap_nibbles(edit eight) }
-    prove every row in offset..offset + 8 { has_entries(eight[row - offset], old rows, side, row) }
     for at in 0..8 { rows[offset + at] = eight[at] }
   }
 }
@@ -235,7 +218,6 @@ simd fn transpose_words<side, depth>(
     var eight = [zero_block; 8]
     for at in 0..8 { eight[at] = block_or_zero(words, offset + at * side) }
     swap_words(edit eight)
-    prove every at in 0..8 { has_words(eight[at], words, offset, side, at) }
     spec before = target
     for at in 0..8 {
       invariant every other in 0..target.size {

@@ -19,9 +19,7 @@ simd fn add_trit_tile<size, tables>(
   for index in 0..tables {
     invariant every done in 0..index { tile.has_table(lines, 128 + done * size, done) }
 
-    spec before = lines
     fill_trit_table<size>(edit lines[first + index * size..first + (index + 1) * size], rows, index)
-    proof table_is_filled(tile, before, lines, first, size, index)
   }
 
   for row in 0..picks.low.size {
@@ -31,12 +29,9 @@ simd fn add_trit_tile<size, tables>(
     var ones = sums[2 * row], twos = sums[2 * row + 1]
     spec start = pair(ones, twos)
     for index in 0..tables {
-      invariant tile.has_picked(pair(ones, twos), start, picks.low[row], picks.high[row], index)
-
       (middle, pick) = (index * size + 128, Int(i8.wrap(picks.at(row, index))))
       spec before = pair(ones, twos)
       block.add_trits(edit ones, edit twos, lines[middle + pick], lines[middle - pick])
-      prove pick == pick_of(:gf3, picks.low[row], picks.high[row], index)
       proof line_is_picked(
         tile,
         lines,
@@ -89,7 +84,6 @@ inline fn fill_trit_table<size>(edit lines: [Block], rows: [Block], index: Size)
       proof trit_is_added(tile, index, pair(ones, twos), line_for(9 * (middle - 4), before), 4)
     }
 
-    prove if are_reduced(:gf3, rows) { tile.is_line(index, 9 * ninth, pair(ones, twos)) }
     for low in 0..9 {
       invariant tile.has_planes(lines, index, 9 * ninth + low - 4)
 
@@ -97,7 +91,6 @@ inline fn fill_trit_table<size>(edit lines: [Block], rows: [Block], index: Size)
       block.add_trits(edit line, edit negative, lows[low], lows[8 - low])
       pick = 9 * ninth + low - 4
       proof {
-        ninths_add_up(trit_depth(size), ninth, low - 4)
         lines_add(
           tile,
           index,

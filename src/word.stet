@@ -107,7 +107,6 @@ proof fn takes_steps(action: Representation, steps: [Step], count: Int) {
   claim built(action, steps[..count]) == combination.given(action, steps).after(count).element
 
   if count > 0 {
-    prove steps[..count][..count - 1] == steps[..count - 1]
     takes_steps(action, steps, count - 1)
     prove combination.given(action, steps).reaches(count)
   }

@@ -6,32 +6,19 @@ proof fn same_cell(field: Field, a: Cell, b: Cell) {
   claim a.first == b.first and (field is not :gf3 or a.last == b.last)
 
   if field is :gf2 | :gf3 {
-    prove every at in 0..512 { bit_of(a.first, at) == bit_of(b.first, at) } by {
-      prove entry_of(field, a, at) == entry_of(field, b, at)
-    }
-
     same_bits(a.first, b.first)
   } else {
-    prove every at in 0..128 { nibble_of(a.first, at) == nibble_of(b.first, at) } by {
-      prove entry_of(field, a, at) == entry_of(field, b, at)
-    }
+    prove every at in 0..128 { nibble_of(a.first, at) == nibble_of(b.first, at) }
 
     prove every at in 0..512 { bit_of(a.first, at) == bit_of(b.first, at) } by {
       bits_of_nibble(a.first, at / 4)
       bits_of_nibble(b.first, at / 4)
-      cases at % 4
     }
 
     same_bits(a.first, b.first)
   }
 
-  if field is :gf3 {
-    prove every at in 0..512 { bit_of(a.last, at) == bit_of(b.last, at) } by {
-      prove entry_of(field, a, at) == entry_of(field, b, at)
-    }
-
-    same_bits(a.last, b.last)
-  }
+  if field is :gf3 { same_bits(a.last, b.last) }
 }
 
 proof fn bits_of_nibble(block: Block, at: Int) {
@@ -43,9 +30,6 @@ proof fn bits_of_nibble(block: Block, at: Int) {
       + 8 * Int(bit_of(block, 4 * at + 3))
 
   nibble_of_word(block[at / 16], at % 16)
-  prove every k in 0..4 {
-    bit_of(block, 4 * at + k) == has_bit(block[at / 16], 4 * (at % 16) + k)
-  }
 }
 
 proof fn nibble_of_word(word: u64, at: Int) {
@@ -61,13 +45,7 @@ proof fn same_bits(a: Block, b: Block) {
   require every at in 0..512 { bit_of(a, at) == bit_of(b, at) }
   claim a == b
 
-  prove every lane in 0..8 { a[lane] == b[lane] } by {
-    prove every at in 0..64 { has_bit(a[lane], at) == has_bit(b[lane], at) } by {
-      prove bit_of(a, 64 * lane + at) == bit_of(b, 64 * lane + at)
-    }
-
-    same_word(a[lane], b[lane])
-  }
+  prove every lane in 0..8 { a[lane] == b[lane] } by { same_word(a[lane], b[lane]) }
 }
 
 proof fn same_word(a: u64, b: u64) {
@@ -109,11 +87,6 @@ proof fn bits_are_packed(field: Field, cell: Cell, used: Int) {
   }
 }
 
-proof fn both_are_bytes(a: Int, b: Int) {
-  require Int.min_value() <= a <= Int.max_value(), Int.min_value() <= b <= Int.max_value()
-  claim (0 <= a | b < 256) == (0 <= a < 256 and 0 <= b < 256) by bits
-}
-
 spec fn nibble_among(pairs: [u8; 32], at: Int) -> Int {
   require 0 <= at < 64
 
@@ -128,14 +101,7 @@ proof fn nibbles_of_half(block: Block, half: Int, pairs: [u8; 32]) {
 
   claim every at in 64 * half..64 * half + 64 {
     nibble_of(block, at) == nibble_among(pairs, at - 64 * half)
-  } by {
-    nibble_of_byte(block[at / 16], at % 16, pairs[at / 2 - 32 * half])
   }
-}
-
-proof fn nibble_of_byte(word: u64, at: Int, byte: u8) {
-  require 0 <= at < 16, byte == (word >> (8 * (at / 2))) & 255
-  claim (word >> (4 * at)) & 15 == if at % 2 == 0 { byte % 16 } else { byte / 16 } by bits
 }
 
 proof fn place_is_rotated(at: Int, distance: Int) {

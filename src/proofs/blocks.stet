@@ -32,14 +32,6 @@ pub spec fn stepped(sum: Int, order: Int) -> Int {
   if sum < order { sum } else { sum - order }
 }
 
-proof fn wraps_once(field: Field, entry: Int, added: Int) {
-  claim if 0 <= entry < field.order {
-    stepped(entry + wrapped(field, added), field.order) == wrapped(field, entry + added)
-  } by {
-    cases field
-  }
-}
-
 spec fn are_sums(
   field: Field,
   sums: [Block],
@@ -95,18 +87,12 @@ pub proof fn nibbles_are_summed(
 
   claim is_sum(field, single(sum), single(block), factor, single(added))
 
-  prove every at in 0..128 {
-    nibble_of(scaled, at) == wrapped(field, factor * nibble_of(added, at))
-  }
-
   prove every at in 0..128 { entry_of(field, single(block), at) == nibble_of(block, at) }
 
   if is_reduced(field, single(block)) {
     prove are_below(block, field.order)
     prove every at in 0..128 {
       nibble_of(sum, at) == wrapped(field, nibble_of(block, at) + factor * nibble_of(added, at))
-    } by {
-      wraps_once(field, nibble_of(block, at), factor * nibble_of(added, at))
     }
   }
 }
@@ -121,14 +107,6 @@ proof fn is_negated(field: Field, negative: Cell, cell: Cell) {
   }
 
   claim is_sum(field, negative, zero_cell(), -1, cell)
-
-  prove every at in 0..width_of(field) {
-    if entry_of(field, cell, at) < field.order {
-      entry_of(field, negative, at) == wrapped(field, -entry_of(field, cell, at))
-    }
-  } by {
-    cases field
-  }
 }
 
 pub proof fn same_bytes_make_same_word(
@@ -146,13 +124,5 @@ pub proof fn same_bytes_make_same_word(
   require every at in 0..8 { bytes[8 * lane + at] == others[8 * other_lane + at] }
   claim block[lane] == other[other_lane]
 
-  prove every at in 0..8 { byte_of(block[lane], at) == byte_of(other[other_lane], at) } by {
-    prove bytes[8 * lane + at] == others[8 * other_lane + at]
-  }
-
-  same_bytes(block[lane], other[other_lane])
-}
-
-proof fn same_bytes(a: u64, b: u64) {
-  claim if every at in 0..8 { byte_of(a, at) == byte_of(b, at) } { a == b } by bits
+  prove every at in 0..8 { byte_of(block[lane], at) == byte_of(other[other_lane], at) }
 }

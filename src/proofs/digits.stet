@@ -17,44 +17,24 @@ proof fn gray_code(step: Int, depth: Int) {
 
   require 0 <= step < steps
 
-  claim gray(step) == step ^ (step >> 1) and 0 <= gray(step) < steps by { cases step }
+  claim gray(step) == step ^ (step >> 1) and 0 <= gray(step) < steps
   claim if step > 0 {
     (1 << step.trailing_zeros()) < steps
       and 16 * gray(step) == (16 * gray(step - 1)) ^ (1 << (4 + step.trailing_zeros()))
   } by {
     prove every next in 1..16 {
       16 * gray(next) == (16 * gray(next - 1)) ^ (1 << (4 + next.trailing_zeros()))
-    } by {
-      cases next
     }
-
-    cases step
   }
 
   claim every code in 0..steps {
     0 <= gray_step(code) < steps and (gray_step(code) == step) == (code == gray(step))
-  } by {
-    cases code, step
   }
 }
 
 proof fn halves_add_up(depth: Int, low: Int, high: Int) {
   require 0 <= low < 16, 0 <= high < 16
   claim Tables { field: :gf2, depth }.adds_up(16 * high + low, low, 1, 16 * high)
-
-  prove 16 * high + low == low ^ (16 * high) by bits
-
-  bits_add_up(depth, low, 16 * high)
-}
-
-proof fn bits_add_up(depth: Int, pick: Int, added: Int) {
-  require 0 <= pick < 256, 0 <= added < 256
-  claim Tables { field: :gf2, depth }.adds_up(pick ^ added, pick, 1, added)
-
-  prove 0 <= pick ^ added < 256 by bits
-  prove every place in 0..64 {
-    has_bit(u64(pick ^ added), place) == (has_bit(u64(pick), place) != has_bit(u64(added), place))
-  } by bits
 }
 
 // Adding one of a table's rows to a line flips that bit of its pick.
@@ -66,14 +46,8 @@ proof fn bit_is_flipped(tile: Tile, index: Int, sum: Block, line: Block, pick: I
 
   claim tile.is_line(index, pick ^ (1 << place), single(sum))
 
-  prove 0 < 1 << place < 256 by { cases place }
-  prove every other in 0..8 { digit(:gf2, 1 << place, other) == Int(other == place) } by {
-    cases place, other
-  }
-
   prove are_reduced(:gf2, tile.rows)
   row_is_line(tile, index, 1 << place, place)
-  bits_add_up(tile.tables.depth, pick, 1 << place)
   lines_add(
     tile,
     index,
@@ -130,19 +104,6 @@ proof fn negative_adds_up(depth: Int, pick: Int) {
 
   prove every place in 0..5 {
     digit(:gf3, -pick, place) == -digit(:gf3, pick, place) and digit(:gf3, 0, place) == 0
-  } by {
-    cases place
-  }
-}
-
-proof fn ninths_add_up(depth: Int, ninth: Int, low: Int) {
-  require 0 <= ninth <= 13, -4 <= low <= 4
-  claim Tables { field: :gf3, depth }.adds_up(9 * ninth + low, 9 * ninth, 1, low)
-
-  prove every place in 0..5 {
-    digit(:gf3, 9 * ninth + low, place) == digit(:gf3, 9 * ninth, place) + digit(:gf3, low, place)
-  } by {
-    cases place
   }
 }
 
@@ -160,23 +121,8 @@ proof fn trit_is_added(tile: Tile, index: Int, sum: Cell, line: Line, place: Int
     tile.is_line(index, line.pick + unit, sum)
   }
 
-  trits_of_unit(place, 0)
-  trits_of_unit(place, line.pick)
   row_is_line(tile, index, unit, place)
   lines_add(tile, index, line_for(line.pick + unit, sum), line, 1, line_for(unit, row))
-}
-
-proof fn trits_of_unit(place: Int, pick: Int) {
-  spec unit = [1, 3, 9, 27, 81][place]
-
-  require 0 <= place < 5, -unit < 2 * pick < unit
-
-  claim every other in 0..5 {
-    digit(:gf3, 0, other) == 0
-      and digit(:gf3, pick + unit, other) == digit(:gf3, pick, other) + Int(other == place)
-  } by {
-    cases place, other
-  }
 }
 
 proof fn line_is_negated(tile: Tile, index: Int, pick: Int, ones: Block, twos: Block) {
@@ -186,7 +132,6 @@ proof fn line_is_negated(tile: Tile, index: Int, pick: Int, ones: Block, twos: B
   claim tile.is_line(index, -pick, pair(twos, ones))
 
   line_is_two_planes(tile, index, pick, ones, twos)
-  line_is_two_planes(tile, index, -pick, twos, ones)
 }
 
 proof fn nine_are_lines(tile: Tile, index: Int, place: Int, nine: [Block; 9]) {
@@ -208,15 +153,11 @@ proof fn nine_are_lines(tile: Tile, index: Int, place: Int, nine: [Block; 9]) {
       if place == 0 { at - 4 } else { 9 * (at - 4) },
       pair(nine[at], nine[8 - at]),
     )
-  } by {
-    cases at
   }
 
   zero_line(tile, index)
-  trits_of_unit(place, 0)
   row_is_line(tile, index, unit, place)
   line_is_negated(tile, index, unit, nine[5], nine[3])
-  trits_of_unit(place + 1, 0)
   row_is_line(tile, index, 3 * unit, place + 1)
   line_is_negated(tile, index, 3 * unit, nine[7], nine[1])
   trit_is_added(
@@ -226,7 +167,6 @@ proof fn nine_are_lines(tile: Tile, index: Int, place: Int, nine: [Block; 9]) {
     line_for(-unit, pair(nine[3], nine[5])),
     place + 1,
   )
-  line_is_negated(tile, index, 2 * unit, nine[6], nine[2])
   trit_is_added(
     tile,
     index,
@@ -234,7 +174,6 @@ proof fn nine_are_lines(tile: Tile, index: Int, place: Int, nine: [Block; 9]) {
     line_for(unit, pair(nine[5], nine[3])),
     place + 1,
   )
-  line_is_negated(tile, index, 4 * unit, nine[8], nine[0])
 }
 
 proof fn planes_make_table(tile: Tile, lines: [Block], index: Int) {

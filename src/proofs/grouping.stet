@@ -39,22 +39,6 @@ proof fn factors_of_lane(field: Field, words: Block, plane: Int, lane: Int) {
   }
 }
 
-proof fn factors_make_entry(field: Field, cell: [Block], at: Int) {
-  require cell.size == planes(field)
-  claim entry_in(field, cell, 0, at)
-    == factor_in(field, cell[0], 0, at)
-      + if field is :gf3 { factor_in(field, cell[1], 1, at) } else { 0 }
-}
-
-proof fn factors_are_reduced(field: Field, cell: [Block]) {
-  require cell.size == planes(field), are_reduced(field, cell)
-  claim every plane in 0..cell.size, at in 0..width_of(field) {
-    factor_in(field, cell[plane], plane, at) < field.order
-  } by {
-    factors_make_entry(field, cell, at)
-  }
-}
-
 spec fn grouped(term: Int, row: Int, grouping: Grouping) -> (Int, Int) {
   if grouping is :by_rows { (row, term) } else { (term / 16, 16 * row + term % 16) }
 }
@@ -113,7 +97,6 @@ proof fn row_is_grouped(
     weight_in(found + added, grouping, y, x)
       == weight_in(found, grouping, y, x) + if y == row { weight(terms, x) } else { 0 }
   } by {
-    weights_are_joined(found, added, grouping, y, x)
     weight_of_row(added, terms, grouping, row, y, x)
   }
 }
@@ -135,17 +118,6 @@ proof fn weight_of_row(
   }
 }
 
-proof fn weights_are_joined(
-  a: [(Int, Int)],
-  b: [(Int, Int)],
-  grouping: Grouping,
-  row: Int,
-  column: Int,
-) {
-  claim weight_in(a + b, grouping, row, column)
-    == weight_in(a, grouping, row, column) + weight_in(b, grouping, row, column)
-}
-
 proof fn strips_are_joined(
   matrix: Matrix,
   grouping: Grouping,
@@ -156,13 +128,6 @@ proof fn strips_are_joined(
   require matrix.has_grouped(grouping, all, 0, strip, 0),
     matrix.has_grouped(grouping, added, strip, strip, matrix.rows)
   claim matrix.has_grouped(grouping, all + added, 0, strip + 1, 0)
-
-  prove every row: Size, column: Size {
-    weight_in(all + added, grouping, row, column)
-      == weight_in(all, grouping, row, column) + weight_in(added, grouping, row, column)
-  } by {
-    weights_are_joined(all, added, grouping, row, column)
-  }
 }
 
 // Returns the terms that a group has among the first `count` entries.
@@ -222,9 +187,7 @@ proof fn term_is_placed(entries: [Grouped], before: [Term], after: [Term], done:
 
   claim appear_at(after, count_below(entries, other), of_group(entries, done + 1, other))
 
-  groups_are_apart(entries, max(group, other))
   group_grows(entries, done + 1, group)
-  group_grows(entries, done, other)
 }
 
 proof fn terms_of_group(matrix: Matrix, grouping: Grouping, entries: [Grouped], group: Size) {

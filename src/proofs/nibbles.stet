@@ -26,8 +26,6 @@ proof fn multiple_is_line(tile: Tile, index: Int, line: Block, factor: Int, plac
   claim if are_reduced(field, tile.rows) { tile.is_line(index, factor * unit, single(line)) }
 
   digits_of_multiple(field, 0, place)
-  digits_of_multiple(field, 1, place)
-  digits_of_multiple(field, factor, place)
   zero_line(tile, index)
   row_is_line(tile, index, unit, place)
   lines_add(
@@ -49,8 +47,6 @@ proof fn digits_of_multiple(field: Field, factor: Int, place: Int) {
 
   claim every other in 0..3 {
     digit(field, factor * unit, other) == if other == place { factor } else { 0 }
-  } by {
-    cases field, place
   }
 }
 
@@ -122,11 +118,6 @@ proof fn one_picked_line(lines: [Block], size: Int, low: u64, high: u64, index: 
   )
 }
 
-proof fn line_is_below(start: Block, added: [Block], order: Int, index: Int) {
-  require 0 <= index < added.size
-  claim if are_all_below(start, added, order) { cell.are_below(added[index], order) }
-}
-
 spec fn nibble_total(start: Block, added: [Block], count: Int, at: Int) -> Int {
   decreases count
 
@@ -175,10 +166,8 @@ proof fn nibbles_are_picked(
       picked_line(tile, lines, index * size, low, high, index)
       prove single(picked[index])
         == line_at(field, lines, index * size, pick_of(field, low, high, index))
-      prove nibble_of(picked[index], at) == entry_of(field, single(picked[index]), at)
     }
 
-    prove every at in 0..128 { nibble_of(start, at) == entry_of(field, single(start), at) }
     prove are_all_below(start, picked, field.order)
     prove every at in 0..128 {
       entry_of(field, single(sum), at)
@@ -255,17 +244,6 @@ proof fn mixed_sums_add(sum: (Bytes, Bytes), a: (Bytes, Bytes), b: (Bytes, Bytes
     }
 
   claim mixed_sum(sum.0, sum.1, at) == (mixed_sum(a.0, a.1, at) + mixed_sum(b.0, b.1, at)) % 256
-
-  lane = at / 2
-  if at % 2 == 0 { differences_add(a.0[lane], a.1[lane], b.0[lane], b.1[lane]) }
-  if at % 2 == 1 and lane % 8 < 7 {
-    differences_add(a.1[lane], a.0[lane + 1], b.1[lane], b.0[lane + 1])
-  }
-}
-
-proof fn differences_add(a: u8, after_a: u8, b: u8, after_b: u8) {
-  claim less_sixteen_times(a +% b, after_a +% after_b)
-    == (less_sixteen_times(a, after_a) + less_sixteen_times(b, after_b)) % 256 by bits
 }
 
 spec fn are_moved_down(bytes: Bytes, nibbles: Block) -> Bool {
@@ -278,23 +256,6 @@ spec fn are_moved_down(bytes: Bytes, nibbles: Block) -> Bool {
 proof fn words_are_moved_down(bytes: Bytes, moved: Block, nibbles: Block) {
   require block.are_bytes_of(bytes, moved), every lane in 0..8 { moved[lane] == nibbles[lane] >> 4 }
   claim are_moved_down(bytes, nibbles)
-
-  prove every at in 0..128 {
-    nibble_of(moved, at) == if at % 16 == 15 { 0 } else { nibble_of(nibbles, at + 1) }
-  } by {
-    word_is_moved_down(nibbles[at / 16], at % 16)
-  }
-
-  prove every lane in 0..64 {
-    bytes[lane] % 16 == nibble_of(moved, 2 * lane)
-      and bytes[lane] / 16 == nibble_of(moved, 2 * lane + 1)
-  }
-}
-
-proof fn word_is_moved_down(word: u64, at: Int) {
-  require 0 <= at < 16
-  claim ((word >> 4) >> (4 * at)) & 15
-    == if at == 15 { 0 } else { (word >> (4 * (at + 1))) & 15 } by bits
 }
 
 proof fn mixed_sum_of_block(plain: Bytes, moved: Bytes, nibbles: Block, at: Int) {

@@ -1,13 +1,6 @@
 // Lemmas that tie a matrix's blocks to its cells, and its cells to its entries.
 part of matrix
 
-proof fn band_is_inside(shape: Shape, strip: Int, top: Int, bottom: Int) {
-  require shape.has_band(strip, top, bottom)
-  claim 0 <= shape.offset(strip, top) <= shape.offset(strip, bottom) <= shape.size()
-
-  mul_monotonic(strip + 1, shape.strips(), shape.rows)
-}
-
 proof fn cells_of_band(shape: Shape, blocks: [Block], strip: Int, top: Int, bottom: Int) {
   require shape.has_band(strip, top, bottom),
     0 <= shape.offset(strip, top),
@@ -25,8 +18,6 @@ proof fn entry_of_cell(shape: Shape, blocks: [Block], strip: Int, row: Int, at: 
   claim entry_of(shape.field, shape.cell(blocks, strip, row), at)
     == shape.entry(blocks, row, first_column(shape.field, strip) + at)
   claim entry_of(shape.field, shape.cell(blocks, strip, row), at) < shape.field.order
-
-  prove is_packed(shape.field, shape.cell(blocks, strip, row), shape.columns_from(strip))
 }
 
 proof fn cell_of_entry(shape: Shape, blocks: [Block], row: Int, column: Int) {
@@ -46,12 +37,6 @@ proof fn entries_are_reduced(shape: Shape, blocks: [Block], row: Int, column: In
 
   about shape.entry(blocks, row, column)
   claim shape.entry(blocks, row, column) < shape.field.order
-
-  cell_of_entry(shape, blocks, row, column)
-  strip = strip_of(shape.field, column)
-  if 0 <= row < shape.rows and 0 <= column < shape.columns {
-    entry_of_cell(shape, blocks, strip, row, column - first_column(shape.field, strip))
-  }
 }
 
 spec fn are_same_outside(before: [Block], after: [Block], start: Int, end: Int) -> Bool {
@@ -73,21 +58,7 @@ proof fn other_cells_stay(
   claim every other in 0..shape.strips(), row in 0..shape.rows {
     (other == strip and top <= row < bottom)
       or shape.cell(after, other, row) == shape.cell(before, other, row)
-  } by {
-    if other < strip { mul_monotonic(other + 1, strip, shape.rows) }
-    if other > strip { mul_monotonic(strip + 1, other, shape.rows) }
   }
-}
-
-// Every block is in some cell.
-proof fn cell_of_block(shape: Shape, at: Int) {
-  spec index = if shape.field is :gf3 { at / 2 } else { at }
-
-  require 0 <= at < shape.size(), shape.rows >= 0
-
-  claim shape.rows > 0
-    and shape.has_band(index / shape.rows, index % shape.rows, index % shape.rows + 1)
-    and index / shape.rows * shape.rows + index % shape.rows == index
 }
 
 proof fn same_block(a: Matrix, b: Matrix, at: Int) {
@@ -99,7 +70,6 @@ proof fn same_block(a: Matrix, b: Matrix, at: Int) {
   claim a.blocks[at] == b.blocks[at]
 
   shape = a.shape()
-  cell_of_block(shape, at)
   index = if a.field is :gf3 { at / 2 } else { at }
   (strip, row) = (index / a.rows, index % a.rows)
   (left, right) = (shape.cell(a.blocks, strip, row), shape.cell(b.blocks, strip, row))
@@ -111,16 +81,11 @@ proof fn same_block(a: Matrix, b: Matrix, at: Int) {
   }
 
   same_cell(a.field, left, right)
-  prove left == cell_at(a.field, a.blocks, index) and right == cell_at(a.field, b.blocks, index)
 }
 
 proof fn zero_means_no_entries(matrix: Matrix) {
   claim (every block in matrix.blocks { block == zero_block })
     == every row in 0..matrix.rows, column in 0..matrix.columns { matrix.entry(row, column) == 0 }
-
-  if every block in matrix.blocks { block == zero_block } {
-    zeros_are_packed(matrix.shape(), matrix.blocks)
-  }
 
   if every row in 0..matrix.rows, column in 0..matrix.columns { matrix.entry(row, column) == 0 } {
     zeros = matrix.blocks.map(_ => zero_block)
@@ -134,12 +99,6 @@ proof fn zeros_are_packed(shape: Shape, blocks: [Block]) {
   claim shape.is_packed(blocks)
   claim every row in 0..shape.rows, column in 0..shape.columns {
     shape.entry(blocks, row, column) == 0
-  } by {
-    cell_of_entry(shape, blocks, row, column)
-  }
-
-  prove every strip in 0..shape.strips(), row in 0..shape.rows {
-    shape.cell(blocks, strip, row) == zero_cell()
   }
 }
 
@@ -155,9 +114,6 @@ proof fn band_is_read(shape: Shape, blocks: [Block], strip: Int, top: Int, botto
   } by {
     entry_of_cell(shape, blocks, strip, top + row, at)
   }
-
-  band_is_inside(shape, strip, top, bottom)
-  cells_of_band(shape, blocks, strip, top, bottom)
 }
 
 proof fn band_is_written(
@@ -183,28 +139,6 @@ proof fn band_is_written(
 
   other_cells_stay(shape, before, after, strip, top, bottom)
   cells_of_band(shape, after, strip, top, bottom)
-  prove every row in top..bottom, at in 0..width_of(shape.field) {
-    entry_of(shape.field, shape.cell(after, strip, row), at)
-      == entry_in(shape.field, cells, row - top, at)
-  } by {
-    prove cell_at(shape.field, cells, row - top) == shape.cell(after, strip, row)
-  }
-
-  prove every row in top..bottom {
-    is_packed(shape.field, shape.cell(after, strip, row), shape.columns_from(strip))
-  }
-
-  prove every row in 0..shape.rows, column in 0..shape.columns {
-    shape.entry(after, row, column)
-      == if strip_of(shape.field, column) == strip and top <= row < bottom {
-        entry_in(shape.field, cells, row - top, column - first_column(shape.field, strip))
-      } else {
-        shape.entry(before, row, column)
-      }
-  } by {
-    cell_of_entry(shape, before, row, column)
-    cell_of_entry(shape, after, row, column)
-  }
 }
 
 proof fn entry_is_written(
@@ -236,16 +170,9 @@ proof fn entry_is_written(
   claim every y in 0..shape.rows, x in 0..shape.columns {
     shape.entry(after, y, x)
       == if y == row and x == column { entry } else { shape.entry(before, y, x) }
-  } by {
-    cell_of_entry(shape, before, y, x)
-    cell_of_entry(shape, after, y, x)
   }
 
   other_cells_stay(shape, before, after, strip, row, row + 1)
-  prove shape.cell(before, strip, row) == cell_at(shape.field, before, index)
-  prove shape.cell(after, strip, row) == cell_at(shape.field, after, index)
-  prove is_packed(shape.field, shape.cell(before, strip, row), shape.columns_from(strip))
-  prove is_packed(shape.field, shape.cell(after, strip, row), shape.columns_from(strip))
 }
 
 proof fn cells_are_negated(shape: Shape, before: [Block], after: [Block]) {
@@ -265,8 +192,6 @@ proof fn cells_are_negated(shape: Shape, before: [Block], after: [Block]) {
     entry_of(field, shape.cell(after, strip, row), at)
       == wrapped(field, -shape.entry(before, row, first_column(field, strip) + at))
   } by {
-    band_is_inside(shape, strip, row, row + 1)
-    entry_of_cell(shape, before, strip, row, at)
     prove is_packed(field, shape.cell(before, strip, row), shape.columns_from(strip))
     prove cell.is_sum(
       field,
@@ -275,20 +200,7 @@ proof fn cells_are_negated(shape: Shape, before: [Block], after: [Block]) {
       -1,
       cell_at(field, before, strip * shape.rows + row),
     )
-    prove cell.is_sum(
-      field,
-      shape.cell(after, strip, row),
-      zero_cell(),
-      -1,
-      shape.cell(before, strip, row),
-    )
   }
-
-  cells_make_matrix(
-    shape,
-    after,
-    (row, column) => wrapped(field, -shape.entry(before, row, column)),
-  )
 }
 
 // Says that the cells before this one have the model's entries.
@@ -316,8 +228,6 @@ proof fn cells_make_matrix(shape: Shape, blocks: [Block], model: fn(Int, Int) ->
   claim shape.is_packed(blocks)
   claim every row in 0..shape.rows, column in 0..shape.columns {
     shape.entry(blocks, row, column) == model(row, column)
-  } by {
-    cell_of_entry(shape, blocks, row, column)
   }
 }
 
@@ -342,24 +252,11 @@ proof fn band_is_added(
   prove every row in top..bottom, at in 0..width_of(shape.field) {
     entry_of(shape.field, shape.cell(blocks + cells, strip, row), at)
       == entry_in(shape.field, cells, row - top, at)
-  } by {
-    prove shape.cell(blocks + cells, strip, row) == cell_at(shape.field, cells, row - top)
   }
 
   prove every other in 0..strip + 1, row in 0..shape.rows {
     if other < strip or row < top {
       shape.cell(blocks + cells, other, row) == shape.cell(blocks, other, row)
     }
-  } by {
-    if other < strip { mul_monotonic(other + 1, strip, shape.rows) }
   }
-}
-
-proof fn strip_is_packed(shape: Shape, cells: [Block]) {
-  require 0 < shape.columns <= width_of(shape.field)
-  require every row in 0..shape.rows {
-    is_packed(shape.field, cell_at(shape.field, cells, row), shape.columns)
-  }
-
-  claim shape.is_packed(cells)
 }

@@ -93,17 +93,11 @@ proof fn entries_of_part(field: Field, cells: [Block], start: Int, end: Int) {
   claim every row in 0..end - start, at in 0..width_of(field) {
     entry_in(field, cells[blocks_for(field, start)..blocks_for(field, end)], row, at)
       == entry_in(field, cells, start + row, at)
-  } by {
-    prove cell_at(field, cells[blocks_for(field, start)..blocks_for(field, end)], row)
-      == cell_at(field, cells, start + row)
   }
 
   claim every row in start..end, at in 0..width_of(field) {
     entry_in(field, cells, row, at)
       == entry_in(field, cells[blocks_for(field, start)..blocks_for(field, end)], row - start, at)
-  } by {
-    prove cell_at(field, cells[blocks_for(field, start)..blocks_for(field, end)], row - start)
-      == cell_at(field, cells, row)
   }
 }
 
@@ -111,7 +105,5 @@ proof fn other_rows_stay(field: Field, before: [Block], after: [Block], start: I
   require are_same_outside(before, after, blocks_for(field, start), blocks_for(field, end))
   claim every row in 0..count_of(field, after), at in 0..width_of(field) {
     start <= row < end or entry_in(field, after, row, at) == entry_in(field, before, row, at)
-  } by {
-    prove start <= row < end or cell_at(field, after, row) == cell_at(field, before, row)
   }
 }

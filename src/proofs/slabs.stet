@@ -6,12 +6,7 @@ proof fn nothing_is_combined(tile: Tile, index: Int, pick: Int, count: Int, at: 
   decreases count
   claim tile.combined(index, pick, count, at) == 0
 
-  if count > 0 {
-    nothing_is_combined(tile, index, pick, count - 1, at)
-    zero_has_no_digits(tile.tables.field, count - 1)
-    prove pick == 0
-      or entry_in(tile.tables.field, tile.rows, tile.tables.row_of(index, count - 1), at) == 0
-  }
+  if count > 0 { nothing_is_combined(tile, index, pick, count - 1, at) }
 }
 
 proof fn nothing_is_picked(tile: Tile, low: u64, high: u64, count: Int, at: Int) {
@@ -68,12 +63,7 @@ proof fn other_rows_pick_nothing(
       tile.tables.count(),
     )
   } by {
-    if start <= row < end {
-      prove cell_at(field, sums[from..to], row - start) == cell_at(field, sums, row)
-      prove cell_at(field, before[from..to], row - start) == cell_at(field, before, row)
-      prove low[start..end][row - start] == low[row] and high[start..end][row - start] == high[row]
-    } else {
-      prove cell_at(field, sums, row) == cell_at(field, before, row)
+    if start <= row < end {} else {
       prove every at in 0..width_of(field) {
         tile.picked(low[row], high[row], tile.tables.count(), at) == 0
       } by {
@@ -111,10 +101,7 @@ proof fn adjacent_share(tables: Tables, products: [Int], first: Int, index: Int,
     == total(products, first + min(start + count, tables.height()))
       - total(products, first + min(start, tables.height()))
 
-  if count > 0 {
-    adjacent_share(tables, products, first, index, count - 1)
-    total_grows(products, first + start + count - 1)
-  }
+  if count > 0 { adjacent_share(tables, products, first, index, count - 1) }
 }
 
 proof fn adjacent_shares(tables: Tables, products: [Int], first: Int, count: Int) {
@@ -152,13 +139,8 @@ proof fn nibble_share(tables: Tables, products: [Int], first: Int, index: Int) {
 
   claim tables.share(products, first, index, tables.depth)
       == tables.of_words(products, first, at + 1) - tables.of_words(products, first, at) by {
-    cases tables.depth
     unfold tables.share(products, first, index, tables.depth) 4
   }
-
-  total_grows(products, first + at)
-  total_grows(products, first + 16 + at)
-  total_grows(products, first + 32 + at)
 }
 
 proof fn nibble_shares(tables: Tables, products: [Int], first: Int, pairs: Int) {
@@ -219,11 +201,9 @@ proof fn pick_is_share(
       (tables.factor(left, row, first, inner), entry_in(field, tile.rows, inner, at))
     pick_is_share(tile, left, right, strip, first, row, at, index, pick, last)
     one_of_products(left, right, row, column, first + inner)
-    prove factor == 0 or entry == right.entry(first + inner, column)
     prove tables.share(products, first, index, count)
       == tables.share(products, first, index, last) + factor * entry
     cell.factor_may_wrap(field, 0, digit(field, pick, last), entry)
-    multiply_both_sides(wrapped(field, digit(field, pick, last)), factor, entry)
     sums_agree(
       field,
       tile.combined(index, pick, last, at),
@@ -280,13 +260,9 @@ proof fn only_zero_has_no_digits(tables: Tables, pick: Int) {
     tables.has_pick(pick),
     every place in 0..tables.depth { wrapped(field, digit(field, pick, place)) == 0 }
 
-  claim pick == 0 by { cases field, tables.depth }
+  claim pick == 0
 
-  prove every place in 0..tables.depth { digit(field, pick, place) == 0 } by { cases field }
-  if field is :gf2 {
-    byte_is_its_bits(pick)
-    prove every place in 0..8 { digit(field, pick, place) >= 0 }
-  }
+  if field is :gf2 { byte_is_its_bits(pick) }
 
   prove digit(field, pick, 0) == 0
     and (tables.depth < 2 or digit(field, pick, 1) == 0)
@@ -379,9 +355,6 @@ proof fn row_has_gained(
   }
 
   shares = tables.shares(products, first, tables.count())
-  prove shares == total(products, first + tables.height()) - total(products, first) by {
-    cases tables.depth
-  }
 
   prove shares == work.added(done + 1, row, column) - work.added(done, row, column)
   prove are_reduced(field, rows)
@@ -419,7 +392,6 @@ proof fn tile_is_added(
 
   claim work.has_added(sums, start, strip, top, done + 1)
 
-  prove tile.tables.are_picks_of(words, work.left, first)
   if are_reduced(field, start) {
     prove are_reduced(field, before)
     prove every row in 0..count_of(field, sums), at in 0..width_of(field) {
@@ -431,11 +403,7 @@ proof fn tile_is_added(
     } by {
       (low, high) = (words[top..][row], words[half + top..][row])
       (sum, was) = (cell_at(field, sums, row), cell_at(field, before, row))
-      prove low == words[top + row] and high == words[half + (top + row)]
-      cell.cell_is_reduced(field, before, row)
       row_has_gained(work, sum, was, rows, strip, top + row, done, low, high, at)
-      prove entry_in(field, sums, row, at) == entry_of(field, sum, at)
-        and entry_in(field, before, row, at) == entry_of(field, was, at)
       earlier = work.added(done, top + row, first_column(field, strip) + at)
       added = work.added(done + 1, top + row, first_column(field, strip) + at) - earlier
       sums_agree(
@@ -502,7 +470,6 @@ proof fn padding_has_no_products(left: Matrix, right: Matrix, row: Int, column: 
   if end > 0 {
     padding_has_no_products(left, right, row, column, end - 1)
     total_grows(left.products(right, row, column), end - 1)
-    one_of_products(left, right, row, column, end - 1)
   }
 }
 
@@ -527,6 +494,5 @@ proof fn one_product(left: Matrix, one: Matrix, row: Int, column: Size, end: Int
   if end > 0 {
     one_product(left, one, row, column, end - 1)
     total_grows(left.products(one, row, column), end - 1)
-    one_of_products(left, one, row, column, end - 1)
   }
 }

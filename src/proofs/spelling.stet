@@ -135,8 +135,6 @@ spec fn is_spread(low: u64, high: u64, word: u64, depth: Int) -> Bool {
 proof fn bit_of_byte(word: u64, index: Int, place: Int) {
   require 0 <= index < 8, 0 <= place < 8
   claim digit(:gf2, byte_of(word, index), place) == Int(has_bit(word, 8 * index + place))
-
-  prove has_bit((word >> (8 * index)) & 255, place) == has_bit(word, 8 * index + place) by bits
 }
 
 proof fn bit_of_group(bytes: u64, word: u64, depth: Int, index: Int, place: Int) {
@@ -145,11 +143,6 @@ proof fn bit_of_group(bytes: u64, word: u64, depth: Int, index: Int, place: Int)
     == Int(place < depth and has_bit(word, index * depth + place))
 
   bit_of_byte(bytes, index, place)
-}
-
-proof fn bit_is_shifted(word: u64, shift: Int, at: Int) {
-  require 0 <= shift < 64, 0 <= at < 64
-  claim has_bit(word >> shift, at) == has_bit(word, shift + at) by bits
 }
 
 proof fn halves_are_spread(low: u64, high: u64, word: u64, depth: Int) {
@@ -162,11 +155,8 @@ proof fn halves_are_spread(low: u64, high: u64, word: u64, depth: Int) {
     digit(:gf2, pick_of(:gf2, low, high, index), place)
       == Int(place < depth and has_bit(word, index * depth + place))
   } by {
-    if index < 8 {
-      bit_of_group(low, word, depth, index, place)
-    } else {
+    if index < 8 {} else {
       bit_of_group(high, word >> (8 * depth), depth, index - 8, place)
-      bit_is_shifted(word, 8 * depth, (index - 8) * depth + place)
     }
   }
 }
@@ -182,9 +172,6 @@ proof fn byte_is_its_bits(byte: Int) {
       + 32 * digit(:gf2, byte, 5)
       + 64 * digit(:gf2, byte, 6)
       + 128 * digit(:gf2, byte, 7)
-
-  nibble_of_word(u64(byte), 0)
-  nibble_of_word(u64(byte), 1)
 }
 
 proof fn bits_are_spelled(depth: Int, low: u64, high: u64, words: [u64; 3]) {
@@ -199,19 +186,10 @@ proof fn bits_are_spelled(depth: Int, low: u64, high: u64, words: [u64; 3]) {
 
   claim tables.spells(low, high, words)
 
-  prove every index in 0..16, place in 0..8 {
-    digit(:gf2, pick_of(:gf2, low, high, index), place)
-      == if place < depth { tables.entry(words, index * depth + place) } else { 0 }
-  } by {
-    if depth == 8 { bit_of_byte(words[index / 8], index % 8, place) }
-    cases depth
-  }
-
   prove every index in 0..16 {
     tables.is_spelled(index, pick_of(:gf2, low, high, index), words)
   } by {
     byte_is_its_bits(pick_of(:gf2, low, high, index))
-    cases depth
   }
 }
 
@@ -254,27 +232,23 @@ proof fn bytes_are_in_base_three(
   } by {
     place = 8 * lane + at
     prove byte_of(picks[lane], at) == bytes[place]
-    prove byte_of(ones[lane], at) == added[place] and byte_of(twos[lane], at) == negated[place]
-    prove bytes[place] == difference_of(added[place], negated[place]).floor_mod(256)
   }
 }
 
 proof fn ternary_is_its_bits(byte: Int) {
   require 0 <= byte < 32
   claim ternary[byte]
-      == digit(:gf2, byte, 0)
-        + 3 * digit(:gf2, byte, 1)
-        + 9 * digit(:gf2, byte, 2)
-        + 27 * digit(:gf2, byte, 3)
-        + 81 * digit(:gf2, byte, 4) by {
-    cases byte
-  }
+    == digit(:gf2, byte, 0)
+      + 3 * digit(:gf2, byte, 1)
+      + 9 * digit(:gf2, byte, 2)
+      + 27 * digit(:gf2, byte, 3)
+      + 81 * digit(:gf2, byte, 4)
 }
 
 proof fn trits_of_number(pick: Int, trits: [Int]) {
   require trits.size == 5, every trit in trits { -1 <= trit <= 1 }
   require pick == trits[0] + 3 * trits[1] + 9 * trits[2] + 27 * trits[3] + 81 * trits[4]
-  claim every place in 0..5 { digit(:gf3, pick, place) == trits[place] } by { cases place }
+  claim every place in 0..5 { digit(:gf3, pick, place) == trits[place] }
 }
 
 proof fn trits_of_difference(depth: Int, ones: Int, twos: Int) {
@@ -283,7 +257,7 @@ proof fn trits_of_difference(depth: Int, ones: Int, twos: Int) {
     digit(:gf2, ones, place) == 0 and digit(:gf2, twos, place) == 0
   }
 
-  claim Tables { field: :gf3, depth }.has_pick(difference_of(ones, twos)) by { cases depth }
+  claim Tables { field: :gf3, depth }.has_pick(difference_of(ones, twos))
   claim every place in 0..5 {
     digit(:gf3, difference_of(ones, twos), place)
       == digit(:gf2, ones, place) - digit(:gf2, twos, place)
@@ -295,7 +269,6 @@ proof fn trits_of_difference(depth: Int, ones: Int, twos: Int) {
 
   byte_is_its_bits(ones)
   byte_is_its_bits(twos)
-  ternary_is_its_bits(ones)
   ternary_is_its_bits(twos)
   trits_of_number(
     difference_of(ones, twos),
@@ -324,14 +297,7 @@ proof fn trits_are_spelled(
       tables.is_spelled(index, pick_of(:gf3, picks.0, picks.1, index), words)
     } by {
       (up, down) = (pick_of(:gf2, ones.0, ones.1, index), pick_of(:gf2, twos.0, twos.1, index))
-      prove pick_of(:gf3, picks.0, picks.1, index) == difference_of(up, down)
       trits_of_difference(depth, up, down)
-      prove every place in 0..depth {
-        tables.entry(words, index * depth + place)
-          == digit(:gf2, up, place) + 2 * digit(:gf2, down, place)
-      }
-
-      prove every place in 0..depth { tables.entry(words, index * depth + place) < 3 }
     }
   }
 }
@@ -362,12 +328,10 @@ proof fn digits_of_number(tables: Tables, first: Int, second: Int, third: Int) {
     0 <= third < field.order
   require tables.depth >= 2 or second == 0, tables.depth >= 3 or third == 0
 
-  claim tables.has_pick(pick) by { cases field, tables.depth }
+  claim tables.has_pick(pick)
   claim digit(field, pick, 0) == first
-      and digit(field, pick, 1) == second
-      and digit(field, pick, 2) == third by {
-    cases field
-  }
+    and digit(field, pick, 1) == second
+    and digit(field, pick, 2) == third
 }
 
 proof fn nibbles_are_spelled(tables: Tables, low: u64, high: u64, used: [u64; 3], words: [u64; 3]) {
@@ -390,8 +354,6 @@ proof fn nibbles_are_spelled(tables: Tables, low: u64, high: u64, used: [u64; 3]
       prove first == tables.entry(words, at)
         and second == tables.entry(words, 16 + at)
         and third == tables.entry(words, 32 + at)
-      prove pick_of(tables.field, low, high, index)
-        == number_of(tables.field.order, first, second, third)
       digits_of_number(tables, first, second, third)
     }
   }

@@ -32,23 +32,19 @@ proof fn both_halves_turn(
   claim is_turned(words, band, depth, plane, side, corner + row)
 
   if side == 64 {
-    prove (corner + row) % 64 == row
     prove every lane in 0..8, at in 0..64 {
       has_bit(words[lane], at)
         == has_bit(block_at(band, at_depth(depth, corner + at, plane))[lane], row)
     } by {
       (other, place) = (row - row % 8 + at % 8, at - at % 8 + row % 8)
-      prove has_bit(words[lane], at) == has_bit(middle[other][lane], place)
       bit_of_bytes(middle[other], band, depth, plane, corner + other % 8, 8, other / 8, lane, place)
     }
   } else {
-    prove (corner + row) % 16 == row
     prove every lane in 0..8, at in 0..64 {
       has_bit(words[lane], at)
         == has_bit(block_at(band, at_depth(depth, corner + at / 4, plane))[lane], 4 * row + at % 4)
     } by {
       (other, place) = (row - row % 2 + at / 4 % 2, at - at % 8 + 4 * (row % 2) + at % 4)
-      prove has_bit(words[lane], at) == has_bit(middle[other][lane], place)
       bit_of_bytes(middle[other], band, depth, plane, corner + other % 2, 2, other / 2, lane, place)
     }
   }
@@ -95,33 +91,16 @@ proof fn column_of_words(
     } by {
       row = column % 64 + 64 * lane
       prove column < 512 and block[lane] == block_at(words, row)[column / 64]
-      if row < words.size {
-        prove is_turned(words[row], band, depth, plane, 64, row) and row % 64 == column % 64
-      }
     }
   } else {
     prove every lane in 0..8, at in 0..64 {
       has_bit(block[lane], at)
         == bit_of(block_at(band, at_depth(depth, 16 * lane + at / 4, plane)), 4 * column + at % 4)
     } by {
-      row = column % 16 + 16 * lane
-      prove column < 128 and block[lane] == block_at(words, row)[column / 16]
       prove (4 * column + at % 4) / 64 == column / 16
         and (4 * column + at % 4) % 64 == 4 * (column % 16) + at % 4
-      if row < words.size {
-        prove is_turned(words[row], band, depth, plane, 16, row) and row % 16 == column % 16
-      }
     }
   }
-}
-
-proof fn zero_columns(band: [Block]) {
-  require every block in band { block == zero_block }
-  claim every depth in 1..3, plane in 0..2, size in 1..5, column in 0..512 {
-    is_column(zero_block, band, depth, plane, size, column)
-  }
-
-  zero_has_no_bits()
 }
 
 proof fn bit_of_column(
@@ -135,11 +114,7 @@ proof fn bit_of_column(
 ) {
   require is_column(words, band, depth, plane, size, column), 0 <= at < 512, size == 1 or size == 4
   claim bit_of(words, at)
-      == bit_of(block_at(band, at_depth(depth, at / size, plane)), size * column + at % size) by {
-    cases size == 1
-  }
-
-  prove bit_of(words, at) == has_bit(words[at / 64], at % 64) and 64 * (at / 64) + at % 64 == at
+    == bit_of(block_at(band, at_depth(depth, at / size, plane)), size * column + at % size)
 }
 
 proof fn entries_of_square(field: Field, target: [Block], first: Int, band: [Block]) {

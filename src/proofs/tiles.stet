@@ -177,13 +177,6 @@ spec fn Tile.is_added(
   }
 }
 
-proof fn zero_has_no_digits(field: Field, place: Int) {
-  claim digit(field, 0, place) == 0 by {
-    zero_has_no_bits()
-    cases field
-  }
-}
-
 // A pick with a 1 in one place, or in none, stands for that row.
 proof fn one_digit(tile: Tile, index: Int, pick: Int, one: Int, count: Int, at: Int) {
   require every place in 0..count { digit(tile.tables.field, pick, place) == Int(place == one) }
@@ -202,13 +195,7 @@ proof fn zero_line(tile: Tile, index: Int) {
   claim every at in 0..512 { tile.combined(index, 0, tile.tables.depth, at) == 0 }
   claim tile.is_line(index, 0, zero_cell())
 
-  prove every place in 0..tile.tables.depth { digit(tile.tables.field, 0, place) == 0 } by {
-    zero_has_no_digits(tile.tables.field, place)
-  }
-
-  prove every at in 0..512 { tile.combined(index, 0, tile.tables.depth, at) == 0 } by {
-    one_digit(tile, index, 0, -1, tile.tables.depth, at)
-  }
+  prove every place in 0..tile.tables.depth { digit(tile.tables.field, 0, place) == 0 }
 }
 
 proof fn row_is_line(tile: Tile, index: Int, pick: Int, one: Int) {
@@ -222,7 +209,6 @@ proof fn row_is_line(tile: Tile, index: Int, pick: Int, one: Int) {
     tile.is_line(index, pick, cell_at(field, tile.rows, row))
   }
 
-  if are_reduced(field, tile.rows) { cell.cell_is_reduced(field, tile.rows, row) }
   prove every at in 0..width_of(field) {
     tile.combined(index, pick, tile.tables.depth, at)
       == entry_of(field, cell_at(field, tile.rows, row), at)
@@ -271,13 +257,6 @@ proof fn combinations_add(
     cell.factor_may_wrap(field, 0, wanted, entry)
     earlier = tile.combined(index, pick, last, at) + factor * tile.combined(index, added, last, at)
     sums_agree(field, tile.combined(index, sum, last, at), earlier, own * entry, wanted * entry)
-    multiply_both_sides(
-      tile.combined(index, added, count, at),
-      tile.combined(index, added, last, at) + digit(field, added, last) * entry,
-      factor,
-    )
-    prove tile.combined(index, pick, count, at) + factor * tile.combined(index, added, count, at)
-      == earlier + wanted * entry
   }
 }
 
@@ -306,7 +285,6 @@ proof fn lines_add(tile: Tile, index: Int, sum: Line, line: Line, factor: Int, a
       other = tile.combined(index, added.pick, depth, at)
       combinations_add(tile, index, sum.pick, line.pick, factor, added.pick, depth, at)
       cell.factor_may_wrap(field, 0, other, factor)
-      multiply_both_sides(entry_of(field, added.cell, at), wrapped(field, other), factor)
       sums_agree(
         field,
         entry_of(field, line.cell, at),
@@ -314,34 +292,6 @@ proof fn lines_add(tile: Tile, index: Int, sum: Line, line: Line, factor: Int, a
         factor * entry_of(field, added.cell, at),
         factor * other,
       )
-    }
-  }
-}
-
-// A table is the same wherever it is, and whatever is around it.
-proof fn table_is_moved(
-  tile: Tile,
-  index: Int,
-  from: [Block],
-  old_zero: Int,
-  to: [Block],
-  zero: Int,
-) {
-  require tile.has_table(from, old_zero, index)
-  require every pick in -256..256 {
-    if tile.tables.has_pick(pick) { block_at(to, zero + pick) == block_at(from, old_zero + pick) }
-  }
-
-  claim tile.has_table(to, zero, index)
-
-  prove every pick in -128..256 {
-    if tile.offers(index, pick) {
-      line_at(tile.tables.field, to, zero, pick) == line_at(tile.tables.field, from, old_zero, pick)
-    }
-  } by {
-    if tile.tables.field is :gf3 {
-      prove tile.tables.has_pick(-pick)
-        and block_at(to, zero + -pick) == block_at(from, old_zero + -pick)
     }
   }
 }
@@ -396,8 +346,6 @@ proof fn picked_line(tile: Tile, lines: [Block], zero: Int, low: u64, high: u64,
     tile.offers_all(low, high)
 
   claim tile.is_line(index, pick, line_at(field, lines, zero, pick))
-
-  prove -128 <= pick < 256 and tile.offers(index, pick)
 }
 
 // Filling one table leaves the earlier ones alone. The first starts at `first`.
@@ -417,19 +365,5 @@ proof fn table_is_filled(
     tile.has_table(after[start..start + size], zero, index)
   require every done in 0..index { tile.has_table(before, first + zero + done * size, done) }
 
-  claim every done in 0..index + 1 { tile.has_table(after, first + zero + done * size, done) } by {
-    if done < index {
-      mul_monotonic(done + 1, index, size)
-      table_is_moved(
-        tile,
-        done,
-        before,
-        first + zero + done * size,
-        after,
-        first + zero + done * size,
-      )
-    } else {
-      table_is_moved(tile, index, after[start..start + size], zero, after, start + zero)
-    }
-  }
+  claim every done in 0..index + 1 { tile.has_table(after, first + zero + done * size, done) }
 }

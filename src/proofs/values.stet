@@ -63,9 +63,6 @@ proof fn value_in_band(terms: [Term], right: Matrix, rows: [Block], strip: Int, 
 
   if terms.last() is some(last) {
     value_in_band(terms[..terms.size - 1], right, rows, strip, at)
-    value_grows(right.field, terms, terms.size - 1, rows, at)
-    prove entry_in(right.field, rows, last / 16, at)
-      == right.entry(last / 16, first_column(right.field, strip) + at)
   }
 }
 
@@ -92,9 +89,6 @@ proof fn term_is_gained(
         == wrapped(field, entry_of(field, start, at) + value_in(field, terms[..done + 1], rows, at))
     } by {
       added = terms[done] % 16 * entry_in(field, rows, terms[done] / 16, at)
-      value_grows(field, terms, done, rows, at)
-      prove entry_in(field, rows, terms[done] / 16, at)
-        == entry_of(field, cell_at(field, rows, terms[done] / 16), at)
       sums_agree(
         field,
         entry_of(field, before, at),
@@ -127,8 +121,6 @@ proof fn batch_is_gained(
         == wrapped(field, entry_of(field, start, at) + value_in(field, terms[..end], rows, at))
     } by {
       added = value_in(field, terms[done..end], rows, at)
-      prove value_in(field, terms[..end], rows, at)
-        == value_in(field, terms[..done], rows, at) + added
       sums_agree(
         field,
         entry_of(field, before, at),
@@ -190,10 +182,7 @@ proof fn weighted_is_total(terms: [Term], right: Matrix, column: Int, products: 
   decreases end
   claim weighted(terms, right, column, end) == total(products, end)
 
-  if end > 0 {
-    weighted_is_total(terms, right, column, products, end - 1)
-    total_grows(products, end - 1)
-  }
+  if end > 0 { weighted_is_total(terms, right, column, products, end - 1) }
 }
 
 proof fn terms_make_product(all: Terms, left: Matrix, right: Matrix, row: Int, column: Int) {
@@ -201,12 +190,6 @@ proof fn terms_make_product(all: Terms, left: Matrix, right: Matrix, row: Int, c
   claim all.value(row, right, column) == total(left.products(right, row, column), left.columns)
 
   (terms, products) = (terms_at(all.terms, all.starts, row), left.products(right, row, column))
-  prove left.has_terms(:by_rows, row, terms)
-  prove every inner in 0..left.columns {
-    (products.get(inner) else 0) == weight(terms, inner) * right.entry(inner, column)
-  } by {
-    one_of_products(left, right, row, column, inner)
-  }
 
   value_is_weighted(terms, right, column)
   weighted_is_total(terms, right, column, products, left.columns)
@@ -233,5 +216,4 @@ proof fn terms_make_transpose(
   }
 
   value_is_weighted(terms, flipped, row)
-  weighted_is_total(terms, flipped, row, products, left.columns)
 }
