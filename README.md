@@ -56,33 +56,80 @@ to write a checker of your own.
 
 ## What's proved and what's tested
 
-**Checked on every call.** `split` checks each certificate as it's made, and the rest of its answer at
-the end, and would panic rather than return an answer that fails. It's proved that this leaves out none
-of `check`'s tests, so `check` never refuses what `split` returns. It's also proved that nothing gets
-past `check` unless:
-- the pieces' dimensions add up to the original;
-- `basis.times(inverse)` is the identity;
-- in that basis, every input matrix has the pieces' matrices on its diagonal and zeros above them, so
-  each reported subspace is preserved;
+### Proved
+
+These hold in every field and size, whichever method is picked, and however the work is shared among
+cores. Unless a line says otherwise, they're about calls that end without a panic.
+
+**Matrices.**
+- A matrix has just the blocks that its shape needs, its entries are below the prime, and its padding
+  is zero. So `==` and `is_zero`, which read whole blocks, agree with the entries.
+- `get` never panics on a place inside the matrix, and `set` changes that one entry.
+- `zero`, `identity`, `from_rows`, `to_rows`, `row_range` and the cutting out of blocks give the right
+  entries. `from_rows` refuses just the ragged lists.
+- `plus`, `scaled`, `add_scaled`, `transposed` and `times` give the schoolbook's answer, entry by entry.
+  Wrapping, negating and inverting a single entry are exact.
+- `Representation.new` accepts just the lists that the table describes, and every representation's
+  matrices, including a piece's, have its dimension and field.
+
+**`Decomposition.check`** accepts when all of these hold, and only then:
+- the fields and sizes fit, no piece is empty, and the pieces' dimensions add up to the original;
+- `basis * inverse` is the identity, by the schoolbook's sums;
+- by those sums again, `basis * g * inverse` has the pieces' matrices on its diagonal and zeros above
+  them, for every input matrix `g`;
 - every piece that's called irreducible has a certificate that `Certificate.check` accepts.
 
-Those proofs speak of the package's own `times` and `identity`, and of its ways to cut out a block and
-to see that one is zero. The answers of those four are only tested.
+`subspace(k)` is the rows of the basis that belong to the first `k` pieces, and `dimensions` and
+`is_complete` say what the pieces do. The last step, from those zeros to a preserved subspace, is
+ordinary linear algebra and isn't proved here.
 
-**Proved.** Wrapping, negating and inverting a single entry are exact. `Representation.new` accepts
-exactly the lists that the table describes, and every representation's matrices, including a piece's,
-have its dimension and field.
+**`Certificate.check`** says `:malformed` just when a size, a field or an entry doesn't fit. It accepts
+the rest just when Norton's conditions hold:
+- the polynomial is irreducible;
+- its value at the combination has a null space whose dimension is the polynomial's degree;
+- that value sends the vector to zero, and its transpose sends the covector to zero;
+- both spin to the whole space, the covector under the transposes.
 
-**Only tested.**
-- A matrix holds the entries that it was given. `from_rows` and `filled_by` wrap many at a time, by
-  other code than the one that's proved.
-- Sums, products, transposes and reductions equal a schoolbook version's (src/plain.tests), in every
-  field. test/large.stet checks whole splits with plain arithmetic, in a dimension that you can choose.
-- A certificate is accepted only for an irreducible piece. That rests on Norton's theorem, and is
-  compared with brute force in small dimensions. Factoring is compared with trial division.
-- `check` refuses malformed evidence without a panic, and `subspace` returns the right rows.
-- The search succeeds. It's tried on symmetric, cyclic, dihedral and Mathieu groups, tensor products
-  and random layered matrices.
+This proof stops at the package's own ways to build the combination, evaluate a polynomial, test it for
+irreducibility, find a nullity and spin. Their answers are only tested. So **it isn't proved that a
+certified piece is irreducible.**
+
+Both checks test sizes and fields first, by code that never panics, and evidence that fails there never
+reaches their arithmetic.
+
+The proofs take on trust that a parallel loop gives a plain loop's result. What an entry means is defined
+in src/cell.stet and src/layout.stet, and the longer lemmas are in src/proofs/.
+
+### Checked on every call
+
+- `split` checks each certificate as it's made, and the rest of its answer at the end, and would panic
+  rather than return an answer that fails. It's proved that this leaves out none of `check`'s tests: on
+  whatever `split` returns, `check` ends, doesn't panic, and accepts. The search itself isn't proved.
+- The cells that elimination's inner loop makes are checked for the layout as they go into a matrix.
+
+### Only tested
+
+- **Reductions.** `echelon_form`, `rank`, `null_space` and `inverse` are compared with a schoolbook
+  version (src/plain.tests) in every field. A wrong one couldn't get a false basis past `check`, but
+  could get a false certificate past it.
+- **Irreducibility.** Spins are compared with plain ones, and have to stop at subspaces that are hidden
+  in large representations. The test of a polynomial is compared with trial division and with Ben-Or's
+  method. `Certificate.check` is compared with a second checker (src/plain_check.tests) that shares none
+  of its arithmetic, and verdicts are compared with brute force in small dimensions.
+- **`filled_by`'s entries.** Their proof doesn't cover a function that edits something, such as one that
+  draws random numbers.
+- **That calls end, and don't panic.** For `check`, that's tried on evidence that's damaged at random.
+- **The same result on any number of cores.** test/cores.sh compares whole splits on 1, 2, 3, 4 and 7
+  cores. On each, it also compares optimized arithmetic with the schoolbook's, around the sizes where
+  the method changes.
+- **Other versions' evidence.** `check` accepts what two earlier versions gave, which is kept in
+  versions/saved/. Add to that with versions/save.stet before you change the search. No earlier `check`
+  is run on today's evidence: the second checker stands in for them.
+- **The search succeeds.** It's tried on symmetric, cyclic, dihedral and Mathieu groups, tensor products
+  and random layered matrices. test/large.stet checks whole splits with plain arithmetic, in a dimension
+  that you can choose.
+
+To run it all, use `stet prove --thorough` and `stet test --thorough --scripts`.
 
 ## Speed
 
