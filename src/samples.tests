@@ -64,3 +64,30 @@ pub fn tensor(a: Representation, b: Representation) -> Representation {
     }))
   }))
 }
+
+// How the matrices act on one part of a space. A chain is one Jordan block.
+pub type Kind = lines | cycle | chain | dense
+
+// `tied_to` has the indexes of the earlier parts that this one's vectors are sent into.
+pub data Part { kind: Kind, size: Size, tied_to: List<Int> = [] }
+
+// Returns block lower triangular matrices, with random blocks where two parts are tied.
+pub fn glued(edit rng: Rng, field: Field, parts: [Part], count: Size) -> Representation {
+  places =
+    List.filled_by(parts.size, index => List.filled_by(parts[index].size, at => (index, at))).flatten()
+  generators = List.filled_by(count, turn => {
+    Matrix.filled_by(field, places.size, places.size, (row, column) => {
+      ((from, y), (to, x)) = (places[row], places[column])
+      part = parts[from]
+      if to != from { return if part.tied_to.has(to) { rng.below(field.order) } else { 0 } }
+      match part.kind {
+        :lines => Int(x == y)
+        :cycle => Int(x == (y + turn + 1) % part.size)
+        :chain => Int(0 <= y - x <= 1)
+        :dense => rng.below(field.order)
+      }
+    })
+  })
+
+  Representation.new(generators) catch e { panic("{e}") }
+}

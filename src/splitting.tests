@@ -1,0 +1,37 @@
+import ./field { Field }
+import ./samples { Part }
+
+// Returns what all of a split's cuts cost, where the first costs 1. Halving each time makes that
+// 4 / 3, and taking off a line at a time makes it a quarter of the dimension.
+fn cost_of_cuts(whole: Representation) -> Int {
+  first = Layer { action: whole, leads: no_leads(whole), options: Options {} }
+  first.cost() / whole.dimension.pow(3)
+}
+
+fn Layer.cost(self) -> Int {
+  :cut(cut) = examine(@action, @leads, @options) else return 0
+  @action.dimension.pow(3) + cut.inside.cost() + cut.outside.cost()
+}
+
+// Cuts that each take off an eighth cost 3. The rest is for a few unlucky ones.
+const most_cost = 8
+
+// An orbit has only one vector from the lines, and its next spins to everything.
+test "fixed lines below a large piece aren't taken off one at a time" {
+  var rng = random.new(1)
+  parts = [Part { kind: :lines, size: 140 }, Part { kind: :cycle, size: 59, tied_to: [0] }]
+  expect cost_of_cuts(samples.glued(edit rng, :gf13, parts, 4)) <= most_cost
+}
+
+// The first eigenvectors spin to a line each, the next to nearly everything, and the rest add a
+// line each again.
+test "fixed lines above a large piece aren't taken off one at a time" {
+  var rng = random.new(1)
+  parts = [
+    Part { kind: :dense, size: 83 },
+    Part { kind: :lines, size: 40 },
+    Part { kind: :lines, size: 50, tied_to: [0] },
+  ]
+
+  expect cost_of_cuts(samples.glued(edit rng, :gf2, parts, 4)) <= most_cost
+}
