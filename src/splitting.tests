@@ -1,5 +1,5 @@
 import ./field { Field }
-import ./samples { Part }
+import ./samples { Kind, Part }
 
 // Returns what all of a split's cuts cost, where the first costs 1. Halving each time makes that
 // 4 / 3, and taking off a line at a time makes it a quarter of the dimension.
@@ -34,4 +34,16 @@ test "fixed lines above a large piece aren't taken off one at a time" {
   ]
 
   expect cost_of_cuts(samples.glued(edit rng, :gf2, parts, 4)) <= most_cost
+}
+
+test "cuts cost little more than the first, wherever lines lie and whatever they're tied to" {
+  set_time_limit(120s)
+  (field, kind, place) = (each(Field.gf2, :gf13), each(Kind.cycle, :chain, :dense), each(0..3))
+  var rng = random.new(1)
+  var parts: List<Part> = [Part { kind: :lines, size: 40 }, Part { kind: :lines, size: 50 }]
+  parts.insert(place, Part { kind, size: 83 })
+  if each(false, true) { parts[1].tied_to.push(0) }
+  if each(false, true) { parts[2].tied_to.push(0) }
+  if each(false, true) { parts[2].tied_to.push(1) }
+  expect cost_of_cuts(samples.glued(edit rng, field, parts, 4)) <= most_cost
 }
