@@ -19,9 +19,11 @@ pub data Leads {
   // How many rows to spin first, if that's more than one group.
   first_batch: Size = 0,
   source: Source = :word,
-  // How many cuts in a row, on the way to this piece, took off less than an eighth.
+  // How many cuts in a row, on the way to this piece, took off only a thin side.
   thin_cuts: Size = 0,
 }
+
+fn is_thin(side: Int, whole: Size) -> Bool { 8 * side < whole }
 
 pub fn Leads.one_by_one(take rows: Matrix) -> Leads {
   Leads { ends: List.filled_by(rows.rows, row => row + 1), rows }
@@ -57,7 +59,7 @@ pub type Growth {
   span: Tower,
   leads: Leads,
   used: Size = 0,
-  // Whether it stopped because more leads spun to everything.
+  // Whether it stopped because more leads spun to everything, or nearly.
   is_blocked: Bool = false,
 }
 
@@ -74,7 +76,7 @@ pub fn Growth.dimension(self) -> Size { @span.dimension() }
 
 // Returns whether there's a subspace, and no point in looking for more leads.
 pub fn Growth.is_finished(self) -> Bool {
-  @dimension() > 0 and (@is_blocked or 8 * @dimension() >= @leads.rows.columns)
+  @dimension() > 0 and (@is_blocked or not is_thin(@dimension(), @leads.rows.columns))
 }
 
 pub fn Growth.add(edit self, more: Leads) {
@@ -98,13 +100,16 @@ pub fn Growth.grow(edit self, action: Representation) {
     bottom = @leads.start_of(next)
     var larger = copy @span
     action.spin_onto(edit larger, @leads.rows.row_range(top, bottom))
-    if not larger.is_everything() {
-      (@span, @used) = (larger, next)
-    } else if next > @used + 1 and not @is_finished() {
+
+    // Nearly everything makes a thin cut too, so it's only taken if fewer leads can't do better.
+    is_too_much = is_thin(action.dimension - larger.dimension(), action.dimension)
+    if is_too_much and next > @used + 1 and not @is_finished() {
       largest_batch = (bottom - top) / 4
-    } else {
+    } else if larger.is_everything() or (is_too_much and @is_finished()) {
       @is_blocked = true
       return
+    } else {
+      (@span, @used) = (larger, next)
     }
   }
 }
@@ -125,8 +130,8 @@ pub fn Division.without_leads(take span: Subspace, source: Source) -> Division {
 
 // Notes how many thin cuts came just before this one.
 pub fn Division.after(take self, thin_cuts: Size) -> Division {
-  if 8 * @span.dimension() < @span.width() { @outside.thin_cuts = thin_cuts + 1 }
-  if 8 * @span.free.size < @span.width() { @inside.thin_cuts = thin_cuts + 1 }
+  if is_thin(@span.dimension(), @span.width()) { @outside.thin_cuts = thin_cuts + 1 }
+  if is_thin(@span.free.size, @span.width()) { @inside.thin_cuts = thin_cuts + 1 }
   self
 }
 
@@ -139,7 +144,7 @@ pub fn Growth.division(take self) -> Division {
   outer_batch = min(@rows_to_gain((@leads.rows.columns - @dimension()) / 2), @leads.start_of(@used))
   span = (take @span).subspace()
 
-  // The last group that was used, and those that blocked, would only spin to everything again.
+  // The last group that was used, and those that blocked, would only spin to too much again.
   var inside = @leads.carried_over(0, @used - 1, inner_batch, rows => rows.columns_at(span.pivots))
   end = if @is_blocked { @used } else { @leads.ends.size }
   var outside = @leads.carried_over(@used, end, outer_batch, rows => span.project(rows))

@@ -73,13 +73,17 @@ pub data Part { kind: Kind, size: Size, tied_to: List<Int> = [] }
 
 // Returns block lower triangular matrices, with random blocks where two parts are tied.
 pub fn glued(edit rng: Rng, field: Field, parts: [Part], count: Size) -> Representation {
-  places =
-    List.filled_by(parts.size, index => List.filled_by(parts[index].size, at => (index, at))).flatten()
+  places = List
+    .filled_by(parts.size, index => List.filled_by(parts[index].size, at => (index, at)))
+    .flatten()
   generators = List.filled_by(count, turn => {
     Matrix.filled_by(field, places.size, places.size, (row, column) => {
       ((from, y), (to, x)) = (places[row], places[column])
       part = parts[from]
-      if to != from { return if part.tied_to.has(to) { rng.below(field.order) } else { 0 } }
+      if to != from {
+        return if part.tied_to.has(to) { rng.below(field.order) } else { 0 }
+      }
+
       match part.kind {
         :lines => Int(x == y)
         :cycle => Int(x == (y + turn + 1) % part.size)
