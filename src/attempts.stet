@@ -17,6 +17,8 @@ internal type Attempts {
   wants_sum: Bool,
   // Whether sums have behaved like random matrices, so that short words will do.
   looks_random: Bool,
+  // Whether to use a factor's whole null space as the leads, in place of an orbit's.
+  wants_null_space: Bool,
 }
 
 const most_for_cheap_orbits = 64
@@ -31,6 +33,10 @@ table quick_attempts_after(thin_cuts: Size) -> Int {
   else => 0
 }
 
+// Orbits only nibble at others: they have one vector from all the copies of a piece, where a null
+// space has every copy. So once orbits have made a thin cut too, the two take turns.
+fn is_turn_of_null_space(thin_cuts: Size) -> Bool { thin_cuts >= 3 and thin_cuts % 2 == 1 }
+
 // The last of the `total` attempts is never a quick one.
 internal fn Attempts.new(action: Representation, inherited: Leads, total: Size) -> Attempts {
   claim result.word.is_of(action)
@@ -38,7 +44,8 @@ internal fn Attempts.new(action: Representation, inherited: Leads, total: Size) 
   wants_orbit = inherited.source is :orbit or action.dimension <= most_for_cheap_orbits
   quick = if wants_orbit { 0 } else { min(quick_attempts_after(inherited.thin_cuts), total - 1) }
   wants_sum = inherited.source is :sum and action.dimension >= least_for_sums and quick > 0
-  Attempts { word: Word(action), quick, wants_sum, looks_random: wants_sum }
+  wants_null_space = is_turn_of_null_space(inherited.thin_cuts)
+  Attempts { word: Word(action), quick, wants_sum, looks_random: wants_sum, wants_null_space }
 }
 
 // Moves on to another combination. Returns none if it has no null vectors that are worth spinning.
@@ -57,7 +64,12 @@ internal fn Attempts.next(edit self, action: Representation, edit rng: Rng) -> N
     }
   }
 
-  if not is_quick { return orbits.from_orbit(@word.element, edit rng) }
+  if not is_quick {
+    found = orbits.from_orbit(@word.element, edit rng)
+    if not @wants_null_space { return found }
+    null_space = found.factor.at(@word.element).null_space()
+    return NullVectors { factor: found.factor, leads: Leads.one_by_one(null_space) }
+  }
 
   // In a larger field, each eigenvalue only reaches a few kinds of piece.
   @wants_sum = false
