@@ -1,6 +1,7 @@
-// Splits a large representation and checks the answer, under a limit on memory. It's too slow
-// without the optimizer, so test/memory.sh runs it.
-import meataxe { Matrix, Representation }
+// Splits large representations and checks evidence, under a limit on memory. It's too slow without
+// the optimizer, so test/memory.sh runs it.
+import meataxe { Certificate, Matrix, Representation, Step }
+import random { Rng }
 import tasks
 
 // This is a prime, and the powers of 2 reach every residue but zero. So a cycle of this many points
@@ -10,12 +11,51 @@ const size = 4003
 // This is what 40 matrices take, over GF(2).
 const limits = tasks.Limits { memory: 40 * size * size / 8 }
 
-fn main() {
-  turn = Matrix.filled_by(:gf2, size, size, (row, column) => Int(column == (row + 1) % size))
-  whole = Representation.new([turn])
-  found = meataxe.split(whole)
+// These have the longest polynomial, long spins, the most pieces, and the densest arithmetic.
+type Family = cycle | symmetric_group | scalars | one_chain | triangular | dense
 
-  // These only get one core, which mustn't change the answer.
-  if tasks.isolated(limits, () => meataxe.split(whole)) != found { panic("the splits differ") }
-  tasks.isolated(limits, () => found.check(whole))
+fn square(entry: fn(Int, Int) -> Int) -> Matrix { Matrix.filled_by(:gf2, size, size, entry) }
+
+fn generators_of(family: Family, edit rng: Rng) -> List<Matrix> {
+  turn = square((row, column) => Int(column == (row + 1) % size))
+  match family {
+    :cycle => [turn]
+    :symmetric_group => [
+      turn,
+      square((row, column) => Int(column == if row < 2 { 1 - row } else { row })),
+    ]
+    :scalars => [Matrix.identity(:gf2, size)]
+    :one_chain => [square((row, column) => Int(0 <= row - column <= 1))]
+    :triangular =>
+      List.filled_by(2, _ => square((row, column) => if column > row { 0 } else { rng.below(2) }))
+    :dense => List.filled_by(2, _ => square((_, _) => rng.below(2)))
+  }
+}
+
+// Returns whether `check` refuses the certificate that gives it the most to work out.
+fn refuses_forgery(action: Representation) -> Bool {
+  ones = List.filled(action.generators.size + 1, u8(1))
+  vector = Matrix.zero(:gf2, 1, size)
+  forged = Certificate {
+    steps: List.filled(100, Step { left: ones, right: ones, added: ones }),
+    polynomial: List.filled(size, 1),
+    vector,
+    covector: vector,
+  }
+
+  forged.check(action) catch _ { return true }
+  false
+}
+
+fn main() {
+  var rng = random.new(1)
+  for family in Family.all {
+    whole = Representation.new(generators_of(family, edit rng))
+    found = meataxe.split(whole)
+
+    // These only get one core, which mustn't change the answer.
+    if tasks.isolated(limits, () => meataxe.split(whole)) != found { panic("the splits differ") }
+    tasks.isolated(limits, () => found.check(whole))
+    if not tasks.isolated(limits, () => refuses_forgery(whole)) { panic("a forgery passed") }
+  }
 }
