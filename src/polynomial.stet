@@ -199,19 +199,44 @@ pub fn Polynomial.at(self, matrix: Matrix) -> Matrix {
     return linear
   }
 
-  // powers[i] is the matrix to the power i + 1.
   group = max(@degree(), 1).isqrt()
-  var powers: List<Matrix> = [matrix]
-  while powers.size < group { powers.push(powers[powers.size - 1].times(matrix)) }
+  leap = power_of(matrix, group)
+  var value = Matrix.zero(@field, 0, matrix.rows)
+  slabs = matrix.rows.ceil_div(most_rows_in_slab)
+  for slab in 0..slabs {
+    // powers[i] has this slab's rows of the matrix to the power i + 1.
+    var powers: List<Matrix> = [
+      matrix.row_range(slab * matrix.rows / slabs, (slab + 1) * matrix.rows / slabs),
+    ]
+    while powers.size < group { powers.push(powers[powers.size - 1].times(matrix)) }
 
-  var value = Matrix.zero(@field, matrix.rows, matrix.rows)
-  for start in reverse 0..@degree().ceil_div(group) {
-    if not value.is_zero() { value = value.times(powers[group - 1]) }
-    for at, coefficient in @coefficients[1..].chunk_up_to(start, group) {
-      value.add_scaled(powers[at], coefficient)
+    var rows = Matrix.zero(@field, powers[0].rows, matrix.rows)
+    for start in reverse 0..@degree().ceil_div(group) {
+      if not rows.is_zero() { rows = rows.times(leap) }
+      for at, coefficient in @coefficients[1..].chunk_up_to(start, group) {
+        rows.add_scaled(powers[at], coefficient)
+      }
     }
+
+    value.append(rows)
   }
 
   if @coefficients.first() is some(constant) { value.add_to_diagonal(constant) }
   value
+}
+
+// A group's whole powers could take a hundred times the matrix's memory, so they're made a slab of
+// rows at a time. A thinner slab would spend too long filling a product's tables.
+const most_rows_in_slab = 1024
+
+fn power_of(matrix: Matrix, exponent: Int) -> Matrix {
+  require exponent > 0
+
+  var power = copy matrix
+  for bit in reverse 0..exponent.bit_width() - 1 {
+    power = power.times(power)
+    if (exponent >> bit) & 1 == 1 { power = power.times(matrix) }
+  }
+
+  power
 }

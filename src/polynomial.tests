@@ -94,3 +94,19 @@ test "the value at a matrix matches the plain version" (field: Field, size: Degr
   value = polynomial_of(field, numbers).at(Matrix.from_rows(field, rows))
   expect value.to_rows() == plain.evaluate(field.order, numbers, rows)
 }
+
+// The plain version would be too slow at this size, so both sides are applied to some vectors.
+test "the value at a matrix of several slabs is Horner's" {
+  field = each(Field.gf2, :gf3)
+  (size, degree) = each((most_rows_in_slab + 1, 30), (2 * most_rows_in_slab + 2, 2))
+  var rng = random.new(1)
+  numbers = List.filled_by(degree, _ => rng.below(field.order)) + [1]
+  matrix = Matrix.filled_by(field, size, size, (_, _) => rng.below(field.order))
+  vectors = Matrix.filled_by(field, 20, size, (_, _) => rng.below(field.order))
+  var expected = Matrix.zero(field, 20, size)
+  for number in reverse numbers {
+    expected = expected.times(matrix).plus(vectors.scaled(number))
+  }
+
+  expect vectors.times(polynomial_of(field, numbers).at(matrix)) == expected
+}
