@@ -150,8 +150,8 @@ test "a certificate is accepted just when a second checker accepts it" {
   field = each(Field.all)
   sizes: List<Int> = each([2], [9], [20], [1, 19], [19, 1], [8, 8])
   var rng = random.new(sizes[0]), accepted = 0
-  for _ in 0..4 {
-    action = samples.layered(edit rng, field, sizes, 2)
+  for count in [2, 2, 2, 2, 5] {
+    action = samples.layered(edit rng, field, sizes, count)
     for candidate in candidates(action, edit rng) {
       for certificate in [with_one_change(candidate, edit rng), candidate] {
         is_proof =
