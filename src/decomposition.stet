@@ -74,6 +74,13 @@ pub fn Decomposition.check(self, whole: Representation) fails Flaw {
     }
   }
 
+  // The certificate that it blames is one that's wrong.
+  claim if fails :bad_certificate(index, _) {
+    0 <= index < @pieces.size
+      and @pieces[index].verdict is :irreducible(certificate)
+      and certificate.check(@pieces[index].action) fails
+  }
+
   // It refuses nothing else.
   claim if @is_well_formed(whole) and @is_true_of(whole) and are_certified(@pieces) { succeeds }
 

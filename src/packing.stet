@@ -75,6 +75,7 @@ inline fn Matrix.put_numbers(edit self, strip: Size, row: Size, numbers: [Int]) 
 // Makes a matrix of these rows, whose entries are wrapped around the field's prime.
 pub fn Matrix.from_rows(field: Field, rows: [List<Int>]) -> Matrix fails RaggedRow {
   claim succeeds == every row in rows { row.size == rows[0].size }
+  claim if fails RaggedRow { row } { 0 < row < rows.size and rows[row].size != rows[0].size }
   claim if succeeds {
     result.has_shape(field, rows.size, rows.first()?.size else 0)
   }

@@ -38,6 +38,23 @@ pub fn Representation.new(take generators: List<Matrix>) -> Representation fails
       )
     })
 
+  // A failure names the first matrix that's at fault, and what's wrong with it.
+  claim (fails :no_matrices) == (old generators.size == 0)
+  claim if fails :not_square(index) {
+    is_first_misfit(old generators, index)
+      and (old generators)[index].rows != (old generators)[index].columns
+  }
+
+  claim if fails :different_size(index) {
+    is_first_misfit(old generators, index)
+      and (old generators)[index].rows != (old generators)[0].rows
+  }
+
+  claim if fails :different_field(index) {
+    is_first_misfit(old generators, index)
+      and (old generators)[index].field != (old generators)[0].field
+  }
+
   first = generators.first() else fail :no_matrices
   (field, dimension) = (first.field, first.rows)
   for index, generator in generators {
@@ -47,6 +64,12 @@ pub fn Representation.new(take generators: List<Matrix>) -> Representation fails
   }
 
   Representation { field, dimension, generators }
+}
+
+spec fn is_first_misfit(matrices: [Matrix], index: Int) -> Bool {
+  0 <= index < matrices.size and every at in 0..index + 1 {
+    matrices[at].has_shape(matrices[0].field, matrices[0].rows, matrices[0].rows) == (at < index)
+  }
 }
 
 // Returns the smallest subspace that holds the rows of `seeds` and is preserved by every generator.
