@@ -43,6 +43,12 @@ test "a piece may be left undecided, but can't borrow another's proof" {
   expect unsplit.check(swapping()) fails :bad_certificate(0, :malformed)
 }
 
+test "a wrong certificate is blamed on its own piece" {
+  var found = by_hand()
+  if edit found.pieces[1].verdict is :irreducible(proof) { proof.polynomial = [1] }
+  expect found.check(swapping()) fails :bad_certificate(1, :reducible_polynomial)
+}
+
 test "pieces of the wrong shape or total are refused" {
   expect with_pieces([line(1, 1)]).check(swapping()) fails :wrong_total
   expect with_pieces([line(1, 1), line(1, -1), line(1, 1)]).check(swapping()) fails :wrong_total
