@@ -47,7 +47,7 @@ Vectors are rows, and a matrix `g` takes `v` to `v * g`. Entries wrap around the
 | `found.pieces` | Each has its matrices in `action.generators`, in the original order, and a `verdict`. To search an undecided piece further, split its `action` with another seed. |
 | `found.subspace(k)` | A basis of the preserved subspace that the first `k` pieces make up. |
 | `found.dimensions()`, `found.is_complete()` | The pieces' dimensions, and whether all are irreducible. |
-| `found.check(whole)` | Checks a decomposition from any source, and fails with the `Flaw` that it finds. |
+| `found.check(whole)` | Checks a decomposition from any source, and fails with the `Flaw` that it finds. Call it first on one that `split` didn't give you, since the calls above take it on trust. |
 | `certificate.check(action)` | Checks one proof of irreducibility. |
 
 A certificate is plain data for Norton's test: how to build one combination of the matrices, a
@@ -66,11 +66,11 @@ cores. Unless a line says otherwise, they're about calls that end without a pani
   is zero. So `==` and `is_zero`, which read whole blocks, agree with the entries.
 - `get` never panics on a place inside the matrix, and `set` changes that one entry.
 - `zero`, `identity`, `from_rows`, `to_rows`, `row_range` and the cutting out of blocks give the right
-  entries. `from_rows` refuses just the ragged lists.
+  entries. `from_rows` refuses just the ragged lists, and names a row whose length is wrong.
 - `plus`, `scaled`, `add_scaled`, `transposed` and `times` give the schoolbook's answer, entry by entry.
   Wrapping, negating and inverting a single entry are exact.
-- `Representation.new` accepts just the lists that the table describes, and every representation's
-  matrices, including a piece's, have its dimension and field.
+- `Representation.new` accepts just the lists that the table describes, or else names the first matrix
+  at fault. Every representation's matrices, including a piece's, have its dimension and field.
 
 **`Decomposition.check`** accepts when all of these hold, and only then:
 - the fields and sizes fit, no piece is empty, and the pieces' dimensions add up to the original;
@@ -78,6 +78,9 @@ cores. Unless a line says otherwise, they're about calls that end without a pani
 - by those sums again, `basis * g * inverse` has the pieces' matrices on its diagonal and zeros above
   them, for every input matrix `g`;
 - every piece that's called irreducible has a certificate that `Certificate.check` accepts.
+
+A certificate that it blames is one that `Certificate.check` refuses. Which other `Flaw` it gives, and
+for which piece, is only tested.
 
 `subspace(k)` is the rows of the basis that belong to the first `k` pieces, and `dimensions` and
 `is_complete` say what the pieces do. The last step, from those zeros to a preserved subspace, is
@@ -88,11 +91,11 @@ the rest just when Norton's conditions hold:
 - the polynomial is irreducible;
 - its value at the combination has a null space whose dimension is the polynomial's degree;
 - that value sends the vector to zero, and its transpose sends the covector to zero;
-- both spin to the whole space, the covector under the transposes.
+- the vector's spin and the covector's are each the whole space.
 
 This proof stops at the package's own ways to build the combination, evaluate a polynomial, test it for
-irreducibility, find a nullity and spin. Their answers are only tested. So **it isn't proved that a
-certified piece is irreducible.**
+irreducibility, find a nullity and spin. Their answers are only tested, and so is that the covector is
+spun under the transposes. So **it isn't proved that a certified piece is irreducible.**
 
 Both checks test sizes and fields first, by code that never panics, and evidence that fails there never
 reaches their arithmetic.
@@ -125,9 +128,12 @@ in src/cell.stet and src/layout.stet, and the longer lemmas are in src/proofs/.
 - **Other versions' evidence.** `check` accepts what two earlier versions gave, which is kept in
   versions/saved/. Add to that with versions/save.stet before you change the search. No earlier `check`
   is run on today's evidence: the second checker stands in for them.
-- **The search succeeds.** It's tried on symmetric, cyclic, dihedral and Mathieu groups, tensor products
-  and random layered matrices. test/large.stet checks whole splits with plain arithmetic, in a dimension
-  that you can choose.
+- **What a split costs.** src/splitting.tests limits the cost of all the cuts, where many lines are tied
+  to a large piece. test/memory.sh runs splits and checks, of forged evidence too, in the memory that 40
+  of their matrices would take.
+- **The search succeeds.** The claims would let `split` leave everything undecided. It's tried on
+  symmetric, cyclic, dihedral and Mathieu groups, tensor products and random layered matrices.
+  test/large.stet checks whole splits with plain arithmetic, in a dimension that you can choose.
 
 To run it all, use `stet prove --thorough` and `stet test --thorough --scripts`.
 
@@ -155,6 +161,10 @@ up to three times.
 | Splitting two dense matrices into halves | 4,000 | 32 | 140 | 440 |
 | Splitting a cyclic group's points, in a random basis | 2,000 | 21 | 57 | 170 |
 | Splitting a dihedral group's points, in a random basis | 2,000 | 53 | 78 | 190 |
+
+A piece whose matrices all commute is slower, since its proof takes about twice the square root of its
+dimension in products. So a cyclic group's 4,019 points, which over GF(13) are a line and one other
+piece, take seconds.
 
 The S7 split takes about 50 MB over GF(2), and 100 MB over GF(13). To time your own machine, run
 `stet build bench/workshop.stet -o tmp/workshop && tmp/workshop gf2 gf3 gf13`. bench/main.stet times
