@@ -1,13 +1,9 @@
 # Notes
 
 ## Open questions
-- SPEC.md gives no sizes. The package sets no limit, and is timed on dimensions in the thousands.
-- SPEC.md doesn't say which side matrices act on. Vectors are rows here, and `v` goes to `v * g`.
-- SPEC.md speaks of groups, but splitting doesn't need inverses, so singular matrices are accepted.
-- SPEC.md asks for "a proof of irreducibility". That's taken to be a certificate that `check` accepts.
-  Must `check`'s reductions and spins be proved too, which are only tested today?
-- SPEC.md gives no speeds. Is it acceptable that reducing a tall matrix can take 30 times as long when
-  its equal rows come in long runs?
+- Should adding a split check the whole catalogue first? A small split would then cost as much as all
+  the earlier ones did. So `add` only looks at the catalogue's names, sizes and fields, and a tally's
+  check at those and at the kinds that it names. The rest is left to the catalogue's own check.
 
 ## Rules that must always hold
 1. Every sum, product and reduction is exactly what the plain, schoolbook method gives.
@@ -15,16 +11,25 @@
 3. The pieces' dimensions add up to the dimension that I started with.
 4. The change of basis is invertible, and really turns my matrices into the pieces that I'm given.
 5. A piece is called irreducible only with a proof that I can check. Otherwise it's undecided.
-6. `check` refuses evidence that is wrong or malformed, and never accepts it or crashes on it.
+6. No check accepts evidence that is wrong or malformed, and no call crashes on it.
+7. Pieces are called the same, or different, only when they are, and with evidence that I can check.
+8. In one catalogue, two pieces share a name just when they're the same, whatever their seeds or bases.
 
 ## Other rules
+- There's no limit on sizes, and singular matrices are accepted.
+- A certificate that `check` accepts counts as a proof of irreducibility.
 - Pieces come in the order of a chain of subspaces, smallest first. Another seed may give another order.
 - A seed gives the same result on any number of cores. Another version of the package may give another
   order, basis and certificates for it, and each version's `check` accepts the other's.
 - The pieces needn't be a direct sum, so the blocks below the diagonal may not be zero.
 - A piece of dimension 1 always gets a certificate, even with no attempts. Dimension 0 has no pieces.
 - "Irreducible" means over the given field. Such a piece may still split over a larger one.
-- Equal pieces are listed separately, and aren't matched with each other.
-- Only `check` looks for flaws. On evidence that it would refuse, `is_complete` and `dimensions` repeat
-  what they're told, and `subspace` may panic.
+- A split lists equal pieces separately. A comparison or a catalogue matches them.
+- On evidence that a check would refuse, `is_complete`, `dimensions`, looking up a kind and printing a
+  tally repeat what they're told. `subspace` fails if the pieces or rows that it needs aren't there.
 - `check` accepts an undecided piece whether or not it could be split.
+- A false certificate, or a field or count that doesn't fit, fails a comparison even if a piece is
+  undecided. "Same" and "different" are refused for an undecided piece, even with true evidence.
+- A split of dimension 0 has a field but no count of matrices, so only its field can be wrong.
+- A tally is about a split's pieces. Whether those make up the original is for the split's own check.
+- Reducing a tall matrix can take 30 times as long when its equal rows come in long runs.
