@@ -23,6 +23,7 @@ pub type Decomposition = decomposition.Decomposition
 pub type Piece = decomposition.Piece
 pub type Verdict = decomposition.Verdict
 pub type Flaw = decomposition.Flaw
+pub type NoSuchSubspace = decomposition.NoSuchSubspace
 pub type Options = splitting.Options
 
 // Splits a representation as far as the search can. Each piece comes with a proof that it's

@@ -227,6 +227,38 @@ test "damaged evidence is never crashed on, and is only accepted if it's still t
   }
 }
 
+test "a subspace whose basis is cut short is a failure" {
+  var found = split(samples.symmetric_group(:gf5, 3))
+  found.basis = found.basis.row_range(0, 1)
+  expect found.subspace(2) fails Flaw.bad_basis
+}
+
+test "a damaged split gives just the subspaces whose pieces and rows it still has" (
+  field: Field,
+  sizes: Sizes,
+  seed: Int,
+) {
+  var rng = random.new(seed)
+  original = split(samples.layered(edit rng, field, sizes, 2), Options { seed })
+  for _ in 0..30 {
+    var found = copy original
+    damage(edit found, edit rng)
+    for count in -1..=original.pieces.size {
+      if count < 0 or count > found.pieces.size {
+        expect found.subspace(count) fails NoSuchSubspace { .. }
+        continue
+      }
+
+      rows = found.dimensions()[..count].sum()
+      if rows > found.basis.rows {
+        expect found.subspace(count) fails Flaw.bad_basis
+      } else {
+        expect found.subspace(count).to_rows() == found.basis.to_rows()[..rows]
+      }
+    }
+  }
+}
+
 const saved_by_earlier_versions = embed "versions/saved/"
 
 test "the evidence that earlier versions gave is still accepted" {

@@ -54,15 +54,27 @@ pub fn Decomposition.is_complete(self) -> Bool {
   @pieces.all(piece => piece.verdict is :irreducible(_))
 }
 
+// A subspace of this many pieces was asked for, which is negative or more than there are.
+pub data NoSuchSubspace { count: Int }
+
+NoSuchSubspace is Shown {
+  fn text(self) -> Text { "there's no subspace of {@count} pieces" }
+}
+
 // Returns a basis, as rows, of the preserved subspace that the first `count` pieces make up.
-pub fn Decomposition.subspace(self, count: Int) -> Matrix {
-  require 0 <= count <= @pieces.size
-  claim result.has_shape(@basis.field, total(@pieces[..count]), @basis.columns)
-  claim every row in 0..result.rows, column in 0..result.columns {
-    result.entry(row, column) == @basis.entry(row, column)
+pub fn Decomposition.subspace(self, count: Int) -> Matrix fails Flaw | NoSuchSubspace {
+  claim succeeds == (0 <= count <= @pieces.size and total(@pieces[..count]) <= @basis.rows)
+  claim if succeeds {
+    result.has_shape(@basis.field, total(@pieces[..count]), @basis.columns)
+      and every row in 0..result.rows, column in 0..result.columns {
+        result.entry(row, column) == @basis.entry(row, column)
+      }
   }
 
-  @basis.row_range(0, @pieces[..count].sum(piece => piece.action.dimension))
+  if not (0 <= count <= @pieces.size) { fail NoSuchSubspace { count } }
+  rows = @pieces[..count].sum(piece => piece.action.dimension)
+  if rows > @basis.rows { fail Flaw.bad_basis }
+  @basis.row_range(0, rows)
 }
 
 // Returns only if this is a true decomposition of `whole`, and each certificate in it is sound.
