@@ -50,6 +50,16 @@ internal fn Matrix.put_columns(edit self, chosen: Selection, source: Matrix) {
   }
 }
 
+// Returns this matrix with the other's columns after its own.
+internal fn Matrix.beside(self, other: Matrix) -> Matrix {
+  claim result.has_shape(@field, @rows, @columns + other.columns)
+
+  var both = Matrix.zero(@field, @rows, @columns + other.columns)
+  both.put_columns(Selection.range(0, @columns), self)
+  both.put_columns(Selection.range(@columns, both.columns), other)
+  both
+}
+
 // Returns whether these columns are cheaper to move as rows, to a matrix of this size.
 fn Matrix.are_scattered(self, runs: [Run], rows: Size, columns: Size) -> Bool {
   cost_as_rows =

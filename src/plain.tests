@@ -146,3 +146,33 @@ pub fn is_irreducible(prime: Int, generators: [Rows]) -> Bool {
 
   size > 0
 }
+
+// Returns whether `basis` is invertible, and `basis * a * inverse(basis)` is b for each a and b.
+pub fn turns_into(prime: Int, basis: Rows, first: [Rows], second: [Rows]) -> Bool {
+  size = basis.size
+  if first[0].size != size or second[0].size != size { return false }
+  if basis.any(row => row.size != size) { return false }
+  for index, a in first {
+    if product(prime, basis, a) != product(prime, second[index], basis) { return false }
+  }
+
+  rank(prime, basis) == size
+}
+
+// The first action has to be irreducible. Then the two are the same if their dimensions are, and
+// T * a == b * T for some T that isn't zero. This solves for all of T's entries at once.
+pub fn are_same(prime: Int, first: [Rows], second: [Rows]) -> Bool {
+  size = first[0].size
+  if second[0].size != size { return false }
+  errors = identity(size * size).map(entries => {
+    unit = List.filled_by(size, row => entries[row * size..][..size].list())
+    List
+      .filled_by(first.size, index => {
+        (left, right) = (product(prime, unit, first[index]), product(prime, second[index], unit))
+        sum(prime, left, -1, right).flatten()
+      })
+      .flatten()
+  })
+
+  rank(prime, errors) < size * size
+}

@@ -137,6 +137,17 @@ internal fn Representation.transposed(self) -> Representation {
   Representation { field: @field, dimension: @dimension, generators }
 }
 
+// Returns the direct sum, which acts on a vector of this action with one of the other's beside it.
+internal fn Representation.beside(self, other: Representation) -> Representation {
+  generators = List.filled_by(@generators.size, index => {
+    var both = @generators[index].beside(Matrix.zero(@field, @dimension, other.dimension))
+    both.append(Matrix.zero(@field, other.dimension, @dimension).beside(other.generators[index]))
+    both
+  })
+
+  Representation { field: @field, dimension: @dimension + other.dimension, generators }
+}
+
 // Returns the action on a preserved subspace, in that subspace's basis.
 internal fn Representation.restricted_to(self, span: Subspace) -> Representation {
   basis = span.basis()

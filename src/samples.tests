@@ -38,6 +38,25 @@ pub fn layered(edit rng: Rng, field: Field, sizes: [Int], count: Size) -> Repres
   disguised(edit rng, of_rows(field, generators))
 }
 
+// Returns random matrices of `size` by `size` blocks, which are all polynomials in one random
+// matrix of this degree. So the pieces tend to be ones that would split over a larger field.
+pub fn over_extension(
+  edit rng: Rng,
+  field: Field,
+  degree: Size,
+  size: Size,
+  count: Size,
+) -> Representation {
+  root = plain.random_rows(edit rng, field.order, degree, degree)
+  of_rows(field, List.filled_by(count, _ => {
+    polynomials = plain.random_rows(edit rng, field.order, size * size, degree)
+    blocks = polynomials.map(polynomial => plain.evaluate(field.order, polynomial, root))
+    List.filled_by(size * degree, row => List.filled_by(size * degree, column => {
+      blocks[row / degree * size + column / degree][row % degree][column % degree]
+    }))
+  }))
+}
+
 // The symmetric group on this many points, which permutes the coordinates.
 pub fn symmetric_group(field: Field, points: Size) -> Representation {
   exchange = List.filled_by(points, point => if point < 2 { 1 - point } else { point })
