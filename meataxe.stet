@@ -4,6 +4,7 @@
 pub module
 
 import ./src/certificate
+import ./src/comparison
 import ./src/decomposition
 import ./src/field
 import ./src/matrix
@@ -25,6 +26,9 @@ pub type Verdict = decomposition.Verdict
 pub type Flaw = decomposition.Flaw
 pub type NoSuchSubspace = decomposition.NoSuchSubspace
 pub type Options = splitting.Options
+pub type Comparison = comparison.Comparison
+pub type Incomparable = comparison.Incomparable
+pub type ComparisonFlaw = comparison.ComparisonFlaw
 
 // Splits a representation as far as the search can. Each piece comes with a proof that it's
 // irreducible, or else is undecided. The result has passed each of `Decomposition.check`'s tests.
@@ -40,4 +44,10 @@ pub fn split(whole: Representation, options: Options = Options {}) -> Decomposit
   decomposition.check_form(found, whole) catch flaw { panic("the search has a bug: {flaw}") }
   proof decomposition.is_checked_in_parts(found, whole)
   found
+}
+
+// Tells whether two pieces are the same, which is only undecided if one of them is. The result has
+// passed each of `Comparison.check`'s tests.
+pub fn compare(first: Piece, second: Piece) -> Comparison fails Incomparable {
+  comparison.compare(first, second)
 }

@@ -13,6 +13,11 @@ pub type Verdict = irreducible(Certificate) | undecided
 // The smaller matrices, in the same order as the original ones.
 pub data Piece { action: Representation, verdict: Verdict }
 
+// An undecided piece has none, and passes.
+internal fn Piece.check_certificate(self) fails Gap {
+  if @verdict is :irreducible(certificate) { certificate.check(@action) }
+}
+
 // For each original matrix g, `basis * g * inverse` has the pieces' matrices down its diagonal, and
 // zeros above them.
 pub data Decomposition { basis: Matrix, inverse: Matrix, pieces: List<Piece> }

@@ -27,15 +27,19 @@ pub fn of(whole: Representation, found: Decomposition) -> Evidence {
 
 pub fn plain_certificate(certificate: Certificate) -> plain_check.Certificate {
   plain_check.Certificate {
-    steps: certificate.steps.map(step => plain_check.Step {
-      left: numbers(step.left),
-      right: numbers(step.right),
-      added: numbers(step.added),
-    }),
+    steps: plain_steps(certificate.steps),
     polynomial: numbers(certificate.polynomial),
     vector: certificate.vector.to_rows()[0],
     covector: certificate.covector.to_rows()[0],
   }
+}
+
+pub fn plain_steps(steps: [Step]) -> List<plain_check.Step> {
+  steps.map(step => plain_check.Step {
+    left: numbers(step.left),
+    right: numbers(step.right),
+    added: numbers(step.added),
+  })
 }
 
 fn numbers(entries: [u8]) -> List<Int> { entries.map(entry => Int(entry)) }

@@ -54,6 +54,18 @@ pub fn Certificate.proves(self, prime: Int, generators: [Rows]) -> Bool {
     and is_witness(prime, @covector, plain.transposed(singular), transposes)
 }
 
+// Returns the combination's trace after each step.
+pub fn traces(prime: Int, generators: [Rows], steps: [Step]) -> List<Int> {
+  List.filled_by(steps.size, last => {
+    element = combination(prime, generators, steps[..last + 1])
+    List.filled_by(element.size, at => element[at][at]).sum() % prime
+  })
+}
+
+pub fn tell_apart(prime: Int, steps: [Step], first: [Rows], second: [Rows]) -> Bool {
+  first[0].size != second[0].size or traces(prime, first, steps) != traces(prime, second, steps)
+}
+
 fn is_witness(prime: Int, vector: List<Int>, singular: Rows, generators: [Rows]) -> Bool {
   plain.product(prime, [vector], singular)[0].all(entry => entry == 0)
     and plain.spin(prime, generators, [vector]).size == vector.size

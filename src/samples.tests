@@ -1,9 +1,11 @@
 // Representations for the tests to work on.
 import random { Rng }
+import ./decomposition { Piece }
 import ./field { Field }
 import ./matrix { Matrix }
 import ./plain { Rows }
 import ./representation { Representation }
+import ./splitting
 
 pub fn of_rows(field: Field, generators: [Rows]) -> Representation {
   Representation.new(generators.map(rows => Matrix.from_rows(field, rows))) catch e { panic("{e}") }
@@ -113,4 +115,20 @@ pub fn glued(edit rng: Rng, field: Field, parts: [Part], count: Size) -> Represe
   })
 
   Representation.new(generators) catch e { panic("{e}") }
+}
+
+// The action has to be irreducible.
+pub fn piece_of(action: Representation) -> Piece {
+  [piece] = splitting.propose(action, splitting.Options {}).pieces else panic("it has split")
+  piece
+}
+
+// Two shears modulo 5. Such pieces are the same just when their two entries' products are.
+pub fn shears(upper: Int, lower: Int) -> Piece {
+  piece_of(of_rows(:gf5, [[[1, upper], [0, 1]], [[1, 0], [lower, 1]]]))
+}
+
+pub fn with_false_certificate(take piece: Piece) -> Piece {
+  if edit piece.verdict is :irreducible(proof) { proof.vector = proof.vector.scaled(0) }
+  piece
 }

@@ -1,0 +1,117 @@
+// Whether two pieces are the same, and the check of that answer.
+import ./certificate { Gap }
+import ./decomposition { Piece }
+import ./isomorphism
+import ./matrix { Matrix }
+import ./representation { Representation }
+import ./traces { disagree, separate, traces_of }
+import ./word { Step }
+
+pub type Comparison =
+  // For this T, `T * a * inverse(T)` is the second piece's matrix, for each a of the first.
+  | same(Matrix)
+  // Either the dimensions differ, or after one of these steps the combinations' traces do.
+  | different(List<Step>)
+  // One of the pieces is undecided.
+  | undecided
+
+// Why two pieces can't be compared.
+pub type Incomparable =
+  | different_fields
+  | different_counts
+  | bad_first_certificate(Gap)
+  | bad_second_certificate(Gap)
+
+Incomparable is Shown {
+  fn text(self) -> Text {
+    match self {
+      :different_fields => "the pieces are over different fields"
+      :different_counts => "the pieces have different counts of matrices"
+      :bad_first_certificate(gap) => "for the first piece, {gap}"
+      :bad_second_certificate(gap) => "for the second piece, {gap}"
+    }
+  }
+}
+
+// Why a comparison is wrong.
+pub type ComparisonFlaw =
+  | incomparable(Incomparable)
+  | wrong_verdict
+  | bad_basis
+  | malformed_steps
+  | not_told_apart
+
+ComparisonFlaw is Shown {
+  fn text(self) -> Text {
+    match self {
+      :incomparable(reason) => "{reason}"
+      :wrong_verdict => "a comparison has to be undecided just when one of its pieces is"
+      :bad_basis => "the change of basis doesn't turn the first piece into the second"
+      :malformed_steps => "a step's weights don't fit the matrices"
+      :not_told_apart => "the steps give both pieces the same traces"
+    }
+  }
+}
+
+// Returns only if this is the right answer for the two pieces, and its evidence shows that.
+pub fn Comparison.check(self, first: Piece, second: Piece) fails ComparisonFlaw {
+  check_comparable(first, second) catch reason { fail :incomparable(reason) }
+  @check_evidence(first, second)
+}
+
+fn check_comparable(first: Piece, second: Piece) fails Incomparable {
+  if first.action.field != second.action.field { fail :different_fields }
+  if first.action.generators.size != second.action.generators.size { fail :different_counts }
+  first.check_certificate() catch gap { fail :bad_first_certificate(gap) }
+  second.check_certificate() catch gap { fail :bad_second_certificate(gap) }
+}
+
+fn Comparison.check_evidence(self, first: Piece, second: Piece) fails ComparisonFlaw {
+  is_undecided = first.verdict is :undecided or second.verdict is :undecided
+  if (self is :undecided) != is_undecided { fail :wrong_verdict }
+  match self {
+    :same(basis) => if not turns_into(basis, first.action, second.action) { fail :bad_basis }
+    :different(steps) => {
+      if not steps.all(step => step.fits(first.action)) { fail :malformed_steps }
+      if not tell_apart(steps, first.action, second.action) { fail :not_told_apart }
+    }
+    :undecided => {}
+  }
+}
+
+// Returns whether `basis * a * inverse(basis)` is the second's matrix, for each a of the first.
+internal fn turns_into(basis: Matrix, first: Representation, second: Representation) -> Bool {
+  if not basis.has_shape(first.field, first.dimension, first.dimension) { return false }
+  inverse = basis.inverse() else return false
+
+  // Reductions are only tested, so this doesn't take their word for it.
+  one = Matrix.identity(first.field, first.dimension)
+  basis.times(inverse) == one
+    and inverse.times(basis) == one
+    and first.generators.map(a => basis.times(a).times(inverse)) == second.generators
+}
+
+fn tell_apart(steps: [Step], first: Representation, second: Representation) -> Bool {
+  first.dimension != second.dimension or disagree(traces_of(first, steps), traces_of(second, steps))
+}
+
+// The result has passed each of `Comparison.check`'s tests.
+pub fn compare(first: Piece, second: Piece) -> Comparison fails Incomparable {
+  check_comparable(first, second)
+  found = propose(first, second)
+  found.check_evidence(first, second) catch flaw { panic("the search has a bug: {flaw}") }
+  found
+}
+
+fn propose(first: Piece, second: Piece) -> Comparison {
+  :irreducible(certificate) = first.verdict else return :undecided
+  if second.verdict is :undecided { return :undecided }
+  if first.action.dimension != second.action.dimension { return :different([]) }
+  if isomorphism.find(first.action, certificate, second.action) is some(basis) {
+    return :same(basis)
+  }
+
+  var steps = List<Step>()
+  _ = separate(first.action, second.action, edit steps)
+  :different(steps)
+}
