@@ -3,6 +3,7 @@
 
 pub module
 
+import ./src/catalogue
 import ./src/certificate
 import ./src/comparison
 import ./src/decomposition
@@ -29,6 +30,9 @@ pub type Options = splitting.Options
 pub type Comparison = comparison.Comparison
 pub type Incomparable = comparison.Incomparable
 pub type ComparisonFlaw = comparison.ComparisonFlaw
+pub type Catalogue = catalogue.Catalogue
+pub type Kind = catalogue.Kind
+pub type CatalogueFlaw = catalogue.CatalogueFlaw
 
 // Splits a representation as far as the search can. Each piece comes with a proof that it's
 // irreducible, or else is undecided. The result has passed each of `Decomposition.check`'s tests.

@@ -158,7 +158,7 @@ fn Certificate.fits(self, action: Representation) -> Bool {
   claim result == @is_well_formed(action)
   claim never panics
 
-  @steps.all(step => step.fits(action))
+  @steps.all(step => step.fits(action.field, action.generators.size))
     and @polynomial.all(coefficient => coefficient < action.field.order)
     and @vector.has_shape(action.field, 1, action.dimension)
     and @covector.has_shape(action.field, 1, action.dimension)

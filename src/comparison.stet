@@ -72,7 +72,8 @@ fn Comparison.check_evidence(self, first: Piece, second: Piece) fails Comparison
   match self {
     :same(basis) => if not turns_into(basis, first.action, second.action) { fail :bad_basis }
     :different(steps) => {
-      if not steps.all(step => step.fits(first.action)) { fail :malformed_steps }
+      (field, count) = (first.action.field, first.action.generators.size)
+      if not steps.all(step => step.fits(field, count)) { fail :malformed_steps }
       if not tell_apart(steps, first.action, second.action) { fail :not_told_apart }
     }
     :undecided => {}

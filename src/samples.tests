@@ -1,11 +1,13 @@
 // Representations for the tests to work on.
 import random { Rng }
+import ./catalogue { Catalogue }
 import ./decomposition { Piece }
 import ./field { Field }
 import ./matrix { Matrix }
 import ./plain { Rows }
 import ./representation { Representation }
 import ./splitting
+import ./word { Step }
 
 pub fn of_rows(field: Field, generators: [Rows]) -> Representation {
   Representation.new(generators.map(rows => Matrix.from_rows(field, rows))) catch e { panic("{e}") }
@@ -131,4 +133,18 @@ pub fn shears(upper: Int, lower: Int) -> Piece {
 pub fn with_false_certificate(take piece: Piece) -> Piece {
   if edit piece.verdict is :irreducible(proof) { proof.vector = proof.vector.scaled(0) }
   piece
+}
+
+// This was worked out by hand. Its one step multiplies the two matrices.
+pub fn small_catalogue() -> Catalogue {
+  Catalogue {
+    field: :gf5,
+    matrix_count: 2,
+    kinds: [
+      catalogue.Kind { name: "1a", piece: piece_of(of_rows(:gf5, [[[1]], [[1]]])), traces: [] },
+      catalogue.Kind { name: "2a", piece: shears(1, 1), traces: [3] },
+      catalogue.Kind { name: "2b", piece: shears(1, 2), traces: [4] },
+    ],
+    steps: [Step { left: [1, 0, 0], right: [0, 1, 0], added: [0, 0, 0] }],
+  }
 }

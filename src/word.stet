@@ -1,5 +1,6 @@
 // Combinations of a representation's matrices, and how they were made.
 import random { Rng }
+import ./field { Field }
 import ./matrix { Matrix }
 import ./representation { Representation }
 
@@ -7,12 +8,14 @@ import ./representation { Representation }
 // generator, and then one for the identity.
 pub data Step { left: List<u8>, right: List<u8>, added: List<u8> }
 
-internal fn Step.fits(self, action: Representation) -> Bool {
-  are_weights(action, @left) and are_weights(action, @right) and are_weights(action, @added)
+internal fn Step.fits(self, field: Field, generators: Size) -> Bool {
+  are_weights(@left, field, generators)
+    and are_weights(@right, field, generators)
+    and are_weights(@added, field, generators)
 }
 
-fn are_weights(action: Representation, weights: [u8]) -> Bool {
-  weights.size == action.generators.size + 1 and weights.all(weight => weight < action.field.order)
+fn are_weights(weights: [u8], field: Field, generators: Size) -> Bool {
+  weights.size == generators + 1 and weights.all(weight => weight < field.order)
 }
 
 internal fn combination(action: Representation, steps: [Step]) -> Matrix {

@@ -1,0 +1,113 @@
+// A list of named pieces, no two of which are the same, and the check of it.
+import ./certificate { Gap }
+import ./decomposition { Piece }
+import ./field { Field }
+import ./traces { disagree, traces_of }
+import ./word { Step }
+
+pub data Kind {
+  name: Text,
+  piece: Piece,
+  // The piece's trace after each of the catalogue's first few steps. There are enough to disagree
+  // with every other kind of this dimension, so the list may grow as the catalogue does.
+  traces: List<u8>,
+}
+
+pub data Catalogue {
+  field: Field,
+  matrix_count: Size,
+  // These are listed by dimension, and then in the order of naming.
+  kinds: List<Kind>,
+  // These build the combination whose traces tell the kinds apart.
+  steps: List<Step>,
+}
+
+// Why a catalogue is wrong. Kinds are named by their indexes.
+pub type CatalogueFlaw =
+  | malformed_steps
+  | misshapen_kind(Int)
+  | out_of_order(Int)
+  | wrong_name(Int)
+  | bad_certificate(Int, Gap)
+  | wrong_traces(Int)
+  | not_told_apart(Int, Int)
+
+CatalogueFlaw is Shown {
+  fn text(self) -> Text {
+    match self {
+      :malformed_steps => "a step's weights don't fit the catalogue's matrices"
+      :misshapen_kind(kind) =>
+        "kind {kind} is undecided, or has the wrong field or count of matrices"
+      :out_of_order(kind) => "kind {kind} is smaller than the one before it"
+      :wrong_name(kind) => "kind {kind} doesn't have its dimension's next name"
+      :bad_certificate(kind, gap) => "for kind {kind}, {gap}"
+      :wrong_traces(kind) => "kind {kind}'s traces aren't those that the steps give"
+      :not_told_apart(kind, other) => "kinds {kind} and {other} have no trace that differs"
+    }
+  }
+}
+
+pub fn Catalogue.new(field: Field, matrix_count: Size) -> Catalogue {
+  Catalogue { field, matrix_count, kinds: [], steps: [] }
+}
+
+pub fn Catalogue.get(self, name: Str) -> read Kind? { @kinds[try @index_of(name)] }
+
+internal fn Catalogue.index_of(self, name: Str) -> Int? {
+  @kinds.find_where(kind => kind.name == name)
+}
+
+fn Kind.dimension(self) -> Size { @piece.action.dimension }
+
+// Returns the name that follows this many earlier kinds of the dimension.
+fn name_for(dimension: Size, earlier: Size) -> Text {
+  var letters = "", rest = earlier + 1
+  while rest > 0 {
+    letters.insert(0, alphabet[(rest - 1) % 26..][..1])
+    rest = (rest - 1) / 26
+  }
+
+  "{dimension}{letters}"
+}
+
+const alphabet = "abcdefghijklmnopqrstuvwxyz"
+
+// Returns only if the names are right, each kind is irreducible, and no two kinds are the same.
+pub fn Catalogue.check(self) fails CatalogueFlaw {
+  @check_form()
+  for index in 0..@kinds.size { @check_kind(index) }
+}
+
+// Checks the names, sizes and fields, which takes no arithmetic.
+internal fn Catalogue.check_form(self) fails CatalogueFlaw {
+  if not @steps.all(step => step.fits(@field, @matrix_count)) { fail :malformed_steps }
+
+  var first_of_dimension = 0
+  for index, kind in @kinds {
+    action = kind.piece.action
+    is_alike = action.field == @field and action.generators.size == @matrix_count
+    if kind.piece.verdict is :undecided or not is_alike { fail :misshapen_kind(index) }
+    if kind.traces.size > @steps.size { fail :wrong_traces(index) }
+
+    previous = @kinds[first_of_dimension].dimension()
+    if action.dimension < previous { fail :out_of_order(index) }
+    if action.dimension > previous { first_of_dimension = index }
+    if kind.name != name_for(action.dimension, index - first_of_dimension) {
+      fail :wrong_name(index)
+    }
+  }
+}
+
+// Checks one kind's certificate and traces, once the catalogue has passed `check_form`.
+internal fn Catalogue.check_kind(self, index: Int) fails CatalogueFlaw {
+  kind = @kinds[index]
+  kind.piece.check_certificate() catch gap { fail :bad_certificate(index, gap) }
+  if kind.traces != traces_of(kind.piece.action, @steps[..kind.traces.size]) {
+    fail :wrong_traces(index)
+  }
+
+  for at, other in @kinds {
+    is_rival = at != index and other.dimension() == kind.dimension()
+    if is_rival and not disagree(kind.traces, other.traces) { fail :not_told_apart(index, at) }
+  }
+}
