@@ -11,6 +11,7 @@ import ./src/field
 import ./src/matrix
 import ./src/representation
 import ./src/splitting
+import ./src/tally
 import ./src/word
 
 pub type Field = field.Field
@@ -33,6 +34,12 @@ pub type ComparisonFlaw = comparison.ComparisonFlaw
 pub type Catalogue = catalogue.Catalogue
 pub type Kind = catalogue.Kind
 pub type CatalogueFlaw = catalogue.CatalogueFlaw
+pub type Refusal = catalogue.Refusal
+pub type Tally = tally.Tally
+pub type Match = tally.Match
+pub type KindCount = tally.KindCount
+pub type UndecidedPiece = tally.UndecidedPiece
+pub type TallyFlaw = tally.TallyFlaw
 
 // Splits a representation as far as the search can. Each piece comes with a proof that it's
 // irreducible, or else is undecided. The result has passed each of `Decomposition.check`'s tests.

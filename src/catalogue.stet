@@ -1,6 +1,6 @@
 // A list of named pieces, no two of which are the same, and the check of it.
 import ./certificate { Gap }
-import ./decomposition { Piece }
+import ./decomposition { Decomposition, Piece }
 import ./field { Field }
 import ./traces { disagree, traces_of }
 import ./word { Step }
@@ -47,14 +47,32 @@ CatalogueFlaw is Shown {
   }
 }
 
+// Why a split can't be added to a catalogue. Pieces are named by their indexes.
+pub type Refusal =
+  | wrong_field
+  | wrong_count
+  | empty_piece(Int)
+  | bad_certificate(Int, Gap)
+  | bad_catalogue(CatalogueFlaw)
+
+Refusal is Shown {
+  fn text(self) -> Text {
+    match self {
+      :wrong_field => "the split isn't over the catalogue's field"
+      :wrong_count => "the split doesn't have the catalogue's count of matrices"
+      :empty_piece(piece) => "piece {piece} is empty"
+      :bad_certificate(piece, gap) => "for piece {piece}, {gap}"
+      :bad_catalogue(flaw) => "in the catalogue, {flaw}"
+    }
+  }
+}
+
 pub fn Catalogue.new(field: Field, matrix_count: Size) -> Catalogue {
   Catalogue { field, matrix_count, kinds: [], steps: [] }
 }
 
-pub fn Catalogue.get(self, name: Str) -> read Kind? { @kinds[try @index_of(name)] }
-
-internal fn Catalogue.index_of(self, name: Str) -> Int? {
-  @kinds.find_where(kind => kind.name == name)
+pub fn Catalogue.get(self, name: Str) -> read Kind? {
+  @kinds.first_where(kind => kind.name == name)
 }
 
 fn Kind.dimension(self) -> Size { @piece.action.dimension }
@@ -109,5 +127,18 @@ internal fn Catalogue.check_kind(self, index: Int) fails CatalogueFlaw {
   for at, other in @kinds {
     is_rival = at != index and other.dimension() == kind.dimension()
     if is_rival and not disagree(kind.traces, other.traces) { fail :not_told_apart(index, at) }
+  }
+}
+
+internal fn Catalogue.check_addable(self, found: Decomposition) fails Refusal {
+  @check_form() catch flaw { fail :bad_catalogue(flaw) }
+
+  // A split with no pieces still has a field.
+  if found.basis.field != @field { fail :wrong_field }
+  for index, piece in found.pieces {
+    if piece.action.field != @field { fail :wrong_field }
+    if piece.action.generators.size != @matrix_count { fail :wrong_count }
+    if piece.action.dimension == 0 { fail :empty_piece(index) }
+    piece.check_certificate() catch gap { fail :bad_certificate(index, gap) }
   }
 }

@@ -1,7 +1,7 @@
 // Representations for the tests to work on.
 import random { Rng }
 import ./catalogue { Catalogue }
-import ./decomposition { Piece }
+import ./decomposition { Decomposition, Piece }
 import ./field { Field }
 import ./matrix { Matrix }
 import ./plain { Rows }
@@ -123,6 +123,12 @@ pub fn glued(edit rng: Rng, field: Field, parts: [Part], count: Size) -> Represe
 pub fn piece_of(action: Representation) -> Piece {
   [piece] = splitting.propose(action, splitting.Options {}).pieces else panic("it has split")
   piece
+}
+
+// Returns the split of the pieces' direct sum.
+pub fn split_of(pieces: List<Piece>) -> Decomposition {
+  one = Matrix.identity(pieces[0].action.field, pieces.sum(piece => piece.action.dimension))
+  Decomposition { basis: one, inverse: one, pieces }
 }
 
 // Two shears modulo 5. Such pieces are the same just when their two entries' products are.

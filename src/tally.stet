@@ -1,0 +1,105 @@
+// Which of a catalogue's kinds a split's pieces are, and the check of that.
+import ./catalogue { Catalogue, CatalogueFlaw, Kind, Refusal }
+import ./comparison { turns_into }
+import ./decomposition { Decomposition, Piece }
+import ./matrix { Matrix }
+
+// For each matrix a of the piece, `basis * a * inverse(basis)` is that of the kind with this name.
+pub data Match { name: Text, basis: Matrix }
+
+pub data KindCount { name: Text, count: Size }
+
+// The index is the piece's in its split.
+pub data UndecidedPiece { index: Size, dimension: Size }
+
+pub data Tally {
+  // There's one for each piece of the split, which is none if the piece is undecided.
+  matches: List<Match?>,
+  // The kinds that occur, in the catalogue's order.
+  counts: List<KindCount>,
+  undecided: List<UndecidedPiece>,
+}
+
+// Prints as `1a^2 + 11a + 11b + 30?`, or as `0` if there are no pieces.
+Tally is Shown {
+  fn text(self) -> Text {
+    terms = @counts.map(kind => if kind.count == 1 {
+      kind.name
+    } else {
+      "{kind.name}^{kind.count}"
+    }) + @undecided.map(piece => "{piece.dimension}?")
+
+    if terms.is_empty() { "0" } else { terms.join(" + ") }
+  }
+}
+
+// Why a tally is wrong. Pieces are named by their indexes.
+pub type TallyFlaw =
+  | refused(Refusal)
+  | wrong_total
+  | wrong_verdict(Int)
+  | unknown_name(Int)
+  | bad_basis(Int)
+  | wrong_counts
+  | wrong_undecided
+
+TallyFlaw is Shown {
+  fn text(self) -> Text {
+    match self {
+      :refused(reason) => "{reason}"
+      :wrong_total => "the tally doesn't have one entry for each piece"
+      :wrong_verdict(piece) => "piece {piece} has to have a name just if it has a certificate"
+      :unknown_name(piece) => "piece {piece}'s name isn't in the catalogue"
+      :bad_basis(piece) => "piece {piece}'s change of basis doesn't turn it into its kind"
+      :wrong_counts => "the counts aren't those of the pieces' names"
+      :wrong_undecided => "the undecided pieces aren't the split's"
+    }
+  }
+}
+
+// Returns whether every piece has a name.
+pub fn Tally.is_complete(self) -> Bool { @undecided.is_empty() }
+
+// Returns only if this is the true tally of the split's pieces. Of the catalogue's certificates and
+// traces, it only checks those of the kinds that it names.
+pub fn Tally.check(self, found: Decomposition, known: Catalogue) fails TallyFlaw {
+  known.check_addable(found) catch reason { fail :refused(reason) }
+  if @matches.size != found.pieces.size { fail :wrong_total }
+  for index, piece in found.pieces { check_match(@matches[index], piece, known, index) }
+  if @counts != counts_of(@matches, known.kinds) { fail :wrong_counts }
+  if @undecided != undecided_of(found.pieces) { fail :wrong_undecided }
+
+  for index, kind in known.kinds {
+    if times_named(kind, @matches) > 0 {
+      known.check_kind(index) catch flaw { fail :refused(:bad_catalogue(flaw)) }
+    }
+  }
+}
+
+fn check_match(entry: Match?, piece: Piece, known: Catalogue, index: Int) fails TallyFlaw {
+  if (entry is none) != (piece.verdict is :undecided) { fail :wrong_verdict(index) }
+  matched = entry else return
+  kind = known.get(matched.name) else fail :unknown_name(index)
+  if not turns_into(matched.basis, piece.action, kind.piece.action) { fail :bad_basis(index) }
+}
+
+internal fn counts_of(matches: [Match?], kinds: [Kind]) -> List<KindCount> {
+  kinds
+    .map(kind => KindCount { name: kind.name, count: times_named(kind, matches) })
+    .filter(kind => kind.count > 0)
+}
+
+fn times_named(kind: Kind, matches: [Match?]) -> Size {
+  matches.count(entry => entry is some(matched) and matched.name == kind.name)
+}
+
+internal fn undecided_of(pieces: [Piece]) -> List<UndecidedPiece> {
+  var undecided = List<UndecidedPiece>()
+  for index, piece in pieces {
+    if piece.verdict is :undecided {
+      undecided.push(UndecidedPiece { index, dimension: piece.action.dimension })
+    }
+  }
+
+  undecided
+}
