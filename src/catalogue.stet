@@ -1,8 +1,12 @@
 // A list of named pieces, no two of which are the same, and the check of it.
 import ./certificate { Gap }
+import ./comparison { turns_into }
 import ./decomposition { Decomposition, Piece }
 import ./field { Field }
-import ./traces { disagree, traces_of }
+import ./isomorphism
+import ./matrix { Matrix }
+import ./tally { Match, Tally, counts_of, undecided_of }
+import ./traces { Trail, disagree, separate }
 import ./word { Step }
 
 pub data Kind {
@@ -77,6 +81,44 @@ pub fn Catalogue.get(self, name: Str) -> read Kind? {
 
 fn Kind.dimension(self) -> Size { @piece.action.dimension }
 
+// Names the split's certified pieces, and adds those of a new kind. A refusal changes nothing.
+//
+// The kinds' own certificates and traces are taken on trust, so `check` a catalogue that came from
+// elsewhere first.
+pub fn Catalogue.add(edit self, found: Decomposition) -> Tally fails Refusal {
+  @check_addable(found)
+
+  var matches = List<Match?>()
+  for piece in found.pieces { matches.push(@enter(piece)) }
+  Tally { counts: counts_of(matches, @kinds), undecided: undecided_of(found.pieces), matches }
+}
+
+// Traces rule out all the kinds but one at most, so a piece takes no more than one search.
+fn Catalogue.enter(edit self, piece: Piece) -> Match? {
+  :irreducible(certificate) = piece.verdict else return none
+  action = piece.action
+  var trail = Trail(action, [])
+  for edit kind in @kinds {
+    other = kind.piece.action
+    if other.dimension != action.dimension { continue }
+    if not trail.follows(action, @steps, kind.traces) { continue }
+
+    if isomorphism.find(action, certificate, other) is some(basis) {
+      if not turns_into(basis, action, other) { panic("the search has a bug: it found a bad T") }
+      return Match { name: kind.name, basis }
+    }
+
+    var other_trail = Trail(other, @steps[..kind.traces.size])
+    separate(action, edit trail, other, edit other_trail, edit @steps)
+    kind.traces = other_trail.traces
+  }
+
+  name = name_for(action.dimension, @kinds.count(kind => kind.dimension() == action.dimension))
+  place = @kinds.count(kind => kind.dimension() <= action.dimension)
+  @kinds.insert(place, Kind { name, piece, traces: trail.traces })
+  Match { name, basis: Matrix.identity(action.field, action.dimension) }
+}
+
 // Returns the name that follows this many earlier kinds of the dimension.
 fn name_for(dimension: Size, earlier: Size) -> Text {
   var letters = "", rest = earlier + 1
@@ -120,7 +162,7 @@ internal fn Catalogue.check_form(self) fails CatalogueFlaw {
 internal fn Catalogue.check_kind(self, index: Int) fails CatalogueFlaw {
   kind = @kinds[index]
   kind.piece.check_certificate() catch gap { fail :bad_certificate(index, gap) }
-  if kind.traces != traces_of(kind.piece.action, @steps[..kind.traces.size]) {
+  if kind.traces != Trail(kind.piece.action, @steps[..kind.traces.size]).traces {
     fail :wrong_traces(index)
   }
 

@@ -4,7 +4,7 @@ import ./decomposition { Piece }
 import ./isomorphism
 import ./matrix { Matrix }
 import ./representation { Representation }
-import ./traces { disagree, separate, traces_of }
+import ./traces { Trail, disagree, separate }
 import ./word { Step }
 
 pub type Comparison =
@@ -93,7 +93,8 @@ internal fn turns_into(basis: Matrix, first: Representation, second: Representat
 }
 
 fn tell_apart(steps: [Step], first: Representation, second: Representation) -> Bool {
-  first.dimension != second.dimension or disagree(traces_of(first, steps), traces_of(second, steps))
+  first.dimension != second.dimension
+    or disagree(Trail(first, steps).traces, Trail(second, steps).traces)
 }
 
 // The result has passed each of `Comparison.check`'s tests.
@@ -112,7 +113,7 @@ fn propose(first: Piece, second: Piece) -> Comparison {
     return :same(basis)
   }
 
-  var steps = List<Step>()
-  _ = separate(first.action, second.action, edit steps)
+  var one = Trail(first.action, []), other = Trail(second.action, []), steps = List<Step>()
+  separate(first.action, edit one, second.action, edit other, edit steps)
   :different(steps)
 }

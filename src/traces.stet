@@ -12,8 +12,12 @@ import ./word { Step, random_step }
 // A combination that's built a step at a time, and its trace after each step.
 internal type Trail { element: Matrix, pub readonly traces: List<u8> }
 
-internal fn Trail.new(action: Representation) -> Trail {
-  Trail { element: Matrix.zero(action.field, action.dimension, action.dimension), traces: [] }
+// Takes all of these steps.
+internal fn Trail.new(action: Representation, steps: [Step]) -> Trail {
+  element = Matrix.zero(action.field, action.dimension, action.dimension)
+  var trail = Trail { element, traces: [] }
+  while trail.traces.size < steps.size { trail.advance(action, steps) }
+  trail
 }
 
 // Takes the next of the steps.
@@ -22,17 +26,20 @@ internal fn Trail.advance(edit self, action: Representation, steps: [Step]) {
   @traces.push(trace_of(@element))
 }
 
+// Returns whether the trail starts with these traces. It only advances as far as it takes to tell.
+internal fn Trail.follows(edit self, action: Representation, steps: [Step], traces: [u8]) -> Bool {
+  for at, expected in traces {
+    if at == @traces.size { @advance(action, steps) }
+    if @traces[at] != expected { return false }
+  }
+
+  true
+}
+
 fn trace_of(matrix: Matrix) -> u8 {
   var total = 0
   for at in 0..matrix.rows { total += matrix.get(at, at) }
   matrix.field.reduce(total)
-}
-
-// Returns the trace after each step.
-internal fn traces_of(action: Representation, steps: [Step]) -> List<u8> {
-  var trail = Trail(action)
-  while trail.traces.size < steps.size { trail.advance(action, steps) }
-  trail.traces
 }
 
 // Returns whether the lists differ in a place that both of them have.
@@ -44,19 +51,20 @@ internal fn disagree(first: [u8], second: [u8]) -> Bool {
   false
 }
 
-// Returns both actions' traces as far as the first that differ, and adds steps if it takes more.
-// One of the actions has to be irreducible, and the other a different one of its dimension.
+// Advances two actions' trails until they disagree, and adds steps if that takes more. The first
+// action has to be irreducible, and the second a different one of its dimension.
 internal fn separate(
   first: Representation,
+  edit first_trail: Trail,
   second: Representation,
+  edit second_trail: Trail,
   edit steps: List<Step>,
-) -> (List<u8>, List<u8>) {
-  var one = Trail(first), other = Trail(second), rng = random.new(steps.size)
-  while not disagree(one.traces, other.traces) {
-    if one.traces.size == steps.size { steps.push(random_step(first, edit rng)) }
-    one.advance(first, steps)
-    other.advance(second, steps)
+) {
+  var rng = random.new(steps.size)
+  while not disagree(first_trail.traces, second_trail.traces) {
+    taken = min(first_trail.traces.size, second_trail.traces.size)
+    if taken == steps.size { steps.push(random_step(first, edit rng)) }
+    if taken == first_trail.traces.size { first_trail.advance(first, steps) }
+    if taken == second_trail.traces.size { second_trail.advance(second, steps) }
   }
-
-  (one.traces, other.traces)
 }
