@@ -495,3 +495,110 @@ test "a catalogue agrees with a plain list of kinds" (
 
   for (found, counted) in history { expect counted.check(found, known) succeeds }
 }
+
+test "a catalogue and a tally can be saved as numbers, rebuilt, and added to" (
+  field: Field,
+  sizes: Sizes,
+  seed: Int,
+) {
+  var rng = random.new(seed), known = Catalogue.new(field, 2)
+  found = split(samples.layered(edit rng, field, sizes, 2), Options { attempts: 1 })
+  counted = known.add(found)
+  saved_tally = json.decode<plain_check.Tally>(json.encode(evidence.plain_tally(counted)))
+  saved = json.decode<plain_check.Catalogue>(json.encode(evidence.plain_catalogue(known)))
+  expect saved.is_true()
+  expect saved_tally.is_true(found.pieces.map(piece => evidence.plain_piece(piece)), saved)
+
+  var rebuilt = evidence.read_catalogue(saved)
+  later = split(samples.layered(edit rng, field, sizes, 2))
+  expect rebuilt.add(later) == known.add(later) and rebuilt == known
+  expect evidence.read_tally(field, saved_tally).check(found, rebuilt) succeeds
+}
+
+fn damage_piece(edit piece: Piece, edit rng: random.Rng) {
+  if rng.below(4) == 0 {
+    piece.verdict = :undecided
+  } else if rng.below(2) == 0 {
+    generators = piece.action.generators.map(matrix => damaged(matrix, edit rng))
+    piece.action = Representation.new(generators) catch _ { return }
+  } else if edit piece.verdict is :irreducible(proof) {
+    damage_certificate(edit proof, edit rng)
+  }
+}
+
+fn damage_catalogue(edit known: Catalogue, edit rng: random.Rng) {
+  (index, other) = (rng.below(known.kinds.size), rng.below(known.kinds.size))
+  match rng.below(12) {
+    0 => known.field = Field.all[rng.below(6)]
+    1 => known.matrix_count = rng.below(4)
+    2 => known.kinds.swap(index, other)
+    3 => _ = known.kinds.remove(index)
+    4 => known.kinds[index].name = known.kinds[other].name
+    5 => known.kinds[index].piece = known.kinds[other].piece
+    6 => known.kinds[index] = Kind { ..known.kinds[other], name: known.kinds[index].name }
+    7 if known.kinds[index].traces.size > 0 => damage_list(edit known.kinds[index].traces, edit rng)
+    8 if known.steps.size > 0 => damage_list(edit known.steps[0].left, edit rng)
+    9 => _ = known.steps.pop()
+    else => damage_piece(edit known.kinds[index].piece, edit rng)
+  }
+}
+
+fn damage_tally(edit counted: Tally, edit rng: random.Rng) {
+  (index, other) = (rng.below(counted.matches.size), rng.below(counted.matches.size))
+  kind = rng.below(counted.counts.size)
+  match rng.below(8) {
+    0 => counted.matches.swap(index, other)
+    1 => counted.matches.truncate(index)
+    2 => counted.matches[index] = none
+    3 => counted.counts[kind].count = rng.below(3)
+    4 => counted.undecided.push(UndecidedPiece { index, dimension: 1 })
+    5 => if edit counted.matches[index] is some(matched) {
+      matched.name = counted.counts[kind].name
+    }
+    else => if edit counted.matches[index] is some(matched) {
+      matched.basis = damaged(matched.basis, edit rng)
+    }
+  }
+}
+
+fn passes<E>(call: fn() fails E) -> Bool {
+  call() catch _ { return false }
+  true
+}
+
+test "no call crashes on a damaged catalogue or tally, and no check accepts a false one" (
+  field: Field,
+  sizes: Sizes,
+  seed: Int,
+) {
+  var rng = random.new(seed), true_catalogue = Catalogue.new(field, 2)
+  whole = samples.layered(edit rng, field, sizes, 2)
+  _ = true_catalogue.add(split(samples.disguised(edit rng, whole)))
+  true_split = split(whole)
+  true_tally = true_catalogue.add(true_split)
+  for _ in 0..30 {
+    var known = copy true_catalogue, found = copy true_split, counted = copy true_tally
+    index = rng.below(found.pieces.size)
+    match rng.below(4) {
+      0 => damage_piece(edit found.pieces[index], edit rng)
+      1 => damage_tally(edit counted, edit rng)
+      else => damage_catalogue(edit known, edit rng)
+    }
+
+    if passes(() => known.check()) { expect evidence.plain_catalogue(known).is_true() }
+    if passes(() => counted.check(found, known)) {
+      // The tally names every kind.
+      saved = evidence.plain_catalogue(known)
+      pieces = found.pieces.map(piece => evidence.plain_piece(piece))
+      expect saved.is_true() and evidence.plain_tally(counted).is_true(pieces, saved)
+    }
+
+    for kind in known.kinds {
+      answer = compare(kind.piece, found.pieces[index]) catch _ { continue }
+      expect answer.check(kind.piece, found.pieces[index]) succeeds
+    }
+
+    before = copy known
+    expect passes(() => { _ = known.add(found) }) or known == before
+  }
+}

@@ -66,6 +66,61 @@ pub fn tell_apart(prime: Int, steps: [Step], first: [Rows], second: [Rows]) -> B
   first[0].size != second[0].size or traces(prime, first, steps) != traces(prime, second, steps)
 }
 
+pub data Kind { name: Text, piece: Piece, traces: List<Int> }
+
+pub data Catalogue is Json { prime: Int, matrix_count: Size, kinds: List<Kind>, steps: List<Step> }
+
+pub fn Catalogue.is_true(self) -> Bool {
+  letters = "abcdefghijklmnopqrstuvwxyz".char_list().map(letter => "{letter}")
+  suffixes = letters + letters.flat_map(first => letters.map(second => first + second))
+  for index, kind in @kinds {
+    (generators, size) = (kind.piece.generators, kind.piece.generators[0].size)
+    certificate = kind.piece.certificate else return false
+    rivals = @kinds[..index].filter(other => other.piece.generators[0].size == size)
+    is_right = kind.name == "{size}{suffixes[rivals.size]}"
+      and certificate.proves(@prime, generators)
+      and traces(@prime, generators, @steps).first_items(kind.traces.size) == kind.traces
+      and rivals.all(other => {
+        other.traces.first_items(kind.traces.size) != kind.traces.first_items(other.traces.size)
+      })
+
+    if not is_right { return false }
+  }
+
+  @kinds.map(kind => kind.piece.generators[0].size).is_sorted()
+}
+
+pub data Match { name: Text, basis: Rows }
+
+// A count is beside its name, and an undecided piece's index is beside its dimension.
+pub data Tally is Json {
+  matches: List<Match?>,
+  counts: List<(Text, Size)>,
+  undecided: List<(Size, Size)>,
+}
+
+pub fn Tally.is_true(self, pieces: [Piece], known: Catalogue) -> Bool {
+  if @matches.size != pieces.size { return false }
+  var counts: List<(Text, Size)> = known.kinds.map(kind => (kind.name, 0))
+  var undecided = List<(Size, Size)>()
+  for index, piece in pieces {
+    certificate = piece.certificate else {
+      if @matches[index] is not none { return false }
+      undecided.push((index, piece.generators[0].size))
+      continue
+    }
+
+    matched = @matches[index] else return false
+    place = known.kinds.find_where(kind => kind.name == matched.name) else return false
+    target = known.kinds[place].piece.generators
+    if not certificate.proves(known.prime, piece.generators) { return false }
+    if not plain.turns_into(known.prime, matched.basis, piece.generators, target) { return false }
+    counts[place].1 += 1
+  }
+
+  @counts == counts.filter(((_, count)) => count > 0) and @undecided == undecided
+}
+
 fn is_witness(prime: Int, vector: List<Int>, singular: Rows, generators: [Rows]) -> Bool {
   plain.product(prime, [vector], singular)[0].all(entry => entry == 0)
     and plain.spin(prime, generators, [vector]).size == vector.size
