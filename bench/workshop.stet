@@ -4,6 +4,7 @@
 import meataxe { Field, Matrix, Options, Representation }
 import random { Rng }
 import ./groups { Permutation }
+import ./matrices { in_random_basis, matrices_of, random_matrix }
 
 type Part =
   | arithmetic
@@ -28,24 +29,6 @@ fn mean_time<E>(work: fn(Int) fails E) -> Text fails E {
   }
 
   "{(1000.0 * (Clock.monotonic() - start).float_seconds() / F64(calls)).to_fixed(2)} ms"
-}
-
-fn random_matrix(field: Field, size: Size, edit rng: Rng) -> Matrix {
-  Matrix.filled_by(field, size, size, (_, _) => rng.below(field.order))
-}
-
-fn matrices_of(field: Field, group: [Permutation]) -> List<Matrix> {
-  group.map(images => {
-    Matrix.filled_by(field, images.size, images.size, (from, to) => Int(images[from] == to))
-  })
-}
-
-fn in_random_basis(generators: [Matrix], edit rng: Rng) -> List<Matrix> {
-  loop {
-    basis = random_matrix(generators[0].field, generators[0].rows, edit rng)
-    inverse = basis.inverse() else continue
-    return generators.map(generator => basis.times(generator).times(inverse))
-  }
 }
 
 // Returns the tensor square of the group's piece that has this dimension.
