@@ -403,6 +403,10 @@ test "a cycle of 511 points has more kinds of one dimension than there are lette
     expect "{add_and_check(edit known, found)}" == expected.join(" + ")
     expect names_in(known) == expected
   }
+
+  // Each trace costs a product. It takes six bits to tell so many kinds apart, and with one matrix
+  // modulo 2, only about one step in three or four gives a new bit.
+  expect known.kinds.sum(kind => kind.traces.size) <= 4 * 6 * known.kinds.size
 }
 
 test "an undecided piece is listed apart, and a split with no pieces is complete" {

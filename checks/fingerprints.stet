@@ -1,7 +1,8 @@
 // Splits representations that are large enough to be shared among cores, and prints a fingerprint
-// of all that's in each result. test/cores.sh compares those across counts of cores.
+// of all that's in each result and in its tally. test/cores.sh compares those across counts of
+// cores.
 import codec
-import meataxe { Decomposition, Field, Matrix, Options, Representation }
+import meataxe { Catalogue, Decomposition, Field, Matrix, Options, Representation }
 import random { Rng }
 import sha256 { Sha256 }
 import /bench/groups
@@ -53,6 +54,19 @@ fn fingerprint(found: Decomposition) -> Text {
   codec.hex(hash.digest())
 }
 
+fn fingerprint_of_tally(whole: Representation, found: Decomposition) -> Text {
+  var hash = Sha256.new(), known = Catalogue.new(whole.field, whole.generators.size)
+  for entry in known.add(found).matches {
+    matched = entry else panic("a piece was left undecided")
+    hash.add(matched.name)
+    add_matrix(edit hash, matched.basis)
+  }
+
+  for kind in known.kinds { hash.add(kind.traces + [';']) }
+  for step in known.steps { hash.add(step.left + step.right + step.added) }
+  codec.hex(hash.digest())
+}
+
 fn main() {
   var rng = random.new(1)
   for seed, field in Field.all {
@@ -60,7 +74,7 @@ fn main() {
       whole = Representation.new(generators_of(family, field, edit rng))
       found = meataxe.split(whole, Options { seed })
       found.check(whole)
-      Console.print("{field} {family}: {fingerprint(found)}")
+      Console.print("{field} {family}: {fingerprint(found)} {fingerprint_of_tally(whole, found)}")
     }
   }
 }

@@ -1,6 +1,6 @@
 #!/bin/sh
 # Runs optimized code on several counts of cores. Arithmetic has to be exact on each, and a seed has
-# to give the same split on all of them.
+# to give the same split and tally on all of them.
 set -eu
 
 out=$(mktemp -d)
