@@ -60,5 +60,10 @@ pub fn split(whole: Representation, options: Options = Options {}) -> Decomposit
 // Tells whether two pieces are the same, which is only undecided if one of them is. The result has
 // passed each of `Comparison.check`'s tests.
 pub fn compare(first: Piece, second: Piece) -> Comparison fails Incomparable {
+  claim succeeds == comparison.are_comparable(first, second)
+  claim if succeeds {
+    result.is_true_of(first, second) and result.check(first, second) succeeds
+  }
+
   comparison.compare(first, second)
 }

@@ -46,6 +46,11 @@ pub spec fn Ring.of(self, matrix: Matrix) -> Square {
   @filled_by((row, column) => matrix.entry(row, column))
 }
 
+// Says that a matrix which the code has worked out is this square.
+pub spec fn Ring.reads(self, matrix: Matrix, a: Square) -> Bool {
+  matrix.has_shape(@field, @size, @size) and @of(matrix) == a
+}
+
 pub spec fn Ring.zero(self) -> Square {
   opaque
 

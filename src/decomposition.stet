@@ -15,6 +15,8 @@ pub data Piece { action: Representation, verdict: Verdict }
 
 // An undecided piece has none, and passes.
 internal fn Piece.check_certificate(self) fails Gap {
+  claim succeeds == @is_sound()
+
   if @verdict is :irreducible(certificate) { certificate.check(@action) }
 }
 
@@ -288,6 +290,13 @@ pub spec fn Decomposition.is_well_formed(self, whole: Representation) -> Bool {
   share_out(@pieces, whole)
     and @basis.has_shape(whole.field, whole.dimension, whole.dimension)
     and @inverse.has_shape(whole.field, whole.dimension, whole.dimension)
+}
+
+// Says that the piece is undecided, or has a certificate that's accepted.
+pub spec fn Piece.is_sound(self) -> Bool {
+  opaque
+
+  if @verdict is :irreducible(certificate) { certificate.is_accepted_for(@action) } else { true }
 }
 
 pub spec fn are_certified(pieces: [Piece]) -> Bool {

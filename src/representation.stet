@@ -1,4 +1,5 @@
 // A list of square matrices that act on row vectors, and the subspaces that they all preserve.
+import ./algebra { Ring }
 import ./field { Field }
 import ./matrix { Matrix }
 import ./subspace { Subspace }
@@ -71,6 +72,8 @@ spec fn is_first_misfit(matrices: [Matrix], index: Int) -> Bool {
     matrices[at].has_shape(matrices[0].field, matrices[0].rows, matrices[0].rows) == (at < index)
   }
 }
+
+internal spec fn Representation.ring(self) -> Ring { Ring { field: @field, size: @dimension } }
 
 // Returns the smallest subspace that holds the rows of `seeds` and is preserved by every generator.
 internal fn Representation.spin(self, take seeds: Matrix) -> Tower {

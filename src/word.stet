@@ -1,8 +1,12 @@
 // Combinations of a representation's matrices, and how they were made.
+part proofs/words
+
 import random { Rng }
+import ./algebra { Change, Square }
 import ./field { Field }
 import ./matrix { Matrix }
 import ./representation { Representation }
+import ./sameness { turns }
 
 // Turns a combination A into (A + left) * (A + right) + added. Each list has a weight for each
 // generator, and then one for the identity.
@@ -26,18 +30,48 @@ internal fn combination(action: Representation, steps: [Step]) -> Matrix {
 
 // A step doubles the length of the words in the combination, for the price of one product.
 internal fn Step.apply(self, action: Representation, take element: Matrix) -> Matrix {
+  spec ring = action.ring()
+
+  claim ring.reads(result, @value_after(action, ring.of(old element)))
+
   if element.is_zero() and @left.all(weight => weight == 0) {
+    proof {
+      count = action.generators.size + 1
+      algebra.equal_by_entries(ring, ring.of(element), ring.zero())
+      no_weights_add_nothing(action, @left, count)
+      algebra.zero_absorbs(ring, weighted(ring.zero(), action, @right, count))
+    }
+
     return plus_weighted(element, action, @added)
   }
 
   left = plus_weighted(copy element, action, @left)
-  product = left.times(plus_weighted(element, action, @right))
+  right = plus_weighted(element, action, @right)
+  product = left.times(right)
+  proof algebra.product_is_read(ring, product, left, right)
   plus_weighted(product, action, @added)
 }
 
 fn plus_weighted(take sum: Matrix, action: Representation, weights: [u8]) -> Matrix {
-  for index, generator in action.generators { sum.add_scaled(generator, weights[index]) }
+  spec ring = action.ring()
+  spec start = ring.of(old sum)
+
+  require sum.has_shape(action.field, action.dimension, action.dimension)
+  claim ring.reads(result, weighted(start, action, weights, action.generators.size + 1))
+
+  for index, generator in action.generators {
+    invariant ring.of(sum) == weighted(start, action, weights, index)
+
+    sum.add_scaled(generator, weights[index])
+    proof algebra.equal_by_entries(ring, ring.of(sum), weighted(start, action, weights, index + 1))
+  }
+
   sum.add_to_diagonal(weights[action.generators.size])
+  proof algebra.equal_by_entries(
+    ring,
+    ring.of(sum),
+    weighted(start, action, weights, action.generators.size + 1),
+  )
   sum
 }
 
@@ -75,6 +109,37 @@ internal fn Word.add(edit self, action: Representation, step: Step) {
 }
 
 // The claims are written in terms of these definitions, which never run.
+
+// Returns the combination that the steps build, by the schoolbook's arithmetic.
+pub spec fn value_of(action: Representation, steps: [Step]) -> Square {
+  claim action.ring().has(result)
+
+  last = steps.last() else return action.ring().zero()
+  last.value_after(action, value_of(action, steps[..steps.size - 1]))
+}
+
+internal spec fn Step.value_after(self, action: Representation, a: Square) -> Square {
+  count = action.generators.size + 1
+  (left, right) = (weighted(a, action, @left, count), weighted(a, action, @right, count))
+  weighted(action.ring().times(left, right), action, @added, count)
+}
+
+// Adds the first `count` terms to the sum, each times its weight.
+spec fn weighted(sum: Square, action: Representation, weights: [u8], count: Int) -> Square {
+  decreases count
+
+  if count <= 0 { return sum }
+  earlier = weighted(sum, action, weights, count - 1)
+  action.ring().plus(earlier, weights.get(count - 1) else 0, term(action, count - 1))
+}
+
+spec fn term(action: Representation, index: Int) -> Square {
+  if action.generators.get(index) is some(generator) {
+    action.ring().of(generator)
+  } else {
+    action.ring().one()
+  }
+}
 
 internal spec fn Word.is_of(self, action: Representation) -> Bool {
   built(action, @steps) == @element
