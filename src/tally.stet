@@ -3,6 +3,7 @@ import ./catalogue { Catalogue, CatalogueFlaw, Kind, Refusal }
 import ./comparison { turns_into }
 import ./decomposition { Decomposition, Piece }
 import ./matrix { Matrix }
+import ./sameness { are_same, are_same_by }
 
 // For each matrix a of the piece, `basis * a * inverse(basis)` is that of the kind with this name.
 pub data Match { name: Text, basis: Matrix }
@@ -63,6 +64,9 @@ pub fn Tally.is_complete(self) -> Bool { @undecided.is_empty() }
 // Returns only if this is the true tally of the split's pieces. Of the catalogue's certificates and
 // traces, it only checks those of the kinds that it names.
 pub fn Tally.check(self, found: Decomposition, known: Catalogue) fails TallyFlaw {
+  claim if succeeds { known.can_take(found) and @is_true_of(found.pieces, known) }
+  claim if succeeds { @is_complete() == found.is_complete() }
+
   known.check_addable(found) catch reason { fail :refused(reason) }
   if @matches.size != found.pieces.size { fail :wrong_total }
   for index, piece in found.pieces { check_match(@matches[index], piece, known, index) }
@@ -77,6 +81,8 @@ pub fn Tally.check(self, found: Decomposition, known: Catalogue) fails TallyFlaw
 }
 
 fn check_match(entry: Match?, piece: Piece, known: Catalogue, index: Int) fails TallyFlaw {
+  claim if succeeds { is_entry_of(entry, piece, known.kinds) }
+
   if (entry is none) != (piece.verdict is :undecided) { fail :wrong_verdict(index) }
   matched = entry else return
   kind = known.get(matched.name) else fail :unknown_name(index)
@@ -94,6 +100,8 @@ fn times_named(kind: Kind, matches: [Match?]) -> Size {
 }
 
 internal fn undecided_of(pieces: [Piece]) -> List<UndecidedPiece> {
+  claim result.is_empty() == every piece in pieces { piece.verdict is :irreducible(_) }
+
   var undecided = List<UndecidedPiece>()
   for index, piece in pieces {
     if piece.verdict is :undecided {
@@ -102,4 +110,68 @@ internal fn undecided_of(pieces: [Piece]) -> List<UndecidedPiece> {
   }
 
   undecided
+}
+
+// The claims are written in terms of these definitions, which are never compiled.
+
+// What `counts_of` and `undecided_of` list is only tested.
+pub spec fn Tally.is_true_of(self, pieces: [Piece], known: Catalogue) -> Bool {
+  known.is_well_formed()
+    and @matches.size == pieces.size
+    and (every index in 0..pieces.size { is_entry_of(@matches[index], pieces[index], known.kinds) })
+    and (every index in 0..known.kinds.size {
+      times_named(known.kinds[index], @matches) == 0 or known.has_evidence_for(index)
+    })
+    and @counts == counts_of(@matches, known.kinds)
+    and @undecided == undecided_of(pieces)
+}
+
+pub spec fn is_entry_of(entry: Match?, piece: Piece, kinds: [Kind]) -> Bool {
+  opaque
+
+  matched = entry else return piece.verdict is :undecided
+  piece.verdict is :irreducible(_) and any kind in kinds {
+    kind.name == matched.name and are_same_by(matched.basis, piece.action, kind.piece.action)
+  }
+}
+
+// If two tallies are true for one catalogue, two of their pieces share a name just when they're the
+// same.
+pub proof fn names_mean_sameness(
+  known: Catalogue,
+  first: Tally,
+  first_pieces: [Piece],
+  one: Int,
+  second: Tally,
+  second_pieces: [Piece],
+  other: Int,
+) {
+  require first.is_true_of(first_pieces, known), 0 <= one < first_pieces.size
+  require second.is_true_of(second_pieces, known), 0 <= other < second_pieces.size
+  claim if first.matches[one] is some(a) and second.matches[other] is some(b) {
+    (a.name == b.name) == are_same(first_pieces[one].action, second_pieces[other].action)
+  }
+
+  if first.matches[one] is some(a) and second.matches[other] is some(b) {
+    (kinds, x, y) = (known.kinds, first_pieces[one].action, second_pieces[other].action)
+    prove is_entry_of(a, first_pieces[one], kinds) and is_entry_of(b, second_pieces[other], kinds)
+    if kinds.find_where(kind => kind.name == a.name and are_same_by(a.basis, x, kind.piece.action))
+          is some(i)
+        and kinds.find_where(
+          kind => kind.name == b.name and are_same_by(b.basis, y, kind.piece.action)
+        ) is some(j) {
+      (x_kind, y_kind) = (kinds[i].piece.action, kinds[j].piece.action)
+      if i == j {
+        sameness.is_symmetric(y, y_kind)
+        sameness.is_transitive(x, x_kind, y)
+      } else {
+        prove times_named(kinds[i], first.matches) > 0 and times_named(kinds[j], second.matches) > 0
+        catalogue.names_differ(known, max(i, j), min(i, j))
+        catalogue.kinds_differ(known, i, j)
+        sameness.is_symmetric(x, x_kind)
+        sameness.is_transitive(x_kind, x, y)
+        sameness.is_transitive(x_kind, y, y_kind)
+      }
+    }
+  }
 }
