@@ -1,4 +1,6 @@
 // A list of named pieces, no two of which are the same, and the check of it.
+part proofs/kinds
+
 import ./certificate { Gap }
 import ./comparison { turns_into }
 import ./decomposition { Decomposition, Piece }
@@ -6,8 +8,9 @@ import ./field { Field }
 import ./isomorphism
 import ./matrix { Matrix }
 import ./names { name_for, spelled }
+import ./representation { Representation }
 import ./sameness { are_same }
-import ./tally { Match, Tally, counts_of, undecided_of }
+import ./tally { Match, Tally, counts_of, is_entry_of, undecided_of }
 import ./traces { Trail, are_traces, differ, disagree, separate }
 import ./word { Step }
 
@@ -93,37 +96,91 @@ fn Kind.dimension(self) -> Size { @piece.action.dimension }
 // The kinds' own certificates and traces are taken on trust, so `check` a catalogue that came from
 // elsewhere first.
 pub fn Catalogue.add(edit self, found: Decomposition) -> Tally fails Refusal {
+  claim succeeds == (old self).can_take(found)
+  claim if fails { identical(self, old self) }
+  claim @extends(old self)
+  claim if succeeds and (old self).is_true() {
+    @is_true() and result.is_true_of(found.pieces, self)
+  }
+
   @check_addable(found)
 
   var matches = List<Match?>()
-  for piece in found.pieces { matches.push(@enter(piece)) }
+  for index, piece in found.pieces {
+    invariant @extends(old self) and matches.size == index
+    invariant if (old self).is_true() { @is_true() }
+    invariant every at in 0..index { is_entry_of(matches[at], found.pieces[at], @kinds) }
+
+    matches.push(@enter(piece))
+  }
+
   Tally { counts: counts_of(matches, @kinds), undecided: undecided_of(found.pieces), matches }
 }
 
 // Traces rule out all the kinds but one at most, so a piece takes no more than one search.
 fn Catalogue.enter(edit self, piece: Piece) -> Match? {
+  proved require @suits(piece), piece.is_sound()
+  claim @extends(old self) and is_entry_of(result, piece, @kinds)
+  claim if (old self).is_true() { @is_true() }
+
   :irreducible(certificate) = piece.verdict else return none
   action = piece.action
   var trail = Trail(action, [])
-  for edit kind in @kinds {
-    other = kind.piece.action
-    if other.dimension != action.dimension { continue }
+  for index in 0..@kinds.size {
+    invariant @extends(old self) and @kinds.size == old @kinds.size
+    invariant if (old self).is_true() { @is_true() }
+    invariant trail.is_of(action, @steps)
+    invariant every at in 0..index { @kinds[at].rules_out(action.dimension, trail.traces) }
+
+    kind = @kinds[index]
+    if kind.dimension() != action.dimension { continue }
     if not trail.follows(action, @steps, kind.traces) { continue }
 
-    if isomorphism.find(action, certificate, other) is some(basis) {
-      if not turns_into(basis, action, other) { panic("the search has a bug: it found a bad T") }
+    if isomorphism.find(action, certificate, kind.piece.action) is some(basis) {
+      if not turns_into(basis, action, kind.piece.action) {
+        panic("the search has a bug: it found a bad T")
+      }
+
       return Match { name: kind.name, basis }
     }
 
-    var other_trail = Trail(other, @steps[..kind.traces.size])
-    separate(action, edit trail, other, edit other_trail, edit @steps)
-    kind.traces = other_trail.traces
+    @tell_from(index, action, edit trail)
   }
 
-  name = name_for(action.dimension, @kinds.count(kind => kind.dimension() == action.dimension))
-  place = @kinds.count(kind => kind.dimension() <= action.dimension)
-  @kinds.insert(place, Kind { name, piece, traces: trail.traces })
-  Match { name, basis: Matrix.identity(action.field, action.dimension) }
+  one = Matrix.identity(action.field, action.dimension)
+  proof sameness.is_reflexive(action, one)
+  Match { name: @insert(piece, trail.traces), basis: one }
+}
+
+// Lengthens a kind's traces and a different action's until they disagree.
+fn Catalogue.tell_from(edit self, index: Int, action: Representation, edit trail: Trail) {
+  proved require action.field == @field, action.generators.size == @matrix_count
+  proved require trail.is_of(action, @steps)
+  claim trail.is_of(action, @steps) and (old trail.traces).is_prefix_of(trail.traces)
+  claim @is_retraced(old self, index) and differ(trail.traces, @kinds[index].traces)
+  claim if (old self).is_true() { @is_true() }
+
+  edit kind = @kinds[index]
+  var own = Trail(kind.piece.action, @steps[..kind.traces.size])
+  separate(action, edit trail, kind.piece.action, edit own, edit @steps)
+  kind.traces = own.traces
+  proof if (old self).is_true() { more_traces_keep_it_true(old self, self, index) }
+}
+
+// Adds a new kind, and returns its name.
+fn Catalogue.insert(edit self, piece: Piece, traces: [u8]) -> Text {
+  proved require @suits(piece), piece.is_sound(), piece.verdict is :irreducible(_)
+  proved require are_traces(traces, piece.action, @steps)
+  proved require every kind in @kinds { kind.rules_out(piece.action.dimension, traces) }
+  claim @extends(old self) and @lists(result, piece)
+  claim if (old self).is_true() { @is_true() }
+
+  dimension = piece.action.dimension
+  place = @kinds.find_where(kind => kind.dimension() > dimension) else @kinds.size
+  name = name_for(dimension, @kinds[..place].count(kind => kind.dimension() == dimension))
+  @kinds.insert(place, Kind { name, piece, traces })
+  proof if (old self).is_true() { new_kind_keeps_it_true(old self, self, place) }
+  name
 }
 
 // Returns only if the names are right, each kind is irreducible, and no two kinds are the same.
@@ -246,8 +303,23 @@ pub spec fn Catalogue.has_evidence_for(self, index: Int) -> Bool {
   kind.piece.is_sound()
     and are_traces(kind.traces, kind.piece.action, @steps)
     and every at, other in @kinds {
-      at == index or other.dimension() != kind.dimension() or differ(kind.traces, other.traces)
+      at == index or other.rules_out(kind.dimension(), kind.traces)
     }
+}
+
+spec fn Kind.rules_out(self, dimension: Int, traces: [u8]) -> Bool {
+  @dimension() != dimension or differ(traces, @traces)
+}
+
+// Says that every earlier kind still has its name and its piece.
+pub spec fn Catalogue.extends(self, earlier: Catalogue) -> Bool {
+  @field == earlier.field
+    and @matrix_count == earlier.matrix_count
+    and every kind in earlier.kinds { @lists(kind.name, kind.piece) }
+}
+
+spec fn Catalogue.lists(self, name: Str, piece: Piece) -> Bool {
+  any kind in @kinds { kind.name == name and kind.piece == piece }
 }
 
 spec fn Catalogue.suits(self, piece: Piece) -> Bool {
@@ -258,31 +330,4 @@ pub spec fn Catalogue.can_take(self, found: Decomposition) -> Bool {
   @is_well_formed() and found.basis.field == @field and every piece in found.pieces {
     @suits(piece) and piece.action.dimension > 0 and piece.is_sound()
   }
-}
-
-internal proof fn names_differ(known: Catalogue, one: Int, other: Int) {
-  require known.is_well_formed(), 0 <= other < one < known.kinds.size
-  claim known.kinds[one].name != known.kinds[other].name
-
-  kinds = known.kinds
-  (size, other_size) = (kinds[one].dimension(), kinds[other].dimension())
-  prove known.has_in_place(one) and known.has_in_place(other)
-  prove count_of(kinds[..other], other_size)
-    < count_of(kinds[..other + 1], other_size)
-    <= count_of(kinds[..one], other_size)
-  names.names_are_unique(
-    size,
-    count_of(kinds[..one], size),
-    other_size,
-    count_of(kinds[..other], other_size),
-  )
-}
-
-internal proof fn kinds_differ(known: Catalogue, one: Int, other: Int) {
-  require 0 <= one < known.kinds.size, 0 <= other < known.kinds.size, one != other
-  require known.has_evidence_for(one), known.has_evidence_for(other)
-  claim not are_same(known.kinds[one].piece.action, known.kinds[other].piece.action)
-
-  (a, b) = (known.kinds[one], known.kinds[other])
-  traces.traces_tell_apart(a.piece.action, a.traces, b.piece.action, b.traces, known.steps)
 }

@@ -35,11 +35,15 @@ pub spec fn turns(change: Change, first: Representation, second: Representation)
 
 pub proof fn is_reflexive(action: Representation, one: Matrix) {
   require one.has_shape(action.field, action.dimension, action.dimension)
-  require action.ring().of(one) == action.ring().one()
+  require every row in 0..one.rows, column in 0..one.rows {
+    one.entry(row, column) == Int(row == column)
+  }
+
   claim are_same_by(one, action, action)
 
   ring = action.ring()
   change = Change { basis: ring.one(), inverse: ring.one() }
+  algebra.equal_by_entries(ring, ring.of(one), ring.one())
   algebra.one_changes_nothing(ring, ring.one())
   prove every a in action.generators { ring.changed(change, ring.of(a)) == ring.of(a) } by {
     algebra.one_changes_nothing(ring, ring.of(a))

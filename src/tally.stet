@@ -116,14 +116,18 @@ internal fn undecided_of(pieces: [Piece]) -> List<UndecidedPiece> {
 
 // What `counts_of` and `undecided_of` list is only tested.
 pub spec fn Tally.is_true_of(self, pieces: [Piece], known: Catalogue) -> Bool {
+  @has_true_names(pieces, known)
+    and @counts == counts_of(@matches, known.kinds)
+    and @undecided == undecided_of(pieces)
+}
+
+pub spec fn Tally.has_true_names(self, pieces: [Piece], known: Catalogue) -> Bool {
   known.is_well_formed()
     and @matches.size == pieces.size
     and (every index in 0..pieces.size { is_entry_of(@matches[index], pieces[index], known.kinds) })
     and (every index in 0..known.kinds.size {
       times_named(known.kinds[index], @matches) == 0 or known.has_evidence_for(index)
     })
-    and @counts == counts_of(@matches, known.kinds)
-    and @undecided == undecided_of(pieces)
 }
 
 pub spec fn is_entry_of(entry: Match?, piece: Piece, kinds: [Kind]) -> Bool {
@@ -133,6 +137,11 @@ pub spec fn is_entry_of(entry: Match?, piece: Piece, kinds: [Kind]) -> Bool {
   piece.verdict is :irreducible(_) and any kind in kinds {
     kind.name == matched.name and are_same_by(matched.basis, piece.action, kind.piece.action)
   }
+}
+
+pub proof fn names_stay_true(counted: Tally, pieces: [Piece], before: Catalogue, after: Catalogue) {
+  require counted.has_true_names(pieces, before), after.extends(before), after.is_true()
+  claim counted.has_true_names(pieces, after)
 }
 
 // If two tallies are true for one catalogue, two of their pieces share a name just when they're the
@@ -146,8 +155,8 @@ pub proof fn names_mean_sameness(
   second_pieces: [Piece],
   other: Int,
 ) {
-  require first.is_true_of(first_pieces, known), 0 <= one < first_pieces.size
-  require second.is_true_of(second_pieces, known), 0 <= other < second_pieces.size
+  require first.has_true_names(first_pieces, known), 0 <= one < first_pieces.size
+  require second.has_true_names(second_pieces, known), 0 <= other < second_pieces.size
   claim if first.matches[one] is some(a) and second.matches[other] is some(b) {
     (a.name == b.name) == are_same(first_pieces[one].action, second_pieces[other].action)
   }

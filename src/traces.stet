@@ -101,6 +101,7 @@ internal fn separate(
   claim (old first_trail.traces).is_prefix_of(first_trail.traces)
   claim (old second_trail.traces).is_prefix_of(second_trail.traces)
   claim (old steps).is_prefix_of(steps)
+  claim every step in steps[old steps.size..] { step.fits(first.field, first.generators.size) }
 
   var rng = random.new(steps.size)
   while not disagree(first_trail.traces, second_trail.traces) {
@@ -109,6 +110,9 @@ internal fn separate(
     invariant (old first_trail.traces).is_prefix_of(first_trail.traces)
     invariant (old second_trail.traces).is_prefix_of(second_trail.traces)
     invariant (old steps).is_prefix_of(steps)
+    invariant every step in steps[old steps.size..] {
+      step.fits(first.field, first.generators.size)
+    }
 
     taken = min(first_trail.traces.size, second_trail.traces.size)
     if taken == steps.size { steps.push(random_step(first, edit rng)) }

@@ -76,6 +76,8 @@ fn plus_weighted(take sum: Matrix, action: Representation, weights: [u8]) -> Mat
 }
 
 internal fn random_step(action: Representation, edit rng: Rng) -> Step {
+  claim result.fits(action.field, action.generators.size)
+
   left = random_weights(action, 0, edit rng)
   right = random_weights(action, 0, edit rng)
   Step { left, right, added: random_weights(action, 0, edit rng) }
