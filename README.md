@@ -3,12 +3,13 @@
 A Stet package that splits a group's representation into smaller pieces, with evidence that can be
 checked. You give it square matrices over GF(2), GF(3), GF(5), GF(7), GF(11) or GF(13). It returns
 the smaller matrices, the change of basis that reveals them, and for each piece either a proof that
-it's irreducible or the verdict "undecided". The method is Parker's MeatAxe.
+it's irreducible or the verdict "undecided". The method is Parker's MeatAxe. It also tells which pieces
+are the same, and keeps a catalogue of them, whose names carry over from one example to the next.
 
 Add it to your project with `stet add PATH/TO/THIS/FOLDER local/meataxe`, and then:
 
 ```stet
-import local/meataxe { Matrix, Representation }
+import local/meataxe { Catalogue, Matrix, Representation }
 
 fn main() {
   // The symmetries of a triangle's corners, modulo 5.
@@ -26,6 +27,19 @@ fn main() {
 
   // The pieces' matrices are on the diagonal, with zeros above them.
   Console.print("{found.basis.times(turn).times(found.inverse)}")
+
+  // A catalogue is for one field and one count of matrices.
+  var known = Catalogue.new(:gf5, 2)
+  tally = known.add(found)
+  Console.print("{tally}")  // 1a + 2a
+
+  // Negating the flip gives a new line, and the same plane in another basis.
+  later = known.add(meataxe.split(Representation.new([flip.scaled(-1), turn])))
+  Console.print("{later}")  // 1b + 2a
+  for kind in known.kinds { Console.print(kind.name) }  // 1a, 1b, 2a
+
+  known.check()
+  tally.check(found, known)
 }
 ```
 
@@ -45,14 +59,55 @@ Vectors are rows, and a matrix `g` takes `v` to `v * g`. Entries wrap around the
 | `Representation.new(matrices)` | Fails unless there's at least one, and all are square, of one size and over one field. |
 | `split(whole, Options { seed, attempts })` | Returns a `Decomposition`. The same seed gives the same result. A piece is undecided after `attempts` random combinations, 100 by default. |
 | `found.pieces` | Each has its matrices in `action.generators`, in the original order, and a `verdict`. To search an undecided piece further, split its `action` with another seed. |
-| `found.subspace(k)` | A basis of the preserved subspace that the first `k` pieces make up. |
+| `found.subspace(k)` | A basis of the preserved subspace that the first `k` pieces make up. Fails if there aren't `k` pieces, or the basis has too few rows. |
 | `found.dimensions()`, `found.is_complete()` | The pieces' dimensions, and whether all are irreducible. |
 | `found.check(whole)` | Checks a decomposition from any source, and fails with the `Flaw` that it finds. Call it first on one that `split` didn't give you, since the calls above take it on trust. |
 | `certificate.check(action)` | Checks one proof of irreducibility. |
+| `compare(first, second)` | For two pieces, returns `:same(T)`, `:different(steps)`, or `:undecided` if either piece is. Fails on a false certificate, different fields or different counts of matrices, and says which. |
+| `comparison.check(first, second)` | Checks a comparison from any source, and both certificates. |
+| `Catalogue.new(field, matrix_count)` | An empty catalogue. |
+| `known.add(found)` | Names the split's certified pieces, adds the new kinds, and returns a `Tally`. On a false certificate, or the wrong field or count, it fails with a `Refusal` and changes nothing. |
+| `known.kinds`, `known.get(name)` | Each kind has a `name` and a certified `piece`. They're listed by dimension, and then as they were named: a to z, then aa, ab and so on. |
+| `known.check()` | Checks a catalogue's names and certificates, and that no two kinds are the same. Call it first on one from elsewhere, since `add` takes its certificates and traces on trust. |
+| `tally.matches` | For each piece of the split, its kind's `name`, and the T from the piece to that kind in `basis`. It's none for an undecided piece. |
+| `tally.counts`, `tally.undecided`, `tally.is_complete()` | The count of each kind that occurs, the undecided pieces, and whether there are none. A tally prints as `1a^2 + 11a + 11b + 30?`, or as `0`. |
+| `tally.check(found, known)` | Checks a tally from any source, with the split's certificates and the evidence for each kind that it names. It still passes after the catalogue grows. |
+
+## The evidence
+
+Splits, comparisons, catalogues and tallies are plain data, whose fields are all public. To save one,
+write out its fields, with `to_rows` for each matrix. `Matrix.from_rows` and `Representation.new` rebuild
+them. No check searches, or uses random numbers.
 
 A certificate is plain data for Norton's test: how to build one combination of the matrices, a
 polynomial, and two vectors. The top of src/certificate.stet says why that's a proof, and is enough
-to write a checker of your own.
+to write a checker of your own. The rest takes only the following.
+
+**Steps** build a combination A of a piece's matrices. A starts as zero, and each step turns it into
+`(A + left) * (A + right) + added`. Each of those three is a sum, given as a weight for each matrix and
+then one for the identity, all below the prime. The piece's *traces* are the sums of A's diagonal, modulo
+the prime, after each step. A change of basis doesn't change them.
+
+**A comparison** needs pieces with one field, one count of matrices and no false certificate. It's
+`:undecided` just when either piece is.
+- `:same(T)` is true if T is invertible, and `T * a * inverse(T)` equals b for each matrix a of the first
+  piece and the b in its place in the second.
+- `:different(steps)` is true if the dimensions differ, or the steps give the pieces different traces.
+
+**A catalogue** has one list of `steps`. It's true if all of these hold:
+- each kind has the catalogue's field and count of matrices, and a true certificate;
+- the dimensions never decrease, and each dimension's kinds have its names in order, with none skipped;
+- each kind's `traces` are its piece's, for that many of the first steps;
+- any two kinds of one dimension have `traces` that differ in a place that both lists have.
+
+Adding may lengthen `steps` and an earlier kind's `traces`, so save the whole catalogue again afterward.
+
+**A tally** is true for a true catalogue if all of these hold:
+- the split has the catalogue's field and count of matrices, and no empty piece or false certificate;
+- `matches` has an entry for each piece, which is none just for the undecided ones;
+- each other entry names a kind, and its `basis` is a T from the piece to that kind's piece;
+- `counts` has just the names that occur, in the catalogue's order, with how often each does;
+- `undecided` has the index and dimension of each undecided piece, in the split's order.
 
 ## What's proved and what's tested
 
@@ -82,9 +137,9 @@ cores. Unless a line says otherwise, they're about calls that end without a pani
 A certificate that it blames is one that `Certificate.check` refuses. Which other `Flaw` it gives, and
 for which piece, is only tested.
 
-`subspace(k)` is the rows of the basis that belong to the first `k` pieces, and `dimensions` and
-`is_complete` say what the pieces do. The last step, from those zeros to a preserved subspace, is
-ordinary linear algebra and isn't proved here.
+`subspace(k)` is the rows of the basis that belong to the first `k` pieces, and fails just when those
+pieces or rows aren't there. `dimensions` and `is_complete` say what the pieces do. The last step, from
+those zeros to a preserved subspace, is ordinary linear algebra and isn't proved here.
 
 **`Certificate.check`** says `:malformed` just when a size, a field or an entry doesn't fit. It accepts
 the rest just when Norton's conditions hold:
@@ -100,6 +155,22 @@ spun under the transposes. So **it isn't proved that a certified piece is irredu
 Both checks test sizes and fields first, by code that never panics, and evidence that fails there never
 reaches their arithmetic.
 
+**Comparisons, catalogues and tallies.** Here "the same" means that some invertible T turns one piece's
+matrices into the other's, by the schoolbook's sums (src/sameness.stet). No answer about that rests on a
+reduction or a spin. A "true" certificate is one that `Certificate.check` accepts.
+- If `Comparison.check` accepts "same", its T is such a matrix. If it accepts "different", there is none.
+  It accepts neither for an undecided piece, and "undecided" only for one.
+- `compare` fails just on different fields, different counts or a false certificate.
+- `Catalogue.check` accepts just the catalogues that are described above. In those, no two kinds are the
+  same, or share a name.
+- If `Tally.check` accepts, just the certified pieces have names, each T takes its piece to the kind of
+  that name, and the tally is complete just when the split is. Two pieces, from any such tallies of one
+  catalogue, share a name just when they're the same. That stays so as a true catalogue grows.
+- `add` refuses just the splits that a tally's first condition rules out, unless the catalogue itself is
+  malformed. A refusal changes nothing, and no call changes an earlier kind's name or piece.
+- A new catalogue is true, and `add` keeps a true one true. Its tally then has all that's said above of
+  an accepted one.
+
 The proofs take on trust that a parallel loop gives a plain loop's result. What an entry means is defined
 in src/cell.stet and src/layout.stet, and the longer lemmas are in src/proofs/.
 
@@ -108,6 +179,8 @@ in src/cell.stet and src/layout.stet, and the longer lemmas are in src/proofs/.
 - `split` checks each certificate as it's made, and the rest of its answer at the end, and would panic
   rather than return an answer that fails. It's proved that this leaves out none of `check`'s tests: on
   whatever `split` returns, `check` ends, doesn't panic, and accepts. The search itself isn't proved.
+- `compare` checks its answer in the same way, and it's proved that `Comparison.check` doesn't refuse it.
+  `add` checks each T that it searched for, which is what its proof relies on.
 - The cells that elimination's inner loop makes are checked for the layout as they go into a matrix.
 
 ### Only tested
@@ -121,9 +194,17 @@ in src/cell.stet and src/layout.stet, and the longer lemmas are in src/proofs/.
   of its arithmetic, and verdicts are compared with brute force in small dimensions.
 - **`filled_by`'s entries.** Their proof doesn't cover a function that edits something, such as one that
   draws random numbers.
-- **That calls end, and don't panic.** For `check`, that's tried on evidence that's damaged at random.
-- **The same result on any number of cores.** test/cores.sh compares whole splits on 1, 2, 3, 4 and 7
-  cores. On each, it also compares optimized arithmetic with the schoolbook's, around the sizes where
+- **That calls end, and don't panic.** The checks, `subspace`, `compare` and `add` are tried on evidence
+  that's damaged at random.
+- **That certified pieces are always decided.** The searches for a T and for steps draw combinations from
+  fixed seeds, and never give up. src/isomorphism.stet and src/traces.stet say why some combination
+  works. Their answers, and whole catalogues, are compared with solving for all of T's entries at once.
+- **The rest of a tally:** its counts, its list of undecided pieces and its text. test/tallies.sh tries
+  those on M24, M11 and S7.
+- **That true comparisons and tallies are accepted,** even after the catalogue grows, and which reason
+  `compare`, `add` and their checks give for a failure.
+- **The same result on any number of cores.** test/cores.sh compares splits and tallies on 1, 2, 3, 4 and
+  7 cores. On each, it also compares optimized arithmetic with the schoolbook's, around the sizes where
   the method changes.
 - **Other versions' evidence.** `check` accepts what two earlier versions gave, which is kept in
   versions/saved/. Add to that with versions/save.stet before you change the search. No earlier `check`
@@ -165,6 +246,11 @@ up to three times.
 A piece whose matrices all commute is slower, since its proof takes about twice the square root of its
 dimension in products. So a cyclic group's 4,019 points, which over GF(13) are a line and one other
 piece, take seconds.
+
+Adding a split, checking its tally and checking the catalogue each take from a small part of the split's
+time, for hundreds of small pieces or kinds, to about three times as long, for one large piece.
+bench/tallies.stet times them. Each `add` and each tally's check also goes through the list of kinds,
+at about 0.1 ms for a thousand.
 
 The S7 split takes about 50 MB over GF(2), and 100 MB over GF(13). To time your own machine, run
 `stet build bench/workshop.stet -o tmp/workshop && tmp/workshop gf2 gf3 gf13`. bench/main.stet times
