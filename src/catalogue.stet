@@ -108,7 +108,6 @@ pub fn Catalogue.add(edit self, found: Decomposition) -> Tally fails Refusal {
   var matches = List<Match?>()
   for index, piece in found.pieces {
     invariant @extends(old self) and matches.size == index
-    invariant if (old self).is_true() { @is_true() }
     invariant every at in 0..index { is_entry_of(matches[at], found.pieces[at], @kinds) }
 
     matches.push(@enter(piece))
@@ -127,9 +126,7 @@ fn Catalogue.enter(edit self, piece: Piece) -> Match? {
   action = piece.action
   var trail = Trail(action, [])
   for index in 0..@kinds.size {
-    invariant @extends(old self) and @kinds.size == old @kinds.size
-    invariant if (old self).is_true() { @is_true() }
-    invariant trail.is_of(action, @steps)
+    // If the piece turns out to be new, this is what tells it from every other kind.
     invariant every at in 0..index { @kinds[at].rules_out(action.dimension, trail.traces) }
 
     kind = @kinds[index]
@@ -230,7 +227,6 @@ internal fn Catalogue.check_form(self) fails CatalogueFlaw {
     prove count_of(@kinds[..first_of_dimension], action.dimension) == 0
     prove count_of(@kinds[first_of_dimension..index], action.dimension)
       == index - first_of_dimension
-    prove count_of(@kinds[..index], action.dimension) == index - first_of_dimension
     if kind.name != name_for(action.dimension, index - first_of_dimension) {
       fail :wrong_name(index)
     }

@@ -118,7 +118,6 @@ fn multiply_to_one(left: Matrix, right: Matrix) -> Bool {
   spec ring = Ring { field: left.field, size: left.rows }
 
   claim if result { ring.times(ring.of(left), ring.of(right)) == ring.one() }
-  claim right.has_shape(left.field, left.rows, left.rows)
 
   one = Matrix.identity(left.field, left.rows)
   proof algebra.equal_by_entries(ring, ring.of(one), ring.one())

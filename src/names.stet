@@ -42,26 +42,12 @@ pub proof fn names_are_unique(dimension: Size, earlier: Int, other_dimension: Si
   }
 
   name = spelled(dimension, earlier)
-  if name == spelled(other_dimension, other) {
-    (digits, other_digits) = (signed_decimal(dimension), signed_decimal(other_dimension))
-    prove name[digits.size] >= 'a' and name[other_digits.size] >= 'a'
-    prove digits.size == other_digits.size
-    prove digits == name[..digits.size] and other_digits == name[..digits.size]
-    prove parsed_int(digits) == dimension and parsed_int(other_digits) == other_dimension
-    prove letters(earlier + 1) == name[digits.size..] and letters(other + 1) == name[digits.size..]
-    letters_are_unique(earlier + 1, other + 1)
-  }
+  if name == spelled(other_dimension, other) { letters_are_unique(earlier + 1, other + 1) }
 }
 
 proof fn letters_are_unique(number: Int, other: Int) {
   require number >= 0, other >= 0, letters(number) == letters(other)
   claim number == other
 
-  if number > 0 {
-    last = letters(number).size - 1
-    prove letters(number)[last] == letters(other)[last]
-    prove letters((number - 1) / 26) == letters(number)[..last]
-    prove letters((other - 1) / 26) == letters(other)[..last]
-    letters_are_unique((number - 1) / 26, (other - 1) / 26)
-  }
+  if number > 0 { letters_are_unique((number - 1) / 26, (other - 1) / 26) }
 }

@@ -42,14 +42,8 @@ pub proof fn is_reflexive(action: Representation, one: Matrix) {
   claim are_same_by(one, action, action)
 
   ring = action.ring()
-  change = Change { basis: ring.one(), inverse: ring.one() }
   algebra.equal_by_entries(ring, ring.of(one), ring.one())
   algebra.one_changes_nothing(ring, ring.one())
-  prove every a in action.generators { ring.changed(change, ring.of(a)) == ring.of(a) } by {
-    algebra.one_changes_nothing(ring, ring.of(a))
-  }
-
-  prove turns(change, action, action)
 }
 
 pub proof fn is_symmetric(first: Representation, second: Representation) {

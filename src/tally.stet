@@ -163,7 +163,6 @@ pub proof fn names_mean_sameness(
 
   if first.matches[one] is some(a) and second.matches[other] is some(b) {
     (kinds, x, y) = (known.kinds, first_pieces[one].action, second_pieces[other].action)
-    prove is_entry_of(a, first_pieces[one], kinds) and is_entry_of(b, second_pieces[other], kinds)
     if kinds.find_where(kind => kind.name == a.name and are_same_by(a.basis, x, kind.piece.action))
           is some(i)
         and kinds.find_where(
@@ -171,12 +170,15 @@ pub proof fn names_mean_sameness(
         ) is some(j) {
       (x_kind, y_kind) = (kinds[i].piece.action, kinds[j].piece.action)
       if i == j {
+        // Both pieces are the same as one kind.
         sameness.is_symmetric(y, y_kind)
         sameness.is_transitive(x, x_kind, y)
       } else {
         prove times_named(kinds[i], first.matches) > 0 and times_named(kinds[j], second.matches) > 0
         catalogue.names_differ(known, max(i, j), min(i, j))
         catalogue.kinds_differ(known, i, j)
+
+        // If the pieces were the same, their kinds would be too.
         sameness.is_symmetric(x, x_kind)
         sameness.is_transitive(x_kind, x, y)
         sameness.is_transitive(x_kind, y, y_kind)

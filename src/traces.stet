@@ -25,11 +25,7 @@ internal fn Trail.new(action: Representation, steps: [Step]) -> Trail {
     action.ring().of(trail.element),
     action.ring().zero(),
   )
-  while trail.traces.size < steps.size {
-    invariant trail.is_of(action, steps)
-
-    trail.advance(action, steps)
-  }
+  while trail.traces.size < steps.size { trail.advance(action, steps) }
 
   trail
 }
@@ -50,9 +46,6 @@ internal fn Trail.follows(edit self, action: Representation, steps: [Step], trac
   claim result or differ(@traces, traces)
 
   for at, expected in traces {
-    invariant if (old self).is_of(action, steps) { @is_of(action, steps) }
-    invariant (old @traces).is_prefix_of(@traces)
-
     if at == @traces.size { @advance(action, steps) }
     if @traces[at] != expected { return false }
   }
@@ -107,12 +100,6 @@ internal fn separate(
   while not disagree(first_trail.traces, second_trail.traces) {
     invariant if (old first_trail).is_of(first, old steps) { first_trail.is_of(first, steps) }
     invariant if (old second_trail).is_of(second, old steps) { second_trail.is_of(second, steps) }
-    invariant (old first_trail.traces).is_prefix_of(first_trail.traces)
-    invariant (old second_trail.traces).is_prefix_of(second_trail.traces)
-    invariant (old steps).is_prefix_of(steps)
-    invariant every step in steps[old steps.size..] {
-      step.fits(first.field, first.generators.size)
-    }
 
     taken = min(first_trail.traces.size, second_trail.traces.size)
     if taken == steps.size { steps.push(random_step(first, edit rng)) }

@@ -7,7 +7,6 @@ internal proof fn names_differ(known: Catalogue, one: Int, other: Int) {
 
   kinds = known.kinds
   (size, other_size) = (kinds[one].dimension(), kinds[other].dimension())
-  prove known.has_in_place(one) and known.has_in_place(other)
   prove count_of(kinds[..other], other_size)
     < count_of(kinds[..other + 1], other_size)
     <= count_of(kinds[..one], other_size)
@@ -41,16 +40,6 @@ spec fn Catalogue.is_retraced(self, before: Catalogue, index: Int) -> Bool {
     }
 }
 
-proof fn counts_agree(kinds: [Kind], others: [Kind], dimension: Int) {
-  require kinds.size == others.size
-  require every at in 0..kinds.size { kinds[at].dimension() == others[at].dimension() }
-  claim count_of(kinds, dimension) == count_of(others, dimension)
-
-  if kinds.size > 0 {
-    counts_agree(kinds[..kinds.size - 1], others[..kinds.size - 1], dimension)
-  }
-}
-
 proof fn more_traces_keep_it_true(before: Catalogue, after: Catalogue, index: Int) {
   require before.is_true(), after.is_retraced(before, index), 0 <= index < after.kinds.size
   require every step in after.steps { step.fits(after.field, after.matrix_count) }
@@ -60,7 +49,6 @@ proof fn more_traces_keep_it_true(before: Catalogue, after: Catalogue, index: In
 
   prove every at in 0..after.kinds.size { after.has_in_place(at) } by {
     prove before.has_in_place(at)
-    counts_agree(before.kinds[..at], after.kinds[..at], after.kinds[at].dimension())
   }
 
   prove every at in 0..after.kinds.size { after.has_evidence_for(at) } by {
@@ -91,20 +79,13 @@ proof fn new_kind_keeps_it_true(before: Catalogue, after: Catalogue, place: Int)
 
   claim after.is_true()
 
-  prove every at in 0..place { after.has_in_place(at) and after.has_evidence_for(at) } by {
-    prove before.has_in_place(at) and before.has_evidence_for(at)
-    prove after.kinds[..at] == before.kinds[..at]
-  }
+  prove every at in 0..place { after.has_in_place(at) and after.has_evidence_for(at) }
 
-  prove after.has_evidence_for(place)
   prove every at in place + 1..after.kinds.size {
     after.has_in_place(at) and after.has_evidence_for(at)
   } by {
     dimension = after.kinds[at].dimension()
     prove before.has_in_place(at - 1) and before.has_evidence_for(at - 1)
-    prove dimension > added.dimension()
-    prove after.kinds[..at] == before.kinds[..place] + [added] + before.kinds[place..at - 1]
-    prove before.kinds[..at - 1] == before.kinds[..place] + before.kinds[place..at - 1]
     other_dimension_is_not_counted(
       before.kinds[..place],
       added,

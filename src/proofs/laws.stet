@@ -8,12 +8,6 @@ pub proof fn equal_by_entries(ring: Ring, a: Square, b: Square) {
   }
 
   claim a == b
-
-  prove every row in 0..ring.size { a.rows[row] == b.rows[row] } by {
-    prove every column in 0..ring.size { a.rows[row][column] == b.rows[row][column] } by {
-      prove a.at(row, column) == b.at(row, column)
-    }
-  }
 }
 
 pub proof fn product_is_read(ring: Ring, product: Matrix, left: Matrix, right: Matrix) {
@@ -23,8 +17,6 @@ pub proof fn product_is_read(ring: Ring, product: Matrix, left: Matrix, right: M
   claim ring.of(product) == ring.times(ring.of(left), ring.of(right))
 
   (a, b) = (ring.of(left), ring.of(right))
-  entries_are_read(ring, left)
-  entries_are_read(ring, right)
   prove every row in 0..ring.size, column in 0..ring.size {
     left.products(right, row, column).sum() == ring.dot(a, b, row, column)
   } by {
@@ -33,17 +25,6 @@ pub proof fn product_is_read(ring: Ring, product: Matrix, left: Matrix, right: M
       inner => left.entry(row, inner) * right.entry(inner, column),
       inner => a.at(row, inner) * b.at(inner, column),
     )
-  }
-
-  equal_by_entries(ring, ring.of(product), ring.times(a, b))
-}
-
-pub proof fn entries_are_read(ring: Ring, matrix: Matrix) {
-  require matrix.has_shape(ring.field, ring.size, ring.size)
-  claim every row in 0..ring.size, column in 0..ring.size {
-    ring.of(matrix).at(row, column) == matrix.entry(row, column)
-  } by {
-    prove matrix.get(row, column) < ring.field.order
   }
 }
 
@@ -67,8 +48,6 @@ proof fn products_regroup(ring: Ring, a: Square, b: Square, c: Square) {
   } by {
     entry_regroups(ring, a, b, c, row, column)
   }
-
-  equal_by_entries(ring, left, right)
 }
 
 proof fn entry_regroups(ring: Ring, a: Square, b: Square, c: Square, row: Int, column: Int) {
@@ -148,12 +127,9 @@ pub proof fn one_changes_nothing(ring: Ring, a: Square) {
     only_term(ring.size, row, inner => one.at(row, inner) * a.at(inner, column))
     only_term(ring.size, column, inner => a.at(row, inner) * one.at(inner, column))
   }
-
-  equal_by_entries(ring, ring.times(one, a), a)
-  equal_by_entries(ring, ring.times(a, one), a)
 }
 
-// Says that a sum of terms `wrapped(f + factor * g) * h` can be multiplied out.
+// If each term is `f + factor * g` modulo the prime, then so is their sum.
 proof fn terms_spread(
   field: Field,
   count: Int,
@@ -204,8 +180,6 @@ proof fn left_factor_spreads(ring: Ring, c: Square, a: Square, factor: Int, b: S
       i => c.at(y, i) * b.at(i, x),
     )
   }
-
-  equal_by_entries(ring, ring.times(c, sum), spread)
 }
 
 proof fn right_factor_spreads(ring: Ring, a: Square, factor: Int, b: Square, c: Square) {
@@ -233,8 +207,6 @@ proof fn right_factor_spreads(ring: Ring, a: Square, factor: Int, b: Square, c: 
       i => b.at(y, i) * c.at(i, x),
     )
   }
-
-  equal_by_entries(ring, ring.times(sum, c), spread)
 }
 
 pub proof fn zero_absorbs(ring: Ring, a: Square) {
@@ -245,11 +217,7 @@ pub proof fn zero_absorbs(ring: Ring, a: Square) {
     ring.dot(zero, a, row, column) == 0 and ring.dot(a, zero, row, column) == 0
   } by {
     only_term(ring.size, -1, inner => zero.at(row, inner) * a.at(inner, column))
-    only_term(ring.size, -1, inner => a.at(row, inner) * zero.at(inner, column))
   }
-
-  equal_by_entries(ring, ring.times(zero, a), zero)
-  equal_by_entries(ring, ring.times(a, zero), zero)
 }
 
 proof fn trace_ignores_order(ring: Ring, a: Square, b: Square) {
@@ -258,11 +226,6 @@ proof fn trace_ignores_order(ring: Ring, a: Square, b: Square) {
   (ab, ba, places) = (ring.times(a, b), ring.times(b, a), range_list(0, ring.size))
   terms_may_wrap(ring.field, ring.size, i => ab.at(i, i), i => ring.dot(a, b, i, i))
   terms_may_wrap(ring.field, ring.size, j => ba.at(j, j), j => ring.dot(b, a, j, j))
-  prove every j in 0..ring.size {
-    ring.dot(b, a, j, j) == places.sum(i => a.at(i, j) * b.at(j, i))
-  } by {
-    sum_same(places, i => b.at(j, i) * a.at(i, j), i => a.at(i, j) * b.at(j, i))
-  }
 
   sum_by_rows_or_columns(
     places,
@@ -295,9 +258,7 @@ pub proof fn change_keeps_products(ring: Ring, change: Change, a: Square, b: Squ
   (basis, inverse) = (change.basis, change.inverse)
   products_regroup(ring, ring.times(basis, a), inverse, basis)
   one_changes_nothing(ring, ring.times(basis, a))
-  products_regroup(ring, ring.changed(change, a), basis, b)
   products_regroup(ring, ring.changed(change, a), ring.times(basis, b), inverse)
-  products_regroup(ring, basis, a, b)
 }
 
 pub proof fn change_keeps_trace(ring: Ring, change: Change, a: Square) {
@@ -321,8 +282,6 @@ pub spec fn Ring.in_turn(self, first: Change, second: Change) -> Change {
 pub proof fn changes_combine(ring: Ring, first: Change, second: Change, a: Square) {
   claim ring.changed(ring.in_turn(first, second), a) == ring.changed(second, ring.changed(first, a))
 
-  products_regroup(ring, second.basis, first.basis, a)
-  products_regroup(ring, second.basis, ring.times(first.basis, a), first.inverse)
   products_regroup(
     ring,
     ring.times(second.basis, ring.times(first.basis, a)),

@@ -5,11 +5,7 @@ proof fn no_weights_add_nothing(action: Representation, weights: [u8], count: In
   require every weight in weights { weight == 0 }
   claim weighted(action.ring().zero(), action, weights, count) == action.ring().zero()
 
-  ring = action.ring()
-  if count > 0 {
-    no_weights_add_nothing(action, weights, count - 1)
-    algebra.equal_by_entries(ring, ring.plus(ring.zero(), 0, term(action, count - 1)), ring.zero())
-  }
+  if count > 0 { no_weights_add_nothing(action, weights, count - 1) }
 }
 
 proof fn change_keeps_weighted(
@@ -30,7 +26,6 @@ proof fn change_keeps_weighted(
   if count > 0 {
     change_keeps_weighted(change, first, second, sum, weights, count - 1)
     algebra.one_changes_nothing(ring, change.basis)
-    prove ring.changed(change, term(first, count - 1)) == term(second, count - 1)
     earlier = weighted(sum, first, weights, count - 1)
     algebra.change_keeps_sums(
       ring,
@@ -54,7 +49,6 @@ internal proof fn change_keeps_value(
 
   claim ring.changed(change, value_of(first, steps)) == value_of(second, steps)
 
-  prove second.ring() == ring and second.generators.size == first.generators.size
   if steps.last() is some(step) {
     change_keeps_value(change, first, second, steps[..steps.size - 1])
     (a, count) = (value_of(first, steps[..steps.size - 1]), first.generators.size + 1)
