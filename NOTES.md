@@ -1,9 +1,10 @@
 # Notes
 
 ## Open questions
-- Should adding a split check the whole catalogue first? A small split would then cost as much as all
-  the earlier ones did. So `add` only looks at the catalogue's names, sizes and fields, and a tally's
-  check at those and at the kinds that it names. The rest is left to the catalogue's own check.
+- What should picking do when leaving a matrix out makes a certified piece reducible? The ticket says
+  that it stays certified, which rule 5 forbids: a triangle's plane splits under the flip alone. So such
+  a piece comes back undecided, and every other certified piece stays certified. The call could fail
+  instead, but the user would then lose the rest of a true split.
 
 ## Rules that must always hold
 1. Every sum, product and reduction is exactly what the plain, schoolbook method gives.
@@ -14,6 +15,8 @@
 6. No check accepts evidence that is wrong or malformed, and no call crashes on it.
 7. Pieces are called the same, or different, only when they are, and with evidence that I can check.
 8. In one catalogue, two pieces share a name just when they're the same, whatever their seeds or bases.
+9. Picking a split's matrices leaves its basis, and its pieces' order and dimensions, as they were.
+10. After picking, each piece's matrices are exactly its old ones at the places that I listed.
 
 ## Other rules
 - There's no limit on sizes, and singular matrices are accepted.
@@ -32,4 +35,6 @@
   undecided. "Same" and "different" are refused for an undecided piece, even with true evidence.
 - A split of dimension 0 has a field but no count of matrices, so only its field can be wrong.
 - A tally is about a split's pieces. Whether those make up the original is for the split's own check.
+- Picking blames the first bad place in the list, before any certificate. A false certificate fails it
+  even if the fault is only in a matrix that's left out. It doesn't check the basis.
 - Reducing a tall matrix can take 30 times as long when its equal rows come in long runs.
