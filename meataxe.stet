@@ -9,6 +9,7 @@ import ./src/comparison
 import ./src/decomposition
 import ./src/field
 import ./src/matrix
+import ./src/picking
 import ./src/representation
 import ./src/splitting
 import ./src/tally
@@ -28,6 +29,7 @@ pub type Verdict = decomposition.Verdict
 pub type Flaw = decomposition.Flaw
 pub type NoSuchSubspace = decomposition.NoSuchSubspace
 pub type Options = splitting.Options
+pub type Unpickable = picking.Unpickable
 pub type Comparison = comparison.Comparison
 pub type Incomparable = comparison.Incomparable
 pub type ComparisonFlaw = comparison.ComparisonFlaw
@@ -55,6 +57,11 @@ pub fn split(whole: Representation, options: Options = Options {}) -> Decomposit
   decomposition.check_form(found, whole) catch flaw { panic("the search has a bug: {flaw}") }
   proof decomposition.is_checked_in_parts(found, whole)
   found
+}
+
+// Returns the split for the matrices at these places, which count from 0 and may be repeated.
+pub fn pick(found: Decomposition, places: [Int]) -> Decomposition fails Unpickable {
+  picking.pick(found, places)
 }
 
 // Tells whether two pieces are the same, which is only undecided if one of them is. The result has

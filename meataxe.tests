@@ -606,3 +606,98 @@ test "no call crashes on a damaged catalogue or tally, and no check accepts a fa
     expect passes(() => { _ = known.add(found) }) or known == before
   }
 }
+
+fn at_places(whole: Representation, places: [Int]) -> Representation {
+  generators = samples.rows_of(whole)
+  samples.of_rows(whole.field, places.map(place => generators[place]))
+}
+
+fn catalogue_of_corners() -> Catalogue {
+  var known = Catalogue.new(:gf5, 2)
+  expect "{add_and_check(edit known, split(triangle(:gf5)))}" == "1a + 2a"
+  known
+}
+
+test "a split of the turn and the flip fits the catalogue once they're exchanged" {
+  var known = catalogue_of_corners()
+  given = split(at_places(triangle(:gf5), [1, 0]), Options { seed: each(0..4) })
+  picked = pick(given, [1, 0])
+  expect_true_of(triangle(:gf5), picked)
+  expect "{add_and_check(edit known, picked)}" == "1a + 2a"
+  expect names_in(known) == ["1a", "2a"]
+  expect "{add_and_check(edit known, given)}" == "1a + 2b"
+}
+
+test "a place may be repeated, and picking every place in order changes nothing" {
+  (a, b) = (Matrix.from_rows(:gf5, [[1, 1], [0, 1]]), Matrix.from_rows(:gf5, [[1, 0], [2, 1]]))
+  given = split(Representation.new([a, b]), Options { seed: each(0..4) })
+  picked = pick(given, [1, 0, 1])
+  expect picked.dimensions() == [2] and picked.is_complete()
+  expect_true_of(Representation.new([b, a, b]), picked)
+  expect pick(given, [0, 1]) == given
+}
+
+test "picking that leaves no matrix out keeps each verdict, and can be undone exactly" (
+  field: Field,
+  sizes: Sizes,
+  count: Small,
+  seed: Int,
+) {
+  var rng = random.new(seed)
+  whole = samples.layered(edit rng, field, sizes, count)
+  given = split(whole, Options { seed, attempts: [0, 1, 100, 100][rng.below(4)] })
+  in_order = List.filled_by(count, place => Int(place))
+  expect pick(given, in_order) == given
+
+  var places = copy in_order
+  for _ in 0..rng.below(4) { places.push(rng.below(count)) }
+  rng.shuffle(edit places)
+  picked = pick(given, places)
+  expect_true_of(at_places(whole, places), picked)
+  expect pick(picked, in_order.filter_map(place => places.find(place))) == given
+}
+
+test "picking leaves an undecided piece undecided, and a split with no pieces has every place" {
+  var known = Catalogue.new(:gf5, 2)
+  unsplit = split(triangle(:gf5), Options { attempts: 0 })
+  expect "{add_and_check(edit known, pick(unsplit, [1, 0]))}" == "3?"
+
+  line = Piece { action: samples.of_rows(:gf5, [[[1]], [[2]]]), verdict: :undecided }
+  expect not pick(samples.split_of([line]), [1]).is_complete()
+
+  nothing = split(samples.of_rows(:gf5, [[], []]))
+  expect "{add_and_check(edit known, pick(nothing, [4]))}" == "0"
+  expect pick(nothing, [Int.max_value()]) == nothing
+  expect pick(nothing, []) fails :no_places
+  expect pick(nothing, [4, -1]) fails :no_such_place(-1)
+}
+
+test "picking refuses an empty list, and names the first place that some piece lacks" {
+  given = split(at_places(triangle(:gf5), [1, 0]))
+  expect pick(given, []) fails :no_places
+  expect pick(given, [0, 2]) fails :no_such_place(2)
+  expect pick(given, [-1]) fails :no_such_place(-1)
+  expect pick(given, [1, 7, Int.min_value()]) fails :no_such_place(7)
+
+  short = samples.piece_of(samples.of_rows(:gf5, [[[1]]]))
+  uneven = samples.split_of([samples.with_false_certificate(samples.shears(1, 1)), short])
+  expect pick(uneven, [0, 1]) fails :no_such_place(1)
+}
+
+test "picking refuses a false certificate, even where the fault would be left out" {
+  var given = split(at_places(triangle(:gf5), [1, 0]))
+  index = each(0, 1)
+  given.pieces[index] = samples.with_false_certificate(given.pieces[index])
+  expect pick(given, [1, 0]) fails Unpickable.bad_certificate(index, :spins_to_less)
+
+  var piece = samples.shears(1, 1)
+  if edit piece.verdict is :irreducible(proof) { proof.steps[0].added[1] = 5 }
+  expect pick(samples.split_of([piece]), [0]) fails :bad_certificate(0, :malformed)
+}
+
+test "a failure to pick says what's wrong" {
+  expect "{Unpickable.no_places}" == "the list of places is empty"
+  expect "{Unpickable.no_such_place(-1)}" == "there's no matrix at place -1"
+  expect "{Unpickable.bad_certificate(2, :reducible_polynomial)}"
+    == "for piece 2, the certificate proves nothing, since its polynomial isn't irreducible"
+}

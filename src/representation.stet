@@ -140,6 +140,12 @@ internal fn Representation.transposed(self) -> Representation {
   Representation { field: @field, dimension: @dimension, generators }
 }
 
+// Returns the action of the generators at these places, in this order.
+internal fn Representation.picked(self, places: [Int]) -> Representation {
+  generators = places.map(place => @generators[place])
+  Representation { field: @field, dimension: @dimension, generators }
+}
+
 // Returns the direct sum, which acts on a vector of this action with one of the other's beside it.
 internal fn Representation.beside(self, other: Representation) -> Representation {
   generators = List.filled_by(@generators.size, index => {
