@@ -59,7 +59,8 @@ pub fn split(whole: Representation, options: Options = Options {}) -> Decomposit
   found
 }
 
-// Returns the split for the matrices at these places, which count from 0 and may be repeated.
+// Returns the split for the matrices at these places, which count from 0 and may be repeated. A
+// certified piece stays certified, unless those matrices alone would split it. Then it's undecided.
 pub fn pick(found: Decomposition, places: [Int]) -> Decomposition fails Unpickable {
   picking.pick(found, places)
 }

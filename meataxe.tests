@@ -701,3 +701,76 @@ test "a failure to pick says what's wrong" {
   expect "{Unpickable.bad_certificate(2, :reducible_polynomial)}"
     == "for piece 2, the certificate proves nothing, since its polynomial isn't irreducible"
 }
+
+test "a split with a spare matrix fits the catalogue once that's left out" {
+  var known = catalogue_of_corners()
+  pair = triangle(:gf5).generators
+  whole = Representation.new([pair[0].times(pair[1])] + pair)
+  given = split(whole, Options { seed: each(0..4) })
+  expect known.add(given) fails :wrong_count
+
+  picked = pick(given, [1, 2])
+  expect_true_of(triangle(:gf5), picked)
+  expect "{add_and_check(edit known, picked)}" == "1a + 2a"
+}
+
+test "a triangle's plane stays certified for the turn alone, but the flip alone would split it" {
+  (place, expected) = each((1, "1a + 2a"), (0, "1a + 2?"))
+  var known = Catalogue.new(:gf5, 1)
+  picked = pick(split(triangle(:gf5)), [place])
+  expect_true_of(at_places(triangle(:gf5), [place]), picked)
+  expect "{add_and_check(edit known, picked)}" == expected
+}
+
+test "a certified piece stays certified just when brute force finds its picks irreducible" (
+  field: Field,
+  sizes: Sizes,
+  count: Small,
+  seed: Int,
+) {
+  var rng = random.new(seed)
+  wholes = [
+    samples.layered(edit rng, field, sizes, 3),
+    samples.over_extension(edit rng, Field.all[rng.below(2)], 2, 2, 3),
+  ]
+
+  for whole in wholes {
+    given = split(whole, Options { seed, attempts: [0, 1, 100, 100][rng.below(4)] })
+    places = List.filled_by(count, _ => Int(rng.below(3)))
+    picked = pick(given, places)
+    expect_true_of(at_places(whole, places), picked)
+    expect picked.basis == given.basis and picked.inverse == given.inverse
+    expect picked.dimensions() == given.dimensions() and picked == pick(given, places)
+    for index, piece in given.pieces {
+      action = at_places(piece.action, places)
+      is_certified = piece.verdict is :irreducible(_)
+        and plain.is_irreducible(whole.field.order, samples.rows_of(action))
+      expect picked.pieces[index].action == action
+      expect (picked.pieces[index].verdict is :irreducible(_)) == is_certified
+    }
+  }
+}
+
+test "picking never crashes on a damaged split, and fails just on a false certificate" (
+  field: Field,
+  sizes: Sizes,
+  seed: Int,
+) {
+  var rng = random.new(seed)
+  original = split(samples.layered(edit rng, field, sizes, 2), Options { seed })
+  for _ in 0..10 {
+    var found = copy original
+    damage(edit found, edit rng)
+    places = List.filled_by(1 + rng.below(3), _ => Int(rng.below(2)))
+    if found.pieces.all(piece => has_no_false_certificate(piece)) {
+      expect pick(found, places).pieces.all(piece => has_no_false_certificate(piece))
+    } else {
+      expect pick(found, places) fails :bad_certificate(_, _)
+    }
+  }
+}
+
+fn has_no_false_certificate(piece: Piece) -> Bool {
+  :irreducible(proof) = piece.verdict else return true
+  passes(() => proof.check(piece.action))
+}

@@ -2,6 +2,7 @@
 import ./certificate { Certificate, Gap }
 import ./decomposition { Decomposition, Piece, Verdict }
 import ./representation { Representation }
+import ./search { certify }
 import ./word { Step }
 
 // Why a split's matrices can't be picked. A piece is named by its index.
@@ -42,8 +43,13 @@ fn picked_piece(piece: Piece, places: [Int]) -> Piece {
   Piece { verdict: verdict_on(action, reweighted(certificate, places)), action }
 }
 
+// Leaving a matrix out may spoil the certificate, and may even make the piece reducible.
 fn verdict_on(action: Representation, take candidate: Certificate) -> Verdict {
-  candidate.check(action) catch _ { return :undecided }
+  candidate.check(action) catch _ {
+    certificate = certify(action) else return :undecided
+    return :irreducible(certificate)
+  }
+
   :irreducible(candidate)
 }
 

@@ -2,7 +2,7 @@
 import random { Rng }
 import ./attempts { Attempts }
 import ./certificate { Certificate, for_a_line, norton_test }
-import ./leads { Division, Growth, Leads, Source }
+import ./leads { Division, Growth, Leads, Source, no_leads }
 import ./matrix { Matrix }
 import ./orbits { NullVectors }
 import ./representation { Representation }
@@ -36,6 +36,19 @@ internal fn search(
   }
 
   none
+}
+
+// Returns none only if the action is reducible. Each time that the attempts run out, it starts
+// again with twice as many, so it's never stuck with a poor start or with words that are too short.
+internal fn certify(action: Representation, first_attempts: Size = 100) -> Certificate? {
+  var rng = random.new(0), attempts = first_attempts
+  loop {
+    match search(action, no_leads(action), attempts, edit rng) {
+      some(:proof(certificate)) => return certificate
+      some(:subspace(_)) => return none
+      none => attempts *= 2
+    }
+  }
 }
 
 fn by_leads(action: Representation, take leads: Leads) -> Division? {
