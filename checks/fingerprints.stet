@@ -1,6 +1,6 @@
 // Splits representations that are large enough to be shared among cores, and prints a fingerprint
-// of all that's in each result and in its tally. test/cores.sh compares those across counts of
-// cores.
+// of all that's in each result, in its tally and in a pick from it. test/cores.sh compares those
+// across counts of cores.
 import codec
 import meataxe { Catalogue, Decomposition, Field, Matrix, Options, Representation }
 import random { Rng }
@@ -44,7 +44,7 @@ fn fingerprint(found: Decomposition) -> Text {
   add_matrix(edit hash, found.inverse)
   for piece in found.pieces {
     for generator in piece.action.generators { add_matrix(edit hash, generator) }
-    :irreducible(proof) = piece.verdict else panic("a piece was left undecided")
+    :irreducible(proof) = piece.verdict else continue
     for step in proof.steps { hash.add(step.left + step.right + step.added) }
     hash.add(proof.polynomial)
     add_matrix(edit hash, proof.vector)
@@ -67,6 +67,15 @@ fn fingerprint_of_tally(whole: Representation, found: Decomposition) -> Text {
   codec.hex(hash.digest())
 }
 
+// Where there are several matrices, this leaves the first out, which takes new searches.
+fn fingerprint_of_pick(whole: Representation, found: Decomposition) -> Text {
+  last = whole.generators.size - 1
+  places = [last, min(1, last)]
+  picked = meataxe.pick(found, places)
+  picked.check(Representation.new(places.map(place => whole.generators[place])))
+  fingerprint(picked)
+}
+
 fn main() {
   var rng = random.new(1)
   for seed, field in Field.all {
@@ -74,7 +83,9 @@ fn main() {
       whole = Representation.new(generators_of(family, field, edit rng))
       found = meataxe.split(whole, Options { seed })
       found.check(whole)
-      Console.print("{field} {family}: {fingerprint(found)} {fingerprint_of_tally(whole, found)}")
+      if not found.is_complete() { panic("a piece was left undecided") }
+      (tally, pick) = (fingerprint_of_tally(whole, found), fingerprint_of_pick(whole, found))
+      Console.print("{field} {family}: {fingerprint(found)} {tally} {pick}")
     }
   }
 }

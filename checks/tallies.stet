@@ -16,6 +16,13 @@ fn expect_tally(edit known: Catalogue, found: Decomposition, expected: Str) {
   known.check()
 }
 
+fn pick_and_check(given: Decomposition, places: [Int], expected: List<Matrix>) -> Decomposition {
+  picked = meataxe.pick(given, places)
+  picked.check(Representation.new(expected))
+  if picked.basis != given.basis { panic("picking changed the basis") }
+  picked
+}
+
 fn try_m24(seed: Int) {
   var known = Catalogue.new(:gf2, 3), rng = random.new(seed)
   expect_tally(edit known, split(matrices_of(:gf2, groups.m24()), seed), "1a^2 + 11a + 11b")
@@ -26,17 +33,28 @@ fn try_m24(seed: Int) {
 
   before = copy known
   expect_tally(edit known, split(in_random_basis(triples, edit rng), seed + 1), expected)
+
+  (a, b, c) = (triples[0], triples[1], triples[2])
+  expect_tally(edit known, pick_and_check(split([c, a, b], seed), [1, 2, 0], triples), expected)
+  spare = split([a.times(c), c, b, a], seed)
+  expect_tally(edit known, pick_and_check(spare, [3, 2, 1], triples), expected)
   if known != before { panic("the same pieces changed the catalogue") }
 }
 
 // The two pieces of dimension 32 would split over GF(4).
 fn try_m11(seed: Int) {
   var known = Catalogue.new(:gf2, 2)
-  found = split(matrices_of(:gf2, groups.on_lists(groups.m11(), 3)), seed)
-  expect_tally(edit known, found, "1a^14 + 10a^12 + 32a^2 + 44a^18")
+  pair = matrices_of(:gf2, groups.on_lists(groups.m11(), 3))
+  expected = "1a^14 + 10a^12 + 32a^2 + 44a^18"
+  found = split(pair, seed)
+  expect_tally(edit known, found, expected)
 
   twins = found.pieces.filter(piece => piece.action.dimension == 32)
   if meataxe.compare(twins[0], twins[1]) is not :same(_) { panic("seed {seed} tells 32s apart") }
+
+  known = Catalogue.new(:gf2, 2)
+  spare = split(pair + [pair[0].times(pair[1])], seed)
+  expect_tally(edit known, pick_and_check(spare, [0, 1], pair), expected)
 }
 
 fn try_s7(seed: Int) {
