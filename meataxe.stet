@@ -62,6 +62,23 @@ pub fn split(whole: Representation, options: Options = Options {}) -> Decomposit
 // Returns the split for the matrices at these places, which count from 0 and may be repeated. A
 // certified piece stays certified, unless those matrices alone would split it. Then it's undecided.
 pub fn pick(found: Decomposition, places: [Int]) -> Decomposition fails Unpickable {
+  claim succeeds == picking.can_pick(found.pieces, places)
+  claim if succeeds {
+    result.is_picked_from(found, places) and decomposition.are_certified(result.pieces)
+  }
+
+  // A true split gives a true one. With the certificates above, that's all that `check` asks for.
+  claim every whole: Representation, picked_whole: Representation {
+    if succeeds
+        and found.is_well_formed(whole)
+        and found.is_true_of(whole)
+        and picked_whole.is_picked_from(whole, places) {
+      result.is_well_formed(picked_whole) and result.is_true_of(picked_whole)
+    }
+  } by {
+    decomposition.picking_keeps_it_true(found, whole, places, result, picked_whole)
+  }
+
   picking.pick(found, places)
 }
 

@@ -305,6 +305,20 @@ pub spec fn are_certified(pieces: [Piece]) -> Bool {
   }
 }
 
+// Says that only the pieces' matrices and verdicts differ, and that no undecided piece is
+// certified.
+pub spec fn Decomposition.is_picked_from(self, other: Decomposition, places: [Int]) -> Bool {
+  @basis == other.basis
+    and @inverse == other.inverse
+    and @pieces.size == other.pieces.size
+    and every index, piece in other.pieces { @pieces[index].is_picked_from(piece, places) }
+}
+
+pub spec fn Piece.is_picked_from(self, other: Piece, places: [Int]) -> Bool {
+  @action.is_picked_from(other.action, places)
+    and if other.verdict is :undecided { @verdict is :undecided }
+}
+
 // This is what lets `split` check the certificates and the rest at different times.
 pub proof fn is_checked_in_parts(found: Decomposition, whole: Representation) {
   require check_form(found, whole) returns _, are_certified(found.pieces)

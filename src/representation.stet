@@ -142,8 +142,19 @@ internal fn Representation.transposed(self) -> Representation {
 
 // Returns the action of the generators at these places, in this order.
 internal fn Representation.picked(self, places: [Int]) -> Representation {
+  claim result.is_picked_from(self, places)
+
   generators = places.map(place => @generators[place])
   Representation { field: @field, dimension: @dimension, generators }
+}
+
+pub spec fn Representation.is_picked_from(self, other: Representation, places: [Int]) -> Bool {
+  @field == other.field
+    and @dimension == other.dimension
+    and @generators.size == places.size
+    and every at, place in places {
+      0 <= place < other.generators.size and @generators[at] == other.generators[place]
+    }
 }
 
 // Returns the direct sum, which acts on a vector of this action with one of the other's beside it.

@@ -41,6 +41,8 @@ internal fn search(
 // Returns none only if the action is reducible. Each time that the attempts run out, it starts
 // again with twice as many, so it's never stuck with a poor start or with words that are too short.
 internal fn certify(action: Representation, first_attempts: Size = 100) -> Certificate? {
+  claim if result is some(certificate) { certificate.is_accepted_for(action) }
+
   var rng = random.new(0), attempts = first_attempts
   loop {
     match search(action, no_leads(action), attempts, edit rng) {

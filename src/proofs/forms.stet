@@ -38,3 +38,56 @@ proof fn form_reveals(found: Decomposition, original: Matrix, form: Matrix, gene
       <= total(found.pieces) - found.pieces[index].action.dimension
   }
 }
+
+pub proof fn picking_keeps_it_true(
+  found: Decomposition,
+  whole: Representation,
+  places: [Int],
+  picked: Decomposition,
+  picked_whole: Representation,
+) {
+  require found.is_well_formed(whole), found.is_true_of(whole)
+  require picked.is_picked_from(found, places), picked_whole.is_picked_from(whole, places)
+  claim picked.is_well_formed(picked_whole) and picked.is_true_of(picked_whole)
+
+  picking_keeps_totals(found, places, picked, found.pieces.size)
+  prove every at in 0..places.size { picked.reveals(picked_whole.generators[at], at) } by {
+    picking_keeps_blocks(found, places, picked, whole.generators[places[at]], at)
+  }
+}
+
+proof fn picking_keeps_blocks(
+  found: Decomposition,
+  places: [Int],
+  picked: Decomposition,
+  original: Matrix,
+  at: Int,
+) {
+  require picked.is_picked_from(found, places), 0 <= at < places.size
+  require found.reveals(original, places[at])
+  claim picked.reveals(original, at)
+
+  picking_keeps_totals(found, places, picked, found.pieces.size)
+  prove every row: Int, column: Int {
+    picked.in_new_basis(original, row, column) == found.in_new_basis(original, row, column)
+  }
+
+  prove every index in 0..found.pieces.size { picked.shows(original, index, at) } by {
+    picking_keeps_totals(found, places, picked, index)
+    prove found.shows(original, index, places[at])
+    prove picked.pieces[index].action.generators[at]
+      == found.pieces[index].action.generators[places[at]]
+  }
+}
+
+proof fn picking_keeps_totals(
+  found: Decomposition,
+  places: [Int],
+  picked: Decomposition,
+  count: Int,
+) {
+  require picked.is_picked_from(found, places), 0 <= count <= found.pieces.size
+  claim total(picked.pieces[..count]) == total(found.pieces[..count])
+
+  if count > 0 { picking_keeps_totals(found, places, picked, count - 1) }
+}
