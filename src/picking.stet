@@ -104,7 +104,6 @@ fn picked_weights(weights: [u8], places: [Int]) -> List<u8> {
 
   var unused = copy weights, picked = List<u8>()
   for at, place in places {
-    invariant unused.size == weights.size
     invariant if places == range_list(0, weights.size - 1) {
       picked == weights[..at]
         and every later in at..weights.size { unused[later] == weights[later] }

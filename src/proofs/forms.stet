@@ -50,7 +50,6 @@ pub proof fn picking_keeps_it_true(
   require picked.is_picked_from(found, places), picked_whole.is_picked_from(whole, places)
   claim picked.is_well_formed(picked_whole) and picked.is_true_of(picked_whole)
 
-  picking_keeps_totals(found, places, picked, found.pieces.size)
   prove every at in 0..places.size { picked.reveals(picked_whole.generators[at], at) } by {
     picking_keeps_blocks(found, places, picked, whole.generators[places[at]], at)
   }
