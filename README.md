@@ -38,6 +38,10 @@ fn main() {
   Console.print("{later}")  // 1b + 2a
   for kind in known.kinds { Console.print(kind.name) }  // 1a, 1b, 2a
 
+  // A split of the same matrices in another order fits once they're picked in the catalogue's.
+  exchanged = meataxe.split(Representation.new([turn, flip]))
+  Console.print("{known.add(meataxe.pick(exchanged, [1, 0]))}")  // 1a + 2a
+
   known.check()
   tally.check(found, known)
 }
@@ -62,6 +66,7 @@ Vectors are rows, and a matrix `g` takes `v` to `v * g`. Entries wrap around the
 | `found.subspace(k)` | A basis of the preserved subspace that the first `k` pieces make up. Fails if there aren't `k` pieces, or the basis has too few rows. |
 | `found.dimensions()`, `found.is_complete()` | The pieces' dimensions, and whether all are irreducible. |
 | `found.check(whole)` | Checks a decomposition from any source, and fails with the `Flaw` that it finds. Call it first on one that `split` didn't give you, since the calls above take it on trust. |
+| `pick(found, places)` | Returns the split for the matrices at those places, counted from 0: `[1, 2, 0]` moves the first of three to the end, and `[1, 2]` leaves it out. A place may be repeated. Fails with `Unpickable` on an empty list, a place that's negative or that some piece lacks, or a false certificate, and says which. |
 | `certificate.check(action)` | Checks one proof of irreducibility. |
 | `compare(first, second)` | For two pieces, returns `:same(T)`, `:different(steps)`, or `:undecided` if either piece is. Fails on a false certificate, different fields or different counts of matrices, and says which. |
 | `comparison.check(first, second)` | Checks a comparison from any source, and both certificates. |
@@ -72,6 +77,11 @@ Vectors are rows, and a matrix `g` takes `v` to `v * g`. Entries wrap around the
 | `tally.matches` | For each piece of the split, its kind's `name`, and the T from the piece to that kind in `basis`. It's none for an undecided piece. |
 | `tally.counts`, `tally.undecided`, `tally.is_complete()` | The count of each kind that occurs, the undecided pieces, and whether there are none. A tally prints as `1a^2 + 11a + 11b + 30?`, or as `0`. |
 | `tally.check(found, known)` | Checks a tally from any source, with the split's certificates and the evidence for each kind that it names. It still passes after the catalogue grows. |
+
+`pick` keeps the basis, its inverse, and the pieces' order and dimensions, so saved subspaces still match.
+An undecided piece stays undecided. A certified piece stays certified, perhaps with a new certificate,
+**unless leaving a matrix out has made it reducible.** Then it's undecided: a triangle's `1a + 2a` becomes
+`1a + 2?` for the flip alone. That can't happen if the matrices that you keep generate the same group.
 
 ## The evidence
 
@@ -171,6 +181,14 @@ reduction or a spin. A "true" certificate is one that `Certificate.check` accept
 - A new catalogue is true, and `add` keeps a true one true. Its tally then has all that's said above of
   an accepted one.
 
+**`pick`** fails just on an empty list, a place that's negative or that some piece lacks, or a false
+certificate. Otherwise:
+- the basis, its inverse, and the pieces' order and dimensions are as before;
+- each piece's matrices are exactly its old ones at those places;
+- an undecided piece stays undecided, and every certificate in the result is true;
+- if the split met `check`'s conditions for some matrices, the result meets them for those at the places;
+- picking every place once, in order, gives an equal split.
+
 The proofs take on trust that a parallel loop gives a plain loop's result. What an entry means is defined
 in src/cell.stet and src/layout.stet, and the longer lemmas are in src/proofs/.
 
@@ -181,6 +199,7 @@ in src/cell.stet and src/layout.stet, and the longer lemmas are in src/proofs/.
   whatever `split` returns, `check` ends, doesn't panic, and accepts. The search itself isn't proved.
 - `compare` checks its answer in the same way, and it's proved that `Comparison.check` doesn't refuse it.
   `add` checks each T that it searched for, which is what its proof relies on.
+- `pick` checks each certificate that it carries over or searches for, which is what its proof relies on.
 - The cells that elimination's inner loop makes are checked for the layout as they go into a matrix.
 
 ### Only tested
@@ -194,18 +213,20 @@ in src/cell.stet and src/layout.stet, and the longer lemmas are in src/proofs/.
   of its arithmetic, and verdicts are compared with brute force in small dimensions.
 - **`filled_by`'s entries.** Their proof doesn't cover a function that edits something, such as one that
   draws random numbers.
-- **That calls end, and don't panic.** The checks, `subspace`, `compare` and `add` are tried on evidence
-  that's damaged at random.
+- **That calls end, and don't panic.** The checks, `subspace`, `pick`, `compare` and `add` are tried on
+  evidence that's damaged at random.
 - **That certified pieces are always decided.** The searches for a T and for steps draw combinations from
   fixed seeds, and never give up. src/isomorphism.stet and src/traces.stet say why some combination
   works. Their answers, and whole catalogues, are compared with solving for all of T's entries at once.
+- **That picking keeps a piece certified if it's still irreducible.** The search has a fixed seed, and goes
+  on until it has a certificate or a preserved subspace. Its verdicts are compared with brute force.
 - **The rest of a tally:** its counts, its list of undecided pieces and its text. test/tallies.sh tries
   those on M24, M11 and S7.
 - **That true comparisons and tallies are accepted,** even after the catalogue grows, and which reason
-  `compare`, `add` and their checks give for a failure.
-- **The same result on any number of cores.** test/cores.sh compares splits and tallies on 1, 2, 3, 4 and
-  7 cores. On each, it also compares optimized arithmetic with the schoolbook's, around the sizes where
-  the method changes.
+  `pick`, `compare`, `add` and the checks give for a failure.
+- **The same result on any number of cores.** test/cores.sh compares splits, picks and tallies on 1, 2, 3,
+  4 and 7 cores. On each, it also compares optimized arithmetic with the schoolbook's, around the sizes
+  where the method changes.
 - **Other versions' evidence.** `check` accepts what two earlier versions gave, which is kept in
   versions/saved/. Add to that with versions/save.stet before you change the search. No earlier `check`
   is run on today's evidence: the second checker stands in for them.
@@ -251,6 +272,9 @@ Adding a split, checking its tally and checking the catalogue each take from a s
 time, for hundreds of small pieces or kinds, to about three times as long, for one large piece.
 bench/tallies.stet times them. Each `add` and each tally's check also goes through the list of kinds,
 at about 0.1 ms for a thousand.
+
+Picking covers about the same range. It checks each certificate before and after, and only searches where
+a matrix that's left out has spoiled one.
 
 The S7 split takes about 50 MB over GF(2), and 100 MB over GF(13). To time your own machine, run
 `stet build bench/workshop.stet -o tmp/workshop && tmp/workshop gf2 gf3 gf13`. bench/main.stet times
