@@ -123,15 +123,17 @@ Adding may lengthen `steps` and an earlier kind's `traces`, so save the whole ca
 
 ### Proved
 
-These hold in every field and size, whichever method is picked, and however the work is shared among
-cores. Unless a line says otherwise, they're about calls that end without a panic.
+These hold in every field and size. Unless a line says otherwise, they're about calls that end without a
+panic. They take on trust that a loop which is shared among cores gives a plain loop's result.
+
+**It isn't proved that a certified piece is irreducible.** That's only tested. Below, a "true" certificate
+just means one that `Certificate.check` accepts.
 
 **Matrices.**
-- A matrix has just the blocks that its shape needs, its entries are below the prime, and its padding
-  is zero. So `==` and `is_zero`, which read whole blocks, agree with the entries.
+- Every entry is below the prime, and `==` and `is_zero` agree with the entries.
 - `get` never panics on a place inside the matrix, and `set` changes that one entry.
-- `zero`, `identity`, `from_rows`, `to_rows`, `row_range` and the cutting out of blocks give the right
-  entries. `from_rows` refuses just the ragged lists, and names a row whose length is wrong.
+- `zero`, `identity`, `from_rows`, `to_rows` and `row_range` give the right entries. `from_rows` refuses
+  just the ragged lists, and names a row whose length is wrong.
 - `plus`, `scaled`, `add_scaled`, `transposed` and `times` give the schoolbook's answer, entry by entry.
   Wrapping, negating and inverting a single entry are exact.
 - `Representation.new` accepts just the lists that the table describes, or else names the first matrix
@@ -142,32 +144,31 @@ cores. Unless a line says otherwise, they're about calls that end without a pani
 - `basis * inverse` is the identity, by the schoolbook's sums;
 - by those sums again, `basis * g * inverse` has the pieces' matrices on its diagonal and zeros above
   them, for every input matrix `g`;
-- every piece that's called irreducible has a certificate that `Certificate.check` accepts.
+- every piece that's called irreducible has a true certificate.
 
-A certificate that it blames is one that `Certificate.check` refuses. Which other `Flaw` it gives, and
-for which piece, is only tested.
+It never blames a true certificate. Which other `Flaw` it gives, and for which piece, is only tested.
 
 `subspace(k)` is the rows of the basis that belong to the first `k` pieces, and fails just when those
-pieces or rows aren't there. `dimensions` and `is_complete` say what the pieces do. The last step, from
-those zeros to a preserved subspace, is ordinary linear algebra and isn't proved here.
+pieces or rows aren't there. Your matrices preserve it because of the zeros above the diagonal, but that
+step of ordinary linear algebra isn't proved here. `dimensions` and `is_complete` agree with the pieces.
 
 **`Certificate.check`** says `:malformed` just when a size, a field or an entry doesn't fit. It accepts
-the rest just when Norton's conditions hold:
+the rest just when the package's own routines find that Norton's conditions hold:
 - the polynomial is irreducible;
 - its value at the combination has a null space whose dimension is the polynomial's degree;
 - that value sends the vector to zero, and its transpose sends the covector to zero;
 - the vector's spin and the covector's are each the whole space.
 
-This proof stops at the package's own ways to build the combination, evaluate a polynomial, test it for
-irreducibility, find a nullity and spin. Their answers are only tested, and so is that the covector is
-spun under the transposes. So **it isn't proved that a certified piece is irreducible.**
+Most of those routines are only tested: building the combination, evaluating the polynomial, telling
+whether it's irreducible, finding the null space's dimension, and both spins. A vector's *spin* is the
+smallest subspace that holds it and that the matrices preserve. The covector's uses their transposes.
 
 Both checks test sizes and fields first, by code that never panics, and evidence that fails there never
 reaches their arithmetic.
 
 **Comparisons, catalogues and tallies.** Here "the same" means that some invertible T turns one piece's
-matrices into the other's, by the schoolbook's sums (src/sameness.stet). No answer about that rests on a
-reduction or a spin. A "true" certificate is one that `Certificate.check` accepts.
+matrices into the other's, by the schoolbook's sums (src/sameness.stet). These proofs don't rely on
+reductions or spins to tell whether two pieces are the same.
 - If `Comparison.check` accepts "same", its T is such a matrix. If it accepts "different", there is none.
   It accepts neither for an undecided piece, and "undecided" only for one.
 - `compare` fails just on different fields, different counts or a false certificate.
@@ -176,10 +177,14 @@ reduction or a spin. A "true" certificate is one that `Certificate.check` accept
 - If `Tally.check` accepts, just the certified pieces have names, each T takes its piece to the kind of
   that name, and the tally is complete just when the split is. Two pieces, from any such tallies of one
   catalogue, share a name just when they're the same. That stays so as a true catalogue grows.
-- `add` refuses just the splits that a tally's first condition rules out, unless the catalogue itself is
-  malformed. A refusal changes nothing, and no call changes an earlier kind's name or piece.
-- A new catalogue is true, and `add` keeps a true one true. Its tally then has all that's said above of
-  an accepted one.
+- `add` refuses just a split with the wrong field or count of matrices, an empty piece or a false
+  certificate, or a catalogue that's malformed. It doesn't look for false certificates or traces in the
+  catalogue. A refusal changes nothing, and `add` never changes an earlier kind's name or piece.
+- A new catalogue is true, and `add` keeps a true one true. What's said above of an accepted tally then
+  holds for the one that `add` returns.
+
+A tally is only about the pieces that a split lists, so a split that has lost a piece can still have a
+complete tally that's accepted. Only `found.check(whole)` shows that the pieces make up your matrices.
 
 **`pick`** fails just on an empty list, a place that's negative or that some piece lacks, or a false
 certificate. Otherwise:
@@ -187,10 +192,11 @@ certificate. Otherwise:
 - each piece's matrices are exactly its old ones at those places;
 - an undecided piece stays undecided, and every certificate in the result is true;
 - if the split met `check`'s conditions for some matrices, the result meets them for those at the places;
-- picking every place once, in order, gives an equal split.
+- picking every place once, in order, gives an equal split. For any other list, even a reordering, which
+  pieces stay certified is only tested.
 
-The proofs take on trust that a parallel loop gives a plain loop's result. What an entry means is defined
-in src/cell.stet and src/layout.stet, and the longer lemmas are in src/proofs/.
+What an entry means is defined in src/cell.stet and src/layout.stet, and the longer lemmas are in
+src/proofs/.
 
 ### Checked on every call
 
@@ -200,7 +206,8 @@ in src/cell.stet and src/layout.stet, and the longer lemmas are in src/proofs/.
 - `compare` checks its answer in the same way, and it's proved that `Comparison.check` doesn't refuse it.
   `add` checks each T that it searched for, which is what its proof relies on.
 - `pick` checks each certificate that it carries over or searches for, which is what its proof relies on.
-- The cells that elimination's inner loop makes are checked for the layout as they go into a matrix.
+- A reduction checks that the entries it makes are below the prime and inside the matrix, but not that
+  they're right.
 
 ### Only tested
 
@@ -220,8 +227,9 @@ in src/cell.stet and src/layout.stet, and the longer lemmas are in src/proofs/.
   works. Their answers, and whole catalogues, are compared with solving for all of T's entries at once.
 - **That picking keeps a piece certified if it's still irreducible.** The search has a fixed seed, and goes
   on until it has a certificate or a preserved subspace. Its verdicts are compared with brute force.
-- **The rest of a tally:** its counts, its list of undecided pieces and its text. test/tallies.sh tries
-  those on M24, M11 and S7.
+- **The rest of a tally:** its counts, its list of undecided pieces and its text. `Tally.check` works out
+  the first two with the same code as `add`, so it wouldn't catch a slip in that code. test/tallies.sh
+  tries all three on M24, M11 and S7.
 - **That true comparisons and tallies are accepted,** even after the catalogue grows, and which reason
   `pick`, `compare`, `add` and the checks give for a failure.
 - **The same result on any number of cores.** test/cores.sh compares splits, picks and tallies on 1, 2, 3,
