@@ -58,3 +58,77 @@ These are gaps that README.md or NOTES.md names. "The triangle" is README.md's e
 - The least and greatest Int as an entry, seed and place; 0, 1 and 2^56 attempts; and certificates whose
   polynomial is empty, constant, padded, scaled or a million long.
 - README.md's example, from another project that added the package.
+
+## 2027-01-08, at e62d6a4
+
+A second review, of what the first didn't try. One new bug, which is also about time. I saw no wrong
+answer. Times are for an optimized build, on four cores.
+
+### Bug: splitting a chain of small pieces takes minutes, and its transpose takes seconds
+
+**Input.** Two invertible matrices over GF(13). `a` has irreducible blocks of sizes 1, 2, 3 and so on down
+its diagonal, and `b` is the identity with one more entry to tie each block to the next.
+
+```stet
+fn irreducible(size: Size, edit rng: random.Rng) -> Matrix {
+  loop {
+    var m = Matrix.filled_by(:gf13, size, size, (r, c) => Int(c == r + 1))
+    for c in 0..size { m.set(size - 1, c, rng.below(13)) }
+    if m.rank() == size and meataxe.split(Representation.new([m])).pieces.size == 1 { return m }
+  }
+}
+
+fn chain(blocks: Size) -> List<Matrix> {
+  n = blocks * (blocks + 1) / 2
+  var a = Matrix.zero(:gf13, n, n), b = Matrix.identity(:gf13, n), at = 0, rng = random.new(1)
+  for size in 1..=blocks {
+    m = irreducible(size, edit rng)
+    for r in 0..size {
+      for c in 0..size { a.set(at + r, at + c, m.get(r, c)) }
+    }
+
+    if size < blocks { b.set(at, at + size, 1) }
+    at += size
+  }
+
+  [a, b]
+}
+```
+
+Call `meataxe.split(Representation.new(chain(110)))`, whose dimension is 6,105.
+
+**Right answer.** Certified pieces of dimensions 1 to 110, in a few seconds. The two matrices' transposes
+split in 2.9 s, and the same blocks without the ties in 5 s.
+
+**What it did.** It gave those pieces after 207 s, and a chain of other random blocks took 221 s.
+- `chain(90)`, of dimension 4,095, took 59 to 66 s with seeds 0, 1 and 2, and its transposes about 1 s.
+  README.md's splits of that size take under half a second.
+- With 90 blocks, GF(11) took 64 s and GF(7) 35 s. GF(5) took 4 s, and GF(2) and GF(3) under a second.
+
+README.md warns that a piece whose matrices commute has a slow proof, but that isn't where this time goes.
+`found.check(whole)` checks all 110 certificates in 0.05 s.
+
+### For the owner to decide
+
+- **A wide matrix's rank takes longer in one order of columns,** though NOTES.md only names tall ones.
+  `Matrix.filled_by(:gf13, n, n * n, (r, c) => Int(r == c / n)).rank()` took 56 s for n = 2,000, against
+  4.9 s with `c % n`. For n = 1,000 it was 3.8 s against 0.6 s.
+- **A split with a wrong basis passes every call but its own check.** Exchange `basis` and `inverse` in
+  README.md's triangle, as a slip in loading it might. `pick`, `add` and `tally.check` accept it, and the
+  picked split's `subspace(1)` isn't preserved. NOTES.md says that picking doesn't check the basis.
+- **A matrix with no rows loses its width when it's saved** by `to_rows` and `from_rows`. The triangle's
+  `subspace(0)` is 0 by 3 and comes back 0 by 0, so multiplying it by `turn` then panics.
+
+### What I tried
+
+- Every pair of 2 by 2 matrices over GF(2), GF(3) and GF(5), every pair of 3 by 3 over GF(2), and six more
+  such sets: 794,504 representations, with a catalogue for each set. None was undecided, and each count of
+  kinds of the full dimension agreed with a formula or with a separate brute force.
+- About 345,000 forged certificates for reducible matrices, with real null vectors. All were refused.
+- About 19,000 true certificates that the search didn't make, through `compare`, `add` and `pick`.
+- 127 inputs, most of dimension 2,000 to 4,400, each also transposed: Sylow subgroups, SL2's symmetric
+  powers, projective lines, 400 transvections, and chains, stars and trees of pieces, with up to 4,096
+  kinds. None was left undecided, and no split took over 8 s.
+- S363 on its 65,703 pairs over GF(2), which is over 2^32 entries a matrix. It gave `1a + 362a + 65340a`.
+- Builds with `--no-avx512`, `--min`, `--dev` and `--js`, 64 cores, and 48 splits at once. Each gave the
+  usual results. For `--dev` and `--js` I only compared dimension 552.
