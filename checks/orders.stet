@@ -1,6 +1,7 @@
 // Reduces large matrices in two orders, which have to give the right answers in like times. It's
 // too slow without the optimizer, so test/orders.sh runs it.
 import meataxe { Field, Matrix }
+import random { Rng }
 import ./twins { expect_like_times }
 
 // Has a row for each pair, with a 1 in its two points' columns.
@@ -37,7 +38,53 @@ fn try_runs_of_rows() {
   expect_like_times("the rank of runs of rows", matrix, twin, m => m.rank() == 1000)
 }
 
+// How many rows of a tall matrix go by before its span grows again.
+type Spacing = even | growing | shrinking | mostly_first
+
+fn rows_at_dimension(spacing: Spacing, dimension: Int, rank: Size) -> Size {
+  match spacing {
+    :even => 300
+    :growing => 1 + dimension
+    :shrinking => rank - dimension
+    :mostly_first => 1 + 30_000 / (1 + dimension)
+  }
+}
+
+// Draws tall matrices whose spans grow slowly, and compares each with the same rows shuffled.
+fn try_drawn_orders(field: Field, spacing: Spacing, edit rng: Rng) {
+  // These are sparse or dense, and may or may not span everything.
+  width = 600 + rng.below(200)
+  (rank, is_dense) = (width - rng.below(2) * rng.below(200), rng.below(2) == 0)
+  var places = List.filled_by(width, column => column)
+  rng.shuffle(edit places)
+  few = Matrix.filled_by(field, rank, width, (r, c) => {
+    if is_dense and places[r] < c { rng.below(field.order) } else { Int(places[r] == c) }
+  })
+
+  // Each row is the newest of the few, or that plus an earlier one.
+  var pairs = List<(Int, Int)>()
+  for newest in 0..rank {
+    pairs.push((newest, newest))
+    for _ in 0..rows_at_dimension(spacing, newest, rank) {
+      pairs.push((newest, rng.below(newest + 1)))
+    }
+  }
+
+  matrix = matrix_of_pairs(field, rank, pairs).times(few)
+  rng.shuffle(edit pairs)
+  twin = matrix_of_pairs(field, rank, pairs).times(few)
+  reduced = few.echelon_form()
+  expect_like_times("{spacing} rows over {field}", matrix, twin, m => m.echelon_form() == reduced)
+}
+
 fn main() {
+  var rng = random.new(1)
+
+  // The other fields are stored as GF(13) is.
+  for field in [Field.gf2, :gf3, :gf13] {
+    for spacing in Spacing.all { try_drawn_orders(field, spacing, edit rng) }
+  }
+
   try_pairs()
   try_runs_of_rows()
 }

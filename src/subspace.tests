@@ -79,6 +79,35 @@ test "an echelon form of several strips is recovered, even where pivots turn up 
   expect matrix.echelon_form() == expected and matrix.rank() == rank
 }
 
+// Returns `count` combinations of the given rows. Each of those first comes in at a random place,
+// and some are never used again.
+fn slowly_spanning(prime: Int, few: Rows, count: Size, edit rng: random.Rng) -> Rows {
+  starts = few.map(_ => rng.below(count))
+  is_rare = few.map(_ => rng.below(3) == 0)
+  weights = List.filled_by(count, row => List.filled_by(few.size, at => {
+    if row > starts[at] and not is_rare[at] { rng.below(prime) } else { Int(row == starts[at]) }
+  }))
+
+  plain.product(prime, weights, few)
+}
+
+type Rank = Int where 1 <= it <= 12
+
+test "a tall matrix's echelon form matches the plain version, in any order of rows" (
+  field: Field,
+  rank: Rank,
+  columns: Side,
+  seed: u64,
+) {
+  var rng = random.new(seed)
+  few = awkward_rows(field.order, rank, rank, 2 * columns, seed)
+  var a = slowly_spanning(field.order, few, 1 + rng.below(1000), edit rng)
+  expected = plain.echelon_form(field.order, a)
+  expect Matrix.from_rows(field, a).echelon_form().to_rows() == expected
+  rng.shuffle(edit a)
+  expect Matrix.from_rows(field, a).echelon_form().to_rows() == expected
+}
+
 test "a matrix of several strips is inverted, wherever its pivots are" {
   field = each(Field.all)
   size = if field.order < 5 { 530 } else { 270 }
