@@ -7,7 +7,8 @@
   instead, but the user would then lose the rest of a true split.
 
 ## Rules that must always hold
-1. Every sum, product and reduction is exactly what the plain, schoolbook method gives.
+1. Every sum, product and reduction is exactly what the plain, schoolbook method gives, in any order of
+   rows or columns.
 2. Every subspace that I'm given is preserved by every one of my matrices.
 3. The pieces' dimensions add up to the dimension that I started with.
 4. The change of basis is invertible, and really turns my matrices into the pieces that I'm given.
@@ -37,4 +38,4 @@
 - A tally is about a split's pieces. Whether those make up the original is for the split's own check.
 - Picking blames the first bad place in the list, before any certificate. A false certificate fails it
   even if the fault is only in a matrix that's left out. It doesn't check the basis.
-- Reducing a tall matrix can take 30 times as long when its equal rows come in long runs.
+- A tall matrix takes at most a few times as long to reduce as it would with its rows shuffled.

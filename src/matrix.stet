@@ -10,6 +10,7 @@ part proofs/bits, proofs/grouping, proofs/places, proofs/sharing, proofs/squares
 part proofs/digits, proofs/nibbles, proofs/slabs, proofs/spelling, proofs/tiles
 
 import parallel
+import random
 import ./block { Block, Bytes, Remainders, byte_of, entry_bits, planes, sum_at, zero_block }
 import ./cell {
   Cell, are_reduced, bit_of, block_at, blocks_for, cell_at, count_of, entry_in, entry_of, fit,

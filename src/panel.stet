@@ -21,19 +21,52 @@ const spare_rows = 8
 fn Matrix.panel(self, strip: Size, top: Size) -> Panel {
   (cells, columns) = (@band(strip, top, @rows), @columns_of(strip))
   most = columns.size + spare_rows
-  var fresh = first_nonzero_rows(@field, cells, most)
-  var panel = Panel.among(@field, cells, columns.size, copy fresh)
-  while panel.pivots.size < columns.size and fresh.size == most {
-    free = panel.pivots.complement(columns.size)
-    var rest = @part(top, @rows, columns.at(free))
-    rest.add_product(@part(top, @rows, columns.at(panel.pivots)), panel.reduced.columns_at(free))
-    fresh = first_nonzero_rows(@field, rest.blocks, most)
-    if not fresh.is_empty() {
-      panel = Panel.among(@field, cells, columns.size, panel.rows + fresh)
-    }
+  first = first_nonzero_rows(@field, cells, most)
+  var panel = Panel.among(@field, cells, columns.size, copy first)
+  if first.size < most { return panel }
+
+  // Neighboring rows may all be alike, so the next come from all over the strip. Once a sample has
+  // nothing new, few rows do, and one pass finds them all. No answer depends on the samples.
+  var rng = random.new(0)
+  step = (@rows - top) / most
+  while not panel.is_full() and step >= least_step_of_sample {
+    sample = List.filled_by(most, at => at * step + rng.below(step))
+    chosen = Matrix.of_strip(@field, columns.size, cells_at(@field, cells, sample))
+    missed = panel.missed_rows(chosen, 0, 0).map(place => sample[place])
+    if missed.is_empty() { break }
+    panel = Panel.among(@field, cells, columns.size, panel.rows + missed)
   }
 
-  panel
+  if panel.is_full() { return panel }
+  missed = panel.missed_rows(self, strip, top)
+  if missed.is_empty() {
+    panel
+  } else {
+    Panel.among(@field, cells, columns.size, panel.rows + missed)
+  }
+}
+
+// A shorter strip costs too little to be worth sampling.
+const least_step_of_sample = 4
+
+fn Panel.is_full(self) -> Bool { @pivots.size == @reduced.columns }
+
+// Returns which of a strip's rows, counted from `top`, aren't combinations of the panel's.
+fn Panel.missed_rows(self, matrix: Matrix, strip: Size, top: Size) -> List<Int> {
+  (columns, free) = (matrix.columns_of(strip), @pivots.complement(@reduced.columns))
+  var rest = matrix.part(top, matrix.rows, columns.at(free))
+  rest.add_product(matrix.part(top, matrix.rows, columns.at(@pivots)), @reduced.columns_at(free))
+  first_nonzero_rows(rest.field, rest.blocks, rest.rows)
+}
+
+fn cells_at(field: Field, cells: [Block], rows: [Int]) -> List<Block> {
+  depth = planes(field)
+  var chosen = List.filled(rows.size * depth, zero_block)
+  for place, row in rows {
+    for plane in 0..depth { chosen[place * depth + plane] = cells[row * depth + plane] }
+  }
+
+  chosen
 }
 
 simd fn first_nonzero_rows(field: Field, cells: [Block], most: Size) -> List<Int> {
@@ -55,11 +88,7 @@ simd fn first_nonzero_rows(field: Field, cells: [Block], most: Size) -> List<Int
 
 fn Panel.among(field: Field, cells: [Block], columns: Size, take rows: List<Int>) -> Panel {
   (depth, width, count) = (planes(field), word_width(field), rows.size)
-  var work = List.filled(count * depth, zero_block), pivots = List<Int>()
-  for place, row in rows {
-    for plane in 0..depth { work[place * depth + plane] = cells[row * depth + plane] }
-  }
-
+  var work = cells_at(field, cells, rows), pivots = List<Int>()
   tiling = one_word_tiling(field, count)
   var lanes = List.filled(count.ceil_div(8) * depth, zero_block), lines = List<Block>()
   var picks = List.filled(2 * count.round_up(8), u64(0)), tile = List<Block>()
