@@ -38,6 +38,12 @@ fn try_runs_of_rows() {
   expect_like_times("the rank of runs of rows", matrix, twin, m => m.rank() == 1000)
 }
 
+fn try_runs_of_columns() {
+  matrix = Matrix.filled_by(:gf13, 1000, 1_000_000, (r, c) => Int(r == c / 1000))
+  twin = Matrix.filled_by(:gf13, 1000, 1_000_000, (r, c) => Int(r == c % 1000))
+  expect_like_times("the rank of runs of columns", matrix, twin, m => m.rank() == 1000)
+}
+
 // How many rows of a tall matrix go by before its span grows again.
 type Spacing = even | growing | shrinking | mostly_first
 
@@ -87,4 +93,5 @@ fn main() {
 
   try_pairs()
   try_runs_of_rows()
+  try_runs_of_columns()
 }
