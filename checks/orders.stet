@@ -2,7 +2,7 @@
 // too slow without the optimizer, so test/orders.sh runs it.
 import meataxe { Field, Matrix }
 import random { Rng }
-import ./twins { expect_like_times }
+import ./twins { Wrong, expect_like_times }
 
 // Has a row for each pair, with a 1 in its two points' columns.
 fn matrix_of_pairs(field: Field, points: Size, pairs: [(Int, Int)]) -> Matrix {
@@ -56,7 +56,8 @@ fn rows_at_dimension(spacing: Spacing, dimension: Int, rank: Size) -> Size {
   }
 }
 
-// Draws tall matrices whose spans grow slowly, and compares each with the same rows shuffled.
+// Draws a tall matrix whose span grows slowly, and compares it with the same rows shuffled. Then it
+// does the same for their transposes.
 fn try_drawn_orders(field: Field, spacing: Spacing, edit rng: Rng) {
   // These are sparse or dense, and may or may not span everything.
   width = 600 + rng.below(200)
@@ -76,11 +77,18 @@ fn try_drawn_orders(field: Field, spacing: Spacing, edit rng: Rng) {
     }
   }
 
-  matrix = matrix_of_pairs(field, rank, pairs).times(few)
+  weights = matrix_of_pairs(field, rank, pairs)
+  matrix = weights.times(few)
   rng.shuffle(edit pairs)
   twin = matrix_of_pairs(field, rank, pairs).times(few)
   reduced = few.echelon_form()
   expect_like_times("{spacing} rows over {field}", matrix, twin, m => m.echelon_form() == reduced)
+
+  (what, wide) = ("{spacing} columns over {field}", matrix.transposed())
+  expect_like_times(what, wide, twin.transposed(), m => m.echelon_form().rows == rank)
+
+  // Each of the few first comes alone, which makes the weights an echelon form.
+  if wide.echelon_form() != weights.transposed() { fail Wrong { what, why: "an entry is wrong" } }
 }
 
 fn main() {

@@ -108,6 +108,26 @@ test "a tall matrix's echelon form matches the plain version, in any order of ro
   expect Matrix.from_rows(field, a).echelon_form().to_rows() == expected
 }
 
+test "a wide matrix's echelon form matches the plain version, in any order of columns" (
+  field: Field,
+  rank: Rank,
+  spare: Rank,
+  seed: u64,
+) {
+  var rng = random.new(seed)
+  few = awkward_rows(field.order, rank, rank, rank + spare - 1, seed)
+
+  // That's up to 60 strips.
+  count = 1 + rng.below(if field.order < 5 { 30_000 } else { 7500 })
+  var columns = slowly_spanning(field.order, few, count, edit rng)
+  for _ in 0..2 {
+    a = plain.transposed(columns)
+    (matrix, expected) = (Matrix.from_rows(field, a), plain.echelon_form(field.order, a))
+    expect matrix.echelon_form().to_rows() == expected and matrix.rank() == expected.size
+    rng.shuffle(edit columns)
+  }
+}
+
 test "a matrix of several strips is inverted, wherever its pivots are" {
   field = each(Field.all)
   size = if field.order < 5 { 530 } else { 270 }
