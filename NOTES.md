@@ -38,4 +38,5 @@
 - A tally is about a split's pieces. Whether those make up the original is for the split's own check.
 - Picking blames the first bad place in the list, before any certificate. A false certificate fails it
   even if the fault is only in a matrix that's left out. It doesn't check the basis.
-- A tall matrix takes at most a few times as long to reduce as it would with its rows shuffled.
+- A tall or wide matrix takes at most a few times as long to reduce as it would with its rows or
+  columns shuffled.

@@ -1,6 +1,7 @@
 // Reduces a matrix in place, a strip at a time. Each strip's pivots are found from that strip alone
 // (see panel.stet), and one tall product then clears them from the other rows. Tall products make
-// the best use of tables and of cores.
+// the best use of tables and of cores. Where many strips have only a few pivots each, those are
+// gathered first, and share a product.
 part of matrix
 
 // Returns the reduced row echelon form, without its rows of zeros.
@@ -70,28 +71,89 @@ internal fn Matrix.reduce(take self) -> (Selection, Matrix) {
 }
 
 // Leaves a row for each pivot at the top, which is minus a row of an echelon form, except in its
-// own strip's pivot columns. Returns the pivot columns of each strip that has any.
+// own group's pivot columns. Returns the groups of pivot columns that were cleared together.
 fn Matrix.clear_below(edit self) -> List<Selection> {
-  var found = List<Selection>(), top = 0
+  var found = List<Selection>(), top = 0, thin_panels = 0
   for strip in 0..@strips() {
     if block.are_zero(@band(strip, top, @rows)) { continue }
     panel = @panel(strip, top)
-    (pivots, bottom) = (@columns_of(strip).at(panel.pivots), top + panel.pivots.size)
-    if strip + 1 < @strips() {
-      solved = panel.reduced.columns_at(panel.pivots).times(@rows_of(panel, strip + 1, top))
-      @make_room(panel, strip, top)
-      @put_window(Window { strip: strip + 1, top, bottom }, solved)
-      below = Window { strip: strip + 1, top: bottom, bottom: @rows }
-      @add_product_in(below, @part(bottom, @rows, pivots), solved)
+    is_thin = panel.pivots.size < word_width(@field)
+    if is_thin { thin_panels += 1 }
+
+    // Clearing takes a pass over all the later strips, however few pivots it's for.
+    is_worth_gathering =
+      is_thin and thin_panels > thin_panels_alone and @strips() - strip >= least_strips_to_gather
+    pivots = if is_worth_gathering {
+      @clear_strips(strip, top)
+    } else {
+      @clear_strip(panel, strip, top)
     }
 
-    @put_window(Window { strip, top, bottom }, panel.reduced)
-    @clear_band(strip, bottom, @rows)
     found.push(pivots)
-    top = bottom
+    top += pivots.size
   }
 
   found
+}
+
+// Gathering costs as much as several passes, so it's left for where it could save many.
+const thin_panels_alone = 2
+const least_strips_to_gather = 24
+
+// Clears the pivots of this strip's panel, and returns their columns.
+fn Matrix.clear_strip(edit self, panel: Panel, strip: Size, top: Size) -> Selection {
+  (pivots, bottom) = (@columns_of(strip).at(panel.pivots), top + panel.pivots.size)
+  if strip + 1 < @strips() {
+    solved = panel.reduced.columns_at(panel.pivots).times(@rows_of(panel, strip + 1, top))
+    @make_room(panel, strip, top)
+    @clear_by(solved, pivots, strip + 1, top)
+  }
+
+  @put_window(Window { strip, top, bottom }, panel.reduced)
+  @clear_band(strip, bottom, @rows)
+  pivots
+}
+
+// Clears the pivots of as many strips as one panel has room for, and returns their columns.
+fn Matrix.clear_strips(edit self, first_strip: Size, top: Size) -> Selection {
+  pivots = @gathered_pivots(first_strip, top)
+  panel = @part(top, @rows, pivots).panel(0, 0)
+  solved = panel.reduced.times(@rows_of(panel, first_strip, top))
+  @make_room(panel, first_strip, top)
+  @clear_by(solved, pivots, first_strip, top)
+  pivots
+}
+
+// From this strip on, puts the pivots' solved rows at `top`, and clears them from the rows below.
+fn Matrix.clear_by(edit self, solved: Matrix, pivots: Selection, strip: Size, top: Size) {
+  bottom = top + pivots.size
+  @put_window(Window { strip, top, bottom }, solved)
+  below = Window { strip, top: bottom, bottom: @rows }
+  @add_product_in(below, @part(bottom, @rows, pivots), solved)
+}
+
+// Returns the pivot columns of the next strips, until there would be more than a strip holds. The
+// matrix stays as it is, and only a copy of each strip is brought up to date.
+fn Matrix.gathered_pivots(self, first_strip: Size, top: Size) -> Selection {
+  // Clearing the pivots so far would add to each row these weights of the rows that supplied them.
+  var weights = Matrix.zero(@field, @rows - top, 0), sources = Selection.of([])
+  var found = List<Selection>()
+  for strip in first_strip..@strips() {
+    var rest = @part(top, @rows, @columns_of(strip))
+    rest.add_product(weights, rest.rows_at(sources))
+    if rest.is_zero() { continue }
+    panel = rest.panel(0, 0)
+    if sources.size + panel.rows.size > 8 * word_width(@field) { break }
+
+    found.push(@columns_of(strip).at(panel.pivots))
+    new_sources = Selection.of(panel.rows)
+    new_weights = rest.columns_at(panel.pivots).times(panel.reduced.columns_at(panel.pivots))
+    weights.add_product(new_weights, weights.rows_at(new_sources))
+    (weights, sources) = (weights.beside(new_weights), Selection.joined([sources, new_sources]))
+    if sources.size == rest.rows { break }
+  }
+
+  Selection.joined(found)
 }
 
 fn Matrix.columns_of(self, strip: Size) -> Selection {

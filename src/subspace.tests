@@ -53,15 +53,14 @@ test "an echelon form of several blocks and batches matches the plain version" {
   expect Matrix.from_rows(field, a).echelon_form() == expected
 }
 
-// The plain version would be too slow at this size, so the matrix is made from its echelon form.
-test "an echelon form of several strips is recovered, even where pivots turn up late" {
-  field = each(Field.all)
-  (rows, rank, adjacent) = each((70, 70, 0), (1200, 40, 0), (560, 540, 520))
-  var rng = random.new(rows), pivots = List.filled_by(1030, column => column)
+// The plain version would be too slow at these sizes, so the matrix is made from its echelon form.
+// Of the pivots, the first `adjacent` are side by side, and the rest are scattered.
+fn expect_recovered(field: Field, rows: Size, columns: Size, rank: Size, adjacent: Size) {
+  var rng = random.new(rows), pivots = List.filled_by(columns, column => column)
   rng.shuffle(edit pivots[adjacent..])
   pivots = pivots[..rank].sorted()
-  is_pivot = List.filled_by(1030, column => pivots.has(column))
-  expected = Matrix.filled_by(field, rank, 1030, (row, column) => {
+  is_pivot = List.filled_by(columns, column => pivots.has(column))
+  expected = Matrix.filled_by(field, rank, columns, (row, column) => {
     if column < pivots[row] or is_pivot[column] {
       Int(column == pivots[row])
     } else {
@@ -77,6 +76,22 @@ test "an echelon form of several strips is recovered, even where pivots turn up 
 
   matrix = mixing.times(expected)
   expect matrix.echelon_form() == expected and matrix.rank() == rank
+}
+
+test "an echelon form of several strips is recovered, even where pivots turn up late" {
+  (rows, rank, adjacent) = each((70, 70, 0), (1200, 40, 0), (560, 540, 520))
+  expect_recovered(each(Field.all), rows, 1030, rank, adjacent)
+}
+
+test "an echelon form is recovered where pivots are gathered, even more than a strip holds" {
+  (field, rows, columns, rank) = each(
+    (Field.gf2, 600, 17_000, 580),
+    (:gf3, 580, 17_000, 580),
+    (:gf5, 100, 9000, 100),
+    (:gf13, 350, 9000, 300),
+  )
+
+  expect_recovered(field, rows, columns, rank, 0)
 }
 
 // Returns `count` combinations of the given rows. Each of those first comes in at a random place,
