@@ -5,6 +5,7 @@ import ./decomposition { Decomposition, Piece }
 import ./field { Field }
 import ./matrix { Matrix }
 import ./plain { Rows }
+import ./polynomial { Polynomial }
 import ./representation { Representation }
 import ./splitting
 import ./word { Step }
@@ -117,6 +118,33 @@ pub fn glued(edit rng: Rng, field: Field, parts: [Part], count: Size) -> Represe
   })
 
   Representation.new(generators) catch e { panic("{e}") }
+}
+
+// Returns the companion matrix of a random irreducible polynomial.
+pub fn irreducible_block(edit rng: Rng, field: Field, size: Size) -> Matrix {
+  loop {
+    rule = List.filled_by(size, _ => u8(rng.below(field.order)))
+    if not Polynomial(field, rule + [1]).is_irreducible() { continue }
+    return Matrix.filled_by(field, size, size, (row, column) => {
+      if row + 1 < size { Int(column == row + 1) } else { -Int(rule[column]) }
+    })
+  }
+}
+
+// The first matrix has the blocks down its diagonal, and the second ties each block to the next.
+pub fn tied_in_order(field: Field, blocks: [Matrix]) -> Representation {
+  size = blocks.sum(block => block.rows)
+  var diagonal = Matrix.zero(field, size, size), ties = Matrix.identity(field, size), start = 0
+  for block in blocks {
+    for row, entries in block.to_rows() {
+      for column, entry in entries { diagonal.set(start + row, start + column, entry) }
+    }
+
+    if start + block.rows < size { ties.set(start, start + block.rows, 1) }
+    start += block.rows
+  }
+
+  Representation.new([diagonal, ties]) catch e { panic("{e}") }
 }
 
 // The action has to be irreducible.

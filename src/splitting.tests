@@ -47,3 +47,35 @@ test "cuts cost little more than the first, wherever lines lie and whatever they
   if each(false, true) { parts[2].tied_to.push(1) }
   expect cost_of_cuts(samples.glued(edit rng, field, parts, 4)) <= most_cost
 }
+
+// The search starts from the smallest piece, so the worst orders keep that at one end or the other.
+type Order = growing | shrinking | smallest_at_ends | smallest_in_middle | shuffled
+
+fn in_order(order: Order, growing: [Matrix], edit rng: random.Rng) -> List<Matrix> {
+  var blocks = List<Matrix>()
+  for block in if order is :smallest_at_ends { growing.reversed() } else { growing.list() } {
+    place = match order {
+      :growing => blocks.size
+      :shrinking => 0
+      :smallest_at_ends | :smallest_in_middle => rng.below(2) * blocks.size
+      :shuffled => rng.below(blocks.size + 1)
+    }
+
+    blocks.insert(place, block)
+  }
+
+  blocks
+}
+
+test "cuts cost little more than the first, whatever order a chain's pieces are in" {
+  set_time_limit(120s)
+  (field, order, copies) = (each(Field.gf3, :gf7, :gf13), each(Order.all), each(1, 2))
+  var rng = random.new(field.order + copies)
+  sizes = List.filled_by(26 - 4 * copies, index => index + 1)
+  growing = sizes.flat_map(size => {
+    List.filled(copies, samples.irreducible_block(edit rng, field, size))
+  })
+
+  chain = samples.tied_in_order(field, in_order(order, growing, edit rng))
+  expect cost_of_cuts(samples.disguised(edit rng, chain)) <= most_cost
+}
