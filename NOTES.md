@@ -39,4 +39,4 @@
 - Picking blames the first bad place in the list, before any certificate. A false certificate fails it
   even if the fault is only in a matrix that's left out. It doesn't check the basis.
 - A tall or wide matrix takes at most a few times as long to reduce as it would with its rows or
-  columns shuffled.
+  columns shuffled. A chain of small pieces takes at most a few times as long to split as its transposes.

@@ -2,6 +2,7 @@
 //
 // A cut costs about the same however little comes off, so with many pieces it pays to cut near the
 // middle. Leads are costly to find, so both sides of a cut inherit them.
+import random { Rng }
 import ./matrix { Matrix }
 import ./representation { Representation }
 import ./subspace { Subspace }
@@ -37,6 +38,26 @@ fn Leads.start_of(self, group: Size) -> Size {
   if group == 0 { 0 } else { @ends[group - 1] }
 }
 
+// Returns none unless a cut of this dimension is thin, and a random group of an orbit's leads does
+// better alone. In a chain of pieces, the first groups may all lie near its ends, but a random one
+// seldom does. A spin costs much less than another orbit, and this stops at the first that's no
+// help.
+pub fn Leads.evener_cut(self, action: Representation, dimension: Size, edit rng: Rng) -> Division? {
+  if @source is not :orbit { return none }
+
+  var best: Tower? = none, side = min(dimension, action.dimension - dimension)
+  while is_thin(side, action.dimension) {
+    row = rng.below(@rows.rows)
+    group = @ends.partition_point(end => end <= row)
+    span = action.spin(@rows.row_range(@start_of(group), @ends[group]))
+    smaller = min(span.dimension(), action.dimension - span.dimension())
+    if smaller <= side { break }
+    (best, side) = (span, smaller)
+  }
+
+  Division.without_leads((try best).subspace(), :orbit)
+}
+
 // Returns these groups, with their rows in other coordinates.
 fn Leads.carried_over(
   self,
@@ -57,7 +78,7 @@ fn Leads.carried_over(
 // A preserved subspace that isn't everything, which the first `used` groups of leads spin to.
 pub type Growth {
   span: Tower,
-  leads: Leads,
+  pub readonly leads: Leads,
   used: Size = 0,
   // Whether it stopped because more leads spun to everything, or nearly.
   is_blocked: Bool = false,

@@ -72,24 +72,25 @@ fn closed(rows: Matrix) -> Orbit? {
 }
 
 // There's a group of leads for each factor. The first few groups always span a subspace that the
-// element preserves: the part of the orbit that the product of their factors sends to zero.
+// element preserves: the part of the orbit that the product of their factors sends to zero. Each is
+// sent to zero by a power of its own factor, so it can also be spun without the others.
 fn Orbit.null_vectors(self) -> NullVectors {
   factors = @relation.factors()
   var weights = Matrix.zero(@rows.field, @rows.rows, @rows.rows), ends = List<Size>()
-  var cofactor = Polynomial.monomial(@rows.field, 0), top = @rows.rows
-  for factor in reverse factors {
-    ends.push(top)
-    top -= factor.degree()
+  var cofactor = copy @relation, top = 0
+  for index, factor in factors {
+    if index > 0 and factor != factors[index - 1] { cofactor = copy @relation }
+    cofactor = cofactor.divided_by(factor).0
     var shifted = List.filled(factor.degree(), u8(0))
     shifted.extend(cofactor.coefficients)
     for power in 0..factor.degree() {
       weights.put_entries(top + power, shifted[factor.degree() - power..])
     }
 
-    cofactor = factor.times(cofactor)
+    top += factor.degree()
+    ends.push(top)
   }
 
-  ends.reverse()
   NullVectors {
     factor: factors[0],
     leads: Leads { rows: weights.times(@rows), ends, source: :orbit },

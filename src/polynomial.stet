@@ -39,24 +39,8 @@ fn Polynomial.plus_scaled(take self, other: Polynomial, factor: Int) -> Polynomi
   self
 }
 
-// It's fastest with the shorter or sparser polynomial first.
-pub fn Polynomial.times(self, other: Polynomial) -> Polynomial {
-  size = other.coefficients.size
-  var product = Polynomial {
-    field: @field,
-    coefficients: List.filled(@coefficients.size + size, 0),
-  }
-
-  for power, factor in @coefficients {
-    @field.add_scaled(edit product.coefficients[power..power + size], other.coefficients, factor)
-  }
-
-  product.trim()
-  product
-}
-
 // Returns the quotient and the remainder.
-fn Polynomial.divided_by(take self, divisor: Polynomial) -> (Polynomial, Polynomial) {
+pub fn Polynomial.divided_by(take self, divisor: Polynomial) -> (Polynomial, Polynomial) {
   require not divisor.is_zero()
 
   divide(@field, edit @coefficients, divisor.coefficients)

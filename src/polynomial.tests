@@ -15,6 +15,21 @@ fn order_modulo(prime: Int, modulus: Int) -> Int {
   order
 }
 
+fn Polynomial.times(self, other: Polynomial) -> Polynomial {
+  size = other.coefficients.size
+  var product = Polynomial {
+    field: @field,
+    coefficients: List.filled(@coefficients.size + size, 0),
+  }
+
+  for power, factor in @coefficients {
+    @field.add_scaled(edit product.coefficients[power..power + size], other.coefficients, factor)
+  }
+
+  product.trim()
+  product
+}
+
 test "factoring agrees with trial division on every small polynomial" {
   (field, most) = each((Field.gf2, 11), (:gf3, 6), (:gf5, 4), (:gf7, 4), (:gf11, 3), (:gf13, 3))
   prime = Int(field.order)

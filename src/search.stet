@@ -73,8 +73,11 @@ fn follow(
   vector = leads.rows.row_range(0, 1)
   match norton_test(action, word, factor.coefficients, vector) {
     :proof(certificate) => :proof(certificate)
-    :subspace(span) => :subspace(enlarged(action, span, leads))
-    :dual_subspace(span, covectors) => :subspace(annihilated(action, span, covectors, leads.source))
+    :subspace(span) => :subspace(enlarged(action, span, leads, edit rng))
+    :dual_subspace(span, covectors) => {
+      division = annihilated(action, span, covectors, leads.source)
+      :subspace(leads.evener_cut(action, division.span.dimension(), edit rng) else division)
+    }
     :nothing if uses_commutator => {
       other = random_step(action, edit rng).apply(action, word.element)
       span = action.spin(commutator_seed(vector, word.element, other, factor.at(word.element)))
@@ -85,11 +88,18 @@ fn follow(
   }
 }
 
-fn enlarged(action: Representation, take span: Tower, take leads: Leads) -> Division {
+fn enlarged(
+  action: Representation,
+  take span: Tower,
+  take leads: Leads,
+  edit rng: Rng,
+) -> Division {
   are_from_orbit = leads.source is :orbit
   var growth = Growth.started(leads, span)
   growth.grow(action)
-  if are_from_orbit and not growth.is_finished() {
+  if growth.is_finished() {
+    if growth.leads.evener_cut(action, growth.dimension(), edit rng) is some(cut) { return cut }
+  } else if are_from_orbit {
     // Even a random vector spun to little, so any vectors will do.
     growth.add(Leads.one_by_one(Matrix.identity(action.field, action.dimension)))
     growth.grow(action)
