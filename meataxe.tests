@@ -774,3 +774,39 @@ fn has_no_false_certificate(piece: Piece) -> Bool {
   :irreducible(proof) = piece.verdict else return true
   passes(() => proof.check(piece.action))
 }
+
+// Ways to spoil the split of a triangle's corners, whose basis stays 3 by 3.
+type Slip = no_line | two_planes | no_pieces | short_inverse | inverse_modulo_7
+
+fn corners_with(slip: Slip) -> Decomposition {
+  var found = split(triangle(:gf5))
+  match slip {
+    :no_line => found.pieces.retain(piece => piece.action.dimension == 2)
+    :two_planes => found.pieces.append(corners_with(:no_line).pieces)
+    :no_pieces => found.pieces.clear()
+    :short_inverse => found.inverse = found.inverse.row_range(0, 2)
+    :inverse_modulo_7 => found.inverse = Matrix.identity(:gf7, 3)
+  }
+
+  found
+}
+
+test "a split whose pieces don't add up to its basis is neither picked nor added" {
+  found = corners_with(each(Slip.all))
+  expect pick(found, [1, 0]) fails
+
+  before = each(catalogue_of_corners(), Catalogue.new(:gf5, 2))
+  var known = copy before
+  expect known.add(found) fails
+  expect known == before
+}
+
+test "a tally that has lost the same piece as its split is refused" {
+  var known = catalogue_of_corners()
+  found = split(triangle(:gf5))
+  var counted = add_and_check(edit known, found)
+  counted.matches.retain(entry => entry?.name != "1a")
+  counted.counts.retain(kind => kind.name != "1a")
+  expect "{counted}" == "2a"
+  expect counted.check(corners_with(:no_line), known) fails
+}
