@@ -18,13 +18,15 @@
 8. In one catalogue, two pieces share a name just when they're the same, whatever their seeds or bases.
 9. Picking a split's matrices leaves its basis, and its pieces' order and dimensions, as they were.
 10. After picking, each piece's matrices are exactly its old ones at the places that I listed.
+11. A split whose pieces don't add up to its basis is never picked, added or passed by a tally's check.
+12. A seed gives the same result on any number of cores.
 
 ## Other rules
 - There's no limit on sizes, and singular matrices are accepted.
 - A certificate that `check` accepts counts as a proof of irreducibility.
 - Pieces come in the order of a chain of subspaces, smallest first. Another seed may give another order.
-- A seed gives the same result on any number of cores. Another version of the package may give another
-  order, basis and certificates for it, and each version's `check` accepts the other's.
+- Another version of the package may give another order, basis and certificates for a seed, and each
+  version's `check` accepts the other's.
 - The pieces needn't be a direct sum, so the blocks below the diagonal may not be zero.
 - A piece of dimension 1 always gets a certificate, even with no attempts. Dimension 0 has no pieces.
 - "Irreducible" means over the given field. Such a piece may still split over a larger one.

@@ -63,6 +63,7 @@ pub fn split(whole: Representation, options: Options = Options {}) -> Decomposit
 // certified piece stays certified, unless those matrices alone would split it. Then it's undecided.
 pub fn pick(found: Decomposition, places: [Int]) -> Decomposition fails Unpickable {
   claim succeeds == picking.can_pick(found.pieces, places)
+  claim if succeeds { found.adds_up() }
   claim if succeeds {
     result.is_picked_from(found, places) and decomposition.are_certified(result.pieces)
   }

@@ -97,6 +97,7 @@ fn Kind.dimension(self) -> Size { @piece.action.dimension }
 // elsewhere first.
 pub fn Catalogue.add(edit self, found: Decomposition) -> Tally fails Refusal {
   claim succeeds == (old self).can_take(found)
+  claim if succeeds { found.adds_up() }
   claim if fails { identical(self, old self) }
   claim @extends(old self)
   claim if succeeds and (old self).is_true() {

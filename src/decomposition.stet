@@ -292,6 +292,14 @@ pub spec fn Decomposition.is_well_formed(self, whole: Representation) -> Bool {
     and @inverse.has_shape(whole.field, whole.dimension, whole.dimension)
 }
 
+// Says that the basis and its inverse are square, of the pieces' total dimension, and over their
+// field. Unlike `is_well_formed`, it doesn't need the original matrices.
+pub spec fn Decomposition.adds_up(self) -> Bool {
+  @basis.has_shape(@basis.field, total(@pieces), total(@pieces))
+    and @inverse.has_shape(@basis.field, total(@pieces), total(@pieces))
+    and every piece in @pieces { piece.action.field == @basis.field }
+}
+
 // Says that the piece is undecided, or has a certificate that's accepted.
 pub spec fn Piece.is_sound(self) -> Bool {
   opaque

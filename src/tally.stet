@@ -65,6 +65,7 @@ pub fn Tally.is_complete(self) -> Bool { @undecided.is_empty() }
 // traces, it only checks those of the kinds that it names.
 pub fn Tally.check(self, found: Decomposition, known: Catalogue) fails TallyFlaw {
   claim if succeeds { known.can_take(found) and @is_true_of(found.pieces, known) }
+  claim if succeeds { found.adds_up() }
   claim if succeeds { @is_complete() == found.is_complete() }
 
   known.check_addable(found) catch reason { fail :refused(reason) }
