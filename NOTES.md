@@ -37,8 +37,9 @@
 - A false certificate, or a field or count that doesn't fit, fails a comparison even if a piece is
   undecided. "Same" and "different" are refused for an undecided piece, even with true evidence.
 - A split of dimension 0 has a field but no count of matrices, so only its field can be wrong.
-- A tally is about a split's pieces. Whether those make up the original is for the split's own check.
+- Picking, adding and a tally's check look at the basis's and inverse's sizes and fields, after the
+  pieces, but not at their entries. Whether the pieces make up the original is for the split's own check.
 - Picking blames the first bad place in the list, before any certificate. A false certificate fails it
-  even if the fault is only in a matrix that's left out. It doesn't check the basis.
+  even if the fault is only in a matrix that's left out.
 - A tall or wide matrix takes at most a few times as long to reduce as it would with its rows or
   columns shuffled. A chain of small pieces takes at most a few times as long to split as its transposes.

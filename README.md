@@ -66,17 +66,21 @@ Vectors are rows, and a matrix `g` takes `v` to `v * g`. Entries wrap around the
 | `found.subspace(k)` | A basis of the preserved subspace that the first `k` pieces make up. Fails if there aren't `k` pieces, or the basis has too few rows. |
 | `found.dimensions()`, `found.is_complete()` | The pieces' dimensions, and whether all are irreducible. |
 | `found.check(whole)` | Checks a decomposition from any source, and fails with the `Flaw` that it finds. Call it first on one that `split` didn't give you, since the calls above take it on trust. |
-| `pick(found, places)` | Returns the split for the matrices at those places, counted from 0: `[1, 2, 0]` moves the first of three to the end, and `[1, 2]` leaves it out. A place may be repeated. Fails with `Unpickable` on an empty list, a place that's negative or that some piece lacks, or a false certificate, and says which. |
+| `pick(found, places)` | Returns the split for the matrices at those places, counted from 0: `[1, 2, 0]` moves the first of three to the end, and `[1, 2]` leaves it out. A place may be repeated. Fails with `Unpickable` on an empty list, a place that's negative or that some piece lacks, a false certificate, or a split that doesn't add up, and says which. |
 | `certificate.check(action)` | Checks one proof of irreducibility. |
 | `compare(first, second)` | For two pieces, returns `:same(T)`, `:different(steps)`, or `:undecided` if either piece is. Fails on a false certificate, different fields or different counts of matrices, and says which. |
 | `comparison.check(first, second)` | Checks a comparison from any source, and both certificates. |
 | `Catalogue.new(field, matrix_count)` | An empty catalogue. |
-| `known.add(found)` | Names the split's certified pieces, adds the new kinds, and returns a `Tally`. On a false certificate, or the wrong field or count, it fails with a `Refusal` and changes nothing. |
+| `known.add(found)` | Names the split's certified pieces, adds the new kinds, and returns a `Tally`. On a false certificate, the wrong field or count, or a split that doesn't add up, it fails with a `Refusal` and changes nothing. |
 | `known.kinds`, `known.get(name)` | Each kind has a `name` and a certified `piece`. They're listed by dimension, and then as they were named: a to z, then aa, ab and so on. |
 | `known.check()` | Checks a catalogue's names and certificates, and that no two kinds are the same. Call it first on one from elsewhere, since `add` takes its certificates and traces on trust. |
 | `tally.matches` | For each piece of the split, its kind's `name`, and the T from the piece to that kind in `basis`. It's none for an undecided piece. |
 | `tally.counts`, `tally.undecided`, `tally.is_complete()` | The count of each kind that occurs, the undecided pieces, and whether there are none. A tally prints as `1a^2 + 11a + 11b + 30?`, or as `0`. |
 | `tally.check(found, known)` | Checks a tally from any source, with the split's certificates and the evidence for each kind that it names. It still passes after the catalogue grows. |
+
+A split *adds up* if its basis and inverse are both square, of the size that its pieces' dimensions add up
+to, and over the pieces' field. With no pieces, they're 0 by 0, over one field. `pick`, `add` and
+`tally.check` refuse any other with a `Misfit`, so they notice a lost piece without the original matrices.
 
 `pick` keeps the basis, its inverse, and the pieces' order and dimensions, so saved subspaces still match.
 An undecided piece stays undecided. A certified piece stays certified, perhaps with a new certificate,
@@ -113,7 +117,8 @@ the prime, after each step. A change of basis doesn't change them.
 Adding may lengthen `steps` and an earlier kind's `traces`, so save the whole catalogue again afterward.
 
 **A tally** is true for a true catalogue if all of these hold:
-- the split has the catalogue's field and count of matrices, and no empty piece or false certificate;
+- the split adds up, and has the catalogue's field and count of matrices, and no empty piece or false
+  certificate;
 - `matches` has an entry for each piece, which is none just for the undecided ones;
 - each other entry names a kind, and its `basis` is a T from the piece to that kind's piece;
 - `counts` has just the names that occur, in the catalogue's order, with how often each does;
@@ -174,20 +179,23 @@ reductions or spins to tell whether two pieces are the same.
 - `compare` fails just on different fields, different counts or a false certificate.
 - `Catalogue.check` accepts just the catalogues that are described above. In those, no two kinds are the
   same, or share a name.
-- If `Tally.check` accepts, just the certified pieces have names, each T takes its piece to the kind of
-  that name, and the tally is complete just when the split is. Two pieces, from any such tallies of one
-  catalogue, share a name just when they're the same. That stays so as a true catalogue grows.
-- `add` refuses just a split with the wrong field or count of matrices, an empty piece or a false
-  certificate, or a catalogue that's malformed. It doesn't look for false certificates or traces in the
-  catalogue. A refusal changes nothing, and `add` never changes an earlier kind's name or piece.
+- If `Tally.check` accepts, the split adds up, just the certified pieces have names, each T takes its
+  piece to the kind of that name, and the tally is complete just when the split is. Two pieces, from any
+  such tallies of one catalogue, share a name just when they're the same. That stays so as a true
+  catalogue grows.
+- `add` refuses just a split that doesn't add up, or has the wrong field or count of matrices, an empty
+  piece or a false certificate, or a catalogue that's malformed. It doesn't look for false certificates
+  or traces in the catalogue. A refusal changes nothing, and `add` never changes an earlier kind's name
+  or piece.
 - A new catalogue is true, and `add` keeps a true one true. What's said above of an accepted tally then
   holds for the one that `add` returns.
 
-A tally is only about the pieces that a split lists, so a split that has lost a piece can still have a
-complete tally that's accepted. Only `found.check(whole)` shows that the pieces make up your matrices.
+Adding up is only about sizes and fields, so a split with wrong entries in its basis, or a piece swapped
+for another of its dimension, can still have a tally that's accepted. Only `found.check(whole)` shows that
+the pieces make up your matrices.
 
-**`pick`** fails just on an empty list, a place that's negative or that some piece lacks, or a false
-certificate. Otherwise:
+**`pick`** fails just on an empty list, a place that's negative or that some piece lacks, a false
+certificate, or a split that doesn't add up. Otherwise:
 - the basis, its inverse, and the pieces' order and dimensions are as before;
 - each piece's matrices are exactly its old ones at those places;
 - an undecided piece stays undecided, and every certificate in the result is true;

@@ -27,6 +27,7 @@ pub type Decomposition = decomposition.Decomposition
 pub type Piece = decomposition.Piece
 pub type Verdict = decomposition.Verdict
 pub type Flaw = decomposition.Flaw
+pub type Misfit = decomposition.Misfit
 pub type NoSuchSubspace = decomposition.NoSuchSubspace
 pub type Options = splitting.Options
 pub type Unpickable = picking.Unpickable
@@ -62,8 +63,7 @@ pub fn split(whole: Representation, options: Options = Options {}) -> Decomposit
 // Returns the split for the matrices at these places, which count from 0 and may be repeated. A
 // certified piece stays certified, unless those matrices alone would split it. Then it's undecided.
 pub fn pick(found: Decomposition, places: [Int]) -> Decomposition fails Unpickable {
-  claim succeeds == picking.can_pick(found.pieces, places)
-  claim if succeeds { found.adds_up() }
+  claim succeeds == (picking.can_pick(found.pieces, places) and found.adds_up())
   claim if succeeds {
     result.is_picked_from(found, places) and decomposition.are_certified(result.pieces)
   }

@@ -583,9 +583,14 @@ test "no call crashes on a damaged catalogue or tally, and no check accepts a fa
   for _ in 0..30 {
     var known = copy true_catalogue, found = copy true_split, counted = copy true_tally
     index = rng.below(found.pieces.size)
-    match rng.below(4) {
+    match rng.below(5) {
       0 => damage_piece(edit found.pieces[index], edit rng)
       1 => damage_tally(edit counted, edit rng)
+      2 => if rng.below(2) == 0 {
+        found.basis = damaged(found.basis, edit rng)
+      } else {
+        found.inverse = damaged(found.inverse, edit rng)
+      }
       else => damage_catalogue(edit known, edit rng)
     }
 
@@ -595,6 +600,7 @@ test "no call crashes on a damaged catalogue or tally, and no check accepts a fa
       saved = evidence.plain_catalogue(known)
       pieces = found.pieces.map(piece => evidence.plain_piece(piece))
       expect saved.is_true() and evidence.plain_tally(counted).is_true(pieces, saved)
+      expect has_fitting_basis(found)
     }
 
     for kind in known.kinds {
@@ -751,7 +757,7 @@ test "a certified piece stays certified just when brute force finds its picks ir
   }
 }
 
-test "picking never crashes on a damaged split, and fails just on a false certificate" (
+test "picking never crashes on a damaged split, and fails just on a false certificate or a misfit" (
   field: Field,
   sizes: Sizes,
   seed: Int,
@@ -762,12 +768,20 @@ test "picking never crashes on a damaged split, and fails just on a false certif
     var found = copy original
     damage(edit found, edit rng)
     places = List.filled_by(1 + rng.below(3), _ => Int(rng.below(2)))
-    if found.pieces.all(piece => has_no_false_certificate(piece)) {
-      expect pick(found, places).pieces.all(piece => has_no_false_certificate(piece))
-    } else {
+    if not found.pieces.all(piece => has_no_false_certificate(piece)) {
       expect pick(found, places) fails :bad_certificate(_, _)
+    } else if not has_fitting_basis(found) {
+      expect pick(found, places) fails :misfit(_)
+    } else {
+      expect pick(found, places).pieces.all(piece => has_no_false_certificate(piece))
     }
   }
+}
+
+fn has_fitting_basis(found: Decomposition) -> Bool {
+  sides = [found.basis.rows, found.basis.columns, found.inverse.rows, found.inverse.columns]
+  fields = found.pieces.map(piece => piece.action.field) + [found.basis.field, found.inverse.field]
+  sides.all(side => side == found.dimensions().sum()) and fields.all(field => field == fields[0])
 }
 
 fn has_no_false_certificate(piece: Piece) -> Bool {
@@ -792,12 +806,20 @@ fn corners_with(slip: Slip) -> Decomposition {
 }
 
 test "a split whose pieces don't add up to its basis is neither picked nor added" {
-  found = corners_with(each(Slip.all))
-  expect pick(found, [1, 0]) fails
+  (slip, reason) = each(
+    (Slip.no_line, Misfit.basis_size(2)),
+    (:two_planes, :basis_size(5)),
+    (:no_pieces, :basis_size(0)),
+    (:short_inverse, :inverse_size(3)),
+    (:inverse_modulo_7, :inverse_field),
+  )
+
+  found = corners_with(slip)
+  expect pick(found, [1, 0]) fails Unpickable.misfit(reason)
 
   before = each(catalogue_of_corners(), Catalogue.new(:gf5, 2))
   var known = copy before
-  expect known.add(found) fails
+  expect known.add(found) fails Refusal.misfit(reason)
   expect known == before
 }
 
@@ -808,5 +830,33 @@ test "a tally that has lost the same piece as its split is refused" {
   counted.matches.retain(entry => entry?.name != "1a")
   counted.counts.retain(kind => kind.name != "1a")
   expect "{counted}" == "2a"
-  expect counted.check(corners_with(:no_line), known) fails
+  expect counted.check(corners_with(:no_line), known) fails :refused(:misfit(:basis_size(2)))
+}
+
+test "a failure says what doesn't fit" {
+  var found = split(triangle(:gf5)), known = Catalogue.new(:gf5, 2)
+  (found.basis, found.inverse) = (Matrix.identity(:gf7, 3), Matrix.identity(:gf7, 3))
+  expect known.add(found) fails :misfit(:basis_field(0))
+  expect "{Refusal.misfit(:basis_field(0))}" == "the basis isn't over piece 0's field"
+  expect "{Unpickable.misfit(:inverse_field)}" == "the inverse isn't over the basis's field"
+  expect "{Misfit.basis_size(2)}" == "the basis isn't 2 by 2, which is what the pieces add up to"
+  expect "{Misfit.inverse_size(3)}"
+    == "the inverse isn't 3 by 3, which is what the pieces add up to"
+}
+
+test "with no pieces, the basis and its inverse have to be 0 by 0 over one field" {
+  var found = split(samples.of_rows(:gf5, [[], []])), known = Catalogue.new(:gf5, 2)
+  counted = add_and_check(edit known, pick(found, [1, 0]))
+  other = each(Matrix.zero(:gf5, 0, 3), Matrix.zero(:gf5, 3, 0), Matrix.zero(:gf7, 0, 0))
+  if each(false, true) { found.basis = other } else { found.inverse = other }
+  expect pick(found, [1, 0]) fails :misfit(_)
+  expect known.add(found) fails :misfit(_)
+  expect counted.check(found, known) fails :refused(:misfit(_))
+}
+
+test "a basis of the right shape is left to the split's own check" {
+  var found = split(triangle(:gf5)), known = Catalogue.new(:gf5, 2)
+  found.basis = Matrix.zero(:gf5, 3, 3)
+  expect "{add_and_check(edit known, pick(found, [0, 1]))}" == "1a + 2a"
+  expect found.check(triangle(:gf5)) fails :bad_basis
 }

@@ -3,7 +3,7 @@ part proofs/kinds
 
 import ./certificate { Gap }
 import ./comparison { turns_into }
-import ./decomposition { Decomposition, Piece }
+import ./decomposition { Decomposition, Misfit, Piece }
 import ./field { Field }
 import ./isomorphism
 import ./matrix { Matrix }
@@ -63,6 +63,7 @@ pub type Refusal =
   | empty_piece(Int)
   | bad_certificate(Int, Gap)
   | bad_catalogue(CatalogueFlaw)
+  | misfit(Misfit)
 
 Refusal is Shown {
   fn text(self) -> Text {
@@ -72,6 +73,7 @@ Refusal is Shown {
       :empty_piece(piece) => "piece {piece} is empty"
       :bad_certificate(piece, gap) => "for piece {piece}, {gap}"
       :bad_catalogue(flaw) => "in the catalogue, {flaw}"
+      :misfit(reason) => "{reason}"
     }
   }
 }
@@ -255,14 +257,17 @@ internal fn Catalogue.check_addable(self, found: Decomposition) fails Refusal {
 
   @check_form() catch flaw { fail :bad_catalogue(flaw) }
 
-  // A split with no pieces still has a field.
-  if found.basis.field != @field { fail :wrong_field }
   for index, piece in found.pieces {
     if piece.action.field != @field { fail :wrong_field }
     if piece.action.generators.size != @matrix_count { fail :wrong_count }
     if piece.action.dimension == 0 { fail :empty_piece(index) }
     piece.check_certificate() catch gap { fail :bad_certificate(index, gap) }
   }
+
+  found.check_fit() catch reason { fail :misfit(reason) }
+
+  // A split with no pieces still has a field.
+  if found.basis.field != @field { fail :wrong_field }
 }
 
 // The claims are written in terms of these definitions, which are never compiled.
@@ -324,7 +329,10 @@ spec fn Catalogue.suits(self, piece: Piece) -> Bool {
 }
 
 pub spec fn Catalogue.can_take(self, found: Decomposition) -> Bool {
-  @is_well_formed() and found.basis.field == @field and every piece in found.pieces {
-    @suits(piece) and piece.action.dimension > 0 and piece.is_sound()
-  }
+  @is_well_formed()
+    and found.adds_up()
+    and found.basis.field == @field
+    and every piece in found.pieces {
+      @suits(piece) and piece.action.dimension > 0 and piece.is_sound()
+    }
 }

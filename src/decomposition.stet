@@ -47,6 +47,36 @@ Flaw is Shown {
   }
 }
 
+// Why a split's parts can't belong together. A size is what the pieces' dimensions add up to, and a
+// piece is named by its index.
+pub type Misfit = basis_size(Int) | inverse_size(Int) | basis_field(Int) | inverse_field
+
+Misfit is Shown {
+  fn text(self) -> Text {
+    match self {
+      :basis_size(size) => "the basis isn't {size} by {size}, which is what the pieces add up to"
+      :inverse_size(size) =>
+        "the inverse isn't {size} by {size}, which is what the pieces add up to"
+      :basis_field(piece) => "the basis isn't over piece {piece}'s field"
+      :inverse_field => "the inverse isn't over the basis's field"
+    }
+  }
+}
+
+// Checks what can be told of the basis without the original matrices, or any arithmetic.
+internal fn Decomposition.check_fit(self) fails Misfit {
+  claim succeeds == @adds_up()
+
+  size = @pieces.sum(piece => piece.action.dimension)
+  if @basis.rows != size or @basis.columns != size { fail :basis_size(size) }
+  if @inverse.rows != size or @inverse.columns != size { fail :inverse_size(size) }
+  for index, piece in @pieces {
+    if piece.action.field != @basis.field { fail :basis_field(index) }
+  }
+
+  if @inverse.field != @basis.field { fail :inverse_field }
+}
+
 pub fn Decomposition.dimensions(self) -> List<Size> {
   claim result.size == @pieces.size
     and every index, piece in @pieces { result[index] == piece.action.dimension }
@@ -295,8 +325,8 @@ pub spec fn Decomposition.is_well_formed(self, whole: Representation) -> Bool {
 // Says that the basis and its inverse are square, of the pieces' total dimension, and over their
 // field. Unlike `is_well_formed`, it doesn't need the original matrices.
 pub spec fn Decomposition.adds_up(self) -> Bool {
-  @basis.has_shape(@basis.field, total(@pieces), total(@pieces))
-    and @inverse.has_shape(@basis.field, total(@pieces), total(@pieces))
+  total(@pieces) == @basis.rows == @basis.columns
+    and @inverse.has_shape(@basis.field, @basis.rows, @basis.columns)
     and every piece in @pieces { piece.action.field == @basis.field }
 }
 

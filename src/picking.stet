@@ -1,12 +1,12 @@
 // Turns a split into the one for some of its matrices, which are picked by their places.
 import ./certificate { Certificate, Gap }
-import ./decomposition { Decomposition, Piece, Verdict, are_certified }
+import ./decomposition { Decomposition, Misfit, Piece, Verdict, are_certified }
 import ./representation { Representation }
 import ./search { certify }
 import ./word { Step }
 
 // Why a split's matrices can't be picked. A piece is named by its index.
-pub type Unpickable = no_places | no_such_place(Int) | bad_certificate(Int, Gap)
+pub type Unpickable = no_places | no_such_place(Int) | bad_certificate(Int, Gap) | misfit(Misfit)
 
 Unpickable is Shown {
   fn text(self) -> Text {
@@ -14,12 +14,13 @@ Unpickable is Shown {
       :no_places => "the list of places is empty"
       :no_such_place(place) => "there's no matrix at place {place}"
       :bad_certificate(piece, gap) => "for piece {piece}, {gap}"
+      :misfit(reason) => "{reason}"
     }
   }
 }
 
 pub fn pick(found: Decomposition, places: [Int]) -> Decomposition fails Unpickable {
-  claim succeeds == can_pick(found.pieces, places)
+  claim succeeds == (can_pick(found.pieces, places) and found.adds_up())
   claim if succeeds {
     result.is_picked_from(found, places) and are_certified(result.pieces)
   }
@@ -29,6 +30,7 @@ pub fn pick(found: Decomposition, places: [Int]) -> Decomposition fails Unpickab
   }
 
   check_pickable(found.pieces, places)
+  found.check_fit() catch reason { fail :misfit(reason) }
   pieces = found.pieces.map(piece => picked_piece(piece, places))
   Decomposition { basis: found.basis, inverse: found.inverse, pieces }
 }
