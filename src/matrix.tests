@@ -1,5 +1,7 @@
 import random
 import ./plain
+import ./samples
+import ./splitting
 
 // A size on either side of the edges of a byte, a word and a block.
 type Side = Int where 1 <= it <= 140
@@ -41,6 +43,23 @@ test "rows of different lengths are refused" {
   expect Matrix.from_rows(:gf3, [[1, 2], [0, 1], [1]]) fails RaggedRow { row: 2 }
   expect "{RaggedRow { row: 2 }}" == "row 2 isn't as long as row 0"
   expect Matrix.from_rows(:gf3, []) == Matrix.zero(:gf3, 0, 0)
+}
+
+// This is what README.md says to do.
+fn saved_and_rebuilt(matrix: Matrix) -> Matrix {
+  (field, rows) = (matrix.field, matrix.to_rows())
+  Matrix.from_rows(field, rows)
+}
+
+test "a matrix with no rows or no columns can be saved and rebuilt" {
+  triangle = samples.symmetric_group(:gf5, 3)
+  (nothing, turn) =
+    (splitting.propose(triangle, splitting.Options {}).subspace(0), triangle.generators[1])
+  expect saved_and_rebuilt(nothing).has_shape(:gf5, 0, 3)
+  expect saved_and_rebuilt(nothing).times(turn) == Matrix.zero(:gf5, 0, 3)
+  for matrix in [nothing, Matrix.zero(:gf5, 3, 0), turn] {
+    expect saved_and_rebuilt(matrix) == matrix
+  }
 }
 
 test "the identity has ones on its diagonal" (field: Field, size: Side) {
