@@ -62,6 +62,13 @@ test "a matrix with no rows or no columns can be saved and rebuilt" {
   }
 }
 
+test "a matrix of any shape equals what it was, once it's saved and rebuilt" (seed: u64) {
+  (field, rows, columns) = (each(Field.all), each(0, 1, 3), each(0, 1, 3, 600))
+  var rng = random.new(seed)
+  matrix = Matrix.filled_by(field, rows, columns, (_, _) => rng.below(field.order))
+  expect saved_and_rebuilt(matrix) == matrix
+}
+
 test "the identity has ones on its diagonal" (field: Field, size: Side) {
   expect Matrix.identity(field, size).to_rows() == plain.identity(size)
 }
