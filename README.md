@@ -56,7 +56,7 @@ Vectors are rows, and a matrix `g` takes `v` to `v * g`. Entries wrap around the
 | Call | What it does |
 |-|-|
 | `Field.of_order(p)` | Returns the field, such as `:gf5`, or none if `p` isn't a prime below 16. |
-| `Matrix.from_rows`, `filled_by`, `zero`, `identity` | Make a matrix. `from_rows` fails on rows of different lengths. |
+| `Matrix.from_rows`, `filled_by`, `zero`, `identity` | Make a matrix. `from_rows` fails on rows of different lengths, and makes a 0 by 0 matrix of an empty list. |
 | `get`, `set`, `to_rows`, `row_range` | Read and change one. |
 | `times`, `plus`, `scaled`, `add_scaled`, `transposed` | Arithmetic. Sizes or fields that don't fit are a panic. |
 | `echelon_form`, `rank`, `null_space`, `inverse` | Reductions. `inverse` is none for a singular matrix. |
@@ -90,8 +90,17 @@ An undecided piece stays undecided. A certified piece stays certified, perhaps w
 ## The evidence
 
 Splits, comparisons, catalogues and tallies are plain data, whose fields are all public. To save one,
-write out its fields, with `to_rows` for each matrix. `Matrix.from_rows` and `Representation.new` rebuild
-them. No check searches, or uses random numbers.
+write out its fields. `Representation.new` rebuilds a representation from its matrices. No check searches,
+and no check's answer depends on random numbers.
+
+To save a matrix, write out its `field`, its `columns` and `to_rows()`. **The rows alone aren't enough:**
+an empty list can't tell a width, so `from_rows` would turn a matrix with no rows, such as
+`found.subspace(0)`, into a 0 by 0 one. This works for every shape:
+
+```stet
+(field, columns, rows) = (matrix.field, matrix.columns, matrix.to_rows())
+rebuilt = if rows.is_empty() { Matrix.zero(field, 0, columns) } else { Matrix.from_rows(field, rows) }
+```
 
 A certificate is plain data for Norton's test: how to build one combination of the matrices, a
 polynomial, and two vectors. The top of src/certificate.stet says why that's a proof, and is enough

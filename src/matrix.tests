@@ -47,8 +47,8 @@ test "rows of different lengths are refused" {
 
 // This is what README.md says to do.
 fn saved_and_rebuilt(matrix: Matrix) -> Matrix {
-  (field, rows) = (matrix.field, matrix.to_rows())
-  Matrix.from_rows(field, rows)
+  (field, columns, rows) = (matrix.field, matrix.columns, matrix.to_rows())
+  if rows.is_empty() { Matrix.zero(field, 0, columns) } else { Matrix.from_rows(field, rows) }
 }
 
 test "a matrix with no rows or no columns can be saved and rebuilt" {

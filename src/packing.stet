@@ -72,7 +72,8 @@ inline fn Matrix.put_numbers(edit self, strip: Size, row: Size, numbers: [Int]) 
   proof band_is_written(shape, old @blocks, @blocks, strip, row, row + 1, @blocks[start..end])
 }
 
-// Makes a matrix of these rows, whose entries are wrapped around the field's prime.
+// Makes a matrix of these rows, whose entries are wrapped around the field's prime. An empty list
+// can't tell a width, so it makes a 0 by 0 matrix. For any other width, use `Matrix.zero`.
 pub fn Matrix.from_rows(field: Field, rows: [List<Int>]) -> Matrix fails RaggedRow {
   claim succeeds == every row in rows { row.size == rows[0].size }
   claim if fails RaggedRow { row } { 0 < row < rows.size and rows[row].size != rows[0].size }
