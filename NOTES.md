@@ -1,10 +1,7 @@
 # Notes
 
 ## Open questions
-- What should picking do when leaving a matrix out makes a certified piece reducible? The ticket says
-  that it stays certified, which rule 5 forbids: a triangle's plane splits under the flip alone. So such
-  a piece comes back undecided, and every other certified piece stays certified. The call could fail
-  instead, but the user would then lose the rest of a true split.
+None.
 
 ## Rules that must always hold
 1. Every sum, product and reduction is exactly what the plain, schoolbook method gives, in any order of
