@@ -25,15 +25,16 @@ fn Matrix.panel(self, strip: Size, top: Size) -> Panel {
   var panel = Panel.among(@field, cells, columns.size, copy first)
   if first.size < most { return panel }
 
-  // Neighboring rows may all be alike, so the next come from all over the strip. Once a sample has
-  // nothing new, few rows do, and one pass finds them all. No answer depends on the samples.
+  // Neighboring rows may all be alike, so the next come from all over the strip. Once a sample
+  // shows that few rows have anything new, one pass finds them all. No answer depends on the
+  // samples.
   var rng = random.new(0)
-  step = (@rows - top) / most
-  while not panel.is_full() and step >= least_step_of_sample {
+  (step, few_rows) = ((@rows - top) / most, 4 * most)
+  while not panel.is_full() and step * most > few_rows {
     sample = List.filled_by(most, at => at * step + rng.below(step))
     chosen = Matrix.of_strip(@field, columns.size, cells_at(@field, cells, sample))
     missed = panel.missed_rows(chosen, 0, 0).map(place => sample[place])
-    if missed.is_empty() { break }
+    if step * missed.size <= few_rows { break }
     panel = Panel.among(@field, cells, columns.size, panel.rows + missed)
   }
 
@@ -45,9 +46,6 @@ fn Matrix.panel(self, strip: Size, top: Size) -> Panel {
     Panel.among(@field, cells, columns.size, panel.rows + missed)
   }
 }
-
-// A shorter strip costs too little to be worth sampling.
-const least_step_of_sample = 4
 
 fn Panel.is_full(self) -> Bool { @pivots.size == @reduced.columns }
 
