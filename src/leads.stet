@@ -43,7 +43,7 @@ fn Leads.start_of(self, group: Size) -> Size {
 // seldom does. A spin costs much less than another orbit, and this stops at the first that's no
 // help.
 pub fn Leads.evener_cut(self, action: Representation, dimension: Size, edit rng: Rng) -> Division? {
-  if @source is not :orbit { return none }
+  if @source is not :orbit or action.dimension < least_for_evener_cuts { return none }
 
   var best: Tower? = none, side = min(dimension, action.dimension - dimension)
   while is_thin(side, action.dimension) {
@@ -57,6 +57,9 @@ pub fn Leads.evener_cut(self, action: Representation, dimension: Size, edit rng:
 
   Division.without_leads((try best).subspace(), :orbit)
 }
+
+// In a smaller space, a few thin cuts cost less than looking for better ones.
+const least_for_evener_cuts = 64
 
 // Returns these groups, with their rows in other coordinates.
 fn Leads.carried_over(
