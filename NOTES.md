@@ -33,7 +33,7 @@ None.
 - `check` accepts an undecided piece whether or not it could be split.
 - A false certificate, or a field or count that doesn't fit, fails a comparison even if a piece is
   undecided. "Same" and "different" are refused for an undecided piece, even with true evidence.
-- A split of dimension 0 has a field but no count of matrices, so only its field can be wrong.
+- A split of dimension 0 has a field but no count of matrices, so it fits a catalogue with any count.
 - Picking, adding and a tally's check look at the basis's and inverse's sizes and fields, after the
   pieces, but not at their entries. Whether the pieces make up the original is for the split's own check.
 - Picking blames the first bad place in the list, before any certificate. A false certificate fails it

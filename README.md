@@ -229,8 +229,10 @@ src/proofs/.
 ### Only tested
 
 - **Reductions.** `echelon_form`, `rank`, `null_space` and `inverse` are compared with a schoolbook
-  version (src/plain.tests) in every field. A wrong one couldn't get a false basis past `check`, but
-  could get a false certificate past it.
+  version (src/plain.tests) in every field, and on tall and wide matrices in several orders. A wrong one
+  couldn't get a false basis past `check`, but could get a false certificate past it.
+- **What a reduction costs.** test/orders.sh times tall and wide matrices against the same rows or columns
+  in another order.
 - **Irreducibility.** Spins are compared with plain ones, and have to stop at subspaces that are hidden
   in large representations. The test of a polynomial is compared with trial division and with Ben-Or's
   method. `Certificate.check` is compared with a second checker (src/plain_check.tests) that shares none
@@ -256,8 +258,9 @@ src/proofs/.
   versions/saved/. Add to that with versions/save.stet before you change the search. No earlier `check`
   is run on today's evidence: the second checker stands in for them.
 - **What a split costs.** src/splitting.tests limits the cost of all the cuts, where many lines are tied
-  to a large piece. test/memory.sh runs splits and checks, of forged evidence too, in the memory that 40
-  of their matrices would take.
+  to a large piece, and for chains of small pieces in several orders. test/chains.sh times a chain against
+  its transposes. test/memory.sh runs splits and checks, of forged evidence too, in the memory that 40 of
+  their matrices would take.
 - **The search succeeds.** The claims would let `split` leave everything undecided. It's tried on
   symmetric, cyclic, dihedral and Mathieu groups, tensor products and random layered matrices.
   test/large.stet checks whole splits with plain arithmetic, in a dimension that you can choose.
@@ -288,6 +291,10 @@ up to three times.
 | Splitting two dense matrices into halves | 4,000 | 32 | 140 | 440 |
 | Splitting a cyclic group's points, in a random basis | 2,000 | 21 | 57 | 170 |
 | Splitting a dihedral group's points, in a random basis | 2,000 | 53 | 78 | 190 |
+
+The order of a tall or wide matrix's rows and columns seldom changes a reduction's time by more than three
+times. A large matrix of very low rank can take about ten times as long if its pivots are far apart. A chain
+of small pieces splits in about three times as long with its smallest piece last as with it first.
 
 A piece whose matrices all commute is slower, since its proof takes about twice the square root of its
 dimension in products. So a cyclic group's 4,019 points, which over GF(13) are a line and one other
