@@ -4,33 +4,8 @@ import ./src/evidence
 import ./src/plain
 import ./src/plain_check { Evidence }
 import ./src/samples
-
-type Small = Int where 1 <= it <= 3
-type Sizes = List<Small> where 1 <= it.size <= 6
-
-// Checks what a decomposition promises about subspaces and blocks, with plain arithmetic too.
-fn expect_true_of(whole: Representation, found: Decomposition) {
-  prime = Int(whole.field.order)
-  basis = found.basis.to_rows()
-  inverse = found.inverse.to_rows()
-  expect found.check(whole) succeeds
-  expect evidence.of(whole, found).is_true()
-  expect found.dimensions().sum() == whole.dimension
-  expect plain.product(prime, basis, inverse) == plain.identity(whole.dimension)
-  for index, generator in samples.rows_of(whole) {
-    form = plain.product(prime, plain.product(prime, basis, generator), inverse)
-    var start = 0
-    for count, piece in found.pieces {
-      end = start + piece.action.dimension
-      block = form[start..end].map(row => row[start..end].list())
-      expect block == piece.action.generators[index].to_rows()
-
-      subspace = found.subspace(count + 1).to_rows()
-      expect plain.rank(prime, subspace + plain.product(prime, subspace, generator)) == end
-      start = end
-    }
-  }
-}
+import ./tests/helpers { Sizes, Small, add_and_check, at_places, expect_true_of, names_in }
+import ./tests/triangle { Slip, catalogue_of_corners, corners_with, regular_triangle, triangle }
 
 // Returns the dimensions of the composition factors, in increasing order.
 fn factors_of(whole: Representation) -> List<Size> {
@@ -150,115 +125,6 @@ test "a seed always gives the same result" {
   expect split(whole, Options { seed: 5 }) != split(whole, Options { seed: 6 })
 }
 
-// Changes one entry, or else the size or the field.
-fn damaged(take matrix: Matrix, edit rng: random.Rng) -> Matrix {
-  (field, rows, columns) = (matrix.field, matrix.rows, matrix.columns)
-  match rng.below(6) {
-    0 => return Matrix.zero(field, rng.below(rows + 2), rng.below(columns + 2))
-    1 => return Matrix.zero(Field.all[rng.below(6)], rows, columns)
-    else => matrix.set(rng.below(rows), rng.below(columns), rng.below(field.order))
-  }
-
-  matrix
-}
-
-fn damage_list(edit entries: List<u8>, edit rng: random.Rng) {
-  match rng.below(4) {
-    0 => entries.truncate(rng.below(entries.size))
-    1 => entries.push(u8(rng.below(3)))
-    2 => entries[rng.below(entries.size)] = u8(rng.below(256))
-    else => entries[rng.below(entries.size)] = u8(rng.below(4))
-  }
-}
-
-fn damage_certificate(edit proof: Certificate, edit rng: random.Rng) {
-  match rng.below(if proof.steps.is_empty() { 3 } else { 6 }) {
-    0 => proof.vector = damaged(proof.vector, edit rng)
-    1 => proof.covector = damaged(proof.covector, edit rng)
-    2 => damage_list(edit proof.polynomial, edit rng)
-    3 => damage_list(edit proof.steps[0].left, edit rng)
-    4 => damage_list(edit proof.steps[0].right, edit rng)
-    else => damage_list(edit proof.steps[proof.steps.size - 1].added, edit rng)
-  }
-}
-
-fn damage(edit found: Decomposition, edit rng: random.Rng) {
-  (index, other) = (rng.below(found.pieces.size), rng.below(found.pieces.size))
-  match rng.below(9) {
-    0 => found.basis = damaged(found.basis, edit rng)
-    1 => found.inverse = damaged(found.inverse, edit rng)
-    2 => found.pieces.swap(index, other)
-    3 => found.pieces.truncate(index)
-    4 => found.pieces[index].verdict = found.pieces[other].verdict
-    5 => {
-      generators = found.pieces[index].action.generators.map(matrix => damaged(matrix, edit rng))
-      found.pieces[index].action = Representation.new(generators) catch _ { return }
-    }
-    else => if edit found.pieces[index].verdict is :irreducible(proof) {
-      damage_certificate(edit proof, edit rng)
-    }
-  }
-}
-
-test "damaged evidence is never crashed on, and is only accepted if it's still true" (
-  field: Field,
-  sizes: Sizes,
-  seed: Int,
-) {
-  var rng = random.new(seed)
-  whole = samples.layered(edit rng, field, sizes, 2)
-  original = split(whole, Options { seed })
-  for _ in 0..30 {
-    var found = copy original
-    damage(edit found, edit rng)
-    found.check(whole) catch flaw {
-      // The second checker takes the shapes for granted.
-      is_well_formed = match flaw {
-        :not_preserved(_, _) | :wrong_block(_, _) => true
-        :bad_certificate(_, gap) => gap is not :malformed
-        :misshapen_piece(_) | :wrong_total | :bad_basis => false
-      }
-
-      expect not (is_well_formed and evidence.of(whole, found).is_true())
-      continue
-    }
-
-    expect evidence.of(whole, found).is_true()
-  }
-}
-
-test "a subspace whose basis is cut short is a failure" {
-  var found = split(samples.symmetric_group(:gf5, 3))
-  found.basis = found.basis.row_range(0, 1)
-  expect found.subspace(2) fails Flaw.bad_basis
-}
-
-test "a damaged split gives just the subspaces whose pieces and rows it still has" (
-  field: Field,
-  sizes: Sizes,
-  seed: Int,
-) {
-  var rng = random.new(seed)
-  original = split(samples.layered(edit rng, field, sizes, 2), Options { seed })
-  for _ in 0..30 {
-    var found = copy original
-    damage(edit found, edit rng)
-    for count in -1..=original.pieces.size {
-      if count < 0 or count > found.pieces.size {
-        expect found.subspace(count) fails NoSuchSubspace { .. }
-        continue
-      }
-
-      rows = found.dimensions()[..count].sum()
-      if rows > found.basis.rows {
-        expect found.subspace(count) fails Flaw.bad_basis
-      } else {
-        expect found.subspace(count).to_rows() == found.basis.to_rows()[..rows]
-      }
-    }
-  }
-}
-
 const saved_by_earlier_versions = embed "versions/saved/"
 
 test "the evidence that earlier versions gave is still accepted" {
@@ -344,22 +210,6 @@ test "a large tensor square splits as the character table says" {
   points = samples.symmetric_group(:gf13, 12)
   square = samples.disguised(edit rng, samples.tensor(points, points))
   expect factors_of(square) == [1, 1, 11, 11, 11, 54, 55]
-}
-
-fn triangle(field: Field) -> Representation { samples.symmetric_group(field, 3) }
-
-// The triangle's flip and turn, as they permute its six symmetries.
-fn regular_triangle(field: Field) -> Representation {
-  samples.permutations(field, [[3, 5, 4, 0, 2, 1], [1, 2, 0, 4, 5, 3]])
-}
-
-fn names_in(known: Catalogue) -> List<Text> { known.kinds.map(kind => kind.name) }
-
-fn add_and_check(edit known: Catalogue, found: Decomposition) -> Tally {
-  counted = known.add(found)
-  expect known.check() succeeds
-  expect counted.check(found, known) succeeds
-  counted
 }
 
 test "names carry over from a triangle's corners to its regular representation" {
@@ -519,111 +369,6 @@ test "a catalogue and a tally can be saved as numbers, rebuilt, and added to" (
   expect evidence.read_tally(field, saved_tally).check(found, rebuilt) succeeds
 }
 
-fn damage_piece(edit piece: Piece, edit rng: random.Rng) {
-  if rng.below(4) == 0 {
-    piece.verdict = :undecided
-  } else if rng.below(2) == 0 {
-    generators = piece.action.generators.map(matrix => damaged(matrix, edit rng))
-    piece.action = Representation.new(generators) catch _ { return }
-  } else if edit piece.verdict is :irreducible(proof) {
-    damage_certificate(edit proof, edit rng)
-  }
-}
-
-fn damage_catalogue(edit known: Catalogue, edit rng: random.Rng) {
-  (index, other) = (rng.below(known.kinds.size), rng.below(known.kinds.size))
-  match rng.below(12) {
-    0 => known.field = Field.all[rng.below(6)]
-    1 => known.matrix_count = rng.below(4)
-    2 => known.kinds.swap(index, other)
-    3 => _ = known.kinds.remove(index)
-    4 => known.kinds[index].name = known.kinds[other].name
-    5 => known.kinds[index].piece = known.kinds[other].piece
-    6 => known.kinds[index] = Kind { ..known.kinds[other], name: known.kinds[index].name }
-    7 if known.kinds[index].traces.size > 0 => damage_list(edit known.kinds[index].traces, edit rng)
-    8 if known.steps.size > 0 => damage_list(edit known.steps[0].left, edit rng)
-    9 => _ = known.steps.pop()
-    else => damage_piece(edit known.kinds[index].piece, edit rng)
-  }
-}
-
-fn damage_tally(edit counted: Tally, edit rng: random.Rng) {
-  (index, other) = (rng.below(counted.matches.size), rng.below(counted.matches.size))
-  kind = rng.below(counted.counts.size)
-  match rng.below(8) {
-    0 => counted.matches.swap(index, other)
-    1 => counted.matches.truncate(index)
-    2 => counted.matches[index] = none
-    3 => counted.counts[kind].count = rng.below(3)
-    4 => counted.undecided.push(UndecidedPiece { index, dimension: 1 })
-    5 => if edit counted.matches[index] is some(matched) {
-      matched.name = counted.counts[kind].name
-    }
-    else => if edit counted.matches[index] is some(matched) {
-      matched.basis = damaged(matched.basis, edit rng)
-    }
-  }
-}
-
-fn passes<E>(call: fn() fails E) -> Bool {
-  call() catch _ { return false }
-  true
-}
-
-test "no call crashes on a damaged catalogue or tally, and no check accepts a false one" (
-  field: Field,
-  sizes: Sizes,
-  seed: Int,
-) {
-  var rng = random.new(seed), true_catalogue = Catalogue.new(field, 2)
-  whole = samples.layered(edit rng, field, sizes, 2)
-  _ = true_catalogue.add(split(samples.disguised(edit rng, whole)))
-  true_split = split(whole)
-  true_tally = true_catalogue.add(true_split)
-  for _ in 0..30 {
-    var known = copy true_catalogue, found = copy true_split, counted = copy true_tally
-    index = rng.below(found.pieces.size)
-    match rng.below(5) {
-      0 => damage_piece(edit found.pieces[index], edit rng)
-      1 => damage_tally(edit counted, edit rng)
-      2 => if rng.below(2) == 0 {
-        found.basis = damaged(found.basis, edit rng)
-      } else {
-        found.inverse = damaged(found.inverse, edit rng)
-      }
-      else => damage_catalogue(edit known, edit rng)
-    }
-
-    if passes(() => known.check()) { expect evidence.plain_catalogue(known).is_true() }
-    if passes(() => counted.check(found, known)) {
-      // The tally names every kind.
-      saved = evidence.plain_catalogue(known)
-      pieces = found.pieces.map(piece => evidence.plain_piece(piece))
-      expect saved.is_true() and evidence.plain_tally(counted).is_true(pieces, saved)
-      expect has_fitting_basis(found)
-    }
-
-    for kind in known.kinds {
-      answer = compare(kind.piece, found.pieces[index]) catch _ { continue }
-      expect answer.check(kind.piece, found.pieces[index]) succeeds
-    }
-
-    before = copy known
-    expect passes(() => { _ = known.add(found) }) or known == before
-  }
-}
-
-fn at_places(whole: Representation, places: [Int]) -> Representation {
-  generators = samples.rows_of(whole)
-  samples.of_rows(whole.field, places.map(place => generators[place]))
-}
-
-fn catalogue_of_corners() -> Catalogue {
-  var known = Catalogue.new(:gf5, 2)
-  expect "{add_and_check(edit known, split(triangle(:gf5)))}" == "1a + 2a"
-  known
-}
-
 test "a split of the turn and the flip fits the catalogue once they're exchanged" {
   var known = catalogue_of_corners()
   given = split(at_places(triangle(:gf5), [1, 0]), Options { seed: each(0..4) })
@@ -755,54 +500,6 @@ test "a certified piece stays certified just when brute force finds its picks ir
       expect (picked.pieces[index].verdict is :irreducible(_)) == is_certified
     }
   }
-}
-
-test "picking never crashes on a damaged split, and fails just on a false certificate or a misfit" (
-  field: Field,
-  sizes: Sizes,
-  seed: Int,
-) {
-  var rng = random.new(seed)
-  original = split(samples.layered(edit rng, field, sizes, 2), Options { seed })
-  for _ in 0..10 {
-    var found = copy original
-    damage(edit found, edit rng)
-    places = List.filled_by(1 + rng.below(3), _ => Int(rng.below(2)))
-    if not found.pieces.all(piece => has_no_false_certificate(piece)) {
-      expect pick(found, places) fails :bad_certificate(_, _)
-    } else if not has_fitting_basis(found) {
-      expect pick(found, places) fails :misfit(_)
-    } else {
-      expect pick(found, places).pieces.all(piece => has_no_false_certificate(piece))
-    }
-  }
-}
-
-fn has_fitting_basis(found: Decomposition) -> Bool {
-  sides = [found.basis.rows, found.basis.columns, found.inverse.rows, found.inverse.columns]
-  fields = found.pieces.map(piece => piece.action.field) + [found.basis.field, found.inverse.field]
-  sides.all(side => side == found.dimensions().sum()) and fields.all(field => field == fields[0])
-}
-
-fn has_no_false_certificate(piece: Piece) -> Bool {
-  :irreducible(proof) = piece.verdict else return true
-  passes(() => proof.check(piece.action))
-}
-
-// Ways to spoil the split of a triangle's corners, whose basis stays 3 by 3.
-type Slip = no_line | two_planes | no_pieces | short_inverse | inverse_modulo_7
-
-fn corners_with(slip: Slip) -> Decomposition {
-  var found = split(triangle(:gf5))
-  match slip {
-    :no_line => found.pieces.retain(piece => piece.action.dimension == 2)
-    :two_planes => found.pieces.append(corners_with(:no_line).pieces)
-    :no_pieces => found.pieces.clear()
-    :short_inverse => found.inverse = found.inverse.row_range(0, 2)
-    :inverse_modulo_7 => found.inverse = Matrix.identity(:gf7, 3)
-  }
-
-  found
 }
 
 test "a split whose pieces don't add up to its basis is neither picked nor added" {
