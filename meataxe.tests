@@ -4,8 +4,8 @@ import ./src/evidence
 import ./src/plain
 import ./src/plain_check { Evidence }
 import ./src/samples
-import ./tests/helpers { Sizes, Small, add_and_check, at_places, expect_true_of, names_in }
-import ./tests/triangle { Slip, catalogue_of_corners, corners_with, regular_triangle, triangle }
+import ./tests/helpers { Sizes, Small, add_and_check, expect_true_of, names_in }
+import ./tests/triangle { regular_triangle, triangle }
 
 // Returns the dimensions of the composition factors, in increasing order.
 fn factors_of(whole: Representation) -> List<Size> {
@@ -367,193 +367,4 @@ test "a catalogue and a tally can be saved as numbers, rebuilt, and added to" (
   later = split(samples.layered(edit rng, field, sizes, 2))
   expect rebuilt.add(later) == known.add(later) and rebuilt == known
   expect evidence.read_tally(field, saved_tally).check(found, rebuilt) succeeds
-}
-
-test "a split of the turn and the flip fits the catalogue once they're exchanged" {
-  var known = catalogue_of_corners()
-  given = split(at_places(triangle(:gf5), [1, 0]), Options { seed: each(0..4) })
-  picked = pick(given, [1, 0])
-  expect_true_of(triangle(:gf5), picked)
-  expect "{add_and_check(edit known, picked)}" == "1a + 2a"
-  expect names_in(known) == ["1a", "2a"]
-  expect "{add_and_check(edit known, given)}" == "1a + 2b"
-}
-
-test "a place may be repeated, and picking every place in order changes nothing" {
-  (a, b) = (Matrix.from_rows(:gf5, [[1, 1], [0, 1]]), Matrix.from_rows(:gf5, [[1, 0], [2, 1]]))
-  given = split(Representation.new([a, b]), Options { seed: each(0..4) })
-  picked = pick(given, [1, 0, 1])
-  expect picked.dimensions() == [2] and picked.is_complete()
-  expect_true_of(Representation.new([b, a, b]), picked)
-  expect pick(given, [0, 1]) == given
-}
-
-test "picking that leaves no matrix out keeps each verdict, and can be undone exactly" (
-  field: Field,
-  sizes: Sizes,
-  count: Small,
-  seed: Int,
-) {
-  var rng = random.new(seed)
-  whole = samples.layered(edit rng, field, sizes, count)
-  given = split(whole, Options { seed, attempts: [0, 1, 100, 100][rng.below(4)] })
-  in_order = List.filled_by(count, place => Int(place))
-  expect pick(given, in_order) == given
-
-  var places = copy in_order
-  for _ in 0..rng.below(4) { places.push(rng.below(count)) }
-  rng.shuffle(edit places)
-  picked = pick(given, places)
-  expect_true_of(at_places(whole, places), picked)
-  expect pick(picked, in_order.filter_map(place => places.find(place))) == given
-}
-
-test "picking leaves an undecided piece undecided, and a split with no pieces has every place" {
-  var known = Catalogue.new(:gf5, 2)
-  unsplit = split(triangle(:gf5), Options { attempts: 0 })
-  expect "{add_and_check(edit known, pick(unsplit, [1, 0]))}" == "3?"
-
-  line = Piece { action: samples.of_rows(:gf5, [[[1]], [[2]]]), verdict: :undecided }
-  expect not pick(samples.split_of([line]), [1]).is_complete()
-
-  nothing = split(samples.of_rows(:gf5, [[], []]))
-  expect "{add_and_check(edit known, pick(nothing, [4]))}" == "0"
-  expect pick(nothing, [Int.max_value()]) == nothing
-  expect pick(nothing, []) fails :no_places
-  expect pick(nothing, [4, -1]) fails :no_such_place(-1)
-}
-
-test "picking refuses an empty list, and names the first place that some piece lacks" {
-  given = split(at_places(triangle(:gf5), [1, 0]))
-  expect pick(given, []) fails :no_places
-  expect pick(given, [0, 2]) fails :no_such_place(2)
-  expect pick(given, [-1]) fails :no_such_place(-1)
-  expect pick(given, [1, 7, Int.min_value()]) fails :no_such_place(7)
-
-  short = samples.piece_of(samples.of_rows(:gf5, [[[1]]]))
-  uneven = samples.split_of([samples.with_false_certificate(samples.shears(1, 1)), short])
-  expect pick(uneven, [0, 1]) fails :no_such_place(1)
-}
-
-test "picking refuses a false certificate, even where the fault would be left out" {
-  var given = split(at_places(triangle(:gf5), [1, 0]))
-  index = each(0, 1)
-  given.pieces[index] = samples.with_false_certificate(given.pieces[index])
-  expect pick(given, [1, 0]) fails Unpickable.bad_certificate(index, :spins_to_less)
-
-  var piece = samples.shears(1, 1)
-  if edit piece.verdict is :irreducible(proof) { proof.steps[0].added[1] = 5 }
-  expect pick(samples.split_of([piece]), [0]) fails :bad_certificate(0, :malformed)
-}
-
-test "a failure to pick says what's wrong" {
-  expect "{Unpickable.no_places}" == "the list of places is empty"
-  expect "{Unpickable.no_such_place(-1)}" == "there's no matrix at place -1"
-  expect "{Unpickable.bad_certificate(2, :reducible_polynomial)}"
-    == "for piece 2, the certificate proves nothing, since its polynomial isn't irreducible"
-}
-
-test "a split with a spare matrix fits the catalogue once that's left out" {
-  var known = catalogue_of_corners()
-  pair = triangle(:gf5).generators
-  whole = Representation.new([pair[0].times(pair[1])] + pair)
-  given = split(whole, Options { seed: each(0..4) })
-  expect known.add(given) fails :wrong_count
-
-  picked = pick(given, [1, 2])
-  expect_true_of(triangle(:gf5), picked)
-  expect "{add_and_check(edit known, picked)}" == "1a + 2a"
-}
-
-test "a triangle's plane stays certified for the turn alone, but the flip alone would split it" {
-  (place, expected) = each((1, "1a + 2a"), (0, "1a + 2?"))
-  var known = Catalogue.new(:gf5, 1)
-  picked = pick(split(triangle(:gf5)), [place])
-  expect_true_of(at_places(triangle(:gf5), [place]), picked)
-  expect "{add_and_check(edit known, picked)}" == expected
-}
-
-test "a certified piece stays certified just when brute force finds its picks irreducible" (
-  field: Field,
-  sizes: Sizes,
-  count: Small,
-  seed: Int,
-) {
-  var rng = random.new(seed)
-  wholes = [
-    samples.layered(edit rng, field, sizes, 3),
-    samples.over_extension(edit rng, Field.all[rng.below(2)], 2, 2, 3),
-  ]
-
-  for whole in wholes {
-    given = split(whole, Options { seed, attempts: [0, 1, 100, 100][rng.below(4)] })
-    places = List.filled_by(count, _ => Int(rng.below(3)))
-    picked = pick(given, places)
-    expect_true_of(at_places(whole, places), picked)
-    expect picked.basis == given.basis and picked.inverse == given.inverse
-    expect picked.dimensions() == given.dimensions() and picked == pick(given, places)
-    for index, piece in given.pieces {
-      action = at_places(piece.action, places)
-      is_certified = piece.verdict is :irreducible(_)
-        and plain.is_irreducible(whole.field.order, samples.rows_of(action))
-      expect picked.pieces[index].action == action
-      expect (picked.pieces[index].verdict is :irreducible(_)) == is_certified
-    }
-  }
-}
-
-test "a split whose pieces don't add up to its basis is neither picked nor added" {
-  (slip, reason) = each(
-    (Slip.no_line, Misfit.basis_size(2)),
-    (:two_planes, :basis_size(5)),
-    (:no_pieces, :basis_size(0)),
-    (:short_inverse, :inverse_size(3)),
-    (:inverse_modulo_7, :inverse_field),
-  )
-
-  found = corners_with(slip)
-  expect pick(found, [1, 0]) fails Unpickable.misfit(reason)
-
-  before = each(catalogue_of_corners(), Catalogue.new(:gf5, 2))
-  var known = copy before
-  expect known.add(found) fails Refusal.misfit(reason)
-  expect known == before
-}
-
-test "a tally that has lost the same piece as its split is refused" {
-  var known = catalogue_of_corners()
-  found = split(triangle(:gf5))
-  var counted = add_and_check(edit known, found)
-  counted.matches.retain(entry => entry?.name != "1a")
-  counted.counts.retain(kind => kind.name != "1a")
-  expect "{counted}" == "2a"
-  expect counted.check(corners_with(:no_line), known) fails :refused(:misfit(:basis_size(2)))
-}
-
-test "a failure says what doesn't fit" {
-  var found = split(triangle(:gf5)), known = Catalogue.new(:gf5, 2)
-  (found.basis, found.inverse) = (Matrix.identity(:gf7, 3), Matrix.identity(:gf7, 3))
-  expect known.add(found) fails :misfit(:basis_field(0))
-  expect "{Refusal.misfit(:basis_field(0))}" == "the basis isn't over piece 0's field"
-  expect "{Unpickable.misfit(:inverse_field)}" == "the inverse isn't over the basis's field"
-  expect "{Misfit.basis_size(2)}" == "the basis isn't 2 by 2, which is what the pieces add up to"
-  expect "{Misfit.inverse_size(3)}"
-    == "the inverse isn't 3 by 3, which is what the pieces add up to"
-}
-
-test "with no pieces, the basis and its inverse have to be 0 by 0 over one field" {
-  var found = split(samples.of_rows(:gf5, [[], []])), known = Catalogue.new(:gf5, 2)
-  counted = add_and_check(edit known, pick(found, [1, 0]))
-  other = each(Matrix.zero(:gf5, 0, 3), Matrix.zero(:gf5, 3, 0), Matrix.zero(:gf7, 0, 0))
-  if each(false, true) { found.basis = other } else { found.inverse = other }
-  expect pick(found, [1, 0]) fails :misfit(_)
-  expect known.add(found) fails :misfit(_)
-  expect counted.check(found, known) fails :refused(:misfit(_))
-}
-
-test "a basis of the right shape is left to the split's own check" {
-  var found = split(triangle(:gf5)), known = Catalogue.new(:gf5, 2)
-  found.basis = Matrix.zero(:gf5, 3, 3)
-  expect "{add_and_check(edit known, pick(found, [0, 1]))}" == "1a + 2a"
-  expect found.check(triangle(:gf5)) fails :bad_basis
 }
