@@ -1,5 +1,5 @@
 // Prints this version's evidence for a few small representations, a line of JSON for each. Before a
-// change to the search, save that in versions/saved/, where meataxe.tests will go on checking it.
+// change to the search, save that in versions/saved/, where tests/splits.tests goes on checking it.
 import json { Json }
 import meataxe { Field, Matrix, Representation }
 import random { Rng }

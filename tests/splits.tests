@@ -1,10 +1,12 @@
+// A split is true, calls a piece irreducible only if it is, and finds the pieces that are known.
 import json
+import meataxe { Field, Matrix, Options, Piece, Representation, split }
 import random
-import ./src/evidence
-import ./src/plain
-import ./src/plain_check { Evidence }
-import ./src/samples
-import ./tests/helpers { Sizes, Small, expect_true_of }
+import /src/evidence
+import /src/plain
+import /src/plain_check { Evidence }
+import /src/samples
+import ./helpers { Sizes, Small, expect_true_of }
 
 // Returns the dimensions of the composition factors, in increasing order.
 fn factors_of(whole: Representation) -> List<Size> {
@@ -13,6 +15,8 @@ fn factors_of(whole: Representation) -> List<Size> {
   expect found.is_complete()
   found.dimensions().sorted()
 }
+
+// Splits and verdicts, against plain arithmetic and brute force.
 
 test "hidden layers are split into pieces that brute force finds irreducible" (
   field: Field,
@@ -57,6 +61,13 @@ test "a search that runs out of attempts says undecided, and is still true" (
     }
   }
 }
+
+test "the zero space has no pieces, and a line needs no search" {
+  expect split(Representation.new([Matrix.zero(:gf3, 0, 0)])).pieces.is_empty()
+  expect split(Representation.new([Matrix.zero(:gf3, 1, 1)]), Options { attempts: 0 }).is_complete()
+}
+
+// Representations whose pieces are known.
 
 test "a symmetric group's points split once more when the prime divides their number" {
   field = each(Field.all)
@@ -113,31 +124,6 @@ test "scalars, zeros and a group of the field's own order split into lines" {
   expect factors_of(samples.cyclic_group(field, order)) == List.filled(order, 1)
 }
 
-test "the zero space has no pieces, and a line needs no search" {
-  expect split(Representation.new([Matrix.zero(:gf3, 0, 0)])).pieces.is_empty()
-  expect split(Representation.new([Matrix.zero(:gf3, 1, 1)]), Options { attempts: 0 }).is_complete()
-}
-
-test "a seed always gives the same result" {
-  whole = samples.symmetric_group(:gf3, 12)
-  expect split(whole, Options { seed: 5 }) == split(whole, Options { seed: 5 })
-  expect split(whole, Options { seed: 5 }) != split(whole, Options { seed: 6 })
-}
-
-const saved_by_earlier_versions = embed "versions/saved/"
-
-test "the evidence that earlier versions gave is still accepted" {
-  for (_, bytes) in saved_by_earlier_versions {
-    lines = (bytes.utf8() else panic("it's JSON")).lines()
-    expect lines.size == 12
-    for line in lines {
-      (whole, found) = evidence.read(json.decode<Evidence>(line))
-      expect_true_of(whole, found)
-      expect found.is_complete() and found.dimensions().sorted() == factors_of(whole)
-    }
-  }
-}
-
 // Over GF(2^20), these are the matrices [[a, 0], [b, a^2]]. Nearly every combination has the same
 // irreducible polynomial on both halves, and only one null vector in a million is in the subspace.
 test "two copies of a piece over a large field are split, even when they're twisted together" {
@@ -158,6 +144,8 @@ test "two copies of a piece over a large field are split, even when they're twis
   found = split(samples.disguised(edit rng, twisted), Options { seed: each(0..8) })
   expect found.dimensions() == [20, 20] and found.is_complete()
 }
+
+// Ones that are large enough for the search to take its shortcuts.
 
 // Returns the dimensions of the pieces of a polygon's corners, under its turns and maybe its flips.
 // The turn's eigenvalues are roots of unity, and a piece has those that the field's order, as an
@@ -185,8 +173,6 @@ fn polygon_factors(prime: Int, corners: Size, has_flips: Bool) -> List<Size> {
   sizes.sorted()
 }
 
-// The next three tests are large enough for the search to take its shortcuts.
-
 test "a polygon's corners split into the many pieces that number theory says" {
   (field, has_flips, corners) = (each(Field.all), each(false, true), 165)
   turn = List.filled_by(corners, corner => (corner + 1) % corners)
@@ -209,4 +195,26 @@ test "a large tensor square splits as the character table says" {
   points = samples.symmetric_group(:gf13, 12)
   square = samples.disguised(edit rng, samples.tensor(points, points))
   expect factors_of(square) == [1, 1, 11, 11, 11, 54, 55]
+}
+
+// Seeds and versions.
+
+test "a seed always gives the same result" {
+  whole = samples.symmetric_group(:gf3, 12)
+  expect split(whole, Options { seed: 5 }) == split(whole, Options { seed: 5 })
+  expect split(whole, Options { seed: 5 }) != split(whole, Options { seed: 6 })
+}
+
+const saved_by_earlier_versions = embed "../versions/saved/"
+
+test "the evidence that earlier versions gave is still accepted" {
+  for (_, bytes) in saved_by_earlier_versions {
+    lines = (bytes.utf8() else panic("it's JSON")).lines()
+    expect lines.size == 12
+    for line in lines {
+      (whole, found) = evidence.read(json.decode<Evidence>(line))
+      expect_true_of(whole, found)
+      expect found.is_complete() and found.dimensions().sorted() == factors_of(whole)
+    }
+  }
 }
