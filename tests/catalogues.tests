@@ -8,8 +8,8 @@ import /src/evidence
 import /src/plain
 import /src/plain_check
 import /src/samples
-import ./helpers { Sizes, Small, add_and_check, names_in }
-import ./triangle { regular_triangle, triangle }
+import ./helpers { Sizes, Small, add_and_check, at_places, failure_of, names_in }
+import ./triangle { catalogue_of_corners, regular_triangle, triangle }
 
 // The names that pieces get.
 
@@ -39,6 +39,20 @@ test "modulo 3, a triangle only has lines" {
   options = Options { seed: each(0..4) }
   expect "{add_and_check(edit known, split(triangle(:gf3), options))}" == "1a^2 + 1b"
   expect "{add_and_check(edit known, split(regular_triangle(:gf3), options))}" == "1a^3 + 1b^3"
+}
+
+test "the quaternion group's plane keeps its name with i and j exchanged, and squares to lines" {
+  var known = Catalogue.new(:gf3, 2)
+  plane = samples.of_rows(:gf3, [[[0, 1], [-1, 0]], [[1, 1], [1, -1]]])
+  expect "{add_and_check(edit known, split(plane))}" == "2a"
+  expect "{add_and_check(edit known, split(samples.tensor(plane, plane)))}" == "1a + 1b + 1c + 1d"
+  expect "{add_and_check(edit known, split(at_places(plane, [1, 0])))}" == "2a"
+}
+
+test "any Int is a seed, and gives the same names" {
+  var known = catalogue_of_corners()
+  found = split(triangle(:gf5), Options { seed: each(Int.min_value(), -1, Int.max_value()) })
+  expect "{add_and_check(edit known, found)}" == "1a + 2a"
 }
 
 test "a cycle of 511 points has more kinds of one dimension than there are letters" {
@@ -172,4 +186,36 @@ test "a split that's refused leaves the catalogue as it was" {
   expect known.add(samples.split_of([p, forged])) fails :bad_certificate(1, :spins_to_less)
   expect known.add(samples.split_of([p, empty])) fails :empty_piece(1)
   expect known == before and names_in(known) == ["1a", "1b", "2a"]
+}
+
+test "a comparison and a catalogue each say that a field or a count of matrices is wrong" {
+  var known = catalogue_of_corners()
+  piece = split(triangle(:gf5)).pieces[each(0, 1)]
+
+  modulo_3 = split(samples.of_rows(:gf3, [[[1]], [[1]]]))
+  expect failure_of(() => compare(piece, modulo_3.pieces[0]))
+    == "the pieces are over different fields"
+  expect failure_of(() => known.add(modulo_3)) == "the split isn't over the catalogue's field"
+
+  one_matrix = split(samples.of_rows(:gf5, [[[1]]]))
+  expect failure_of(() => compare(piece, one_matrix.pieces[0]))
+    == "the pieces have different counts of matrices"
+  expect failure_of(() => known.add(one_matrix))
+    == "the split doesn't have the catalogue's count of matrices"
+}
+
+test "a split of dimension 0 fits any count of matrices, but only its own field" {
+  nothing = split(samples.of_rows(:gf5, [[]]))
+  var known = Catalogue.new(:gf5, 3), modulo_7 = Catalogue.new(:gf7, 1)
+  expect "{add_and_check(edit known, nothing)}" == "0"
+  expect modulo_7.add(nothing) fails :wrong_field
+}
+
+test "a catalogue that has skipped a name refuses a split, and stays as it was" {
+  var known = catalogue_of_corners()
+  known.kinds[1].name = "2b"
+  before = copy known
+  expect failure_of(() => known.add(split(triangle(:gf5))))
+    == "in the catalogue, kind 1 doesn't have its dimension's next name"
+  expect known == before
 }

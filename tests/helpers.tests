@@ -44,3 +44,9 @@ pub fn at_places(whole: Representation, places: [Int]) -> Representation {
   generators = samples.rows_of(whole)
   samples.of_rows(whole.field, places.map(place => generators[place]))
 }
+
+// Returns the text of the failure that a call has to end in.
+pub fn failure_of<T, E: Shown>(call: fn() -> T fails E) -> Text {
+  _ = call() catch failure { return "{failure}" }
+  panic("it didn't fail")
+}

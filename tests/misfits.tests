@@ -2,7 +2,7 @@
 // check.
 import meataxe { Catalogue, Matrix, Misfit, Refusal, Unpickable, pick, split }
 import /src/samples
-import ./helpers { add_and_check }
+import ./helpers { add_and_check, failure_of }
 import ./triangle { Slip, catalogue_of_corners, corners_with, triangle }
 
 test "a split whose pieces don't add up to its basis is neither picked nor added" {
@@ -48,6 +48,13 @@ test "a basis of the right shape is left to the split's own check" {
   found.basis = Matrix.zero(:gf5, 3, 3)
   expect "{add_and_check(edit known, pick(found, [0, 1]))}" == "1a + 2a"
   expect found.check(triangle(:gf5)) fails :bad_basis
+}
+
+test "a false certificate is blamed before a basis that doesn't fit" {
+  var found = corners_with(:no_line), known = catalogue_of_corners()
+  found.pieces[0] = samples.with_false_certificate(found.pieces[0])
+  expect failure_of(() => known.add(found))
+    == "for piece 0, the certificate proves nothing, since one of its vectors doesn't spin to the whole space"
 }
 
 test "a failure says what doesn't fit" {

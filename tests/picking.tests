@@ -85,6 +85,17 @@ test "a triangle's plane stays certified for the turn alone, but the flip alone 
   expect "{add_and_check(edit known, picked)}" == expected
 }
 
+test "a piece that picking left undecided can be split and added" {
+  var known = Catalogue.new(:gf5, 1)
+  picked = pick(split(triangle(:gf5)), [0])
+  expect "{add_and_check(edit known, picked)}" == "1a + 2?"
+
+  plane = picked.pieces.first_where(piece => piece.verdict is :undecided) else panic("there's one")
+  expect "{add_and_check(edit known, split(plane.action))}" == "1a + 1b"
+  expect known.get("1a")?.piece.action == samples.of_rows(:gf5, [[[1]]])
+  expect known.get("1b")?.piece.action == samples.of_rows(:gf5, [[[4]]])
+}
+
 test "a certified piece stays certified just when brute force finds its picks irreducible" (
   field: Field,
   sizes: Sizes,

@@ -6,7 +6,8 @@ import /src/evidence
 import /src/plain
 import /src/plain_check { Evidence }
 import /src/samples
-import ./helpers { Sizes, Small, expect_true_of }
+import ./helpers { Sizes, Small, expect_true_of, failure_of }
+import ./triangle { triangle }
 
 // Returns the dimensions of the composition factors, in increasing order.
 fn factors_of(whole: Representation) -> List<Size> {
@@ -65,6 +66,12 @@ test "a search that runs out of attempts says undecided, and is still true" (
 test "the zero space has no pieces, and a line needs no search" {
   expect split(Representation.new([Matrix.zero(:gf3, 0, 0)])).pieces.is_empty()
   expect split(Representation.new([Matrix.zero(:gf3, 1, 1)]), Options { attempts: 0 }).is_complete()
+}
+
+test "there's no subspace of a negative count of pieces, or of more than there are" {
+  found = split(triangle(:gf5))
+  expect failure_of(() => found.subspace(3)) == "there's no subspace of 3 pieces"
+  expect failure_of(() => found.subspace(-1)) == "there's no subspace of -1 pieces"
 }
 
 // Representations whose pieces are known.
