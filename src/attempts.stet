@@ -4,6 +4,7 @@ import random { Rng }
 import ./eigenvectors
 import ./leads { Leads }
 import ./orbits { NullVectors }
+import ./remedies { History }
 import ./representation { Representation }
 import ./word { Word, random_step, random_sum }
 
@@ -26,25 +27,14 @@ const most_for_cheap_orbits = 64
 // Below this dimension a product costs too little to do without, and it makes a better combination.
 const least_for_sums = 150
 
-// Eigenvectors only nibble at some representations, such as a cyclic group's.
-table quick_attempts_after(thin_cuts: Size) -> Int {
-  0    => 6
-  1    => 2
-  else => 0
-}
-
-// Orbits only nibble at others: they have one vector from all the copies of a piece, where a null
-// space has every copy. So once orbits have made a thin cut too, the two take turns.
-fn is_turn_of_null_space(thin_cuts: Size) -> Bool { thin_cuts >= 3 and thin_cuts % 2 == 1 }
-
 // The last of the `total` attempts is never a quick one.
-internal fn Attempts.new(action: Representation, inherited: Leads, total: Size) -> Attempts {
+internal fn Attempts.new(action: Representation, history: History, total: Size) -> Attempts {
   claim result.word.is_of(action)
 
-  wants_orbit = inherited.source is :orbit or action.dimension <= most_for_cheap_orbits
-  quick = if wants_orbit { 0 } else { min(quick_attempts_after(inherited.thin_cuts), total - 1) }
-  wants_sum = inherited.source is :sum and action.dimension >= least_for_sums and quick > 0
-  wants_null_space = is_turn_of_null_space(inherited.thin_cuts)
+  are_orbits_cheap = action.dimension <= most_for_cheap_orbits
+  quick = if are_orbits_cheap { 0 } else { min(history.quick_attempts(), total - 1) }
+  wants_sum = history.source is :sum and action.dimension >= least_for_sums and quick > 0
+  wants_null_space = history.is_turn_of_null_space()
   Attempts { word: Word(action), quick, wants_sum, looks_random: wants_sum, wants_null_space }
 }
 
@@ -68,7 +58,7 @@ internal fn Attempts.next(edit self, action: Representation, edit rng: Rng) -> N
     found = orbits.from_orbit(@word.element, edit rng)
     if not @wants_null_space { return found }
     null_space = found.factor.at(@word.element).null_space()
-    return NullVectors { factor: found.factor, leads: Leads.one_by_one(null_space) }
+    return NullVectors { factor: found.factor, leads: Leads.one_by_one(null_space), source: :word }
   }
 
   // In a larger field, each eigenvalue only reaches a few kinds of piece.
@@ -87,7 +77,7 @@ internal fn Attempts.next(edit self, action: Representation, edit rng: Rng) -> N
 
   if not is_sum { return found }
   @looks_random = found.leads.rows.rows <= 3
-  if @looks_random { found.leads.source = :sum }
+  if @looks_random { found.source = :sum }
 
   // For g + h, a huge null space only says that g / h has a small order.
   if 16 * found.leads.rows.rows > action.dimension { none } else { found }

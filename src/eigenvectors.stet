@@ -32,7 +32,11 @@ fn gathered(element: Matrix, take spaces: List<Eigenspace>) -> NullVectors? {
   value = try spaces.first()?.value
   var rows = Matrix.zero(element.field, 0, element.rows)
   for space in take spaces { rows.append(space.basis) }
-  NullVectors { factor: linear_factor(element, value), leads: Leads.one_by_one(rows) }
+  NullVectors {
+    factor: linear_factor(element, value),
+    leads: Leads.one_by_one(rows),
+    source: :word,
+  }
 }
 
 fn one_at_a_time(element: Matrix) -> NullVectors? {

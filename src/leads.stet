@@ -9,7 +9,7 @@ import ./subspace { Subspace }
 import ./tower { Tower }
 
 // Where leads come from, cheapest first: the eigenvectors of a sum of the generators, those of a
-// longer word, or an orbit. What a piece called for, its parts are likely to.
+// longer word, or an orbit.
 pub type Source = sum | word | orbit
 
 // The rows come in groups, which are spun in order.
@@ -19,19 +19,12 @@ pub data Leads {
   ends: List<Size>,
   // How many rows to spin first, if that's more than one group.
   first_batch: Size = 0,
-  source: Source = :word,
-  // How many cuts in a row, on the way to this piece, took off only a thin side.
-  thin_cuts: Size = 0,
 }
 
-fn is_thin(side: Int, whole: Size) -> Bool { 8 * side < whole }
+pub fn is_thin(side: Int, whole: Size) -> Bool { 8 * side < whole }
 
 pub fn Leads.one_by_one(take rows: Matrix) -> Leads {
   Leads { ends: List.filled_by(rows.rows, row => row + 1), rows }
-}
-
-pub fn no_leads(action: Representation) -> Leads {
-  Leads { rows: action.no_rows(), ends: [], source: :sum }
 }
 
 fn Leads.start_of(self, group: Size) -> Size {
@@ -42,8 +35,14 @@ fn Leads.start_of(self, group: Size) -> Size {
 // better alone. In a chain of pieces, the first groups may all lie near its ends, but a random one
 // seldom does. A spin costs much less than another orbit, and this stops at the first that's no
 // help.
-pub fn Leads.evener_cut(self, action: Representation, dimension: Size, edit rng: Rng) -> Division? {
-  if @source is not :orbit or action.dimension < least_for_evener_cuts { return none }
+pub fn Leads.evener_cut(
+  self,
+  action: Representation,
+  source: Source,
+  dimension: Size,
+  edit rng: Rng,
+) -> Division? {
+  if source is not :orbit or action.dimension < least_for_evener_cuts { return none }
 
   var best: Tower? = none, side = min(dimension, action.dimension - dimension)
   while is_thin(side, action.dimension) {
@@ -55,7 +54,7 @@ pub fn Leads.evener_cut(self, action: Representation, dimension: Size, edit rng:
     (best, side) = (span, smaller)
   }
 
-  Division.without_leads((try best).subspace(), :orbit)
+  Division { span: (try best).subspace(), source }
 }
 
 // In a smaller space, a few thin cuts cost less than looking for better ones.
@@ -143,25 +142,19 @@ fn Growth.rows_to_gain(self, dimension: Size) -> Size {
   dimension * @leads.start_of(@used) / @dimension()
 }
 
-// A preserved subspace, with leads for the action on it and for the action on the quotient.
-pub data Division { span: Subspace, inside: Leads, outside: Leads }
-
-pub fn Division.without_leads(take span: Subspace, source: Source) -> Division {
-  inside = Leads { rows: Matrix.zero(span.images.field, 0, span.dimension()), ends: [], source }
-  outside = Leads { rows: Matrix.zero(span.images.field, 0, span.free.size), ends: [], source }
-  Division { span, inside, outside }
-}
-
-// Notes how many thin cuts came just before this one.
-pub fn Division.after(take self, thin_cuts: Size) -> Division {
-  if is_thin(@span.dimension(), @span.width()) { @outside.thin_cuts = thin_cuts + 1 }
-  if is_thin(@span.free.size, @span.width()) { @inside.thin_cuts = thin_cuts + 1 }
-  self
+// A preserved subspace, and what its two sides' searches should start from.
+pub data Division {
+  span: Subspace,
+  source: Source,
+  // Any leads for the action on the subspace, and for the action on the quotient.
+  inside: Leads? = none,
+  outside: Leads? = none,
 }
 
 pub fn Growth.subspace(take self) -> Subspace { (take @span).subspace() }
 
-pub fn Growth.division(take self) -> Division {
+// `source` is where the leads came from.
+pub fn Growth.division(take self, source: Source) -> Division {
   require @dimension() > 0
 
   inner_batch = @rows_to_gain(@dimension() / 2)
@@ -169,17 +162,11 @@ pub fn Growth.division(take self) -> Division {
   span = (take @span).subspace()
 
   // The last group that was used, and those that blocked, would only spin to too much again.
-  var inside = @leads.carried_over(0, @used - 1, inner_batch, rows => rows.columns_at(span.pivots))
+  inside = @leads.carried_over(0, @used - 1, inner_batch, rows => rows.columns_at(span.pivots))
   end = if @is_blocked { @used } else { @leads.ends.size }
-  var outside = @leads.carried_over(@used, end, outer_batch, rows => span.project(rows))
+  outside = @leads.carried_over(@used, end, outer_batch, rows => span.project(rows))
 
   // If one row did it all, an eigenvector would have done as well.
-  inside.source = if @leads.source is :orbit and @leads.start_of(@used) == 1 {
-    :word
-  } else {
-    @leads.source
-  }
-
-  outside.source = inside.source
-  Division { span, inside, outside }
+  is_from_one_row = source is :orbit and @leads.start_of(@used) == 1
+  Division { span, source: if is_from_one_row { :word } else { source }, inside, outside }
 }

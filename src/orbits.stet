@@ -4,13 +4,13 @@
 // v * (m / f)(A) to zero, and that vector is a combination of the orbit's rows.
 import random { Rng }
 import ./field { Field }
-import ./leads { Leads }
+import ./leads { Leads, Source }
 import ./matrix { Matrix }
 import ./polynomial { Polynomial }
 import ./subspace { Subspace }
 
 // An irreducible polynomial, whose value at the element sends the first group of leads to zero.
-pub data NullVectors { factor: Polynomial, leads: Leads }
+pub data NullVectors { factor: Polynomial, leads: Leads, source: Source }
 
 // An orbit's rows, as far as they're independent, and the polynomial that gives the next.
 type Orbit { rows: Matrix, relation: Polynomial }
@@ -93,6 +93,7 @@ fn Orbit.null_vectors(self) -> NullVectors {
 
   NullVectors {
     factor: factors[0],
-    leads: Leads { rows: weights.times(@rows), ends, source: :orbit },
+    leads: Leads { rows: weights.times(@rows), ends },
+    source: :orbit,
   }
 }

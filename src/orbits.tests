@@ -28,7 +28,7 @@ test "the first group of leads is sent to zero, and each group ends a preserved 
   var rng = random.new(seed)
   prime = Int(field.order)
   element = plain.random_rows(edit rng, prime, size, size)
-  NullVectors { factor, leads } = from_orbit(Matrix.from_rows(field, element), edit rng)
+  NullVectors { factor, leads, .. } = from_orbit(Matrix.from_rows(field, element), edit rng)
   rows = leads.rows.to_rows()
   singular = factor.at(Matrix.from_rows(field, element)).to_rows()
   expect factor.is_irreducible() and leads.ends[0] == factor.degree()

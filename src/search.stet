@@ -2,20 +2,24 @@
 import random { Rng }
 import ./attempts { Attempts }
 import ./certificate { Certificate, for_a_line, norton_test }
-import ./leads { Division, Growth, Leads, Source, no_leads }
+import ./leads { Division, Growth, Leads, Source }
 import ./matrix { Matrix }
 import ./orbits { NullVectors }
+import ./remedies { History }
 import ./representation { Representation }
 import ./tower { Tower }
-import ./word { Word, random_step, random_sum }
+import ./word { Word, random_step }
 
 // A subspace that's found is neither zero nor the whole space.
 internal type Finding = subspace(Division) | proof(Certificate)
 
+// What a piece inherits from the cut that made it. The default is for one that no cut made.
+internal data Hints { leads: Leads? = none, history: History = History {} }
+
 // Returns none if that many random combinations settle nothing.
 internal fn search(
   action: Representation,
-  take inherited: Leads,
+  take hints: Hints,
   most_attempts: Size,
   edit rng: Rng,
 ) -> Finding? {
@@ -23,16 +27,15 @@ internal fn search(
 
   if action.dimension == 1 { return :proof(for_a_line(action)) }
 
-  thin_cuts = inherited.thin_cuts
-  var attempts = Attempts(action, inherited, most_attempts)
-  if by_leads(action, inherited) is some(division) { return :subspace(division.after(thin_cuts)) }
+  Hints { leads, history } = take hints
+  if by_leads(action, leads, history.source) is some(division) { return :subspace(division) }
+
+  var attempts = Attempts(action, history, most_attempts)
   for attempt in 0..most_attempts {
     found = attempts.next(action, edit rng) else continue
-    match follow(action, attempts.word, found, attempt >= attempts_before_commutators, edit rng) {
-      some(:proof(certificate)) => return :proof(certificate)
-      some(:subspace(division)) => return :subspace(division.after(thin_cuts))
-      none => {}
-    }
+    uses_commutator = attempt >= attempts_before_commutators
+    finding = follow(action, attempts.word, found, uses_commutator, edit rng)
+    if finding is not none { return finding }
   }
 
   none
@@ -45,7 +48,7 @@ internal fn certify(action: Representation, first_attempts: Size = 100) -> Certi
 
   var rng = random.new(0), attempts = first_attempts
   loop {
-    match search(action, no_leads(action), attempts, edit rng) {
+    match search(action, Hints {}, attempts, edit rng) {
       some(:proof(certificate)) => return certificate
       some(:subspace(_)) => return none
       none => attempts *= 2
@@ -53,10 +56,10 @@ internal fn certify(action: Representation, first_attempts: Size = 100) -> Certi
   }
 }
 
-fn by_leads(action: Representation, take leads: Leads) -> Division? {
-  var growth = Growth(leads)
+fn by_leads(action: Representation, take leads: Leads?, source: Source) -> Division? {
+  var growth = Growth(try leads)
   growth.grow(action)
-  if growth.dimension() > 0 { growth.division() } else { none }
+  if growth.dimension() > 0 { growth.division(source) } else { none }
 }
 
 fn follow(
@@ -69,20 +72,20 @@ fn follow(
   proved require word.is_of(action)
   claim if result is some(:proof(certificate)) { certificate.is_accepted_for(action) }
 
-  NullVectors { factor, leads } = take found
+  NullVectors { factor, leads, source } = take found
   vector = leads.rows.row_range(0, 1)
   match norton_test(action, word, factor.coefficients, vector) {
     :proof(certificate) => :proof(certificate)
-    :subspace(span) => :subspace(enlarged(action, span, leads, edit rng))
+    :subspace(span) => :subspace(enlarged(action, span, leads, source, edit rng))
     :dual_subspace(span, covectors) => {
-      division = annihilated(action, span, covectors, leads.source)
-      :subspace(leads.evener_cut(action, division.span.dimension(), edit rng) else division)
+      division = annihilated(action, span, covectors, source)
+      :subspace(leads.evener_cut(action, source, division.span.dimension(), edit rng) else division)
     }
     :nothing if uses_commutator => {
       other = random_step(action, edit rng).apply(action, word.element)
       span = action.spin(commutator_seed(vector, word.element, other, factor.at(word.element)))
       if span.dimension() == 0 or span.is_everything() { return none }
-      :subspace(Division.without_leads(span.subspace(), :orbit))
+      :subspace(Division { span: span.subspace(), source: :orbit })
     }
     :nothing => none
   }
@@ -92,20 +95,22 @@ fn enlarged(
   action: Representation,
   take span: Tower,
   take leads: Leads,
+  source: Source,
   edit rng: Rng,
 ) -> Division {
-  are_from_orbit = leads.source is :orbit
   var growth = Growth.started(leads, span)
   growth.grow(action)
   if growth.is_finished() {
-    if growth.leads.evener_cut(action, growth.dimension(), edit rng) is some(cut) { return cut }
-  } else if are_from_orbit {
+    if growth.leads.evener_cut(action, source, growth.dimension(), edit rng) is some(cut) {
+      return cut
+    }
+  } else if source is :orbit {
     // Even a random vector spun to little, so any vectors will do.
     growth.add(Leads.one_by_one(Matrix.identity(action.field, action.dimension)))
     growth.grow(action)
   }
 
-  growth.division()
+  growth.division(source)
 }
 
 // Grows a subspace that the transposes preserve, and divides the space by its annihilator.
@@ -118,7 +123,7 @@ fn annihilated(
   has_more = covectors.rows > 1
   var growth = Growth.started(Leads.one_by_one(covectors), span)
   if has_more { growth.grow(action.transposed()) }
-  Division.without_leads(growth.subspace().annihilator(), source)
+  Division { span: growth.subspace().annihilator(), source }
 }
 
 // Commutators about double an attempt's cost, and few searches last long enough to need them.

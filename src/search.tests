@@ -1,6 +1,5 @@
 import random
 import ./field { Field }
-import ./leads { no_leads }
 import ./samples
 import ./plain
 
@@ -13,7 +12,7 @@ test "a long run of lines is cut into large parts, and not a line at a time" {
   })
 
   action = samples.disguised(edit rng, Representation.new([generator]))
-  expect search(action, no_leads(action), 100, edit rng) is some(:subspace(found))
+  expect search(action, Hints {}, 100, edit rng) is some(:subspace(found))
     and 16 <= found.span.dimension() <= 32
 }
 
@@ -26,7 +25,7 @@ test "certifying outlasts its first attempts, on every pair of 2 by 2 matrices o
     expect (certify(action, first_attempts: 1) is not none) == plain.is_irreducible(2, generators)
 
     var rng = random.new(0)
-    if search(action, no_leads(action), 1, edit rng) is none { restarts += 1 }
+    if search(action, Hints {}, 1, edit rng) is none { restarts += 1 }
   }
 
   expect restarts > 0

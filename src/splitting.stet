@@ -2,10 +2,10 @@
 import parallel
 import random
 import ./decomposition { Decomposition, Piece, Verdict, are_certified }
-import ./leads { Division, Leads, no_leads }
+import ./leads { Division }
 import ./matrix { Matrix }
 import ./representation { Representation }
-import ./search { search }
+import ./search { Hints, search }
 import ./selection { Selection }
 import ./subspace { Subspace }
 
@@ -18,7 +18,7 @@ pub data Options {
 
 // A piece that hasn't been searched yet. It has its own seed, so that it doesn't matter which core
 // gets to it, or when.
-type Layer { action: Representation, leads: Leads, options: Options }
+type Layer { action: Representation, hints: Hints, options: Options }
 
 // A preserved subspace, the action on it, and the action on the quotient.
 type Cut { span: Subspace, inside: Layer, outside: Layer }
@@ -34,7 +34,7 @@ pub fn propose(whole: Representation, options: Options) -> Decomposition {
     return Decomposition { basis: empty, inverse: empty, pieces: [] }
   }
 
-  match examine(whole, no_leads(whole), options) {
+  match examine(whole, Hints {}, options) {
     :whole(verdict) => one_piece(whole, verdict)
     :cut(cut) => cut.finish()
   }
@@ -43,7 +43,7 @@ pub fn propose(whole: Representation, options: Options) -> Decomposition {
 fn Layer.finish(take self) -> Decomposition {
   claim are_certified(result.pieces)
 
-  match examine(@action, take @leads, @options) {
+  match examine(@action, take @hints, @options) {
     :whole(verdict) => one_piece(@action, verdict)
     :cut(cut) => {
       // A long chain of cuts mustn't keep every layer's matrices.
@@ -53,24 +53,28 @@ fn Layer.finish(take self) -> Decomposition {
   }
 }
 
-fn examine(action: Representation, take inherited: Leads, options: Options) -> Outcome {
+fn examine(action: Representation, take hints: Hints, options: Options) -> Outcome {
   claim if result is :whole(:irreducible(certificate)) { certificate.is_accepted_for(action) }
 
   var rng = random.new(options.seed)
-  match search(action, inherited, options.attempts, edit rng) {
+  (history, size) = (hints.history, action.dimension)
+  match search(action, hints, options.attempts, edit rng) {
     none => :whole(:undecided)
     some(:proof(certificate)) => :whole(:irreducible(certificate))
     some(:subspace(division)) => {
-      Division { span, inside, outside } = take division
+      Division { span, source, inside, outside } = take division
       :cut(Cut {
         inside: Layer {
           action: action.restricted_to(span),
-          leads: inside,
+          hints: Hints { leads: inside, history: history.after_cut(source, span.free.size, size) },
           options: options.reseeded(edit rng),
         },
         outside: Layer {
           action: action.quotient_by(span),
-          leads: outside,
+          hints: Hints {
+            leads: outside,
+            history: history.after_cut(source, span.dimension(), size),
+          },
           options: options.reseeded(edit rng),
         },
         span,

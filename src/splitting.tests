@@ -4,12 +4,12 @@ import ./samples { Kind, Part }
 // Returns what all of a split's cuts cost, where the first costs 1. Halving each time makes that
 // 4 / 3, and taking off a line at a time makes it a quarter of the dimension.
 fn cost_of_cuts(whole: Representation) -> Int {
-  first = Layer { action: whole, leads: no_leads(whole), options: Options {} }
+  first = Layer { action: whole, hints: Hints {}, options: Options {} }
   first.cost() / whole.dimension.pow(3)
 }
 
 fn Layer.cost(self) -> Int {
-  :cut(cut) = examine(@action, @leads, @options) else return 0
+  :cut(cut) = examine(@action, @hints, @options) else return 0
   @action.dimension.pow(3) + cut.inside.cost() + cut.outside.cost()
 }
 
