@@ -1,8 +1,7 @@
 // Vectors that are likely to lie in preserved subspaces, and the growing of a subspace from them.
 //
-// A cut costs about the same however little comes off, so with many pieces it pays to cut near the
-// middle. Leads are costly to find, so both sides of a cut inherit them.
-import random { Rng }
+// More leads make a more even cut (see remedies.stet). They're costly to find, so both sides of a
+// cut inherit them.
 import ./matrix { Matrix }
 import ./representation { Representation }
 import ./subspace { Subspace }
@@ -31,34 +30,11 @@ fn Leads.start_of(self, group: Size) -> Size {
   if group == 0 { 0 } else { @ends[group - 1] }
 }
 
-// Returns none unless a cut of this dimension is thin, and a random group of an orbit's leads does
-// better alone. In a chain of pieces, the first groups may all lie near its ends, but a random one
-// seldom does. A spin costs much less than another orbit, and this stops at the first that's no
-// help.
-pub fn Leads.evener_cut(
-  self,
-  action: Representation,
-  source: Source,
-  dimension: Size,
-  edit rng: Rng,
-) -> Division? {
-  if source is not :orbit or action.dimension < least_for_evener_cuts { return none }
-
-  var best: Tower? = none, side = min(dimension, action.dimension - dimension)
-  while is_thin(side, action.dimension) {
-    row = rng.below(@rows.rows)
-    group = @ends.partition_point(end => end <= row)
-    span = action.spin(@rows.row_range(@start_of(group), @ends[group]))
-    smaller = min(span.dimension(), action.dimension - span.dimension())
-    if smaller <= side { break }
-    (best, side) = (span, smaller)
-  }
-
-  Division { span: (try best).subspace(), source }
+// Returns the rows of the group that has this one.
+pub fn Leads.group_with(self, row: Size) -> Matrix {
+  group = @ends.partition_point(end => end <= row)
+  @rows.row_range(@start_of(group), @ends[group])
 }
-
-// In a smaller space, a few thin cuts cost less than looking for better ones.
-const least_for_evener_cuts = 64
 
 // Returns these groups, with their rows in other coordinates.
 fn Leads.carried_over(

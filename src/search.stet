@@ -1,13 +1,17 @@
 // The random search for one preserved subspace, or for a proof that there is none.
+//
+// It first spins any leads that the piece has inherited. Then each attempt takes a combination and
+// some null vectors (attempts.stet), and Norton's test makes those a proof, a subspace or nothing.
+// What's done to keep a cut from being thin, and when, is listed in remedies.stet.
 import random { Rng }
 import ./attempts { Attempts }
 import ./certificate { Certificate, for_a_line, norton_test }
 import ./leads { Division, Growth, Leads, Source }
 import ./matrix { Matrix }
 import ./orbits { NullVectors }
-import ./remedies { History }
+import ./polynomial { Polynomial }
+import ./remedies { Draft, History }
 import ./representation { Representation }
-import ./tower { Tower }
 import ./word { Word, random_step }
 
 // A subspace that's found is neither zero nor the whole space.
@@ -62,6 +66,7 @@ fn by_leads(action: Representation, take leads: Leads?, source: Source) -> Divis
   if growth.dimension() > 0 { growth.division(source) } else { none }
 }
 
+// Runs Norton's test on the first null vector, and makes a cut of any subspace that it shows.
 fn follow(
   action: Representation,
   word: Word,
@@ -74,60 +79,37 @@ fn follow(
 
   NullVectors { factor, leads, source } = take found
   vector = leads.rows.row_range(0, 1)
-  match norton_test(action, word, factor.coefficients, vector) {
-    :proof(certificate) => :proof(certificate)
-    :subspace(span) => :subspace(enlarged(action, span, leads, source, edit rng))
-    :dual_subspace(span, covectors) => {
-      division = annihilated(action, span, covectors, source)
-      :subspace(leads.evener_cut(action, source, division.span.dimension(), edit rng) else division)
-    }
-    :nothing if uses_commutator => {
-      other = random_step(action, edit rng).apply(action, word.element)
-      span = action.spin(commutator_seed(vector, word.element, other, factor.at(word.element)))
-      if span.dimension() == 0 or span.is_everything() { return none }
-      :subspace(Division { span: span.subspace(), source: :orbit })
-    }
-    :nothing => none
-  }
-}
-
-fn enlarged(
-  action: Representation,
-  take span: Tower,
-  take leads: Leads,
-  source: Source,
-  edit rng: Rng,
-) -> Division {
-  var growth = Growth.started(leads, span)
-  growth.grow(action)
-  if growth.is_finished() {
-    if growth.leads.evener_cut(action, source, growth.dimension(), edit rng) is some(cut) {
-      return cut
-    }
-  } else if source is :orbit {
-    // Even a random vector spun to little, so any vectors will do.
-    growth.add(Leads.one_by_one(Matrix.identity(action.field, action.dimension)))
-    growth.grow(action)
+  draft = match norton_test(action, word, factor.coefficients, vector) {
+    :proof(certificate) => return :proof(certificate)
+    :subspace(span) => Draft.from_vectors(action, span, leads)
+    :dual_subspace(span, covectors) => Draft.from_covectors(action, span, covectors, leads)
+    :nothing if uses_commutator =>
+      return :subspace(try by_commutator(action, word.element, factor, vector, edit rng))
+    :nothing => return none
   }
 
-  growth.division(source)
-}
-
-// Grows a subspace that the transposes preserve, and divides the space by its annihilator.
-fn annihilated(
-  action: Representation,
-  take span: Tower,
-  take covectors: Matrix,
-  source: Source,
-) -> Division {
-  has_more = covectors.rows > 1
-  var growth = Growth.started(Leads.one_by_one(covectors), span)
-  if has_more { growth.grow(action.transposed()) }
-  Division { span: growth.subspace().annihilator(), source }
+  :subspace(draft.remedied(action, source, edit rng))
 }
 
 // Commutators about double an attempt's cost, and few searches last long enough to need them.
 const attempts_before_commutators = 6
+
+// The factor's value at the element sends the vector to zero.
+fn by_commutator(
+  action: Representation,
+  element: Matrix,
+  factor: Polynomial,
+  vector: Matrix,
+  edit rng: Rng,
+) -> Division? {
+  other = random_step(action, edit rng).apply(action, element)
+  span = action.spin(commutator_seed(vector, element, other, factor.at(element)))
+  if span.dimension() == 0 or span.is_everything() { return none }
+
+  // The quick attempts are over before commutators start, so the factor came from an orbit.
+  // Where a piece needed that much, its sides may as well go straight to orbits.
+  Division { span: span.subspace(), source: :orbit }
+}
 
 // Where copies of one piece over a large field are twisted together, hardly any null vector lies in
 // a preserved subspace. Ivanyos and Lux showed that its image under a commutator usually does, once
