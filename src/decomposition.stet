@@ -135,9 +135,7 @@ pub fn Decomposition.check(self, whole: Representation) fails Flaw {
 
   check_form(self, whole)
   for index, piece in @pieces {
-    if piece.verdict is :irreducible(certificate) {
-      certificate.check(piece.action) catch gap { fail :bad_certificate(index, gap) }
-    }
+    piece.check_certificate() catch gap { fail :bad_certificate(index, gap) }
   }
 }
 
@@ -338,9 +336,7 @@ pub spec fn Piece.is_sound(self) -> Bool {
 }
 
 pub spec fn are_certified(pieces: [Piece]) -> Bool {
-  every piece in pieces {
-    if piece.verdict is :irreducible(certificate) { certificate.is_accepted_for(piece.action) }
-  }
+  every piece in pieces { piece.is_sound() }
 }
 
 // Says that only the pieces' matrices and verdicts differ, and that no undecided piece is

@@ -59,10 +59,7 @@ fn check_pickable(pieces: [Piece], places: [Int]) fails Unpickable {
 
 fn picked_piece(piece: Piece, places: [Int]) -> Piece {
   claim result.is_picked_from(piece, places)
-  claim if result.verdict is :irreducible(certificate) {
-    certificate.is_accepted_for(result.action)
-  }
-
+  claim result.is_sound()
   claim if piece.is_sound() and is_every_place(places, piece) { result == piece }
 
   action = piece.action.picked(places)
@@ -122,7 +119,7 @@ fn picked_weights(weights: [u8], places: [Int]) -> List<u8> {
 pub spec fn can_pick(pieces: [Piece], places: [Int]) -> Bool {
   places.size > 0
     and (every place in places { have_place(pieces, place) })
-    and every piece in pieces { piece.is_sound() }
+    and are_certified(pieces)
 }
 
 spec fn have_place(pieces: [Piece], place: Int) -> Bool {
