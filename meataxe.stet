@@ -55,7 +55,10 @@ pub fn split(whole: Representation, options: Options = Options {}) -> Decomposit
 
   // The certificates were checked as they were made, which leaves the rest.
   found = splitting.propose(whole, options)
-  decomposition.check_form(found, whole) catch flaw { panic("the search has a bug: {flaw}") }
+  decomposition.check_all_but_certificates(found, whole) catch flaw {
+    panic("the search has a bug: {flaw}")
+  }
+
   proof decomposition.is_checked_in_parts(found, whole)
   found
 }

@@ -196,12 +196,12 @@ pub fn Catalogue.check(self) fails CatalogueFlaw {
     kinds_differ(self, one, other)
   }
 
-  @check_form()
+  @check_well_formed()
   for index in 0..@kinds.size { @check_kind(index) }
 }
 
 // Checks the names, sizes and fields, which takes no arithmetic.
-internal fn Catalogue.check_form(self) fails CatalogueFlaw {
+internal fn Catalogue.check_well_formed(self) fails CatalogueFlaw {
   claim succeeds == @is_well_formed()
 
   if not @steps.all(step => step.fits(@field, @matrix_count)) { fail :malformed_steps }
@@ -236,7 +236,7 @@ internal fn Catalogue.check_form(self) fails CatalogueFlaw {
   }
 }
 
-// Checks one kind's certificate and traces, once the catalogue has passed `check_form`.
+// Checks one kind's certificate and traces, once the catalogue has passed `check_well_formed`.
 internal fn Catalogue.check_kind(self, index: Int) fails CatalogueFlaw {
   claim succeeds == @has_evidence_for(index)
 
@@ -255,7 +255,7 @@ internal fn Catalogue.check_kind(self, index: Int) fails CatalogueFlaw {
 internal fn Catalogue.check_addable(self, found: Decomposition) fails Refusal {
   claim succeeds == @can_take(found)
 
-  @check_form() catch flaw { fail :bad_catalogue(flaw) }
+  @check_well_formed() catch flaw { fail :bad_catalogue(flaw) }
 
   for index, piece in found.pieces {
     if piece.action.field != @field { fail :wrong_field }
@@ -264,7 +264,7 @@ internal fn Catalogue.check_addable(self, found: Decomposition) fails Refusal {
     piece.check_certificate() catch gap { fail :bad_certificate(index, gap) }
   }
 
-  found.check_fit() catch reason { fail :misfit(reason) }
+  found.check_adds_up() catch reason { fail :misfit(reason) }
 
   // A split with no pieces still has a field.
   if found.basis.field != @field { fail :wrong_field }

@@ -16,6 +16,9 @@ pub data Piece { action: Representation, verdict: Verdict }
 // An undecided piece has none, and passes.
 internal fn Piece.check_certificate(self) fails Gap {
   claim succeeds == @is_sound()
+  claim if fails {
+    @verdict is :irreducible(certificate) and certificate.check(@action) fails
+  }
 
   if @verdict is :irreducible(certificate) { certificate.check(@action) }
 }
@@ -64,10 +67,18 @@ Misfit is Shown {
 }
 
 // Checks what can be told of the basis without the original matrices, or any arithmetic.
-internal fn Decomposition.check_fit(self) fails Misfit {
+internal fn Decomposition.check_adds_up(self) fails Misfit {
   claim succeeds == @adds_up()
 
-  size = @pieces.sum(piece => piece.action.dimension)
+  @check_adds_up_to(@pieces.sum(piece => piece.action.dimension))
+}
+
+// This is for a caller that has already added up the pieces' dimensions.
+fn Decomposition.check_adds_up_to(self, size: Int) fails Misfit {
+  proved require size == total(@pieces)
+  claim succeeds == @adds_up()
+  claim never panics
+
   if @basis.rows != size or @basis.columns != size { fail :basis_size(size) }
   if @inverse.rows != size or @inverse.columns != size { fail :inverse_size(size) }
   for index, piece in @pieces {
@@ -133,21 +144,20 @@ pub fn Decomposition.check(self, whole: Representation) fails Flaw {
   // It refuses nothing else.
   claim if @is_well_formed(whole) and @is_true_of(whole) and are_certified(@pieces) { succeeds }
 
-  check_form(self, whole)
+  check_all_but_certificates(self, whole)
   for index, piece in @pieces {
     piece.check_certificate() catch gap { fail :bad_certificate(index, gap) }
   }
 }
 
-// Checks everything but the certificates.
-pub fn check_form(found: Decomposition, whole: Representation) fails Flaw {
+pub fn check_all_but_certificates(found: Decomposition, whole: Representation) fails Flaw {
   claim succeeds == (found.is_well_formed(whole) and found.is_true_of(whole))
 
   // Malformed evidence never gets as far as arithmetic, which might panic on it.
   claim before multiply_to_one(_, _) { found.is_well_formed(whole) }
   claim before check_generator(_, _, _) { found.is_well_formed(whole) }
 
-  check_shapes(found, whole)
+  check_well_formed(found, whole)
   if not multiply_to_one(found.basis, found.inverse) { fail :bad_basis }
 
   for index, generator in whole.generators { check_generator(found, generator, index) }
@@ -174,7 +184,8 @@ fn check_generator(found: Decomposition, generator: Matrix, index: Int) fails Fl
   check_blocks(form, found.pieces, index)
 }
 
-fn check_shapes(found: Decomposition, whole: Representation) fails Flaw {
+// Checks that the split adds up, and has the original's size, field and count of matrices.
+fn check_well_formed(found: Decomposition, whole: Representation) fails Flaw {
   claim succeeds == found.is_well_formed(whole)
   claim never panics
 
@@ -188,10 +199,10 @@ fn check_shapes(found: Decomposition, whole: Representation) fails Flaw {
   }
 
   if remaining != 0 { fail :wrong_total }
+  found.check_adds_up_to(whole.dimension) catch _ { fail :bad_basis }
 
-  (field, size) = (whole.field, whole.dimension)
-  if not found.basis.has_shape(field, size, size) { fail :bad_basis }
-  if not found.inverse.has_shape(field, size, size) { fail :bad_basis }
+  // A split with no pieces still has a field.
+  if found.basis.field != whole.field { fail :bad_basis }
 }
 
 // `form` is the generator with this index, in the new basis.
@@ -315,13 +326,11 @@ spec fn shows_piece(
 
 // Says that every size and field fits, apart from those in certificates.
 pub spec fn Decomposition.is_well_formed(self, whole: Representation) -> Bool {
-  share_out(@pieces, whole)
-    and @basis.has_shape(whole.field, whole.dimension, whole.dimension)
-    and @inverse.has_shape(whole.field, whole.dimension, whole.dimension)
+  share_out(@pieces, whole) and @adds_up() and @basis.field == whole.field
 }
 
 // Says that the basis and its inverse are square, of the pieces' total dimension, and over their
-// field. Unlike `is_well_formed`, it doesn't need the original matrices.
+// field. That's the part of `is_well_formed` that doesn't need the original matrices.
 pub spec fn Decomposition.adds_up(self) -> Bool {
   total(@pieces) == @basis.rows == @basis.columns
     and @inverse.has_shape(@basis.field, @basis.rows, @basis.columns)
@@ -355,7 +364,7 @@ pub spec fn Piece.is_picked_from(self, other: Piece, places: [Int]) -> Bool {
 
 // This is what lets `split` check the certificates and the rest at different times.
 pub proof fn is_checked_in_parts(found: Decomposition, whole: Representation) {
-  require check_form(found, whole) returns _, are_certified(found.pieces)
+  require check_all_but_certificates(found, whole) returns _, are_certified(found.pieces)
   claim found.check(whole) returns _
 
   prove every done in 0..found.pieces.size + 1 {

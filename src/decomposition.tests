@@ -69,6 +69,11 @@ test "a basis that isn't invertible, or doesn't fit, is refused" {
   expect Decomposition { ..by_hand(), inverse: bad }.check(swapping()) fails :bad_basis
 }
 
+test "a split with no pieces needs a basis over the original's field" {
+  (whole, empty) = (samples.of_rows(:gf5, [[]]), Matrix.zero(:gf7, 0, 0))
+  expect Decomposition { basis: empty, inverse: empty, pieces: [] }.check(whole) fails :bad_basis
+}
+
 test "a subspace that only some of the matrices preserve is refused" {
   one = Matrix.identity(:gf5, 2)
   expect Decomposition { ..by_hand(), basis: one, inverse: one }.check(

@@ -30,7 +30,7 @@ pub fn pick(found: Decomposition, places: [Int]) -> Decomposition fails Unpickab
   }
 
   check_pickable(found.pieces, places)
-  found.check_fit() catch reason { fail :misfit(reason) }
+  found.check_adds_up() catch reason { fail :misfit(reason) }
   pieces = found.pieces.map(piece => picked_piece(piece, places))
   Decomposition { basis: found.basis, inverse: found.inverse, pieces }
 }
