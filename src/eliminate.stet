@@ -23,7 +23,7 @@ pub fn Matrix.inverse(self) -> Matrix? {
   // cleared.
   var work = copy self, order = List.filled_by(@rows, row => row), top = 0
   for strip in 0..@strips() {
-    panel = work.panel(strip, top)
+    panel = work.strip_below(strip, top).panel()
     columns = @columns_of(strip)
     if panel.pivots.size < columns.size { return none }
     window = Window { strip: 0, top, bottom: top + columns.size }
@@ -76,7 +76,7 @@ fn Matrix.clear_below(edit self) -> List<Selection> {
   var found = List<Selection>(), top = 0, thin_panels = 0
   for strip in 0..@strips() {
     if block.are_zero(@band(strip, top, @rows)) { continue }
-    panel = @panel(strip, top)
+    panel = @strip_below(strip, top).panel()
     is_thin = panel.pivots.size < word_width(@field)
     if is_thin { thin_panels += 1 }
 
@@ -117,7 +117,7 @@ fn Matrix.clear_strip(edit self, panel: Panel, strip: Size, top: Size) -> Select
 // Clears the pivots of as many strips as one panel has room for, and returns their columns.
 fn Matrix.clear_strips(edit self, first_strip: Size, top: Size) -> Selection {
   pivots = @gathered_pivots(first_strip, top)
-  panel = @part(top, @rows, pivots).panel(0, 0)
+  panel = @part(top, @rows, pivots).as_one_strip().panel()
   solved = panel.reduced.times(@rows_of(panel, first_strip, top))
   @make_room(panel, first_strip, top)
   @clear_by(solved, pivots, first_strip, top)
@@ -142,7 +142,7 @@ fn Matrix.gathered_pivots(self, first_strip: Size, top: Size) -> Selection {
     var rest = @part(top, @rows, @columns_of(strip))
     rest.add_product(weights, rest.rows_at(sources))
     if rest.is_zero() { continue }
-    panel = rest.panel(0, 0)
+    panel = rest.as_one_strip().panel()
     if sources.size + panel.rows.size > 8 * word_width(@field) { break }
 
     found.push(@columns_of(strip).at(panel.pivots))

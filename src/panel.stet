@@ -14,46 +14,86 @@ type Panel {
   reduced: Matrix,
 }
 
+// One of a matrix's strips, from `top` down. Its rows and columns are counted from its own corner.
+type Strip { matrix: read Matrix, index: Size, top: Size }
+
+fn Matrix.strip_below(self, index: Size, top: Size) -> Strip { Strip { matrix: self, index, top } }
+
+// Treats the whole of a narrow matrix as a strip.
+fn Matrix.as_one_strip(self) -> Strip {
+  require @strips() == 1
+
+  @strip_below(0, 0)
+}
+
+fn Strip.rows(self) -> Size { @matrix.rows - @top }
+
+// Returns which of the matrix's columns it has.
+fn Strip.columns(self) -> Selection { @matrix.columns_of(@index) }
+
+fn Strip.width(self) -> Size {
+  min(@matrix.columns_from(@index), 8 * word_width(@matrix.field))
+}
+
+fn Strip.cells(self) -> [Block] { @matrix.band(@index, @top, @matrix.rows) }
+
+fn Strip.columns_at(self, chosen: Selection) -> Matrix {
+  @matrix.part(@top, @matrix.rows, @columns().at(chosen))
+}
+
 // With this many rows to spare, random rows nearly always have all of a strip's pivots.
 const spare_rows = 8
 
-// Returns the panel of a strip's rows from `top` down, which its rows are counted from.
-fn Matrix.panel(self, strip: Size, top: Size) -> Panel {
-  (cells, columns) = (@band(strip, top, @rows), @columns_of(strip))
-  most = columns.size + spare_rows
-  first = first_nonzero_rows(@field, cells, most)
-  var panel = Panel.among(@field, cells, columns.size, copy first)
-  if first.size < most { return panel }
+// Looks for the pivots in the first rows, then in samples, and then in all the rest. It usually
+// stops at the first.
+fn Strip.panel(self) -> Panel {
+  sample_size = @width() + spare_rows
+  first = first_nonzero_rows(@matrix.field, @cells(), sample_size)
+  has_every_row = first.size < sample_size
+  panel = @panel_among(first)
+  if has_every_row { panel } else { @completed(@improved_by_samples(panel, sample_size)) }
+}
 
-  // Neighboring rows may all be alike, so the next come from all over the strip. Once a sample
-  // shows that few rows have anything new, one pass finds them all. No answer depends on the
-  // samples.
+fn Strip.panel_among(self, take rows: List<Int>) -> Panel {
+  Panel.among(@matrix.field, @cells(), @width(), rows)
+}
+
+// Each sample that finds something costs another panel. So once the rows that the panel misses
+// would only fill this many samples, it's cheaper to find them all and make one panel of them.
+const samples_taken_at_once = 4
+
+// Neighboring rows may all be alike, so this adds rows from all over the strip, until a sample
+// shows that few have anything new. No answer depends on the samples.
+fn Strip.improved_by_samples(self, take panel: Panel, sample_size: Size) -> Panel {
   var rng = random.new(0)
-  (step, few_rows) = ((@rows - top) / most, 4 * most)
-  while not panel.is_full() and step * most > few_rows {
-    sample = List.filled_by(most, at => at * step + rng.below(step))
-    chosen = Matrix.of_strip(@field, columns.size, cells_at(@field, cells, sample))
-    missed = panel.missed_rows(chosen, 0, 0).map(place => sample[place])
+
+  // Each row of a sample stands for `step` of the strip's.
+  (step, few_rows) = (@rows() / sample_size, samples_taken_at_once * sample_size)
+  while not panel.is_full() and step * sample_size > few_rows {
+    sample = List.filled_by(sample_size, at => at * step + rng.below(step))
+    chosen = Matrix.of_strip(@matrix.field, @width(), cells_at(@matrix.field, @cells(), sample))
+    missed = chosen.as_one_strip().rows_missed_by(panel).map(place => sample[place])
     if step * missed.size <= few_rows { break }
-    panel = Panel.among(@field, cells, columns.size, panel.rows + missed)
+    panel = @panel_among(panel.rows + missed)
   }
 
+  panel
+}
+
+// Adds every row that the panel misses, which takes a pass over the strip.
+fn Strip.completed(self, take panel: Panel) -> Panel {
   if panel.is_full() { return panel }
-  missed = panel.missed_rows(self, strip, top)
-  if missed.is_empty() {
-    panel
-  } else {
-    Panel.among(@field, cells, columns.size, panel.rows + missed)
-  }
+  missed = @rows_missed_by(panel)
+  if missed.is_empty() { panel } else { @panel_among(panel.rows + missed) }
 }
 
 fn Panel.is_full(self) -> Bool { @pivots.size == @reduced.columns }
 
-// Returns which of a strip's rows, counted from `top`, aren't combinations of the panel's.
-fn Panel.missed_rows(self, matrix: Matrix, strip: Size, top: Size) -> List<Int> {
-  (columns, free) = (matrix.columns_of(strip), @pivots.complement(@reduced.columns))
-  var rest = matrix.part(top, matrix.rows, columns.at(free))
-  rest.add_product(matrix.part(top, matrix.rows, columns.at(@pivots)), @reduced.columns_at(free))
+// Returns the rows that aren't combinations of the panel's.
+fn Strip.rows_missed_by(self, panel: Panel) -> List<Int> {
+  free = panel.pivots.complement(panel.reduced.columns)
+  var rest = @columns_at(free)
+  rest.add_product(@columns_at(panel.pivots), panel.reduced.columns_at(free))
   first_nonzero_rows(rest.field, rest.blocks, rest.rows)
 }
 
