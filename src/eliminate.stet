@@ -84,9 +84,9 @@ fn Matrix.clear_below(edit self) -> List<Selection> {
     is_worth_gathering =
       is_thin and thin_panels > thin_panels_alone and @strips() - strip >= least_strips_to_gather
     pivots = if is_worth_gathering {
-      @clear_strips(strip, top)
+      @clear_gathered(panel, strip, top)
     } else {
-      @clear_strip(panel, strip, top)
+      @clear_panel(panel, strip, top)
     }
 
     found.push(pivots)
@@ -101,7 +101,7 @@ const thin_panels_alone = 2
 const least_strips_to_gather = 24
 
 // Clears the pivots of this strip's panel, and returns their columns.
-fn Matrix.clear_strip(edit self, panel: Panel, strip: Size, top: Size) -> Selection {
+fn Matrix.clear_panel(edit self, panel: Panel, strip: Size, top: Size) -> Selection {
   (pivots, bottom) = (@columns_of(strip).at(panel.pivots), top + panel.pivots.size)
   if strip + 1 < @strips() {
     solved = panel.reduced.columns_at(panel.pivots).times(@rows_of(panel, strip + 1, top))
@@ -114,9 +114,10 @@ fn Matrix.clear_strip(edit self, panel: Panel, strip: Size, top: Size) -> Select
   pivots
 }
 
-// Clears the pivots of as many strips as one panel has room for, and returns their columns.
-fn Matrix.clear_strips(edit self, first_strip: Size, top: Size) -> Selection {
-  pivots = @gathered_pivots(first_strip, top)
+// Gathers the next strips' pivots to go with this one's, clears them all by one panel of just their
+// columns, and returns those.
+fn Matrix.clear_gathered(edit self, first: Panel, first_strip: Size, top: Size) -> Selection {
+  pivots = @gathered_pivots(first, first_strip, top)
   panel = @part(top, @rows, pivots).as_one_strip().panel()
   solved = panel.reduced.times(@rows_of(panel, first_strip, top))
   @make_room(panel, first_strip, top)
@@ -132,13 +133,16 @@ fn Matrix.clear_by(edit self, solved: Matrix, pivots: Selection, strip: Size, to
   @add_product_in(below, @part(bottom, @rows, pivots), solved)
 }
 
-// Returns the pivot columns of the next strips, until there would be more than a strip holds. The
-// matrix stays as it is, and only a copy of each strip is brought up to date.
-fn Matrix.gathered_pivots(self, first_strip: Size, top: Size) -> Selection {
+// Returns the pivot columns of the first strip, whose panel is given, and of the next ones until
+// there would be more than a strip holds. The matrix stays as it is, and only a copy of each strip
+// is brought up to date.
+fn Matrix.gathered_pivots(self, first: Panel, first_strip: Size, top: Size) -> Selection {
   // Clearing the pivots so far would add to each row these weights of the rows that supplied them.
-  var weights = Matrix.zero(@field, @rows - top, 0), sources = Selection.of([])
-  var found = List<Selection>()
-  for strip in first_strip..@strips() {
+  var weights = @strip_below(first_strip, top).weights_to_clear(first)
+  var sources = Selection.of(first.rows)
+  var found: List<Selection> = [@columns_of(first_strip).at(first.pivots)]
+  for strip in first_strip + 1..@strips() {
+    if sources.size == weights.rows { break }
     var rest = @part(top, @rows, @columns_of(strip))
     rest.add_product(weights, rest.rows_at(sources))
     if rest.is_zero() { continue }
@@ -146,14 +150,18 @@ fn Matrix.gathered_pivots(self, first_strip: Size, top: Size) -> Selection {
     if sources.size + panel.rows.size > 8 * word_width(@field) { break }
 
     found.push(@columns_of(strip).at(panel.pivots))
-    new_sources = Selection.of(panel.rows)
-    new_weights = rest.columns_at(panel.pivots).times(panel.reduced.columns_at(panel.pivots))
+    (new_weights, new_sources) =
+      (rest.as_one_strip().weights_to_clear(panel), Selection.of(panel.rows))
     weights.add_product(new_weights, weights.rows_at(new_sources))
     (weights, sources) = (weights.beside(new_weights), Selection.joined([sources, new_sources]))
-    if sources.size == rest.rows { break }
   }
 
   Selection.joined(found)
+}
+
+// Returns how much of each of the panel's rows would clear its pivots from each of the strip's.
+fn Strip.weights_to_clear(self, panel: Panel) -> Matrix {
+  @columns_at(panel.pivots).times(panel.reduced.columns_at(panel.pivots))
 }
 
 fn Matrix.columns_of(self, strip: Size) -> Selection {

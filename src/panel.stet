@@ -49,9 +49,9 @@ const spare_rows = 8
 fn Strip.panel(self) -> Panel {
   sample_size = @width() + spare_rows
   first = first_nonzero_rows(@matrix.field, @cells(), sample_size)
-  has_every_row = first.size < sample_size
+  are_rest_zero = first.size < sample_size
   panel = @panel_among(first)
-  if has_every_row { panel } else { @completed(@improved_by_samples(panel, sample_size)) }
+  if are_rest_zero { panel } else { @completed(@improved_by_samples(panel, sample_size)) }
 }
 
 fn Strip.panel_among(self, take rows: List<Int>) -> Panel {
