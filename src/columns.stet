@@ -146,7 +146,7 @@ CopyColumns is Work {
 
   fn edit_band(self, strip: Size, top: Size, edit cells: [Block], edit _scratch: List<Block>) {
     (field, runs) = (@source.field, @runs)
-    width = 8 * word_width(field)
+    width = strip_width(field)
     left = strip * width
     prove left == first_column(field, strip) and width == width_of(field)
     for index in runs.partition_point(run => run.place + run.count <= left)..runs.size {
@@ -188,7 +188,7 @@ fn copy_run(edit cells: [Block], start: Size, end: Int, source: Matrix, top: Siz
     invariant start <= to <= max(start, end)
 
     (strip, from) = place_of_column(field, to + offset)
-    count = min(end - to, 8 * word_width(field) - from)
+    count = min(end - to, strip_width(field) - from)
     copy_entries(
       field,
       edit cells,

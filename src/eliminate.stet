@@ -147,7 +147,7 @@ fn Matrix.gathered_pivots(self, first: Panel, first_strip: Size, top: Size) -> S
     rest.add_product(weights, rest.rows_at(sources))
     if rest.is_zero() { continue }
     panel = rest.as_one_strip().panel()
-    if sources.size + panel.rows.size > 8 * word_width(@field) { break }
+    if sources.size + panel.rows.size > strip_width(@field) { break }
 
     found.push(@columns_of(strip).at(panel.pivots))
     (new_weights, new_sources) =
@@ -165,7 +165,7 @@ fn Strip.weights_to_clear(self, panel: Panel) -> Matrix {
 }
 
 fn Matrix.columns_of(self, strip: Size) -> Selection {
-  width = 8 * word_width(@field)
+  width = strip_width(@field)
   Selection.range(strip * width, min((strip + 1) * width, @columns))
 }
 

@@ -46,6 +46,9 @@ inline fn word_width(field: Field) -> Int {
   if entry_bits(field) == 1 { 64 } else { 16 }
 }
 
+// Returns how many columns a full strip has, which is how many entries a cell holds.
+inline fn strip_width(field: Field) -> Int { 8 * word_width(field) }
+
 inline fn strips_for(field: Field, columns: Size) -> Size {
   claim result == Shape { field, rows: 0, columns }.strips()
 
@@ -58,7 +61,7 @@ inline fn Matrix.strips(self) -> Size { strips_for(@field, @columns) }
 inline fn Matrix.columns_from(self, strip: Size) -> Int {
   claim result == @shape().columns_from(strip)
 
-  @columns - strip * 8 * word_width(@field)
+  @columns - strip * strip_width(@field)
 }
 
 // Returns the cells of a strip's rows in `start..end`.

@@ -15,7 +15,7 @@ pub simd fn Matrix.filled_by(
   }
 
   var matrix = Matrix.zero(field, rows, columns)
-  width = 8 * word_width(field)
+  width = strip_width(field)
   var buffer = List.filled(min(columns, width), 0)
   for row in 0..rows {
     invariant every y in 0..row, x in 0..columns {
@@ -56,7 +56,7 @@ inline fn Matrix.put_numbers(edit self, strip: Size, row: Size, numbers: [Int]) 
 
   require strip < @strips(),
     row < @rows,
-    numbers.size == min(@columns_from(strip), 8 * word_width(@field))
+    numbers.size == min(@columns_from(strip), strip_width(@field))
   claim every y in 0..@rows, x in 0..@columns {
     @entry(y, x)
       == if y == row and strip_of(@field, x) == strip {
@@ -91,7 +91,7 @@ pub fn Matrix.from_rows(field: Field, rows: [List<Int>]) -> Matrix fails RaggedR
   if rows.find_where(row => row.size != columns) is some(row) { fail RaggedRow { row } }
 
   var matrix = Matrix.zero(field, rows.size, columns)
-  cost = Cost { of_cell: min(columns, 8 * word_width(field)) }
+  cost = Cost { of_cell: min(columns, strip_width(field)) }
   matrix.apply(PackRows { field, rows, columns }, matrix.whole(), cost)
   matrix
 }
@@ -111,7 +111,7 @@ PackRows is Work {
   }
 
   fn edit_band(self, strip: Size, top: Size, edit cells: [Block], edit _scratch: List<Block>) {
-    (field, depth, width) = (@field, planes(@field), 8 * word_width(@field))
+    (field, depth, width) = (@field, planes(@field), strip_width(@field))
     (first, end) = (strip * width, min((strip + 1) * width, @columns))
     for row in 0..cells.size / depth {
       invariant if @shape().may_have(old cells, strip) {

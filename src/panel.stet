@@ -32,7 +32,7 @@ fn Strip.rows(self) -> Size { @matrix.rows - @top }
 fn Strip.columns(self) -> Selection { @matrix.columns_of(@index) }
 
 fn Strip.width(self) -> Size {
-  min(@matrix.columns_from(@index), 8 * word_width(@matrix.field))
+  min(@matrix.columns_from(@index), strip_width(@matrix.field))
 }
 
 fn Strip.cells(self) -> [Block] { @matrix.band(@index, @top, @matrix.rows) }
@@ -170,7 +170,7 @@ fn Panel.among(field: Field, cells: [Block], columns: Size, take rows: List<Int>
 
 // Nothing is proved of a panel's cells, so they're checked on their way into a matrix.
 fn Matrix.of_strip(field: Field, columns: Size, take cells: List<Block>) -> Matrix {
-  require 0 < columns <= 8 * word_width(field)
+  require 0 < columns <= strip_width(field)
 
   if not are_packed(field, cells, columns) { panic("elimination has a bug: it made a bad cell") }
   rows = cells.size / planes(field)
@@ -178,7 +178,7 @@ fn Matrix.of_strip(field: Field, columns: Size, take cells: List<Block>) -> Matr
 }
 
 simd fn are_packed(field: Field, cells: [Block], columns: Size) -> Bool {
-  require columns <= 8 * word_width(field)
+  require columns <= strip_width(field)
   claim if result {
     every row in 0..count_of(field, cells) { is_packed(field, cell_at(field, cells, row), columns) }
   }
