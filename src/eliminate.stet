@@ -184,13 +184,13 @@ fn Matrix.rows_of(self, panel: Panel, first_strip: Size, top: Size) -> Matrix {
 // Makes room for the panel's rows at `top`, from this strip on, by moving the other rows there to
 // where those were.
 fn Matrix.make_room(edit self, panel: Panel, first_strip: Size, top: Size) {
-  (depth, moves) = (planes(@field), panel.displaced_rows())
+  (plane_count, moves) = (planes(@field), panel.displaced_rows())
   for strip in first_strip..@strips() {
     for (from, to) in moves {
       cell = @band(strip, top + from, top + from + 1)
-      moved = [cell[0], cell[depth - 1]]
-      prove moved[..depth] == cell
-      @put_band(strip, top + to, top + to + 1, moved[..depth])
+      moved = [cell[0], cell[plane_count - 1]]
+      prove moved[..plane_count] == cell
+      @put_band(strip, top + to, top + to + 1, moved[..plane_count])
     }
   }
 }

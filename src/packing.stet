@@ -111,9 +111,9 @@ PackRows is Work {
   }
 
   fn edit_band(self, strip: Size, top: Size, edit cells: [Block], edit _scratch: List<Block>) {
-    (field, depth, width) = (@field, planes(@field), strip_width(@field))
+    (field, plane_count, width) = (@field, planes(@field), strip_width(@field))
     (first, end) = (strip * width, min((strip + 1) * width, @columns))
-    for row in 0..cells.size / depth {
+    for row in 0..cells.size / plane_count {
       invariant if @shape().may_have(old cells, strip) {
         every y in 0..count_of(field, cells), at in 0..width_of(field) {
           entry_in(field, cells, y, at)
@@ -126,7 +126,11 @@ PackRows is Work {
       }
 
       spec before = cells
-      pack_cell(field, edit cells[row * depth..(row + 1) * depth], @rows[top + row][first..end])
+      pack_cell(
+        field,
+        edit cells[row * plane_count..(row + 1) * plane_count],
+        @rows[top + row][first..end],
+      )
       proof entries_of_part(field, before, row, row + 1)
       proof entries_of_part(field, cells, row, row + 1)
       proof other_rows_stay(field, before, cells, row, row + 1)

@@ -98,10 +98,12 @@ fn Strip.rows_missed_by(self, panel: Panel) -> List<Int> {
 }
 
 fn cells_at(field: Field, cells: [Block], rows: [Int]) -> List<Block> {
-  depth = planes(field)
-  var chosen = List.filled(rows.size * depth, zero_block)
+  plane_count = planes(field)
+  var chosen = List.filled(rows.size * plane_count, zero_block)
   for place, row in rows {
-    for plane in 0..depth { chosen[place * depth + plane] = cells[row * depth + plane] }
+    for plane in 0..plane_count {
+      chosen[place * plane_count + plane] = cells[row * plane_count + plane]
+    }
   }
 
   chosen
@@ -110,10 +112,10 @@ fn cells_at(field: Field, cells: [Block], rows: [Int]) -> List<Block> {
 simd fn first_nonzero_rows(field: Field, cells: [Block], most: Size) -> List<Int> {
   var found = List<Int>()
   found.reserve(min(most, cells.size))
-  depth = planes(field)
-  for row in 0..cells.size / depth {
-    if block.is_zero_block(cells[row * depth])
-        and block.is_zero_block(cells[(row + 1) * depth - 1]) {
+  plane_count = planes(field)
+  for row in 0..cells.size / plane_count {
+    if block.is_zero_block(cells[row * plane_count])
+        and block.is_zero_block(cells[(row + 1) * plane_count - 1]) {
       continue
     }
 
@@ -125,17 +127,17 @@ simd fn first_nonzero_rows(field: Field, cells: [Block], most: Size) -> List<Int
 }
 
 fn Panel.among(field: Field, cells: [Block], columns: Size, take rows: List<Int>) -> Panel {
-  (depth, width, count) = (planes(field), word_width(field), rows.size)
+  (plane_count, width, count) = (planes(field), word_width(field), rows.size)
   var work = cells_at(field, cells, rows), pivots = List<Int>()
   tiling = one_word_tiling(field, count)
-  var lanes = List.filled(count.ceil_div(8) * depth, zero_block), lines = List<Block>()
+  var lanes = List.filled(count.ceil_div(8) * plane_count, zero_block), lines = List<Block>()
   var picks = List.filled(2 * count.round_up(8), u64(0)), tile = List<Block>()
   for word in 0..columns.ceil_div(width) {
     first = pivots.size
     if first == count { break }
     for row in 0..count {
-      for plane in 0..depth {
-        lanes[row / 8 * depth + plane][row % 8] = work[row * depth + plane][word]
+      for plane in 0..plane_count {
+        lanes[row / 8 * plane_count + plane][row % 8] = work[row * plane_count + plane][word]
       }
     }
 
@@ -147,16 +149,16 @@ fn Panel.among(field: Field, cells: [Block], columns: Size, take rows: List<Int>
     for at, pivot in found {
       pivots.push(word * width + pivot.column)
       rows.swap(first + at, pivot.row)
-      tile.grow_to(pivot.column * depth, zero_block)
-      for plane in 0..depth {
-        work.swap((first + at) * depth + plane, pivot.row * depth + plane)
-        tile.push(replace(edit work[(first + at) * depth + plane], zero_block))
+      tile.grow_to(pivot.column * plane_count, zero_block)
+      for plane in 0..plane_count {
+        work.swap((first + at) * plane_count + plane, pivot.row * plane_count + plane)
+        tile.push(replace(edit work[(first + at) * plane_count + plane], zero_block))
       }
     }
 
-    put_word(edit work, depth, word, lanes)
+    put_word(edit work, plane_count, word, lanes)
     if columns > width {
-      tile.grow_to(width * depth, zero_block)
+      tile.grow_to(width * plane_count, zero_block)
       for edit words in tile { words[word] = 0 }
       make_picks(edit picks, [WordColumn { blocks: work, word }; 3], tiling)
       add_tile(edit work, picks, picks[picks.size / 2..], tile, tiling, edit lines)
@@ -164,7 +166,7 @@ fn Panel.among(field: Field, cells: [Block], columns: Size, take rows: List<Int>
   }
 
   rows.truncate(pivots.size)
-  work.truncate(pivots.size * depth)
+  work.truncate(pivots.size * plane_count)
   Panel { pivots: Selection.of(pivots), rows, reduced: Matrix.of_strip(field, columns, work) }
 }
 
@@ -184,20 +186,20 @@ simd fn are_packed(field: Field, cells: [Block], columns: Size) -> Bool {
   }
 
   (used, remainders) = (low_bits(columns * entry_bits(field)), field.multiples()[1])
-  depth = planes(field)
-  for row in 0..cells.size / depth {
-    (first, last) = (cells[row * depth], cells[(row + 1) * depth - 1])
+  plane_count = planes(field)
+  for row in 0..cells.size / plane_count {
+    (first, last) = (cells[row * plane_count], cells[(row + 1) * plane_count - 1])
     var stray = zero_block
     for lane in 0..8 {
       stray[lane] = ((first[lane] | last[lane]) & ~used[lane])
-        | if depth == 2 { first[lane] & last[lane] } else { 0 }
+        | if plane_count == 2 { first[lane] & last[lane] } else { 0 }
     }
 
     if not block.is_zero_block(stray) { return false }
     if entry_bits(field) == 4 and block.map_nibbles(first, remainders) != first { return false }
     prove every at in 0..512 {
       (bit_of(used, at) or not (bit_of(first, at) or bit_of(last, at)))
-        and not (depth == 2 and bit_of(first, at) and bit_of(last, at))
+        and not (plane_count == 2 and bit_of(first, at) and bit_of(last, at))
     }
 
     proof bits_are_packed(field, Cell { first, last }, columns)
@@ -206,10 +208,10 @@ simd fn are_packed(field: Field, cells: [Block], columns: Size) -> Bool {
   true
 }
 
-fn put_word(edit cells: [Block], depth: Size, word: Size, lanes: [Block]) {
-  for row in 0..cells.size / depth {
-    for plane in 0..depth {
-      cells[row * depth + plane][word] = lanes[row / 8 * depth + plane][row % 8]
+fn put_word(edit cells: [Block], plane_count: Size, word: Size, lanes: [Block]) {
+  for row in 0..cells.size / plane_count {
+    for plane in 0..plane_count {
+      cells[row * plane_count + plane][word] = lanes[row / 8 * plane_count + plane][row % 8]
     }
   }
 }
@@ -220,7 +222,7 @@ type Pivot { column: Size, row: Size }
 // Takes every pivot that the rows in `first..count` have in this word. `lanes` has a cell for each
 // eight rows.
 simd fn reduce_word(field: Field, edit lanes: [Block], first: Size, count: Size) -> List<Pivot> {
-  (depth, bits) = (planes(field), entry_bits(field))
+  (plane_count, bits) = (planes(field), entry_bits(field))
   var found = List<Pivot>(), possible = u64.max_value()
   found.reserve(min(count - first, word_width(field)))
   while possible != 0 and first + found.size < count {
@@ -228,7 +230,8 @@ simd fn reduce_word(field: Field, edit lanes: [Block], first: Size, count: Size)
     mask = ((u64(1) << bits) - 1) << shift
     var row = top, seen: u64 = 0
     while row < count {
-      seen |= lanes[row / 8 * depth][row % 8] | lanes[(row / 8 + 1) * depth - 1][row % 8]
+      seen |= lanes[row / 8 * plane_count][row % 8]
+        | lanes[(row / 8 + 1) * plane_count - 1][row % 8]
       if seen & mask != 0 { break }
       row += 1
     }
@@ -241,9 +244,9 @@ simd fn reduce_word(field: Field, edit lanes: [Block], first: Size, count: Size)
     }
 
     var source = [u64(0); 2]
-    for plane in 0..depth {
-      displaced = lanes[top / 8 * depth + plane][top % 8]
-      source[plane] = replace(edit lanes[row / 8 * depth + plane][row % 8], displaced)
+    for plane in 0..plane_count {
+      displaced = lanes[top / 8 * plane_count + plane][top % 8]
+      source[plane] = replace(edit lanes[row / 8 * plane_count + plane][row % 8], displaced)
     }
 
     reduced = match field {
@@ -252,7 +255,10 @@ simd fn reduce_word(field: Field, edit lanes: [Block], first: Size, count: Size)
       :gf5 | :gf7 | :gf11 | :gf13 => [clear_nibble(field, edit lanes, source[0], shift), 0]
     }
 
-    for plane in 0..depth { lanes[top / 8 * depth + plane][top % 8] = reduced[plane] }
+    for plane in 0..plane_count {
+      lanes[top / 8 * plane_count + plane][top % 8] = reduced[plane]
+    }
+
     found.push(Pivot { column: shift / bits, row })
   }
 

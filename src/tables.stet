@@ -197,16 +197,16 @@ fn add_tile(
   claim tile.is_added(sums, old sums, low, high, count_of(tiling.field, sums))
 
   // Echelon forms and changes of basis have large corners of zeros.
-  depth = planes(tiling.field)
+  plane_count = planes(tiling.field)
   (start, end) = if block.are_zero(rows) {
     (0, 0)
   } else {
-    rows_that_pick(low, high, sums.size / depth)
+    rows_that_pick(low, high, sums.size / plane_count)
   }
 
   if start < end {
     picks = Picks { low: low[start..end], high: high[start..end] }
-    add_picks(edit sums[start * depth..end * depth], picks, rows, tiling, edit lines)
+    add_picks(edit sums[start * plane_count..end * plane_count], picks, rows, tiling, edit lines)
   }
 
   proof other_rows_pick_nothing(tile, sums, old sums, low, high, start, end)

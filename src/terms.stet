@@ -278,14 +278,14 @@ fn Matrix.sparse_terms(self, grouping: Grouping) -> Terms {
 simd fn Matrix.terms_in_strip(self, strip: Size, grouping: Grouping) -> List<Grouped> {
   claim @has_grouped(grouping, result, strip, strip, @rows)
 
-  (cells, depth) = (@band(strip, 0, @rows), planes(@field))
+  (cells, plane_count) = (@band(strip, 0, @rows), planes(@field))
   var found = List<Grouped>(), own = List<Term>()
   for row in 0..@rows {
     invariant @has_grouped(grouping, found, strip, strip, row)
 
     own.clear()
     proof entries_of_part(@field, cells, row, row + 1)
-    push_terms(edit own, @field, cells[row * depth..(row + 1) * depth], strip)
+    push_terms(edit own, @field, cells[row * plane_count..(row + 1) * plane_count], strip)
     proof row_is_grouped(self, grouping, found, own, strip, row)
     push_grouped(edit found, own, row, grouping)
   }

@@ -33,8 +33,8 @@ Transpose is Work {
   }
 }
 
-// A word holds `side` entries, and a cell has `depth` planes. `square` is scratch space.
-fn transpose_band<side, depth>(
+// A word holds `side` entries, and a cell has `plane_count` planes. `square` is scratch space.
+fn transpose_band<side, plane_count>(
   edit cells: [Block],
   strip: Size,
   top: Size,
@@ -43,12 +43,14 @@ fn transpose_band<side, depth>(
 ) {
   spec field = source.field
 
-  proved require side == word_width(field), depth == planes(field), cells.size % depth == 0
-  claim every row in 0..cells.size / depth, at in 0..8 * side {
+  proved require side == word_width(field),
+    plane_count == planes(field),
+    cells.size % plane_count == 0
+  claim every row in 0..cells.size / plane_count, at in 0..8 * side {
     entry_in(field, cells, row, at) == source.entry(8 * side * strip + at, top + row)
   }
 
-  (width, bottom) = (8 * side, top + cells.size / depth)
+  (width, bottom) = (8 * side, top + cells.size / plane_count)
   height = min(source.rows - strip * width, width)
   square.grow_to(height.round_up(side), zero_block)
   edit words = square[..height.round_up(side)]
@@ -61,14 +63,19 @@ fn transpose_band<side, depth>(
     (start, end) = (max(top, first) - top, min(bottom, first + width) - top)
     band = source.band(source_strip, strip * width, strip * width + height)
     spec before = cells
-    transpose_square<side, depth>(
-      edit cells[start * depth..end * depth],
+    transpose_square<side, plane_count>(
+      edit cells[start * plane_count..end * plane_count],
       top + start - first,
       band,
       edit words,
     )
     proof {
-      entries_of_square(field, cells[start * depth..end * depth], top + start - first, band)
+      entries_of_square(
+        field,
+        cells[start * plane_count..end * plane_count],
+        top + start - first,
+        band,
+      )
       entries_of_part(field, cells, start, end)
       other_rows_stay(field, before, cells, start, end)
     }
@@ -76,67 +83,91 @@ fn transpose_band<side, depth>(
 }
 
 // Replaces the target's cells with the band's columns, from `first` on.
-inline fn transpose_square<side, depth>(
+inline fn transpose_square<side, plane_count>(
   edit target: [Block],
   first: Size,
   band: [Block],
   edit words: [Block],
 ) {
-  proved require target.size % depth == 0, first + target.size / depth <= 8 * side
-  proved require words.size % side == 0, band.size <= words.size * depth
+  proved require target.size % plane_count == 0, first + target.size / plane_count <= 8 * side
+  proved require words.size % side == 0, band.size <= words.size * plane_count
   claim every at in 0..target.size {
-    is_column(target[at], band, depth, at % depth, 64 / side, first + at / depth)
+    is_column(target[at], band, plane_count, at % plane_count, 64 / side, first + at / plane_count)
   }
 
   if block.are_zero(band) { return target.fill(zero_block) }
 
-  for plane in 0..depth {
+  for plane in 0..plane_count {
     invariant every at in 0..target.size {
-      at % depth >= plane
-        or is_column(target[at], band, depth, at % depth, 64 / side, first + at / depth)
+      at % plane_count >= plane
+        or is_column(
+          target[at],
+          band,
+          plane_count,
+          at % plane_count,
+          64 / side,
+          first + at / plane_count,
+        )
     }
 
-    transpose_within_words<side, depth>(edit words, band, plane)
-    transpose_words<side, depth>(edit target, plane, first, words)
+    transpose_within_words<side, plane_count>(edit words, band, plane)
+    transpose_words<side, plane_count>(edit target, plane, first, words)
     prove every at in 0..target.size {
-      if at % depth == plane {
-        is_column(target[at], band, depth, plane, 64 / side, first + at / depth)
+      if at % plane_count == plane {
+        is_column(target[at], band, plane_count, plane, 64 / side, first + at / plane_count)
       }
     } by {
-      column_of_words(target[at], words, band, depth, plane, side, first + at / depth)
+      column_of_words(target[at], words, band, plane_count, plane, side, first + at / plane_count)
     }
   }
 }
 
 // Transposes each square of `side` rows and one word, three steps at a time.
-simd fn transpose_within_words<side, depth>(edit words: [Block], band: [Block], plane: Size) {
-  proved require words.size % side == 0, plane < depth
-  claim every row in 0..words.size { is_turned(words[row], band, depth, plane, side, row) }
+simd fn transpose_within_words<side, plane_count>(edit words: [Block], band: [Block], plane: Size) {
+  proved require words.size % side == 0, plane < plane_count
+  claim every row in 0..words.size { is_turned(words[row], band, plane_count, plane, side, row) }
 
   for square in 0..words.size / side {
     corner = square * side
     edit rows = words[corner..corner + side]
-    transpose_bytes<side, depth>(edit rows, band, corner, plane)
+    transpose_bytes<side, plane_count>(edit rows, band, corner, plane)
     spec middle = rows
     transpose_within_bytes<side>(edit rows)
     prove every row in corner..corner + side {
-      is_turned(rows[row - corner], band, depth, plane, side, row)
+      is_turned(rows[row - corner], band, plane_count, plane, side, row)
     } by {
-      both_halves_turn(rows[row - corner], middle, band, depth, plane, side, corner, row - corner)
+      both_halves_turn(
+        rows[row - corner],
+        middle,
+        band,
+        plane_count,
+        plane,
+        side,
+        corner,
+        row - corner,
+      )
     }
   }
 }
 
-inline fn transpose_bytes<side, depth>(
+inline fn transpose_bytes<side, plane_count>(
   edit rows: [Block],
   band: [Block],
   corner: Size,
   plane: Size,
 ) {
   require rows.size == side
-  proved require plane < depth
+  proved require plane < plane_count
   claim every row in 0..side {
-    has_bytes(rows[row], band, depth, plane, corner + row % (side / 8), side / 8, row / (side / 8))
+    has_bytes(
+      rows[row],
+      band,
+      plane_count,
+      plane,
+      corner + row % (side / 8),
+      side / 8,
+      row / (side / 8),
+    )
   }
 
   step = side / 8
@@ -144,16 +175,16 @@ inline fn transpose_bytes<side, depth>(
     // Each pass finishes the eight rows that are `step` apart, from `offset` on.
     invariant every row in 0..side {
       row % step >= offset
-        or has_bytes(rows[row], band, depth, plane, corner + row % step, step, row / step)
+        or has_bytes(rows[row], band, plane_count, plane, corner + row % step, step, row / step)
     }
 
     var eight = [zero_block; 8]
     for at in 0..8 {
-      eight[at] = block_or_zero(band, (corner + offset + at * step) * depth + plane)
+      eight[at] = block_or_zero(band, (corner + offset + at * step) * plane_count + plane)
     }
 
     prove every at in 0..8 {
-      eight[at] == block_at(band, at_depth(depth, corner + offset + at * step, plane))
+      eight[at] == block_at(band, block_index(plane_count, corner + offset + at * step, plane))
     }
 
     swap_bytes(edit eight)
@@ -179,21 +210,21 @@ inline fn transpose_within_bytes<side>(edit rows: [Block]) {
 }
 
 // Transposes whole words, and puts the rows from `first` on in one plane of the target.
-simd fn transpose_words<side, depth>(
+simd fn transpose_words<side, plane_count>(
   edit target: [Block],
   plane: Size,
   first: Size,
   words: [Block],
 ) {
-  require plane < depth, first * depth + target.size <= 8 * side * depth
+  require plane < plane_count, first * plane_count + target.size <= 8 * side * plane_count
   claim every place in 0..target.size {
-    if place % depth == plane {
+    if place % plane_count == plane {
       has_words(
         target[place],
         words,
-        (first + place / depth) % side,
+        (first + place / plane_count) % side,
         side,
-        (first + place / depth) / side,
+        (first + place / plane_count) / side,
       )
     } else {
       target[place] == (old target)[place]
@@ -202,13 +233,13 @@ simd fn transpose_words<side, depth>(
 
   for offset in 0..min(side, first + target.size) {
     invariant every place in 0..target.size {
-      if place % depth == plane and (first + place / depth) % side < offset {
+      if place % plane_count == plane and (first + place / plane_count) % side < offset {
         has_words(
           target[place],
           words,
-          (first + place / depth) % side,
+          (first + place / plane_count) % side,
           side,
-          (first + place / depth) / side,
+          (first + place / plane_count) / side,
         )
       } else {
         target[place] == (old target)[place]
@@ -221,16 +252,16 @@ simd fn transpose_words<side, depth>(
     spec before = target
     for at in 0..8 {
       invariant every other in 0..target.size {
-        row = first + other / depth
+        row = first + other / plane_count
         target[other]
-          == if other % depth == plane and row % side == offset and row / side < at {
+          == if other % plane_count == plane and row % side == offset and row / side < at {
             eight[row / side]
           } else {
             before[other]
           }
       }
 
-      place = (offset + at * side - first) * depth + plane
+      place = (offset + at * side - first) * plane_count + plane
       if 0 <= place < target.size { target[place] = eight[at] }
     }
   }

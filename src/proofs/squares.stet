@@ -5,7 +5,7 @@ proof fn both_halves_turn(
   words: Block,
   middle: [Block],
   band: [Block],
-  depth: Int,
+  plane_count: Int,
   plane: Int,
   side: Int,
   corner: Int,
@@ -20,7 +20,7 @@ proof fn both_halves_turn(
     has_bytes(
       middle[other],
       band,
-      depth,
+      plane_count,
       plane,
       corner + other % (side / 8),
       side / 8,
@@ -29,23 +29,45 @@ proof fn both_halves_turn(
   }
 
   require has_entries(words, middle, side, row)
-  claim is_turned(words, band, depth, plane, side, corner + row)
+  claim is_turned(words, band, plane_count, plane, side, corner + row)
 
   if side == 64 {
     prove every lane in 0..8, at in 0..64 {
       has_bit(words[lane], at)
-        == has_bit(block_at(band, at_depth(depth, corner + at, plane))[lane], row)
+        == has_bit(block_at(band, block_index(plane_count, corner + at, plane))[lane], row)
     } by {
       (other, place) = (row - row % 8 + at % 8, at - at % 8 + row % 8)
-      bit_of_bytes(middle[other], band, depth, plane, corner + other % 8, 8, other / 8, lane, place)
+      bit_of_bytes(
+        middle[other],
+        band,
+        plane_count,
+        plane,
+        corner + other % 8,
+        8,
+        other / 8,
+        lane,
+        place,
+      )
     }
   } else {
     prove every lane in 0..8, at in 0..64 {
-      has_bit(words[lane], at)
-        == has_bit(block_at(band, at_depth(depth, corner + at / 4, plane))[lane], 4 * row + at % 4)
+      has_bit(words[lane], at) == has_bit(
+        block_at(band, block_index(plane_count, corner + at / 4, plane))[lane],
+        4 * row + at % 4,
+      )
     } by {
       (other, place) = (row - row % 2 + at / 4 % 2, at - at % 8 + 4 * (row % 2) + at % 4)
-      bit_of_bytes(middle[other], band, depth, plane, corner + other % 2, 2, other / 2, lane, place)
+      bit_of_bytes(
+        middle[other],
+        band,
+        plane_count,
+        plane,
+        corner + other % 2,
+        2,
+        other / 2,
+        lane,
+        place,
+      )
     }
   }
 }
@@ -53,7 +75,7 @@ proof fn both_halves_turn(
 proof fn bit_of_bytes(
   words: Block,
   band: [Block],
-  depth: Int,
+  plane_count: Int,
   plane: Int,
   start: Int,
   step: Int,
@@ -61,9 +83,9 @@ proof fn bit_of_bytes(
   lane: Int,
   at: Int,
 ) {
-  require has_bytes(words, band, depth, plane, start, step, byte), 0 <= lane < 8, 0 <= at < 64
+  require has_bytes(words, band, plane_count, plane, start, step, byte), 0 <= lane < 8, 0 <= at < 64
   claim has_bit(words[lane], at) == has_bit(
-    block_at(band, at_depth(depth, start + at / 8 * step, plane))[lane],
+    block_at(band, block_index(plane_count, start + at / 8 * step, plane))[lane],
     8 * byte + at % 8,
   )
 }
@@ -72,30 +94,32 @@ proof fn column_of_words(
   block: Block,
   words: [Block],
   band: [Block],
-  depth: Int,
+  plane_count: Int,
   plane: Int,
   side: Int,
   column: Int,
 ) {
-  require side == 16 or side == 64, 0 <= plane < depth <= 2, column >= 0
-  require words.size % side == 0, band.size <= words.size * depth
-  require every row in 0..words.size { is_turned(words[row], band, depth, plane, side, row) }
+  require side == 16 or side == 64, 0 <= plane < plane_count <= 2, column >= 0
+  require words.size % side == 0, band.size <= words.size * plane_count
+  require every row in 0..words.size { is_turned(words[row], band, plane_count, plane, side, row) }
   require has_words(block, words, column % side, side, column / side)
-  claim is_column(block, band, depth, plane, 64 / side, column)
+  claim is_column(block, band, plane_count, plane, 64 / side, column)
 
   zero_has_no_bits()
   if side == 64 {
     prove every lane in 0..8, at in 0..64 {
       has_bit(block[lane], at)
-        == bit_of(block_at(band, at_depth(depth, 64 * lane + at, plane)), column)
+        == bit_of(block_at(band, block_index(plane_count, 64 * lane + at, plane)), column)
     } by {
       row = column % 64 + 64 * lane
       prove column < 512 and block[lane] == block_at(words, row)[column / 64]
     }
   } else {
     prove every lane in 0..8, at in 0..64 {
-      has_bit(block[lane], at)
-        == bit_of(block_at(band, at_depth(depth, 16 * lane + at / 4, plane)), 4 * column + at % 4)
+      has_bit(block[lane], at) == bit_of(
+        block_at(band, block_index(plane_count, 16 * lane + at / 4, plane)),
+        4 * column + at % 4,
+      )
     } by {
       prove (4 * column + at % 4) / 64 == column / 16
         and (4 * column + at % 4) % 64 == 4 * (column % 16) + at % 4
@@ -106,23 +130,34 @@ proof fn column_of_words(
 proof fn bit_of_column(
   words: Block,
   band: [Block],
-  depth: Int,
+  plane_count: Int,
   plane: Int,
   size: Int,
   column: Int,
   at: Int,
 ) {
-  require is_column(words, band, depth, plane, size, column), 0 <= at < 512, size == 1 or size == 4
+  require is_column(words, band, plane_count, plane, size, column),
+    0 <= at < 512,
+    size == 1 or size == 4
   claim bit_of(words, at)
-    == bit_of(block_at(band, at_depth(depth, at / size, plane)), size * column + at % size)
+    == bit_of(block_at(band, block_index(plane_count, at / size, plane)), size * column + at % size)
 }
 
 proof fn entries_of_square(field: Field, target: [Block], first: Int, band: [Block]) {
-  spec depth = planes(field)
+  spec plane_count = planes(field)
 
-  require band.size % depth == 0, 0 <= first, first + count_of(field, target) <= width_of(field)
+  require band.size % plane_count == 0,
+    0 <= first,
+    first + count_of(field, target) <= width_of(field)
   require every at in 0..target.size {
-    is_column(target[at], band, depth, at % depth, entry_bits(field), first + at / depth)
+    is_column(
+      target[at],
+      band,
+      plane_count,
+      at % plane_count,
+      entry_bits(field),
+      first + at / plane_count,
+    )
   }
 
   claim every row in 0..count_of(field, target), at in 0..width_of(field) {
@@ -149,7 +184,7 @@ proof fn entries_of_square(field: Field, target: [Block], first: Int, band: [Blo
 spec fn is_column(
   words: Block,
   band: [Block],
-  depth: Int,
+  plane_count: Int,
   plane: Int,
   size: Int,
   column: Int,
@@ -158,21 +193,21 @@ spec fn is_column(
 
   size > 0 and every lane in 0..8, at in 0..64 {
     has_bit(words[lane], at) == bit_of(
-      block_at(band, at_depth(depth, (64 * lane + at) / size, plane)),
+      block_at(band, block_index(plane_count, (64 * lane + at) / size, plane)),
       size * column + at % size,
     )
   }
 }
 
-spec fn at_depth(depth: Int, row: Int, plane: Int) -> Int {
-  if depth == 2 { 2 * row + plane } else { row }
+spec fn block_index(plane_count: Int, row: Int, plane: Int) -> Int {
+  if plane_count == 2 { 2 * row + plane } else { row }
 }
 
 // Says that a row is that of the band's square of words, transposed.
 spec fn is_turned(
   words: Block,
   band: [Block],
-  depth: Int,
+  plane_count: Int,
   plane: Int,
   side: Int,
   row: Int,
@@ -182,10 +217,13 @@ spec fn is_turned(
   every lane in 0..8, at in 0..64 {
     has_bit(words[lane], at)
       == if side == 64 {
-        has_bit(block_at(band, at_depth(depth, row - row % 64 + at, plane))[lane], row % 64)
+        has_bit(
+          block_at(band, block_index(plane_count, row - row % 64 + at, plane))[lane],
+          row % 64,
+        )
       } else {
         has_bit(
-          block_at(band, at_depth(depth, row - row % 16 + at / 4, plane))[lane],
+          block_at(band, block_index(plane_count, row - row % 16 + at / 4, plane))[lane],
           4 * (row % 16) + at % 4,
         )
       }
@@ -196,7 +234,7 @@ spec fn is_turned(
 spec fn has_bytes(
   words: Block,
   band: [Block],
-  depth: Int,
+  plane_count: Int,
   plane: Int,
   start: Int,
   step: Int,
@@ -206,7 +244,7 @@ spec fn has_bytes(
 
   every lane in 0..8, at in 0..64 {
     has_bit(words[lane], at) == has_bit(
-      block_at(band, at_depth(depth, start + at / 8 * step, plane))[lane],
+      block_at(band, block_index(plane_count, start + at / 8 * step, plane))[lane],
       8 * byte + at % 8,
     )
   }
