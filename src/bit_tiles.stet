@@ -3,14 +3,14 @@ part of matrix
 
 simd fn add_bit_tile<depth, tables>(
   edit sums: [Block],
-  picks: Picks,
+  keys: TableKeys,
   rows: [Block],
   edit lines: [Block],
 ) {
   spec tile = tile_of(:gf2, depth, rows)
 
-  require picks.low.size == sums.size, lines.size >= ((tables - 1) << depth) + 256
-  claim tile.is_added(sums, old sums, picks.low, picks.high, sums.size)
+  require keys.low.size == sums.size, lines.size >= ((tables - 1) << depth) + 256
+  claim tile.is_added(sums, old sums, keys.low, keys.high, sums.size)
 
   size = 1 << depth
   for index in 0..tables {
@@ -20,29 +20,29 @@ simd fn add_bit_tile<depth, tables>(
   }
 
   for row in 0..sums.size {
-    invariant tile.is_added(sums, old sums, picks.low, picks.high, row)
+    invariant tile.is_added(sums, old sums, keys.low, keys.high, row)
 
     var sum = sums[row]
     for index in 0..tables {
-      invariant tile.has_picked(
+      invariant tile.has_chosen(
         single(sum),
         single(sums[row]),
-        picks.low[row],
-        picks.high[row],
+        keys.low[row],
+        keys.high[row],
         index,
       )
 
       spec before = sum
-      block.add_bits(edit sum, lines[(index << depth) + picks.at(row, index)])
-      proof line_is_picked(
+      block.add_bits(edit sum, lines[(index << depth) + keys.at(row, index)])
+      proof line_is_chosen(
         tile,
         lines,
         index * size,
         single(sum),
         single(before),
         single(sums[row]),
-        picks.low[row],
-        picks.high[row],
+        keys.low[row],
+        keys.high[row],
         index,
       )
     }
@@ -68,10 +68,10 @@ inline fn fill_bit_table<depth>(edit lines: [Block], rows: [Block], index: Size)
 
   // In a Gray code, each step changes one digit.
   for step in 0..1 << (depth - 4) {
-    // `high` is the sum of the rows that the last step's code picked.
+    // `high` is the sum of the rows that the last step's code chosen.
     invariant tile.is_line(index, 16 * gray(max(step - 1, 0)), single(high))
-    invariant every pick in 0..lines.size {
-      if gray_step(pick / 16) < step { tile.is_line(index, pick, single(lines[pick])) }
+    invariant every key in 0..lines.size {
+      if gray_step(key / 16) < step { tile.is_line(index, key, single(lines[key])) }
     }
 
     proof gray_code(step, depth)
@@ -90,13 +90,13 @@ inline fn fill_bit_table<depth>(edit lines: [Block], rows: [Block], index: Size)
 
     first = 16 * (step ^ (step >> 1))
     put_sixteen(edit lines[first..first + 16], lows, high)
-    prove every pick in first..first + 16 { tile.is_line(index, pick, single(lines[pick])) } by {
-      halves_add_up(depth, pick - first, gray(step))
+    prove every key in first..first + 16 { tile.is_line(index, key, single(lines[key])) } by {
+      halves_add_up(depth, key - first, gray(step))
       lines_add(
         tile,
         index,
-        line_for(pick, single(lines[pick])),
-        line_for(pick - first, single(lows[pick - first])),
+        line_for(key, single(lines[key])),
+        line_for(key - first, single(lows[key - first])),
         1,
         line_for(first, single(high)),
       )
@@ -110,11 +110,11 @@ inline fn fill_bit_table<depth>(edit lines: [Block], rows: [Block], index: Size)
 inline fn sixteen_combinations<depth>(rows: [Block], index: Size) -> [Block; 16] {
   spec tile = tile_of(:gf2, depth, rows)
 
-  claim every pick in 0..16 { tile.is_line(index, pick, single(result[pick])) }
+  claim every key in 0..16 { tile.is_line(index, key, single(result[key])) }
 
   var lows = [zero_block; 16]
   for low in 1..16 {
-    invariant every pick in 0..low { tile.is_line(index, pick, single(lows[pick])) }
+    invariant every key in 0..low { tile.is_line(index, key, single(lows[key])) }
 
     (rest, place) = (low & (low - 1), low.trailing_zeros())
     prove 0 <= rest < low and place < 4 and low == rest ^ (1 << place)

@@ -4,7 +4,7 @@
 // time, from top to bottom. So a product reads and writes adjacent memory, and each core can have
 // strips of its own. The last strip is padded with zeros.
 part bands, columns, layout, packing, rearrange, sums, swaps, transpose
-part bit_tiles, nibble_tiles, picks, product, sparse, tables, terms, trit_tiles
+part bit_tiles, nibble_tiles, product, sparse, table_keys, tables, terms, trit_tiles
 part eliminate, panel
 part proofs/bits, proofs/grouping, proofs/places, proofs/sharing, proofs/squares, proofs/values
 part proofs/digits, proofs/nibbles, proofs/slabs, proofs/spelling, proofs/tiles

@@ -201,7 +201,7 @@ test "a product that takes several slabs and cores is the same term by term" {
   sample = Matrix.filled_by(field, 50, inner, (_, _) => rng.below(40) / 37 * rng.below(13))
   left = sample.rows_at(Selection.of(List.filled_by(7001, _ => rng.below(50))))
   right = Matrix.filled_by(field, inner, 9, (_, _) => rng.below(13))
-  expect 21 * 2 * left.rows > most_pick_words
+  expect 21 * 2 * left.rows > most_key_words
 
   var by_tables = Matrix.zero(field, left.rows, 9), by_terms = Matrix.zero(field, left.rows, 9)
   by_tables.add_product_by_tables(by_tables.whole(), left, right, tiling)

@@ -4,16 +4,16 @@ part of matrix
 
 simd fn add_nibble_tile<order, size>(
   edit sums: [Block],
-  picks: Picks,
+  keys: TableKeys,
   rows: [Block],
   edit lines: [Block],
   field: Field,
 ) {
   spec tile = nibble_tile(field, size, rows)
 
-  require picks.low.size == sums.size, lines.size >= 15 * size + 256
+  require keys.low.size == sums.size, lines.size >= 15 * size + 256
   proved require field.order == order
-  claim tile.is_added(sums, old sums, picks.low, picks.high, sums.size)
+  claim tile.is_added(sums, old sums, keys.low, keys.high, sums.size)
 
   for index in 0..16 {
     fill_nibble_table<order, size>(edit lines[index * size..(index + 1) * size], rows, index, field)
@@ -21,11 +21,11 @@ simd fn add_nibble_tile<order, size>(
 
   remainders = Remainders(field)
   for row in 0..sums.size {
-    invariant tile.is_added(sums, old sums, picks.low, picks.high, row)
+    invariant tile.is_added(sums, old sums, keys.low, keys.high, row)
 
-    (even, odd) = add_up_lines<order, size>(sums[row], lines, picks, row)
+    (even, odd) = add_up_lines<order, size>(sums[row], lines, keys, row)
     sum = remainders.pack(even, odd, 17 * (order - 1))
-    proof nibbles_are_picked(
+    proof nibbles_are_chosen(
       tile,
       lines,
       size,
@@ -33,26 +33,26 @@ simd fn add_nibble_tile<order, size>(
       sums[row],
       even,
       odd,
-      picks.low[row],
-      picks.high[row],
+      keys.low[row],
+      keys.high[row],
     )
     sums[row] = sum
   }
 }
 
-// Returns the sums of the even and of the odd nibbles of a block and the lines that a row picks.
+// Returns the sums of the even and of the odd nibbles of a block and the lines that a row chooses.
 inline fn add_up_lines<order, size>(
   start: Block,
   lines: [Block],
-  picks: Picks,
+  keys: TableKeys,
   row: Size,
 ) -> (Bytes, Bytes) {
-  spec picked = picked_lines(lines, size, picks.low[row], picks.high[row])
+  spec chosen = chosen_lines(lines, size, keys.low[row], keys.high[row])
 
-  require row < picks.low.size
-  claim if are_all_below(start, picked, order) {
+  require row < keys.low.size
+  claim if are_all_below(start, chosen, order) {
     every at in 0..128 {
-      sum_at(result.0, result.1, at) == nibble_total(start, picked, 16, at)
+      sum_at(result.0, result.1, at) == nibble_total(start, chosen, 16, at)
         and sum_at(result.0, result.1, at) <= 17 * (order - 1)
     }
   }
@@ -61,12 +61,12 @@ inline fn add_up_lines<order, size>(
   group = 15 / (order - 1)
   var even = [u8(0); 64], odd = [u8(0); 64], sum = start
   for index in 0..16 {
-    invariant if are_all_below(start, picked, order) {
+    invariant if are_all_below(start, chosen, order) {
       every at in 0..128 {
         nibble_of(sum, at) <= (index % group + 1) * (order - 1)
           and mixed_sum(even, odd, at) + nibble_of(sum, at)
-            == nibble_total(start, picked, index, at)
-          and nibble_total(start, picked, index, at) <= (index + 1) * (order - 1)
+            == nibble_total(start, chosen, index, at)
+          and nibble_total(start, chosen, index, at) <= (index + 1) * (order - 1)
       }
     }
 
@@ -75,16 +75,16 @@ inline fn add_up_lines<order, size>(
       sum = zero_block
     }
 
-    prove if are_all_below(start, picked, order) {
+    prove if are_all_below(start, chosen, order) {
       every at in 0..128 {
         nibble_of(sum, at) <= (index + 1) % group * (order - 1)
           and mixed_sum(even, odd, at) + nibble_of(sum, at)
-            == nibble_total(start, picked, index, at)
+            == nibble_total(start, chosen, index, at)
       }
     }
 
-    line = lines[index * size + picks.at(row, index)]
-    proof one_picked_line(lines, size, picks.low[row], picks.high[row], index)
+    line = lines[index * size + keys.at(row, index)]
+    proof one_chosen_line(lines, size, keys.low[row], keys.high[row], index)
     add_without_carries(edit sum, line)
   }
 

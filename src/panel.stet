@@ -131,7 +131,7 @@ fn Panel.among(field: Field, cells: [Block], columns: Size, take rows: List<Int>
   var work = cells_at(field, cells, rows), pivots = List<Int>()
   tiling = one_word_tiling(field, count)
   var lanes = List.filled(count.ceil_div(8) * plane_count, zero_block), lines = List<Block>()
-  var picks = List.filled(2 * count.round_up(8), u64(0)), tile = List<Block>()
+  var keys = List.filled(2 * count.round_up(8), u64(0)), tile = List<Block>()
   for word in 0..columns.ceil_div(width) {
     first = pivots.size
     if first == count { break }
@@ -144,7 +144,7 @@ fn Panel.among(field: Field, cells: [Block], columns: Size, take rows: List<Int>
     found = reduce_word(field, edit lanes, first, count)
     if found.is_empty() { continue }
 
-    // The pivots' rows move to the tile, where the word's entries can pick them.
+    // The pivots' rows move to the tile, where the word's entries can choose them.
     tile.clear()
     for at, pivot in found {
       pivots.push(word * width + pivot.column)
@@ -160,8 +160,8 @@ fn Panel.among(field: Field, cells: [Block], columns: Size, take rows: List<Int>
     if columns > width {
       tile.grow_to(width * plane_count, zero_block)
       for edit words in tile { words[word] = 0 }
-      make_picks(edit picks, [WordColumn { blocks: work, word }; 3], tiling)
-      add_tile(edit work, picks, picks[picks.size / 2..], tile, tiling, edit lines)
+      make_keys(edit keys, [WordColumn { blocks: work, word }; 3], tiling)
+      add_tile(edit work, keys, keys[keys.size / 2..], tile, tiling, edit lines)
     }
   }
 

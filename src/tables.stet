@@ -3,7 +3,7 @@
 // Each strip of the right matrix is cut into tiles. A tile becomes up to sixteen tables, each with
 // a line for every combination of `depth` of its rows. One vector addition then does the work of
 // `depth` multiplications in each of a cell's entries. The left matrix only chooses what to add,
-// with one byte, a "pick", for each table. Tables are filled from registers, since reading back a
+// with one byte, a "key", for each table. Tables are filled from registers, since reading back a
 // line that was just written is slow.
 part of matrix
 
@@ -107,20 +107,20 @@ fn Matrix.add_product_by_tables(
   tiles = left.columns.ceil_div(height)
   stride = 2 * left.rows.round_up(8)
 
-  // Picks take as much room as the matrix that they come from, so they're made a slab at a time.
-  slab: Size = tiles.ceil_div((tiles * stride).ceil_div(most_pick_words))
+  // Keys take as much room as the matrix that they come from, so they're made a slab at a time.
+  slab: Size = tiles.ceil_div((tiles * stride).ceil_div(most_key_words))
   var first: Size = 0
   while first < tiles {
     invariant @has_added(old self, window, left, right, first * height)
 
     count = min(slab, tiles - first)
-    picks = if 2 * count * stride < least_shared_cost {
-      List.filled_by(count, tile => picks_of(left, first + tile, tiling))
+    keys = if 2 * count * stride < least_shared_cost {
+      List.filled_by(count, tile => keys_of(left, first + tile, tiling))
     } else {
-      parallel.filled_by(count, tile => picks_of(left, first + tile, tiling))
+      parallel.filled_by(count, tile => keys_of(left, first + tile, tiling))
     }
 
-    work = AddTiles { left, right, tiling, first, picks }
+    work = AddTiles { left, right, tiling, first, keys }
     spec before = self
     @apply(work, window, tiling.cost(min(count * height, left.columns)))
     proof slab_is_added(self, before, old self, window, work)
@@ -130,19 +130,19 @@ fn Matrix.add_product_by_tables(
   prove first * height >= left.columns
 }
 
-// Adds the part of a product that comes from some adjacent tiles, which each have a list of picks.
+// Adds the part of a product that comes from some adjacent tiles, which each have a list of keys.
 type AddTiles {
   left: read Matrix,
   right: read Matrix,
   tiling: Tiling,
   first: Size,
-  picks: [List<u64>],
+  keys: [List<u64>],
 }
   claim @left.field == @right.field
     and @left.columns == @right.rows
     and @tiling.field == @left.field
-  claim every tile, words in @picks {
-    @tiling.form().are_picks_of(words, @left, (@first + tile) * @tiling.height)
+  claim every tile, words in @keys {
+    @tiling.form().are_keys_of(words, @left, (@first + tile) * @tiling.height)
   }
 
 // Returns what the first `count` of its tiles add to an entry.
@@ -162,11 +162,11 @@ AddTiles is Work {
   spec fn shape(self) -> Shape { Shape { ..@right.shape(), rows: @left.rows } }
 
   spec fn entry(self, row: Int, column: Int, before: Int) -> Int {
-    wrapped(@right.field, before + @added(@picks.size, row, column))
+    wrapped(@right.field, before + @added(@keys.size, row, column))
   }
 
   fn edit_band(self, strip: Size, top: Size, edit sums: [Block], edit lines: List<Block>) {
-    for done, words in @picks {
+    for done, words in @keys {
       // The sums hold their share of the product, as far as the tiles before this one go.
       invariant @has_added(sums, old sums, strip, top, done)
 
@@ -179,9 +179,9 @@ AddTiles is Work {
   }
 }
 
-const most_pick_words = 1 << 18
+const most_key_words = 1 << 18
 
-// Adds the picked combinations of a tile's rows to each sum. `lines` is scratch space for the
+// Adds the chosen combinations of a tile's rows to each sum. `lines` is scratch space for the
 // tables.
 fn add_tile(
   edit sums: [Block],
@@ -201,19 +201,19 @@ fn add_tile(
   (start, end) = if block.are_zero(rows) {
     (0, 0)
   } else {
-    rows_that_pick(low, high, sums.size / plane_count)
+    rows_with_keys(low, high, sums.size / plane_count)
   }
 
   if start < end {
-    picks = Picks { low: low[start..end], high: high[start..end] }
-    add_picks(edit sums[start * plane_count..end * plane_count], picks, rows, tiling, edit lines)
+    keys = TableKeys { low: low[start..end], high: high[start..end] }
+    add_keys(edit sums[start * plane_count..end * plane_count], keys, rows, tiling, edit lines)
   }
 
-  proof other_rows_pick_nothing(tile, sums, old sums, low, high, start, end)
+  proof other_rows_choose_nothing(tile, sums, old sums, low, high, start, end)
 }
 
-// Returns a range that has every row with a pick that isn't zero.
-inline fn rows_that_pick(low: [u64], high: [u64], count: Size) -> (Int, Int) {
+// Returns a range that has every row with a key that isn't zero.
+inline fn rows_with_keys(low: [u64], high: [u64], count: Size) -> (Int, Int) {
   require count <= low.size, count <= high.size
   claim 0 <= result.0 <= result.1 <= count
   claim every row in 0..count {
@@ -226,36 +226,36 @@ inline fn rows_that_pick(low: [u64], high: [u64], count: Size) -> (Int, Int) {
   (start, end)
 }
 
-inline fn add_picks(
+inline fn add_keys(
   edit sums: [Block],
-  picks: Picks,
+  keys: TableKeys,
   rows: [Block],
   tiling: Tiling,
   edit lines: List<Block>,
 ) {
   spec tile = Tile { tables: tiling.form(), rows }
 
-  claim tile.is_added(sums, old sums, picks.low, picks.high, picks.low.size)
+  claim tile.is_added(sums, old sums, keys.low, keys.high, keys.low.size)
 
-  // With room for any byte as a pick, picks need no bounds checks.
+  // With room for any byte as a key, keys need no bounds checks.
   lines.grow_to((tiling.tables - 1) * tiling.lines + 257, zero_block)
 
   // Nearly all of a large product's time is spent here, so each size of table has its own code.
   match tiling.lines {
-    16 => add_bit_tile<4, 16>(edit sums, picks, rows, edit lines)
-    64 => add_bit_tile<6, 11>(edit sums, picks, rows, edit lines)
-    256 => add_bit_tile<8, 16>(edit sums, picks, rows, edit lines)
-    81 => add_trit_tile<81, 16>(edit sums, picks, rows, edit lines)
-    243 => add_trit_tile<243, 13>(edit sums, picks, rows, edit lines)
-    5 => add_nibble_tile<5, 5>(edit sums, picks, rows, edit lines, :gf5)
-    25 => add_nibble_tile<5, 25>(edit sums, picks, rows, edit lines, :gf5)
-    125 => add_nibble_tile<5, 125>(edit sums, picks, rows, edit lines, :gf5)
-    7 => add_nibble_tile<7, 7>(edit sums, picks, rows, edit lines, :gf7)
-    49 => add_nibble_tile<7, 49>(edit sums, picks, rows, edit lines, :gf7)
-    11 => add_nibble_tile<11, 11>(edit sums, picks, rows, edit lines, :gf11)
-    121 => add_nibble_tile<11, 121>(edit sums, picks, rows, edit lines, :gf11)
-    13 => add_nibble_tile<13, 13>(edit sums, picks, rows, edit lines, :gf13)
-    169 => add_nibble_tile<13, 169>(edit sums, picks, rows, edit lines, :gf13)
+    16 => add_bit_tile<4, 16>(edit sums, keys, rows, edit lines)
+    64 => add_bit_tile<6, 11>(edit sums, keys, rows, edit lines)
+    256 => add_bit_tile<8, 16>(edit sums, keys, rows, edit lines)
+    81 => add_trit_tile<81, 16>(edit sums, keys, rows, edit lines)
+    243 => add_trit_tile<243, 13>(edit sums, keys, rows, edit lines)
+    5 => add_nibble_tile<5, 5>(edit sums, keys, rows, edit lines, :gf5)
+    25 => add_nibble_tile<5, 25>(edit sums, keys, rows, edit lines, :gf5)
+    125 => add_nibble_tile<5, 125>(edit sums, keys, rows, edit lines, :gf5)
+    7 => add_nibble_tile<7, 7>(edit sums, keys, rows, edit lines, :gf7)
+    49 => add_nibble_tile<7, 49>(edit sums, keys, rows, edit lines, :gf7)
+    11 => add_nibble_tile<11, 11>(edit sums, keys, rows, edit lines, :gf11)
+    121 => add_nibble_tile<11, 121>(edit sums, keys, rows, edit lines, :gf11)
+    13 => add_nibble_tile<13, 13>(edit sums, keys, rows, edit lines, :gf13)
+    169 => add_nibble_tile<13, 169>(edit sums, keys, rows, edit lines, :gf13)
     else => panic("no tiling has tables of that size")
   }
 }

@@ -1,19 +1,19 @@
 // Fills a tile's tables over GF(3), and adds one line of each to every sum (see tables.stet).
 //
 // A table only has each combination's plane of 1s, since that's its negative's plane of 2s. The
-// line of zeros is in the middle, and a pick counts from there.
+// line of zeros is in the middle, and a key counts from there.
 part of matrix
 
 simd fn add_trit_tile<size, tables>(
   edit sums: [Block],
-  picks: Picks,
+  keys: TableKeys,
   rows: [Block],
   edit lines: [Block],
 ) {
   spec tile = tile_of(:gf3, trit_depth(size), rows)
 
-  require 2 * picks.low.size == sums.size, lines.size >= (tables - 1) * size + 257
-  claim tile.is_added(sums, old sums, picks.low, picks.high, picks.low.size)
+  require 2 * keys.low.size == sums.size, lines.size >= (tables - 1) * size + 257
+  claim tile.is_added(sums, old sums, keys.low, keys.high, keys.low.size)
 
   first = 128 - size / 2
   for index in 0..tables {
@@ -22,25 +22,25 @@ simd fn add_trit_tile<size, tables>(
     fill_trit_table<size>(edit lines[first + index * size..first + (index + 1) * size], rows, index)
   }
 
-  for row in 0..picks.low.size {
+  for row in 0..keys.low.size {
     invariant every later in 2 * row..sums.size { sums[later] == (old sums)[later] }
-    invariant tile.is_added(sums, old sums, picks.low, picks.high, row)
+    invariant tile.is_added(sums, old sums, keys.low, keys.high, row)
 
     var ones = sums[2 * row], twos = sums[2 * row + 1]
     spec start = pair(ones, twos)
     for index in 0..tables {
-      (middle, pick) = (index * size + 128, Int(i8.wrap(picks.at(row, index))))
+      (middle, key) = (index * size + 128, Int(i8.wrap(keys.at(row, index))))
       spec before = pair(ones, twos)
-      block.add_trits(edit ones, edit twos, lines[middle + pick], lines[middle - pick])
-      proof line_is_picked(
+      block.add_trits(edit ones, edit twos, lines[middle + key], lines[middle - key])
+      proof line_is_chosen(
         tile,
         lines,
         middle,
         pair(ones, twos),
         before,
         start,
-        picks.low[row],
-        picks.high[row],
+        keys.low[row],
+        keys.high[row],
         index,
       )
     }
@@ -89,20 +89,20 @@ inline fn fill_trit_table<size>(edit lines: [Block], rows: [Block], index: Size)
 
       var line = ones, negative = twos
       block.add_trits(edit line, edit negative, lows[low], lows[8 - low])
-      pick = 9 * ninth + low - 4
+      key = 9 * ninth + low - 4
       proof {
         lines_add(
           tile,
           index,
-          line_for(pick, pair(line, negative)),
+          line_for(key, pair(line, negative)),
           line_for(9 * ninth, pair(ones, twos)),
           1,
           line_for(low - 4, pair(lows[low], lows[8 - low])),
         )
-        line_is_two_planes(tile, index, pick, line, negative)
+        line_is_two_planes(tile, index, key, line, negative)
       }
 
-      (lines[size / 2 + pick], lines[size / 2 - pick]) = (line, negative)
+      (lines[size / 2 + key], lines[size / 2 - key]) = (line, negative)
     }
   }
 

@@ -1,4 +1,4 @@
-// Lemmas about the digits of picks, for each kind of field.
+// Lemmas about the digits of keys, for each kind of field.
 part of matrix
 
 spec fn gray(step: Int) -> Int {
@@ -37,37 +37,37 @@ proof fn halves_add_up(depth: Int, low: Int, high: Int) {
   claim Tables { field: :gf2, depth }.adds_up(16 * high + low, low, 1, 16 * high)
 }
 
-// Adding one of a table's rows to a line flips that bit of its pick.
-proof fn bit_is_flipped(tile: Tile, index: Int, sum: Block, line: Block, pick: Int, place: Int) {
+// Adding one of a table's rows to a line flips that bit of its key.
+proof fn bit_is_flipped(tile: Tile, index: Int, sum: Block, line: Block, key: Int, place: Int) {
   spec row = single(block_at(tile.rows, index * tile.tables.depth + place))
 
-  require tile.tables.field is :gf2, 0 <= pick < 256, 0 <= place < tile.tables.depth <= 8
-  require tile.is_line(index, pick, single(line)), is_sum(:gf2, single(sum), single(line), 1, row)
+  require tile.tables.field is :gf2, 0 <= key < 256, 0 <= place < tile.tables.depth <= 8
+  require tile.is_line(index, key, single(line)), is_sum(:gf2, single(sum), single(line), 1, row)
 
-  claim tile.is_line(index, pick ^ (1 << place), single(sum))
+  claim tile.is_line(index, key ^ (1 << place), single(sum))
 
   prove are_reduced(:gf2, tile.rows)
   row_is_line(tile, index, 1 << place, place)
   lines_add(
     tile,
     index,
-    line_for(pick ^ (1 << place), single(sum)),
-    line_for(pick, single(line)),
+    line_for(key ^ (1 << place), single(sum)),
+    line_for(key, single(line)),
     1,
     line_for(1 << place, row),
   )
 }
 
-// Says that a block marks the 1s of a pick's line.
-spec fn Tile.is_plane(self, index: Int, pick: Int, ones: Block) -> Bool {
+// Says that a block marks the 1s of a key's line.
+spec fn Tile.is_plane(self, index: Int, key: Int, ones: Block) -> Bool {
   opaque
 
   every at in 0..512 {
-    bit_of(ones, at) == (wrapped(:gf3, @combined(index, pick, @tables.depth, at)) == 1)
+    bit_of(ones, at) == (wrapped(:gf3, @combined(index, key, @tables.depth, at)) == 1)
   }
 }
 
-// Says that a table has the planes of the picks that are closer to zero than `end`.
+// Says that a table has the planes of the keys that are closer to zero than `end`.
 spec fn Tile.has_planes(self, lines: [Block], index: Int, end: Int) -> Bool {
   if are_reduced(:gf3, @rows) {
     every at in 0..lines.size {
@@ -76,21 +76,21 @@ spec fn Tile.has_planes(self, lines: [Block], index: Int, end: Int) -> Bool {
   }
 }
 
-proof fn line_is_two_planes(tile: Tile, index: Int, pick: Int, ones: Block, twos: Block) {
+proof fn line_is_two_planes(tile: Tile, index: Int, key: Int, ones: Block, twos: Block) {
   spec depth = tile.tables.depth
 
-  require tile.tables.field is :gf3, -121 <= pick <= 121
+  require tile.tables.field is :gf3, -121 <= key <= 121
 
-  claim tile.is_line(index, pick, pair(ones, twos))
-    == (tile.is_plane(index, pick, ones) and tile.is_plane(index, -pick, twos))
+  claim tile.is_line(index, key, pair(ones, twos))
+    == (tile.is_plane(index, key, ones) and tile.is_plane(index, -key, twos))
 
   zero_line(tile, index)
-  negative_adds_up(depth, pick)
+  negative_adds_up(depth, key)
   prove every at in 0..512 {
-    (wrapped(:gf3, tile.combined(index, -pick, depth, at)) == 1)
-      == (wrapped(:gf3, tile.combined(index, pick, depth, at)) == 2)
+    (wrapped(:gf3, tile.combined(index, -key, depth, at)) == 1)
+      == (wrapped(:gf3, tile.combined(index, key, depth, at)) == 2)
   } by {
-    combinations_add(tile, index, -pick, 0, -1, pick, depth, at)
+    combinations_add(tile, index, -key, 0, -1, key, depth, at)
   }
 
   prove every at in 0..512 {
@@ -98,40 +98,38 @@ proof fn line_is_two_planes(tile: Tile, index: Int, pick: Int, ones: Block, twos
   }
 }
 
-proof fn negative_adds_up(depth: Int, pick: Int) {
-  require -121 <= pick <= 121
-  claim Tables { field: :gf3, depth }.adds_up(-pick, 0, -1, pick)
+proof fn negative_adds_up(depth: Int, key: Int) {
+  require -121 <= key <= 121
+  claim Tables { field: :gf3, depth }.adds_up(-key, 0, -1, key)
 
   prove every place in 0..5 {
-    digit(:gf3, -pick, place) == -digit(:gf3, pick, place) and digit(:gf3, 0, place) == 0
+    digit(:gf3, -key, place) == -digit(:gf3, key, place) and digit(:gf3, 0, place) == 0
   }
 }
 
-// Adding one of a table's rows to a line gives its pick a new leading digit.
+// Adding one of a table's rows to a line gives its key a new leading digit.
 proof fn trit_is_added(tile: Tile, index: Int, sum: Cell, line: Line, place: Int) {
   spec row = cell_at(:gf3, tile.rows, index * tile.tables.depth + place)
   spec unit = [1, 3, 9, 27, 81][place]
 
   require tile.tables.field is :gf3,
     0 <= place < tile.tables.depth <= 5,
-    -unit < 2 * line.pick < unit
+    -unit < 2 * line.key < unit
   require is_sum(:gf3, sum, line.cell, 1, row)
 
-  claim if are_reduced(:gf3, tile.rows) and tile.is_line(index, line.pick, line.cell) {
-    tile.is_line(index, line.pick + unit, sum)
+  claim if are_reduced(:gf3, tile.rows) and tile.is_line(index, line.key, line.cell) {
+    tile.is_line(index, line.key + unit, sum)
   }
 
   row_is_line(tile, index, unit, place)
-  lines_add(tile, index, line_for(line.pick + unit, sum), line, 1, line_for(unit, row))
+  lines_add(tile, index, line_for(line.key + unit, sum), line, 1, line_for(unit, row))
 }
 
-proof fn line_is_negated(tile: Tile, index: Int, pick: Int, ones: Block, twos: Block) {
-  require tile.tables.field is :gf3,
-    -121 <= pick <= 121,
-    tile.is_line(index, pick, pair(ones, twos))
-  claim tile.is_line(index, -pick, pair(twos, ones))
+proof fn line_is_negated(tile: Tile, index: Int, key: Int, ones: Block, twos: Block) {
+  require tile.tables.field is :gf3, -121 <= key <= 121, tile.is_line(index, key, pair(ones, twos))
+  claim tile.is_line(index, -key, pair(twos, ones))
 
-  line_is_two_planes(tile, index, pick, ones, twos)
+  line_is_two_planes(tile, index, key, ones, twos)
 }
 
 proof fn nine_are_lines(tile: Tile, index: Int, place: Int, nine: [Block; 9]) {
@@ -187,10 +185,10 @@ proof fn planes_make_table(tile: Tile, lines: [Block], index: Int) {
   claim tile.has_table(lines, zero, index)
 
   if are_reduced(:gf3, tile.rows) {
-    prove every pick in -zero..zero + 1 {
-      tile.is_line(index, pick, line_at(:gf3, lines, zero, pick))
+    prove every key in -zero..zero + 1 {
+      tile.is_line(index, key, line_at(:gf3, lines, zero, key))
     } by {
-      line_is_two_planes(tile, index, pick, lines[zero + pick], lines[zero - pick])
+      line_is_two_planes(tile, index, key, lines[zero + key], lines[zero - key])
     }
   }
 }

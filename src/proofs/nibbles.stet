@@ -8,7 +8,7 @@ spec fn nibble_tile(field: Field, size: Int, rows: [Block]) -> Tile {
 spec fn Tile.has_lines(self, lines: [Block], index: Int, count: Int) -> Bool {
   count <= lines.size
     and if are_reduced(@tables.field, @rows) {
-      every pick in 0..count { @is_line(index, pick, single(lines[pick])) }
+      every key in 0..count { @is_line(index, key, single(lines[key])) }
     }
 }
 
@@ -50,7 +50,7 @@ proof fn digits_of_multiple(field: Field, factor: Int, place: Int) {
   }
 }
 
-// Two picks that have their digits in different places add up as numbers do.
+// Two keys that have their digits in different places add up as numbers do.
 proof fn digit_is_added(
   tile: Tile,
   index: Int,
@@ -95,12 +95,12 @@ proof fn digit_is_added(
   }
 }
 
-spec fn picked_lines(lines: [Block], size: Int, low: u64, high: u64) -> [Block] {
+spec fn chosen_lines(lines: [Block], size: Int, low: u64, high: u64) -> [Block] {
   opaque
 
   claim result.size == 16
 
-  range_list(0, 16).map(index => block_at(lines, index * size + pick_of(:gf5, low, high, index)))
+  range_list(0, 16).map(index => block_at(lines, index * size + key_of(:gf5, low, high, index)))
 }
 
 spec fn are_all_below(start: Block, added: [Block], order: Int) -> Bool {
@@ -110,9 +110,9 @@ spec fn are_all_below(start: Block, added: [Block], order: Int) -> Bool {
     and every index in 0..added.size { cell.are_below(added[index], order) }
 }
 
-proof fn one_picked_line(lines: [Block], size: Int, low: u64, high: u64, index: Int) {
+proof fn one_chosen_line(lines: [Block], size: Int, low: u64, high: u64, index: Int) {
   require 0 <= index < 16
-  claim picked_lines(lines, size, low, high)[index] == block_at(
+  claim chosen_lines(lines, size, low, high)[index] == block_at(
     lines,
     index * size + if index < 8 { byte_of(low, index) } else { byte_of(high, index - 8) },
   )
@@ -128,7 +128,7 @@ spec fn nibble_total(start: Block, added: [Block], count: Int, at: Int) -> Int {
   }
 }
 
-proof fn nibbles_are_picked(
+proof fn nibbles_are_chosen(
   tile: Tile,
   lines: [Block],
   size: Int,
@@ -140,48 +140,48 @@ proof fn nibbles_are_picked(
   high: u64,
 ) {
   spec field = tile.tables.field
-  spec picked = picked_lines(lines, size, low, high)
+  spec chosen = chosen_lines(lines, size, low, high)
 
   require field.order > 3,
     tile.tables.are_known(),
     every index in 0..16 { tile.has_table(lines, index * size, index) }
-  require if are_all_below(start, picked, field.order) {
+  require if are_all_below(start, chosen, field.order) {
     every at in 0..128 {
-      sum_at(even, odd, at) == nibble_total(start, picked, 16, at)
+      sum_at(even, odd, at) == nibble_total(start, chosen, 16, at)
         and nibble_of(sum, at) == wrapped(field, sum_at(even, odd, at))
     }
   }
 
-  claim tile.has_picked(single(sum), single(start), low, high, 16)
+  claim tile.has_chosen(single(sum), single(start), low, high, 16)
 
   if are_reduced(field, tile.rows)
       and is_reduced(field, single(start))
       and tile.offers_all(low, high) {
     prove every index in 0..16, at in 0..128 {
-      nibble_of(picked[index], at) == wrapped(
+      nibble_of(chosen[index], at) == wrapped(
         field,
-        tile.combined(index, pick_of(field, low, high, index), tile.tables.depth, at),
+        tile.combined(index, key_of(field, low, high, index), tile.tables.depth, at),
       )
     } by {
-      picked_line(tile, lines, index * size, low, high, index)
-      prove single(picked[index])
-        == line_at(field, lines, index * size, pick_of(field, low, high, index))
+      chosen_line(tile, lines, index * size, low, high, index)
+      prove single(chosen[index])
+        == line_at(field, lines, index * size, key_of(field, low, high, index))
     }
 
-    prove are_all_below(start, picked, field.order)
+    prove are_all_below(start, chosen, field.order)
     prove every at in 0..128 {
       entry_of(field, single(sum), at)
-        == wrapped(field, nibble_of(start, at) + tile.picked(low, high, 16, at))
+        == wrapped(field, nibble_of(start, at) + tile.chosen(low, high, 16, at))
     } by {
-      total_is_picked(tile, start, picked, low, high, 16, at)
+      total_is_chosen(tile, start, chosen, low, high, 16, at)
     }
   }
 }
 
-proof fn total_is_picked(
+proof fn total_is_chosen(
   tile: Tile,
   start: Block,
-  picked: [Block],
+  chosen: [Block],
   low: u64,
   high: u64,
   count: Int,
@@ -189,29 +189,29 @@ proof fn total_is_picked(
 ) {
   spec field = tile.tables.field
 
-  require count <= picked.size
+  require count <= chosen.size
   require every index in 0..count {
-    nibble_of(picked[index], at) == wrapped(
+    nibble_of(chosen[index], at) == wrapped(
       field,
-      tile.combined(index, pick_of(field, low, high, index), tile.tables.depth, at),
+      tile.combined(index, key_of(field, low, high, index), tile.tables.depth, at),
     )
   }
 
   decreases count
 
-  claim wrapped(field, nibble_total(start, picked, count, at))
-    == wrapped(field, nibble_of(start, at) + tile.picked(low, high, count, at))
+  claim wrapped(field, nibble_total(start, chosen, count, at))
+    == wrapped(field, nibble_of(start, at) + tile.chosen(low, high, count, at))
 
   if count > 0 {
     last = count - 1
-    total_is_picked(tile, start, picked, low, high, last, at)
-    earlier = nibble_of(start, at) + tile.picked(low, high, last, at)
-    added = tile.combined(last, pick_of(field, low, high, last), tile.tables.depth, at)
+    total_is_chosen(tile, start, chosen, low, high, last, at)
+    earlier = nibble_of(start, at) + tile.chosen(low, high, last, at)
+    added = tile.combined(last, key_of(field, low, high, last), tile.tables.depth, at)
     sums_agree(
       field,
-      nibble_total(start, picked, last, at),
+      nibble_total(start, chosen, last, at),
       earlier,
-      nibble_of(picked[last], at),
+      nibble_of(chosen[last], at),
       added,
     )
   }

@@ -1,32 +1,32 @@
 // Lemmas that a product's tiles add up to the schoolbook's sum.
 part of matrix
 
-proof fn nothing_is_combined(tile: Tile, index: Int, pick: Int, count: Int, at: Int) {
-  require pick == 0 or every block in tile.rows { block == zero_block }
+proof fn nothing_is_combined(tile: Tile, index: Int, key: Int, count: Int, at: Int) {
+  require key == 0 or every block in tile.rows { block == zero_block }
   decreases count
-  claim tile.combined(index, pick, count, at) == 0
+  claim tile.combined(index, key, count, at) == 0
 
-  if count > 0 { nothing_is_combined(tile, index, pick, count - 1, at) }
+  if count > 0 { nothing_is_combined(tile, index, key, count - 1, at) }
 }
 
-proof fn nothing_is_picked(tile: Tile, low: u64, high: u64, count: Int, at: Int) {
+proof fn nothing_is_chosen(tile: Tile, low: u64, high: u64, count: Int, at: Int) {
   require (low == 0 and high == 0) or every block in tile.rows { block == zero_block }
   decreases count
-  claim tile.picked(low, high, count, at) == 0
+  claim tile.chosen(low, high, count, at) == 0
 
   if count > 0 {
-    nothing_is_picked(tile, low, high, count - 1, at)
+    nothing_is_chosen(tile, low, high, count - 1, at)
     nothing_is_combined(
       tile,
       count - 1,
-      pick_of(tile.tables.field, low, high, count - 1),
+      key_of(tile.tables.field, low, high, count - 1),
       tile.tables.depth,
       at,
     )
   }
 }
 
-proof fn other_rows_pick_nothing(
+proof fn other_rows_choose_nothing(
   tile: Tile,
   sums: [Block],
   before: [Block],
@@ -55,7 +55,7 @@ proof fn other_rows_pick_nothing(
   claim tile.is_added(sums, before, low, high, count)
 
   prove every row in 0..count {
-    tile.has_picked(
+    tile.has_chosen(
       cell_at(field, sums, row),
       cell_at(field, before, row),
       low[row],
@@ -65,9 +65,9 @@ proof fn other_rows_pick_nothing(
   } by {
     if start <= row < end {} else {
       prove every at in 0..width_of(field) {
-        tile.picked(low[row], high[row], tile.tables.count(), at) == 0
+        tile.chosen(low[row], high[row], tile.tables.count(), at) == 0
       } by {
-        nothing_is_picked(tile, low[row], high[row], tile.tables.count(), at)
+        nothing_is_chosen(tile, low[row], high[row], tile.tables.count(), at)
       }
     }
   }
@@ -167,7 +167,7 @@ spec fn Tile.is_of(self, left: Matrix, right: Matrix, strip: Int, first: Int) ->
     and count_of(right.field, @rows) == min(@tables.height(), right.rows - first)
 }
 
-proof fn pick_is_share(
+proof fn key_is_share(
   tile: Tile,
   left: Matrix,
   right: Matrix,
@@ -176,7 +176,7 @@ proof fn pick_is_share(
   row: Int,
   at: Int,
   index: Int,
-  pick: Int,
+  key: Int,
   count: Int,
 ) {
   spec tables = tile.tables
@@ -186,35 +186,35 @@ proof fn pick_is_share(
 
   require tile.is_of(left, right, strip, first), 0 <= at < width_of(field)
   require every place in 0..count {
-    wrapped(field, digit(field, pick, place))
+    wrapped(field, digit(field, key, place))
       == tables.factor(left, row, first, tables.row_of(index, place))
   }
 
   decreases count
 
-  claim wrapped(field, tile.combined(index, pick, count, at))
+  claim wrapped(field, tile.combined(index, key, count, at))
     == wrapped(field, tables.share(products, first, index, count))
 
   if count > 0 {
     (last, inner) = (count - 1, tables.row_of(index, count - 1))
     (factor, entry) =
       (tables.factor(left, row, first, inner), entry_in(field, tile.rows, inner, at))
-    pick_is_share(tile, left, right, strip, first, row, at, index, pick, last)
+    key_is_share(tile, left, right, strip, first, row, at, index, key, last)
     one_of_products(left, right, row, column, first + inner)
     prove tables.share(products, first, index, count)
       == tables.share(products, first, index, last) + factor * entry
-    cell.factor_may_wrap(field, 0, digit(field, pick, last), entry)
+    cell.factor_may_wrap(field, 0, digit(field, key, last), entry)
     sums_agree(
       field,
-      tile.combined(index, pick, last, at),
+      tile.combined(index, key, last, at),
       tables.share(products, first, index, last),
-      digit(field, pick, last) * entry,
+      digit(field, key, last) * entry,
       factor * entry,
     )
   }
 }
 
-proof fn picks_are_shares(
+proof fn keys_are_shares(
   tile: Tile,
   left: Matrix,
   right: Matrix,
@@ -236,43 +236,43 @@ proof fn picks_are_shares(
     count <= 16
   decreases count
 
-  claim wrapped(field, tile.picked(low, high, count, at))
+  claim wrapped(field, tile.chosen(low, high, count, at))
     == wrapped(field, tables.shares(products, first, count))
 
   if count > 0 {
-    (last, pick) = (count - 1, pick_of(field, low, high, count - 1))
-    picks_are_shares(tile, left, right, strip, first, row, at, low, high, last)
-    pick_is_share(tile, left, right, strip, first, row, at, last, pick, tables.depth)
+    (last, key) = (count - 1, key_of(field, low, high, count - 1))
+    keys_are_shares(tile, left, right, strip, first, row, at, low, high, last)
+    key_is_share(tile, left, right, strip, first, row, at, last, key, tables.depth)
     sums_agree(
       field,
-      tile.picked(low, high, last, at),
+      tile.chosen(low, high, last, at),
       tables.shares(products, first, last),
-      tile.combined(last, pick, tables.depth, at),
+      tile.combined(last, key, tables.depth, at),
       tables.share(products, first, last, tables.depth),
     )
   }
 }
 
-proof fn only_zero_has_no_digits(tables: Tables, pick: Int) {
+proof fn only_zero_has_no_digits(tables: Tables, key: Int) {
   spec field = tables.field
 
   require tables.are_known(),
-    tables.has_pick(pick),
-    every place in 0..tables.depth { wrapped(field, digit(field, pick, place)) == 0 }
+    tables.has_key(key),
+    every place in 0..tables.depth { wrapped(field, digit(field, key, place)) == 0 }
 
-  claim pick == 0
+  claim key == 0
 
-  if field is :gf2 { byte_is_its_bits(pick) }
+  if field is :gf2 { byte_is_its_bits(key) }
 
-  prove digit(field, pick, 0) == 0
-    and (tables.depth < 2 or digit(field, pick, 1) == 0)
-    and (tables.depth < 3 or digit(field, pick, 2) == 0)
-  prove (tables.depth < 4 or digit(field, pick, 3) == 0)
-    and (tables.depth < 5 or digit(field, pick, 4) == 0)
+  prove digit(field, key, 0) == 0
+    and (tables.depth < 2 or digit(field, key, 1) == 0)
+    and (tables.depth < 3 or digit(field, key, 2) == 0)
+  prove (tables.depth < 4 or digit(field, key, 3) == 0)
+    and (tables.depth < 5 or digit(field, key, 4) == 0)
 }
 
-// The left matrix is padded with zeros, so a row picks nothing from past the end of a short tile.
-proof fn picks_are_offered(
+// The left matrix is padded with zeros, so a row chooses nothing from past the end of a short tile.
+proof fn keys_are_offered(
   tile: Tile,
   left: Matrix,
   right: Matrix,
@@ -288,9 +288,9 @@ proof fn picks_are_offered(
 
   claim tile.offers_all(low, high)
 
-  prove every index in 0..16 { tile.offers(index, pick_of(tables.field, low, high, index)) } by {
+  prove every index in 0..16 { tile.offers(index, key_of(tables.field, low, high, index)) } by {
     if tables.row_of(index, 0) >= count_of(tables.field, tile.rows) {
-      only_zero_has_no_digits(tables, pick_of(tables.field, low, high, index))
+      only_zero_has_no_digits(tables, key_of(tables.field, low, high, index))
     }
   }
 }
@@ -337,7 +337,7 @@ proof fn row_has_gained(
   require tile.is_of(work.left, work.right, strip, first),
     tile.tables.spells_row(low, high, work.left, row, first)
   require is_reduced(field, before),
-    tile.has_picked(sum, before, low, high, tile.tables.count()),
+    tile.has_chosen(sum, before, low, high, tile.tables.count()),
     0 <= at < width_of(field)
 
   claim entry_of(field, sum, at) == wrapped(
@@ -346,8 +346,8 @@ proof fn row_has_gained(
   )
 
   (tables, products) = (tile.tables, work.left.products(work.right, row, column))
-  picks_are_offered(tile, work.left, work.right, strip, first, row, low, high)
-  picks_are_shares(tile, work.left, work.right, strip, first, row, at, low, high, tables.count())
+  keys_are_offered(tile, work.left, work.right, strip, first, row, low, high)
+  keys_are_shares(tile, work.left, work.right, strip, first, row, at, low, high, tables.count())
   if field.order > 3 {
     nibble_shares(tables, products, first, 8)
   } else {
@@ -362,7 +362,7 @@ proof fn row_has_gained(
     field,
     entry_of(field, before, at),
     entry_of(field, before, at),
-    tile.picked(low, high, tables.count(), at),
+    tile.chosen(low, high, tables.count(), at),
     shares,
   )
 }
@@ -380,10 +380,10 @@ proof fn tile_is_added(
   spec field = work.right.field
   spec tile = Tile { tables: work.tiling.form(), rows }
   spec first = (work.first + done) * work.tiling.height
-  spec words = work.picks[done]
+  spec words = work.keys[done]
   spec half = words.size / 2
 
-  require 0 <= done < work.picks.size, tile.is_of(work.left, work.right, strip, first)
+  require 0 <= done < work.keys.size, tile.is_of(work.left, work.right, strip, first)
   require before.size == sums.size,
     top + count_of(field, sums) <= work.left.rows,
     half + top <= words.size
@@ -443,7 +443,7 @@ proof fn slab_is_added(
     window,
     work.left,
     work.right,
-    (work.first + work.picks.size) * work.tiling.height,
+    (work.first + work.keys.size) * work.tiling.height,
   )
 
   prove every row in window.top..min(window.bottom, after.rows), column in first..after.columns {
@@ -451,14 +451,14 @@ proof fn slab_is_added(
     after.entry(row, column) == wrapped(
       field,
       start.entry(row, column)
-        + total(products, (work.first + work.picks.size) * work.tiling.height),
+        + total(products, (work.first + work.keys.size) * work.tiling.height),
     )
   } by {
     earlier = total(
       work.left.products(work.right, row - window.top, column - first),
       work.first * work.tiling.height,
     )
-    added = work.added(work.picks.size, row - window.top, column - first)
+    added = work.added(work.keys.size, row - window.top, column - first)
     sums_agree(field, before.entry(row, column), start.entry(row, column) + earlier, added, added)
   }
 }

@@ -1,4 +1,4 @@
-// Lemmas that a row's picks have its entries as their digits, and what each stage of that leaves.
+// Lemmas that a row's keys have its entries as their digits, and what each stage of that leaves.
 part of matrix
 
 spec fn WordColumn.at(self, index: Int) -> u64 { block_at(@blocks, index)[@word] }
@@ -29,9 +29,9 @@ spec fn Tables.entry(self, words: [u64; 3], at: Int) -> Int {
   }
 }
 
-spec fn Tables.is_spelled(self, index: Int, pick: Int, words: [u64; 3]) -> Bool {
-  @has_pick(pick) and every place in 0..@depth {
-    wrapped(@field, digit(@field, pick, place)) == @entry(words, @row_of(index, place))
+spec fn Tables.is_spelled(self, index: Int, key: Int, words: [u64; 3]) -> Bool {
+  @has_key(key) and every place in 0..@depth {
+    wrapped(@field, digit(@field, key, place)) == @entry(words, @row_of(index, place))
   }
 }
 
@@ -43,7 +43,7 @@ spec fn Tables.spells(self, low: u64, high: u64, words: [u64; 3]) -> Bool {
   opaque
 
   if @can_spell(words) {
-    every index in 0..16 { @is_spelled(index, pick_of(@field, low, high, index), words) }
+    every index in 0..16 { @is_spelled(index, key_of(@field, low, high, index), words) }
   }
 }
 
@@ -56,19 +56,18 @@ spec fn Tables.spells_row(self, low: u64, high: u64, left: Matrix, row: Int, fir
   opaque
 
   every index in 0..16 {
-    pick = pick_of(@field, low, high, index)
-    @has_pick(pick) and every place in 0..@depth {
-      wrapped(@field, digit(@field, pick, place))
-        == @factor(left, row, first, @row_of(index, place))
+    key = key_of(@field, low, high, index)
+    @has_key(key) and every place in 0..@depth {
+      wrapped(@field, digit(@field, key, place)) == @factor(left, row, first, @row_of(index, place))
     }
   }
 }
 
-spec fn Tables.are_picks_of(self, picks: [u64], left: Matrix, first: Int) -> Bool {
+spec fn Tables.are_keys_of(self, keys: [u64], left: Matrix, first: Int) -> Bool {
   opaque
 
-  left.rows <= picks.size / 2 and every row in 0..left.rows {
-    @spells_row(picks[row], picks[picks.size / 2 + row], left, row, first)
+  left.rows <= keys.size / 2 and every row in 0..left.rows {
+    @spells_row(keys[row], keys[keys.size / 2 + row], left, row, first)
   }
 }
 
@@ -127,7 +126,7 @@ spec fn is_spread(low: u64, high: u64, word: u64, depth: Int) -> Bool {
   opaque
 
   every index in 0..16, place in 0..8 {
-    digit(:gf2, pick_of(:gf2, low, high, index), place)
+    digit(:gf2, key_of(:gf2, low, high, index), place)
       == Int(place < depth and has_bit(word, index * depth + place))
   }
 }
@@ -152,7 +151,7 @@ proof fn halves_are_spread(low: u64, high: u64, word: u64, depth: Int) {
   claim is_spread(low, high, word, depth)
 
   prove every index in 0..16, place in 0..8 {
-    digit(:gf2, pick_of(:gf2, low, high, index), place)
+    digit(:gf2, key_of(:gf2, low, high, index), place)
       == Int(place < depth and has_bit(word, index * depth + place))
   } by {
     if index < 8 {} else {
@@ -187,9 +186,9 @@ proof fn bits_are_spelled(depth: Int, low: u64, high: u64, words: [u64; 3]) {
   claim tables.spells(low, high, words)
 
   prove every index in 0..16 {
-    tables.is_spelled(index, pick_of(:gf2, low, high, index), words)
+    tables.is_spelled(index, key_of(:gf2, low, high, index), words)
   } by {
-    byte_is_its_bits(pick_of(:gf2, low, high, index))
+    byte_is_its_bits(key_of(:gf2, low, high, index))
   }
 }
 
@@ -201,37 +200,37 @@ spec fn difference_of(ones: Int, twos: Int) -> Int {
   Int(ternary[ones.floor_mod(32)]) - ternary[twos.floor_mod(32)]
 }
 
-spec fn is_in_base_three(picks: u64, ones: u64, twos: u64) -> Bool {
+spec fn is_in_base_three(keys: u64, ones: u64, twos: u64) -> Bool {
   opaque
 
   every at in 0..8 {
-    byte_of(picks, at) == difference_of(byte_of(ones, at), byte_of(twos, at)).floor_mod(256)
+    byte_of(keys, at) == difference_of(byte_of(ones, at), byte_of(twos, at)).floor_mod(256)
   }
 }
 
 proof fn bytes_are_in_base_three(
-  picks: Block,
+  keys: Block,
   bytes: Bytes,
   ones: Block,
   added: Bytes,
   twos: Block,
   negated: Bytes,
 ) {
-  require block.are_bytes_of(bytes, picks),
+  require block.are_bytes_of(bytes, keys),
     block.are_bytes_of(added, ones),
     block.are_bytes_of(negated, twos)
   require every at in 0..64 {
     bytes[at] == ternary[added[at] % 32] -% ternary[negated[at] % 32]
   }
 
-  claim every lane in 0..8 { is_in_base_three(picks[lane], ones[lane], twos[lane]) }
+  claim every lane in 0..8 { is_in_base_three(keys[lane], ones[lane], twos[lane]) }
 
   prove every lane in 0..8, at in 0..8 {
-    byte_of(picks[lane], at)
+    byte_of(keys[lane], at)
       == difference_of(byte_of(ones[lane], at), byte_of(twos[lane], at)).floor_mod(256)
   } by {
     place = 8 * lane + at
-    prove byte_of(picks[lane], at) == bytes[place]
+    prove byte_of(keys[lane], at) == bytes[place]
   }
 }
 
@@ -245,10 +244,10 @@ proof fn ternary_is_its_bits(byte: Int) {
       + 81 * digit(:gf2, byte, 4)
 }
 
-proof fn trits_of_number(pick: Int, trits: [Int]) {
+proof fn trits_of_number(key: Int, trits: [Int]) {
   require trits.size == 5, every trit in trits { -1 <= trit <= 1 }
-  require pick == trits[0] + 3 * trits[1] + 9 * trits[2] + 27 * trits[3] + 81 * trits[4]
-  claim every place in 0..5 { digit(:gf3, pick, place) == trits[place] }
+  require key == trits[0] + 3 * trits[1] + 9 * trits[2] + 27 * trits[3] + 81 * trits[4]
+  claim every place in 0..5 { digit(:gf3, key, place) == trits[place] }
 }
 
 proof fn trits_of_difference(depth: Int, ones: Int, twos: Int) {
@@ -257,7 +256,7 @@ proof fn trits_of_difference(depth: Int, ones: Int, twos: Int) {
     digit(:gf2, ones, place) == 0 and digit(:gf2, twos, place) == 0
   }
 
-  claim Tables { field: :gf3, depth }.has_pick(difference_of(ones, twos))
+  claim Tables { field: :gf3, depth }.has_key(difference_of(ones, twos))
   claim every place in 0..5 {
     digit(:gf3, difference_of(ones, twos), place)
       == digit(:gf2, ones, place) - digit(:gf2, twos, place)
@@ -278,7 +277,7 @@ proof fn trits_of_difference(depth: Int, ones: Int, twos: Int) {
 
 proof fn trits_are_spelled(
   depth: Int,
-  picks: (u64, u64),
+  keys: (u64, u64),
   ones: (u64, u64),
   twos: (u64, u64),
   words: [u64; 3],
@@ -288,15 +287,15 @@ proof fn trits_are_spelled(
   require tables.are_known(),
     is_spread(ones.0, ones.1, words[0], depth),
     is_spread(twos.0, twos.1, words[1], depth)
-  require is_in_base_three(picks.0, ones.0, twos.0), is_in_base_three(picks.1, ones.1, twos.1)
+  require is_in_base_three(keys.0, ones.0, twos.0), is_in_base_three(keys.1, ones.1, twos.1)
 
-  claim tables.spells(picks.0, picks.1, words)
+  claim tables.spells(keys.0, keys.1, words)
 
   if tables.can_spell(words) {
     prove every index in 0..16 {
-      tables.is_spelled(index, pick_of(:gf3, picks.0, picks.1, index), words)
+      tables.is_spelled(index, key_of(:gf3, keys.0, keys.1, index), words)
     } by {
-      (up, down) = (pick_of(:gf2, ones.0, ones.1, index), pick_of(:gf2, twos.0, twos.1, index))
+      (up, down) = (key_of(:gf2, ones.0, ones.1, index), key_of(:gf2, twos.0, twos.1, index))
       trits_of_difference(depth, up, down)
     }
   }
@@ -307,19 +306,19 @@ spec fn number_of(order: u8, first: Int, second: Int, third: Int) -> Int {
   if order == 5 { first + 5 * (second % 8) + 25 * (third % 8) } else { first + order * second }
 }
 
-spec fn is_in_base(picks: u64, order: u8, words: [u64; 3], half: Int) -> Bool {
+spec fn is_in_base(keys: u64, order: u8, words: [u64; 3], half: Int) -> Bool {
   opaque
 
   every byte in 0..8 {
     at = 2 * byte + half
-    byte_of(picks, byte)
+    byte_of(keys, byte)
       == number_of(order, nibble_in(words[0], at), nibble_in(words[1], at), nibble_in(words[2], at))
   }
 }
 
 proof fn digits_of_number(tables: Tables, first: Int, second: Int, third: Int) {
   spec field = tables.field
-  spec pick = number_of(field.order, first, second, third)
+  spec key = number_of(field.order, first, second, third)
 
   require tables.are_known(),
     field.order > 3,
@@ -328,10 +327,10 @@ proof fn digits_of_number(tables: Tables, first: Int, second: Int, third: Int) {
     0 <= third < field.order
   require tables.depth >= 2 or second == 0, tables.depth >= 3 or third == 0
 
-  claim tables.has_pick(pick)
-  claim digit(field, pick, 0) == first
-    and digit(field, pick, 1) == second
-    and digit(field, pick, 2) == third
+  claim tables.has_key(key)
+  claim digit(field, key, 0) == first
+    and digit(field, key, 1) == second
+    and digit(field, key, 2) == third
 }
 
 proof fn nibbles_are_spelled(tables: Tables, low: u64, high: u64, used: [u64; 3], words: [u64; 3]) {
@@ -346,7 +345,7 @@ proof fn nibbles_are_spelled(tables: Tables, low: u64, high: u64, used: [u64; 3]
 
   if tables.can_spell(words) {
     prove every index in 0..16 {
-      tables.is_spelled(index, pick_of(tables.field, low, high, index), words)
+      tables.is_spelled(index, key_of(tables.field, low, high, index), words)
     } by {
       at = tables.row_of(index, 0)
       (first, second, third) =

@@ -1,7 +1,7 @@
-// What a tile's tables and picks stand for (see tables.stet), and lemmas about those.
+// What a tile's tables and keys stand for (see tables.stet), and lemmas about those.
 part of matrix
 
-// The form of a tile's tables. A pick is a number of `depth` digits, in the base of the field's
+// The form of a tile's tables. A key is a number of `depth` digits, in the base of the field's
 // order.
 spec data Tables { field: Field, depth: Int }
 
@@ -38,36 +38,36 @@ spec fn Tables.lines(self) -> Int {
   }
 }
 
-// Returns the row that one digit of a table's picks multiplies.
+// Returns the row that one digit of a table's keys multiplies.
 spec fn Tables.row_of(self, index: Int, place: Int) -> Int {
   if @field.order > 3 { 16 * place + 2 * (index % 8) + index / 8 } else { index * @depth + place }
 }
 
-// In GF(3) the digits are -1, 0 and 1, so a pick may be negative.
-spec fn Tables.has_pick(self, pick: Int) -> Bool {
-  if @field is :gf3 { -@lines() < 2 * pick < @lines() } else { 0 <= pick < @lines() }
+// In GF(3) the digits are -1, 0 and 1, so a key may be negative.
+spec fn Tables.has_key(self, key: Int) -> Bool {
+  if @field is :gf3 { -@lines() < 2 * key < @lines() } else { 0 <= key < @lines() }
 }
 
-spec fn digit(field: Field, pick: Int, place: Int) -> Int {
+spec fn digit(field: Field, key: Int, place: Int) -> Int {
   opaque
 
   match field {
-    :gf2 => Int(0 <= pick < 256 and has_bit(u64(pick), place))
-    :gf3 => if 0 <= place < 5 { (pick + 121) / [1, 3, 9, 27, 81][place] % 3 - 1 } else { 0 }
+    :gf2 => Int(0 <= key < 256 and has_bit(u64(key), place))
+    :gf3 => if 0 <= place < 5 { (key + 121) / [1, 3, 9, 27, 81][place] % 3 - 1 } else { 0 }
     :gf5 | :gf7 | :gf11 | :gf13 => {
       if place == 0 {
-        pick % field.order
+        key % field.order
       } else if place == 1 {
-        pick / field.order % field.order
+        key / field.order % field.order
       } else {
-        pick / field.order / field.order
+        key / field.order / field.order
       }
     }
   }
 }
 
-// Returns a table's pick, from a row's two words of them.
-spec fn pick_of(field: Field, low: u64, high: u64, index: Int) -> Int {
+// Returns a table's key, from a row's two words of them.
+spec fn key_of(field: Field, low: u64, high: u64, index: Int) -> Int {
   opaque
 
   byte = if index < 8 { byte_of(low, index) } else { byte_of(high, index - 8) }
@@ -80,55 +80,54 @@ spec fn tile_of(field: Field, depth: Int, rows: [Block]) -> Tile {
   Tile { tables: Tables { field, depth }, rows }
 }
 
-// Returns an entry of the combination of rows that a pick's first `count` digits stand for.
-spec fn Tile.combined(self, index: Int, pick: Int, count: Int, at: Int) -> Int {
+// Returns an entry of the combination of rows that a key's first `count` digits stand for.
+spec fn Tile.combined(self, index: Int, key: Int, count: Int, at: Int) -> Int {
   opaque
 
   decreases count
 
   if count <= 0 { return 0 }
   entry = entry_in(@tables.field, @rows, @tables.row_of(index, count - 1), at)
-  @combined(index, pick, count - 1, at) + digit(@tables.field, pick, count - 1) * entry
+  @combined(index, key, count - 1, at) + digit(@tables.field, key, count - 1) * entry
 }
 
-// The same, added up over a row's picks from the first `count` tables.
-spec fn Tile.picked(self, low: u64, high: u64, count: Int, at: Int) -> Int {
+// The same, added up over a row's chosen lines from the first `count` tables.
+spec fn Tile.chosen(self, low: u64, high: u64, count: Int, at: Int) -> Int {
   opaque
 
   decreases count
 
   if count <= 0 { return 0 }
-  @picked(low, high, count - 1, at)
-    + @combined(count - 1, pick_of(@tables.field, low, high, count - 1), @tables.depth, at)
+  @chosen(low, high, count - 1, at)
+    + @combined(count - 1, key_of(@tables.field, low, high, count - 1), @tables.depth, at)
 }
 
-spec fn Tile.is_line(self, index: Int, pick: Int, line: Cell) -> Bool {
+spec fn Tile.is_line(self, index: Int, key: Int, line: Cell) -> Bool {
   opaque
 
   every at in 0..width_of(@tables.field) {
     entry_of(@tables.field, line, at)
-      == wrapped(@tables.field, @combined(index, pick, @tables.depth, at))
+      == wrapped(@tables.field, @combined(index, key, @tables.depth, at))
   }
 }
 
 // A table that has none of a short tile's rows only has its line of zeros.
-spec fn Tile.offers(self, index: Int, pick: Int) -> Bool {
-  @tables.has_pick(pick)
-    and (pick == 0 or @tables.row_of(index, 0) < count_of(@tables.field, @rows))
+spec fn Tile.offers(self, index: Int, key: Int) -> Bool {
+  @tables.has_key(key) and (key == 0 or @tables.row_of(index, 0) < count_of(@tables.field, @rows))
 }
 
 spec fn Tile.offers_all(self, low: u64, high: u64) -> Bool {
   opaque
 
-  every index in 0..@tables.count() { @offers(index, pick_of(@tables.field, low, high, index)) }
+  every index in 0..@tables.count() { @offers(index, key_of(@tables.field, low, high, index)) }
 }
 
-// Returns a pick's line, in a table whose line of zeros is at `zero`.
-spec fn line_at(field: Field, lines: [Block], zero: Int, pick: Int) -> Cell {
+// Returns a key's line, in a table whose line of zeros is at `zero`.
+spec fn line_at(field: Field, lines: [Block], zero: Int, key: Int) -> Cell {
   if field is :gf3 {
-    pair(block_at(lines, zero + pick), block_at(lines, zero - pick))
+    pair(block_at(lines, zero + key), block_at(lines, zero - key))
   } else {
-    single(block_at(lines, zero + pick))
+    single(block_at(lines, zero + key))
   }
 }
 
@@ -136,23 +135,23 @@ spec fn Tile.has_table(self, lines: [Block], zero: Int, index: Int) -> Bool {
   opaque
 
   if are_reduced(@tables.field, @rows) {
-    every pick in -128..256 {
-      if @offers(index, pick) {
-        @is_line(index, pick, line_at(@tables.field, lines, zero, pick))
+    every key in -128..256 {
+      if @offers(index, key) {
+        @is_line(index, key, line_at(@tables.field, lines, zero, key))
       }
     }
   }
 }
 
-// Says that `sum` is the cell plus a row's picks from the first `count` tables.
-spec fn Tile.has_picked(self, sum: Cell, start: Cell, low: u64, high: u64, count: Int) -> Bool {
+// Says that `sum` is the cell plus a row's chosen lines from the first `count` tables.
+spec fn Tile.has_chosen(self, sum: Cell, start: Cell, low: u64, high: u64, count: Int) -> Bool {
   opaque
 
   field = @tables.field
   if are_reduced(field, @rows) and is_reduced(field, start) and @offers_all(low, high) {
     every at in 0..width_of(field) {
       entry_of(field, sum, at)
-        == wrapped(field, entry_of(field, start, at) + @picked(low, high, count, at))
+        == wrapped(field, entry_of(field, start, at) + @chosen(low, high, count, at))
     }
   }
 }
@@ -167,7 +166,7 @@ spec fn Tile.is_added(
   count: Int,
 ) -> Bool {
   count <= low.size and count <= high.size and every row in 0..count {
-    @has_picked(
+    @has_chosen(
       cell_at(@tables.field, sums, row),
       cell_at(@tables.field, before, row),
       low[row],
@@ -177,18 +176,18 @@ spec fn Tile.is_added(
   }
 }
 
-// A pick with a 1 in one place, or in none, stands for that row.
-proof fn one_digit(tile: Tile, index: Int, pick: Int, one: Int, count: Int, at: Int) {
-  require every place in 0..count { digit(tile.tables.field, pick, place) == Int(place == one) }
+// A key with a 1 in one place, or in none, stands for that row.
+proof fn one_digit(tile: Tile, index: Int, key: Int, one: Int, count: Int, at: Int) {
+  require every place in 0..count { digit(tile.tables.field, key, place) == Int(place == one) }
   decreases count
-  claim tile.combined(index, pick, count, at)
+  claim tile.combined(index, key, count, at)
     == if 0 <= one < count {
       entry_in(tile.tables.field, tile.rows, tile.tables.row_of(index, one), at)
     } else {
       0
     }
 
-  if count > 0 { one_digit(tile, index, pick, one, count - 1, at) }
+  if count > 0 { one_digit(tile, index, key, one, count - 1, at) }
 }
 
 proof fn zero_line(tile: Tile, index: Int) {
@@ -198,32 +197,32 @@ proof fn zero_line(tile: Tile, index: Int) {
   prove every place in 0..tile.tables.depth { digit(tile.tables.field, 0, place) == 0 }
 }
 
-proof fn row_is_line(tile: Tile, index: Int, pick: Int, one: Int) {
+proof fn row_is_line(tile: Tile, index: Int, key: Int, one: Int) {
   spec field = tile.tables.field
   spec row = tile.tables.row_of(index, one)
 
   require 0 <= one < tile.tables.depth,
-    every place in 0..tile.tables.depth { digit(field, pick, place) == Int(place == one) }
+    every place in 0..tile.tables.depth { digit(field, key, place) == Int(place == one) }
 
   claim if are_reduced(field, tile.rows) {
-    tile.is_line(index, pick, cell_at(field, tile.rows, row))
+    tile.is_line(index, key, cell_at(field, tile.rows, row))
   }
 
   prove every at in 0..width_of(field) {
-    tile.combined(index, pick, tile.tables.depth, at)
+    tile.combined(index, key, tile.tables.depth, at)
       == entry_of(field, cell_at(field, tile.rows, row), at)
   } by {
-    one_digit(tile, index, pick, one, tile.tables.depth, at)
+    one_digit(tile, index, key, one, tile.tables.depth, at)
   }
 }
 
-// Says that digit by digit, `sum` is `pick + factor * added`.
-spec fn Tables.adds_up(self, sum: Int, pick: Int, factor: Int, added: Int) -> Bool {
+// Says that digit by digit, `sum` is `key + factor * added`.
+spec fn Tables.adds_up(self, sum: Int, key: Int, factor: Int, added: Int) -> Bool {
   opaque
 
   every place in 0..@depth {
     wrapped(@field, digit(@field, sum, place))
-      == wrapped(@field, digit(@field, pick, place) + factor * digit(@field, added, place))
+      == wrapped(@field, digit(@field, key, place) + factor * digit(@field, added, place))
   }
 }
 
@@ -231,7 +230,7 @@ proof fn combinations_add(
   tile: Tile,
   index: Int,
   sum: Int,
-  pick: Int,
+  key: Int,
   factor: Int,
   added: Int,
   count: Int,
@@ -239,56 +238,55 @@ proof fn combinations_add(
 ) {
   spec field = tile.tables.field
 
-  require tile.tables.adds_up(sum, pick, factor, added), count <= tile.tables.depth
+  require tile.tables.adds_up(sum, key, factor, added), count <= tile.tables.depth
   decreases count
 
   claim wrapped(field, tile.combined(index, sum, count, at)) == wrapped(
     field,
-    tile.combined(index, pick, count, at) + factor * tile.combined(index, added, count, at),
+    tile.combined(index, key, count, at) + factor * tile.combined(index, added, count, at),
   )
 
   if count > 0 {
     last = count - 1
     entry = entry_in(field, tile.rows, tile.tables.row_of(index, last), at)
     (own, wanted) =
-      (digit(field, sum, last), digit(field, pick, last) + factor * digit(field, added, last))
-    combinations_add(tile, index, sum, pick, factor, added, last, at)
+      (digit(field, sum, last), digit(field, key, last) + factor * digit(field, added, last))
+    combinations_add(tile, index, sum, key, factor, added, last, at)
     cell.factor_may_wrap(field, 0, own, entry)
     cell.factor_may_wrap(field, 0, wanted, entry)
-    earlier = tile.combined(index, pick, last, at) + factor * tile.combined(index, added, last, at)
+    earlier = tile.combined(index, key, last, at) + factor * tile.combined(index, added, last, at)
     sums_agree(field, tile.combined(index, sum, last, at), earlier, own * entry, wanted * entry)
   }
 }
 
-// A pick, and its line.
-spec data Line { pick: Int, cell: Cell }
+// A key, and its line.
+spec data Line { key: Int, cell: Cell }
 
-spec fn line_for(pick: Int, cell: Cell) -> Line { Line { pick, cell } }
+spec fn line_for(key: Int, cell: Cell) -> Line { Line { key, cell } }
 
 proof fn lines_add(tile: Tile, index: Int, sum: Line, line: Line, factor: Int, added: Line) {
   spec field = tile.tables.field
   spec depth = tile.tables.depth
 
-  require tile.tables.adds_up(sum.pick, line.pick, factor, added.pick),
+  require tile.tables.adds_up(sum.key, line.key, factor, added.key),
     is_sum(field, sum.cell, line.cell, factor, added.cell)
 
-  claim if tile.is_line(index, line.pick, line.cell)
-      and tile.is_line(index, added.pick, added.cell) {
-    tile.is_line(index, sum.pick, sum.cell)
+  claim if tile.is_line(index, line.key, line.cell) and tile.is_line(index, added.key, added.cell) {
+    tile.is_line(index, sum.key, sum.cell)
   }
 
-  if tile.is_line(index, line.pick, line.cell) and tile.is_line(index, added.pick, added.cell) {
+  if tile.is_line(index, line.key, line.cell) and tile.is_line(index, added.key, added.cell) {
     prove is_reduced(field, line.cell) and is_reduced(field, added.cell)
     prove every at in 0..width_of(field) {
-      entry_of(field, sum.cell, at) == wrapped(field, tile.combined(index, sum.pick, depth, at))
+      entry_of(field, sum.cell, at) == wrapped(field, tile.combined(index, sum.key, depth, at))
     } by {
-      other = tile.combined(index, added.pick, depth, at)
-      combinations_add(tile, index, sum.pick, line.pick, factor, added.pick, depth, at)
+      other = tile.combined(index, added.key, depth, at)
+      combinations_add(tile, index, sum.key, line.key, factor, added.key, depth, at)
       cell.factor_may_wrap(field, 0, other, factor)
       sums_agree(
         field,
         entry_of(field, line.cell, at),
-        tile.combined(index, line.pick, depth, at),
+        tile.combined(index, line.key, depth, at),
         factor * entry_of(field, added.cell, at),
         factor * other,
       )
@@ -296,7 +294,7 @@ proof fn lines_add(tile: Tile, index: Int, sum: Line, line: Line, factor: Int, a
   }
 }
 
-proof fn line_is_picked(
+proof fn line_is_chosen(
   tile: Tile,
   lines: [Block],
   zero: Int,
@@ -308,44 +306,44 @@ proof fn line_is_picked(
   index: Int,
 ) {
   spec field = tile.tables.field
-  spec pick = pick_of(field, low, high, index)
-  spec line = line_at(field, lines, zero, pick)
+  spec key = key_of(field, low, high, index)
+  spec line = line_at(field, lines, zero, key)
 
   require 0 <= index < tile.tables.count(),
     tile.has_table(lines, zero, index),
-    tile.has_picked(before, start, low, high, index)
+    tile.has_chosen(before, start, low, high, index)
   require is_sum(field, sum, before, 1, line)
 
-  claim tile.has_picked(sum, start, low, high, index + 1)
+  claim tile.has_chosen(sum, start, low, high, index + 1)
 
   if are_reduced(field, tile.rows) and is_reduced(field, start) and tile.offers_all(low, high) {
-    picked_line(tile, lines, zero, low, high, index)
+    chosen_line(tile, lines, zero, low, high, index)
     prove is_reduced(field, before) and is_reduced(field, line)
     prove every at in 0..width_of(field) {
       entry_of(field, sum, at)
-        == wrapped(field, entry_of(field, start, at) + tile.picked(low, high, index + 1, at))
+        == wrapped(field, entry_of(field, start, at) + tile.chosen(low, high, index + 1, at))
     } by {
       sums_agree(
         field,
         entry_of(field, before, at),
-        entry_of(field, start, at) + tile.picked(low, high, index, at),
+        entry_of(field, start, at) + tile.chosen(low, high, index, at),
         entry_of(field, line, at),
-        tile.combined(index, pick, tile.tables.depth, at),
+        tile.combined(index, key, tile.tables.depth, at),
       )
     }
   }
 }
 
-proof fn picked_line(tile: Tile, lines: [Block], zero: Int, low: u64, high: u64, index: Int) {
+proof fn chosen_line(tile: Tile, lines: [Block], zero: Int, low: u64, high: u64, index: Int) {
   spec field = tile.tables.field
-  spec pick = pick_of(field, low, high, index)
+  spec key = key_of(field, low, high, index)
 
   require 0 <= index < tile.tables.count(),
     tile.has_table(lines, zero, index),
     are_reduced(field, tile.rows),
     tile.offers_all(low, high)
 
-  claim tile.is_line(index, pick, line_at(field, lines, zero, pick))
+  claim tile.is_line(index, key, line_at(field, lines, zero, key))
 }
 
 // Filling one table leaves the earlier ones alone. The first starts at `first`.

@@ -1,59 +1,58 @@
-// Turns the left matrix of a product into picks from tables (see tables.stet), eight rows at a
+// Turns the left matrix of a product into keys for tables (see tables.stet), eight rows at a
 // time.
 part of matrix
 
-// For each row, a word with the picks from a tile's first eight tables, and one with the rest.
-type Picks { low: [u64], high: [u64] } where low.size == high.size
+// For each row, a word with the keys for a tile's first eight tables, and one with the rest.
+type TableKeys { low: [u64], high: [u64] } where low.size == high.size
 
-inline fn Picks.at(self, row: Int, index: Int) -> u8 {
+inline fn TableKeys.at(self, row: Int, index: Int) -> u8 {
   require 0 <= row < @low.size, 0 <= index < 16
   claim result == if index < 8 { byte_of(@low[row], index) } else { byte_of(@high[row], index - 8) }
 
   u8.wrap((if index < 8 { @low[row] } else { @high[row] }) >> (8 * (index % 8)))
 }
 
-fn picks_of(left: Matrix, tile: Size, tiling: Tiling) -> List<u64> {
+fn keys_of(left: Matrix, tile: Size, tiling: Tiling) -> List<u64> {
   require tiling.field == left.field
-  claim tiling.form().are_picks_of(result, left, tile * tiling.height)
+  claim tiling.form().are_keys_of(result, left, tile * tiling.height)
 
-  var picks = List.filled(2 * left.rows.round_up(8), u64(0))
+  var keys = List.filled(2 * left.rows.round_up(8), u64(0))
   first = tile * tiling.words
   words = [left.word_column(first), left.word_column(first + 1), left.word_column(first + 2)]
-  make_picks(edit picks, words, tiling)
+  make_keys(edit keys, words, tiling)
   prove tile * tiling.height == first * word_width(left.field)
   prove every row in 0..left.rows {
-    tiling.form()
-      .spells_row(picks[row], picks[picks.size / 2 + row], left, row, tile * tiling.height)
+    tiling.form().spells_row(keys[row], keys[keys.size / 2 + row], left, row, tile * tiling.height)
   } by {
     words_are_row(tiling.form(), words, left, row, first)
   }
 
-  picks
+  keys
 }
 
 // Writes a tile's low words, and then its high words.
-simd fn make_picks(edit picks: [u64], words: [WordColumn; 3], tiling: Tiling) {
-  proved require picks.size % 16 == 0
-  claim every row in 0..picks.size / 2 {
+simd fn make_keys(edit keys: [u64], words: [WordColumn; 3], tiling: Tiling) {
+  proved require keys.size % 16 == 0
+  claim every row in 0..keys.size / 2 {
     tiling.form()
-      .spells(picks[row], picks[picks.size / 2 + row], words_of_row(tiling.field, words, row))
+      .spells(keys[row], keys[keys.size / 2 + row], words_of_row(tiling.field, words, row))
   }
 
-  half = picks.size / 2
+  half = keys.size / 2
   for group in 0..half / 8 {
     top = 8 * group
     (low, high) = match tiling.field {
-      :gf2 => bit_picks(words, top, tiling.depth)
-      :gf3 => trit_picks(words, top, tiling.depth)
-      :gf5 | :gf7 | :gf11 | :gf13 => nibble_picks(tiling.field, words, top, tiling.depth)
+      :gf2 => bit_keys(words, top, tiling.depth)
+      :gf3 => trit_keys(words, top, tiling.depth)
+      :gf5 | :gf7 | :gf11 | :gf13 => nibble_keys(tiling.field, words, top, tiling.depth)
     }
 
-    picks[top..top + 8].copy_from(low)
-    picks[half + top..half + top + 8].copy_from(high)
+    keys[top..top + 8].copy_from(low)
+    keys[half + top..half + top + 8].copy_from(high)
   }
 }
 
-inline fn bit_picks(words: [WordColumn; 3], top: Size, depth: Size) -> (Block, Block) {
+inline fn bit_keys(words: [WordColumn; 3], top: Size, depth: Size) -> (Block, Block) {
   spec tables = Tables { field: :gf2, depth }
 
   proved require tables.are_known()
@@ -67,7 +66,7 @@ inline fn bit_picks(words: [WordColumn; 3], top: Size, depth: Size) -> (Block, B
   if depth == 8 { (first, words[1].eight<1>(top)) } else { spread(first, depth) }
 }
 
-inline fn trit_picks(words: [WordColumn; 3], top: Size, depth: Size) -> (Block, Block) {
+inline fn trit_keys(words: [WordColumn; 3], top: Size, depth: Size) -> (Block, Block) {
   spec tables = Tables { field: :gf3, depth }
 
   proved require tables.are_known()
@@ -93,7 +92,7 @@ inline fn trit_picks(words: [WordColumn; 3], top: Size, depth: Size) -> (Block, 
   (low, high)
 }
 
-inline fn nibble_picks(
+inline fn nibble_keys(
   field: Field,
   words: [WordColumn; 3],
   top: Size,
@@ -132,12 +131,12 @@ inline fn in_base<shift>(order: u8, first: Block, second: Block, third: Block) -
     is_in_base(result[lane], order, [first[lane], second[lane], third[lane]], shift / 4)
   }
 
-  var picks = zero_block
+  var keys = zero_block
   for lane in 0..8 {
-    picks[lane] = word_in_base<shift>(order, first[lane], second[lane], third[lane])
+    keys[lane] = word_in_base<shift>(order, first[lane], second[lane], third[lane])
   }
 
-  picks
+  keys
 }
 
 // Makes each byte a number whose digits are a nibble of that byte in each word. Only GF(5) has a
@@ -147,7 +146,7 @@ inline fn word_in_base<shift>(order: u8, first: u64, second: u64, third: u64) ->
   claim is_in_base(result, order, [first, second, third], shift / 4)
 
   (low, middle) = ((first >> shift) & low_nibbles, (second >> shift) & low_nibbles)
-  picks = if order == 5 {
+  keys = if order == 5 {
     low + 5 * (middle & low_threes) + 25 * ((third >> shift) & low_threes)
   } else {
     low + order * middle
@@ -155,11 +154,11 @@ inline fn word_in_base<shift>(order: u8, first: u64, second: u64, third: u64) ->
 
   prove every byte in 0..8 {
     at = 2 * byte + shift / 4
-    byte_of(picks, byte)
+    byte_of(keys, byte)
       == number_of(order, nibble_in(first, at), nibble_in(second, at), nibble_in(third, at))
   } by bits
 
-  picks
+  keys
 }
 
 const low_nibbles: u64 = 0x0f0f_0f0f_0f0f_0f0f
@@ -229,7 +228,7 @@ const ternary: [u8; 32] = [
   81, 82, 84, 85, 90, 91, 93, 94, 108, 109, 111, 112, 117, 118, 120, 121,
 ]
 
-// A 2 counts as -1, so these picks are signed bytes.
+// A 2 counts as -1, so these keys are signed bytes.
 inline fn in_base_three(ones: Block, twos: Block) -> Block {
   claim every lane in 0..8 { is_in_base_three(result[lane], ones[lane], twos[lane]) }
 
@@ -239,7 +238,7 @@ inline fn in_base_three(ones: Block, twos: Block) -> Block {
     bytes[lane] = ternary[Int(added[lane] & 31)] -% ternary[Int(negated[lane] & 31)]
   }
 
-  picks = block.block_of(bytes)
-  proof bytes_are_in_base_three(picks, bytes, ones, added, twos, negated)
-  picks
+  keys = block.block_of(bytes)
+  proof bytes_are_in_base_three(keys, bytes, ones, added, twos, negated)
+  keys
 }
