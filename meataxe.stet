@@ -5,6 +5,7 @@ pub module
 
 import ./src/catalogue
 import ./src/certificate
+import ./src/combination
 import ./src/comparison
 import ./src/decomposition
 import ./src/field
@@ -13,7 +14,6 @@ import ./src/picking
 import ./src/representation
 import ./src/splitting
 import ./src/tally
-import ./src/word
 
 pub type Field = field.Field
 pub type Matrix = matrix.Matrix
@@ -21,7 +21,7 @@ pub type RaggedRow = matrix.RaggedRow
 pub type Representation = representation.Representation
 pub type Mismatch = representation.Mismatch
 pub type Certificate = certificate.Certificate
-pub type Step = word.Step
+pub type Step = combination.Step
 pub type Gap = certificate.Gap
 pub type Decomposition = decomposition.Decomposition
 pub type Piece = decomposition.Piece

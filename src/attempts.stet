@@ -1,6 +1,7 @@
 // Chooses each of a search's combinations, and how to look for its null vectors. It goes from cheap
 // ways that usually work to costly ones that always do.
 import random { Rng }
+import ./combination { Combination, random_step, random_sum }
 import ./eigenvectors
 import ./field { Field }
 import ./leads { Leads }
@@ -8,11 +9,10 @@ import ./matrix { Matrix }
 import ./orbits { NullVectors }
 import ./remedies { History }
 import ./representation { Representation }
-import ./word { Word, random_step, random_sum }
 
 internal type Attempts {
   // The latest combination.
-  pub readonly word: Word,
+  pub readonly combination: Combination,
   made: Size = 0,
   // The first few attempts may look for nothing but eigenvectors.
   quick: Int,
@@ -39,13 +39,13 @@ const least_for_sums = 150
 
 // The last of the `total` attempts is never a quick one.
 internal fn Attempts.new(action: Representation, history: History, total: Size) -> Attempts {
-  claim result.word.is_of(action)
+  claim result.combination.is_of(action)
 
   are_orbits_cheap = action.dimension <= most_for_cheap_orbits
   quick = if are_orbits_cheap { 0 } else { min(history.quick_attempts(), total - 1) }
   wants_sum = history.source is :sum and action.dimension >= least_for_sums and quick > 0
   Attempts {
-    word: Word(action),
+    combination: Combination(action),
     quick,
     length: if wants_sum { :sum } else { :long },
     wants_null_space: history.is_turn_of_null_space(),
@@ -54,11 +54,11 @@ internal fn Attempts.new(action: Representation, history: History, total: Size) 
 
 // Moves on to another combination. Returns none if it has no null vectors that are worth spinning.
 internal fn Attempts.next(edit self, action: Representation, edit rng: Rng) -> NullVectors? {
-  claim if (old self).word.is_of(action) { @word.is_of(action) }
+  claim if (old self).combination.is_of(action) { @combination.is_of(action) }
 
   is_sum = @length is :sum and @is_quick()
   if is_sum { @draw_sum(action, edit rng) } else { @draw_steps(action, edit rng) }
-  found = @method(action.field).null_vectors(@word.element, edit rng)
+  found = @method(action.field).null_vectors(@combination.element, edit rng)
   @made += 1
   if not is_sum { return found }
 
@@ -72,22 +72,24 @@ fn is_small(field: Field) -> Bool { field.order < 5 }
 
 // Replaces the combination with a new sum.
 fn Attempts.draw_sum(edit self, action: Representation, edit rng: Rng) {
-  claim if (old self).word.is_of(action) { @word.is_of(action) }
+  claim if (old self).combination.is_of(action) { @combination.is_of(action) }
 
-  if @made > 0 { @word = Word(action) }
-  @word.add(action, random_sum(action, edit rng))
+  if @made > 0 { @combination = Combination(action) }
+  @combination.add(action, random_sum(action, edit rng))
 }
 
 // Lengthens the combination, which starts as a sum, by at least a step.
 fn Attempts.draw_steps(edit self, action: Representation, edit rng: Rng) {
-  claim if (old self).word.is_of(action) { @word.is_of(action) }
+  claim if (old self).combination.is_of(action) { @combination.is_of(action) }
 
   if @made == 0 { @draw_sum(action, edit rng) }
   fewest = fewest_steps(@length, is_small(action.field), @is_quick())
-  for _ in 0..max(fewest - @word.steps.size, 1) { @word.add(action, random_step(action, edit rng)) }
+  for _ in 0..max(fewest - @combination.steps.size, 1) {
+    @combination.add(action, random_step(action, edit rng))
+  }
 }
 
-// In a group, a short word has too few terms to look random, above all in a small field.
+// In a group, a short combination has too few terms to look random, above all in a small field.
 table fewest_steps(length: Length, is_small_field: Bool, is_quick: Bool) -> Int {
   :sum or :short | _     | _     => 2
   :long          | true  | _     => 4
@@ -115,7 +117,7 @@ fn Method.null_vectors(self, element: Matrix, edit rng: Rng) -> NullVectors? {
       NullVectors {
         leads: Leads.one_by_one(factor.at(element).null_space()),
         factor,
-        source: :word,
+        source: :product,
       }
     }
   }

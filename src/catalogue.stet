@@ -2,6 +2,7 @@
 part proofs/kinds
 
 import ./certificate { Gap }
+import ./combination { Step }
 import ./comparison { turns_into }
 import ./decomposition { Decomposition, Misfit, Piece }
 import ./field { Field }
@@ -12,7 +13,6 @@ import ./representation { Representation }
 import ./sameness { are_same }
 import ./tally { Match, Tally, counts_of, is_entry_of, undecided_of }
 import ./traces { Trail, are_traces, differ, disagree, separate }
-import ./word { Step }
 
 pub data Kind {
   name: Text,

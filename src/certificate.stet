@@ -6,12 +6,12 @@
 // - If it holds all, it holds `vector`. So if that spins to the whole space, U is the whole space.
 // - If it holds none, f(A) maps U onto itself, so `covector` annihilates U. So if that spins to the
 //   whole space under the transposes, U is zero.
+import ./combination { Combination, Step, can_be_rebuilt, element_of }
 import ./matrix { Matrix }
 import ./polynomial { Polynomial }
 import ./representation { Representation }
 import ./subspace { Subspace }
 import ./tower { Tower }
-import ./word { Step, Word, can_be_rebuilt, combination }
 
 pub data Certificate {
   // These build A, starting from the zero matrix.
@@ -40,13 +40,13 @@ Gap is Shown {
 // Returns only if the certificate proves that no subspace but zero and the whole is preserved.
 pub fn Certificate.check(self, action: Representation) fails Gap {
   spec factor = Polynomial.new(action.field, @polynomial)
-  spec element = combination(action, @steps)
+  spec element = element_of(action, @steps)
   spec singular = factor.at(element)
 
   // Malformed evidence is refused before any arithmetic, which might panic on it.
   claim (fails :malformed) == not @is_well_formed(action)
   claim before Polynomial.new(_, _) { @is_well_formed(action) }
-  claim before combination(_, _) { @is_well_formed(action) }
+  claim before element_of(_, _) { @is_well_formed(action) }
 
   // These are Norton's conditions, and it asks for no others.
   // - What a combination, a polynomial, a reduction and a spin work out is only tested.
@@ -66,7 +66,7 @@ pub fn Certificate.check(self, action: Representation) fails Gap {
   if factor.degree() > action.dimension { fail :wrong_nullity }
   if not factor.is_irreducible() { fail :reducible_polynomial }
 
-  element = combination(action, @steps)
+  element = element_of(action, @steps)
   singular = factor.at(element)
   if Subspace.of(singular).free.size != factor.degree() { fail :wrong_nullity }
   if not @is_sent_to_zero(singular) { fail :not_sent_to_zero }
@@ -117,23 +117,23 @@ internal type Trial =
 // been through each of `check`'s tests here, so that a split doesn't have to run them twice.
 internal fn norton_test(
   action: Representation,
-  word: Word,
+  combination: Combination,
   polynomial: List<u8>,
   vector: Matrix,
 ) -> Trial {
-  proved require word.is_of(action)
+  proved require combination.is_of(action)
   claim if result is :proof(certificate) { certificate.is_accepted_for(action) }
 
-  proof can_be_rebuilt(word, action)
+  proof can_be_rebuilt(combination, action)
   factor = Polynomial.new(action.field, polynomial)
-  span = spin(action, word.element, factor, vector)
+  span = spin(action, combination.element, factor, vector)
   if not span.is_everything() { return :subspace(span) }
 
-  singular = factor.at(word.element)
+  singular = factor.at(combination.element)
   rows = Subspace.of(singular)
   covectors = rows.annihilator().basis()
   certificate = Certificate {
-    steps: word.steps,
+    steps: combination.steps,
     polynomial,
     vector,
     covector: covectors.row_range(0, 1),
@@ -142,7 +142,7 @@ internal fn norton_test(
   is_sent_to_zero = certificate.is_sent_to_zero(singular)
   _ = take singular
 
-  dual_span = spin_dual(action, word.element, factor, certificate.covector)
+  dual_span = spin_dual(action, combination.element, factor, certificate.covector)
   if not dual_span.is_everything() { return :dual_subspace(dual_span, covectors) }
   if rows.free.size != factor.degree() { return :nothing }
 

@@ -1,9 +1,9 @@
 import random
+import ./combination { random_step }
 import ./evidence
 import ./field { Field }
 import ./plain
 import ./samples
-import ./word { random_step }
 
 // A is the only generator.
 const just_the_generator = Step { left: [0, 0], right: [0, 0], added: [1, 0] }
@@ -103,7 +103,7 @@ test "no certificate is accepted for a small representation that can be split" {
     steps: List<Step> = [Step { left: weights[0], right: weights[1], added: weights[2] }]
     for number in 0..prime.pow(size + 1) {
       polynomial = plain.digits(number, prime, size + 1).map(digit => u8(digit))
-      singular = Polynomial.new(field, polynomial).at(combination(action, steps))
+      singular = Polynomial.new(field, polynomial).at(element_of(action, steps))
       (vectors, covectors) = (singular.null_space(), singular.transposed().null_space())
       if vectors.rows == 0 { continue }
       (vector, covector) = (vectors.row_range(0, 1), covectors.row_range(0, 1))
@@ -121,7 +121,7 @@ test "no certificate is accepted for a small representation that can be split" {
 // sent to zero, so only the later conditions can refuse them.
 fn candidates(action: Representation, edit rng: random.Rng) -> List<Certificate> {
   steps = List.filled_by(1 + rng.below(3), _ => random_step(action, edit rng))
-  element = combination(action, steps)
+  element = element_of(action, steps)
   start = row(action.field, List.filled_by(action.dimension, _ => rng.below(action.field.order)))
   orbit = Subspace.of(element.orbit(start, action.dimension + 1).transposed())
   relation = List.filled_by(orbit.dimension(), power => orbit.images.get(power, 0)) + [1]

@@ -1,13 +1,13 @@
 // Whether two pieces are the same, and the check of that answer.
 import ./algebra { Change, Ring }
 import ./certificate { Gap }
+import ./combination { Step }
 import ./decomposition { Piece }
 import ./isomorphism
 import ./matrix { Matrix }
 import ./representation { Representation }
 import ./sameness { are_same, are_same_by, turns }
 import ./traces { Trail, disagree, separate }
-import ./word { Step }
 
 pub type Comparison =
   // For this T, `T * a * inverse(T)` is the second piece's matrix, for each a of the first.

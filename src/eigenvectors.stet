@@ -35,7 +35,7 @@ fn gathered(element: Matrix, take spaces: List<Eigenspace>) -> NullVectors? {
   NullVectors {
     factor: linear_factor(element, value),
     leads: Leads.one_by_one(rows),
-    source: :word,
+    source: :product,
   }
 }
 

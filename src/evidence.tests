@@ -1,6 +1,7 @@
 // Converts evidence between the package's types and those of the second checker.
 import ./catalogue { Catalogue, Kind }
 import ./certificate { Certificate }
+import ./combination { Step }
 import ./decomposition { Decomposition, Piece }
 import ./field { Field }
 import ./matrix { Matrix }
@@ -8,7 +9,6 @@ import ./plain_check { Evidence }
 import ./representation { Representation }
 import ./samples
 import ./tally { KindCount, Match, Tally, UndecidedPiece }
-import ./word { Step }
 
 pub fn of(whole: Representation, found: Decomposition) -> Evidence {
   Evidence {

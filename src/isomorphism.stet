@@ -5,11 +5,11 @@
 // u beside its u * T. Any other w spins to more than that.
 import random
 import ./certificate { Certificate }
+import ./combination { element_of, random_step }
 import ./matrix { Matrix }
 import ./polynomial { Polynomial }
 import ./representation { Representation }
 import ./subspace { Subspace }
-import ./word { combination, random_step }
 
 // Returns a T for which `T * a * inverse(T)` is the other's matrix, for each of the action's. The
 // certificate has to be true, but the other action needn't be irreducible.
@@ -22,12 +22,12 @@ internal fn find(
   if action == other { return Matrix.identity(action.field, action.dimension) }
 
   factor = Polynomial.new(action.field, certificate.polynomial)
-  other_element = combination(other, certificate.steps)
+  other_element = element_of(other, certificate.steps)
   singular = factor.at(other_element)
   null_space = singular.null_space()
   if null_space.rows != factor.degree() { return none }
 
-  element = combination(action, certificate.steps)
+  element = element_of(action, certificate.steps)
   pair = Pair { action, other, element, other_element, certificate, degree: factor.degree() }
   if pair.spin_with(null_space.row_range(0, 1)) is some(found) { return found }
 

@@ -19,7 +19,7 @@ fn vaguest_certificate(action: Representation, edit rng: random.Rng) -> Certific
   vector = Matrix.identity(action.field, action.dimension).row_range(0, 1)
   loop {
     steps = List.filled_by(5, _ => random_step(action, edit rng))
-    factor = orbits.from_orbit(combination(action, steps), edit rng).factor
+    factor = orbits.from_orbit(element_of(action, steps), edit rng).factor
     if factor.degree() == action.dimension {
       return Certificate { steps, polynomial: factor.coefficients, vector, covector: vector }
     }
@@ -51,7 +51,7 @@ test "a certificate that only looks at one matrix is tried against every second 
   turn: plain.Rows = [[0, 1, 0], [0, 0, 1], [1, 1, 0]]
   vector = Matrix.from_rows(:gf2, [[1, 0, 0]])
   certificate = Certificate {
-    steps: [word.Step { left: [0, 0, 0], right: [0, 0, 0], added: [1, 0, 0] }],
+    steps: [combination.Step { left: [0, 0, 0], right: [0, 0, 0], added: [1, 0, 0] }],
     polynomial: [1, 1, 0, 1],
     vector,
     covector: vector,

@@ -7,9 +7,9 @@ import ./representation { Representation }
 import ./subspace { Subspace }
 import ./tower { Tower }
 
-// Where leads come from, cheapest first: the eigenvectors of a sum of the generators, those of a
-// longer word, or an orbit.
-pub type Source = sum | word | orbit
+// Where leads come from, cheapest first: the null vectors of a sum of the generators, those of a
+// combination with products in it, or an orbit.
+pub type Source = sum | product | orbit
 
 // The rows come in groups, which are spun in order.
 pub data Leads {
@@ -144,5 +144,5 @@ pub fn Growth.division(take self, source: Source) -> Division {
 
   // If one row did it all, an eigenvector would have done as well.
   is_from_one_row = source is :orbit and @leads.start_of(@used) == 1
-  Division { span, source: if is_from_one_row { :word } else { source }, inside, outside }
+  Division { span, source: if is_from_one_row { :product } else { source }, inside, outside }
 }

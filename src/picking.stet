@@ -1,9 +1,9 @@
 // Turns a split into the one for some of its matrices, which are picked by their places.
 import ./certificate { Certificate, Gap }
+import ./combination { Step }
 import ./decomposition { Decomposition, Misfit, Piece, Verdict, are_certified }
 import ./representation { Representation }
 import ./search { certify }
-import ./word { Step }
 
 // Why a split's matrices can't be picked. A piece is named by its index.
 pub type Unpickable = no_places | no_such_place(Int) | bad_certificate(Int, Gap) | misfit(Misfit)

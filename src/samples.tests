@@ -1,6 +1,7 @@
 // Representations for the tests to work on.
 import random { Rng }
 import ./catalogue { Catalogue }
+import ./combination { Step }
 import ./decomposition { Decomposition, Piece }
 import ./field { Field }
 import ./matrix { Matrix }
@@ -8,7 +9,6 @@ import ./plain { Rows }
 import ./polynomial { Polynomial }
 import ./representation { Representation }
 import ./splitting
-import ./word { Step }
 
 pub fn of_rows(field: Field, generators: [Rows]) -> Representation {
   Representation.new(generators.map(rows => Matrix.from_rows(field, rows))) catch e { panic("{e}") }

@@ -6,13 +6,13 @@
 import random { Rng }
 import ./attempts { Attempts }
 import ./certificate { Certificate, for_a_line, norton_test }
+import ./combination { Combination, random_step }
 import ./leads { Division, Growth, Leads, Source }
 import ./matrix { Matrix }
 import ./orbits { NullVectors }
 import ./polynomial { Polynomial }
 import ./remedies { Draft, History }
 import ./representation { Representation }
-import ./word { Word, random_step }
 
 // A subspace that's found is neither zero nor the whole space.
 internal type Finding = subspace(Division) | proof(Certificate)
@@ -38,7 +38,7 @@ internal fn search(
   for attempt in 0..most_attempts {
     found = attempts.next(action, edit rng) else continue
     uses_commutator = attempt >= attempts_before_commutators
-    finding = follow(action, attempts.word, found, uses_commutator, edit rng)
+    finding = follow(action, attempts.combination, found, uses_commutator, edit rng)
     if finding is not none { return finding }
   }
 
@@ -46,7 +46,8 @@ internal fn search(
 }
 
 // Returns none only if the action is reducible. Each time that the attempts run out, it starts
-// again with twice as many, so it's never stuck with a poor start or with words that are too short.
+// again with twice as many, so it's never stuck with a poor start or with combinations that are too
+// short.
 internal fn certify(action: Representation, first_attempts: Size = 100) -> Certificate? {
   claim if result is some(certificate) { certificate.is_accepted_for(action) }
 
@@ -69,22 +70,22 @@ fn by_leads(action: Representation, take leads: Leads?, source: Source) -> Divis
 // Runs Norton's test on the first null vector, and makes a cut of any subspace that it shows.
 fn follow(
   action: Representation,
-  word: Word,
+  combination: Combination,
   take found: NullVectors,
   uses_commutator: Bool,
   edit rng: Rng,
 ) -> Finding? {
-  proved require word.is_of(action)
+  proved require combination.is_of(action)
   claim if result is some(:proof(certificate)) { certificate.is_accepted_for(action) }
 
   NullVectors { factor, leads, source } = take found
   vector = leads.rows.row_range(0, 1)
-  draft = match norton_test(action, word, factor.coefficients, vector) {
+  draft = match norton_test(action, combination, factor.coefficients, vector) {
     :proof(certificate) => return :proof(certificate)
     :subspace(span) => Draft.from_vectors(action, span, leads)
     :dual_subspace(span, covectors) => Draft.from_covectors(action, span, covectors, leads)
     :nothing if uses_commutator =>
-      return :subspace(try by_commutator(action, word.element, factor, vector, edit rng))
+      return :subspace(try by_commutator(action, combination.element, factor, vector, edit rng))
     :nothing => return none
   }
 

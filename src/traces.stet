@@ -6,10 +6,10 @@
 // steps can build span all of those products, so some steps always show the difference.
 import random
 import ./algebra { Change, Ring }
+import ./combination { Step, random_step, value_of }
 import ./matrix { Matrix }
 import ./representation { Representation }
 import ./sameness { are_same, turns }
-import ./word { Step, random_step, value_of }
 
 // A combination that's built a step at a time, and its trace after each step.
 internal type Trail { element: Matrix, pub readonly traces: List<u8> }
@@ -152,7 +152,7 @@ proof fn same_means_same_trace(first: Representation, second: Representation, st
   prove every change: Change {
     if turns(change, first, second) { is_equal }
   } by {
-    word.change_keeps_value(change, first, second, steps)
+    combination.change_keeps_value(change, first, second, steps)
     algebra.change_keeps_trace(first.ring(), change, value_of(first, steps))
   }
 }

@@ -1,5 +1,5 @@
 // Lemmas about the combinations that steps build.
-part of word
+part of combination
 
 proof fn no_weights_add_nothing(action: Representation, weights: [u8], count: Int) {
   require every weight in weights { weight == 0 }

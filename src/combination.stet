@@ -1,5 +1,5 @@
 // Combinations of a representation's matrices, and how they were made.
-part proofs/words
+part proofs/combinations
 
 import random { Rng }
 import ./algebra { Change, Square }
@@ -22,13 +22,13 @@ fn are_weights(weights: [u8], field: Field, generators: Size) -> Bool {
   weights.size == generators + 1 and weights.all(weight => weight < field.order)
 }
 
-internal fn combination(action: Representation, steps: [Step]) -> Matrix {
+internal fn element_of(action: Representation, steps: [Step]) -> Matrix {
   var element = Matrix.zero(action.field, action.dimension, action.dimension)
   for step in steps { element = step.apply(action, element) }
   element
 }
 
-// A step doubles the length of the words in the combination, for the price of one product.
+// A step doubles the length of the products in the combination, for the price of one product.
 internal fn Step.apply(self, action: Representation, take element: Matrix) -> Matrix {
   spec ring = action.ring()
 
@@ -94,15 +94,15 @@ fn random_weights(action: Representation, least: Int, edit rng: Rng) -> List<u8>
 }
 
 // Some steps, and the combination that they build.
-internal type Word { pub readonly steps: List<Step>, pub readonly element: Matrix }
+internal type Combination { pub readonly steps: List<Step>, pub readonly element: Matrix }
 
-internal fn Word.new(action: Representation) -> Word {
+internal fn Combination.new(action: Representation) -> Combination {
   claim result.is_of(action)
 
-  Word { steps: [], element: combination(action, []) }
+  Combination { steps: [], element: element_of(action, []) }
 }
 
-internal fn Word.add(edit self, action: Representation, step: Step) {
+internal fn Combination.add(edit self, action: Representation, step: Step) {
   claim if (old self).is_of(action) { @is_of(action) }
   claim @steps == old @steps + [step]
 
@@ -143,7 +143,7 @@ spec fn term(action: Representation, index: Int) -> Square {
   }
 }
 
-internal spec fn Word.is_of(self, action: Representation) -> Bool {
+internal spec fn Combination.is_of(self, action: Representation) -> Bool {
   built(action, @steps) == @element
 }
 
@@ -164,20 +164,20 @@ fn next_element(action: Representation, step: Step, element: Matrix) -> Matrix? 
 }
 
 // A checker can take the steps that the search took, and gets the same combination.
-internal proof fn can_be_rebuilt(word: Word, action: Representation) {
-  require word.is_of(action)
-  claim combination(action, word.steps) returns _
-    and combination(action, word.steps) == word.element
+internal proof fn can_be_rebuilt(combination: Combination, action: Representation) {
+  require combination.is_of(action)
+  claim element_of(action, combination.steps) returns _
+    and element_of(action, combination.steps) == combination.element
 
-  takes_steps(action, word.steps, word.steps.size)
+  takes_steps(action, combination.steps, combination.steps.size)
 }
 
 proof fn takes_steps(action: Representation, steps: [Step], count: Int) {
   require 0 <= count <= steps.size, built(action, steps[..count]) is not none
-  claim built(action, steps[..count]) == combination.given(action, steps).after(count).element
+  claim built(action, steps[..count]) == element_of.given(action, steps).after(count).element
 
   if count > 0 {
     takes_steps(action, steps, count - 1)
-    prove combination.given(action, steps).reaches(count)
+    prove element_of.given(action, steps).reaches(count)
   }
 }
