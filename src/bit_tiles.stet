@@ -68,7 +68,7 @@ inline fn fill_bit_table<depth>(edit lines: [Block], rows: [Block], index: Size)
 
   // In a Gray code, each step changes one digit.
   for step in 0..1 << (depth - 4) {
-    // `high` is the sum of the rows that the last step's code chosen.
+    // `high` is the sum of the rows that the last step's code chose.
     invariant tile.is_line(index, 16 * gray(max(step - 1, 0)), single(high))
     invariant every key in 0..lines.size {
       if gray_step(key / 16) < step { tile.is_line(index, key, single(lines[key])) }

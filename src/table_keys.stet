@@ -1,5 +1,4 @@
-// Turns the left matrix of a product into keys for tables (see tables.stet), eight rows at a
-// time.
+// Turns the left matrix of a product into keys for tables (see tables.stet), eight rows at a time.
 part of matrix
 
 // For each row, a word with the keys for a tile's first eight tables, and one with the rest.
