@@ -1,39 +1,22 @@
 // Times products, reductions and splits, in the dimension that's given as the argument.
 import meataxe { Field, Matrix, Representation }
 import random { Rng }
+import /inputs/groups
+import /inputs/matrices { in_random_basis, jordan_block, layered, matrices_of, random_basis }
 
 // Each is hard in its own way: one large proof, many pieces, long chains, or slow spinning.
 type Family = two_halves | symmetric_group | cyclic_group | scalars | triangular | one_chain
 
 fn generators_of(family: Family, field: Field, size: Size, edit rng: Rng) -> List<Matrix> {
-  order = Int(field.order)
-  shift = Matrix.filled_by(field, size, size, (row, column) => Int(column == (row + 1) % size))
   match family {
-    :two_halves => List.filled_by(2, _ => Matrix.filled_by(field, size, size, (row, column) => {
-      if row < size / 2 and column >= size / 2 { 0 } else { rng.below(order) }
-    }))
-    :symmetric_group => [
-      shift,
-      Matrix.filled_by(field, size, size, (row, column) => {
-        Int(column == if row < 2 { 1 - row } else { row })
-      }),
-    ]
-    :cyclic_group => [shift]
+    :two_halves => layered(field, [size / 2, size - size / 2], :above, 2, edit rng)
+    :symmetric_group => matrices_of(field, groups.symmetric(size))
+    :cyclic_group => matrices_of(field, groups.cyclic(size))
     :scalars => [Matrix.identity(field, size)]
     :triangular => List.filled_by(2, _ => Matrix.filled_by(field, size, size, (row, column) => {
-      if column < row { rng.below(order) } else { Int(column == row) }
+      if column < row { rng.below(field.order) } else { Int(column == row) }
     }))
-    :one_chain => [
-      Matrix.filled_by(field, size, size, (row, column) => Int(0 <= row - column <= 1)),
-    ]
-  }
-}
-
-// Returns a random invertible matrix, and its inverse.
-fn random_basis(field: Field, size: Size, edit rng: Rng) -> (Matrix, Matrix) {
-  loop {
-    basis = Matrix.filled_by(field, size, size, (_, _) => rng.below(field.order))
-    if basis.inverse() is some(inverse) { return (basis, inverse) }
+    :one_chain => [jordan_block(field, size)]
   }
 }
 
@@ -58,7 +41,7 @@ fn main() -> u8 {
     for family in Family.all {
       if not chosen.is_empty() and not chosen.has(family.name) { continue }
       generators = generators_of(family, field, size, edit rng)
-      whole = Representation.new(generators.map(g => basis.times(g).times(inverse)))
+      whole = Representation.new(in_random_basis(generators, edit rng))
       start = Clock.monotonic()
       found = meataxe.split(whole)
       pieces = "{found.pieces.size} pieces, complete: {found.is_complete()}"

@@ -3,8 +3,8 @@
 // The arguments choose shapes and fields by name, as in `cycle gf2`. The default is all.
 import meataxe { Catalogue, Field, Matrix, Options, Representation }
 import random { Rng }
-import ./groups
-import ./matrices { in_random_basis, matrices_of }
+import /inputs/groups
+import /inputs/matrices { in_random_basis, layered, matrices_of }
 
 type Shape =
   | m24_triples
@@ -22,19 +22,16 @@ type Shape =
 fn generators_of(shape: Shape, field: Field, edit rng: Rng) -> List<Matrix> {
   match shape {
     :m24_triples => matrices_of(field, groups.on_sets(groups.m24(), 3))
-    :s7_5040 => matrices_of(field, groups.on_lists(groups.s7(), 7))
+    :s7_5040 => matrices_of(field, groups.on_lists(groups.symmetric(7), 7))
     :scalars => [Matrix.identity(field, 1000)]
     :diagonal => blocks(field, 1000, 1, edit rng)
-    :cycle => matrices_of(field, [groups.rotation(points_for_many_kinds(field), 1)])
+    :cycle => matrices_of(field, groups.cyclic(points_for_many_kinds(field)))
     :small_dense => blocks(field, 300, 6, edit rng)
     :one_dense => blocks(field, 1, 2000, edit rng)
     :two_dense => blocks(field, 2, 1500, edit rng)
-    :symmetric => {
-      exchange = List.filled_by(2000, point => if point < 2 { 1 - point } else { point })
-      matrices_of(field, [exchange, groups.rotation(2000, 1)])
-    }
-    :long_cycle => matrices_of(field, [groups.rotation(2063, 1)])
-    :dihedral => matrices_of(field, [groups.rotation(2063, 1), groups.reflection(2063)])
+    :symmetric => matrices_of(field, groups.symmetric(2000))
+    :long_cycle => matrices_of(field, groups.cyclic(2063))
+    :dihedral => matrices_of(field, groups.dihedral(2063))
   }
 }
 
@@ -50,9 +47,7 @@ table points_for_many_kinds(field: Field) -> Size {
 
 // Returns three matrices with random blocks down their diagonals.
 fn blocks(field: Field, count: Size, size: Size, edit rng: Rng) -> List<Matrix> {
-  List.filled_by(3, _ => Matrix.filled_by(field, count * size, count * size, (row, column) => {
-    if row / size == column / size { rng.below(field.order) } else { 0 }
-  }))
+  layered(field, List.filled(count, Int(size)), :above_and_below, 3, edit rng)
 }
 
 // Adding a split again, in another basis, has to find a T for every piece.
@@ -90,9 +85,9 @@ fn time_shape(shape: Shape, field: Field) {
 }
 
 fn main() {
-  words = Env.args().map(word => "{word}")
-  shapes = words.filter_map(word => Shape.from_name(word))
-  fields = words.filter_map(word => Field.from_name(word))
+  arguments = Env.args().map(argument => "{argument}")
+  shapes = arguments.filter_map(argument => Shape.from_name(argument))
+  fields = arguments.filter_map(argument => Field.from_name(argument))
   for shape in Shape.all.filter(shape => shapes.is_empty() or shapes.has(shape)) {
     for field in Field.all.filter(field => fields.is_empty() or fields.has(field)) {
       time_shape(shape, field)

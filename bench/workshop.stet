@@ -3,8 +3,8 @@
 // The arguments choose parts and fields by name, as in `cyclic dihedral gf2`. The default is all.
 import meataxe { Field, Matrix, Options, Representation }
 import random { Rng }
-import ./groups { Permutation }
-import ./matrices { in_random_basis, matrices_of, random_matrix }
+import /inputs/groups { Permutation }
+import /inputs/matrices { in_random_basis, layered, matrices_of, random_matrix }
 
 type Part =
   | arithmetic
@@ -43,23 +43,19 @@ fn square_of_piece(field: Field, group: [Permutation], size: Size) -> List<Matri
 
 // Returns none if the part has no representation over this field.
 fn generators_of(part: Part, field: Field, edit rng: Rng) -> List<Matrix>? {
-  turn = groups.rotation(2000, 1)
   match part {
     :m24_triples => matrices_of(field, groups.on_sets(groups.m24(), 3))
-    :s7_2520 => matrices_of(field, groups.on_lists(groups.s7(), 5))
-    :s7_5040 => matrices_of(field, groups.on_lists(groups.s7(), 7))
+    :s7_2520 => matrices_of(field, groups.on_lists(groups.symmetric(7), 5))
+    :s7_5040 => matrices_of(field, groups.on_lists(groups.symmetric(7), 7))
     :tensor_square if field is :gf2 => square_of_piece(field, groups.on_sets(groups.m24(), 2), 44)
     :tensor_square if field is :gf3 => square_of_piece(field, groups.on_lists(groups.m11(), 2), 45)
     :irreducible => List.filled_by(2, _ => random_matrix(field, 4000, edit rng))
-    :two_halves => {
-      layered = List.filled_by(2, _ => Matrix.filled_by(field, 4000, 4000, (row, column) => {
-        if row < 2000 and column >= 2000 { 0 } else { rng.below(field.order) }
-      }))
-
-      in_random_basis(layered, edit rng)
+    :two_halves => in_random_basis(layered(field, [2000, 2000], :above, 2, edit rng), edit rng)
+    :cyclic => {
+      turns: List<Permutation> = [groups.rotation(2000, 1), groups.rotation(2000, 7)]
+      in_random_basis(matrices_of(field, turns), edit rng)
     }
-    :cyclic => in_random_basis(matrices_of(field, [turn, groups.rotation(2000, 7)]), edit rng)
-    :dihedral => in_random_basis(matrices_of(field, [turn, groups.reflection(2000)]), edit rng)
+    :dihedral => in_random_basis(matrices_of(field, groups.dihedral(2000)), edit rng)
     :arithmetic | :tensor_square => none
   }
 }
@@ -99,9 +95,9 @@ fn time_arithmetic(field: Field, size: Size, edit rng: Rng) {
 }
 
 fn main() {
-  words = Env.args().map(word => "{word}")
-  parts = words.filter_map(word => Part.from_name(word))
-  fields = words.filter_map(word => Field.from_name(word))
+  arguments = Env.args().map(argument => "{argument}")
+  parts = arguments.filter_map(argument => Part.from_name(argument))
+  fields = arguments.filter_map(argument => Field.from_name(argument))
   for part in Part.all.filter(part => parts.is_empty() or parts.has(part)) {
     for field in Field.all.filter(field => fields.is_empty() or fields.has(field)) {
       var rng = random.new(1)

@@ -5,33 +5,20 @@ import codec
 import meataxe { Catalogue, Decomposition, Field, Matrix, Options, Representation }
 import random { Rng }
 import sha256 { Sha256 }
-import /bench/groups
+import /inputs/groups
+import /inputs/matrices { layered, matrices_of }
 
 // These share out sparse products, both sides of many cuts, a polynomial's factors, and
 // eigenvalues.
 type Family = m24_triples | s7_lists | cyclic | three_layers
 
 fn generators_of(family: Family, field: Field, edit rng: Rng) -> List<Matrix> {
-  group: List<groups.Permutation> = match family {
-    :m24_triples => groups.on_sets(groups.m24(), 3)
-    :s7_lists => groups.on_lists(groups.s7(), 4)
-    :cyclic => [groups.rotation(799, 1)]
-    :three_layers => return List.filled_by(
-      2,
-      _ => Matrix.filled_by(field, 1200, 1200, (row, column) => {
-        if column / 400 < row / 400 { 0 } else { rng.below(field.order) }
-      }),
-    )
+  match family {
+    :m24_triples => matrices_of(field, groups.on_sets(groups.m24(), 3))
+    :s7_lists => matrices_of(field, groups.on_lists(groups.symmetric(7), 4))
+    :cyclic => matrices_of(field, groups.cyclic(799))
+    :three_layers => layered(field, [400, 400, 400], :below, 2, edit rng)
   }
-
-  group.map(
-    images => Matrix.filled_by(
-      field,
-      images.size,
-      images.size,
-      (from, to) => Int(images[from] == to),
-    )
-  )
 }
 
 fn add_matrix(edit hash: Sha256, matrix: Matrix) {

@@ -3,6 +3,8 @@
 import meataxe { Certificate, Matrix, Representation, Step }
 import random { Rng }
 import tasks
+import /inputs/groups
+import /inputs/matrices { jordan_block, layered, matrices_of, random_matrix }
 
 // This is a prime, and the powers of 2 reach every residue but zero. So a cycle of this many points
 // has a piece whose polynomial is as long as it can be.
@@ -14,21 +16,14 @@ const limits = tasks.Limits { memory: 40 * size * size / 8 }
 // These have the longest polynomial, long spins, the most pieces, and the densest arithmetic.
 type Family = cycle | symmetric_group | scalars | one_chain | triangular | dense
 
-fn square(entry: fn(Int, Int) -> Int) -> Matrix { Matrix.filled_by(:gf2, size, size, entry) }
-
 fn generators_of(family: Family, edit rng: Rng) -> List<Matrix> {
-  turn = square((row, column) => Int(column == (row + 1) % size))
   match family {
-    :cycle => [turn]
-    :symmetric_group => [
-      turn,
-      square((row, column) => Int(column == if row < 2 { 1 - row } else { row })),
-    ]
+    :cycle => matrices_of(:gf2, groups.cyclic(size))
+    :symmetric_group => matrices_of(:gf2, groups.symmetric(size))
     :scalars => [Matrix.identity(:gf2, size)]
-    :one_chain => [square((row, column) => Int(0 <= row - column <= 1))]
-    :triangular =>
-      List.filled_by(2, _ => square((row, column) => if column > row { 0 } else { rng.below(2) }))
-    :dense => List.filled_by(2, _ => square((_, _) => rng.below(2)))
+    :one_chain => [jordan_block(:gf2, size)]
+    :triangular => layered(:gf2, List.filled(size, 1), :above, 2, edit rng)
+    :dense => List.filled_by(2, _ => random_matrix(:gf2, size, edit rng))
   }
 }
 

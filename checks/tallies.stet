@@ -2,8 +2,8 @@
 // test/tallies.sh runs it.
 import meataxe { Catalogue, Decomposition, Matrix, Options, Representation }
 import random
-import /bench/groups
-import /bench/matrices { in_random_basis, matrices_of }
+import /inputs/groups
+import /inputs/matrices { in_random_basis, matrices_of }
 
 fn split(generators: List<Matrix>, seed: Int) -> Decomposition {
   meataxe.split(Representation.new(generators), Options { seed })
@@ -62,7 +62,7 @@ fn try_s7(seed: Int) {
   expected = "1a^99 + 1b^99 + 6a^27 + 6b^27 + 13a^63 + 13b^63 + 15a^36 + 15b^36 + 20a^90"
   expect_tally(
     edit known,
-    split(matrices_of(:gf3, groups.on_lists(groups.s7(), 7)), seed),
+    split(matrices_of(:gf3, groups.on_lists(groups.symmetric(7), 7)), seed),
     expected,
   )
 }

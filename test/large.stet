@@ -4,6 +4,7 @@
 // The argument is the dimension. The default suits a run without optimization.
 import meataxe { Field, Matrix, Representation }
 import random { Rng }
+import /inputs/matrices { in_random_basis, layered }
 
 const default_size = 300
 
@@ -25,24 +26,10 @@ fn apply(vector: [Int], matrix: Matrix) -> List<Int> {
   image.map(entry => entry % matrix.field.order)
 }
 
-// Returns two random matrices that preserve a hidden subspace of dimension `lower`.
-fn two_layers(field: Field, size: Size, lower: Size, edit rng: Rng) -> Representation {
-  loop {
-    basis = Matrix.filled_by(field, size, size, (_, _) => rng.below(field.order))
-    inverse = basis.inverse() else continue
-    return Representation.new(List.filled_by(2, _ => {
-      layered = Matrix.filled_by(field, size, size, (row, column) => {
-        if row < lower and column >= lower { 0 } else { rng.below(field.order) }
-      })
-
-      basis.times(layered).times(inverse)
-    }))
-  }
-}
-
 fn try_field(field: Field, size: Size, edit rng: Rng) {
   lower = size * 2 / 5
-  whole = two_layers(field, size, lower, edit rng)
+  layers = layered(field, [lower, size - lower], :above, 2, edit rng)
+  whole = Representation.new(in_random_basis(layers, edit rng))
   found = meataxe.split(whole)
   if found.dimensions() != [lower, size - lower] or not found.is_complete() {
     fail Wrong { field, what: "found {found.dimensions()}, complete: {found.is_complete()}" }

@@ -1,8 +1,9 @@
 // Prints this version's evidence for a few small representations, a line of JSON for each. Before a
 // change to the search, save that in versions/saved/, where tests/splits.tests goes on checking it.
 import json { Json }
-import meataxe { Field, Matrix, Representation }
-import random { Rng }
+import meataxe { Field, Representation }
+import random
+import /inputs/matrices { layered }
 
 type Rows = List<List<Int>>
 
@@ -45,18 +46,11 @@ fn saved(piece: meataxe.Piece) -> Piece {
   Piece { generators, certificate }
 }
 
-// Returns random matrices that preserve the span of the last three unit vectors.
-fn two_layers(field: Field, count: Size, edit rng: Rng) -> List<Matrix> {
-  List.filled_by(count, _ => Matrix.filled_by(field, 8, 8, (row, column) => {
-    if row >= 5 and column < 5 { 0 } else { rng.below(field.order) }
-  }))
-}
-
 fn main() {
   var rng = random.new(1)
   for field in Field.all {
     for count in 1..=2 {
-      generators = two_layers(field, count, edit rng)
+      generators = layered(field, [5, 3], :below, count, edit rng)
       found = meataxe.split(Representation.new(generators))
       Console.print(json.encode(Evidence {
         prime: field.order,

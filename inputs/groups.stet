@@ -1,4 +1,4 @@
-// The permutation groups that the workshop's batch is made from.
+// The permutation groups that are timed and checked at full size.
 
 // The image of each point.
 pub type Permutation = List<Int>
@@ -7,11 +7,18 @@ pub fn rotation(points: Size, by: Size) -> Permutation {
   List.filled_by(points, point => (point + by) % points)
 }
 
-pub fn reflection(points: Size) -> Permutation {
+fn reflection(points: Size) -> Permutation {
   List.filled_by(points, point => (points - point) % points)
 }
 
-pub fn s7() -> List<Permutation> { [[1, 0, 2, 3, 4, 5, 6], rotation(7, 1)] }
+// Exchanges the first two points, and rotates them all.
+pub fn symmetric(points: Size) -> List<Permutation> {
+  [List.filled_by(points, point => if point < 2 { 1 - point } else { point }), rotation(points, 1)]
+}
+
+pub fn cyclic(points: Size) -> List<Permutation> { [rotation(points, 1)] }
+
+pub fn dihedral(points: Size) -> List<Permutation> { [rotation(points, 1), reflection(points)] }
 
 pub fn m11() -> List<Permutation> { [rotation(11, 1), [0, 1, 6, 9, 5, 3, 10, 2, 8, 4, 7]] }
 
