@@ -5,6 +5,7 @@
 // The arguments are a seed, and how many shapes to try over each field.
 import meataxe { Field, Matrix }
 import random { Rng }
+import ./wrong { Wrong }
 
 // Each is the edge of a word, a cell or a tile, or a limit in product.stet or terms.stet.
 const edges = [1, 4, 8, 16, 24, 48, 64, 128, 150, 256, 300, 512, 640, 800, 1024, 1536]
@@ -12,12 +13,6 @@ const edges = [1, 4, 8, 16, 24, 48, 64, 128, 150, 256, 300, 512, 640, 800, 1024,
 type Filling = dense | largest | one_in_ten | few_in_a_row | near_identity | triangular
 
 type Plain { field: Field, columns: Size, rows: List<List<Int>> }
-
-data Wrong { what: Text }
-
-Wrong is Shown {
-  fn text(self) -> Text { "{@what} is wrong" }
-}
 
 fn any_size(edit rng: Rng) -> Size { edges[rng.below(edges.size)] + rng.below(3) - 1 }
 

@@ -2,7 +2,8 @@
 // too slow without the optimizer, so test/orders.sh runs it.
 import meataxe { Field, Matrix }
 import random { Rng }
-import ./twins { Wrong, expect_like_times }
+import ./twins { expect_like_times }
+import ./wrong { Wrong }
 
 // Has a row for each pair, with a 1 in its two points' columns.
 fn matrix_of_pairs(field: Field, points: Size, pairs: [(Int, Int)]) -> Matrix {

@@ -2,18 +2,13 @@
 //
 // Scripts run side by side, so they should give this one core. Threads that wait for each other
 // are slowed too unevenly to be compared.
+import ./wrong { Wrong }
 
-// "A few times as long", with room for a noisy machine.
+// README.md says about three times, and this leaves room for a noisy machine.
 const most_times_as_long = 7
 
 // A slow job is slow every time, and a disturbed one isn't.
 const tries = 3
-
-pub data Wrong { what: Text, why: Text }
-
-Wrong is Shown {
-  fn text(self) -> Text { "{@what}: {@why}" }
-}
 
 // Fails if the job's answer is wrong for either input, or if one takes much longer than the other.
 pub fn expect_like_times<T>(what: Str, input: T, twin: T, is_right: fn(T) -> Bool) {

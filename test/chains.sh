@@ -1,10 +1,8 @@
 #!/bin/sh
 # A chain of small pieces mustn't take much longer to split than its transposes do.
-set -eu
+. checks/setup.sh
 
-out=$(mktemp -d)
-trap 'rm -rf "$out"' EXIT
-stet build checks/chains.stet -o "$out/chains"
+build chains
 
 for field in gf7 gf11 gf13; do
   (STET_CORES=1 "$out/chains" $field && touch "$out/$field") &

@@ -1,12 +1,10 @@
 #!/bin/sh
 # Runs optimized code on several counts of cores. Arithmetic has to be exact on each, and a seed has
 # to give the same split and tally on all of them.
-set -eu
+. checks/setup.sh
 
-out=$(mktemp -d)
-trap 'rm -rf "$out"' EXIT
-stet build checks/arithmetic.stet -o "$out/arithmetic"
-stet build checks/fingerprints.stet -o "$out/fingerprints"
+build arithmetic
+build fingerprints
 
 for cores in 1 2 3 4 7; do
   STET_CORES=$cores "$out/arithmetic" $cores 8

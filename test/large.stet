@@ -1,21 +1,18 @@
 // Splits a large representation over each field, and checks the answer with plain arithmetic. Whole
 // plain products would be slow, so both sides of each equation are applied to random vectors.
 //
-// The argument is the dimension. The default suits a run without optimization.
+// The argument is the dimension. The default suits a run without optimization, so `stet test
+// --scripts` runs this file itself. The programs in checks/ need an optimized build, which takes a
+// shell script.
 import meataxe { Field, Matrix, Representation }
 import random { Rng }
+import /checks/wrong { Wrong }
 import /inputs/matrices { in_random_basis, layered }
 
 const default_size = 300
 
 // A wrong equation survives each vector with a chance of at most one in two.
 const trials = 12
-
-data Wrong { field: Field, what: Text }
-
-Wrong is Shown {
-  fn text(self) -> Text { "over {@field}: {@what}" }
-}
 
 fn apply(vector: [Int], matrix: Matrix) -> List<Int> {
   var image = List.filled(matrix.columns, 0)
@@ -27,12 +24,12 @@ fn apply(vector: [Int], matrix: Matrix) -> List<Int> {
 }
 
 fn try_field(field: Field, size: Size, edit rng: Rng) {
-  lower = size * 2 / 5
+  (what, lower) = ("the split over {field}", size * 2 / 5)
   layers = layered(field, [lower, size - lower], :above, 2, edit rng)
   whole = Representation.new(in_random_basis(layers, edit rng))
   found = meataxe.split(whole)
   if found.dimensions() != [lower, size - lower] or not found.is_complete() {
-    fail Wrong { field, what: "found {found.dimensions()}, complete: {found.is_complete()}" }
+    fail Wrong { what, why: "found {found.dimensions()}, complete: {found.is_complete()}" }
   }
 
   found.check(whole)
@@ -42,17 +39,17 @@ fn try_field(field: Field, size: Size, edit rng: Rng) {
     (inside, outside) = (found.pieces[0].action, found.pieces[1].action)
     vector = List.filled_by(size, _ => rng.below(field.order))
     if apply(apply(vector, found.basis), found.inverse) != vector {
-      fail Wrong { field, what: "the inverse is wrong" }
+      fail Wrong { what, why: "the inverse is wrong" }
     }
 
     moved = apply(apply(vector[..lower], subspace), generator)
     if moved != apply(apply(vector[..lower], inside.generators[trial % 2]), subspace) {
-      fail Wrong { field, what: "the subspace isn't acted on as its piece says" }
+      fail Wrong { what, why: "the subspace isn't acted on as its piece says" }
     }
 
     image = apply(apply(apply(vector, found.basis), generator), found.inverse)
     if image[lower..] != apply(vector[lower..], outside.generators[trial % 2]) {
-      fail Wrong { field, what: "the quotient isn't acted on as its piece says" }
+      fail Wrong { what, why: "the quotient isn't acted on as its piece says" }
     }
   }
 }

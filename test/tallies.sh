@@ -1,8 +1,6 @@
 #!/bin/sh
 # The tallies of large representations have to be those that are known for their groups.
-set -eu
+. checks/setup.sh
 
-out=$(mktemp -d)
-trap 'rm -rf "$out"' EXIT
-stet build checks/tallies.stet -o "$out/tallies"
+build tallies
 "$out/tallies"
