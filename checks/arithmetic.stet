@@ -2,7 +2,8 @@
 // the package changes its method. `stet test` has one thread and no optimizer, so test/cores.sh
 // runs this.
 //
-// The arguments are a seed, and how many shapes to try over each field.
+// The arguments are a seed, and how many shapes to draw over each field. The shapes that are wide
+// enough for pivots to be gathered are always tried.
 import meataxe { Field, Matrix }
 import random { Rng }
 import ./wrong { Wrong }
@@ -134,6 +135,24 @@ fn try_reductions(a: Plain) {
   }
 }
 
+// eliminate.stet gathers pivots from the third thin strip on, while 24 strips are left. That takes
+// 26 strips, and the last shape has more pivots than one gathering holds. A null space reduces the
+// transpose, which is tall enough for panel.stet to take samples.
+fn try_thin_strips(field: Field, edit rng: Rng) {
+  width = if field.order < 5 { 512 } else { 128 }
+  for (strips, rank) in [(25, 50), (26, 52), (27, width + width / 8)] {
+    columns = strips * width - rng.below(width / 2)
+
+    // Each of these rows starts further along, so each strip has only its share of the pivots.
+    stairs = Matrix.filled_by(field, rank, columns, (row, column) => {
+      if column < row * columns / rank { 0 } else { rng.below(field.order) }
+    })
+
+    mixing = Matrix.filled_by(field, rank + 2, rank, (_, _) => rng.below(field.order))
+    try_reductions(Plain { field, columns, rows: mixing.times(stairs).to_rows() })
+  }
+}
+
 fn main() {
   [seed, rounds] = Env.args().filter_map(word => word.to_int()) else panic("it takes two numbers")
   var rng = random.new(seed)
@@ -156,4 +175,6 @@ fn main() {
       if min(inner, b.columns) < 700 { try_reductions(b) }
     }
   }
+
+  for field in Field.all { try_thin_strips(field, edit rng) }
 }
