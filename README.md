@@ -1,23 +1,29 @@
 # meataxe
 
-A Stet package that splits a group's representation into smaller pieces, with evidence that can be
-checked. You give it square matrices over GF(2), GF(3), GF(5), GF(7), GF(11) or GF(13). It returns
-the smaller matrices, the change of basis that reveals them, and for each piece either a proof that
-it's irreducible or the verdict "undecided". The method is Parker's MeatAxe. It also tells which pieces
-are the same, and keeps a catalogue of them, whose names carry over from one example to the next.
+This Stet package splits a group's representation into smaller pieces. You give it square matrices whose
+entries wrap around a prime below sixteen: 2, 3, 5, 7, 11 or 13. The numbers modulo 5 are called the field
+GF(5), or `:gf5` in code. The package finds subspaces that all of your matrices preserve, and returns the
+smaller matrices and the change of basis that reveals them.
 
-Add it to your project with `stet add PATH/TO/THIS/FOLDER local/meataxe`, and then:
+Each piece comes with a certificate that it's irreducible, which means that it can't be split further, or
+else it's called "undecided". You can check every answer yourself. The package can also tell which pieces
+are the same, and give them names that carry over from one example to the next. The method is Parker's
+MeatAxe.
+
+## Splitting a representation
+
+Add the package to your project with `stet add PATH/TO/THIS/FOLDER local/meataxe`. Then put this in
+src/main.stet, and run it with `stet run src/main.stet`.
 
 ```stet
-import local/meataxe { Catalogue, Matrix, Representation }
+import local/meataxe { Matrix, Representation }
 
 fn main() {
   // The symmetries of a triangle's corners, modulo 5.
   flip = Matrix.from_rows(:gf5, [[0, 1, 0], [1, 0, 0], [0, 0, 1]])
   turn = Matrix.from_rows(:gf5, [[0, 1, 0], [0, 0, 1], [1, 0, 0]])
-  whole = Representation.new([flip, turn])
+  found = meataxe.split(Representation.new([flip, turn]))
 
-  found = meataxe.split(whole)
   for piece in found.pieces {
     match piece.verdict {
       :irreducible(_) => Console.print("irreducible, of dimension {piece.action.dimension}")
@@ -25,73 +31,182 @@ fn main() {
     }
   }
 
-  // The pieces' matrices are on the diagonal, with zeros above them.
+  Console.print("The turn in the new basis:")
   Console.print("{found.basis.times(turn).times(found.inverse)}")
-
-  // A catalogue is for one field and one count of matrices.
-  var known = Catalogue.new(:gf5, 2)
-  tally = known.add(found)
-  Console.print("{tally}")  // 1a + 2a
-
-  // Negating the flip gives a new line, and the same plane in another basis.
-  later = known.add(meataxe.split(Representation.new([flip.scaled(-1), turn])))
-  Console.print("{later}")  // 1b + 2a
-  for kind in known.kinds { Console.print(kind.name) }  // 1a, 1b, 2a
-
-  // A split of the same matrices in another order fits once they're picked in the catalogue's.
-  exchanged = meataxe.split(Representation.new([turn, flip]))
-  Console.print("{known.add(meataxe.pick(exchanged, [1, 0]))}")  // 1a + 2a
-
-  known.check()
-  tally.check(found, known)
 }
 ```
 
-demo/main.stet is a longer example. Build it with `stet build demo/main.stet -o tmp/demo`.
+It prints:
+
+```text
+irreducible, of dimension 2
+irreducible, of dimension 1
+The turn in the new basis:
+4 1 0
+4 0 0
+1 0 1
+```
+
+The triangle has split into a plane and a line. In the new basis, each of your matrices has the pieces'
+matrices down its diagonal and zeros above them. Here the turn acts on the plane as the 2 by 2 block at the
+top left, and on the line as 1. A piece keeps those blocks in `piece.action.generators`, in the order of
+your matrices.
+
+Vectors are rows, so a matrix `g` takes `v` to `v * g`. You may write any integer as an entry, such as -1.
+
+The search is random, but the same seed always gives the same result. If it leaves a piece undecided, split
+that piece's `action` with another seed, as in `meataxe.split(piece.action, meataxe.Options { seed: 1 })`.
+
+## What you can rely on
+
+- **Arithmetic is proved.** Sums, products and transposes are exactly what the schoolbook's method gives.
+- **Every split is checked before you get it,** and `split` would panic rather than return one that fails.
+  It's proved that a split which passes has pieces whose dimensions add up to the original, and an
+  invertible basis that turns your matrices into those pieces, with zeros above them.
+- **It's only tested that a certified piece is irreducible.** Each certificate is checked, but that check
+  uses routines that aren't proved.
+- **Reductions are only tested.** They are `rank`, `echelon_form`, `null_space` and `inverse`.
+- **It's only tested that the search succeeds,** and that calls end without a panic.
+- **"Same" and "different" are proved right** whenever their check accepts them, and `compare` checks each
+  answer that it gives.
+
+[What's proved and what's tested](#whats-proved-and-whats-tested) gives the exact statements.
+
+## Speed
+
+A representation with a few thousand dimensions usually splits in under a second. **Any one large piece
+can be slow,** though. On 4,019 points modulo 13, a split took 2.4 s for the symmetric group, 5.1 s for the
+dihedral group and 6.0 s for the cyclic group. A piece whose matrices all commute is among the slowest,
+since its proof takes about twice the square root of its dimension in products.
+
+The times below are for four cores of an EPYC with AVX-512, and vary by a quarter from run to run. A
+split's time includes its check. On one core they took up to five times as long, and without AVX-512
+up to three times.
+
+| Milliseconds | Dimension | GF(2) | GF(3) | GF(13) |
+|-|-:|-:|-:|-:|
+| Dense product | 4,000 | 2.4 | 7.5 | 37 |
+| Dense rank | 4,000 | 2.6 | 5.9 | 21 |
+| Dense inverse | 4,000 | 5.6 | 14 | 54 |
+| Splitting M24's triples | 2,024 | 15 | 52 | 88 |
+| Splitting S7's regular representation, into hundreds of pieces | 5,040 | 100 | 200 | 380 |
+| Proving two dense matrices irreducible | 4,000 | 32 | 78 | 370 |
+| Splitting two dense matrices into halves | 4,000 | 32 | 140 | 440 |
+| Splitting a cyclic group's points, in a random basis | 2,000 | 21 | 57 | 170 |
+| Splitting a dihedral group's points, in a random basis | 2,000 | 53 | 78 | 190 |
+
+Large jobs use every core, and `STET_CORES=1` keeps a program to one. To make a large matrix, use
+`filled_by` or `from_rows`, which are several times faster than a `set` for each entry.
+
+An entry takes one bit modulo 2, two bits modulo 3, and four otherwise. The split of S7 in the table takes
+about 50 MB over GF(2), and 100 MB over GF(13).
+
+The order of a tall or wide matrix's rows and columns seldom changes a reduction's time by more than three
+times. But a large matrix of very low rank can take about ten times as long if its pivots are far apart. A
+chain of small pieces can take about three times as long to split as its transposes, which have the pieces
+in the other order.
+
+Adding a split to a catalogue, checking its tally, checking the catalogue and picking each take a small
+part of the split's time if there are hundreds of small pieces. For one large piece, each can take about
+three times as long as the split. Picking only searches again where leaving a matrix out has spoiled a
+certificate. Each `add` and each tally's check also goes through the list of kinds, which takes about
+0.1 ms for a thousand.
+
+To time your own machine, run
+`stet build bench/workshop.stet -o tmp/workshop && tmp/workshop gf2 gf3 gf13`.
+
+## Naming the pieces
+
+A catalogue gives each kind of piece a name, such as 2a, and remembers it. Adding a split returns a tally,
+which says how often each kind occurs.
+
+```stet
+import local/meataxe { Catalogue, Matrix, Representation }
+
+fn main() {
+  flip = Matrix.from_rows(:gf5, [[0, 1, 0], [1, 0, 0], [0, 0, 1]])
+  turn = Matrix.from_rows(:gf5, [[0, 1, 0], [0, 0, 1], [1, 0, 0]])
+
+  // A catalogue is for one field and one count of matrices.
+  var known = Catalogue.new(:gf5, 2)
+  triangle = meataxe.split(Representation.new([flip, turn]))
+  Console.print("triangle: {known.add(triangle)}")
+
+  // Negating the flip gives a new line, and the same plane in another basis.
+  negated = meataxe.split(Representation.new([flip.scaled(-1), turn]))
+  Console.print("negated: {known.add(negated)}")
+
+  // A split of the same matrices in another order fits once they're picked in the catalogue's.
+  exchanged = meataxe.split(Representation.new([turn, flip]))
+  Console.print("picked: {known.add(meataxe.pick(exchanged, [1, 0]))}")
+
+  Console.print("kinds: {known.kinds.map(kind => kind.name).join(", ")}")
+}
+```
+
+It prints:
+
+```text
+triangle: 1a + 2a
+negated: 1b + 2a
+picked: 1a + 2a
+kinds: 1a, 1b, 2a
+```
+
+`pick` reorders a split's matrices, or leaves some out, without splitting again. It keeps the basis, its
+inverse, and the pieces' order and dimensions, so any subspaces that you've saved still match. An undecided
+piece stays undecided. A certified piece stays certified, perhaps with a new certificate, **unless leaving a
+matrix out has made it reducible.** Then it's undecided, so the triangle's `1a + 2a` becomes `1a + 2?` for
+the flip alone. That can't happen if the matrices that you keep generate the same group.
 
 ## Calls
 
-Vectors are rows, and a matrix `g` takes `v` to `v * g`. Entries wrap around the prime, so -1 is fine.
+### Matrices
 
 | Call | What it does |
 |-|-|
 | `Field.of_order(p)` | Returns the field, such as `:gf5`, or none if `p` isn't a prime below 16. |
-| `Matrix.from_rows`, `filled_by`, `zero`, `identity` | Make a matrix. `from_rows` fails on rows of different lengths, and makes a 0 by 0 matrix of an empty list. |
-| `get`, `set`, `to_rows`, `row_range` | Read and change one. |
-| `times`, `plus`, `scaled`, `add_scaled`, `transposed` | Arithmetic. Sizes or fields that don't fit are a panic. |
-| `echelon_form`, `rank`, `null_space`, `inverse` | Reductions. `inverse` is none for a singular matrix. |
+| `Matrix.from_rows`, `filled_by`, `zero`, `identity` | These make a matrix. `from_rows` fails on rows of different lengths, and makes a 0 by 0 matrix of an empty list. |
+| `get`, `set`, `to_rows`, `row_range` | These read and change a matrix. |
+| `times`, `plus`, `scaled`, `add_scaled`, `transposed` | These do arithmetic, and panic on sizes or fields that don't fit. |
+| `echelon_form`, `rank`, `null_space`, `inverse` | These are the reductions. `inverse` is none for a singular matrix. |
+
+### Splits
+
+| Call | What it does |
+|-|-|
 | `Representation.new(matrices)` | Fails unless there's at least one, and all are square, of one size and over one field. |
 | `split(whole, Options { seed, attempts })` | Returns a `Decomposition`. The same seed gives the same result. A piece is undecided after `attempts` random combinations, 100 by default. |
 | `found.pieces` | Each has its matrices in `action.generators`, in the original order, and a `verdict`. To search an undecided piece further, split its `action` with another seed. |
-| `found.subspace(k)` | A basis of the preserved subspace that the first `k` pieces make up. Fails if there aren't `k` pieces, or the basis has too few rows. |
-| `found.dimensions()`, `found.is_complete()` | The pieces' dimensions, and whether all are irreducible. |
+| `found.subspace(k)` | Returns a basis of the preserved subspace that the first `k` pieces make up. Fails if there aren't `k` pieces, or the basis has too few rows. |
+| `found.dimensions()`, `found.is_complete()` | These return the pieces' dimensions, and whether all are irreducible. |
 | `found.check(whole)` | Checks a decomposition from any source, and fails with the `Flaw` that it finds. Call it first on one that `split` didn't give you, since the calls above take it on trust. |
 | `pick(found, places)` | Returns the split for the matrices at those places, counted from 0: `[1, 2, 0]` moves the first of three to the end, and `[1, 2]` leaves it out. A place may be repeated. Fails with `Unpickable` on an empty list, a place that's negative or that some piece lacks, a false certificate, or a split that doesn't add up, and says which. |
 | `certificate.check(action)` | Checks one proof of irreducibility. |
-| `compare(first, second)` | For two pieces, returns `:same(T)`, `:different(steps)`, or `:undecided` if either piece is. Fails on a false certificate, different fields or different counts of matrices, and says which. |
+
+A split *adds up* if its basis and inverse are both square, of the size that its pieces' dimensions add up
+to, and over the pieces' field. `pick`, `add` and `tally.check` refuse any other with a `Misfit`, so they
+notice a lost piece without the original matrices.
+
+### Comparisons and catalogues
+
+| Call | What it does |
+|-|-|
+| `compare(first, second)` | For two pieces, returns `:same(T)`, `:different(steps)`, or `:undecided` if either piece is. T is a change of basis that turns the first into the second, and the steps build a combination of matrices whose traces tell them apart. Fails on a false certificate, different fields or different counts of matrices, and says which. |
 | `comparison.check(first, second)` | Checks a comparison from any source, and both certificates. |
-| `Catalogue.new(field, matrix_count)` | An empty catalogue. |
+| `Catalogue.new(field, matrix_count)` | Returns an empty catalogue. |
 | `known.add(found)` | Names the split's certified pieces, adds the new kinds, and returns a `Tally`. On a false certificate, the wrong field or count, or a split that doesn't add up, it fails with a `Refusal` and changes nothing. |
 | `known.kinds`, `known.get(name)` | Each kind has a `name` and a certified `piece`. They're listed by dimension, and then as they were named: a to z, then aa, ab and so on. |
 | `known.check()` | Checks a catalogue's names and certificates, and that no two kinds are the same. Call it first on one from elsewhere, since `add` takes its certificates and traces on trust. |
-| `tally.matches` | For each piece of the split, its kind's `name`, and the T from the piece to that kind in `basis`. It's none for an undecided piece. |
-| `tally.counts`, `tally.undecided`, `tally.is_complete()` | The count of each kind that occurs, the undecided pieces, and whether there are none. A tally prints as `1a^2 + 11a + 11b + 30?`, or as `0`. |
+| `tally.matches` | For each piece of the split, this has its kind's `name`, and the T from the piece to that kind in `basis`. It's none for an undecided piece. |
+| `tally.counts`, `tally.undecided`, `tally.is_complete()` | These give the count of each kind that occurs, the undecided pieces, and whether there are none. A tally prints as `1a^2 + 11a + 11b + 30?`, or as `0`. |
 | `tally.check(found, known)` | Checks a tally from any source, with the split's certificates and the evidence for each kind that it names. It still passes after the catalogue grows. |
 
-A split *adds up* if its basis and inverse are both square, of the size that its pieces' dimensions add up
-to, and over the pieces' field. With no pieces, they're 0 by 0, over one field. `pick`, `add` and
-`tally.check` refuse any other with a `Misfit`, so they notice a lost piece without the original matrices.
+## Saving and checking the evidence
 
-`pick` keeps the basis, its inverse, and the pieces' order and dimensions, so saved subspaces still match.
-An undecided piece stays undecided. A certified piece stays certified, perhaps with a new certificate,
-**unless leaving a matrix out has made it reducible.** Then it's undecided: a triangle's `1a + 2a` becomes
-`1a + 2?` for the flip alone. That can't happen if the matrices that you keep generate the same group.
-
-## The evidence
-
-Splits, comparisons, catalogues and tallies are plain data, whose fields are all public. To save one,
-write out its fields. `Representation.new` rebuilds a representation from its matrices. No check searches,
-and no check's answer depends on random numbers.
+Splits, comparisons, catalogues and tallies are plain data, whose fields are all public. To save one, write
+out its fields. `Representation.new` rebuilds a representation from its matrices. When you load one, call
+its `check`. To write a checker of your own, read [EVIDENCE.md](EVIDENCE.md), which says when each is true.
 
 To save a matrix, write out its `field`, its `columns` and `to_rows()`. **The rows alone aren't enough:**
 an empty list can't tell a width, so `from_rows` would turn a matrix with no rows, such as
@@ -101,37 +216,6 @@ an empty list can't tell a width, so `from_rows` would turn a matrix with no row
 (field, columns, rows) = (matrix.field, matrix.columns, matrix.to_rows())
 rebuilt = if rows.is_empty() { Matrix.zero(field, 0, columns) } else { Matrix.from_rows(field, rows) }
 ```
-
-A certificate is plain data for Norton's test: how to build one combination of the matrices, a
-polynomial, and two vectors. The top of src/certificate.stet says why that's a proof, and is enough
-to write a checker of your own. The rest takes only the following.
-
-**Steps** build a combination A of a piece's matrices. A starts as zero, and each step turns it into
-`(A + left) * (A + right) + added`. Each of those three is a sum, given as a weight for each matrix and
-then one for the identity, all below the prime. The piece's *traces* are the sums of A's diagonal, modulo
-the prime, after each step. A change of basis doesn't change them.
-
-**A comparison** needs pieces with one field, one count of matrices and no false certificate. It's
-`:undecided` just when either piece is.
-- `:same(T)` is true if T is invertible, and `T * a * inverse(T)` equals b for each matrix a of the first
-  piece and the b in its place in the second.
-- `:different(steps)` is true if the dimensions differ, or the steps give the pieces different traces.
-
-**A catalogue** has one list of `steps`. It's true if all of these hold:
-- each kind has the catalogue's field and count of matrices, and a true certificate;
-- the dimensions never decrease, and each dimension's kinds have its names in order, with none skipped;
-- each kind's `traces` are its piece's, for that many of the first steps;
-- any two kinds of one dimension have `traces` that differ in a place that both lists have.
-
-Adding may lengthen `steps` and an earlier kind's `traces`, so save the whole catalogue again afterward.
-
-**A tally** is true for a true catalogue if all of these hold:
-- the split adds up, and has the catalogue's field and count of matrices, and no empty piece or false
-  certificate;
-- `matches` has an entry for each piece, which is none just for the undecided ones;
-- each other entry names a kind, and its `basis` is a T from the piece to that kind's piece;
-- `counts` has just the names that occur, in the catalogue's order, with how often each does;
-- `undecided` has the index and dimension of each undecided piece, in the split's order.
 
 ## What's proved and what's tested
 
@@ -174,8 +258,8 @@ the rest just when the package's own routines find that Norton's conditions hold
 - the vector's spin and the covector's are each the whole space.
 
 Most of those routines are only tested: building the combination, evaluating the polynomial, telling
-whether it's irreducible, finding the null space's dimension, and both spins. A vector's *spin* is the
-smallest subspace that holds it and that the matrices preserve. The covector's uses their transposes.
+whether it's irreducible, finding the null space's dimension, and both spins. [EVIDENCE.md](EVIDENCE.md)
+explains these terms.
 
 Both checks test sizes and fields first, by code that never panics, and evidence that fails there never
 reaches their arithmetic.
@@ -186,7 +270,7 @@ reductions or spins to tell whether two pieces are the same.
 - If `Comparison.check` accepts "same", its T is such a matrix. If it accepts "different", there is none.
   It accepts neither for an undecided piece, and "undecided" only for one.
 - `compare` fails just on different fields, different counts or a false certificate.
-- `Catalogue.check` accepts just the catalogues that are described above. In those, no two kinds are the
+- `Catalogue.check` accepts just the catalogues that EVIDENCE.md calls true. In those, no two kinds are the
   same, or share a name.
 - If `Tally.check` accepts, the split adds up, just the certified pieces have names, each T takes its
   piece to the kind of that name, and the tally is complete just when the split is. Two pieces, from any
@@ -265,49 +349,23 @@ src/proofs/.
   symmetric, cyclic, dihedral and Mathieu groups, tensor products and random layered matrices.
   test/large.stet checks whole splits with plain arithmetic, in a dimension that you can choose.
 
-To run it all, use `stet prove --thorough` and `stet test --thorough --scripts`.
+To run it all, use `stet prove --thorough` and `stet test --thorough --scripts`. The second also runs this
+page's two examples, and compares what they print with what's shown.
 
-## Speed
+## For the next programmer
 
-An entry takes one bit in GF(2), two in GF(3), and four otherwise. Products add up precomputed rows
-with vector instructions, and skip the zeros of a sparse matrix. Elimination is mostly products. The
-search cuts near the middle where it can, and splits both sides at once.
+Products add up precomputed rows with vector instructions, and skip the zeros of a sparse matrix.
+Elimination is mostly products. The search cuts near the middle where it can, and splits both sides at once.
+NOTES.md has the rules that every change has to keep.
 
-Large jobs use every core, and `STET_CORES=1` keeps a program to one. To make a large matrix, use
-`filled_by` or `from_rows`, which are several times faster than a `set` for each entry.
-
-These times are for four cores of an EPYC with AVX-512, and vary by a quarter from run to run. A
-split's time includes its check. On one core they took up to five times as long, and without AVX-512
-up to three times.
-
-| Milliseconds | Dimension | GF(2) | GF(3) | GF(13) |
-|-|-:|-:|-:|-:|
-| Dense product | 4,000 | 2.4 | 7.5 | 37 |
-| Dense rank | 4,000 | 2.6 | 5.9 | 21 |
-| Dense inverse | 4,000 | 5.6 | 14 | 54 |
-| Splitting M24's triples | 2,024 | 15 | 52 | 88 |
-| Splitting S7's regular representation, into hundreds of pieces | 5,040 | 100 | 200 | 380 |
-| Proving two dense matrices irreducible | 4,000 | 32 | 78 | 370 |
-| Splitting two dense matrices into halves | 4,000 | 32 | 140 | 440 |
-| Splitting a cyclic group's points, in a random basis | 2,000 | 21 | 57 | 170 |
-| Splitting a dihedral group's points, in a random basis | 2,000 | 53 | 78 | 190 |
-
-The order of a tall or wide matrix's rows and columns seldom changes a reduction's time by more than three
-times. A large matrix of very low rank can take about ten times as long if its pivots are far apart. A chain
-of small pieces splits in about three times as long with its smallest piece last as with it first.
-
-A piece whose matrices all commute is slower, since its proof takes about twice the square root of its
-dimension in products. So a cyclic group's 4,019 points, which over GF(13) are a line and one other
-piece, take seconds.
-
-Adding a split, checking its tally and checking the catalogue each take from a small part of the split's
-time, for hundreds of small pieces or kinds, to about three times as long, for one large piece.
-bench/tallies.stet times them. Each `add` and each tally's check also goes through the list of kinds,
-at about 0.1 ms for a thousand.
-
-Picking covers about the same range. It checks each certificate before and after, and only searches where
-a matrix that's left out has spoiled one.
-
-The S7 split takes about 50 MB over GF(2), and 100 MB over GF(13). To time your own machine, run
-`stet build bench/workshop.stet -o tmp/workshop && tmp/workshop gf2 gf3 gf13`. bench/main.stet times
-other shapes, in the dimension that you give it.
+| Folder | What's in it |
+|-|-|
+| src/ | The package, with each module's tests beside it. Start at splitting.stet for the search, and at matrix.stet for arithmetic. |
+| tests/ | The tests of the package's calls, with a file for each subject. |
+| test/ | The scripts that `stet test --scripts` runs. Most build and run a program from checks/. |
+| checks/ | The full-size checks, which need an optimized build. |
+| bench/ | The benchmarks. workshop.stet made the table above, main.stet times other shapes in the dimension that you give it, and tallies.stet times catalogues. |
+| inputs/ | The groups and matrices that the full-size programs share. |
+| versions/ | The evidence that earlier versions gave, and the program that saves it. |
+| demo/ | A longer example, which you can run with `stet run demo/main.stet`. |
+| proofs/ | The proofs that the prover has saved. |
